@@ -1,0 +1,20 @@
+# Notes
+
+## Open questions about the spec
+- **Is it illegal to retrain away something that another ability needs?** The spec only says to expose
+  it. Here it's a violation: the trade goes ahead, and whatever lost a prerequisite is suspended.
+- **When is the replacement in a retraining judged?** Here it's on the day of the trade, and not at
+  the level of the pick that it replaces. So a pick from level 1 can become a talent that needs level 4.
+- **Is a pick that was never spent a violation?** Here it isn't. The report notes it, and it lapses.
+- **Are there penalties?** The spec only speaks of bonuses, so the notation has none. With them,
+  which abilities survive a retraining could depend on the order in which they were checked.
+
+## Rules that must always hold
+1. A choice is judged by what the character had when it was made. Nothing later excuses it.
+2. An illegal choice gives the character nothing, and a legal one is never refused.
+3. Among bonuses of a type that doesn't stack, only the largest counts. When it's retrained away,
+   the next largest counts.
+4. Retraining exposes every ability that loses a prerequisite, however indirectly, and no other. An
+   ability can't hold itself up, alone or in a ring with others.
+5. Every number is exactly the sum of the parts that the report gives for it.
+6. A character is called legal only if its whole history has no violation.
