@@ -1,0 +1,109 @@
+// Reads the lines, names and numbers that rulesets and histories are both written in.
+import scan
+import unicode
+
+// A file that can't be understood. An illegal choice is a violation, and not one of these.
+pub data SyntaxError { line: Int, message: Text }
+
+// The notation's range for numbers, which keeps sums of them far from overflowing.
+pub type Amount = Int where 0 <= it <= 1_000_000
+pub type Positive = Int where 1 <= it <= 1_000_000
+
+// A line that's read from left to right, without its comment.
+pub type Line { pub readonly number: Int, pub readonly is_indented: Bool, input: scan.Scanner }
+
+// Leaves out comments and blank lines. Control characters are refused here, so whatever a report
+// quotes from a file is safe to print.
+pub fn lines(text: Str) -> List<Line> {
+  var found = List<Line>()
+  for index, whole in text.trim_prefix("\u{feff}").lines() {
+    (content, _) = whole.cut('#')
+    if content.is_blank() { continue }
+    if content.chars.any(c => c != '\t' and c.is_unsafe_to_print()) {
+      fail SyntaxError { line: index + 1, message: "this line has a control character" }
+    }
+
+    found.push(Line {
+      number: index + 1,
+      is_indented: content[0].is_space(),
+      input: scan.new(content),
+    })
+  }
+
+  found
+}
+
+// Two spellings are the same name if they have the same key.
+pub fn key(name: Str) -> Text { unicode.name_key(name) }
+
+fn is_name_char(c: Char) -> Bool {
+  if Int(c) >= 128 { return not c.is_space() }
+  c is 'a'..='z' | 'A'..='Z' | '0'..='9' | '_' | '-' | '\''
+}
+
+pub fn Line.error(self, message: Str) -> SyntaxError { SyntaxError { line: @number, message } }
+
+// Says what should have come next, and what came instead.
+pub fn Line.expected(self, what: Str) -> SyntaxError {
+  var ahead = copy self
+  rest = ahead.rest()
+  @error(if rest.is_empty() { "expected {what}" } else { "expected {what}, but found `{rest}`" })
+}
+
+fn Line.word(edit self) -> Text {
+  _ = @input.skip_to_token()
+  @input.eat_chars_while(is_name_char)
+}
+
+// Consumes a whole word, in any case, if it comes next.
+pub fn Line.eat(edit self, keyword: Str) -> Bool {
+  var ahead = copy self
+  if ahead.word().lower_ascii() != keyword { return false }
+  _ = @word()
+  true
+}
+
+pub fn Line.eat_symbol(edit self, symbol: Str) -> Bool { @input.eat_token(symbol) }
+
+pub fn Line.keyword(edit self, keyword: Str) {
+  if not @eat(keyword) { fail @expected("`{keyword}`") }
+}
+
+pub fn Line.symbol(edit self, symbol: Str) {
+  if not @eat_symbol(symbol) { fail @expected("`{symbol}`") }
+}
+
+pub fn Line.is_at_digit(edit self) -> Bool { @input.skip_to_token() is some(c) and c.is_digit() }
+
+pub fn Line.name(edit self, what: Str) -> Text {
+  _ = @input.skip_to_token()
+  if not (@input.peek() is some(first) and unicode.is_letter(first)) { fail @expected(what) }
+  @word()
+}
+
+// Reads one or more names with commas between them.
+pub fn Line.names(edit self, what: Str) -> List<Text> {
+  var names: List<Text> = [@name(what)]
+  while @eat_symbol(",") { names.push(@name(what)) }
+  names
+}
+
+fn Line.number_from(edit self, least: Amount) -> Amount {
+  start = copy self
+  if @word().to_int() is some(number) and number >= least and Amount.of(number) is some(amount) {
+    return amount
+  }
+
+  fail start.expected("a number from {least} to 1000000")
+}
+
+pub fn Line.amount(edit self) -> Amount { @number_from(0) }
+
+pub fn Line.positive(edit self) -> Positive { @number_from(1) }
+
+// Consumes all that's left, as free text.
+pub fn Line.rest(edit self) -> Text { @input.eat_chars_while(_ => true).trim() }
+
+pub fn Line.end(edit self) {
+  if @input.skip_to_token() is not none { fail @expected("the end of the line") }
+}

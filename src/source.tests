@@ -1,0 +1,30 @@
+test "comments and blank lines are left out, and the rest keep their numbers" {
+  found = lines("\u{feff}one # note\r\n\n  # only a note\n\ttwo\n")
+  expect found.map(line => (line.number, line.is_indented)) == [(1, false), (4, true)]
+}
+
+test "a line is read a piece at a time" {
+  var line = lines("Pick Épée-Master,Hunter's_Eye >=12")[0]
+  expect not line.eat("pic") and line.eat("pick")
+  expect line.names("a name") == ["Épée-Master", "Hunter's_Eye"]
+  expect line.end() fails SyntaxError {
+    line: 1,
+    message: "expected the end of the line, but found `>=12`",
+  }
+
+  line.symbol(">=")
+  expect line.positive() == 12
+  expect line.name("a name") fails SyntaxError { line: 1, message: "expected a name" }
+}
+
+test "a number out of range is refused" {
+  text = each("0", "-1", "1000001", "99999999999999999999999", "3rd")
+  var line = lines(text)[0]
+  expect line.positive() fails SyntaxError {
+    line: 1,
+    message: "expected a number from 1 to 1000000, but found `{text}`",
+  }
+}
+
+expect lines("fine\nred \u{1b}[31m") fails SyntaxError { line: 2, .. }
+expect key("ÉPÉE") == key("e\u{301}pe\u{301}e")
