@@ -1,0 +1,44 @@
+test "a history keeps its choices in the order they were written" {
+  history = parse("""
+    character Mira of the Vale  # a comment
+    level 1 Warden
+      pick skill: Climb, Lore
+      retrain Lore to Swim
+    level 2 Seer
+    """)
+  expect history.name == "Mira of the Vale"
+  expect history.levels == [
+    Level {
+      line: 2,
+      class: "Warden",
+      choices: [
+        :pick(Pick { line: 3, group: "skill", ability: "Climb" }),
+        :pick(Pick { line: 3, group: "skill", ability: "Lore" }),
+        :retrain(Trade { line: 4, given_up: "Lore", replacement: "Swim" }),
+      ],
+    },
+    Level { line: 5, class: "Seer", choices: [] },
+  ]
+}
+
+fn error_in(text: Str) -> Text {
+  _ = parse(text) catch e { return "{e.line}: {e.message}" }
+  "no error"
+}
+
+test "a history that can't be understood is refused, with its line" {
+  expect error_in("") == "1: expected `character`"
+  expect error_in("game X") == "1: expected `character`, but found `game X`"
+  expect error_in("character") == "1: expected the character's name"
+  expect error_in("character A") == "1: expected `level 1` after this line"
+  expect error_in("character A\npick a: B") == "2: expected `level 1`, but found `pick a: B`"
+  expect error_in("character A\nlevel 1") == "2: expected a class"
+
+  start = "character A\nlevel 1 W\n"
+  expect error_in(start + "level 3 W") == "3: expected level 2, but found level 3"
+  expect error_in(start + "level 1 W") == "3: expected level 2, but found level 1"
+  expect error_in(start + "pick B") == "3: expected `:`"
+  expect error_in(start + "pick a: B C") == "3: expected the end of the line, but found `C`"
+  expect error_in(start + "retrain B C") == "3: expected `to`, but found `C`"
+  expect error_in(start + "buy B") == "3: expected `level`, `pick` or `retrain`, but found `buy B`"
+}
