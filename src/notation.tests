@@ -1,0 +1,50 @@
+fn Ruleset.named(self, name: Str) -> Ability { @abilities[@find(name) else panic("no {name}")] }
+
+test "abilities have groups, limits and offers" {
+  rules = parse("""
+    game A Small Game
+    levels
+      max 5
+      every 2: allows 1 retraining
+    all skill
+      max 3
+    class Warden
+      allows 2 Combat
+    skill Climb
+    talent Cleave: combat, general
+    """)
+  expect rules.game == "A Small Game"
+  expect rules.named("CLEAVE").groups == ["talent", "combat", "general"]
+  expect rules.abilities.map(ability => ability.highest_rank() else 0) == [5, 0, 3, 1]
+  expect rules.named("level").offers.map(offer => (offer.count, offer.slot)) == [(1, :retraining)]
+  expect rules.named("Warden").offers.map(offer => (offer.count, offer.slot))
+    == [(2, :pick("combat"))]
+}
+
+// The first line of `body` is line 2.
+fn error_in(body: Str) -> Text {
+  _ = parse("game G\n" + body) catch e { return "{e.line}: {e.message}" }
+  "no error"
+}
+
+expect parse("") fails SyntaxError { line: 1, message: "expected `game`" }
+expect parse("game") fails SyntaxError { line: 1, message: "expected the game's name" }
+
+test "a mistake in a heading is refused" {
+  expect error_in("spell Light").starts_with("2: expected `levels`, `class`")
+  expect error_in("skill A\ntalent a") == "3: the name a is already taken"
+  expect error_in("talent Level") == "2: the name Level is already taken"
+  expect error_in("talent Great Cleave") == "2: expected the end of the line, but found `Cleave`"
+  expect error_in("talent A: skill") == "2: `skill` is built in, so it can't name a group"
+  expect error_in("all combat") == "2: nothing is in the group combat"
+  expect error_in("  max 3") == "2: this line is indented, but isn't under anything that has rules"
+}
+
+test "a mistake in a limit or an offer is refused" {
+  expect error_in("skill A\n  max 2\nall skill\n  max 3") == "5: A already has a `max`"
+  expect error_in("levels\n  allows 1 combat") == "3: nothing is in the group combat"
+  expect error_in("class A\n  allows 1 class")
+    == "3: the group class has no skill or talent to pick"
+  expect error_in("skill A\n  allows 1 skill")
+    == "3: only `levels` and classes can allow picks and retraining"
+}

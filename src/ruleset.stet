@@ -1,0 +1,40 @@
+// A game's rules, with every name already looked up. src/notation.stet reads them from text.
+import ./schedule { Schedule }
+import ./source { Positive }
+
+pub type AbilityId = index of Ruleset.abilities
+
+pub data Ruleset {
+  game: Text,
+  abilities: List<Ability>,
+  ability_ids: Map<Text, AbilityId>,  // by `source.key`
+}
+
+pub type Kind = level | class | skill | talent
+
+// Anything that's gained a rank at a time. A class's ranks are its levels. The character's level is
+// an ability too, so it offers picks, gives bonuses and meets prerequisites as the others do.
+pub data Ability {
+  name: Text,
+  kind: Kind,
+  groups: List<Text> = [],  // by `source.key`, and including the name of its kind
+  max: Positive? = none,
+  offers: List<Offer> = [],
+}
+
+// What a choice spends: a pick from a group, or a retraining.
+pub type Slot = pick(Text) | retraining
+
+pub data Offer { when: Schedule, count: Positive, slot: Slot }
+
+pub fn Ruleset.find(self, name: Str) -> AbilityId? { @ability_ids.get(source.key(name)) }
+
+pub fn Ruleset.level(self) -> AbilityId { AbilityId.at(@abilities, 0) }
+
+// None if there's no limit.
+pub fn Ability.highest_rank(self) -> Positive? {
+  if @max is none and @kind == :talent { 1 } else { @max }
+}
+
+// Levels and classes come with a `level` line of the history, and can't be picked or retrained.
+pub fn Ability.is_pickable(self) -> Bool { @kind is :skill | :talent }
