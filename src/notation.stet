@@ -1,12 +1,19 @@
 // Reads a ruleset. README.md describes the notation.
-import ./ruleset { Ability, AbilityId, Kind, Offer, Ruleset, Slot }
+import ./ruleset { Ability, AbilityId, Bonus, Kind, Number, NumberId, Offer, Pool, Ruleset, Slot }
 import ./schedule { Schedule }
 import ./source { Line, SyntaxError }
 
 // What the indented lines under a heading apply to.
-type Subject = nothing | ability(AbilityId) | group(Text)
+type Subject = nothing | stat(NumberId) | ability(AbilityId) | group(Text)
 
-type Builder { rules: Ruleset, members: Map<Text, List<AbilityId>> = Map() }
+// The maps are by `source.key`.
+type Builder {
+  rules: Ruleset,
+  members: Map<Text, List<AbilityId>> = Map(),
+  number_ids: Map<Text, NumberId> = Map(),
+  bonus_types: Map<Text, Pool> = Map(),  // an empty pool of each
+  added_stats: Set<NumberId> = Set(),
+}
 
 // All the headings are read first, so a rule can name something that's declared further down.
 pub fn parse(text: Str) -> Ruleset {
@@ -17,7 +24,7 @@ pub fn parse(text: Str) -> Ruleset {
   game = title.rest()
   if game.is_empty() { fail title.expected("the game's name") }
 
-  var builder = Builder { rules: Ruleset { game, abilities: [], ability_ids: Map() } }
+  var builder = Builder { rules: Ruleset { game } }
   _ = builder.add_ability(title, Ability { name: "level", kind: :level })
   var subjects = List<Subject>(), current = Subject.nothing
   for edit line in lines {
@@ -40,7 +47,28 @@ fn Builder.read_heading(edit self, edit line: Line) -> Subject {
     if line.eat(kind.name) { return :ability(@declare(edit line, kind)) }
   }
 
-  fail line.expected("`levels`, `class`, `skill`, `talent` or `all`")
+  if line.eat("stat") { return :stat(@declare_stat(edit line)) }
+  if not line.eat("bonus") {
+    fail line.expected("`levels`, `class`, `skill`, `talent`, `all`, `stat` or `bonus`")
+  }
+
+  @declare_bonus_type(edit line)
+  :nothing
+}
+
+fn Builder.declare_stat(edit self, edit line: Line) -> NumberId {
+  name = line.name("the stat's name")
+  @check_is_new(line, name)
+  @add_number(Number { name, base: if line.eat("base") { line.amount() } else { 0 } })
+}
+
+fn Builder.declare_bonus_type(edit self, edit line: Line) {
+  name = line.name("the type of bonus")
+  key = source.key(name)
+  if @bonus_types.has(key) or key == "to" { fail line.error("the name {name} is already taken") }
+  stacks = line.eat("stacks")
+  if not stacks and not line.eat("largest") { fail line.expected("`stacks` or `largest`") }
+  @bonus_types[key] = Pool { type_name: name, stacks }
 }
 
 fn Builder.declare(edit self, edit line: Line, kind: Kind) -> AbilityId {
@@ -57,7 +85,16 @@ fn Builder.declare(edit self, edit line: Line, kind: Kind) -> AbilityId {
     }
   }
 
-  @add_ability(line, Ability { name, kind, groups })
+  id = @add_ability(line, Ability { name, kind, groups })
+  if kind == :skill { _ = @add_number(Number { name, skill: id }) }
+  id
+}
+
+fn Builder.add_number(edit self, number: Number) -> NumberId {
+  @rules.numbers.push(number)
+  id = NumberId.at(@rules.numbers, @rules.numbers.size - 1)
+  @number_ids[source.key(number.name)] = id
+  id
 }
 
 fn Builder.add_ability(edit self, line: Line, ability: Ability) -> AbilityId {
@@ -70,7 +107,13 @@ fn Builder.add_ability(edit self, line: Line, ability: Ability) -> AbilityId {
 }
 
 fn Builder.check_is_new(self, line: Line, name: Str) {
-  if @rules.find(name) is not none { fail line.error("the name {name} is already taken") }
+  if @rules.find(name) is not none or @number_ids.has(source.key(name)) {
+    fail line.error("the name {name} is already taken")
+  }
+}
+
+fn Builder.number_named(self, line: Line, name: Str) -> NumberId {
+  @number_ids.get(source.key(name)) else fail line.error("no stat or skill is named {name}")
 }
 
 fn Builder.members_of(self, line: Line, group: Str) -> List<AbilityId> {
@@ -81,7 +124,7 @@ fn Builder.members_of(self, line: Line, group: Str) -> List<AbilityId> {
 // and comes here so that a misspelled group is refused even if no lines follow it.
 fn Builder.read_for(edit self, subject: Subject, line: Line) {
   owners: List<AbilityId> = match subject {
-    :nothing => []
+    :nothing | :stat(_) => []
     :ability(id) => [id]
     :group(group) => @members_of(line, group)
   }
@@ -89,6 +132,13 @@ fn Builder.read_for(edit self, subject: Subject, line: Line) {
   if not line.is_indented { return }
   if subject is :nothing {
     fail line.error("this line is indented, but isn't under anything that has rules")
+  }
+
+  if subject is :stat(id) {
+    var rule = copy line
+    rule.keyword("adds")
+    @read_adds(id, edit rule)
+    rule.end()
   }
 
   for owner in owners {
@@ -106,12 +156,64 @@ fn Builder.read_rule(edit self, owner: AbilityId, edit line: Line) {
     return
   }
 
+  if line.eat("adds") {
+    ability = @rules.abilities[owner]
+    if ability.kind != :skill { fail line.error("only stats and skills can add a stat") }
+    return @read_adds(@number_named(line, ability.name), edit line)
+  }
+
   when = schedule.parse(edit line)
   if line.eat("allows") {
     @read_offer(owner, when, edit line)
+  } else if line.eat("gives") {
+    @read_bonus(owner, when, edit line)
   } else {
-    fail line.expected("`allows`")
+    fail line.expected("`allows` or `gives`")
   }
+}
+
+// Stats are added one deep, so no number can depend on itself.
+fn Builder.read_adds(edit self, target: NumberId, edit line: Line) {
+  for name in line.names("a stat") {
+    added = @number_named(line, name)
+    if @rules.numbers[added].skill is not none {
+      fail line.error("{name} is a skill, and only a stat can be added")
+    }
+
+    @added_stats.add(added)
+    if @added_stats.has(target) or not @rules.numbers[added].adds.is_empty() {
+      fail line.error("a stat that's added to another number can't add one itself")
+    }
+
+    edit number = @rules.numbers[target]
+    if number.adds.has(added) { fail line.error("{number.name} already adds {name}") }
+    number.adds.push(added)
+  }
+}
+
+fn Builder.read_bonus(edit self, owner: AbilityId, when: Schedule, edit line: Line) {
+  line.symbol("+")
+  bonus = Bonus { source: owner, when, amount: line.positive() }
+  empty_pool = @read_bonus_type(edit line)
+  var targets = Set<NumberId>()
+  for name in line.names("a stat or a skill") {
+    target = @number_named(line, name)
+    if not targets.add(target) { fail line.error("{name} is listed twice") }
+    edit pools = @rules.numbers[target].pools
+    index = pools.find_where(pool => pool.type_name == empty_pool.type_name) else pools.size
+    if index == pools.size { pools.push(empty_pool) }
+    pools[index].bonuses.push(bonus)
+  }
+}
+
+// Reads `to`, or a type and then `to`.
+fn Builder.read_bonus_type(self, edit line: Line) -> Pool {
+  if line.eat("to") { return Pool { type_name: none, stacks: true } }
+  name = line.name("`to` or a type of bonus")
+  pool = @bonus_types.get(source.key(name))
+    else fail line.error("expected `to` or a type of bonus, but no `bonus` line declares {name}")
+  line.keyword("to")
+  pool
 }
 
 fn Builder.read_offer(edit self, owner: AbilityId, when: Schedule, edit line: Line) {

@@ -48,3 +48,26 @@ test "a mistake in a limit or an offer is refused" {
   expect error_in("skill A\n  allows 1 skill")
     == "3: only `levels` and classes can allow picks and retraining"
 }
+
+test "a mistake in a stat or a bonus is refused" {
+  expect error_in("stat A\nskill A") == "3: the name A is already taken"
+  expect error_in("bonus luck") == "2: expected `stacks` or `largest`"
+  expect error_in("bonus luck stacks\nbonus Luck largest") == "3: the name Luck is already taken"
+  expect error_in("stat A\n  max 3") == "3: expected `adds`, but found `max 3`"
+
+  start = "stat A\ntalent T\n  "
+  expect error_in(start + "gives -1 to A") == "4: expected `+`, but found `-1 to A`"
+  expect error_in(start + "gives +1 to T") == "4: no stat or skill is named T"
+  expect error_in(start + "gives +1 to A, a") == "4: a is listed twice"
+  expect error_in(start + "gives +1 luck to A").ends_with("no `bonus` line declares luck")
+  expect error_in(start + "adds A") == "4: only stats and skills can add a stat"
+}
+
+test "no number can depend on itself" {
+  too_deep = "a stat that's added to another number can't add one itself"
+  expect error_in("stat A\n  adds A") == "3: {too_deep}"
+  expect error_in("stat A\n  adds B\nstat B\n  adds C\nstat C") == "5: {too_deep}"
+  expect error_in("stat B\n  adds C\nstat A\n  adds B\nstat C") == "5: {too_deep}"
+  expect error_in("skill A\n  adds A") == "3: A is a skill, and only a stat can be added"
+  expect error_in("skill A\n  adds B, B\nstat B") == "3: A already adds B"
+}

@@ -1,13 +1,15 @@
 // A game's rules, with every name already looked up. src/notation.stet reads them from text.
 import ./schedule { Schedule }
-import ./source { Positive }
+import ./source { Amount, Positive }
 
 pub type AbilityId = index of Ruleset.abilities
+pub type NumberId = index of Ruleset.numbers
 
 pub data Ruleset {
   game: Text,
-  abilities: List<Ability>,
-  ability_ids: Map<Text, AbilityId>,  // by `source.key`
+  abilities: List<Ability> = [],
+  numbers: List<Number> = [],
+  ability_ids: Map<Text, AbilityId> = Map(),  // by `source.key`
 }
 
 pub type Kind = level | class | skill | talent
@@ -26,6 +28,20 @@ pub data Ability {
 pub type Slot = pick(Text) | retraining
 
 pub data Offer { when: Schedule, count: Positive, slot: Slot }
+
+// A stat, or the total of a skill.
+pub data Number {
+  name: Text,
+  base: Amount = 0,
+  skill: AbilityId? = none,   // whose ranks count toward it
+  adds: List<NumberId> = [],  // stats that add none themselves
+  pools: List<Pool> = [],
+}
+
+// All the bonuses of one type to one number. Those with no type stack.
+pub data Pool { type_name: Text?, stacks: Bool, bonuses: List<Bonus> = [] }
+
+pub data Bonus { source: AbilityId, when: Schedule, amount: Positive }
 
 pub fn Ruleset.find(self, name: Str) -> AbilityId? { @ability_ids.get(source.key(name)) }
 

@@ -1,0 +1,56 @@
+import ./helpers { ranks_in }
+import ./notation
+
+const game = """
+  game G
+  bonus armor largest
+  bonus dodge stacks
+  stat Grace base 1
+  stat Defense base 10
+    adds Grace
+  skill Sneak
+    adds Grace
+  class Monk
+    every 2: gives +1 armor to Defense
+  talent Hide
+    gives +1 armor to Defense
+  talent Mail
+    gives +2 armor to Defense, Sneak
+  talent Ward
+    gives +2 armor to Defense
+  talent Duck
+    gives +1 dodge to Defense
+  talent Weave
+    gives +2 dodge to Defense
+    gives +1 to Grace
+  """
+
+// The total, the counted amounts, and then each bonus that was outdone, with what outdid it.
+fn sum_of(number: Str, names: Str) -> Text {
+  rules = notation.parse(game)
+  index = rules.numbers.find_where(each => each.name == number) else panic("no {number}")
+  breakdown = explain(rules, ranks_in(rules, names), NumberId.at(rules.numbers, index))
+  var text = "{breakdown.total} = {breakdown.counted.map(part => part.amount)}"
+  for lost in breakdown.outdone {
+    text.add(", {lost.part.amount} by {rules.abilities[lost.by].name}")
+  }
+
+  text
+}
+
+test "only the largest bonus of a type that doesn't stack counts, and only once in a tie" {
+  expect sum_of("Defense", "") == "11 = [10, 1]"
+  expect sum_of("Defense", "Hide") == "12 = [10, 1, 1]"
+  expect sum_of("Defense", "Hide Mail") == "13 = [10, 1, 2], 1 by Mail"
+  expect sum_of("Defense", "Ward Mail") == "13 = [10, 1, 2], 2 by Mail"
+}
+
+test "a bonus that grows with ranks competes as one bonus" {
+  expect sum_of("Defense", "Mail Monk Monk Monk") == "13 = [10, 1, 2], 1 by Mail"
+  expect sum_of("Defense", "Mail " + "Monk ".repeat(6)) == "14 = [10, 1, 3], 2 by Monk"
+}
+
+test "other bonuses, ranks and added stats all add up" {
+  expect sum_of("Defense", "Mail Duck Weave") == "17 = [10, 2, 2, 1, 2]"
+  expect sum_of("Sneak", "Sneak Sneak Sneak Weave Mail") == "7 = [3, 2, 2]"
+}
