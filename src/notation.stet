@@ -1,5 +1,7 @@
 // Reads a ruleset. README.md describes the notation.
-import ./ruleset { Ability, AbilityId, Bonus, Kind, Number, NumberId, Offer, Pool, Ruleset, Slot }
+import ./ruleset {
+  Ability, AbilityId, Bonus, Kind, Need, Number, NumberId, Offer, Pool, Ruleset, Slot, Test,
+}
 import ./schedule { Schedule }
 import ./source { Line, SyntaxError }
 
@@ -112,6 +114,10 @@ fn Builder.check_is_new(self, line: Line, name: Str) {
   }
 }
 
+fn Builder.ability_named(self, line: Line, name: Str) -> AbilityId {
+  @rules.find(name) else fail line.error("no class, skill or talent is named {name}")
+}
+
 fn Builder.number_named(self, line: Line, name: Str) -> NumberId {
   @number_ids.get(source.key(name)) else fail line.error("no stat or skill is named {name}")
 }
@@ -167,9 +173,37 @@ fn Builder.read_rule(edit self, owner: AbilityId, edit line: Line) {
     @read_offer(owner, when, edit line)
   } else if line.eat("gives") {
     @read_bonus(owner, when, edit line)
+  } else if line.eat("needs") {
+    @read_need(owner, when, edit line)
   } else {
-    fail line.expected("`allows` or `gives`")
+    fail line.expected("`allows`, `gives` or `needs`")
   }
+}
+
+fn Builder.read_need(edit self, owner: AbilityId, when: Schedule, edit line: Line) {
+  if owner == @rules.level() { fail line.error("levels can't have prerequisites") }
+  var options: List<Test> = [@read_test(edit line)]
+  while line.eat("or") { options.push(@read_test(edit line)) }
+  @rules.abilities[owner].needs.push(Need { when, options })
+}
+
+// Reads `Cleave`, `Warden 3` or `Might >= 3`.
+fn Builder.read_test(self, edit line: Line) -> Test {
+  name = line.name("a prerequisite")
+  if line.eat_symbol(">=") {
+    // Only stats and skills have totals, so for anything else this can only mean its ranks.
+    if @rules.find(name) is some(id) and @rules.abilities[id].kind != :skill {
+      return :ranks(id, line.positive())
+    }
+
+    return :total(@number_named(line, name), line.positive())
+  }
+
+  if @rules.find(name) is none and @number_ids.has(source.key(name)) {
+    fail line.expected("`>=` after the stat {name}")
+  }
+
+  :ranks(@ability_named(line, name), if line.is_at_digit() { line.positive() } else { 1 })
 }
 
 // Stats are added one deep, so no number can depend on itself.

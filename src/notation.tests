@@ -71,3 +71,16 @@ test "no number can depend on itself" {
   expect error_in("skill A\n  adds A") == "3: A is a skill, and only a stat can be added"
   expect error_in("skill A\n  adds B, B\nstat B") == "3: A already adds B"
 }
+
+test "a mistake in a prerequisite is refused" {
+  start = "stat A\ntalent T\n  "
+  expect error_in(start + "needs B") == "4: no class, skill or talent is named B"
+  expect error_in(start + "needs B >= 1") == "4: no stat or skill is named B"
+  expect error_in(start + "needs A 3") == "4: expected `>=` after the stat A, but found `3`"
+  expect error_in(start + "needs A >= 3 or") == "4: expected a prerequisite"
+  expect error_in(start + "needs A >= 3 and T")
+    == "4: expected the end of the line, but found `and T`"
+  expect error_in("talent T\nlevels\n  needs T") == "4: levels can't have prerequisites"
+}
+
+expect parse("game G\ntalent T\n  needs level >= 3") == parse("game G\ntalent T\n  needs level 3")

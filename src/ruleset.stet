@@ -21,8 +21,16 @@ pub data Ability {
   kind: Kind,
   groups: List<Text> = [],  // by `source.key`, and including the name of its kind
   max: Positive? = none,
+  needs: List<Need> = [],
   offers: List<Offer> = [],
 }
+
+// A prerequisite, which any one of its options meets.
+pub data Need { when: Schedule, options: List<Test> }
+
+// Each asks for at least so much. None can ask for less, since retraining relies on a gain never
+// making a prerequisite false.
+pub type Test = ranks(AbilityId, Positive) | total(NumberId, Positive)
 
 // What a choice spends: a pick from a group, or a retraining.
 pub type Slot = pick(Text) | retraining
