@@ -168,6 +168,8 @@ fn Builder.read_rule(edit self, owner: AbilityId, edit line: Line) {
     return @read_adds(@number_named(line, ability.name), edit line)
   }
 
+  if line.eat("excludes") { return @read_exclusions(owner, edit line) }
+
   when = schedule.parse(edit line)
   if line.eat("allows") {
     @read_offer(owner, when, edit line)
@@ -177,6 +179,20 @@ fn Builder.read_rule(edit self, owner: AbilityId, edit line: Line) {
     @read_need(owner, when, edit line)
   } else {
     fail line.expected("`allows`, `gives` or `needs`")
+  }
+}
+
+// Nothing excludes itself, so one line under `all` can make a whole group exclusive.
+fn Builder.read_exclusions(edit self, owner: AbilityId, edit line: Line) {
+  for name in line.names("a class, a skill or a talent") {
+    other = @ability_named(line, name)
+    if owner == @rules.level() or other == @rules.level() {
+      fail line.error("levels can't be excluded")
+    }
+
+    if other == owner { continue }
+    @rules.abilities[owner].excludes.push_unique(other)
+    @rules.abilities[other].excludes.push_unique(owner)
   }
 }
 

@@ -84,3 +84,9 @@ test "a mistake in a prerequisite is refused" {
 }
 
 expect parse("game G\ntalent T\n  needs level >= 3") == parse("game G\ntalent T\n  needs level 3")
+
+test "an exclusion is between two different abilities" {
+  rules = parse("game G\ntalent A\ntalent B\nall talent\n  excludes A, B")
+  expect rules.named("A").excludes.map(id => rules.abilities[id].name) == ["B"]
+  expect error_in("talent T\n  excludes level") == "3: levels can't be excluded"
+}

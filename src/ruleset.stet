@@ -22,6 +22,7 @@ pub data Ability {
   groups: List<Text> = [],  // by `source.key`, and including the name of its kind
   max: Positive? = none,
   needs: List<Need> = [],
+  excludes: List<AbilityId> = [],  // each of which excludes this one too
   offers: List<Offer> = [],
 }
 

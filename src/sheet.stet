@@ -1,0 +1,42 @@
+// What a character has, and what stands in the way of the next rank of an ability.
+import ./prerequisites { Gain }
+import ./ranks { Ranks }
+import ./ruleset { AbilityId, Need, Ruleset }
+
+pub type Sheet {
+  pub readonly gains: List<Gain>,  // in the order they were made
+  pub readonly active: Ranks,      // the ranks that give bonuses and meet prerequisites
+}
+
+pub type Obstacle = at_max(Int) | conflict(AbilityId) | unmet(Need)
+
+pub fn Sheet.new() -> Sheet { Sheet { gains: [], active: Ranks.new() } }
+
+pub fn Sheet.taken(self, ability: AbilityId) -> Size {
+  @gains.count(gain => gain.ability == ability)
+}
+
+pub fn Sheet.next_gain(self, ability: AbilityId) -> Gain {
+  Gain { ability, rank: @taken(ability) + 1 }
+}
+
+// Every reason why the character can't have this gain now, and not just the first.
+pub fn Sheet.obstacles(self, rules: Ruleset, gain: Gain) -> List<Obstacle> {
+  ability = rules.abilities[gain.ability]
+  var found = List<Obstacle>()
+  if ability.highest_rank() is some(highest) and gain.rank > highest {
+    found.push(:at_max(highest))
+  }
+
+  for other in ability.excludes {
+    if @taken(other) > 0 { found.push(:conflict(other)) }
+  }
+
+  for need in prerequisites.unmet(rules, @active, gain) { found.push(:unmet(need)) }
+  found
+}
+
+pub fn Sheet.add(edit self, gain: Gain) {
+  @gains.push(gain)
+  @active.set(gain.ability, gain.rank)
+}
