@@ -19,6 +19,7 @@ pub type Reason =
   | not_in_group(AbilityId, Text)
   | no_slot(Shortage)
   | at_max(AbilityId, Int)
+  | suspended(AbilityId)
   | conflict(AbilityId, AbilityId)
   | unmet(Gain, List<Lack>)  // one lack for each option of the prerequisite
 
@@ -41,6 +42,7 @@ pub fn Event.is_violation(self) -> Bool {
 pub fn reasons_against(rules: Ruleset, current: Sheet, gain: Gain) -> List<Reason> {
   current.obstacles(rules, gain).map(obstacle => match obstacle {
     :at_max(highest) => Reason.at_max(gain.ability, highest)
+    :suspended => Reason.suspended(gain.ability)
     :conflict(other) => Reason.conflict(gain.ability, other)
     :unmet(need) => Reason.unmet(gain, lacks(rules, current, need))
   })

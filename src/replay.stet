@@ -101,6 +101,6 @@ fn Character.attempt(
   gain = @sheet.next_gain(ability)
   reasons = known + events.reasons_against(rules, @sheet, gain)
   if not reasons.is_empty() { return :refused(attempt, reasons) }
-  @sheet.add(gain)
+  @sheet.add(rules, gain)
   :gained(gain, slot)
 }

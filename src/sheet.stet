@@ -1,4 +1,5 @@
-// What a character has, and what stands in the way of the next rank of an ability.
+// What a character has, and what stands in the way of the next rank of an ability. A gain that's
+// on the sheet but isn't active is suspended.
 import ./prerequisites { Gain }
 import ./ranks { Ranks }
 import ./ruleset { AbilityId, Need, Ruleset }
@@ -8,7 +9,7 @@ pub type Sheet {
   pub readonly active: Ranks,      // the ranks that give bonuses and meet prerequisites
 }
 
-pub type Obstacle = at_max(Int) | conflict(AbilityId) | unmet(Need)
+pub type Obstacle = at_max(Int) | suspended | conflict(AbilityId) | unmet(Need)
 
 pub fn Sheet.new() -> Sheet { Sheet { gains: [], active: Ranks.new() } }
 
@@ -28,6 +29,7 @@ pub fn Sheet.obstacles(self, rules: Ruleset, gain: Gain) -> List<Obstacle> {
     found.push(:at_max(highest))
   }
 
+  if @active.of(gain.ability) + 1 < gain.rank { found.push(:suspended) }
   for other in ability.excludes {
     if @taken(other) > 0 { found.push(:conflict(other)) }
   }
@@ -36,7 +38,14 @@ pub fn Sheet.obstacles(self, rules: Ruleset, gain: Gain) -> List<Obstacle> {
   found
 }
 
-pub fn Sheet.add(edit self, gain: Gain) {
+// This also ends any suspension that the gain makes good.
+pub fn Sheet.add(edit self, rules: Ruleset, gain: Gain) {
   @gains.push(gain)
-  @active.set(gain.ability, gain.rank)
+  @active = prerequisites.settle(rules, @gains, @active)
+}
+
+// The sheet with one gain gone, and all that depended on it suspended.
+pub fn Sheet.without(self, rules: Ruleset, gone: Gain) -> Sheet {
+  gains = @gains.filter(gain => gain != gone)
+  Sheet { gains, active: prerequisites.settle(rules, gains, Ranks.new()) }
 }
