@@ -1,6 +1,6 @@
 // What the replay finds. An event holds the facts as they stood then, so that no later gain can
 // change how it's explained.
-import ./history { Pick }
+import ./history { Pick, Trade }
 import ./numbers { Breakdown }
 import ./prerequisites { Gain }
 import ./ruleset { AbilityId, Need, NumberId, Ruleset, Slot }
@@ -8,9 +8,18 @@ import ./sheet { Sheet }
 
 pub data Event { line: Int, outcome: Outcome }
 
-pub type Outcome = gained(Gain, Slot?) | refused(Attempt, List<Reason>) | unspent(Slot, Int)
+pub type Outcome =
+  | gained(Gain, Slot?)
+  | traded(Gain, Gain)  // the first for the second
+  | refused(Attempt, List<Reason>)
+  | stranded(Stranded)
+  | restored(Gain)
+  | unspent(Slot, Int)
 
-pub type Attempt = level(Int) | class(Text) | pick(Pick)
+// Ranks of one ability that a retraining has suspended, from `lowest` up to `highest_rank`.
+pub data Stranded { given_up: Gain, lowest: Gain, highest_rank: Size, unmet: List<List<Lack>> }
+
+pub type Attempt = level(Int) | class(Text) | pick(Pick) | retrain(Trade)
 
 pub type Reason =
   | unknown(Text)
@@ -18,6 +27,9 @@ pub type Reason =
   | not_pickable(AbilityId)
   | not_in_group(AbilityId, Text)
   | no_slot(Shortage)
+  | not_held(AbilityId)
+  | permanent(AbilityId)
+  | same_ability
   | at_max(AbilityId, Int)
   | suspended(AbilityId)
   | conflict(AbilityId, AbilityId)
@@ -27,14 +39,15 @@ pub data Shortage { slot: Slot, allowed: Int, was_class_refused: Bool }
 
 pub type Lack = ranks(RankLack) | total(TotalLack)
 
-pub data RankLack { ability: AbilityId, least: Int, active: Int }
+pub data RankLack { ability: AbilityId, least: Int, active: Int, taken: Int }
 
-pub data TotalLack { number: NumberId, least: Int, now: Breakdown }
+// `before` is the number before the retraining that lowered it, if one has just done so.
+pub data TotalLack { number: NumberId, least: Int, now: Breakdown, before: Breakdown? }
 
 pub fn Event.is_violation(self) -> Bool {
   match @outcome {
-    :refused(_, _) => true
-    :gained(_, _) | :unspent(_, _) => false
+    :refused(_, _) | :stranded(_) => true
+    :gained(_, _) | :traded(_, _) | :restored(_) | :unspent(_, _) => false
   }
 }
 
@@ -44,15 +57,36 @@ pub fn reasons_against(rules: Ruleset, current: Sheet, gain: Gain) -> List<Reaso
     :at_max(highest) => Reason.at_max(gain.ability, highest)
     :suspended => Reason.suspended(gain.ability)
     :conflict(other) => Reason.conflict(gain.ability, other)
-    :unmet(need) => Reason.unmet(gain, lacks(rules, current, need))
+    :unmet(need) => Reason.unmet(gain, lacks(rules, current, current, need))
   })
 }
 
-fn lacks(rules: Ruleset, current: Sheet, need: Need) -> List<Lack> {
+// Every ability that was in effect before a trade, and has a suspended rank because of it.
+pub fn stranded(rules: Ruleset, before: Sheet, after: Sheet, given_up: Gain) -> List<Stranded> {
+  after.lowest_lost(before).map(lowest => Stranded {
+    given_up,
+    lowest,
+    highest_rank: min(before.active.of(lowest.ability), after.taken(lowest.ability)),
+    unmet: prerequisites.unmet(rules, after.active, lowest)
+      .map(need => lacks(rules, before, after, need)),
+  })
+}
+
+fn lacks(rules: Ruleset, earlier: Sheet, current: Sheet, need: Need) -> List<Lack> {
   need.options.map(test => match test {
-    :ranks(ability, least) =>
-      Lack.ranks(RankLack { ability, least, active: current.active.of(ability) })
-    :total(number, least) =>
-      Lack.total(TotalLack { number, least, now: numbers.explain(rules, current.active, number) })
+    :ranks(ability, least) => {
+      active = current.active.of(ability)
+      Lack.ranks(RankLack { ability, least, active, taken: current.taken(ability) })
+    }
+    :total(number, least) => {
+      now = numbers.explain(rules, current.active, number)
+      before = numbers.explain(rules, earlier.active, number)
+      Lack.total(TotalLack {
+        number,
+        least,
+        now,
+        before: if before.total > now.total { before } else { none },
+      })
+    }
   })
 }

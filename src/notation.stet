@@ -168,6 +168,11 @@ fn Builder.read_rule(edit self, owner: AbilityId, edit line: Line) {
     return @read_adds(@number_named(line, ability.name), edit line)
   }
 
+  if line.eat("permanent") {
+    @rules.abilities[owner].is_permanent = true
+    return
+  }
+
   if line.eat("excludes") { return @read_exclusions(owner, edit line) }
 
   when = schedule.parse(edit line)
@@ -178,7 +183,7 @@ fn Builder.read_rule(edit self, owner: AbilityId, edit line: Line) {
   } else if line.eat("needs") {
     @read_need(owner, when, edit line)
   } else {
-    fail line.expected("`allows`, `gives` or `needs`")
+    fail line.expected("a rule, such as `needs`, `gives` or `allows`")
   }
 }
 

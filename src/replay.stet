@@ -1,13 +1,18 @@
 // Replays a history a level at a time. A refused choice spends its pick and gives nothing, and the
 // replay goes on from what the character legally has.
 import ./events { Attempt, Event, Outcome, Reason, Shortage }
-import ./history { Level, Pick }
+import ./history { Choice, Level, Pick, Trade }
 import ./prerequisites { Gain }
 import ./ruleset { AbilityId, Ruleset, Slot }
 import ./sheet { Sheet }
 import ./source
 
-pub type Character { pub readonly sheet: Sheet, pub readonly level_count: Int = 0 }
+pub type Character {
+  pub readonly sheet: Sheet,
+  pub readonly level_count: Int = 0,
+  // The group of the pick that paid for each skill and talent, which a replacement has to be in.
+  paid_with: Map<Gain, Text> = Map(),
+}
 
 // The picks and retrainings of one level. They don't carry over.
 type Budget {
@@ -40,6 +45,7 @@ pub fn Character.new() -> Character { Character { sheet: Sheet.new() } }
 pub fn Character.advance(edit self, rules: Ruleset, level: Level) -> List<Event> {
   @level_count += 1
   var budget = Budget {}
+  suspended = @sheet.suspended()
   var outcomes: List<Outcome> = [@attempt(rules, :level(@level_count), rules.level(), none, [])]
   if outcomes[0] is :gained(_, _) { outcomes.push(@take_class(rules, level.class)) }
   for outcome in outcomes {
@@ -50,13 +56,8 @@ pub fn Character.advance(edit self, rules: Ruleset, level: Level) -> List<Event>
     }
   }
 
-  var log = outcomes.map(outcome => Event { line: level.line, outcome })
-  for choice in level.choices {
-    match choice {
-      :pick(pick) => log.push(Event { line: pick.line, outcome: @pick(rules, pick, edit budget) })
-      :retrain(_) => panic("retraining isn't built yet")
-    }
-  }
+  var log = on_line(level.line, outcomes + @restored(suspended))
+  for choice in level.choices { log.append(@choose(rules, choice, edit budget)) }
 
   for slot, allowed in budget.allowed {
     left = allowed - (budget.spent.get(slot) else 0)
@@ -66,6 +67,24 @@ pub fn Character.advance(edit self, rules: Ruleset, level: Level) -> List<Event>
   }
 
   log
+}
+
+fn on_line(line: Int, outcomes: [Outcome]) -> List<Event> {
+  outcomes.map(outcome => Event { line, outcome })
+}
+
+fn Character.choose(edit self, rules: Ruleset, choice: Choice, edit budget: Budget) -> List<Event> {
+  suspended = @sheet.suspended()
+  (line, outcomes) = match choice {
+    :pick(pick) => (pick.line, List.filled(1, @pick(rules, pick, edit budget)))
+    :retrain(trade) => (trade.line, @retrain(rules, trade, edit budget))
+  }
+
+  on_line(line, outcomes + @restored(suspended))
+}
+
+fn Character.restored(self, suspended: [Gain]) -> List<Outcome> {
+  suspended.filter(gain => @sheet.is_active(gain)).map(gain => Outcome.restored(gain))
 }
 
 fn Character.take_class(edit self, rules: Ruleset, name: Str) -> Outcome {
@@ -80,6 +99,48 @@ fn Character.pick(edit self, rules: Ruleset, pick: Pick, edit budget: Budget) ->
   ability =
     rules.find(pick.ability) else return :refused(:pick(pick), reasons + [:unknown(pick.ability)])
   @attempt(rules, :pick(pick), ability, :pick(group), reasons + misfits(rules, ability, group))
+}
+
+// The replacement is judged without the pick that's given up, and without all that rested on it. If
+// it's refused, nothing is given up. What's stranded is found once the replacement is in place,
+// since that may meet the same prerequisites.
+fn Character.retrain(
+  edit self,
+  rules: Ruleset,
+  trade: Trade,
+  edit budget: Budget,
+) -> List<Outcome> {
+  var reasons = budget.spend(:retraining)
+  reasons += @reasons_to_keep(rules, trade.given_up)
+  if rules.find(trade.replacement) is none { reasons.push(:unknown(trade.replacement)) }
+  (some(old_ability), some(new_ability)) = (
+    rules.find(trade.given_up),
+    rules.find(trade.replacement),
+  ) else return [:refused(:retrain(trade), reasons)]
+
+  given_up = Gain { ability: old_ability, rank: @sheet.taken(old_ability) }
+  group = @paid_with.get(given_up) else return [:refused(:retrain(trade), reasons)]
+  var after = @sheet.without(rules, given_up)
+  gain = after.next_gain(new_ability)
+  if new_ability == old_ability { reasons.push(:same_ability) }
+  reasons += misfits(rules, new_ability, group) + events.reasons_against(rules, after, gain)
+  if not reasons.is_empty() { return [:refused(:retrain(trade), reasons)] }
+
+  after.add(rules, gain)
+  stranded = events.stranded(rules, @sheet, after, given_up).map(each => Outcome.stranded(each))
+  @sheet = after
+  @paid_with[gain] = group
+  _ = @paid_with.swap_remove(given_up)
+  [Outcome.traded(given_up, gain)] + stranded
+}
+
+// Why the ability with this name can't be given up.
+fn Character.reasons_to_keep(self, rules: Ruleset, name: Str) -> List<Reason> {
+  ability = rules.find(name) else return [:unknown(name)]
+  if not rules.abilities[ability].is_pickable() { return [:not_pickable(ability)] }
+  if @sheet.taken(ability) == 0 { return [:not_held(ability)] }
+  if rules.abilities[ability].is_permanent { return [:permanent(ability)] }
+  []
 }
 
 // Why a pick from `group` can't be spent on this ability.
@@ -102,5 +163,6 @@ fn Character.attempt(
   reasons = known + events.reasons_against(rules, @sheet, gain)
   if not reasons.is_empty() { return :refused(attempt, reasons) }
   @sheet.add(rules, gain)
+  if slot is some(:pick(group)) { @paid_with[gain] = group }
   :gained(gain, slot)
 }

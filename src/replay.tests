@@ -117,3 +117,107 @@ test "a level past the last gives nothing" {
     and found.active("level") == 3
     and found.active("Warden") == 3
 }
+
+const retraining_game = """
+  game G
+  stat Might
+  levels
+    allows 4 talent
+    allows 2 skill
+    allows 1 combat
+    from 2: allows 1 retraining
+  class Warden
+  class Knight
+    needs Sweep
+    gives +5 to Might
+  skill Climb
+  skill Swim
+  talent Giant
+    permanent
+  talent Strong
+    gives +2 to Might
+  talent Brawny
+    gives +2 to Might
+  talent Cleave: combat
+    needs Might >= 2
+  talent Sweep: combat
+    needs Cleave
+  talent Leap
+    needs Climb 2
+  talent Veteran
+    needs level 2
+  talent Calm
+    excludes Strong
+  """
+
+// Level 1 is on line 2, its picks are on line 3, and level 2 is on line 4.
+fn retrained(picks: Str, later: Str) -> Audit {
+  audit(retraining_game, "level 1 Warden; pick {picks}; level 2 Warden; {later}")
+}
+
+fn Audit.stranded(self) -> List<Text> {
+  @log.filter_map(event => if event.outcome is :stranded(lost) {
+    copy @rules.abilities[lost.lowest.ability].name
+  } else {
+    none
+  })
+}
+
+test "retraining exposes the whole chain, even a class whose bonus would hold it up" {
+  found = retrained("talent: Strong, Cleave, Sweep", "level 3 Knight; retrain Strong to Calm")
+  expect found.stranded() == ["Cleave", "Sweep", "Knight"] and found.violation_lines() == [6, 6, 6]
+  expect found.active("Calm") == 1 and found.active("Knight") == 0 and found.active("level") == 3
+}
+
+test "a replacement that meets the same prerequisite strands nothing" {
+  found = retrained("talent: Strong, Cleave, Sweep", "retrain Strong to Brawny")
+  expect found.violation_lines() == []
+    and found.active("Sweep") == 1
+    and found.active("Strong") == 0
+}
+
+test "a replacement can't rest on what's given up, and a refused trade changes nothing" {
+  found = retrained("talent: Strong, Cleave", "retrain {each("Strong", "Cleave")} to Sweep")
+  expect found.reasons_on(5) is [:unmet(_, _)] and found.stranded() == []
+  expect found.active("Strong") == 1 and found.active("Cleave") == 1 and found.active("Sweep") == 0
+}
+
+test "a replacement is judged on the day of the trade" {
+  expect retrained("talent: Strong", "retrain Strong to Veteran").violation_lines() == []
+}
+
+test "a later gain restores what was stranded, and the violation stands" {
+  found = retrained("talent: Strong, Cleave, Sweep", "retrain Strong to Calm; pick talent: Brawny")
+  expect found.violation_lines() == [5, 5] and found.active("Sweep") == 1
+  expect found.log.count(event => event.line == 6 and event.outcome is :restored(_)) == 2
+}
+
+test "what's already suspended isn't reported again, and can be traded away" {
+  found = retrained(
+    "talent: Strong, Cleave, Sweep",
+    "retrain Strong to Calm; level 3 Warden; retrain Cleave to Veteran",
+  )
+  expect found.violation_lines() == [5, 5] and found.active("Veteran") == 1
+}
+
+test "a skill gives up its highest rank" {
+  found = retrained("skill: Climb, Climb", "pick talent: Leap; retrain Climb to Swim")
+  expect found.stranded() == ["Leap"] and found.active("Climb") == 1 and found.active("Swim") == 1
+}
+
+test "a replacement has to be in the group of the pick that it takes over" {
+  expect retrained("skill: Climb", "retrain Climb to Calm").reasons_on(5) is [:not_in_group(_, _)]
+  found = retrained("talent: Strong", "pick combat: Cleave; retrain Cleave to Veteran")
+  expect found.reasons_on(6) is [:not_in_group(_, _)]
+}
+
+test "each other mistake in a retraining is refused" {
+  picks = "talent: Strong, Giant"
+  expect retrained(picks, "retrain Giant to Veteran").reasons_on(5) is [:permanent(_)]
+  expect retrained(picks, "retrain Brawny to Veteran").reasons_on(5) is [:not_held(_)]
+  expect retrained(picks, "retrain Warden to Knight").reasons_on(5) is [:not_pickable(_)]
+  expect retrained(picks, "retrain Strong to strong").reasons_on(5) == [:same_ability]
+  expect retrained(picks, "retrain A to B").reasons_on(5) == [:unknown("A"), :unknown("B")]
+  expect retrained(picks, "retrain Strong to Calm; retrain Calm to Brawny").reasons_on(6)
+    is [:no_slot(_)]
+}

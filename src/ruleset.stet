@@ -21,6 +21,7 @@ pub data Ability {
   kind: Kind,
   groups: List<Text> = [],  // by `source.key`, and including the name of its kind
   max: Positive? = none,
+  is_permanent: Bool = false,
   needs: List<Need> = [],
   excludes: List<AbilityId> = [],  // each of which excludes this one too
   offers: List<Offer> = [],

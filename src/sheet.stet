@@ -49,3 +49,15 @@ pub fn Sheet.without(self, rules: Ruleset, gone: Gain) -> Sheet {
   gains = @gains.filter(gain => gain != gone)
   Sheet { gains, active: prerequisites.settle(rules, gains, Ranks.new()) }
 }
+
+// For each ability that has had a rank suspended since `earlier`, the lowest such rank.
+pub fn Sheet.lowest_lost(self, earlier: Sheet) -> List<Gain> {
+  @gains.filter(
+    gain => @active.of(gain.ability) + 1 == gain.rank
+      and gain.rank <= earlier.active.of(gain.ability)
+  )
+}
+
+pub fn Sheet.is_active(self, gain: Gain) -> Bool { gain.rank <= @active.of(gain.ability) }
+
+pub fn Sheet.suspended(self) -> List<Gain> { @gains.filter(gain => not @is_active(gain)) }
