@@ -39,7 +39,7 @@ pub data Shortage { slot: Slot, allowed: Int, was_class_refused: Bool }
 
 pub type Lack = ranks(RankLack) | total(TotalLack)
 
-pub data RankLack { ability: AbilityId, least: Int, active: Int, taken: Int }
+pub data RankLack { ability: AbilityId, least: Size, active: Int, taken: Int }
 
 // `before` is the number before the retraining that lowered it, if one has just done so.
 pub data TotalLack { number: NumberId, least: Int, now: Breakdown, before: Breakdown? }

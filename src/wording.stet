@@ -1,0 +1,155 @@
+// Puts events and numbers into words.
+import ./events { Attempt, Lack, Outcome, RankLack, Reason, Shortage, Stranded, TotalLack }
+import ./numbers { Breakdown, Part }
+import ./prerequisites { Gain }
+import ./ruleset { AbilityId, Ruleset, Slot }
+
+fn name_of(rules: Ruleset, ability: AbilityId) -> Str { rules.abilities[ability].name }
+
+// An ability that can only be taken once is shown without its rank.
+pub fn gain(rules: Ruleset, gained: Gain) -> Text {
+  ability = rules.abilities[gained.ability]
+  if ability.highest_rank() == 1 and gained.rank == 1 { return ability.name }
+  "{ability.name} {gained.rank}"
+}
+
+// As in "13 = 10 base + 2 Grace + 1 Hide (armor)".
+pub fn sum(rules: Ruleset, breakdown: Breakdown) -> Text {
+  if breakdown.counted.is_empty() { return "{breakdown.total}" }
+  "{breakdown.total} = {breakdown.counted.map(each => part(rules, each)).join(" + ")}"
+}
+
+pub fn part(rules: Ruleset, shown: Part) -> Text {
+  match shown.origin {
+    :base => "{shown.amount} base"
+    :ranks => shown.amount.with_noun("rank", "ranks")
+    :stat(id) => "{shown.amount} {rules.numbers[id].name}"
+    :bonus(grant) => {
+      var notes = List<Text>()
+      if grant.type_name is some(type_name) { notes.push(type_name) }
+      if grant.times > 1 { notes.push("{grant.times} x {grant.each}") }
+      text = "{shown.amount} {name_of(rules, grant.source)}"
+      if notes.is_empty() { text } else { "{text} ({notes.join(", ")})" }
+    }
+  }
+}
+
+// A headline, and then the lines that explain it.
+pub fn outcome(rules: Ruleset, happened: Outcome) -> List<Text> {
+  match happened {
+    :gained(gained, some(slot)) => ["picked {gain(rules, gained)} ({slot_name(slot)})"]
+    :gained(gained, none) => ["advanced to {gain(rules, gained)}"]
+    :traded(given_up, gained) => ["retrained {gain(rules, given_up)} to {gain(rules, gained)}"]
+    :refused(attempt, reasons) => refused(rules, attempt, reasons)
+    :stranded(lost) => stranded(rules, lost)
+    :restored(gained) => [
+      "{gain(rules, gained)} has its prerequisites again, and is back in effect",
+    ]
+    :unspent(slot, count) => ["left {slots(slot, count)} unspent"]
+  }
+}
+
+fn slot_name(slot: Slot) -> Text {
+  match slot {
+    :pick(group) => "{group} pick"
+    :retraining => "retraining"
+  }
+}
+
+fn slots(slot: Slot, count: Int) -> Text { count.with_noun(slot_name(slot), "{slot_name(slot)}s") }
+
+fn refused(rules: Ruleset, attempt: Attempt, reasons: [Reason]) -> List<Text> {
+  var lines: List<Text> = [refusal(attempt)]
+  for why in reasons { lines.append(reason(rules, why)) }
+  if attempt is :retrain(trade) and reasons.any(why => why is :unmet(_, _) | :suspended(_)) {
+    lines.push("a replacement is judged as if {trade.given_up} were already given up")
+  }
+
+  lines
+}
+
+fn refusal(attempt: Attempt) -> Text {
+  match attempt {
+    :level(number) => "can't advance to level {number}"
+    :class(name) => "can't take a level of {name}"
+    :pick(pick) => "can't pick {pick.ability} ({pick.group} pick)"
+    :retrain(trade) => "can't retrain {trade.given_up} to {trade.replacement}"
+  }
+}
+
+fn stranded(rules: Ruleset, lost: Stranded) -> List<Text> {
+  higher = if lost.highest_rank > lost.lowest.rank { " to {lost.highest_rank}" } else { "" }
+  headline = "giving up {gain(rules, lost.given_up)} suspends {gain(rules, lost.lowest)}{higher}"
+  List.filled(1, headline) + lost.unmet.flat_map(lacks => unmet(rules, lost.lowest, lacks))
+}
+
+fn reason(rules: Ruleset, why: Reason) -> List<Text> {
+  text: Text = match why {
+    :unknown(name) => "no class, skill or talent is named {name}"
+    :not_a_class(id) => "{name_of(rules, id)} isn't a class"
+    :not_pickable(id) => "{name_of(rules, id)} isn't a skill or a talent"
+    :not_in_group(id, group) =>
+      "{name_of(rules, id)} isn't allowed for the {group} pick that would pay for it"
+    :no_slot(shortage) => no_slot(shortage)
+    :not_held(id) => "the character doesn't have {name_of(rules, id)}"
+    :permanent(id) => "{name_of(rules, id)} is permanent"
+    :same_ability => "a pick has to be traded for a different one"
+    :at_max(id, 1) => "{name_of(rules, id)} can only be taken once"
+    :at_max(id, highest) => "{name_of(rules, id)} can't go above {highest}"
+    :suspended(id) => "{name_of(rules, id)} can't gain a rank while one is suspended"
+    :conflict(id, other) => "{name_of(rules, id)} can't be combined with {name_of(rules, other)}"
+    :unmet(wanted, lacks) => return unmet(rules, wanted, lacks)
+  }
+
+  [text]
+}
+
+fn no_slot(shortage: Shortage) -> Text {
+  level = if shortage.was_class_refused { "with no class gained, this level" } else { "this level" }
+  if shortage.allowed == 0 { return "{level} allows no {slot_name(shortage.slot)}" }
+  "{level} allows only {slots(shortage.slot, shortage.allowed)}, already spent"
+}
+
+// The prerequisite as the ruleset has it, and then how each of its options falls short.
+fn unmet(rules: Ruleset, wanted: Gain, lacks: [Lack]) -> List<Text> {
+  options = lacks.map(lack => match lack {
+    :ranks(short) => gain(rules, Gain { ability: short.ability, rank: short.least })
+    :total(short) => "{rules.numbers[short.number].name} >= {short.least}"
+  })
+
+  var lines: List<Text> = ["{gain(rules, wanted)} needs {options.join(" or ")}"]
+  for lack in lacks {
+    match lack {
+      :ranks(short) => lines.push("  {rank_lack(rules, short)}")
+      :total(short) => lines.extend(total_lack(rules, short).map(line => "  {line}"))
+    }
+  }
+
+  lines
+}
+
+fn rank_lack(rules: Ruleset, short: RankLack) -> Text {
+  name = name_of(rules, short.ability)
+  if short.taken == 0 { return "the character doesn't have {name}" }
+  if short.active == 0 { return "{name} is suspended" }
+  suspended = if short.taken > short.active {
+    ", with {short.taken - short.active} more suspended"
+  } else {
+    ""
+  }
+
+  "the character has only {name} {short.active}{suspended}"
+}
+
+fn total_lack(rules: Ruleset, short: TotalLack) -> List<Text> {
+  var lines: List<Text> = ["{rules.numbers[short.number].name} is {sum(rules, short.now)}"]
+  lines.append(not_counted(rules, short.now))
+  if short.before is some(before) { lines.push("before the trade it was {sum(rules, before)}") }
+  lines
+}
+
+pub fn not_counted(rules: Ruleset, breakdown: Breakdown) -> List<Text> {
+  breakdown.outdone.map(
+    lost => "not counted: {part(rules, lost.part)}, which doesn't stack with {name_of(rules, lost.by)}"
+  )
+}

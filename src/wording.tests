@@ -1,0 +1,95 @@
+import ./history
+import ./notation
+import ./replay { Character }
+
+const game = """
+  game G
+  bonus vigor largest
+  stat Might base 1
+  levels
+    max 3
+    allows 3 talent
+    allows 1 retraining
+  class Warden
+    gives +1 vigor to Might
+  class Knight
+    needs Cleave
+  skill Climb
+  talent Giant
+    permanent
+  talent Strong
+    gives +3 vigor to Might
+  talent Cleave
+    needs Might >= 4
+  talent Sweep
+    max 2
+    needs Cleave or level 3
+  talent Calm
+    excludes Strong
+  """
+
+// The violations on the last of these steps, which are separated by semicolons.
+fn told(steps: Str) -> Text {
+  rules = notation.parse(game)
+  var character = Character.new(), lines = List<Text>()
+  for level in history.parse("character C\n" + steps.replace(";", "\n")).levels {
+    for event in character.advance(rules, level) {
+      if event.is_violation() and event.line == steps.count(";") + 2 {
+        lines.append(outcome(rules, event.outcome))
+      }
+    }
+  }
+
+  lines.join("\n")
+}
+
+test "each link in a chain of losses names the one before it" {
+  expect told(
+    "level 1 Warden; pick talent: Strong, Cleave, Sweep; level 2 Warden; pick talent: Sweep; retrain Strong to Calm"
+  ) == """
+    giving up Strong suspends Cleave
+    Cleave needs Might >= 4
+      Might is 3 = 1 base + 2 Warden (vigor, 2 x 1)
+      before the trade it was 4 = 1 base + 3 Strong (vigor)
+    giving up Strong suspends Sweep 1 to 2
+    Sweep 1 needs Cleave or level 3
+      Cleave is suspended
+      the character has only level 2
+    """
+}
+
+test "each reason for a refusal has its words" {
+  expect told("level 1 Bard")
+    == "can't take a level of Bard\nno class, skill or talent is named Bard"
+  expect told("level 1 Climb").ends_with("\nClimb isn't a class")
+  expect told("level 1 Knight")
+    .ends_with("\nKnight 1 needs Cleave\n  the character doesn't have Cleave")
+  expect told("level 1 Knight; pick skill: Climb")
+    .ends_with("\nwith no class gained, this level allows no skill pick")
+  expect told("level 1 Warden; level 2 Warden; level 3 Warden; level 4 Warden")
+    == "can't advance to level 4\nlevel can't go above 3"
+
+  start = "level 1 Warden; pick talent: Strong, Giant; "
+  expect told(start + "pick talent: Calm")
+    == "can't pick Calm (talent pick)\nCalm can't be combined with Strong"
+  expect told(start + "pick talent: Giant").ends_with("\nGiant can only be taken once")
+  expect told(start + "pick talent: Warden").ends_with("\nWarden isn't a skill or a talent")
+  expect told(start + "pick talent: Climb")
+    .ends_with("\nClimb isn't allowed for the talent pick that would pay for it")
+  expect told(start + "pick talent: Cleave, Sweep")
+    .ends_with("\nthis level allows only 3 talent picks, already spent")
+  expect told(start + "retrain Giant to Cleave")
+    == "can't retrain Giant to Cleave\nGiant is permanent"
+  expect told(start + "retrain Calm to Cleave").ends_with("\nthe character doesn't have Calm")
+  expect told(start + "retrain Strong to Strong")
+    .ends_with("\na pick has to be traded for a different one")
+}
+
+test "a refused replacement says what it was judged without" {
+  expect told("level 1 Warden; pick talent: Strong; retrain Strong to Cleave") == """
+    can't retrain Strong to Cleave
+    Cleave needs Might >= 4
+      Might is 2 = 1 base + 1 Warden (vigor)
+    a replacement is judged as if Strong were already given up
+    """
+}
