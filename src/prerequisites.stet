@@ -31,7 +31,7 @@ fn is_ready(rules: Ruleset, ranks: Ranks, gain: Gain) -> Bool {
 // Puts gains into effect, on top of `start`, until none is ready. Each is judged only by those that
 // are already in effect, so none can hold itself up. Dropping the unsupported ones from the full
 // list instead would miss a talent whose own bonus meets its prerequisite.
-pub fn settle(rules: Ruleset, gains: [Gain], start: Ranks) -> Ranks {
+pub fn settle(rules: Ruleset, gains: [Gain], take start: Ranks) -> Ranks {
   var ranks = start
   loop {
     var has_changed = false

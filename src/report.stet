@@ -1,0 +1,107 @@
+// Replays a history, and writes the character at each level and then the verdict.
+import unicode
+import ./events { Event }
+import ./history { History }
+import ./numbers
+import ./prerequisites { Gain }
+import ./replay { Character }
+import ./ruleset { Kind, NumberId, Ruleset }
+import ./sheet { Sheet }
+import ./wording
+
+pub data Violation { level: Int, event: Event }
+
+// Calls `on_level` after each level, so that a long report needn't be held in memory.
+pub fn audit<E>(
+  rules: Ruleset,
+  history: History,
+  on_level: fn(Character, [Event]) fails E,
+) -> List<Violation> {
+  var character = Character.new(), violations = List<Violation>()
+  for level in history.levels {
+    log = character.advance(rules, level)
+    for event in log {
+      if event.is_violation() {
+        violations.push(Violation { level: character.level_count, event })
+      }
+    }
+
+    on_level(character, log)
+  }
+
+  violations
+}
+
+pub fn level(rules: Ruleset, character: Character, log: [Event]) -> Text {
+  var text = "Level {character.level_count}\n"
+  for event in log {
+    if event.outcome is :gained(gain, _) and gain.ability == rules.level() { continue }
+    label = if event.is_violation() { "VIOLATION: " } else { "" }
+    text.add(entry(rules, "line {event.line}: {label}", event))
+  }
+
+  "{text}\n{abilities(rules, character.sheet)}\n{totals(rules, character.sheet)}"
+}
+
+pub fn verdict(rules: Ruleset, history: History, violations: [Violation]) -> Text {
+  if violations.is_empty() {
+    return "LEGAL: {history.name} follows the rules of {rules.game}.\n"
+  }
+
+  count = violations.size.with_noun("violation", "violations")
+  var text = "ILLEGAL: {history.name} has {count} of the rules of {rules.game}.\n"
+  for violation in violations {
+    text.add(
+      entry(rules, "level {violation.level}, line {violation.event.line}: ", violation.event)
+    )
+  }
+
+  text
+}
+
+fn entry(rules: Ruleset, prefix: Str, event: Event) -> Text {
+  "  {prefix}{wording.outcome(rules, event.outcome).join("\n      ")}\n"
+}
+
+fn abilities(rules: Ruleset, current: Sheet) -> Text {
+  highest = current.gains.filter(gain => gain.rank == current.active.of(gain.ability))
+  var text = ""
+  for (label, kind) in [
+    ("Classes:  ", Kind.class),
+    ("Skills:   ", Kind.skill),
+    ("Talents:  ", Kind.talent),
+  ] {
+    text.add(
+      row(
+        rules,
+        label,
+        highest
+          .filter(gain => rules.abilities[gain.ability].kind == kind)
+          .sorted_by(gain => Int(gain.ability)),
+      )
+    )
+  }
+
+  suspended = current.suspended()
+  if not suspended.is_empty() { text.add(row(rules, "Suspended:", suspended)) }
+  text
+}
+
+fn row(rules: Ruleset, label: Str, gains: [Gain]) -> Text {
+  if gains.is_empty() { return "  {label} none\n" }
+  "  {label} {gains.map(gain => wording.gain(rules, gain)).join(", ")}\n"
+}
+
+fn totals(rules: Ruleset, current: Sheet) -> Text {
+  width = rules.numbers.map(number => unicode.display_width(number.name)).max() else return ""
+  var text = ""
+  for id: NumberId, number in rules.numbers {
+    breakdown = numbers.explain(rules, current.active, id)
+    text.add("  {unicode.pad_end(number.name, width)}  {wording.sum(rules, breakdown)}\n")
+    for line in wording.not_counted(rules, breakdown) {
+      text.add("  {" ".repeat(width)}    {line}\n")
+    }
+  }
+
+  text + "\n"
+}
