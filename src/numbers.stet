@@ -14,14 +14,63 @@ pub data Grant { source: AbilityId, type_name: Text?, each: Int, times: Int }
 // A bonus that doesn't count, since `by` gives one of the same type that's at least as large.
 pub data Outdone { part: Part, by: AbilityId }
 
+spec fn worth(bonus: Bonus, ranks: Ranks) -> Int {
+  claim result >= 0
+
+  bonus.amount * bonus.when.count_to(ranks.of(bonus.source))
+}
+
+spec fn largest_worth(bonuses: [Bonus], ranks: Ranks) -> Int {
+  claim result >= 0
+  claim every bonus in bonuses { worth(bonus, ranks) <= result }
+  claim bonuses.size == 0 or any bonus in bonuses { worth(bonus, ranks) == result }
+
+  last = bonuses.last() else return 0
+  max(largest_worth(bonuses[..bonuses.size - 1], ranks), worth(last, ranks))
+}
+
+spec fn pool_worth(pool: Pool, ranks: Ranks) -> Int {
+  if pool.stacks {
+    pool.bonuses.sum(bonus => worth(bonus, ranks))
+  } else {
+    largest_worth(pool.bonuses, ranks)
+  }
+}
+
+spec fn own_worth(rules: Ruleset, ranks: Ranks, id: NumberId) -> Int {
+  number = rules.numbers.get(Int(id)) else return 0
+  own_ranks = if number.skill is some(skill) { ranks.of(skill) } else { 0 }
+  number.base + own_ranks + number.pools.sum(pool => pool_worth(pool, ranks))
+}
+
+// What a number should come to: its base, its ranks, the stats that it adds, every bonus that
+// stacks, and the largest bonus of each type that doesn't.
+pub spec fn due_total(rules: Ruleset, ranks: Ranks, id: NumberId) -> Int {
+  number = rules.numbers.get(Int(id)) else return 0
+  own_worth(rules, ranks, id) + number.adds.sum(added => own_worth(rules, ranks, added))
+}
+
+spec fn sum_of_parts(parts: [Part]) -> Int { parts.sum(part => part.amount) }
+
 // A bonus grows by its amount at each rank in its schedule.
 fn size_of(bonus: Bonus, ranks: Ranks) -> Int {
+  claim result == worth(bonus, ranks)
+
   bonus.amount * bonus.when.count_to(ranks.of(bonus.source))
 }
 
 fn pool_total(pool: Pool, ranks: Ranks) -> Int {
+  claim result == pool_worth(pool, ranks)
+
   var sum = 0
-  for bonus in pool.bonuses {
+  for at, bonus in pool.bonuses {
+    invariant sum
+      == if pool.stacks {
+        pool.bonuses[..at].sum(each => worth(each, ranks))
+      } else {
+        largest_worth(pool.bonuses[..at], ranks)
+      }
+
     size = size_of(bonus, ranks)
     sum = if pool.stacks { sum + size } else { max(sum, size) }
   }
@@ -34,30 +83,45 @@ fn skill_ranks(number: Number, ranks: Ranks) -> Size {
 }
 
 // All of a number but the stats that it adds.
-fn own_total(number: Number, ranks: Ranks) -> Int {
+fn own_total(rules: Ruleset, ranks: Ranks, id: NumberId) -> Int {
+  claim result == own_worth(rules, ranks, id)
+
+  number = rules.numbers[id]
   number.base + skill_ranks(number, ranks) + number.pools.sum(pool => pool_total(pool, ranks))
 }
 
 // No total is stored anywhere, so a bonus that was outdone counts again as soon as it's the
 // largest.
 pub fn total(rules: Ruleset, ranks: Ranks, id: NumberId) -> Int {
-  number = rules.numbers[id]
-  own_total(number, ranks) + number.adds.sum(added => own_total(rules.numbers[added], ranks))
+  claim result == due_total(rules, ranks, id)
+
+  own_total(rules, ranks, id) + rules.numbers[id].adds.sum(added => own_total(rules, ranks, added))
 }
 
 pub fn explain(rules: Ruleset, ranks: Ranks, id: NumberId) -> Breakdown {
+  claim result.total == due_total(rules, ranks, id)
+  claim result.counted.sum(part => part.amount) == result.total
+
   number = rules.numbers[id]
   var counted = List<Part>(), outdone = List<Outdone>()
   add_part(edit counted, Part { amount: number.base, origin: :base })
   add_part(edit counted, Part { amount: skill_ranks(number, ranks), origin: :ranks })
-  for added in number.adds {
-    add_part(edit counted, Part {
-      amount: own_total(rules.numbers[added], ranks),
-      origin: :stat(added),
-    })
+  spec after_ranks = sum_of_parts(counted)
+  for at, added in number.adds {
+    invariant sum_of_parts(counted)
+      == after_ranks + number.adds[..at].sum(each => own_worth(rules, ranks, each))
+
+    add_part(edit counted, Part { amount: own_total(rules, ranks, added), origin: :stat(added) })
   }
 
-  for pool in number.pools { explain_pool(pool, ranks, edit counted, edit outdone) }
+  spec after_stats = sum_of_parts(counted)
+  for at, pool in number.pools {
+    invariant sum_of_parts(counted)
+      == after_stats + number.pools[..at].sum(each => pool_worth(each, ranks))
+
+    explain_pool(pool, ranks, edit counted, edit outdone)
+  }
+
   Breakdown { total: total(rules, ranks, id), counted, outdone }
 }
 
@@ -66,8 +130,19 @@ fn add_part(edit parts: List<Part>, take part: Part) {
 }
 
 fn explain_pool(pool: Pool, ranks: Ranks, edit counted: List<Part>, edit outdone: List<Outdone>) {
+  claim sum_of_parts(counted) == sum_of_parts(old counted) + pool_worth(pool, ranks)
+
+  // Two bonuses of a type that doesn't stack are never both credited.
+  claim pool.stacks or counted.size <= (old counted).size + 1
+
   if pool.stacks {
-    for bonus in pool.bonuses { add_part(edit counted, part_for(pool, bonus, ranks)) }
+    for at, bonus in pool.bonuses {
+      invariant sum_of_parts(counted)
+        == sum_of_parts(old counted) + pool.bonuses[..at].sum(each => worth(each, ranks))
+
+      add_part(edit counted, part_for(pool, bonus, ranks))
+    }
+
     return
   }
 
