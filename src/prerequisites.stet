@@ -6,7 +6,36 @@ import ./ruleset { AbilityId, Need, Ruleset, Test }
 // One rank of one ability.
 pub data Gain { ability: AbilityId, rank: Size }
 
+spec fn holds(rules: Ruleset, ranks: Ranks, test: Test) -> Bool {
+  match test {
+    :ranks(ability, least) => ranks.of(ability) >= least
+    :total(number, least) => numbers.due_total(rules, ranks, number) >= least
+  }
+}
+
+spec fn satisfies(rules: Ruleset, ranks: Ranks, need: Need, rank: Size) -> Bool {
+  if need.when.includes(rank) {
+    any test in need.options { holds(rules, ranks, test) }
+  } else {
+    true
+  }
+}
+
+pub spec fn has_prerequisites(rules: Ruleset, ranks: Ranks, gain: Gain) -> Bool {
+  ability = rules.abilities.get(Int(gain.ability)) else return false
+  every need in ability.needs { satisfies(rules, ranks, need, gain.rank) }
+}
+
+// No gain is left out that's the next rank of its ability and has its prerequisites.
+pub spec fn leaves_none_out(rules: Ruleset, gains: [Gain], ranks: Ranks) -> Bool {
+  every gain in gains {
+    not (ranks.of(gain.ability) + 1 == gain.rank and has_prerequisites(rules, ranks, gain))
+  }
+}
+
 fn passes(rules: Ruleset, ranks: Ranks, test: Test) -> Bool {
+  claim result == holds(rules, ranks, test)
+
   match test {
     :ranks(ability, least) => ranks.of(ability) >= least
     :total(number, least) => numbers.total(rules, ranks, number) >= least
@@ -14,16 +43,23 @@ fn passes(rules: Ruleset, ranks: Ranks, test: Test) -> Bool {
 }
 
 fn is_met(rules: Ruleset, ranks: Ranks, need: Need, rank: Size) -> Bool {
+  claim result == satisfies(rules, ranks, need, rank)
+
   not need.when.includes(rank) or need.options.any(test => passes(rules, ranks, test))
 }
 
 // The prerequisites of `gain` that a character with these ranks doesn't meet.
 pub fn unmet(rules: Ruleset, ranks: Ranks, gain: Gain) -> List<Need> {
+  claim result.is_empty() == has_prerequisites(rules, ranks, gain)
+
   rules.abilities[gain.ability].needs.filter(need => not is_met(rules, ranks, need, gain.rank))
 }
 
 // Whether `gain` is the next rank of its ability, and has all of its prerequisites.
 fn is_ready(rules: Ruleset, ranks: Ranks, gain: Gain) -> Bool {
+  claim result
+    == (ranks.of(gain.ability) + 1 == gain.rank and has_prerequisites(rules, ranks, gain))
+
   ranks.of(gain.ability) + 1 == gain.rank
     and rules.abilities[gain.ability].needs.all(need => is_met(rules, ranks, need, gain.rank))
 }
@@ -32,16 +68,98 @@ fn is_ready(rules: Ruleset, ranks: Ranks, gain: Gain) -> Bool {
 // are already in effect, so none can hold itself up. Dropping the unsupported ones from the full
 // list instead would miss a talent whose own bonus meets its prerequisite.
 pub fn settle(rules: Ruleset, gains: [Gain], take start: Ranks) -> Ranks {
+  claim leaves_none_out(rules, gains, result)
+
+  // It's the smallest such answer, which rules out a ring of gains that only support each other.
+  claim every other: Ranks {
+    if (old start).is_within(other) and leaves_none_out(rules, gains, other) {
+      result.is_within(other)
+    }
+  }
+
+  // Nothing is put into effect without its prerequisites.
+  claim every gain in gains {
+    if (old start).of(gain.ability) < gain.rank <= result.of(gain.ability) {
+      has_prerequisites(rules, result, gain)
+    }
+  }
+
+  spec first = start
   var ranks = start
   loop {
+    invariant is_earned(rules, gains, first, ranks)
+
     var has_changed = false
-    for gain in gains {
+    for at, gain in gains {
+      invariant is_earned(rules, gains, first, ranks)
+      invariant has_changed or leaves_none_out(rules, gains[..at], ranks)
+
       if is_ready(rules, ranks, gain) {
+        spec before = ranks
         ranks.set(gain.ability, gain.rank)
+        proof stays_earned(rules, gains, first, before, ranks, gain)
         has_changed = true
       }
     }
 
     if not has_changed { return ranks }
+  }
+}
+
+spec fn is_earned(rules: Ruleset, gains: [Gain], start: Ranks, ranks: Ranks) -> Bool {
+  (every other: Ranks {
+    if start.is_within(other) and leaves_none_out(rules, gains, other) { ranks.is_within(other) }
+  })
+    and every gain in gains {
+      if start.of(gain.ability) < gain.rank <= ranks.of(gain.ability) {
+        has_prerequisites(rules, ranks, gain)
+      }
+    }
+}
+
+proof fn stays_earned(
+  rules: Ruleset,
+  gains: [Gain],
+  start: Ranks,
+  before: Ranks,
+  after: Ranks,
+  gain: Gain,
+) {
+  require is_earned(rules, gains, start, before), gains.has(gain)
+  require before.of(gain.ability) + 1 == gain.rank, has_prerequisites(rules, before, gain)
+  require every id: AbilityId {
+    after.of(id) == if id == gain.ability { gain.rank } else { before.of(id) }
+  }
+
+  claim is_earned(rules, gains, start, after)
+
+  prove every other: Ranks {
+    if start.is_within(other) and leaves_none_out(rules, gains, other) { after.is_within(other) }
+  } by {
+    gaining_loses_nothing(rules, before, other, gain)
+  }
+
+  prove before.is_within(after)
+  prove every each in gains {
+    if start.of(each.ability) < each.rank <= after.of(each.ability) {
+      has_prerequisites(rules, after, each)
+    }
+  } by {
+    gaining_loses_nothing(rules, before, after, each)
+  }
+}
+
+// Gaining ranks never takes a prerequisite away.
+proof fn gaining_loses_nothing(rules: Ruleset, fewer: Ranks, more: Ranks, gain: Gain) {
+  claim if fewer.is_within(more) and has_prerequisites(rules, fewer, gain) {
+    has_prerequisites(rules, more, gain)
+  }
+
+  if fewer.is_within(more) {
+    prove every test: Test {
+      if holds(rules, fewer, test) { holds(rules, more, test) }
+    } by {
+      if test is :total(number, _) { numbers.total_only_grows(rules, fewer, more, number) }
+    }
   }
 }
