@@ -53,6 +53,8 @@ pub fn Event.is_violation(self) -> Bool {
 
 // Why a character with this sheet can't have `gain`.
 pub fn reasons_against(rules: Ruleset, current: Sheet, gain: Gain) -> List<Reason> {
+  claim result.is_empty() == current.may_gain(rules, gain)
+
   current.obstacles(rules, gain).map(obstacle => match obstacle {
     :at_max(highest) => Reason.at_max(gain.ability, highest)
     :suspended => Reason.suspended(gain.ability)

@@ -39,10 +39,16 @@ fn Budget.spend(edit self, slot: Slot) -> List<Reason> {
   []
 }
 
-pub fn Character.new() -> Character { Character { sheet: Sheet.new() } }
+pub fn Character.new() -> Character {
+  claim every rules: Ruleset { result.sheet.is_settled(rules) }
+
+  Character { sheet: Sheet.new() }
+}
 
 // The level comes first, then its class, and then the choices in the order they're written.
 pub fn Character.advance(edit self, rules: Ruleset, level: Level) -> List<Event> {
+  claim if (old @sheet).is_settled(rules) { @sheet.is_settled(rules) }
+
   @level_count += 1
   var budget = Budget {}
   suspended = @sheet.suspended()
@@ -74,6 +80,8 @@ fn on_line(line: Int, outcomes: [Outcome]) -> List<Event> {
 }
 
 fn Character.choose(edit self, rules: Ruleset, choice: Choice, edit budget: Budget) -> List<Event> {
+  claim if (old @sheet).is_settled(rules) { @sheet.is_settled(rules) }
+
   suspended = @sheet.suspended()
   (line, outcomes) = match choice {
     :pick(pick) => (pick.line, List.filled(1, @pick(rules, pick, edit budget)))
@@ -110,6 +118,13 @@ fn Character.retrain(
   trade: Trade,
   edit budget: Budget,
 ) -> List<Outcome> {
+  claim if (old @sheet).is_settled(rules) { @sheet.is_settled(rules) }
+  claim result.first() is some(:refused(_, _) | :traded(_, _))
+  claim if result[0] is :refused(_, _) { identical(self, old self) }
+  claim if result[0] is :traded(given_up, gain) {
+    (old @sheet).without(rules, given_up).may_gain(rules, gain)
+  }
+
   var reasons = budget.spend(:retraining)
   reasons += @reasons_to_keep(rules, trade.given_up)
   if rules.find(trade.replacement) is none { reasons.push(:unknown(trade.replacement)) }
@@ -159,6 +174,13 @@ fn Character.attempt(
   slot: Slot?,
   known: List<Reason>,
 ) -> Outcome {
+  claim if (old @sheet).is_settled(rules) { @sheet.is_settled(rules) }
+  claim if known.is_empty() and (old @sheet).may_gain(rules, (old @sheet).next_gain(ability)) {
+    result is :gained(_, _) and @sheet.gains == old @sheet.gains + [(old @sheet).next_gain(ability)]
+  } else {
+    result is :refused(_, _) and identical(self, old self)
+  }
+
   gain = @sheet.next_gain(ability)
   reasons = known + events.reasons_against(rules, @sheet, gain)
   if not reasons.is_empty() { return :refused(attempt, reasons) }
