@@ -169,13 +169,6 @@ pub proof fn total_only_grows(rules: Ruleset, fewer: Ranks, more: Ranks, id: Num
   claim due_total(rules, fewer, id) <= due_total(rules, more, id)
 
   own_only_grows(rules, fewer, more, id)
-  if rules.numbers.get(Int(id)) is some(number) {
-    prove every added in number.adds {
-      own_worth(rules, fewer, added) <= own_worth(rules, more, added)
-    } by {
-      own_only_grows(rules, fewer, more, added)
-    }
-  }
 }
 
 proof fn own_only_grows(rules: Ruleset, fewer: Ranks, more: Ranks, id: NumberId) {
@@ -193,14 +186,5 @@ proof fn pool_only_grows(pool: Pool, fewer: Ranks, more: Ranks) {
   require fewer.is_within(more)
   claim pool_worth(pool, fewer) <= pool_worth(pool, more)
 
-  prove every bonus in pool.bonuses { worth(bonus, fewer) <= worth(bonus, more) } by {
-    bonus_only_grows(bonus, fewer, more)
-  }
-}
-
-proof fn bonus_only_grows(bonus: Bonus, fewer: Ranks, more: Ranks) {
-  require fewer.is_within(more)
-  claim worth(bonus, fewer) <= worth(bonus, more)
-
-  prove bonus.when.count_to(fewer.of(bonus.source)) <= bonus.when.count_to(more.of(bonus.source))
+  prove every bonus in pool.bonuses { worth(bonus, fewer) <= worth(bonus, more) }
 }

@@ -87,8 +87,6 @@ pub fn settle(rules: Ruleset, gains: [Gain], take start: Ranks) -> Ranks {
   spec first = start
   var ranks = start
   loop {
-    invariant is_earned(rules, gains, first, ranks)
-
     var has_changed = false
     for at, gain in gains {
       invariant is_earned(rules, gains, first, ranks)
@@ -137,15 +135,6 @@ proof fn stays_earned(
     if start.is_within(other) and leaves_none_out(rules, gains, other) { after.is_within(other) }
   } by {
     gaining_loses_nothing(rules, before, other, gain)
-  }
-
-  prove before.is_within(after)
-  prove every each in gains {
-    if start.of(each.ability) < each.rank <= after.of(each.ability) {
-      has_prerequisites(rules, after, each)
-    }
-  } by {
-    gaining_loses_nothing(rules, before, after, each)
   }
 }
 
