@@ -18,3 +18,16 @@
    ability can't hold itself up, alone or in a ring with others.
 5. Every number is exactly the sum of the parts that the report gives for it.
 6. A character is called legal only if its whole history has no violation.
+
+## Other rules that a user would notice
+- A name in a history that the ruleset lacks is a violation. A line that can't be parsed, or a level
+  out of sequence, stops the audit at the first such line, with no verdict.
+- Trading an ability for itself is a violation. Classes and levels can't be retrained.
+- A pick can be retrained in the level in which it was made, and a suspended one can be retrained too.
+- A refused pick was never gained, so it can't be retrained. It can be picked again.
+- A suspended ability still counts toward its `max` and its exclusions, and can't gain a rank.
+- When a class level is suspended, the picks that it paid for stand or fall on their own
+  prerequisites, and the character's level doesn't drop.
+- A level above the `max` of `levels` is refused along with its class, so it allows no picks.
+- When bonuses that don't stack are tied, the report credits the one that's first in the ruleset.
+- An unspent retraining lapses without a note.
