@@ -31,3 +31,5 @@
 - A level above the `max` of `levels` is refused along with its class, so it allows no picks.
 - When bonuses that don't stack are tied, the report credits the one that's first in the ruleset.
 - An unspent retraining lapses without a note.
+- An ability that's already suspended isn't a new violation when it loses another prerequisite. Each
+  level's sheet lists all that it still lacks.

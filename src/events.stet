@@ -74,6 +74,11 @@ pub fn stranded(rules: Ruleset, before: Sheet, after: Sheet, given_up: Gain) -> 
   })
 }
 
+// The prerequisites that keep `gain` suspended on this sheet.
+pub fn still_unmet(rules: Ruleset, current: Sheet, gain: Gain) -> List<List<Lack>> {
+  prerequisites.unmet(rules, current.active, gain).map(need => lacks(rules, current, current, need))
+}
+
 fn lacks(rules: Ruleset, earlier: Sheet, current: Sheet, need: Need) -> List<Lack> {
   need.options.map(test => match test {
     :ranks(ability, least) => {

@@ -62,6 +62,8 @@ test "the report shows each level, and the next largest bonus coming back" with 
         Skills:    none
         Talents:   Hide, Swim
         Suspended: Bulwark
+            Bulwark needs Mail
+              the character doesn't have Mail
 
         Defense  13 = 10 base + 2 Guard (2 x 1) + 1 Hide (armor)
 
@@ -128,6 +130,20 @@ fn full_report(ruleset_text: Str, history_text: Str) -> Text {
     (character, log) => text.add(report.level(rules, character, log)),
   )
   text + report.verdict(rules, character_history, violations)
+}
+
+test "a suspended ability that loses a second prerequisite shows both" {
+  printed = full_report(
+    "game G\nclass C\n  allows 3 talent\n  allows 1 retraining\ntalent A\ntalent B\ntalent X\ntalent Y\ntalent Both\n  needs A\n  needs B",
+    "character H\nlevel 1 C\npick talent: A, B, Both\nretrain A to X\nlevel 2 C\nretrain B to Y",
+  )
+  expect printed.contains("""
+      Suspended: Both
+          Both needs A
+            the character doesn't have A
+          Both needs B
+            the character doesn't have B
+    """)
 }
 
 // Changes one byte, or cuts the text off there. The samples are ASCII.

@@ -84,6 +84,14 @@ fn abilities(rules: Ruleset, current: Sheet) -> Text {
 
   suspended = current.suspended()
   if not suspended.is_empty() { text.add(row(rules, "Suspended:", suspended)) }
+
+  // This is worked out again at each level, since a later trade can take away another prerequisite.
+  for gain in suspended.filter(each => each.rank == current.active.of(each.ability) + 1) {
+    for lacks in events.still_unmet(rules, current, gain) {
+      for line in wording.unmet(rules, gain, lacks) { text.add("      {line}\n") }
+    }
+  }
+
   text
 }
 

@@ -111,7 +111,7 @@ fn no_slot(shortage: Shortage) -> Text {
 }
 
 // The prerequisite as the ruleset has it, and then how each of its options falls short.
-fn unmet(rules: Ruleset, wanted: Gain, lacks: [Lack]) -> List<Text> {
+pub fn unmet(rules: Ruleset, wanted: Gain, lacks: [Lack]) -> List<Text> {
   options = lacks.map(lack => match lack {
     :ranks(short) => gain(rules, Gain { ability: short.ability, rank: short.least })
     :total(short) => "{rules.numbers[short.number].name} >= {short.least}"
