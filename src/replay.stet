@@ -96,12 +96,16 @@ fn Character.restored(self, suspended: [Gain]) -> List<Outcome> {
 }
 
 fn Character.take_class(edit self, rules: Ruleset, name: Str) -> Outcome {
+  claim if result is :refused(_, _) { identical(self, old self) }
+
   class = rules.find(name) else return :refused(:class(name), [:unknown(name)])
   if rules.abilities[class].kind != :class { return :refused(:class(name), [:not_a_class(class)]) }
   @attempt(rules, :class(name), class, none, [])
 }
 
 fn Character.pick(edit self, rules: Ruleset, pick: Pick, edit budget: Budget) -> Outcome {
+  claim if result is :refused(_, _) { identical(self, old self) }
+
   group = source.key(pick.group)
   reasons = budget.spend(:pick(group))
   ability =
@@ -123,6 +127,7 @@ fn Character.retrain(
   claim if result[0] is :refused(_, _) { identical(self, old self) }
   claim if result[0] is :traded(given_up, gain) {
     (old @sheet).without(rules, given_up).may_gain(rules, gain)
+      and @sheet.gains == (old @sheet).gains.filter(held => held != given_up) + [gain]
   }
 
   var reasons = budget.spend(:retraining)
