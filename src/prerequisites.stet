@@ -89,6 +89,8 @@ pub fn settle(rules: Ruleset, gains: [Gain], take start: Ranks) -> Ranks {
   loop {
     var has_changed = false
     for at, gain in gains {
+      // All that is in effect so far was earned, and `stays_earned` shows that each step keeps it
+      // so.
       invariant is_earned(rules, gains, first, ranks)
       invariant has_changed or leaves_none_out(rules, gains[..at], ranks)
 
