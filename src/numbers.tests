@@ -18,6 +18,8 @@ const game = """
     gives +2 armor to Defense, Sneak
   talent Ward
     gives +2 armor to Defense
+  talent Cloak
+    gives +1 ARMOR to Sneak
   talent Duck
     gives +1 dodge to Defense
   talent Weave
@@ -53,4 +55,9 @@ test "a bonus that grows with ranks competes as one bonus" {
 test "other bonuses, ranks and added stats all add up" {
   expect sum_of("Defense", "Mail Duck Weave") == "17 = [10, 2, 2, 1, 2]"
   expect sum_of("Sneak", "Sneak Sneak Sneak Weave Mail") == "7 = [3, 2, 2]"
+}
+
+test "bonuses to a skill stack no more than those to a stat do" {
+  expect sum_of("Sneak", "Cloak") == "2 = [1, 1]"
+  expect sum_of("Sneak", "Cloak Mail") == "3 = [1, 2], 1 by Mail"
 }

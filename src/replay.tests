@@ -221,3 +221,79 @@ test "each other mistake in a retraining is refused" {
   expect retrained(picks, "retrain Strong to Calm; retrain Calm to Brawny").reasons_on(6)
     is [:no_slot(_)]
 }
+
+const skill_game = """
+  game G
+  stat Might
+  levels
+    allows 4 talent
+    allows 5 skill
+    allows 2 retraining
+  class Warden
+  class Knight
+    gives +1 to Might
+  skill Climb
+    needs Rope or level 3
+    from 3: needs Grip or Might >= 1
+    from 5: needs Chalk
+  skill Lore
+    permanent
+  skill Swim
+  talent Rope
+  talent Grip
+  talent Chalk
+  talent Spare
+    max 3
+  """
+
+// Has five ranks of Climb by line 4, so the first of `later` is on line 5.
+fn climber(later: Str) -> Audit {
+  audit(
+    skill_game,
+    "level 1 Warden; pick talent: Rope, Grip, Chalk; pick skill: Climb, Climb, Climb, Climb, Climb; {later}",
+  )
+}
+
+// The lowest and highest rank of each ability that's reported as stranded on this line.
+fn Audit.ranks_lost_on(self, line: Int) -> List<(Int, Int)> {
+  @log.filter_map(event => if event.line == line and event.outcome is :stranded(lost) {
+    (Int(lost.lowest.rank), Int(lost.highest_rank))
+  } else {
+    none
+  })
+}
+
+fn Audit.ranks_restored_on(self, line: Int) -> List<Int> {
+  @log.filter_map(event => if event.line == line and event.outcome is :restored(gain) {
+    Int(gain.rank)
+  } else {
+    none
+  })
+}
+
+test "a trade strands a skill from whichever rank loses a prerequisite" {
+  (given_up, lowest) = each(("Rope", 1), ("Grip", 3), ("Chalk", 5))
+  found = climber("retrain {given_up} to Spare")
+  expect found.violation_lines() == [5] and found.stranded() == ["Climb"]
+  expect found.ranks_lost_on(5) == [(lowest, 5)] and found.active("Climb") == lowest - 1
+}
+
+test "a second trade reports only the ranks that were still in effect" {
+  found = climber("retrain Grip to Spare; retrain Rope to Spare")
+  expect found.ranks_lost_on(5) == [(3, 5)] and found.ranks_lost_on(6) == [(1, 2)]
+}
+
+test "a level or a class that ends a suspension says so, and the violation stands" {
+  by_class = climber("retrain Grip to Spare; level 2 Knight")
+  expect by_class.ranks_restored_on(6) == [3, 4, 5] and by_class.violation_lines() == [5]
+
+  by_level = climber("retrain Rope to Spare; level 2 Warden; level 3 Warden")
+  expect by_level.ranks_restored_on(6) == [] and by_level.ranks_restored_on(7) == [1, 2, 3, 4, 5]
+  expect by_level.violation_lines() == [5]
+}
+
+test "a permanent skill can't be retrained" {
+  found = audit(skill_game, "level 1 Warden; pick skill: Lore, Lore; retrain Lore to Swim")
+  expect found.reasons_on(4) is [:permanent(_)]
+  expect found.active("Lore") == 2 and found.active("Swim") == 0
+}

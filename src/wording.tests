@@ -26,6 +26,11 @@ const game = """
     needs Cleave or level 3
   talent Calm
     excludes Strong
+  talent Vault
+    max 2
+    at 2: needs Strong
+  talent Soar
+    needs Vault 2
   """
 
 // The violations on the last of these steps, which are separated by semicolons.
@@ -92,4 +97,10 @@ test "a refused replacement says what it was judged without" {
       Might is 2 = 1 base + 1 Warden (vigor)
     a replacement is judged as if Strong were already given up
     """
+}
+
+test "a prerequisite whose higher ranks are suspended says how many" {
+  expect told(
+    "level 1 Warden; pick talent: Strong, Vault, Vault; retrain Strong to Calm; level 2 Warden; pick talent: Soar"
+  ).ends_with("\nSoar needs Vault 2\n  the character has only Vault 1, with 1 more suspended")
 }
