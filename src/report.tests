@@ -1,201 +1,164 @@
 // Compares the printed report with a slow model of README.md's rules, on random games. The model
 // calls none of the program's code.
 import random
+import ./games { Condition, Game, is_in, kind_of, names, number_names }
 import ./history
 import ./notation
 
-// A0 and A1 are classes, and the rest are talents. Those with even numbers are also in `even`.
-const ability_count = 10
-const stat_count = 2  // N1 adds N0
-
-type Condition = has(Int, Int) | reaches(Int, Int) | level(Int)
-data ModelBonus { stat: Int, amount: Int, type_name: Text }
-
-data ModelAbility {
-  max: Int,
-  needs: List<List<Condition>>,
-  bonuses: List<ModelBonus>,
-  excludes: Int?,
-}
-
 data Held { ability: Int, rank: Int, group: Text }
-data Model { game: List<ModelAbility>, level: Int = 0, held: List<Held> = [] }
-
-fn random_condition(edit rng: random.Rng) -> Condition {
-  match rng.below(8) {
-    0 => :level(1 + rng.below(4))
-    1..=4 => :has(rng.below(ability_count), 1 + rng.below(5) / 4)
-    else => :reaches(rng.below(stat_count), 1 + rng.below(5))
-  }
-}
-
-fn random_ability(edit rng: random.Rng, index: Int) -> ModelAbility {
-  var needs = List<List<Condition>>(), bonuses = List<ModelBonus>()
-  for _ in 0..(2 + rng.below(6)) / 3 {
-    needs.push(List.filled_by(1 + rng.below(2), _ => random_condition(edit rng)))
-  }
-
-  type_names: List<Text> = ["", "dodge", "armor", "armor", "luck"]
-  for _ in 0..rng.below(3) {
-    bonuses.push(ModelBonus {
-      stat: rng.below(stat_count),
-      amount: 1 + rng.below(3),
-      type_name: type_names[rng.below(5)],
-    })
-  }
-
-  excludes: Int? = if rng.below(8) == 0 { rng.below(ability_count) } else { none }
-  ModelAbility { max: if index < 2 { 9 } else { 1 + rng.below(2) }, needs, bonuses, excludes }
-}
-
-fn Model.ruleset_text(self) -> Text {
-  var text = "game G\nbonus dodge stacks\nbonus armor largest\nbonus luck largest\n"
-  text.add("stat N0\nstat N1\n  adds N0\nlevels\n  allows 3 talent\n  allows 2 retraining\n")
-  for index, ability in @game {
-    text.add(if index < 2 { "class A{index}\n  allows 1 even" } else { "talent A{index}" })
-    text.add(if index >= 2 and index % 2 == 0 { ": even\n" } else { "\n" })
-    text.add("  max {ability.max}\n")
-    if ability.excludes is some(other) { text.add("  excludes A{other}\n") }
-    for bonus in ability.bonuses {
-      text.add("  gives +{bonus.amount} {bonus.type_name} to N{bonus.stat}\n")
-    }
-
-    for need in ability.needs {
-      options = need.map(condition => match condition {
-        :has(other, rank) => "A{other} {rank}"
-        :reaches(stat, least) => "N{stat} >= {least}"
-        :level(least) => "level {least}"
-      })
-
-      text.add("  needs {options.join(" or ")}\n")
-    }
-  }
-
-  text
-}
+data Model { game: Game, level: Int = 0, held: List<Held> = [] }
 
 fn ranks_among(held: [Held], ability: Int) -> Int { held.count(each => each.ability == ability) }
 
-fn Model.stat(self, working: [Held], stat: Int) -> Int {
-  var total = if stat == 1 { @stat(working, 0) } else { 0 }
-  for type_name in ["", "dodge", "armor", "luck"] {
-    var sizes: List<Int> = [0]
-    for index, ability in @game {
-      for bonus in ability.bonuses {
-        if bonus.stat == stat and bonus.type_name == type_name {
-          sizes.push(bonus.amount * ranks_among(working, index))
-        }
+fn Model.total(self, working: [Held], number: Str) -> Int {
+  var total = working.count(each => names[each.ability] == number)
+  if number == "N0" { total += @game.base }
+  if number == "N1" or number == "S3" { total += @total(working, "N0") }
+  var largest = Map<Text, Int>()
+  for (owner, rule) in @game.rules {
+    if rule is :gives(when, gift) and gift.numbers.any(each => each == number) {
+      size = gift.amount * working.count(each => each.ability == owner and when.covers(each.rank))
+      if gift.type_name == "armor" or gift.type_name == "luck" {
+        largest[gift.type_name] = max(size, largest.get(gift.type_name) else 0)
+      } else {
+        total += size
       }
-    }
-
-    total += if type_name == "armor" or type_name == "luck" {
-      sizes.sorted()[sizes.size - 1]
-    } else {
-      sizes.sum()
     }
   }
 
-  total
+  total + largest.values().sum()
+}
+
+fn Model.meets(self, working: [Held], condition: Condition) -> Bool {
+  match condition {
+    :has(other, rank) => ranks_among(working, other) >= rank
+    :reaches(number, least) => @total(working, number) >= least
+  }
 }
 
 fn Model.qualifies(self, working: [Held], wanted: Held) -> Bool {
+  for (owner, rule) in @game.rules {
+    if owner == wanted.ability and rule is :needs(when, options) and when.covers(wanted.rank) {
+      if not options.any(option => @meets(working, option)) { return false }
+    }
+  }
+
   ranks_among(working, wanted.ability) >= wanted.rank - 1
-    and @game[wanted.ability].needs.all(need => need.any(condition => match condition {
-      :has(other, rank) => ranks_among(working, other) >= rank
-      :reaches(stat, least) => @stat(working, stat) >= least
-      :level(least) => @level >= least
-    }))
 }
 
 // What could be earned from nothing, in as many rounds as it takes.
 fn Model.working(self) -> List<Held> {
   var working = List<Held>()
   loop {
-    next = @held.filter(each => @qualifies(working, each))
-    if next == working { return working }
-    working = next
+    next = @held.filter(each => not working.has(each) and @qualifies(working, each))
+    if next.is_empty() { return working }
+    working += next
   }
 }
 
+fn Model.highest_rank(self, ability: Int) -> Int? {
+  for (owner, rule) in @game.rules {
+    if owner == ability and rule is :max(highest) { return highest }
+  }
+
+  if kind_of(ability) == "talent" { 1 } else { none }
+}
+
+fn Model.clashes(self, ability: Int, other: Int) -> Bool {
+  ability != other
+    and (@game.rules.has((ability, :excludes(other)))
+      or @game.rules.has((other, :excludes(ability))))
+}
+
+fn is_pickable(ability: Int) -> Bool { is_in(ability, "skill") or is_in(ability, "talent") }
+
+// `group` is that of a pick, or else `level` or `class`.
 fn Model.try_to_gain(edit self, ability: Int, group: Str) -> Bool {
   wanted = Held { ability, rank: ranks_among(@held, ability) + 1, group }
-  fits = if group == "class" {
-    ability < 2
-  } else {
-    ability >= 2 and (group == "talent" or ability % 2 == 0)
-  }
-
-  clashes = @held.any(
-    each => each.ability != ability
-      and (@game[ability].excludes == each.ability or @game[each.ability].excludes == ability)
-  )
-  if not fits or clashes or wanted.rank > @game[ability].max or not @qualifies(@working(), wanted) {
-    return false
-  }
-
+  if not is_in(ability, group) or (group == "even" and not is_pickable(ability)) { return false }
+  if @highest_rank(ability) is some(highest) and wanted.rank > highest { return false }
+  if @held.any(each => @clashes(ability, each.ability)) { return false }
+  if not @qualifies(@working(), wanted) { return false }
   @held.push(wanted)
   true
 }
 
-// Returns the abilities that lose a rank which was in effect, or none if the trade is refused.
-fn Model.try_to_trade(edit self, given_up: Int, replacement: Int) -> Set<Int>? {
-  if given_up < 2 or given_up == replacement { return none }
+// Returns the ranks that were in effect and no longer are, or none if the trade is refused.
+fn Model.try_to_trade(edit self, given_up: Int, replacement: Int) -> List<Held>? {
+  if not is_pickable(given_up) or given_up == replacement { return none }
+  if @game.rules.has((given_up, :permanent)) { return none }
   var after = copy self
   removed = after.held.remove(try @held.find_last_where(each => each.ability == given_up))
   if not after.try_to_gain(replacement, removed.group) { return none }
   still_working = after.working()
   lost = @working().filter(each => each != removed and not still_working.has(each))
   @held = after.held
-  Set.of(lost.map(each => each.ability))
+  lost
 }
 
 // Usually something that's within reach, or few histories would build anything to strand.
-fn Model.random_wish(self, edit rng: random.Rng) -> Int {
-  for _ in 0..5 {
-    wish = rng.below(ability_count)
+fn Model.random_wish(self, edit rng: random.Rng, group: Str) -> Int {
+  for _ in 0..8 {
+    wish = rng.below(names.size)
     var trial = copy self
-    if trial.try_to_gain(wish, "talent") { return wish }
+    if trial.try_to_gain(wish, group) { return wish }
   }
 
-  rng.below(ability_count)
+  rng.below(names.size)
+}
+
+// Adds the picks and retrainings that the latest gain allows.
+fn Model.add_offers(self, edit left: Map<Text, Int>) {
+  gained = @held[@held.size - 1]
+  for (owner, rule) in @game.rules {
+    if owner == gained.ability and rule is :allows(when, count, slot) and when.covers(gained.rank) {
+      left[slot] += count
+    }
+  }
 }
 
 // What one level's report says.
 data Facts {
   refused: List<Int> = [],
-  stranded: Set<(Int, Int)> = Set(),
+  stranded: Set<(Int, Text)> = Set(),
   suspended: Int = 0,
-  stats: List<Int> = [],
+  totals: List<Int> = [],
 }
 
 // Makes one level's random choices, and adds them to the history's lines.
 fn Model.play_level(edit self, edit rng: random.Rng, edit lines: List<Text>) -> Facts {
   @level += 1
-  class = rng.below(2)
-  lines.push("level {@level} A{class}")
+  class = 1 + rng.below(2)
+  lines.push("level {@level} {names[class]}")
   var facts = Facts {}, left = Map<Text, Int>()
-  has_class = @try_to_gain(class, "class")
-  if not has_class { facts.refused.push(lines.size) }
-  for (slot, count) in [("talent", 3), ("even", if has_class { 1 } else { 0 }), ("retraining", 2)] {
-    left[slot] = count
+  for slot in ["talent", "skill", "even", "retraining"] { left[slot] = 0 }
+  for (ability, group) in [(0, "level"), (class, "class")] {
+    if not @try_to_gain(ability, group) {
+      facts.refused.push(lines.size)
+      break
+    }
+
+    @add_offers(edit left)
   }
 
-  for _ in 0..rng.below(7) {
-    slot = left.keys()[rng.below(3)]
+  for _ in 0..rng.below(9) {
+    slot = left.keys()[rng.below(4)]
     is_allowed = left[slot] > 0
     left[slot] -= 1
-    wanted = @random_wish(edit rng)
     if slot != "retraining" {
-      lines.push("pick {slot}: A{wanted}")
+      wanted = @random_wish(edit rng, slot)
+      lines.push("pick {slot}: {names[wanted]}")
       if not is_allowed or not @try_to_gain(wanted, slot) { facts.refused.push(lines.size) }
       continue
     }
 
-    talents = @held.map(each => each.ability).filter(ability => ability >= 2)
-    given_up = rng.choice(talents + [rng.below(ability_count)]) else panic("there's at least one")
-    lines.push("retrain A{given_up} to A{wanted}")
-    if is_allowed and @try_to_trade(given_up, wanted) is some(lost) {
-      for ability in lost { facts.stranded.add((lines.size, ability)) }
+    anything = Held { ability: rng.below(names.size), rank: 1, group: "talent" }
+    given_up = rng.choice(@held.filter(each => is_pickable(each.ability)) + [anything])
+      else panic("there's at least one")
+    wanted = @random_wish(edit rng, given_up.group)
+    lines.push("retrain {names[given_up.ability]} to {names[wanted]}")
+    if is_allowed and @try_to_trade(given_up.ability, wanted) is some(lost) {
+      for each in lost { facts.stranded.add((lines.size, names[each.ability])) }
     } else {
       facts.refused.push(lines.size)
     }
@@ -205,7 +168,7 @@ fn Model.play_level(edit self, edit rng: random.Rng, edit lines: List<Text>) -> 
   Facts {
     ..facts,
     suspended: @held.size - working.size,
-    stats: [@stat(working, 0), @stat(working, 1)],
+    totals: number_names.map(number => @total(working, number)),
   }
 }
 
@@ -219,15 +182,15 @@ fn facts_in(printed: Str) -> Facts {
   for line in printed.lines() {
     if line.strip_prefix("  line ") is some(event) {
       if event.contains("VIOLATION: can't") { facts.refused.push(leading_number(event)) }
-      if event.cut_text(" suspends A").1 is some(lost) {
-        expect facts.stranded.add((leading_number(event), leading_number(lost)))
+      if event.cut_text(" suspends ").1 is some(lost) {
+        expect facts.stranded.add((leading_number(event), lost.cut(' ').0))
       }
     } else if line.starts_with("  Suspended:") {
       facts.suspended = line.count(",") + 1
-    } else if line.starts_with("  N") {
+    } else if number_names.any(name => line.starts_with("  {name} ")) {
       total = leading_number(line[4..])
       expect total == (line.cut('=').1 else "0").split('+').list().sum(part => leading_number(part))
-      facts.stats.push(total)
+      facts.totals.push(total)
     }
   }
 
@@ -237,13 +200,10 @@ fn facts_in(printed: Str) -> Facts {
 // Returns how many abilities were stranded.
 fn compare_with_model(seed: Int) -> Int {
   var rng = random.new(seed), lines: List<Text> = ["character C"]
-  var model = Model {
-    game: List.filled_by(ability_count, index => random_ability(edit rng, index)),
-  }
-
+  var model = Model { game: games.random_game(edit rng) }
   expected = List.filled_by(1 + rng.below(12), _ => model.play_level(edit rng, edit lines))
 
-  rules = notation.parse(model.ruleset_text())
+  rules = notation.parse(model.game.text)
   var printed = List<Facts>()
   violations = audit(
     rules,

@@ -1,0 +1,186 @@
+// Makes up small games that use all of the notation, and writes them out as rulesets. This calls
+// none of the program's code.
+import random
+
+// An ability is its position here. Each class, skill or talent at an even one is also in `even`.
+pub const names: List<Text> = [
+  "level", "C1", "C2", "S3", "S4", "T5", "T6", "T7", "T8", "T9", "T10", "T11", "T12",
+]
+
+// N1 and S3 add N0.
+pub const number_names: List<Text> = ["N0", "N1", "S3", "S4"]
+
+pub type When = any_rank | at(List<Int>) | from(Int) | multiples(Int) | steps(Int, Int)
+pub type Condition = has(Int, Int) | reaches(Text, Int)
+pub data Gift { amount: Int, type_name: Text, numbers: List<Text> }
+
+pub type Rule =
+  | needs(When, List<Condition>)
+  | gives(When, Gift)
+  | allows(When, Int, Text)
+  | max(Int)
+  | excludes(Int)
+  | permanent
+
+// Each rule is listed with each ability that it applies to, in the order of the text.
+pub data Game { text: Text, base: Int, rules: List<(Int, Rule)> = [] }
+
+pub table kind_of(ability: Int) -> Str {
+  0     => "level"
+  1..=2 => "class"
+  3..=4 => "skill"
+  else  => "talent"
+}
+
+pub fn is_in(ability: Int, group: Str) -> Bool {
+  group == kind_of(ability) or (group == "even" and ability > 0 and ability % 2 == 0)
+}
+
+pub fn When.covers(self, rank: Int) -> Bool {
+  match self {
+    :any_rank => true
+    :at(ranks) => ranks.has(rank)
+    :from(first) => rank >= first
+    :multiples(step) => rank % step == 0
+    :steps(step, first) => rank >= first and rank % step == first % step
+  }
+}
+
+fn When.text(self) -> Text {
+  match self {
+    :any_rank => ""
+    :at(ranks) => "at {ranks.map(rank => "{rank}").join(", ")}: "
+    :from(first) => "from {first}: "
+    :multiples(step) => "every {step}: "
+    :steps(step, first) => "every {step} from {first}: "
+  }
+}
+
+fn Rule.text(self) -> Text {
+  match self {
+    :needs(when, options) => {
+      written = options.map(option => match option {
+        :has(ability, 1) => names[ability]
+        :has(ability, rank) => "{names[ability]} {rank}"
+        :reaches(number, least) => "{number} >= {least}"
+      })
+
+      "{when.text()}needs {written.join(" or ")}"
+    }
+    :gives(when, gift) =>
+      "{when.text()}gives +{gift.amount} {gift.type_name} to {gift.numbers.join(", ")}"
+    :allows(when, count, slot) => "{when.text()}allows {count} {slot}"
+    :max(highest) => "max {highest}"
+    :excludes(other) => "excludes {names[other]}"
+    :permanent => "permanent"
+  }
+}
+
+fn random_when(edit rng: random.Rng) -> When {
+  match rng.below(9) {
+    0 => :at(rng.sample([1, 2, 3, 4, 5], 1 + rng.below(2)))
+    1..=2 => :from(1 + rng.below(4))
+    3 => :multiples(1 + rng.below(3))
+    4 => :steps(1 + rng.below(3), 1 + rng.below(4))
+    else => :any_rank
+  }
+}
+
+fn random_condition(edit rng: random.Rng) -> Condition {
+  match rng.below(8) {
+    0 => :has(0, 1 + rng.below(4))
+    1..=4 => :has(1 + rng.below(names.size - 1), 1 + rng.below(5) / 4 + rng.below(9) / 8)
+    else => :reaches(number_names[rng.below(4)], 1 + rng.below(6))
+  }
+}
+
+fn random_need(edit rng: random.Rng) -> Rule {
+  :needs(random_when(edit rng), List.filled_by(1 + rng.below(2), _ => random_condition(edit rng)))
+}
+
+fn random_bonus(edit rng: random.Rng) -> Rule {
+  type_names: List<Text> = ["", "dodge", "armor", "armor", "luck"]
+  gift = Gift {
+    amount: 1 + rng.below(3),
+    type_name: type_names[rng.below(5)],
+    numbers: rng.sample(number_names, 1 + rng.below(2)),
+  }
+
+  :gives(random_when(edit rng), gift)
+}
+
+fn random_offer(edit rng: random.Rng) -> Rule {
+  slots: List<Text> = ["talent", "skill", "even", "retraining"]
+  :allows(random_when(edit rng), 1 + rng.below(2), slots[rng.below(4)])
+}
+
+// The rules that a class, a skill, a talent or a group can have.
+fn random_rules(edit rng: random.Rng) -> List<Rule> {
+  var rules = List.filled_by((2 + rng.below(6)) / 3, _ => random_need(edit rng))
+  for _ in 0..rng.below(3) { rules.push(random_bonus(edit rng)) }
+  if rng.below(8) == 0 { rules.push(:excludes(1 + rng.below(names.size - 1))) }
+  if rng.below(8) == 0 { rules.push(:permanent) }
+  rules
+}
+
+fn Game.add(edit self, heading: Str, owners: [Int], rules: [Rule]) {
+  @text.add("{heading}\n")
+  for rule in rules {
+    @text.add("  {rule.text()}\n")
+    for owner in owners { @rules.push((owner, rule)) }
+  }
+}
+
+fn Game.add_levels(edit self, edit rng: random.Rng) {
+  var rules: List<Rule> = [
+    :allows(:any_rank, 3, "talent"),
+    :allows(:any_rank, 2, "skill"),
+    :allows(:any_rank, 2, "retraining"),
+    random_offer(edit rng),
+  ]
+
+  if rng.below(3) == 0 { rules.push(random_bonus(edit rng)) }
+  if rng.below(3) == 0 { rules.push(:max(2 + rng.below(8))) }
+  @add("levels", [0], rules)
+}
+
+fn Game.add_ability(edit self, edit rng: random.Rng, ability: Int) {
+  kind = kind_of(ability)
+  var heading = "{kind} {names[ability]}", rules = random_rules(edit rng)
+  if is_in(ability, "even") { heading.add(": even") }
+  if names[ability] == "S3" { heading.add("\n  adds N0") }
+  if kind == "class" {
+    rules += [:allows(:any_rank, 1, "even"), random_offer(edit rng)]
+  }
+
+  if rng.below(2) == 0 {
+    rules.push(:max(1 + rng.below(if kind == "talent" { 4 } else { 9 })))
+  }
+
+  @add(heading, [ability], rules)
+}
+
+fn Game.add_group(edit self, edit rng: random.Rng) {
+  groups: List<Text> = ["class", "skill", "talent", "even"]
+  group = groups[rng.below(4)]
+  var members = List<Int>(), rules = random_rules(edit rng)
+  for ability in 0..names.size {
+    if is_in(ability, group) { members.push(ability) }
+  }
+
+  if group == "class" { rules.push(random_offer(edit rng)) }
+  @add("all {group}", members, rules)
+}
+
+pub fn random_game(edit rng: random.Rng) -> Game {
+  base = rng.below(2)
+  var game = Game { text: "game G\nstat N0 base {base}\nstat N1\n  adds N0\n", base }
+  game.add_levels(edit rng)
+  for ability in 1..names.size {
+    if rng.below(12) == 0 { game.add_group(edit rng) }
+    game.add_ability(edit rng, ability)
+  }
+
+  game.text.add("bonus dodge stacks\nbonus armor largest\nbonus luck largest\n")
+  game
+}
