@@ -10,40 +10,83 @@ data Model { game: Game, level: Int = 0, held: List<Held> = [] }
 
 fn ranks_among(held: [Held], ability: Int) -> Int { held.count(each => each.ability == ability) }
 
-fn Model.total(self, working: [Held], number: Str) -> Int {
-  var total = working.count(each => names[each.ability] == number)
-  if number == "N0" { total += @game.base }
-  if number == "N1" or number == "S3" { total += @total(working, "N0") }
-  var largest = Map<Text, Int>()
+data Term { amount: Int, label: Text }
+data Received { term: Term, giver: Text, type_name: Text }
+
+// The terms that count toward a number, and a line for each bonus that doesn't.
+data Sum { terms: List<Term>, left_out: List<Text> }
+
+fn Sum.total(self) -> Int { @terms.sum(term => term.amount) }
+
+fn Sum.text(self) -> Text {
+  if @terms.is_empty() { return "0" }
+  "{@total()} = {@terms.map(term => "{term.amount} {term.label}").join(" + ")}"
+}
+
+fn Model.bonuses(self, working: [Held], number: Str) -> List<Received> {
+  var found = List<Received>()
   for (owner, rule) in @game.rules {
     if rule is :gives(when, gift) and gift.numbers.any(each => each == number) {
-      size = gift.amount * working.count(each => each.ability == owner and when.covers(each.rank))
-      if gift.type_name == "armor" or gift.type_name == "luck" {
-        largest[gift.type_name] = max(size, largest.get(gift.type_name) else 0)
-      } else {
-        total += size
-      }
+      times = working.count(each => each.ability == owner and when.covers(each.rank))
+      if times == 0 { continue }
+      var notes = List<Text>(), label = copy names[owner]
+      if gift.type_name != "" { notes.push(gift.type_name) }
+      if times > 1 { notes.push("{times} x {gift.amount}") }
+      if not notes.is_empty() { label.add(" ({notes.join(", ")})") }
+      term = Term { amount: gift.amount * times, label }
+      found.push(Received { term, giver: names[owner], type_name: gift.type_name })
     }
   }
 
-  total + largest.values().sum()
+  found
+}
+
+fn Model.sum(self, working: [Held], number: Str) -> Sum {
+  ranks = working.count(each => names[each.ability] == number)
+  var terms = List<Term>(), left_out = List<Text>(), largest = Map<Text, Received>()
+  terms.push(Term { amount: ranks, label: if ranks == 1 { "rank" } else { "ranks" } })
+  if number == "N0" { terms.push(Term { amount: @game.base, label: "base" }) }
+  if number == "N1" or number == "S3" {
+    terms.push(Term { amount: @sum(working, "N0").total(), label: "N0" })
+  }
+
+  // The sort is stable, so in a tie the first in the ruleset wins.
+  for bonus in @bonuses(working, number).sorted_by(each => -each.term.amount) {
+    if largest.get(bonus.type_name) is some(winner) {
+      left_out.push(
+        "not counted: {bonus.term.amount} {bonus.term.label}, which doesn't stack with {winner.giver}"
+      )
+      continue
+    }
+
+    terms.push(bonus.term)
+    if bonus.type_name == "armor" or bonus.type_name == "luck" { largest[bonus.type_name] = bonus }
+  }
+
+  Sum { terms: terms.filter(term => term.amount > 0), left_out }
 }
 
 fn Model.meets(self, working: [Held], condition: Condition) -> Bool {
   match condition {
     :has(other, rank) => ranks_among(working, other) >= rank
-    :reaches(number, least) => @total(working, number) >= least
+    :reaches(number, least) => @sum(working, number).total() >= least
   }
 }
 
-fn Model.qualifies(self, working: [Held], wanted: Held) -> Bool {
+fn Model.failed_needs(self, working: [Held], wanted: Held) -> List<List<Condition>> {
+  var failed = List<List<Condition>>()
   for (owner, rule) in @game.rules {
     if owner == wanted.ability and rule is :needs(when, options) and when.covers(wanted.rank) {
-      if not options.any(option => @meets(working, option)) { return false }
+      if not options.any(option => @meets(working, option)) { failed.push(options) }
     }
   }
 
+  failed
+}
+
+fn Model.qualifies(self, working: [Held], wanted: Held) -> Bool {
   ranks_among(working, wanted.ability) >= wanted.rank - 1
+    and @failed_needs(working, wanted).is_empty()
 }
 
 // What could be earned from nothing, in as many rounds as it takes.
@@ -117,13 +160,85 @@ fn Model.add_offers(self, edit left: Map<Text, Int>) {
   }
 }
 
-// What one level's report says.
-data Facts {
-  refused: List<Int> = [],
-  stranded: Set<(Int, Text)> = Set(),
-  suspended: Int = 0,
-  totals: List<Int> = [],
+fn Model.title(self, ability: Int, rank: Int) -> Text {
+  if @highest_rank(ability) == 1 and rank == 1 { names[ability] } else { "{names[ability]} {rank}" }
 }
+
+// The character as it's printed after a level.
+fn Model.sheet(self) -> Text {
+  working = @working()
+  var text = ""
+  for (label, kind) in [
+    ("Classes:  ", "class"),
+    ("Skills:   ", "skill"),
+    ("Talents:  ", "talent"),
+  ] {
+    var titles = List<Text>()
+    for ability in 0..names.size {
+      rank = ranks_among(working, ability)
+      if kind_of(ability) == kind and rank > 0 { titles.push(@title(ability, rank)) }
+    }
+
+    text.add("  {label} {if titles.is_empty() { "none" } else { titles.join(", ") }}\n")
+  }
+
+  suspended = @held.filter(each => not working.has(each))
+  if not suspended.is_empty() {
+    text.add("  Suspended: {suspended.map(each => @title(each.ability, each.rank)).join(", ")}\n")
+  }
+
+  for each in suspended {
+    if each.rank == ranks_among(working, each.ability) + 1 {
+      text.add(indented(@unmet(working, working, each)))
+    }
+  }
+
+  for number in number_names {
+    sum = @sum(working, number)
+    text.add("  {number}  {sum.text()}\n{indented(sum.left_out)}")
+  }
+
+  text
+}
+
+fn indented(details: [Text]) -> Text { details.map(detail => "      {detail}\n").join("") }
+
+// Explains each prerequisite that `working` doesn't meet. `earlier` is what worked before a trade.
+fn Model.unmet(self, earlier: [Held], working: [Held], wanted: Held) -> List<Text> {
+  var details = List<Text>()
+  for options in @failed_needs(working, wanted) {
+    written = options.map(option => match option {
+      :has(other, rank) => @title(other, rank)
+      :reaches(number, least) => "{number} >= {least}"
+    })
+
+    details.push("{@title(wanted.ability, wanted.rank)} needs {written.join(" or ")}")
+    for option in options {
+      match option {
+        :has(other, _) => details.push(@missing_ranks(working, other))
+        :reaches(number, _) => {
+          (was, now) = (@sum(earlier, number), @sum(working, number))
+          details.push("{number} is {now.text()}")
+          details += now.left_out
+          if was.total() > now.total() { details.push("before the trade it was {was.text()}") }
+        }
+      }
+    }
+  }
+
+  details
+}
+
+fn Model.missing_ranks(self, working: [Held], ability: Int) -> Text {
+  (held, active) = (ranks_among(@held, ability), ranks_among(working, ability))
+  if held == 0 { return "the character doesn't have {names[ability]}" }
+  if active == 0 { return "{names[ability]} is suspended" }
+  only = "the character has only {names[ability]} {active}"
+  if active == held { only } else { "{only}, with {held - active} more suspended" }
+}
+
+// What one level's report says.
+data Facts { refused: List<Int> = [], stranded: Set<(Int, Text)> = Set(), sheet: List<Entry> = [] }
 
 // Makes one level's random choices, and adds them to the history's lines.
 fn Model.play_level(edit self, edit rng: random.Rng, edit lines: List<Text>) -> Facts {
@@ -164,33 +279,47 @@ fn Model.play_level(edit self, edit rng: random.Rng, edit lines: List<Text>) -> 
     }
   }
 
-  working = @working()
-  Facts {
-    ..facts,
-    suspended: @held.size - working.size,
-    totals: number_names.map(number => @total(working, number)),
+  Facts { ..facts, sheet: entries_in(@sheet()) }
+}
+
+// A line of the report, and the lines that explain it. No rule says what order those come in, or
+// the parts of a number, so both are sorted.
+data Entry { headline: Text, details: List<Text> = [] }
+
+fn entries_in(text: Str) -> List<Entry> {
+  var entries = List<Entry>()
+  for line in text.lines().filter(each => each != "") {
+    if line.starts_with("    ") and edit entries.last() is some(last) {
+      last.details.push(with_sorted_parts(line.trim()))
+      last.details.sort()
+    } else {
+      entries.push(Entry { headline: with_sorted_parts(line) })
+    }
   }
+
+  entries
+}
+
+// Also checks that the number is the sum of the parts that are printed for it.
+fn with_sorted_parts(line: Str) -> Text {
+  (start, some(rest)) = line.cut_text(" = ") else return line
+  parts = rest.split_text(" + ").list().sorted()
+  expect start.ends_with(" {parts.sum(part => leading_number(part))}")
+  "{start} = {parts.join(" + ")}"
 }
 
 fn leading_number(text: Str) -> Int {
   text.trim().cut(' ').0.trim_suffix(":").to_int() else panic("no number begins {text}")
 }
 
-// Also checks that each number is the sum of the parts that are printed for it.
 fn facts_in(printed: Str) -> Facts {
-  var facts = Facts {}
+  var facts = Facts { sheet: entries_in(printed.cut_text("\n\n").1 else "") }
   for line in printed.lines() {
     if line.strip_prefix("  line ") is some(event) {
       if event.contains("VIOLATION: can't") { facts.refused.push(leading_number(event)) }
       if event.cut_text(" suspends ").1 is some(lost) {
         expect facts.stranded.add((leading_number(event), lost.cut(' ').0))
       }
-    } else if line.starts_with("  Suspended:") {
-      facts.suspended = line.count(",") + 1
-    } else if number_names.any(name => line.starts_with("  {name} ")) {
-      total = leading_number(line[4..])
-      expect total == (line.cut('=').1 else "0").split('+').list().sum(part => leading_number(part))
-      facts.totals.push(total)
     }
   }
 
