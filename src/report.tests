@@ -6,7 +6,18 @@ import ./history
 import ./notation
 
 data Held { ability: Int, rank: Int, group: Text }
-data Model { game: Game, level: Int = 0, held: List<Held> = [] }
+
+data Model {
+  game: Game,
+  level: Int = 0,
+  held: List<Held> = [],
+  allowed: Map<Text, Int> = Map(),  // this level's picks by their group, and its retrainings
+  asked_for: List<Text> = [],
+  has_class: Bool = false,  // whether this level's class was accepted
+  history: List<Text> = ["character C"],
+  report: Text = "",
+  violations: List<Text> = [],
+}
 
 fn ranks_among(held: [Held], ability: Int) -> Int { held.count(each => each.ability == ability) }
 
@@ -115,49 +126,185 @@ fn Model.clashes(self, ability: Int, other: Int) -> Bool {
 
 fn is_pickable(ability: Int) -> Bool { is_in(ability, "skill") or is_in(ability, "talent") }
 
-// `group` is that of a pick, or else `level` or `class`.
-fn Model.try_to_gain(edit self, ability: Int, group: Str) -> Bool {
-  wanted = Held { ability, rank: ranks_among(@held, ability) + 1, group }
-  if not is_in(ability, group) or (group == "even" and not is_pickable(ability)) { return false }
-  if @highest_rank(ability) is some(highest) and wanted.rank > highest { return false }
-  if @held.any(each => @clashes(ability, each.ability)) { return false }
-  if not @qualifies(@working(), wanted) { return false }
+fn Model.next_rank(self, ability: Int, group: Str) -> Held {
+  Held { ability, rank: ranks_among(@held, ability) + 1, group }
+}
+
+// Why the character can't have this. Its group is that of a pick, or else `level` or `class`.
+fn Model.objections(self, wanted: Held) -> List<Text> {
+  (ability, name, working) = (wanted.ability, names[wanted.ability], @working())
+  var found = List<Text>()
+  if wanted.group == "class" and not is_in(ability, "class") { return ["{name} isn't a class"] }
+  if wanted.group != "class" and wanted.group != "level" {
+    if not is_pickable(ability) {
+      found.push("{name} isn't a skill or a talent")
+    } else if not is_in(ability, wanted.group) {
+      found.push("{name} isn't allowed for the {wanted.group} pick that would pay for it")
+    }
+  }
+
+  if @highest_rank(ability) is some(highest) and wanted.rank > highest {
+    found.push(
+      if highest == 1 { "{name} can only be taken once" } else { "{name} can't go above {highest}" }
+    )
+  }
+
+  if ranks_among(working, ability) < wanted.rank - 1 {
+    found.push("{name} can't gain a rank while one is suspended")
+  }
+
+  for each in @held {
+    if each.rank == 1 and @clashes(ability, each.ability) {
+      found.push("{name} can't be combined with {names[each.ability]}")
+    }
+  }
+
+  found + @unmet(working, working, wanted)
+}
+
+fn Model.say(edit self, headline: Str) { @report.add("  line {@history.size}: {headline}\n") }
+
+fn Model.accuse(edit self, headline: Str, details: [Text]) {
+  @say("VIOLATION: {headline}")
+  @report.add(indented(details))
+  @violations.push("  level {@level}, line {@history.size}: {headline}\n{indented(details)}")
+}
+
+fn Model.suspended(self) -> List<Held> {
+  working = @working()
+  @held.filter(each => not working.has(each))
+}
+
+fn Model.say_restored(edit self, suspended: [Held]) {
+  working = @working()
+  for each in suspended {
+    if working.has(each) {
+      @say("{@title(each.ability, each.rank)} has its prerequisites again, and is back in effect")
+    }
+  }
+}
+
+// Takes a level or a class, and the picks and retrainings that it allows.
+fn Model.try_to_advance(edit self, wanted: Held, refusal: Str) -> Bool {
+  objections = @objections(wanted)
+  if not objections.is_empty() {
+    @accuse(refusal, objections)
+    return false
+  }
+
   @held.push(wanted)
+  for (owner, rule) in @game.rules {
+    if owner == wanted.ability and rule is :allows(when, count, slot) and when.covers(wanted.rank) {
+      @allowed.get_or_insert(slot, 0) += count
+    }
+  }
+
   true
 }
 
-// Returns the ranks that were in effect and no longer are, or none if the trade is refused.
-fn Model.try_to_trade(edit self, given_up: Int, replacement: Int) -> List<Held>? {
-  if not is_pickable(given_up) or given_up == replacement { return none }
-  if @game.rules.has((given_up, :permanent)) { return none }
-  var after = copy self
-  removed = after.held.remove(try @held.find_last_where(each => each.ability == given_up))
-  if not after.try_to_gain(replacement, removed.group) { return none }
-  still_working = after.working()
-  lost = @working().filter(each => each != removed and not still_working.has(each))
-  @held = after.held
-  lost
+fn Model.begin_level(edit self, class: Int) {
+  @level += 1
+  @history.push("level {@level} {names[class]}")
+  @report.add("Level {@level}\n")
+  @allowed = Map()
+  @asked_for = []
+  (suspended, wanted) = (@suspended(), @next_rank(class, "class"))
+  @has_class = @try_to_advance(@next_rank(0, "level"), "can't advance to level {@level}")
+    and @try_to_advance(wanted, "can't take a level of {names[class]}")
+  if @has_class { @say("advanced to {@title(class, wanted.rank)}") }
+  @say_restored(suspended)
 }
 
-// Usually something that's within reach, or few histories would build anything to strand.
-fn Model.random_wish(self, edit rng: random.Rng, group: Str) -> Int {
-  for _ in 0..8 {
-    wish = rng.below(names.size)
-    var trial = copy self
-    if trial.try_to_gain(wish, group) { return wish }
+fn slots(slot: Str, count: Int) -> Text {
+  noun: Text = if slot == "retraining" { slot } else { "{slot} pick" }
+  match count {
+    0 => "no {noun}"
+    1 => "1 {noun}"
+    else => "{count} {noun}s"
+  }
+}
+
+// Objects if the level has none of these left.
+fn Model.spend(edit self, slot: Text) -> List<Text> {
+  @asked_for.push(slot)
+  allowed = @allowed.get(slot) else 0
+  if @asked_for.count(each => each == slot) <= allowed { return [] }
+  start = if @has_class { "this level allows" } else { "with no class gained, this level allows" }
+  if allowed == 0 { return ["{start} {slots(slot, 0)}"] }
+  ["{start} only {slots(slot, allowed)}, already spent"]
+}
+
+fn Model.pick(edit self, group: Text, ability: Int) {
+  @history.push("pick {group}: {names[ability]}")
+  (suspended, wanted) = (@suspended(), @next_rank(ability, group))
+  objections = @spend(group) + @objections(wanted)
+  if not objections.is_empty() {
+    return @accuse("can't pick {names[ability]} ({group} pick)", objections)
   }
 
-  rng.below(names.size)
+  @held.push(wanted)
+  @say("picked {@title(ability, wanted.rank)} ({group} pick)")
+  @say_restored(suspended)
 }
 
-// Adds the picks and retrainings that the latest gain allows.
-fn Model.add_offers(self, edit left: Map<Text, Int>) {
-  gained = @held[@held.size - 1]
-  for (owner, rule) in @game.rules {
-    if owner == gained.ability and rule is :allows(when, count, slot) and when.covers(gained.rank) {
-      left[slot] += count
+fn Model.retrain(edit self, given_up: Int, replacement: Int) {
+  name = names[given_up]
+  trade = "retrain {name} to {names[replacement]}"
+  @history.push(trade)
+  var objections = @spend("retraining")
+  if not is_pickable(given_up) {
+    return @accuse("can't {trade}", objections + ["{name} isn't a skill or a talent"])
+  }
+
+  position = @held.find_last_where(each => each.ability == given_up)
+    else return @accuse("can't {trade}", objections + ["the character doesn't have {name}"])
+  var after = Model { game: @game, held: @held }
+  removed = after.held.remove(position)
+  wanted = after.next_rank(replacement, removed.group)
+  objections += after.objections(wanted)
+  if @game.rules.has((given_up, :permanent)) { objections.push("{name} is permanent") }
+  if given_up == replacement {
+    objections.push("a pick has to be traded for a different one")
+  }
+
+  if not after.qualifies(after.working(), wanted) {
+    objections.push("a replacement is judged as if {name} were already given up")
+  }
+
+  if not objections.is_empty() { return @accuse("can't {trade}", objections) }
+
+  (earlier, suspended) = (@working(), @suspended())
+  @held = after.held + [wanted]
+  @say("retrained {@title(given_up, removed.rank)} to {@title(replacement, wanted.rank)}")
+  @accuse_of_stranding(earlier, removed)
+  @say_restored(suspended)
+}
+
+fn Model.accuse_of_stranding(edit self, earlier: [Held], removed: Held) {
+  lost = @suspended().filter(each => earlier.has(each))
+  for _, ranks in lost.group_by(each => each.ability) {
+    var headline = "giving up {@title(removed.ability, removed.rank)} suspends "
+    headline.add(@title(ranks[0].ability, ranks[0].rank))
+    if ranks.size > 1 { headline.add(" to {ranks[ranks.size - 1].rank}") }
+    @accuse(headline, @unmet(earlier, @working(), ranks[0]))
+  }
+}
+
+fn Model.end_level(edit self, first_line: Int) {
+  for slot, allowed in @allowed {
+    left = allowed - @asked_for.count(each => each == slot)
+    if left > 0 and slot != "retraining" {
+      @report.add("  line {first_line}: left {slots(slot, left)} unspent\n")
     }
   }
+
+  @report.add(@sheet())
+}
+
+fn Model.verdict(self) -> Text {
+  if @violations.is_empty() { return "LEGAL: C follows the rules of G.\n" }
+  count = @violations.size.with_noun("violation", "violations")
+  "ILLEGAL: C has {count} of the rules of G.\n{@violations.join("")}"
 }
 
 fn Model.title(self, ability: Int, rank: Int) -> Text {
@@ -182,7 +329,7 @@ fn Model.sheet(self) -> Text {
     text.add("  {label} {if titles.is_empty() { "none" } else { titles.join(", ") }}\n")
   }
 
-  suspended = @held.filter(each => not working.has(each))
+  suspended = @suspended()
   if not suspended.is_empty() {
     text.add("  Suspended: {suspended.map(each => @title(each.ability, each.rank)).join(", ")}\n")
   }
@@ -237,49 +384,56 @@ fn Model.missing_ranks(self, working: [Held], ability: Int) -> Text {
   if active == held { only } else { "{only}, with {held - active} more suspended" }
 }
 
-// What one level's report says.
-data Facts { refused: List<Int> = [], stranded: Set<(Int, Text)> = Set(), sheet: List<Entry> = [] }
-
-// Makes one level's random choices, and adds them to the history's lines.
-fn Model.play_level(edit self, edit rng: random.Rng, edit lines: List<Text>) -> Facts {
-  @level += 1
-  class = 1 + rng.below(2)
-  lines.push("level {@level} {names[class]}")
-  var facts = Facts {}, left = Map<Text, Int>()
-  for slot in ["talent", "skill", "even", "retraining"] { left[slot] = 0 }
-  for (ability, group) in [(0, "level"), (class, "class")] {
-    if not @try_to_gain(ability, group) {
-      facts.refused.push(lines.size)
-      break
+// Usually something that's within reach, or few histories would build anything to strand.
+fn Model.random_wish(self, edit rng: random.Rng, group: Str) -> Int {
+  working = @working()
+  for _ in 0..12 {
+    wish = @next_rank(rng.below(names.size), group)
+    if is_in(wish.ability, group) and @qualifies(working, wish) and @objections(wish).is_empty() {
+      return wish.ability
     }
-
-    @add_offers(edit left)
   }
 
+  rng.below(names.size)
+}
+
+// Half of the time it's something that holds another rank up, if there's any such thing.
+fn Model.random_sacrifice(self, edit rng: random.Rng) -> Held {
+  (working, picks) = (@working(), @held.filter(each => is_pickable(each.ability)))
+  if rng.below(2) == 0 {
+    for pick in rng.sample(picks, picks.size) {
+      rest = working.filter(each => each != pick)
+      is_highest = pick.rank == ranks_among(@held, pick.ability)
+      if is_highest and rest.any(each => not @qualifies(rest, each)) { return pick }
+    }
+  }
+
+  anything = Held { ability: rng.below(names.size), rank: 1, group: "talent" }
+  rng.choice(picks + [anything]) else panic("there's at least one")
+}
+
+fn Model.play_level(edit self, edit rng: random.Rng) {
+  @begin_level(if rng.below(20) == 0 { rng.below(names.size) } else { 1 + rng.below(2) })
+  first_line = @history.size
+  groups: List<Text> = ["talent", "skill", "even"]
   for _ in 0..rng.below(9) {
-    slot = left.keys()[rng.below(4)]
-    is_allowed = left[slot] > 0
-    left[slot] -= 1
-    if slot != "retraining" {
-      wanted = @random_wish(edit rng, slot)
-      lines.push("pick {slot}: {names[wanted]}")
-      if not is_allowed or not @try_to_gain(wanted, slot) { facts.refused.push(lines.size) }
+    if groups.get(rng.below(4)) is some(group) {
+      @pick(group, @random_wish(edit rng, group))
       continue
     }
 
-    anything = Held { ability: rng.below(names.size), rank: 1, group: "talent" }
-    given_up = rng.choice(@held.filter(each => is_pickable(each.ability)) + [anything])
-      else panic("there's at least one")
-    wanted = @random_wish(edit rng, given_up.group)
-    lines.push("retrain {names[given_up.ability]} to {names[wanted]}")
-    if is_allowed and @try_to_trade(given_up.ability, wanted) is some(lost) {
-      for each in lost { facts.stranded.add((lines.size, names[each.ability])) }
-    } else {
-      facts.refused.push(lines.size)
-    }
+    given_up = @random_sacrifice(edit rng)
+    @retrain(given_up.ability, @random_wish(edit rng, given_up.group))
   }
 
-  Facts { ..facts, sheet: entries_in(@sheet()) }
+  @end_level(first_line)
+}
+
+fn random_play(seed: Int) -> Model {
+  var rng = random.new(seed)
+  var model = Model { game: games.random_game(edit rng) }
+  for _ in 0..1 + rng.below(12) { model.play_level(edit rng) }
+  model
 }
 
 // A line of the report, and the lines that explain it. No rule says what order those come in, or
@@ -312,43 +466,46 @@ fn leading_number(text: Str) -> Int {
   text.trim().cut(' ').0.trim_suffix(":").to_int() else panic("no number begins {text}")
 }
 
-fn facts_in(printed: Str) -> Facts {
-  var facts = Facts { sheet: entries_in(printed.cut_text("\n\n").1 else "") }
-  for line in printed.lines() {
-    if line.strip_prefix("  line ") is some(event) {
-      if event.contains("VIOLATION: can't") { facts.refused.push(leading_number(event)) }
-      if event.cut_text(" suspends ").1 is some(lost) {
-        expect facts.stranded.add((leading_number(event), lost.cut(' ').0))
-      }
-    }
-  }
-
-  facts
+fn full_report(ruleset_text: Str, lines: [Text]) -> Text {
+  (rules, written) = (notation.parse(ruleset_text), history.parse(lines.join("\n")))
+  var text = ""
+  violations = audit(rules, written, (character, log) => text.add(level(rules, character, log)))
+  text + verdict(rules, written, violations)
 }
 
-// Returns how many abilities were stranded.
-fn compare_with_model(seed: Int) -> Int {
-  var rng = random.new(seed), lines: List<Text> = ["character C"]
-  var model = Model { game: games.random_game(edit rng) }
-  expected = List.filled_by(1 + rng.below(12), _ => model.play_level(edit rng, edit lines))
-
-  rules = notation.parse(model.game.text)
-  var printed = List<Facts>()
-  violations = audit(
-    rules,
-    history.parse(lines.join("\n")),
-    (character, log) => printed.push(facts_in(level(rules, character, log))),
-  )
-  expect printed == expected
-  expect violations.size == expected.sum(facts => facts.refused.size + facts.stranded.size)
-  expected.sum(facts => facts.stranded.size)
+// Returns the report.
+fn compare_with_model(seed: Int) -> Text {
+  model = random_play(seed)
+  printed = full_report(model.game.text, model.history)
+  (found, expected) = (entries_in(printed), entries_in(model.report + model.verdict()))
+  for at, entry in expected { expect found.get(at) == entry }
+  expect found.size == expected.size
+  printed
 }
 
 test "the report agrees with the model" (seed: Int) { _ = compare_with_model(seed) }
 
-test "the model's games often strand abilities" {
+test "the model's games often strand abilities, and reach each rare case" {
   set_time_limit(120s)
-  var stranded = 0
-  for seed in 0..1000 { stranded += compare_with_model(seed) }
-  expect stranded >= 100
+  var printed = ""
+  for seed in 0..1000 { printed.add(compare_with_model(seed)) }
+  expect printed.count("VIOLATION: giving up") >= 300
+  rare_cases: List<Text> = [
+    "suspends S",
+    "suspends C",
+    "suspends S3 3",
+    " 1 to 2",
+    "back in effect",
+    "more suspended",
+    "while one is suspended",
+    "before the trade it was",
+    "is permanent",
+    "can't be combined",
+    "can't advance to level",
+    "already spent",
+    "not counted",
+    "\nLEGAL",
+  ]
+
+  expect rare_cases.filter(words => not printed.contains(words)) == []
 }
