@@ -76,3 +76,21 @@ test "the model's games often strand abilities, and reach each rare case" {
 
   expect rare_cases.filter(words => not printed.contains(words)) == []
 }
+
+// All that a report says before its last sheet, but for the notes on that level's unspent picks.
+fn said_of_lines(printed: Str) -> Text {
+  levels = printed.split_text("Level ").list()
+  events = levels[levels.size - 1].cut_text("\n\n").0.lines()
+  earlier = levels[..levels.size - 1].join("Level ")
+  "{earlier}Level {events.filter(line => not line.ends_with(" unspent")).join("\n")}\n"
+}
+
+fn listed_violations(printed: Str) -> Text { printed.cut_text(" the rules of G.\n").1 else "" }
+
+test "adding to a history changes nothing that was said of its earlier lines" (seed: Int, cut: u8) {
+  play = random_play(seed)
+  whole = full_report(play.game.text, play.history)
+  start = full_report(play.game.text, play.history[..2 + Int(cut) % (play.history.size - 1)])
+  expect whole.starts_with(said_of_lines(start))
+  expect listed_violations(whole).starts_with(listed_violations(start))
+}
