@@ -254,10 +254,7 @@ fn Builder.read_bonus(edit self, owner: AbilityId, when: Schedule, edit line: Li
   for name in line.names("a stat or a skill") {
     target = @number_named(line, name)
     if not targets.add(target) { fail line.error("{name} is listed twice") }
-    edit pools = @rules.numbers[target].pools
-    index = pools.find_where(pool => pool.type_name == empty_pool.type_name) else pools.size
-    if index == pools.size { pools.push(empty_pool) }
-    pools[index].bonuses.push(bonus)
+    @rules.numbers[target].pools.add(empty_pool, bonus)
   }
 }
 

@@ -40,7 +40,7 @@ spec fn pool_worth(pool: Pool, ranks: Ranks) -> Int {
 spec fn own_worth(rules: Ruleset, ranks: Ranks, id: NumberId) -> Int {
   number = rules.numbers.get(Int(id)) else return 0
   own_ranks = if number.skill is some(skill) { ranks.of(skill) } else { 0 }
-  number.base + own_ranks + number.pools.sum(pool => pool_worth(pool, ranks))
+  number.base + own_ranks + number.pools.list.sum(pool => pool_worth(pool, ranks))
 }
 
 // What a number should come to: its base, its ranks, the stats that it adds, every bonus that
@@ -51,6 +51,17 @@ pub spec fn due_total(rules: Ruleset, ranks: Ranks, id: NumberId) -> Int {
 }
 
 spec fn sum_of_parts(parts: [Part]) -> Int { parts.sum(part => part.amount) }
+
+spec fn has_type(part: Part, type_name: Text?) -> Bool {
+  part.origin is :bonus(grant) and grant.type_name == type_name
+}
+
+// What these parts credit to the pool's type is what the pool is worth, in at most one part unless
+// it stacks.
+spec fn credits_fairly(parts: [Part], pool: Pool, ranks: Ranks) -> Bool {
+  credited = parts.filter(part => has_type(part, pool.type_name))
+  sum_of_parts(credited) == pool_worth(pool, ranks) and (pool.stacks or credited.size <= 1)
+}
 
 // A bonus grows by its amount at each rank in its schedule.
 fn size_of(bonus: Bonus, ranks: Ranks) -> Int {
@@ -87,7 +98,7 @@ fn own_total(rules: Ruleset, ranks: Ranks, id: NumberId) -> Int {
   claim result == own_worth(rules, ranks, id)
 
   number = rules.numbers[id]
-  number.base + skill_ranks(number, ranks) + number.pools.sum(pool => pool_total(pool, ranks))
+  number.base + skill_ranks(number, ranks) + number.pools.list.sum(pool => pool_total(pool, ranks))
 }
 
 // No total is stored anywhere, so a bonus that was outdone counts again as soon as it's the
@@ -102,6 +113,9 @@ pub fn explain(rules: Ruleset, ranks: Ranks, id: NumberId) -> Breakdown {
   claim result.total == due_total(rules, ranks, id)
   claim result.counted.sum(part => part.amount) == result.total
 
+  // In the whole explanation, a type that doesn't stack counts once, and for its largest bonus.
+  claim every pool in rules.numbers[id].pools.list { credits_fairly(result.counted, pool, ranks) }
+
   number = rules.numbers[id]
   var counted = List<Part>(), outdone = List<Outdone>()
   add_part(edit counted, Part { amount: number.base, origin: :base })
@@ -110,16 +124,30 @@ pub fn explain(rules: Ruleset, ranks: Ranks, id: NumberId) -> Breakdown {
   for at, added in number.adds {
     invariant sum_of_parts(counted)
       == after_ranks + number.adds[..at].sum(each => own_worth(rules, ranks, each))
+    invariant every part in counted { part.origin is not :bonus(_) }
 
     add_part(edit counted, Part { amount: own_total(rules, ranks, added), origin: :stat(added) })
   }
 
   spec after_stats = sum_of_parts(counted)
-  for at, pool in number.pools {
+  for at, pool in number.pools.list {
     invariant sum_of_parts(counted)
-      == after_stats + number.pools[..at].sum(each => pool_worth(each, ranks))
+      == after_stats + number.pools.list[..at].sum(each => pool_worth(each, ranks))
+    invariant every done in number.pools.list[..at] { credits_fairly(counted, done, ranks) }
+    invariant every later in number.pools.list[at..] {
+      every part in counted { not has_type(part, later.type_name) }
+    }
 
+    spec before = counted
     explain_pool(pool, ranks, edit counted, edit outdone)
+    prove counted == before + counted[before.size..]
+    prove credits_fairly(counted, pool, ranks) by {
+      only_own_type_counts(before, counted[before.size..], pool, pool, ranks)
+    }
+
+    prove every done in number.pools.list[..at] { credits_fairly(counted, done, ranks) } by {
+      only_own_type_counts(before, counted[before.size..], pool, done, ranks)
+    }
   }
 
   Breakdown { total: total(rules, ranks, id), counted, outdone }
@@ -134,11 +162,15 @@ fn explain_pool(pool: Pool, ranks: Ranks, edit counted: List<Part>, edit outdone
 
   // Two bonuses of a type that doesn't stack are never both credited.
   claim pool.stacks or counted.size <= (old counted).size + 1
+  claim (old counted).is_prefix_of(counted)
+  claim every part in counted[(old counted).size..] { has_type(part, pool.type_name) }
 
   if pool.stacks {
     for at, bonus in pool.bonuses {
       invariant sum_of_parts(counted)
         == sum_of_parts(old counted) + pool.bonuses[..at].sum(each => worth(each, ranks))
+      invariant (old counted).is_prefix_of(counted)
+      invariant every part in counted[(old counted).size..] { has_type(part, pool.type_name) }
 
       add_part(edit counted, part_for(pool, bonus, ranks))
     }
@@ -163,6 +195,24 @@ fn part_for(pool: Pool, bonus: Bonus, ranks: Ranks) -> Part {
   Part { amount: size_of(bonus, ranks), origin: :bonus(grant) }
 }
 
+proof fn only_own_type_counts(
+  earlier: [Part],
+  added: [Part],
+  source: Pool,
+  pool: Pool,
+  ranks: Ranks,
+) {
+  require every part in added { has_type(part, source.type_name) }
+  claim if pool.type_name != source.type_name and credits_fairly(earlier, pool, ranks) {
+    credits_fairly(earlier + added, pool, ranks)
+  }
+
+  claim if pool.type_name == source.type_name
+      and every part in earlier { not has_type(part, pool.type_name) } {
+    (earlier + added).filter(part => has_type(part, pool.type_name)) == added
+  }
+}
+
 // Gaining ranks never lowers a number.
 pub proof fn total_only_grows(rules: Ruleset, fewer: Ranks, more: Ranks, id: NumberId) {
   require fewer.is_within(more)
@@ -176,7 +226,7 @@ proof fn own_only_grows(rules: Ruleset, fewer: Ranks, more: Ranks, id: NumberId)
   claim own_worth(rules, fewer, id) <= own_worth(rules, more, id)
 
   if rules.numbers.get(Int(id)) is some(number) {
-    prove every pool in number.pools { pool_worth(pool, fewer) <= pool_worth(pool, more) } by {
+    prove every pool in number.pools.list { pool_worth(pool, fewer) <= pool_worth(pool, more) } by {
       pool_only_grows(pool, fewer, more)
     }
   }

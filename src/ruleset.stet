@@ -45,13 +45,39 @@ pub data Number {
   base: Amount = 0,
   skill: AbilityId? = none,   // whose ranks count toward it
   adds: List<NumberId> = [],  // stats that add none themselves
-  pools: List<Pool> = [],
+  pools: Pools = Pools {},
 }
+
+// The bonuses to one number, by their type.
+pub type Pools { pub readonly list: List<Pool> = [] }
+  // No type has two pools, or the largest bonus in each would count.
+  claim every at, pool in @list {
+    every other in @list[..at] { other.type_name != pool.type_name }
+  }
 
 // All the bonuses of one type to one number. Those with no type stack.
 pub data Pool { type_name: Text?, stacks: Bool, bonuses: List<Bonus> = [] }
 
 pub data Bonus { source: AbilityId, when: Schedule, amount: Positive }
+
+// `empty` is a pool of the bonus's type, for when it's the first of that type.
+pub fn Pools.add(edit self, empty: Pool, bonus: Bonus) {
+  // The bonus joins the others of its type, and nothing else changes.
+  claim if (old @list).find_where(pool => pool.type_name == empty.type_name) is some(at) {
+    @list == (old @list).with_item_at(at, Pool {
+      ..(old @list)[at],
+      bonuses: (old @list)[at].bonuses + [bonus],
+    })
+  } else {
+    @list == old @list + [Pool { ..empty, bonuses: [bonus] }]
+  }
+
+  if @list.find_where(pool => pool.type_name == empty.type_name) is some(at) {
+    @list[at].bonuses.push(bonus)
+  } else {
+    @list.push(Pool { ..empty, bonuses: [bonus] })
+  }
+}
 
 pub fn Ruleset.find(self, name: Str) -> AbilityId? { @ability_ids.get(source.key(name)) }
 
