@@ -1,11 +1,31 @@
 // Which ranks of an ability a line of the ruleset applies to.
 import ./source { Line, Positive }
 
-pub type Schedule = listed(List<Positive>) | repeating(Repeat)
+pub type Schedule = listed(RankList) | repeating(Repeat)
+
+// A rank that was listed twice would give its bonus twice.
+pub type RankList = List<Positive> where every at, rank in it { not it[..at].has(rank) }
 
 pub data Repeat { first: Positive, step: Positive }
 
+spec fn Repeat.lands_on(self, rank: Int, steps: Int) -> Bool {
+  steps >= 0 and rank == @first + steps * @step
+}
+
 pub fn Schedule.includes(self, rank: Int) -> Bool {
+  claim if self is :listed(ranks) {
+    result == any listed in ranks { listed == rank }
+  }
+
+  claim if self is :repeating(repeat) {
+    result == any steps: Int { repeat.lands_on(rank, steps) }
+  }
+
+  prove if self is :repeating(repeat) and rank >= repeat.first {
+    repeat.lands_on(rank, (rank - repeat.first) / repeat.step)
+      == ((rank - repeat.first) % repeat.step == 0)
+  }
+
   match self {
     :listed(ranks) => ranks.any(listed => listed == rank)
     :repeating(repeat) => rank >= repeat.first and (rank - repeat.first) % repeat.step == 0
@@ -21,6 +41,14 @@ pub fn Schedule.count_to(self, top: Size) -> Size {
     } else {
       (top - repeat.first) / repeat.step + 1
     }
+  }
+}
+
+// So a bonus grows at just the ranks where a prerequisite or a pick with the same schedule applies.
+pub proof fn counts_what_it_includes(schedule: Schedule, rank: Size) {
+  claim schedule.count_to(0) == 0
+  claim if rank > 0 {
+    schedule.count_to(rank) == schedule.count_to(rank - 1) + Int(schedule.includes(rank))
   }
 }
 
@@ -41,7 +69,7 @@ pub fn parse(edit line: Line) -> Schedule {
   schedule
 }
 
-fn parse_ranks(edit line: Line) -> List<Positive> {
+fn parse_ranks(edit line: Line) -> RankList {
   var ranks = List<Positive>()
   loop {
     rank = line.positive()
