@@ -84,6 +84,9 @@ pub fn settle(rules: Ruleset, gains: [Gain], take start: Ranks) -> Ranks {
     }
   }
 
+  // Nothing is taken out of effect, and only these gains are put into it.
+  claim only_adds(gains, old start, result)
+
   spec first = start
   var ranks = start
   loop {
@@ -92,6 +95,7 @@ pub fn settle(rules: Ruleset, gains: [Gain], take start: Ranks) -> Ranks {
       // All that is in effect so far was earned, and `stays_earned` shows that each step keeps it
       // so.
       invariant is_earned(rules, gains, first, ranks)
+      invariant only_adds(gains, first, ranks)
       invariant has_changed or leaves_none_out(rules, gains[..at], ranks)
 
       if is_ready(rules, ranks, gain) {
@@ -103,6 +107,12 @@ pub fn settle(rules: Ruleset, gains: [Gain], take start: Ranks) -> Ranks {
     }
 
     if not has_changed { return ranks }
+  }
+}
+
+spec fn only_adds(gains: [Gain], start: Ranks, ranks: Ranks) -> Bool {
+  start.is_within(ranks) and every ability: AbilityId {
+    ranks.of(ability) == start.of(ability) or gains.has(Gain { ability, rank: ranks.of(ability) })
   }
 }
 
@@ -141,7 +151,7 @@ proof fn stays_earned(
 }
 
 // Gaining ranks never takes a prerequisite away.
-proof fn gaining_loses_nothing(rules: Ruleset, fewer: Ranks, more: Ranks, gain: Gain) {
+pub proof fn gaining_loses_nothing(rules: Ruleset, fewer: Ranks, more: Ranks, gain: Gain) {
   claim if fewer.is_within(more) and has_prerequisites(rules, fewer, gain) {
     has_prerequisites(rules, more, gain)
   }

@@ -8,15 +8,32 @@ pub type Sheet {
   pub readonly gains: List<Gain>,  // in the order they were made
   pub readonly active: Ranks,      // the ranks that give bonuses and meet prerequisites
 }
+  // The ranks of an ability run from 1 with no gaps or repeats, and only those can be in effect.
+  claim is_numbered(@gains)
+  claim every ability: AbilityId { @active.of(ability) <= ranks_among(@gains, ability) }
+
+spec fn ranks_among(gains: [Gain], ability: AbilityId) -> Int {
+  gains.count(gain => gain.ability == ability)
+}
+
+spec fn is_numbered(gains: [Gain]) -> Bool {
+  every gain: Gain {
+    gains.count_of(gain) == Int(1 <= gain.rank <= ranks_among(gains, gain.ability))
+  }
+}
 
 pub type Obstacle = at_max(Int) | suspended | conflict(AbilityId) | unmet(Need)
 
 // The active ranks are just those that could be earned, one at a time, starting from nothing. That
 // makes them the smallest set that leaves out no gain whose prerequisites are met.
 pub spec fn Sheet.is_settled(self, rules: Ruleset) -> Bool {
-  prerequisites.leaves_none_out(rules, @gains, @active) and every other: Ranks {
-    if prerequisites.leaves_none_out(rules, @gains, other) { @active.is_within(other) }
-  }
+  prerequisites.leaves_none_out(rules, @gains, @active)
+    and (every other: Ranks {
+      if prerequisites.leaves_none_out(rules, @gains, other) { @active.is_within(other) }
+    })
+    and every gain in @gains {
+      if @is_active(gain) { prerequisites.has_prerequisites(rules, @active, gain) }
+    }
 }
 
 pub spec fn Sheet.may_gain(self, rules: Ruleset, gain: Gain) -> Bool {
@@ -62,24 +79,34 @@ pub fn Sheet.obstacles(self, rules: Ruleset, gain: Gain) -> List<Obstacle> {
 
 // This also ends any suspension that the gain makes good.
 pub fn Sheet.add(edit self, rules: Ruleset, gain: Gain) {
+  proved require gain == @next_gain(gain.ability)
   claim @gains == old @gains + [gain]
   claim if (old self).is_settled(rules) { @is_settled(rules) }
 
+  // A gain suspends nothing, and a legal one takes effect.
+  claim (old @active).is_within(@active)
+  claim if (old self).may_gain(rules, gain) { @is_active(gain) }
+
+  spec before = @active
   @gains.push(gain)
   @active = prerequisites.settle(rules, @gains, @active)
+  prove every held in @gains {
+    if prerequisites.has_prerequisites(rules, before, held) {
+      prerequisites.has_prerequisites(rules, @active, held)
+    }
+  } by {
+    prerequisites.gaining_loses_nothing(rules, before, @active, held)
+  }
 }
 
 // The sheet with one gain gone, and all that depended on it suspended.
 pub fn Sheet.without(self, rules: Ruleset, gone: Gain) -> Sheet {
+  proved require gone.rank == @taken(gone.ability)
   claim result.gains == @gains.filter(gain => gain != gone)
   claim result.is_settled(rules)
-  claim every gain in result.gains {
-    if gain.rank > 0 and result.is_active(gain) {
-      prerequisites.has_prerequisites(rules, result.active, gain)
-    }
-  }
 
   gains = @gains.filter(gain => gain != gone)
+  proof stays_numbered(@gains, gone)
   Sheet { gains, active: prerequisites.settle(rules, gains, Ranks.new()) }
 }
 
@@ -94,3 +121,23 @@ pub fn Sheet.lowest_lost(self, earlier: Sheet) -> List<Gain> {
 pub fn Sheet.is_active(self, gain: Gain) -> Bool { gain.rank <= @active.of(gain.ability) }
 
 pub fn Sheet.suspended(self) -> List<Gain> { @gains.filter(gain => not @is_active(gain)) }
+
+proof fn stays_numbered(gains: [Gain], gone: Gain) {
+  require is_numbered(gains), gone.rank == ranks_among(gains, gone.ability)
+  claim is_numbered(gains.filter(gain => gain != gone))
+
+  rest = gains.filter(gain => gain != gone)
+  prove every gain: Gain {
+    rest.count_of(gain) == Int(1 <= gain.rank <= ranks_among(rest, gain.ability))
+  } by {
+    counts_without(gains, gone, gain)
+  }
+}
+
+proof fn counts_without(gains: [Gain], gone: Gain, other: Gain) {
+  claim gains.filter(gain => gain != gone).count_of(other)
+    == if other == gone { 0 } else { gains.count_of(other) }
+  claim ranks_among(gains.filter(gain => gain != gone), other.ability)
+    == ranks_among(gains, other.ability)
+      - if other.ability == gone.ability { gains.count_of(gone) } else { 0 }
+}
