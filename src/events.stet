@@ -19,6 +19,10 @@ pub type Outcome =
 // Ranks of one ability that a retraining has suspended, from `lowest` up to `highest_rank`.
 pub data Stranded { given_up: Gain, lowest: Gain, highest_rank: Size, unmet: List<List<Lack>> }
 
+pub spec fn Stranded.covers(self, gain: Gain) -> Bool {
+  gain.ability == @lowest.ability and @lowest.rank <= gain.rank <= @highest_rank
+}
+
 pub type Attempt = level(Int) | class(Text) | pick(Pick) | retrain(Trade)
 
 pub type Reason =
@@ -65,13 +69,43 @@ pub fn reasons_against(rules: Ruleset, current: Sheet, gain: Gain) -> List<Reaso
 
 // Every ability that was in effect before a trade, and has a suspended rank because of it.
 pub fn stranded(rules: Ruleset, before: Sheet, after: Sheet, given_up: Gain) -> List<Stranded> {
-  after.lowest_lost(before).map(lowest => Stranded {
+  // Each rank that was lost is reported once, and no other is.
+  claim every gain: Gain {
+    result.count(lost => lost.covers(gain)) == Int(after.has_lost(before, gain))
+  }
+
+  // No report is empty, and each names the trade and a prerequisite that's missing.
+  claim every lost in result { lost.covers(lost.lowest) and lost.given_up == given_up }
+  claim if after.is_settled(rules) {
+    every lost in result { not lost.unmet.is_empty() }
+  }
+
+  lowest_ranks = after.lowest_lost(before)
+  reports = lowest_ranks.map(lowest => Stranded {
     given_up,
     lowest,
     highest_rank: min(before.active.of(lowest.ability), after.taken(lowest.ability)),
     unmet: prerequisites.unmet(rules, after.active, lowest)
       .map(need => lacks(rules, before, after, need)),
   })
+
+  prove every lowest in lowest_ranks {
+    after.has_lost(before, lowest) and lowest.rank == after.active.of(lowest.ability) + 1
+  }
+
+  prove every gain: Gain {
+    reports.count(lost => lost.covers(gain)) == Int(after.has_lost(before, gain))
+  } by {
+    spec first = Gain { ability: gain.ability, rank: after.active.of(gain.ability) + 1 }
+    prove every at, lost in reports {
+      lost.covers(gain) == (after.has_lost(before, gain) and lowest_ranks[at] == first)
+    }
+
+    prove if after.has_lost(before, gain) { after.has_lost(before, first) }
+    covered_once(reports, lowest_ranks, gain, first, after.has_lost(before, gain))
+  }
+
+  reports
 }
 
 // The prerequisites that keep `gain` suspended on this sheet.
@@ -96,4 +130,27 @@ fn lacks(rules: Ruleset, earlier: Sheet, current: Sheet, need: Need) -> List<Lac
       })
     }
   })
+}
+
+proof fn covered_once(
+  reports: [Stranded],
+  lowest_ranks: [Gain],
+  gain: Gain,
+  first: Gain,
+  is_lost: Bool,
+) {
+  require reports.size == lowest_ranks.size
+  require every at, lost in reports { lost.covers(gain) == (is_lost and lowest_ranks[at] == first) }
+  claim reports.count(lost => lost.covers(gain))
+    == if is_lost { lowest_ranks.count_of(first) } else { 0 }
+
+  if reports.size > 0 {
+    covered_once(
+      reports[..reports.size - 1],
+      lowest_ranks[..reports.size - 1],
+      gain,
+      first,
+      is_lost,
+    )
+  }
 }

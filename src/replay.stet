@@ -130,6 +130,18 @@ fn Character.retrain(
       and @sheet.gains == (old @sheet).gains.filter(held => held != given_up) + [gain]
   }
 
+  // What it reports as stranded is exactly what it suspends, each rank once.
+  claim every gain: Gain {
+    result.count(outcome => outcome is :stranded(lost) and lost.covers(gain))
+      == Int(@sheet.has_lost(old @sheet, gain))
+  }
+
+  claim every outcome in result[1..] {
+    outcome is :stranded(lost)
+      and @sheet.has_lost(old @sheet, lost.lowest)
+      and not lost.unmet.is_empty()
+  }
+
   var reasons = budget.spend(:retraining)
   reasons += @reasons_to_keep(rules, trade.given_up)
   if rules.find(trade.replacement) is none { reasons.push(:unknown(trade.replacement)) }

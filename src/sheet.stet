@@ -110,8 +110,18 @@ pub fn Sheet.without(self, rules: Ruleset, gone: Gain) -> Sheet {
   Sheet { gains, active: prerequisites.settle(rules, gains, Ranks.new()) }
 }
 
+// The character still holds this rank, which was in effect on the `earlier` sheet and isn't now.
+pub spec fn Sheet.has_lost(self, earlier: Sheet, gain: Gain) -> Bool {
+  @gains.has(gain) and earlier.is_active(gain) and not @is_active(gain)
+}
+
 // For each ability that has had a rank suspended since `earlier`, the lowest such rank.
 pub fn Sheet.lowest_lost(self, earlier: Sheet) -> List<Gain> {
+  claim every gain: Gain {
+    result.count_of(gain)
+      == Int(@has_lost(earlier, gain) and gain.rank == @active.of(gain.ability) + 1)
+  }
+
   @gains.filter(
     gain => @active.of(gain.ability) + 1 == gain.rank
       and gain.rank <= earlier.active.of(gain.ability)
