@@ -2,9 +2,10 @@
 // replay goes on from what the character legally has.
 import ./events { Attempt, Event, Outcome, Reason, Shortage }
 import ./history { Choice, Level, Pick, Trade }
+import ./legality
 import ./prerequisites { Gain }
 import ./ruleset { AbilityId, Ruleset, Slot }
-import ./sheet { Sheet }
+import ./sheet { Sheet, can_gain, gains_decide }
 import ./source
 
 pub type Character {
@@ -21,14 +22,43 @@ type Budget {
   was_class_refused: Bool = false,
 }
 
+spec fn Budget.left(self, slot: Slot) -> Int {
+  (@allowed.get(slot) else 0) - (@spent.get(slot) else 0)
+}
+
+// The same as `earlier`, but for one less of `slot` if there was one.
+spec fn Budget.has_spent(self, earlier: Budget, slot: Slot) -> Bool {
+  every other: Slot {
+    @left(other) == earlier.left(other) - Int(other == slot and earlier.left(slot) > 0)
+  }
+}
+
 fn Budget.add_offers(edit self, rules: Ruleset, gain: Gain) {
-  for offer in rules.abilities[gain.ability].offers {
+  claim every slot: Slot {
+    @left(slot) == (old self).left(slot) + legality.offered(rules, gain, slot)
+  }
+
+  offers = rules.abilities[gain.ability].offers
+  for at, offer in offers {
+    invariant every slot: Slot {
+      @left(slot)
+        == (old self).left(slot)
+          + offers[..at].sum(each => if each.slot == slot and each.when.includes(gain.rank) {
+            each.count
+          } else {
+            0
+          })
+    }
+
     if offer.when.includes(gain.rank) { @allowed.get_or_insert(offer.slot, 0) += offer.count }
   }
 }
 
 // Returns no reasons if there was one left to spend.
 fn Budget.spend(edit self, slot: Slot) -> List<Reason> {
+  claim result.is_empty() == ((old self).left(slot) > 0)
+  claim @has_spent(old self, slot)
+
   allowed = @allowed.get(slot) else 0
   edit spent = @spent.get_or_insert(slot, 0)
   if spent >= allowed {
@@ -39,6 +69,31 @@ fn Budget.spend(edit self, slot: Slot) -> List<Reason> {
   []
 }
 
+// The next rank of `ability` is in effect, `outcome` says so, and the pick that paid for it is on
+// record. The character has lost nothing.
+spec fn Character.has_gained(
+  self,
+  earlier: Character,
+  ability: AbilityId,
+  slot: Slot?,
+  outcome: Outcome,
+) -> Bool {
+  gain = earlier.sheet.next_gain(ability)
+  outcome == :gained(gain, slot)
+    and @sheet.gains == earlier.sheet.gains + [gain]
+    and @sheet.is_active(gain)
+    and earlier.sheet.active.is_within(@sheet.active)
+    and @level_count == earlier.level_count
+    and every other: Gain {
+      @paid_with.get(other)
+        == if other == gain and slot is some(:pick(group)) {
+          some(group)
+        } else {
+          earlier.paid_with.get(other)
+        }
+    }
+}
+
 pub fn Character.new() -> Character {
   claim every rules: Ruleset { result.sheet.is_settled(rules) }
 
@@ -47,7 +102,8 @@ pub fn Character.new() -> Character {
 
 // The level comes first, then its class, and then the choices in the order they're written.
 pub fn Character.advance(edit self, rules: Ruleset, level: Level) -> List<Event> {
-  claim if (old @sheet).is_settled(rules) { @sheet.is_settled(rules) }
+  proved require @sheet.is_settled(rules)
+  claim @sheet.is_settled(rules)
 
   @level_count += 1
   var budget = Budget {}
@@ -63,7 +119,11 @@ pub fn Character.advance(edit self, rules: Ruleset, level: Level) -> List<Event>
   }
 
   var log = on_line(level.line, outcomes + @restored(suspended))
-  for choice in level.choices { log.append(@choose(rules, choice, edit budget)) }
+  for choice in level.choices {
+    invariant @sheet.is_settled(rules)
+
+    log.append(@choose(rules, choice, edit budget))
+  }
 
   for slot, allowed in budget.allowed {
     left = allowed - (budget.spent.get(slot) else 0)
@@ -80,7 +140,8 @@ fn on_line(line: Int, outcomes: [Outcome]) -> List<Event> {
 }
 
 fn Character.choose(edit self, rules: Ruleset, choice: Choice, edit budget: Budget) -> List<Event> {
-  claim if (old @sheet).is_settled(rules) { @sheet.is_settled(rules) }
+  proved require @sheet.is_settled(rules)
+  claim @sheet.is_settled(rules)
 
   suspended = @sheet.suspended()
   (line, outcomes) = match choice {
@@ -96,7 +157,13 @@ fn Character.restored(self, suspended: [Gain]) -> List<Outcome> {
 }
 
 fn Character.take_class(edit self, rules: Ruleset, name: Str) -> Outcome {
-  claim if result is :refused(_, _) { identical(self, old self) }
+  proved require @sheet.is_settled(rules)
+  claim @sheet.is_settled(rules)
+  claim if legality.may_take_class(rules, old @sheet.gains, name) {
+    rules.find(name) is some(class) and @has_gained(old self, class, none, result)
+  } else {
+    result is :refused(_, _) and identical(self, old self)
+  }
 
   class = rules.find(name) else return :refused(:class(name), [:unknown(name)])
   if rules.abilities[class].kind != :class { return :refused(:class(name), [:not_a_class(class)]) }
@@ -104,7 +171,15 @@ fn Character.take_class(edit self, rules: Ruleset, name: Str) -> Outcome {
 }
 
 fn Character.pick(edit self, rules: Ruleset, pick: Pick, edit budget: Budget) -> Outcome {
-  claim if result is :refused(_, _) { identical(self, old self) }
+  proved require @sheet.is_settled(rules)
+  claim @sheet.is_settled(rules)
+  spec slot = Slot.pick(source.key(pick.group))
+  claim budget.has_spent(old budget, slot)
+  claim if (old budget).left(slot) > 0 and legality.may_pick(rules, old @sheet.gains, pick) {
+    rules.find(pick.ability) is some(ability) and @has_gained(old self, ability, slot, result)
+  } else {
+    result is :refused(_, _) and identical(self, old self)
+  }
 
   group = source.key(pick.group)
   reasons = budget.spend(:pick(group))
@@ -122,7 +197,8 @@ fn Character.retrain(
   trade: Trade,
   edit budget: Budget,
 ) -> List<Outcome> {
-  claim if (old @sheet).is_settled(rules) { @sheet.is_settled(rules) }
+  proved require @sheet.is_settled(rules)
+  claim @sheet.is_settled(rules)
   claim result.first() is some(:refused(_, _) | :traded(_, _))
   claim if result[0] is :refused(_, _) { identical(self, old self) }
   claim if result[0] is :traded(given_up, gain) {
@@ -191,13 +267,15 @@ fn Character.attempt(
   slot: Slot?,
   known: List<Reason>,
 ) -> Outcome {
-  claim if (old @sheet).is_settled(rules) { @sheet.is_settled(rules) }
-  claim if known.is_empty() and (old @sheet).may_gain(rules, (old @sheet).next_gain(ability)) {
-    result is :gained(_, _) and @sheet.gains == old @sheet.gains + [(old @sheet).next_gain(ability)]
+  proved require @sheet.is_settled(rules)
+  claim @sheet.is_settled(rules)
+  claim if known.is_empty() and can_gain(rules, old @sheet.gains, ability) {
+    @has_gained(old self, ability, slot, result)
   } else {
     result is :refused(_, _) and identical(self, old self)
   }
 
+  proof gains_decide(rules, @sheet, ability)
   gain = @sheet.next_gain(ability)
   reasons = known + events.reasons_against(rules, @sheet, gain)
   if not reasons.is_empty() { return :refused(attempt, reasons) }

@@ -19,6 +19,8 @@ pub fn audit<E>(
 ) -> List<Violation> {
   var character = Character.new(), violations = List<Violation>()
   for level in history.levels {
+    invariant character.sheet.is_settled(rules)
+
     log = character.advance(rules, level)
     for event in log {
       if event.is_violation() {

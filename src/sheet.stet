@@ -12,7 +12,7 @@ pub type Sheet {
   claim is_numbered(@gains)
   claim every ability: AbilityId { @active.of(ability) <= ranks_among(@gains, ability) }
 
-spec fn ranks_among(gains: [Gain], ability: AbilityId) -> Int {
+pub spec fn ranks_among(gains: [Gain], ability: AbilityId) -> Int {
   gains.count(gain => gain.ability == ability)
 }
 
@@ -42,6 +42,16 @@ pub spec fn Sheet.may_gain(self, rules: Ruleset, gain: Gain) -> Bool {
   @active.of(gain.ability) >= gain.rank - 1
     and prerequisites.has_prerequisites(rules, @active, gain)
     and every held in @gains { not ability.excludes.has(held.ability) }
+}
+
+// A character who holds just these gains may gain the next rank of `ability`.
+pub spec fn can_gain(rules: Ruleset, held: [Gain], ability: AbilityId) -> Bool {
+  opaque
+  any sheet: Sheet {
+    sheet.gains == held
+      and sheet.is_settled(rules)
+      and sheet.may_gain(rules, sheet.next_gain(ability))
+  }
 }
 
 pub fn Sheet.new() -> Sheet {
@@ -131,6 +141,24 @@ pub fn Sheet.lowest_lost(self, earlier: Sheet) -> List<Gain> {
 pub fn Sheet.is_active(self, gain: Gain) -> Bool { gain.rank <= @active.of(gain.ability) }
 
 pub fn Sheet.suspended(self) -> List<Gain> { @gains.filter(gain => not @is_active(gain)) }
+
+// What's legal depends only on what the character holds, and not on how the sheet came to be.
+pub proof fn gains_decide(rules: Ruleset, sheet: Sheet, ability: AbilityId) {
+  require sheet.is_settled(rules)
+  claim can_gain(rules, sheet.gains, ability) == sheet.may_gain(rules, sheet.next_gain(ability))
+
+  gain = sheet.next_gain(ability)
+  prove every other: Sheet {
+    if other.gains == sheet.gains
+        and other.is_settled(rules)
+        and other.may_gain(rules, other.next_gain(ability)) {
+      sheet.may_gain(rules, gain)
+    }
+  } by {
+    prove other.active.is_within(sheet.active)
+    prerequisites.gaining_loses_nothing(rules, other.active, sheet.active, gain)
+  }
+}
 
 proof fn stays_numbered(gains: [Gain], gone: Gain) {
   require is_numbered(gains), gone.rank == ranks_among(gains, gone.ability)
