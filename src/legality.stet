@@ -1,9 +1,9 @@
 // What makes a choice legal, for the claims of src/replay.stet. None of this runs. A choice is
 // judged by `held`, which is all that the character had gained before it.
-import ./history { Pick }
+import ./history { Pick, Trade }
 import ./prerequisites { Gain }
 import ./ruleset { AbilityId, Kind, Ruleset, Slot }
-import ./sheet { can_gain }
+import ./sheet { Sheet, can_gain }
 import ./source
 
 spec fn is_a(rules: Ruleset, id: AbilityId, kind: Kind) -> Bool {
@@ -27,6 +27,25 @@ pub spec fn may_pick(rules: Ruleset, held: [Gain], pick: Pick) -> Bool {
   rules.find(pick.ability) is some(ability)
     and fits(rules, ability, source.key(pick.group))
     and can_gain(rules, held, ability)
+}
+
+// `paid_with` has the group of the pick that paid for each rank.
+pub spec fn may_trade(
+  rules: Ruleset,
+  sheet: Sheet,
+  paid_with: Map<Gain, Text>,
+  trade: Trade,
+) -> Bool {
+  ability = rules.find(trade.given_up) else return false
+  replacement = rules.find(trade.replacement) else return false
+  highest = Gain { ability, rank: sheet.taken(ability) }
+  is_skill_or_talent(rules, ability)
+    and not rules.abilities[ability].is_permanent
+    and highest.rank > 0
+    and replacement != ability
+    and paid_with.get(highest) is some(group)
+    and fits(rules, replacement, group)
+    and can_gain(rules, sheet.gains.filter(gain => gain != highest), replacement)
 }
 
 // How many picks or retrainings of this kind come with a rank of a level or a class.

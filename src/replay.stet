@@ -69,6 +69,38 @@ fn Budget.spend(edit self, slot: Slot) -> List<Reason> {
   []
 }
 
+// The sheet is settled, and no skill or talent lacks the record that it needs to be retrained.
+pub spec fn Character.is_sound(self, rules: Ruleset) -> Bool {
+  @sheet.is_settled(rules) and every gain in @sheet.gains {
+    if Int(gain.ability) > 0 and legality.is_skill_or_talent(rules, gain.ability) {
+      @paid_with.has(gain)
+    }
+  }
+}
+
+// The highest rank of one ability is gone, and the next rank of the other is in effect. That takes
+// over the pick which paid for the first.
+spec fn Character.has_traded(
+  self,
+  earlier: Character,
+  rules: Ruleset,
+  trade: Trade,
+  outcome: Outcome,
+) -> Bool {
+  :traded(given_up, gain) = outcome else return false
+  rules.find(trade.given_up) == given_up.ability
+    and given_up.rank == earlier.sheet.taken(given_up.ability)
+    and rules.find(trade.replacement) == gain.ability
+    and @sheet.gains == earlier.sheet.gains.filter(held => held != given_up) + [gain]
+    and @sheet.is_active(gain)
+    and @level_count == earlier.level_count
+    and every other: Gain {
+      other == given_up
+        or @paid_with.get(other)
+          == earlier.paid_with.get(if other == gain { given_up } else { other })
+    }
+}
+
 // The next rank of `ability` is in effect, `outcome` says so, and the pick that paid for it is on
 // record. The character has lost nothing.
 spec fn Character.has_gained(
@@ -95,15 +127,15 @@ spec fn Character.has_gained(
 }
 
 pub fn Character.new() -> Character {
-  claim every rules: Ruleset { result.sheet.is_settled(rules) }
+  claim every rules: Ruleset { result.is_sound(rules) }
 
   Character { sheet: Sheet.new() }
 }
 
 // The level comes first, then its class, and then the choices in the order they're written.
 pub fn Character.advance(edit self, rules: Ruleset, level: Level) -> List<Event> {
-  proved require @sheet.is_settled(rules)
-  claim @sheet.is_settled(rules)
+  proved require @is_sound(rules)
+  claim @is_sound(rules)
 
   @level_count += 1
   var budget = Budget {}
@@ -120,7 +152,7 @@ pub fn Character.advance(edit self, rules: Ruleset, level: Level) -> List<Event>
 
   var log = on_line(level.line, outcomes + @restored(suspended))
   for choice in level.choices {
-    invariant @sheet.is_settled(rules)
+    invariant @is_sound(rules)
 
     log.append(@choose(rules, choice, edit budget))
   }
@@ -140,8 +172,8 @@ fn on_line(line: Int, outcomes: [Outcome]) -> List<Event> {
 }
 
 fn Character.choose(edit self, rules: Ruleset, choice: Choice, edit budget: Budget) -> List<Event> {
-  proved require @sheet.is_settled(rules)
-  claim @sheet.is_settled(rules)
+  proved require @is_sound(rules)
+  claim @is_sound(rules)
 
   suspended = @sheet.suspended()
   (line, outcomes) = match choice {
@@ -157,8 +189,8 @@ fn Character.restored(self, suspended: [Gain]) -> List<Outcome> {
 }
 
 fn Character.take_class(edit self, rules: Ruleset, name: Str) -> Outcome {
-  proved require @sheet.is_settled(rules)
-  claim @sheet.is_settled(rules)
+  proved require @is_sound(rules)
+  claim @is_sound(rules)
   claim if legality.may_take_class(rules, old @sheet.gains, name) {
     rules.find(name) is some(class) and @has_gained(old self, class, none, result)
   } else {
@@ -171,8 +203,8 @@ fn Character.take_class(edit self, rules: Ruleset, name: Str) -> Outcome {
 }
 
 fn Character.pick(edit self, rules: Ruleset, pick: Pick, edit budget: Budget) -> Outcome {
-  proved require @sheet.is_settled(rules)
-  claim @sheet.is_settled(rules)
+  proved require @is_sound(rules)
+  claim @is_sound(rules)
   spec slot = Slot.pick(source.key(pick.group))
   claim budget.has_spent(old budget, slot)
   claim if (old budget).left(slot) > 0 and legality.may_pick(rules, old @sheet.gains, pick) {
@@ -197,13 +229,14 @@ fn Character.retrain(
   trade: Trade,
   edit budget: Budget,
 ) -> List<Outcome> {
-  proved require @sheet.is_settled(rules)
-  claim @sheet.is_settled(rules)
-  claim result.first() is some(:refused(_, _) | :traded(_, _))
-  claim if result[0] is :refused(_, _) { identical(self, old self) }
-  claim if result[0] is :traded(given_up, gain) {
-    (old @sheet).without(rules, given_up).may_gain(rules, gain)
-      and @sheet.gains == (old @sheet).gains.filter(held => held != given_up) + [gain]
+  proved require @is_sound(rules)
+  claim @is_sound(rules)
+  claim budget.has_spent(old budget, :retraining)
+  claim if (old budget).left(:retraining) > 0
+      and legality.may_trade(rules, old @sheet, old @paid_with, trade) {
+    result.first() is some(first) and @has_traded(old self, rules, trade, first)
+  } else {
+    result is [:refused(_, _)] and identical(self, old self)
   }
 
   // What it reports as stranded is exactly what it suspends, each rank once.
@@ -229,6 +262,7 @@ fn Character.retrain(
   given_up = Gain { ability: old_ability, rank: @sheet.taken(old_ability) }
   group = @paid_with.get(given_up) else return [:refused(:retrain(trade), reasons)]
   var after = @sheet.without(rules, given_up)
+  proof gains_decide(rules, after, new_ability)
   gain = after.next_gain(new_ability)
   if new_ability == old_ability { reasons.push(:same_ability) }
   reasons += misfits(rules, new_ability, group) + events.reasons_against(rules, after, gain)
@@ -267,8 +301,12 @@ fn Character.attempt(
   slot: Slot?,
   known: List<Reason>,
 ) -> Outcome {
-  proved require @sheet.is_settled(rules)
-  claim @sheet.is_settled(rules)
+  proved require @is_sound(rules)
+  proved require if Int(ability) > 0 and legality.is_skill_or_talent(rules, ability) {
+    slot is some(:pick(_))
+  }
+
+  claim @is_sound(rules)
   claim if known.is_empty() and can_gain(rules, old @sheet.gains, ability) {
     @has_gained(old self, ability, slot, result)
   } else {

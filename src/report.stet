@@ -19,7 +19,7 @@ pub fn audit<E>(
 ) -> List<Violation> {
   var character = Character.new(), violations = List<Violation>()
   for level in history.levels {
-    invariant character.sheet.is_settled(rules)
+    invariant character.is_sound(rules)
 
     log = character.advance(rules, level)
     for event in log {
