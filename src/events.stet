@@ -23,6 +23,10 @@ pub spec fn Stranded.covers(self, gain: Gain) -> Bool {
   gain.ability == @lowest.ability and @lowest.rank <= gain.rank <= @highest_rank
 }
 
+pub spec fn times_stranded(outcomes: [Outcome], gain: Gain) -> Int {
+  outcomes.count(outcome => outcome is :stranded(lost) and lost.covers(gain))
+}
+
 pub type Attempt = level(Int) | class(Text) | pick(Pick) | retrain(Trade)
 
 pub type Reason =

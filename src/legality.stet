@@ -1,6 +1,6 @@
 // What makes a choice legal, for the claims of src/replay.stet. None of this runs. A choice is
 // judged by `held`, which is all that the character had gained before it.
-import ./history { Pick, Trade }
+import ./history { Choice, Pick, Trade }
 import ./prerequisites { Gain }
 import ./ruleset { AbilityId, Kind, Ruleset, Slot }
 import ./sheet { Sheet, can_gain }
@@ -24,6 +24,7 @@ pub spec fn may_take_class(rules: Ruleset, held: [Gain], name: Str) -> Bool {
 }
 
 pub spec fn may_pick(rules: Ruleset, held: [Gain], pick: Pick) -> Bool {
+  opaque
   rules.find(pick.ability) is some(ability)
     and fits(rules, ability, source.key(pick.group))
     and can_gain(rules, held, ability)
@@ -36,6 +37,7 @@ pub spec fn may_trade(
   paid_with: Map<Gain, Text>,
   trade: Trade,
 ) -> Bool {
+  opaque
   ability = rules.find(trade.given_up) else return false
   replacement = rules.find(trade.replacement) else return false
   highest = Gain { ability, rank: sheet.taken(ability) }
@@ -56,4 +58,18 @@ pub spec fn offered(rules: Ruleset, gain: Gain, slot: Slot) -> Int {
   } else {
     0
   })
+}
+
+pub spec fn slot_for(choice: Choice) -> Slot {
+  match choice {
+    :pick(pick) => :pick(source.key(pick.group))
+    :retrain(_) => :retraining
+  }
+}
+
+pub spec fn line_of(choice: Choice) -> Int {
+  match choice {
+    :pick(pick) => pick.line
+    :retrain(trade) => trade.line
+  }
 }

@@ -150,7 +150,7 @@ pub fn Character.advance(edit self, rules: Ruleset, level: Level) -> List<Event>
     }
   }
 
-  var log = on_line(level.line, outcomes + @restored(suspended))
+  var log = @events_for(level.line, outcomes, suspended)
   for choice in level.choices {
     invariant @is_sound(rules)
 
@@ -171,21 +171,111 @@ fn on_line(line: Int, outcomes: [Outcome]) -> List<Event> {
   outcomes.map(outcome => Event { line, outcome })
 }
 
+spec fn Character.allows(self, rules: Ruleset, budget: Budget, choice: Choice) -> Bool {
+  budget.left(legality.slot_for(choice)) > 0 and match choice {
+    :pick(pick) => legality.may_pick(rules, @sheet.gains, pick)
+    :retrain(trade) => legality.may_trade(rules, @sheet, @paid_with, trade)
+  }
+}
+
+// Each rank that came back into effect is reported once, and no other is.
+spec fn lists_restored(log: [Event], earlier: Sheet, later: Sheet) -> Bool {
+  every gain: Gain {
+    log.count(event => event.outcome == :restored(gain))
+      == Int(earlier.gains.has(gain) and not earlier.is_active(gain) and later.is_active(gain))
+  }
+}
+
 fn Character.choose(edit self, rules: Ruleset, choice: Choice, edit budget: Budget) -> List<Event> {
   proved require @is_sound(rules)
-  claim @is_sound(rules)
+  claim @is_sound(rules) and @level_count == old @level_count
+  claim budget.has_spent(old budget, legality.slot_for(choice))
+  claim every event in result { event.line == legality.line_of(choice) }
+
+  // It's refused exactly when it's illegal, and then it changes nothing.
+  spec is_allowed = (old self).allows(rules, old budget, choice)
+  claim result.any(event => event.outcome is :refused(_, _)) == not is_allowed
+  claim is_allowed or identical(self, old self)
+
+  // Every loss is reported, and there's a violation only for a refusal or a loss.
+  claim every gain: Gain {
+    result.count(event => event.outcome is :stranded(lost) and lost.covers(gain))
+      == Int(@sheet.has_lost(old @sheet, gain))
+  }
+
+  claim result.any(event => event.is_violation())
+    == (not is_allowed or @sheet.has_lost_any(old @sheet))
+  claim if (old @sheet).is_all_active() {
+    @sheet.is_all_active() or @sheet.has_lost_any(old @sheet)
+  }
+
+  claim lists_restored(result, old @sheet, @sheet)
 
   suspended = @sheet.suspended()
   (line, outcomes) = match choice {
-    :pick(pick) => (pick.line, List.filled(1, @pick(rules, pick, edit budget)))
-    :retrain(trade) => (trade.line, @retrain(rules, trade, edit budget))
+    :pick(pick) => {
+      outcome = @pick(rules, pick, edit budget)
+      prove (outcome is :gained(_, _)) == is_allowed
+      (pick.line, List.filled(1, outcome))
+    }
+    :retrain(trade) => {
+      found = @retrain(rules, trade, edit budget)
+      prove found.size > 0 and (found[0] is :traded(_, _)) == is_allowed
+      (trade.line, found)
+    }
   }
 
-  on_line(line, outcomes + @restored(suspended))
+  prove outcomes.size > 0 and (outcomes[0] is :refused(_, _)) == not is_allowed
+  prove outcomes[0] is :refused(_, _) | :gained(_, _) | :traded(_, _)
+  prove every outcome in outcomes[1..] {
+    outcome is :stranded(lost) and @sheet.has_lost(old @sheet, lost.lowest)
+  }
+
+  prove every gain: Gain {
+    events.times_stranded(outcomes, gain) == Int(@sheet.has_lost(old @sheet, gain))
+  }
+
+  prove every outcome in outcomes { outcome is not :restored(_) }
+  prove outcomes.any(outcome => outcome is :stranded(_)) == @sheet.has_lost_any(old @sheet)
+  @events_for(line, outcomes, suspended)
 }
 
-fn Character.restored(self, suspended: [Gain]) -> List<Outcome> {
-  suspended.filter(gain => @sheet.is_active(gain)).map(gain => Outcome.restored(gain))
+// Puts these outcomes on a line, followed by each of `suspended` that's back in effect.
+fn Character.events_for(
+  self,
+  line: Int,
+  outcomes: List<Outcome>,
+  suspended: [Gain],
+) -> List<Event> {
+  proved require every outcome in outcomes { outcome is not :restored(_) }
+  claim every event in result { event.line == line }
+  claim result.any(event => event.outcome is :refused(_, _))
+    == outcomes.any(outcome => outcome is :refused(_, _))
+  claim result.any(event => event.is_violation())
+    == outcomes.any(outcome => outcome is :refused(_, _) | :stranded(_))
+  claim every gain: Gain {
+    result.count(event => event.outcome is :stranded(lost) and lost.covers(gain))
+      == events.times_stranded(outcomes, gain)
+  }
+
+  claim every gain: Gain {
+    result.count(event => event.outcome == :restored(gain))
+      == if @sheet.is_active(gain) { suspended.count_of(gain) } else { 0 }
+  }
+
+  restored = suspended.filter(gain => @sheet.is_active(gain)).map(gain => Outcome.restored(gain))
+  prove every gain: Gain {
+    restored.count(outcome => outcome == :restored(gain))
+      == if @sheet.is_active(gain) { suspended.count_of(gain) } else { 0 }
+  }
+
+  prove every gain: Gain { outcomes.count(outcome => outcome == :restored(gain)) == 0 }
+  prove every gain: Gain {
+    (outcomes + restored).count(outcome => outcome == :restored(gain))
+      == restored.count(outcome => outcome == :restored(gain))
+  }
+
+  on_line(line, outcomes + restored)
 }
 
 fn Character.take_class(edit self, rules: Ruleset, name: Str) -> Outcome {
@@ -241,8 +331,7 @@ fn Character.retrain(
 
   // What it reports as stranded is exactly what it suspends, each rank once.
   claim every gain: Gain {
-    result.count(outcome => outcome is :stranded(lost) and lost.covers(gain))
-      == Int(@sheet.has_lost(old @sheet, gain))
+    events.times_stranded(result, gain) == Int(@sheet.has_lost(old @sheet, gain))
   }
 
   claim every outcome in result[1..] {

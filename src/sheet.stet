@@ -27,6 +27,7 @@ pub type Obstacle = at_max(Int) | suspended | conflict(AbilityId) | unmet(Need)
 // The active ranks are just those that could be earned, one at a time, starting from nothing. That
 // makes them the smallest set that leaves out no gain whose prerequisites are met.
 pub spec fn Sheet.is_settled(self, rules: Ruleset) -> Bool {
+  opaque
   prerequisites.leaves_none_out(rules, @gains, @active)
     and (every other: Ranks {
       if prerequisites.leaves_none_out(rules, @gains, other) { @active.is_within(other) }
@@ -125,6 +126,14 @@ pub spec fn Sheet.has_lost(self, earlier: Sheet, gain: Gain) -> Bool {
   @gains.has(gain) and earlier.is_active(gain) and not @is_active(gain)
 }
 
+pub spec fn Sheet.has_lost_any(self, earlier: Sheet) -> Bool {
+  any gain in @gains { @has_lost(earlier, gain) }
+}
+
+pub spec fn Sheet.is_all_active(self) -> Bool {
+  every gain in @gains { @is_active(gain) }
+}
+
 // For each ability that has had a rank suspended since `earlier`, the lowest such rank.
 pub fn Sheet.lowest_lost(self, earlier: Sheet) -> List<Gain> {
   claim every gain: Gain {
@@ -140,7 +149,13 @@ pub fn Sheet.lowest_lost(self, earlier: Sheet) -> List<Gain> {
 
 pub fn Sheet.is_active(self, gain: Gain) -> Bool { gain.rank <= @active.of(gain.ability) }
 
-pub fn Sheet.suspended(self) -> List<Gain> { @gains.filter(gain => not @is_active(gain)) }
+pub fn Sheet.suspended(self) -> List<Gain> {
+  claim every gain: Gain {
+    result.count_of(gain) == Int(@gains.has(gain) and not @is_active(gain))
+  }
+
+  @gains.filter(gain => not @is_active(gain))
+}
 
 // What's legal depends only on what the character holds, and not on how the sheet came to be.
 pub proof fn gains_decide(rules: Ruleset, sheet: Sheet, ability: AbilityId) {
