@@ -23,6 +23,12 @@ pub spec fn may_take_class(rules: Ruleset, held: [Gain], name: Str) -> Bool {
   rules.find(name) is some(class) and is_a(rules, class, :class) and can_gain(rules, held, class)
 }
 
+// The class is judged once the level has been gained.
+pub spec fn may_begin_level(rules: Ruleset, sheet: Sheet, class: Str) -> Bool {
+  can_gain(rules, sheet.gains, rules.level())
+    and may_take_class(rules, sheet.gains + [sheet.next_gain(rules.level())], class)
+}
+
 pub spec fn may_pick(rules: Ruleset, held: [Gain], pick: Pick) -> Bool {
   opaque
   rules.find(pick.ability) is some(ability)

@@ -116,13 +116,13 @@ spec fn Character.has_gained(
     and @sheet.is_active(gain)
     and earlier.sheet.active.is_within(@sheet.active)
     and @level_count == earlier.level_count
-    and every other: Gain {
-      @paid_with.get(other)
-        == if other == gain and slot is some(:pick(group)) {
-          some(group)
-        } else {
-          earlier.paid_with.get(other)
-        }
+    and if slot is some(:pick(group)) {
+      every other: Gain {
+        @paid_with.get(other)
+          == if other == gain { some(group) } else { earlier.paid_with.get(other) }
+      }
+    } else {
+      identical(@paid_with, earlier.paid_with)
     }
 }
 
@@ -137,38 +137,85 @@ pub fn Character.advance(edit self, rules: Ruleset, level: Level) -> List<Event>
   proved require @is_sound(rules)
   claim @is_sound(rules)
 
-  @level_count += 1
   var budget = Budget {}
-  suspended = @sheet.suspended()
-  var outcomes: List<Outcome> = [@attempt(rules, :level(@level_count), rules.level(), none, [])]
-  if outcomes[0] is :gained(_, _) { outcomes.push(@take_class(rules, level.class)) }
-  for outcome in outcomes {
-    if outcome is :gained(gain, _) {
-      budget.add_offers(rules, gain)
-    } else {
-      budget.was_class_refused = true
-    }
-  }
-
-  var log = @events_for(level.line, outcomes, suspended)
+  var log = @begin_level(rules, level.line, level.class, edit budget)
   for choice in level.choices {
     invariant @is_sound(rules)
 
     log.append(@choose(rules, choice, edit budget))
   }
 
-  for slot, allowed in budget.allowed {
-    left = allowed - (budget.spent.get(slot) else 0)
-    if left > 0 and slot is :pick(_) {
-      log.push(Event { line: level.line, outcome: :unspent(slot, left) })
-    }
+  log + on_line(level.line, budget.unspent())
+}
+
+fn Budget.unspent(self) -> List<Outcome> {
+  claim every outcome in result { outcome is :unspent(_, _) }
+
+  var notes = List<Outcome>()
+  for slot, allowed in @allowed {
+    left = allowed - (@spent.get(slot) else 0)
+    if left > 0 and slot is :pick(_) { notes.push(:unspent(slot, left)) }
   }
 
-  log
+  notes
 }
 
 fn on_line(line: Int, outcomes: [Outcome]) -> List<Event> {
   outcomes.map(outcome => Event { line, outcome })
+}
+
+// Gains the level and then its class, and adds what they allow to the budget.
+fn Character.begin_level(
+  edit self,
+  rules: Ruleset,
+  line: Int,
+  class: Str,
+  edit budget: Budget,
+) -> List<Event> {
+  proved require @is_sound(rules)
+  claim @is_sound(rules) and @level_count == old @level_count + 1
+  claim every event in result { event.line == line }
+
+  // A refused level takes its class with it, and a refused class leaves the level.
+  spec is_allowed = legality.may_begin_level(rules, old @sheet, class)
+  spec leveled = old @sheet.gains + [(old @sheet).next_gain(rules.level())]
+  claim result.any(event => event.is_violation()) == not is_allowed
+  claim if is_allowed {
+    @sheet.gains.last() is some(gain)
+      and rules.find(class) == gain.ability
+      and @sheet.gains == leveled + [gain]
+  } else {
+    @sheet.gains
+      == if can_gain(rules, old @sheet.gains, rules.level()) { leveled } else { old @sheet.gains }
+  }
+
+  // Only what was gained allows picks.
+  claim every slot: Slot {
+    budget.left(slot)
+      == (old budget).left(slot)
+        + @sheet.gains[(old @sheet.gains).size..].sum(gain => legality.offered(rules, gain, slot))
+  }
+
+  claim identical(@paid_with, old @paid_with)
+  claim (old @sheet.active).is_within(@sheet.active)
+  claim if (old @sheet).is_all_active() { @sheet.is_all_active() }
+  claim lists_restored(result, old @sheet, @sheet)
+
+  @level_count += 1
+  suspended = @sheet.suspended()
+  var outcomes: List<Outcome> = [@attempt(rules, :level(@level_count), rules.level(), none, [])]
+  if outcomes[0] is :gained(level, _) {
+    budget.add_offers(rules, level)
+    outcomes.push(@take_class(rules, class))
+  }
+
+  if outcomes.get(1) is some(:gained(gain, _)) {
+    budget.add_offers(rules, gain)
+  } else {
+    budget.was_class_refused = true
+  }
+
+  @events_for(line, outcomes, suspended)
 }
 
 spec fn Character.allows(self, rules: Ruleset, budget: Budget, choice: Choice) -> Bool {
