@@ -1,5 +1,7 @@
 // Replays a history a level at a time. A refused choice spends its pick and gives nothing, and the
 // replay goes on from what the character legally has.
+part story
+
 import ./events { Attempt, Event, Outcome, Reason, Shortage }
 import ./history { Choice, Level, Pick, Trade }
 import ./legality
@@ -137,10 +139,20 @@ pub fn Character.advance(edit self, rules: Ruleset, level: Level) -> List<Event>
   proved require @is_sound(rules)
   claim @is_sound(rules)
 
+  // The log is the level's story, and then the notes on unspent picks.
+  claim level_story(rules, old self, level.line, level.class, level.choices) is some(story)
+    and identical(self, story.character)
+    and story.log.is_prefix_of(result)
+    and every event in result[story.log.size..] { event.outcome is :unspent(_, _) }
+
   var budget = Budget {}
   var log = @begin_level(rules, level.line, level.class, edit budget)
-  for choice in level.choices {
-    invariant @is_sound(rules)
+  for at, choice in level.choices {
+    invariant level_story(rules, old self, level.line, level.class, level.choices[..at])
+        is some(story)
+      and identical(self, story.character)
+      and identical(budget, story.budget)
+      and log == story.log
 
     log.append(@choose(rules, choice, edit budget))
   }

@@ -1,0 +1,53 @@
+// Describes the replay of a whole history as one line after another, for claims. None of this runs.
+part of replay
+
+// The replay up to some line. `log` leaves out the notes on unspent picks, which wait for the end
+// of a level. `is_legal` comes from src/legality.stet, and not from the log.
+pub spec data Story { character: Character, budget: Budget, log: List<Event>, is_legal: Bool }
+
+data Step { character: Character, budget: Budget, log: List<Event> }
+
+// A spec function can't call code that has a `proved require`, so this type carries the condition.
+type Sound { rules: Ruleset, character: Character }
+  claim @character.is_sound(@rules)
+
+// A claim can't make a call that edits its argument, so these two make theirs on a copy.
+fn Sound.level_step(self, line: Int, class: Str) -> Step? {
+  var character = copy @character, budget = Budget {}
+  log = character.begin_level(@rules, line, class, edit budget)
+  Step { character, budget, log }
+}
+
+fn Sound.choice_step(self, left: Budget, choice: Choice) -> Step? {
+  var character = copy @character, budget = copy left
+  log = character.choose(@rules, choice, edit budget)
+  Step { character, budget, log }
+}
+
+// One level, as far as these choices go. Each is judged by the story before it, and nothing else.
+pub spec fn level_story(
+  rules: Ruleset,
+  start: Character,
+  line: Int,
+  class: Str,
+  choices: [Choice],
+) -> Story? {
+  if not start.is_sound(rules) { return none }
+  choice = choices.last() else {
+    first = try Sound { rules, character: start }.level_step(line, class)
+    is_legal = legality.may_begin_level(rules, start.sheet, class)
+    return Story { character: first.character, budget: first.budget, log: first.log, is_legal }
+  }
+
+  before = try level_story(rules, start, line, class, choices[..choices.size - 1])
+  if not before.character.is_sound(rules) { return none }
+  step = try Sound { rules, character: before.character }.choice_step(before.budget, choice)
+  Story {
+    character: step.character,
+    budget: step.budget,
+    log: before.log + step.log,
+    is_legal: before.is_legal
+      and before.character.allows(rules, before.budget, choice)
+      and not step.character.sheet.has_lost_any(before.character.sheet),
+  }
+}
