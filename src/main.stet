@@ -4,6 +4,7 @@ import io
 import system
 import ./history { History }
 import ./notation
+import ./replay
 import ./report
 import ./ruleset { Ruleset }
 import ./source { SyntaxError }
@@ -31,6 +32,19 @@ fn load<T: Owned>(file: cli.File, parse: fn(Str) -> T fails SyntaxError) -> T {
 
 // Returns whether the character is legal.
 fn print_audit(rules: Ruleset, character_history: History, is_summary: Bool) -> Bool {
+  claim if succeeds {
+    replay.history_story(rules, character_history.levels) is some(story)
+      and result == story.is_legal
+  }
+
+  // The verdict that's printed is the one that's returned.
+  claim if succeeds {
+    last report.verdict(_, _, violations) returned text
+      and violations.is_empty() == result
+      and last io.write_stdout(printed) returned _
+      and printed == text.bytes
+  }
+
   violations = report.audit(rules, character_history, (character, log) => {
     if not is_summary { io.write_stdout(report.level(rules, character, log)) }
   })
@@ -44,6 +58,11 @@ fn complain(exit_code: u8, message: Str) -> u8 {
 }
 
 fn main() -> u8 {
+  // Once the command line is understood, 0 and 1 are only ever the audit's verdict.
+  claim if cli.report never called {
+    (result == 0) == (print_audit returned true) and (result == 1) == (print_audit returned false)
+  }
+
   options = cli.read<Options>("audit") catch e { return cli.report(e) }
   rules = load(options.ruleset, notation.parse) catch e { return complain(2, e.message) }
   character_history = load(options.history, history.parse) catch e { return complain(2, e.message) }

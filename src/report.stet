@@ -17,21 +17,43 @@ pub fn audit<E>(
   history: History,
   on_level: fn(Character, [Event]) fails E,
 ) -> List<Violation> {
-  var character = Character.new(), violations = List<Violation>()
-  for level in history.levels {
-    invariant character.is_sound(rules)
+  // It returns every violation of the whole history, in order, and nothing else.
+  claim if succeeds {
+    replay.history_story(rules, history.levels) is some(story)
+      and result.map(each => each.event) == story.log.filter(event => event.is_violation())
+      and result.is_empty() == story.is_legal
+  }
 
+  var character = Character.new(), violations = List<Violation>()
+  for at, level in history.levels {
+    invariant character.is_sound(rules)
+    invariant replay.history_story(rules, history.levels[..at]) is some(story)
+      and identical(character, story.character)
+      and violations.map(each => each.event) == story.log.filter(event => event.is_violation())
+
+    spec start = character
     log = character.advance(rules, level)
-    for event in log {
-      if event.is_violation() {
-        violations.push(Violation { level: character.level_count, event })
+    prove replay.level_story(rules, start, level.line, level.class, level.choices) is some(story)
+        and log.filter(event => event.is_violation())
+          == story.log.filter(event => event.is_violation()) by {
+      if replay.level_story(rules, start, level.line, level.class, level.choices) is some(told) {
+        prove log == told.log + log[told.log.size..]
+        prove log[told.log.size..].filter(event => event.is_violation()) == []
       }
     }
 
+    violations += violations_in(log, character.level_count)
     on_level(character, log)
   }
 
+  proof replay.violations_decide(rules, history.levels)
   violations
+}
+
+fn violations_in(log: [Event], level_number: Int) -> List<Violation> {
+  claim result.map(each => each.event) == log.filter(event => event.is_violation())
+
+  log.filter(event => event.is_violation()).map(event => Violation { level: level_number, event })
 }
 
 pub fn level(rules: Ruleset, character: Character, log: [Event]) -> Text {
@@ -46,6 +68,8 @@ pub fn level(rules: Ruleset, character: Character, log: [Event]) -> Text {
 }
 
 pub fn verdict(rules: Ruleset, history: History, violations: [Violation]) -> Text {
+  claim result.starts_with(if violations.is_empty() { "LEGAL: " } else { "ILLEGAL: " })
+
   if violations.is_empty() {
     return "LEGAL: {history.name} follows the rules of {rules.game}.\n"
   }

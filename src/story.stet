@@ -32,7 +32,7 @@ pub spec fn level_story(
   class: Str,
   choices: [Choice],
 ) -> Story? {
-  if not start.is_sound(rules) { return none }
+  if rules.abilities.is_empty() or not start.is_sound(rules) { return none }
   choice = choices.last() else {
     first = try Sound { rules, character: start }.level_step(line, class)
     is_legal = legality.may_begin_level(rules, start.sheet, class)
@@ -49,5 +49,42 @@ pub spec fn level_story(
     is_legal: before.is_legal
       and before.character.allows(rules, before.budget, choice)
       and not step.character.sheet.has_lost_any(before.character.sheet),
+  }
+}
+
+pub spec fn history_story(rules: Ruleset, levels: [Level]) -> Story? {
+  level = levels.last()
+    else return Story { character: Character.new(), budget: Budget {}, log: [], is_legal: true }
+  before = try history_story(rules, levels[..levels.size - 1])
+  story = try level_story(rules, before.character, level.line, level.class, level.choices)
+  Story { ..story, log: before.log + story.log, is_legal: before.is_legal and story.is_legal }
+}
+
+// A history has no violation exactly when every level, class, pick and trade in it was legal when
+// it was made, and no trade suspended anything.
+pub proof fn violations_decide(rules: Ruleset, levels: [Level]) {
+  claim if history_story(rules, levels) is some(story) {
+    story.is_legal == not story.log.any(event => event.is_violation())
+  }
+
+  level = levels.last() else return
+  violations_decide(rules, levels[..levels.size - 1])
+  before = history_story(rules, levels[..levels.size - 1]) else return
+  level_violations_decide(rules, before.character, level.line, level.class, level.choices)
+}
+
+proof fn level_violations_decide(
+  rules: Ruleset,
+  start: Character,
+  line: Int,
+  class: Str,
+  choices: [Choice],
+) {
+  claim if level_story(rules, start, line, class, choices) is some(story) {
+    story.is_legal == not story.log.any(event => event.is_violation())
+  }
+
+  if choices.size > 0 {
+    level_violations_decide(rules, start, line, class, choices[..choices.size - 1])
   }
 }
