@@ -32,7 +32,7 @@ pub spec fn level_story(
   class: Str,
   choices: [Choice],
 ) -> Story? {
-  if rules.abilities.is_empty() or not start.is_sound(rules) { return none }
+  if not start.is_sound(rules) { return none }
   choice = choices.last() else {
     first = try Sound { rules, character: start }.level_step(line, class)
     is_legal = legality.may_begin_level(rules, start.sheet, class)
@@ -86,5 +86,64 @@ proof fn level_violations_decide(
 
   if choices.size > 0 {
     level_violations_decide(rules, start, line, class, choices[..choices.size - 1])
+  }
+}
+
+// Adding to a history, whether choices to its last level or more levels, leaves every event of its
+// earlier lines as it was. So nothing later excuses a violation.
+pub proof fn earlier_lines_stand(
+  rules: Ruleset,
+  levels: [Level],
+  last: Level,
+  extended: Level,
+  more_levels: [Level],
+) {
+  require extended.line == last.line, extended.class == last.class
+  require last.choices.is_prefix_of(extended.choices)
+  claim if history_story(rules, levels + [extended] + more_levels) is some(longer) {
+    history_story(rules, levels + [last]) is some(shorter)
+      and shorter.log.is_prefix_of(longer.log)
+      and (shorter.is_legal or not longer.is_legal)
+  }
+
+  earlier_levels_stand(rules, levels + [extended], more_levels)
+  before = history_story(rules, levels) else return
+  more_choices = extended.choices[last.choices.size..]
+  prove extended.choices == last.choices + more_choices
+  earlier_choices_stand(rules, before.character, last.line, last.class, last.choices, more_choices)
+}
+
+spec fn goes_on_from(longer: Story?, shorter: Story?) -> Bool {
+  whole = longer else return true
+  shorter is some(start)
+    and start.log.is_prefix_of(whole.log)
+    and (start.is_legal or not whole.is_legal)
+}
+
+proof fn earlier_levels_stand(rules: Ruleset, levels: [Level], more: [Level]) {
+  claim goes_on_from(history_story(rules, levels + more), history_story(rules, levels))
+
+  if more.size > 0 {
+    earlier_levels_stand(rules, levels, more[..more.size - 1])
+    prove (levels + more)[..levels.size + more.size - 1] == levels + more[..more.size - 1]
+  }
+}
+
+proof fn earlier_choices_stand(
+  rules: Ruleset,
+  start: Character,
+  line: Int,
+  class: Str,
+  choices: [Choice],
+  more: [Choice],
+) {
+  claim goes_on_from(
+    level_story(rules, start, line, class, choices + more),
+    level_story(rules, start, line, class, choices),
+  )
+
+  if more.size > 0 {
+    earlier_choices_stand(rules, start, line, class, choices, more[..more.size - 1])
+    prove (choices + more)[..choices.size + more.size - 1] == choices + more[..more.size - 1]
   }
 }
