@@ -56,6 +56,23 @@ pub spec fn may_trade(
     and can_gain(rules, sheet.gains.filter(gain => gain != highest), replacement)
 }
 
+spec fn excludes(rules: Ruleset, id: AbilityId, other: AbilityId) -> Bool {
+  rules.abilities.get(Int(id)) is some(ability) and ability.excludes.has(other)
+}
+
+// No rank is above its maximum, and no two abilities exclude each other.
+pub spec fn is_within_limits(rules: Ruleset, held: [Gain]) -> Bool {
+  every gain in held {
+    rules.abilities.get(Int(gain.ability)) is some(ability)
+      and gain.rank <= (ability.highest_rank() else gain.rank)
+      and every other in held {
+        other == gain
+          or not (excludes(rules, gain.ability, other.ability)
+            and excludes(rules, other.ability, gain.ability))
+      }
+  }
+}
+
 // How many picks or retrainings of this kind come with a rank of a level or a class.
 pub spec fn offered(rules: Ruleset, gain: Gain, slot: Slot) -> Int {
   ability = rules.abilities.get(Int(gain.ability)) else return 0

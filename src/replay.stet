@@ -71,13 +71,16 @@ fn Budget.spend(edit self, slot: Slot) -> List<Reason> {
   []
 }
 
-// The sheet is settled, and no skill or talent lacks the record that it needs to be retrained.
+// The sheet is settled and within the game's limits, and no skill or talent lacks the record that
+// it needs to be retrained.
 pub spec fn Character.is_sound(self, rules: Ruleset) -> Bool {
-  @sheet.is_settled(rules) and every gain in @sheet.gains {
-    if Int(gain.ability) > 0 and legality.is_skill_or_talent(rules, gain.ability) {
-      @paid_with.has(gain)
+  @sheet.is_settled(rules)
+    and legality.is_within_limits(rules, @sheet.gains)
+    and every gain in @sheet.gains {
+      if Int(gain.ability) > 0 and legality.is_skill_or_talent(rules, gain.ability) {
+        @paid_with.has(gain)
+      }
     }
-  }
 }
 
 // The highest rank of one ability is gone, and the next rank of the other is in effect. That takes

@@ -147,3 +147,39 @@ proof fn earlier_choices_stand(
     prove (choices + more)[..choices.size + more.size - 1] == choices + more[..more.size - 1]
   }
 }
+
+// An organizer is never told that a character is legal while it holds something that it shouldn't:
+// a suspended rank, one without its prerequisites, one above a maximum, or two that clash.
+pub proof fn legal_characters_are_whole(rules: Ruleset, levels: [Level]) {
+  claim if history_story(rules, levels) is some(story) and story.is_legal {
+    story.character.sheet.is_all_active()
+      and legality.is_within_limits(rules, story.character.sheet.gains)
+      and every gain in story.character.sheet.gains {
+        prerequisites.has_prerequisites(rules, story.character.sheet.active, gain)
+      }
+  }
+
+  level = levels.last() else return
+  legal_characters_are_whole(rules, levels[..levels.size - 1])
+  before = history_story(rules, levels[..levels.size - 1]) else return
+  legal_levels_suspend_nothing(rules, before.character, level.line, level.class, level.choices)
+}
+
+proof fn legal_levels_suspend_nothing(
+  rules: Ruleset,
+  start: Character,
+  line: Int,
+  class: Str,
+  choices: [Choice],
+) {
+  claim if level_story(rules, start, line, class, choices) is some(story) {
+    story.character.is_sound(rules)
+      and if start.sheet.is_all_active() and story.is_legal {
+        story.character.sheet.is_all_active()
+      }
+  }
+
+  if choices.size > 0 {
+    legal_levels_suspend_nothing(rules, start, line, class, choices[..choices.size - 1])
+  }
+}
