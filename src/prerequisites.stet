@@ -95,7 +95,6 @@ pub fn settle(rules: Ruleset, gains: [Gain], take start: Ranks) -> Ranks {
       // All that is in effect so far was earned, and `stays_earned` shows that each step keeps it
       // so.
       invariant is_earned(rules, gains, first, ranks)
-      invariant only_adds(gains, first, ranks)
       invariant has_changed or leaves_none_out(rules, gains[..at], ranks)
 
       if is_ready(rules, ranks, gain) {

@@ -293,11 +293,6 @@ fn Character.choose(edit self, rules: Ruleset, choice: Choice, edit budget: Budg
     outcome is :stranded(lost) and @sheet.has_lost(old @sheet, lost.lowest)
   }
 
-  prove every gain: Gain {
-    events.times_stranded(outcomes, gain) == Int(@sheet.has_lost(old @sheet, gain))
-  }
-
-  prove every outcome in outcomes { outcome is not :restored(_) }
   prove outcomes.any(outcome => outcome is :stranded(_)) == @sheet.has_lost_any(old @sheet)
   @events_for(line, outcomes, suspended)
 }
@@ -332,10 +327,6 @@ fn Character.events_for(
   }
 
   prove every gain: Gain { outcomes.count(outcome => outcome == :restored(gain)) == 0 }
-  prove every gain: Gain {
-    (outcomes + restored).count(outcome => outcome == :restored(gain))
-      == restored.count(outcome => outcome == :restored(gain))
-  }
 
   on_line(line, outcomes + restored)
 }

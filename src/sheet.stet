@@ -170,7 +170,6 @@ pub proof fn gains_decide(rules: Ruleset, sheet: Sheet, ability: AbilityId) {
       sheet.may_gain(rules, gain)
     }
   } by {
-    prove other.active.is_within(sheet.active)
     prerequisites.gaining_loses_nothing(rules, other.active, sheet.active, gain)
   }
 }

@@ -123,10 +123,7 @@ spec fn goes_on_from(longer: Story?, shorter: Story?) -> Bool {
 proof fn earlier_levels_stand(rules: Ruleset, levels: [Level], more: [Level]) {
   claim goes_on_from(history_story(rules, levels + more), history_story(rules, levels))
 
-  if more.size > 0 {
-    earlier_levels_stand(rules, levels, more[..more.size - 1])
-    prove (levels + more)[..levels.size + more.size - 1] == levels + more[..more.size - 1]
-  }
+  if more.size > 0 { earlier_levels_stand(rules, levels, more[..more.size - 1]) }
 }
 
 proof fn earlier_choices_stand(
@@ -144,7 +141,6 @@ proof fn earlier_choices_stand(
 
   if more.size > 0 {
     earlier_choices_stand(rules, start, line, class, choices, more[..more.size - 1])
-    prove (choices + more)[..choices.size + more.size - 1] == choices + more[..more.size - 1]
   }
 }
 
