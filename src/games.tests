@@ -149,6 +149,13 @@ fn Game.add_ability(edit self, edit rng: random.Rng, ability: Int) {
   var heading = "{kind} {names[ability]}", rules = random_rules(edit rng)
   if is_in(ability, "even") { heading.add(": even") }
   if names[ability] == "S3" { heading.add("\n  adds N0") }
+
+  // Skills reach the highest ranks, so they often get a prerequisite that only those can lose.
+  if kind == "skill" and rng.below(2) == 0 {
+    talents = List.filled_by(3, _ => Condition.has(5 + rng.below(names.size - 5), 1))
+    rules.push(:needs(:from(2 + rng.below(3)), talents))
+  }
+
   if kind == "class" {
     rules += [:allows(:any_rank, 1, "even"), random_offer(edit rng)]
   }

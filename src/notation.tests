@@ -90,3 +90,27 @@ test "an exclusion is between two different abilities" {
   expect rules.named("A").excludes.map(id => rules.abilities[id].name) == ["B"]
   expect error_in("talent T\n  excludes level") == "3: levels can't be excluded"
 }
+
+test "every name in a list counts" {
+  rules = parse("""
+    game G
+    stat A
+    stat B
+    skill S
+      adds A, B
+    talent X
+    talent Y
+    talent T
+      excludes X, Y
+      needs X or Y or S
+    """)
+  expect rules.numbers[2].adds.map(id => rules.numbers[id].name) == ["A", "B"]
+  expect rules.named("T").excludes.map(id => rules.abilities[id].name) == ["X", "Y"]
+  expect rules.named("T").needs.map(need => need.options.size) == [3]
+}
+
+test "a name outside ASCII can be used in any case" {
+  declared = "game G\nbonus Été largest\nstat Âme\nskill Épée: Élite\ntalent T\n"
+  expect parse(declared + "  gives +1 ÉTÉ to ÂME\n  needs ÉPÉE\nall ÉLITE\n  adds ÂME")
+    == parse(declared + "  gives +1 été to âme\n  needs épée\nall élite\n  adds âme")
+}

@@ -1,4 +1,5 @@
 // Compares the printed report with a slow model's, on random games.
+import random
 import ./history
 import ./model { random_play }
 import ./notation
@@ -93,4 +94,20 @@ test "adding to a history changes nothing that was said of its earlier lines" (s
   start = full_report(play.game.text, play.history[..2 + Int(cut) % (play.history.size - 1)])
   expect whole.starts_with(said_of_lines(start))
   expect listed_violations(whole).starts_with(listed_violations(start))
+}
+
+fn in_any_case(text: Str, edit rng: random.Rng) -> Text {
+  words = text.split(' ').list()
+  words
+    .map(word => if rng.below(2) == 0 { word.upper_ascii() } else { word.lower_ascii() })
+    .join(" ")
+}
+
+test "the case of keywords and names doesn't matter" (seed: Int) {
+  play = random_play(seed)
+  var rng = random.new(seed)
+  ruleset_text = in_any_case(play.game.text, edit rng)
+  lines = play.history.map(line => in_any_case(line, edit rng))
+  expect full_report(ruleset_text, lines).lower_ascii()
+    == full_report(play.game.text, play.history).lower_ascii()
 }
