@@ -72,7 +72,7 @@ fn Budget.spend(edit self, slot: Slot) -> List<Reason> {
 }
 
 // The sheet is settled and within the game's limits, and no skill or talent lacks the record that
-// it needs to be retrained.
+// it needs to be retrained. Ability 0 is the level.
 pub spec fn Character.is_sound(self, rules: Ruleset) -> Bool {
   @sheet.is_settled(rules)
     and legality.is_within_limits(rules, @sheet.gains)
@@ -240,6 +240,21 @@ spec fn Character.allows(self, rules: Ruleset, budget: Budget, choice: Choice) -
   }
 }
 
+spec fn Character.has_made(
+  self,
+  earlier: Character,
+  rules: Ruleset,
+  choice: Choice,
+  outcome: Outcome,
+) -> Bool {
+  opaque
+  match choice {
+    :pick(pick) => rules.find(pick.ability) is some(ability)
+      and @has_gained(earlier, ability, legality.slot_for(choice), outcome)
+    :retrain(trade) => @has_traded(earlier, rules, trade, outcome)
+  }
+}
+
 // Each rank that came back into effect is reported once, and no other is.
 spec fn lists_restored(log: [Event], earlier: Sheet, later: Sheet) -> Bool {
   every gain: Gain {
@@ -258,6 +273,9 @@ fn Character.choose(edit self, rules: Ruleset, choice: Choice, edit budget: Budg
   spec is_allowed = (old self).allows(rules, old budget, choice)
   claim result.any(event => event.outcome is :refused(_, _)) == not is_allowed
   claim is_allowed or identical(self, old self)
+  claim if is_allowed {
+    result.first() is some(first) and @has_made(old self, rules, choice, first.outcome)
+  }
 
   // Every loss is reported, and there's a violation only for a refusal or a loss.
   claim every gain: Gain {
@@ -278,11 +296,13 @@ fn Character.choose(edit self, rules: Ruleset, choice: Choice, edit budget: Budg
     :pick(pick) => {
       outcome = @pick(rules, pick, edit budget)
       prove (outcome is :gained(_, _)) == is_allowed
+      prove if is_allowed { @has_made(old self, rules, choice, outcome) }
       (pick.line, List.filled(1, outcome))
     }
     :retrain(trade) => {
       found = @retrain(rules, trade, edit budget)
       prove found.size > 0 and (found[0] is :traded(_, _)) == is_allowed
+      prove if is_allowed { @has_made(old self, rules, choice, found[0]) }
       (trade.line, found)
     }
   }
@@ -305,6 +325,7 @@ fn Character.events_for(
   suspended: [Gain],
 ) -> List<Event> {
   proved require every outcome in outcomes { outcome is not :restored(_) }
+  claim outcomes.is_prefix_of(result.map(event => event.outcome))
   claim every event in result { event.line == line }
   claim result.any(event => event.outcome is :refused(_, _))
     == outcomes.any(outcome => outcome is :refused(_, _))
