@@ -10,14 +10,15 @@
   which abilities survive a retraining could depend on the order in which they were checked.
 
 ## Rules that must always hold
-1. A choice is judged by what the character had when it was made. Nothing later excuses it.
+1. A choice is judged by what the character had when it was made. Nothing later excuses it, or
+   changes what was said of it.
 2. An illegal choice gives the character nothing, and a legal one is never refused.
 3. Among bonuses of a type that doesn't stack, only the largest counts. When it's retrained away,
    the next largest counts.
 4. Retraining exposes every ability that loses a prerequisite, however indirectly, and no other. An
    ability can't hold itself up, alone or in a ring with others.
 5. Every number is exactly the sum of the parts that the report gives for it.
-6. A character is called legal only if its whole history has no violation.
+6. A character is called legal exactly when its whole history has no violation.
 
 ## Other rules that a user would notice
 - A name in a history that the ruleset lacks is a violation. A line that can't be parsed, or a level
@@ -30,6 +31,7 @@
   prerequisites, and the character's level doesn't drop.
 - A level above the `max` of `levels` is refused along with its class, so it allows no picks.
 - When bonuses that don't stack are tied, the report credits the one that's first in the ruleset.
+- The note on an unspent pick carries its level's line number, and is worked out at the level's end.
 - An unspent retraining lapses without a note.
 - An ability that's already suspended isn't a new violation when it loses another prerequisite. Each
   level's sheet lists all that it still lacks.

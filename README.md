@@ -91,18 +91,41 @@ in the group that paid for it. Under Tiny, Ann is illegal: Hardy leaves her too 
   prerequisites. They come back when their prerequisites do, but the violation stands.
 
 ## What's proved, and what's tested
-These are proved for every ruleset and character, once the files have been read:
-- Each number is its base, ranks and added stats, plus every bonus that stacks and just the largest
-  of each type that doesn't. The parts worked out to explain it add up to it.
-- After every level and every choice, the ranks in effect are the smallest set that leaves out no
-  held rank whose prerequisites it meets. So nothing holds itself up, alone or in a ring, and
-  nothing is suspended without cause.
-- A level, class or pick with nothing else against it is accepted exactly when the character, just
-  before it, meets its prerequisites, maximum and exclusions, and has no lower rank of it suspended.
-  A replacement is accepted only if that's so without the pick that it replaces.
-- A refused rank or trade leaves the character's abilities as they were.
+These are proved for every ruleset and history, once the files have been read.
+[src/legality.stet](src/legality.stet) says what "legal" means in them.
+- **Choices.** A level, class, pick or trade is accepted exactly when it's legal for the character
+  just before it. That covers prerequisites, maximums, exclusions, suspended lower ranks, groups,
+  `permanent`, and whether the level has such a pick or retraining left. A replacement is judged
+  without the rank that it replaces.
+- An accepted choice gains or trades just the rank that it names. A refused one changes no ability.
+- **Nothing later excuses a mistake.** Adding choices or levels to a history leaves the events of its
+  earlier lines as they were, reasons included. The notes on a level's unspent picks are left out of
+  this, since another pick can spend one.
+- **Numbers.** Each is its base, ranks and added stats, plus every bonus that stacks and just the
+  largest of each type that doesn't. The parts worked out to explain it add up to it, and credit such
+  a type at most once. A bonus grows at just the ranks that its schedule includes.
+- **Suspension.** After every level and every choice, the ranks in effect are the smallest set that
+  leaves out no held rank whose prerequisites it meets. So nothing holds itself up, alone or in a
+  ring, and nothing is suspended without cause.
+- A trade's violations cover exactly the ranks that it suspends, each once. A rank that comes back
+  into effect gets one event, on the line that brought it back.
+- **The verdict** is LEGAL exactly when nothing was refused and no trade suspended anything. An audit
+  that finishes exits with 0 if so, and with 1 if not.
+- A legal character holds nothing that's suspended, lacks a prerequisite or is above its maximum,
+  and no two abilities that exclude each other.
 
-These are only tested: reading the two notations, which ranks a line such as `every 2:` covers,
-counting picks and checking their groups, accepting every legal trade, listing each suspended ability
-as a violation, the wording and the verdict. The tests include a comparison of the printed report
-with an independent model on random games, and a chain of 5,000 talents, which takes under a second.
+The proofs begin at the parsed files, and end at the events and parts that the report is written
+from. Of the printed text, they cover only the verdict's first word. They say nothing about a run
+that panics or runs out of memory. They share a few small definitions with the code: how a name is
+looked up, how ranks are counted and stored, and that a talent has one rank by default.
+
+So these are only tested:
+- Reading the two notations. That includes which abilities an `all` line reaches, each bonus's type
+  and whether it stacks, and that an exclusion works both ways.
+- Which reasons are given for a refusal or a suspension, which ability a bonus is credited to, the
+  `not counted` lines, and the notes on unspent picks.
+- The wording and layout of the report, and its level numbers.
+
+The tests compare every line of the report with an independent model's, on random games that use
+each heading and rule of the notation. They also cut those histories short, change their case, damage
+the sample files, and run a chain of 5,000 talents, which takes under a second.
