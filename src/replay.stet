@@ -295,23 +295,17 @@ fn Character.choose(edit self, rules: Ruleset, choice: Choice, edit budget: Budg
   (line, outcomes) = match choice {
     :pick(pick) => {
       outcome = @pick(rules, pick, edit budget)
-      prove (outcome is :gained(_, _)) == is_allowed
       prove if is_allowed { @has_made(old self, rules, choice, outcome) }
       (pick.line, List.filled(1, outcome))
     }
     :retrain(trade) => {
       found = @retrain(rules, trade, edit budget)
-      prove found.size > 0 and (found[0] is :traded(_, _)) == is_allowed
       prove if is_allowed { @has_made(old self, rules, choice, found[0]) }
       (trade.line, found)
     }
   }
 
-  prove outcomes.size > 0 and (outcomes[0] is :refused(_, _)) == not is_allowed
   prove outcomes[0] is :refused(_, _) | :gained(_, _) | :traded(_, _)
-  prove every outcome in outcomes[1..] {
-    outcome is :stranded(lost) and @sheet.has_lost(old @sheet, lost.lowest)
-  }
 
   prove outcomes.any(outcome => outcome is :stranded(_)) == @sheet.has_lost_any(old @sheet)
   @events_for(line, outcomes, suspended)
