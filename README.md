@@ -124,7 +124,7 @@ So these are only tested:
   and whether it stacks, and that an exclusion works both ways.
 - Which reasons are given for a refusal or a suspension, which ability a bonus is credited to, the
   `not counted` lines, and the notes on unspent picks.
-- The wording and layout of the report, and its level numbers.
+- Printing each event and number: the wording, the layout and the level numbers.
 
 The tests compare every line of the report with an independent model's, on random games that use
 each heading and rule of the notation. They also cut those histories short, change their case, damage
