@@ -112,6 +112,40 @@ test "a file that can't be read or understood gets no verdict" with scenarios {
   })
 }
 
+const combat_game = """
+  game G
+  class C
+    allows 1 talent
+  all combat
+    needs level 5
+  talent Parry: combat
+
+  """
+
+test "a wide comma or an invisible character doesn't move a talent out of its group"
+    with scenarios {
+  with_tool(() => {
+    (groups, found) = each(
+      ("knack，combat", "`，combat`, which begins with U+FF0C"),
+      ("combat\u{200b}", "`\u{200b}`, which begins with U+200B"),
+    )
+    write_file("game", combat_game + "talent Cleave: {groups}")
+    write_file("ann", "character Ann\nlevel 1 C\npick talent: Cleave")
+    expect run_command("game ann -s") == CommandResult {
+      exit_code: 2,
+      stderr: "audit: game:7: expected the end of the line, but found {found}\n",
+    }
+  })
+}
+
+test "a legal character is still legal with curly apostrophes" with scenarios {
+  with_tool(() => {
+    write_file("curly", mira.replace("'", "’"))
+    expect run_command("rules curly -s")
+      == CommandResult { stdout: "LEGAL: Mira Vale follows the rules of Lanternfall.\n" }
+  })
+}
+
 test "a reader that goes away ends the tool with 141" with scenarios {
   with_tool(() => {
     process = start_command("rules mira")
