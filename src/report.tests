@@ -1,8 +1,10 @@
 // Compares the printed report with a slow model's, on random games.
 import random
+import unicode
 import ./history
 import ./model { random_play }
 import ./notation
+import ./source { SyntaxError }
 
 // A line of the report, and the lines that explain it. No rule says what order those come in, or
 // the parts of a number, so both are sorted.
@@ -110,4 +112,40 @@ test "the case of keywords and names doesn't matter" (seed: Int) {
   lines = play.history.map(line => in_any_case(line, edit rng))
   expect full_report(ruleset_text, lines).lower_ascii()
     == full_report(play.game.text, play.history).lower_ascii()
+}
+
+// Rewrites one line of the ruleset or the history, other than its title. The files may then be
+// refused, but they mustn't get a different report.
+fn check_not_misread(seed: Int, rewrite: fn(Str) -> Text) {
+  play = random_play(seed)
+  var rng = random.new(seed), lines = copy play.history
+  var ruleset_lines: List<Text> = play.game.text.lines().map(line => "{line}")
+  edit file = if rng.below(2) == 0 { ruleset_lines } else { lines }
+  at = 1 + rng.below(file.size - 1)
+  file[at] = rewrite(file[at])
+  printed = full_report(ruleset_lines.join("\n"), lines) catch SyntaxError(_) { return }
+  expect printed == full_report(play.game.text, play.history)
+}
+
+// Every punctuation mark, symbol, space and invisible character beyond ASCII, but the apostrophe.
+fn stray_characters() -> List<Char> {
+  var found = List<Char>()
+  for code in 128..0x20000 {
+    c = Char.of(u32(code)) else continue
+    if unicode.is_punctuation_or_symbol(c) or c.is_space() or unicode.is_default_ignorable(c) {
+      if c != '’' { found.push(c) }
+    }
+  }
+
+  found
+}
+
+const strays: List<Char> = stray_characters()
+
+test "a stray character is never read as part of a name" (seed: Int, which: u16, place: u8) {
+  stray = strays[Int(which) % strays.size]
+  check_not_misread(seed, line => {
+    at = line.size - Int(place) % (line.size + 1)
+    "{line[..at]}{stray}{line[at..]}"
+  })
 }

@@ -17,6 +17,12 @@ test "a line is read a piece at a time" {
   expect line.name("a name") fails SyntaxError { line: 1, message: "expected a name" }
 }
 
+test "a name can be in any script, with its marks and digits" {
+  name = each("E\u{301}pe\u{301}e", "तलवार", "斬撃ー２", "ดาบใหญ่", "Меч-2", "Giant’s-Grip")
+  var line = lines("{name}, Next")[0]
+  expect line.names("a name") == [name, "Next"]
+}
+
 test "a number out of range is refused" {
   text = each("0", "-1", "1000001", "99999999999999999999999", "3rd")
   var line = lines(text)[0]
