@@ -39,7 +39,8 @@ understood, and 3 if the report couldn't be written. A violation and a number lo
 
 After `game`, headings start in the first column, in any order, and their rules are indented under
 them. `#` starts a comment. A name is one word that begins with a letter and may have digits, `-`,
-`_` and `'`. Case doesn't matter. Numbers go up to 1000000.
+`_` and `'`. Letters and digits can be in any script. Case doesn't matter, and `’` is the same as `'`.
+Numbers go up to 1000000.
 
 | Heading | Meaning |
 |-|-|

@@ -123,8 +123,9 @@ fn check_not_misread(seed: Int, rewrite: fn(Str) -> Text) {
   edit file = if rng.below(2) == 0 { ruleset_lines } else { lines }
   at = 1 + rng.below(file.size - 1)
   file[at] = rewrite(file[at])
-  printed = full_report(ruleset_lines.join("\n"), lines) catch SyntaxError(_) { return }
-  expect printed == full_report(play.game.text, play.history)
+  original = full_report(play.game.text, play.history)
+  printed = full_report(ruleset_lines.join("\n"), lines) catch SyntaxError(_) { original }
+  expect printed == original
 }
 
 // Every punctuation mark, symbol, space and invisible character beyond ASCII, but the apostrophe.

@@ -33,12 +33,17 @@ pub fn lines(text: Str) -> List<Line> {
   found
 }
 
-// Two spellings are the same name if they have the same key.
-pub fn key(name: Str) -> Text { unicode.name_key(name) }
+// Two spellings are the same name if they have the same key. Many editors curl an apostrophe as
+// it's typed.
+pub fn key(name: Str) -> Text { unicode.name_key(name.replace("’", "'")) }
 
+// A few letters and marks are invisible, and would make two names that look the same differ.
 fn is_name_char(c: Char) -> Bool {
-  if Int(c) >= 128 { return not c.is_space() }
-  c is 'a'..='z' | 'A'..='Z' | '0'..='9' | '_' | '-' | '\''
+  if unicode.is_default_ignorable(c) { return false }
+  unicode.is_letter(c)
+    or unicode.is_digit(c)
+    or c is '_' | '-' | '\'' | '’'
+    or unicode.category(c) is :nonspacing_mark | :spacing_mark
 }
 
 pub fn Line.error(self, message: Str) -> SyntaxError { SyntaxError { line: @number, message } }
@@ -47,7 +52,12 @@ pub fn Line.error(self, message: Str) -> SyntaxError { SyntaxError { line: @numb
 pub fn Line.expected(self, what: Str) -> SyntaxError {
   var ahead = copy self
   rest = ahead.rest()
-  @error(if rest.is_empty() { "expected {what}" } else { "expected {what}, but found `{rest}`" })
+  first = rest.char_list().first() else return @error("expected {what}")
+  message = "expected {what}, but found `{rest}`"
+  if Int(first) < 128 or is_name_char(first) { return @error(message) }
+
+  // It may be invisible, or look like the character that was meant.
+  @error("{message}, which begins with U+{Int(first).hex(4).upper_ascii()}")
 }
 
 fn Line.word(edit self) -> Text {
@@ -77,7 +87,10 @@ pub fn Line.is_at_digit(edit self) -> Bool { @input.skip_to_token() is some(c) a
 
 pub fn Line.name(edit self, what: Str) -> Text {
   _ = @input.skip_to_token()
-  if not (@input.peek() is some(first) and unicode.is_letter(first)) { fail @expected(what) }
+  if not (@input.peek() is some(first) and unicode.is_letter(first) and is_name_char(first)) {
+    fail @expected(what)
+  }
+
   @word()
 }
 

@@ -23,6 +23,14 @@ test "a name can be in any script, with its marks and digits" {
   expect line.names("a name") == [name, "Next"]
 }
 
+test "an invisible letter doesn't begin a name" {
+  var line = lines("\u{3164}")[0]
+  expect line.name("a name") fails SyntaxError {
+    line: 1,
+    message: "expected a name, but found `\u{3164}`, which begins with U+3164",
+  }
+}
+
 test "a number out of range is refused" {
   text = each("0", "-1", "1000001", "99999999999999999999999", "3rd")
   var line = lines(text)[0]
