@@ -146,6 +146,17 @@ test "a legal character is still legal with curly apostrophes" with scenarios {
   })
 }
 
+test "a comment doesn't swallow the rule on the next line" with scenarios {
+  with_tool(() => {
+    write_file("game", combat_game + "talent Cleave  # hard\r  needs Parry\n")
+    write_file("ann", "character Ann\nlevel 1 C\npick talent: Cleave")
+    expect run_command("game ann -s") == CommandResult {
+      exit_code: 2,
+      stderr: "audit: game:7: this comment has a line break other than LF or CR LF\n",
+    }
+  })
+}
+
 test "a reader that goes away ends the tool with 141" with scenarios {
   with_tool(() => {
     process = start_command("rules mira")
