@@ -150,3 +150,9 @@ test "a stray character is never read as part of a name" (seed: Int, which: u16,
     "{line[..at]}{stray}{line[at..]}"
   })
 }
+
+// These are all that Unicode says end a line, other than LF and CR LF.
+test "a line is never lost to the comment above it" (seed: Int) {
+  ending = each("\r", "\u{b}", "\u{c}", "\u{85}", "\u{2028}", "\u{2029}")
+  check_not_misread(seed, line => "# a note{ending}{line}")
+}
