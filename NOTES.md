@@ -23,6 +23,7 @@
 ## Other rules that a user would notice
 - A name in a history that the ruleset lacks is a violation. A line that can't be parsed, or a level
   out of sequence, stops the audit at the first such line, with no verdict.
+- Lines end in LF or CR LF. A comment with any other line break in it can't be parsed.
 - Trading an ability for itself is a violation. Classes and levels can't be retrained.
 - A pick can be retrained in the level in which it was made, and a suspended one can be retrained too.
 - A refused pick was never gained, so it can't be retrained. It can be picked again.

@@ -17,7 +17,16 @@ pub type Line { pub readonly number: Int, pub readonly is_indented: Bool, input:
 pub fn lines(text: Str) -> List<Line> {
   var found = List<Line>()
   for index, whole in text.trim_prefix("\u{feff}").lines() {
-    (content, _) = whole.cut('#')
+    (content, comment) = whole.cut('#')
+
+    // An editor would show what follows it as a line of its own, and not as part of the comment.
+    if comment is some(words) and words.chars.any(is_line_break) {
+      fail SyntaxError {
+        line: index + 1,
+        message: "this comment has a line break other than LF or CR LF",
+      }
+    }
+
     if content.is_blank() { continue }
     if content.chars.any(c => c != '\t' and c.is_unsafe_to_print()) {
       fail SyntaxError { line: index + 1, message: "this line has a control character" }
@@ -32,6 +41,8 @@ pub fn lines(text: Str) -> List<Line> {
 
   found
 }
+
+fn is_line_break(c: Char) -> Bool { c is '\n'..='\r' | '\u{85}' | '\u{2028}' | '\u{2029}' }
 
 // Two spellings are the same name if they have the same key. Many editors curl an apostrophe as
 // it's typed.
