@@ -191,6 +191,43 @@ test "a suspended ability that loses a second prerequisite shows both" {
     """)
 }
 
+const climbing_game = """
+  game G
+  class C
+    allows 3 talent
+    allows 3 skill
+    allows 2 retraining
+  skill Climb
+    needs Rope
+    from 2: needs Chalk
+  talent Rope
+  talent Chalk
+  talent Spare
+    max 2
+  """
+
+// Climb is suspended on line 5, and its higher ranks lose another prerequisite on line 6.
+const climber = """
+  character H
+  level 1 C
+    pick talent: Rope, Chalk
+    pick skill: Climb, Climb, Climb
+    retrain Rope to Spare
+    retrain Chalk to Spare
+  """
+
+test "the sheet shows what a higher suspended rank lacks, and each prerequisite once" {
+  expect full_report(climbing_game, climber).contains("""
+      Suspended: Climb 1, Climb 2, Climb 3
+          Climb 1 needs Rope
+            the character doesn't have Rope
+          Climb 2 needs Chalk
+            the character doesn't have Chalk
+
+      Climb  0
+    """)
+}
+
 // Changes one byte, or cuts the text off there. The samples are ASCII.
 fn damaged(text: Str, position: u16, new_byte: u8?) -> Text {
   var bytes = copy text.bytes
