@@ -82,15 +82,25 @@ fn Model.meets(self, working: [Held], condition: Condition) -> Bool {
   }
 }
 
-fn Model.failed_needs(self, working: [Held], wanted: Held) -> List<List<Condition>> {
-  var failed = List<List<Condition>>()
-  for (owner, rule) in @game.rules {
+// `rule` is its position among the game's rules.
+data Failed { rule: Int, wanted: Held, options: List<Condition> }
+
+fn Model.failed_needs(self, working: [Held], wanted: Held) -> List<Failed> {
+  var failed = List<Failed>()
+  for at, (owner, rule) in @game.rules {
     if owner == wanted.ability and rule is :needs(when, options) and when.covers(wanted.rank) {
-      if not options.any(option => @meets(working, option)) { failed.push(options) }
+      if not options.any(option => @meets(working, option)) { failed.push(Failed { rule: at, wanted, options }) }
     }
   }
 
   failed
+}
+
+// Every prerequisite of a held rank that isn't met, each with the lowest rank that needs it.
+fn Model.all_failed_needs(self) -> List<Failed> {
+  working = @working()
+  var seen = Set<Int>()
+  @held.flat_map(each => @failed_needs(working, each)).filter(failed => seen.add(failed.rule))
 }
 
 fn Model.qualifies(self, working: [Held], wanted: Held) -> Bool {
@@ -332,12 +342,7 @@ fn Model.sheet(self) -> Text {
     text.add("  Suspended: {suspended.map(each => @title(each.ability, each.rank)).join(", ")}\n")
   }
 
-  for each in suspended {
-    if each.rank == ranks_among(working, each.ability) + 1 {
-      text.add(indented(@unmet(working, working, each)))
-    }
-  }
-
+  text.add(indented(@explain(working, working, @all_failed_needs())))
   for number in number_names {
     sum = @sum(working, number)
     text.add("  {number}  {sum.text()}\n{indented(sum.left_out)}")
@@ -348,10 +353,15 @@ fn Model.sheet(self) -> Text {
 
 fn indented(details: [Text]) -> Text { details.map(detail => "      {detail}\n").join("") }
 
-// Explains each prerequisite that `working` doesn't meet. `earlier` is what worked before a trade.
 fn Model.unmet(self, earlier: [Held], working: [Held], wanted: Held) -> List<Text> {
+  @explain(earlier, working, @failed_needs(working, wanted))
+}
+
+// Says why `working` doesn't meet these prerequisites. `earlier` is what worked before a trade.
+fn Model.explain(self, earlier: [Held], working: [Held], needs: [Failed]) -> List<Text> {
   var details = List<Text>()
-  for options in @failed_needs(working, wanted) {
+  for failed in needs {
+    (wanted, options) = (failed.wanted, failed.options)
     written = options.map(option => match option {
       :has(other, rank) => @title(other, rank)
       :reaches(number, least) => "{number} >= {least}"
