@@ -112,9 +112,10 @@ pub fn stranded(rules: Ruleset, before: Sheet, after: Sheet, given_up: Gain) -> 
   reports
 }
 
-// The prerequisites that keep `gain` suspended on this sheet.
+// The prerequisites that keep `gain` suspended on this sheet, other than those of its lower ranks.
 pub fn still_unmet(rules: Ruleset, current: Sheet, gain: Gain) -> List<List<Lack>> {
-  prerequisites.unmet(rules, current.active, gain).map(need => lacks(rules, current, current, need))
+  prerequisites.first_unmet(rules, current.active, gain)
+    .map(need => lacks(rules, current, current, need))
 }
 
 fn lacks(rules: Ruleset, earlier: Sheet, current: Sheet, need: Need) -> List<Lack> {

@@ -89,7 +89,9 @@ fn Model.failed_needs(self, working: [Held], wanted: Held) -> List<Failed> {
   var failed = List<Failed>()
   for at, (owner, rule) in @game.rules {
     if owner == wanted.ability and rule is :needs(when, options) and when.covers(wanted.rank) {
-      if not options.any(option => @meets(working, option)) { failed.push(Failed { rule: at, wanted, options }) }
+      if not options.any(option => @meets(working, option)) {
+        failed.push(Failed { rule: at, wanted, options })
+      }
     }
   }
 

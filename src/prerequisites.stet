@@ -55,6 +55,13 @@ pub fn unmet(rules: Ruleset, ranks: Ranks, gain: Gain) -> List<Need> {
   rules.abilities[gain.ability].needs.filter(need => not is_met(rules, ranks, need, gain.rank))
 }
 
+// Those that no lower rank has too. Asking this of every rank finds each unmet prerequisite once.
+pub fn first_unmet(rules: Ruleset, ranks: Ranks, gain: Gain) -> List<Need> {
+  rules.abilities[gain.ability].needs.filter(
+    need => need.when.first_rank() == gain.rank and not is_met(rules, ranks, need, gain.rank)
+  )
+}
+
 // Whether `gain` is the next rank of its ability, and has all of its prerequisites.
 fn is_ready(rules: Ruleset, ranks: Ranks, gain: Gain) -> Bool {
   claim result

@@ -112,7 +112,7 @@ fn abilities(rules: Ruleset, current: Sheet) -> Text {
   if not suspended.is_empty() { text.add(row(rules, "Suspended:", suspended)) }
 
   // This is worked out again at each level, since a later trade can take away another prerequisite.
-  for gain in suspended.filter(each => each.rank == current.active.of(each.ability) + 1) {
+  for gain in suspended {
     for lacks in events.still_unmet(rules, current, gain) {
       for line in wording.unmet(rules, gain, lacks) { text.add("      {line}\n") }
     }

@@ -32,6 +32,19 @@ pub fn Schedule.includes(self, rank: Int) -> Bool {
   }
 }
 
+// The lowest rank that it includes.
+pub fn Schedule.first_rank(self) -> Positive? {
+  claim if result is some(first) { @includes(first) }
+  claim every rank: Int {
+    if @includes(rank) { result is some(first) and first <= rank }
+  }
+
+  match self {
+    :listed(ranks) => ranks.min()
+    :repeating(repeat) => repeat.first
+  }
+}
+
 // How many of the ranks from 1 to `top` it includes.
 pub fn Schedule.count_to(self, top: Size) -> Size {
   match self {
