@@ -194,7 +194,7 @@ test "a suspended ability that loses a second prerequisite shows both" {
 const climbing_game = """
   game G
   class C
-    allows 3 talent
+    allows 4 talent
     allows 3 skill
     allows 2 retraining
   skill Climb
@@ -226,6 +226,19 @@ test "the sheet shows what a higher suspended rank lacks, and each prerequisite 
 
       Climb  0
     """)
+}
+
+test "a trade exposes a suspended ability that it takes another prerequisite from" {
+  // Both are back before the level ends, so the sheet has nothing to show.
+  printed = full_report(climbing_game, climber + "\npick talent: Rope, Chalk")
+  expect printed.contains("""
+      line 6: retrained Chalk to Spare 2
+      line 6: giving up Chalk takes another prerequisite from Climb 2, which is suspended
+          Climb 2 needs Chalk
+            the character doesn't have Chalk
+      line 7: picked Rope (talent pick)
+    """)
+  expect printed.contains("ILLEGAL: H has 1 violation ")
 }
 
 // Changes one byte, or cuts the text off there. The samples are ASCII.
