@@ -27,6 +27,11 @@ pub spec fn times_stranded(outcomes: [Outcome], gain: Gain) -> Int {
   outcomes.count(outcome => outcome is :stranded(lost) and lost.covers(gain))
 }
 
+// It tells the reader that this ability has lost a prerequisite.
+pub spec fn Outcome.exposes(self, ability: AbilityId) -> Bool {
+  self is :stranded(lost) and lost.lowest.ability == ability
+}
+
 pub type Attempt = level(Int) | class(Text) | pick(Pick) | retrain(Trade)
 
 pub type Reason =

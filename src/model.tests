@@ -286,17 +286,26 @@ fn Model.retrain(edit self, given_up: Int, replacement: Int) {
   (earlier, suspended) = (@working(), @suspended())
   @held = after.held + [wanted]
   @say("retrained {@title(given_up, removed.rank)} to {@title(replacement, wanted.rank)}")
-  @accuse_of_stranding(earlier, removed)
+  @report_losses(earlier, removed)
   @say_restored(suspended)
 }
 
-fn Model.accuse_of_stranding(edit self, earlier: [Held], removed: Held) {
+// Each prerequisite that the trade took away is named once, in a violation or else in a note.
+fn Model.report_losses(edit self, earlier: [Held], removed: Held) {
+  cause = "giving up {@title(removed.ability, removed.rank)}"
+  var unsaid = @all_failed_needs().filter(failed => failed.options.any(option => @meets(earlier, option)))
   lost = @suspended().filter(each => earlier.has(each))
   for _, ranks in lost.group_by(each => each.ability) {
-    var headline = "giving up {@title(removed.ability, removed.rank)} suspends "
-    headline.add(@title(ranks[0].ability, ranks[0].rank))
+    var headline = "{cause} suspends {@title(ranks[0].ability, ranks[0].rank)}"
     if ranks.size > 1 { headline.add(" to {ranks[ranks.size - 1].rank}") }
     @accuse(headline, @unmet(earlier, @working(), ranks[0]))
+    unsaid.retain(failed => failed.wanted != ranks[0])
+  }
+
+  for wanted, needs in unsaid.group_by(failed => failed.wanted) {
+    title = @title(wanted.ability, wanted.rank)
+    @say("{cause} takes another prerequisite from {title}, which is suspended")
+    @report.add(indented(@explain(earlier, @working(), needs)))
   }
 }
 

@@ -26,6 +26,14 @@ pub spec fn has_prerequisites(rules: Ruleset, ranks: Ranks, gain: Gain) -> Bool 
   every need in ability.needs { satisfies(rules, ranks, need, gain.rank) }
 }
 
+// One of the prerequisites of `gain` was met, and no longer is.
+pub spec fn loses_one(rules: Ruleset, earlier: Ranks, later: Ranks, gain: Gain) -> Bool {
+  ability = rules.abilities.get(Int(gain.ability)) else return false
+  any need in ability.needs {
+    satisfies(rules, earlier, need, gain.rank) and not satisfies(rules, later, need, gain.rank)
+  }
+}
+
 // No gain is left out that's the next rank of its ability and has its prerequisites.
 pub spec fn leaves_none_out(rules: Ruleset, gains: [Gain], ranks: Ranks) -> Bool {
   every gain in gains {

@@ -402,6 +402,13 @@ fn Character.retrain(
     events.times_stranded(result, gain) == Int(@sheet.has_lost(old @sheet, gain))
   }
 
+  // No ability loses a prerequisite unnoticed, whether or not it was in effect.
+  claim every held in @sheet.gains {
+    if prerequisites.loses_one(rules, old @sheet.active, @sheet.active, held) {
+      result.any(outcome => outcome.exposes(held.ability))
+    }
+  }
+
   claim every outcome in result[1..] {
     outcome is :stranded(lost)
       and @sheet.has_lost(old @sheet, lost.lowest)

@@ -65,6 +65,7 @@ test "the model's games often strand abilities, and reach each rare case" {
     "suspends C",
     "suspends S3 3",
     " 1 to 2",
+    "takes another prerequisite",
     "back in effect",
     "more suspended",
     "while one is suspended",
