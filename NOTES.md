@@ -3,6 +3,9 @@
 ## Open questions about the spec
 - **Is it illegal to retrain away something that another ability needs?** The spec only says to expose
   it. Here it's a violation: the trade goes ahead, and whatever lost a prerequisite is suspended.
+- **Is it a new violation to take another prerequisite from something that's already suspended?**
+  Here it's a note on the trade's line, so it isn't counted, and `--summary` leaves it out. The
+  character is illegal either way.
 - **When is the replacement in a retraining judged?** Here it's on the day of the trade, and not at
   the level of the pick that it replaces. So a pick from level 1 can become a talent that needs level 4.
 - **Is a pick that was never spent a violation?** Here it isn't. The report notes it, and it lapses.
@@ -34,5 +37,5 @@
 - When bonuses that don't stack are tied, the report credits the one that's first in the ruleset.
 - The note on an unspent pick carries its level's line number, and is worked out at the level's end.
 - An unspent retraining lapses without a note.
-- An ability that's already suspended isn't a new violation when it loses another prerequisite. Each
-  level's sheet lists all that it still lacks.
+- Each level's sheet lists every prerequisite that a suspended ability still lacks, once, at the
+  lowest rank that needs it.

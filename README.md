@@ -90,6 +90,7 @@ in the group that paid for it. Under Tiny, Ann is illegal: Hardy leaves her too 
 - **A trade that takes away a prerequisite goes ahead, and is a violation** for each ability that it
   leaves unsupported, however indirectly. Those are suspended: they give no bonuses and meet no
   prerequisites. They come back when their prerequisites do, but the violation stands.
+  If a rank that's suspended anyway loses another prerequisite, the trade gets a note about it.
 
 ## What's proved, and what's tested
 These are proved for every ruleset and history, once the files have been read.
@@ -108,8 +109,9 @@ These are proved for every ruleset and history, once the files have been read.
 - **Suspension.** After every level and every choice, the ranks in effect are the smallest set that
   leaves out no held rank whose prerequisites it meets. So nothing holds itself up, alone or in a
   ring, and nothing is suspended without cause.
-- A trade's violations cover exactly the ranks that it suspends, each once. A rank that comes back
-  into effect gets one event, on the line that brought it back.
+- A trade names every ability that loses a prerequisite by it, even one that's already suspended.
+  Its violations cover exactly the ranks that it suspends, each once.
+- A rank that comes back into effect gets one event, on the line that brought it back.
 - **The verdict** is LEGAL exactly when nothing was refused and no trade suspended anything. An audit
   that finishes exits with 0 if so, and with 1 if not.
 - A legal character holds nothing that's suspended, lacks a prerequisite or is above its maximum,

@@ -13,11 +13,16 @@ pub type Outcome =
   | traded(Gain, Gain)  // the first for the second
   | refused(Attempt, List<Reason>)
   | stranded(Stranded)
+  | weakened(Weakened)
   | restored(Gain)
   | unspent(Slot, Int)
 
 // Ranks of one ability that a retraining has suspended, from `lowest` up to `highest_rank`.
 pub data Stranded { given_up: Gain, lowest: Gain, highest_rank: Size, unmet: List<List<Lack>> }
+
+// A rank that lost prerequisites in a retraining, but would be suspended anyway. Either it already
+// was, or a lower rank is too.
+pub data Weakened { given_up: Gain, gain: Gain, unmet: List<List<Lack>> }
 
 pub spec fn Stranded.covers(self, gain: Gain) -> Bool {
   gain.ability == @lowest.ability and @lowest.rank <= gain.rank <= @highest_rank
@@ -29,7 +34,21 @@ pub spec fn times_stranded(outcomes: [Outcome], gain: Gain) -> Int {
 
 // It tells the reader that this ability has lost a prerequisite.
 pub spec fn Outcome.exposes(self, ability: AbilityId) -> Bool {
-  self is :stranded(lost) and lost.lowest.ability == ability
+  match self {
+    :stranded(lost) => lost.lowest.ability == ability
+    :weakened(weak) => weak.gain.ability == ability
+    else => false
+  }
+}
+
+// It reports something that the character really lost between these two sheets.
+pub spec fn Outcome.is_true_loss(self, rules: Ruleset, before: Sheet, after: Sheet) -> Bool {
+  match self {
+    :stranded(lost) => after.has_lost(before, lost.lowest) and not lost.unmet.is_empty()
+    :weakened(weak) => after.gains.has(weak.gain)
+      and prerequisites.loses_one(rules, before.active, after.active, weak.gain)
+    else => false
+  }
 }
 
 pub type Attempt = level(Int) | class(Text) | pick(Pick) | retrain(Trade)
@@ -60,7 +79,7 @@ pub data TotalLack { number: NumberId, least: Int, now: Breakdown, before: Break
 pub fn Event.is_violation(self) -> Bool {
   match @outcome {
     :refused(_, _) | :stranded(_) => true
-    :gained(_, _) | :traded(_, _) | :restored(_) | :unspent(_, _) => false
+    :gained(_, _) | :traded(_, _) | :weakened(_) | :restored(_) | :unspent(_, _) => false
   }
 }
 
@@ -76,8 +95,53 @@ pub fn reasons_against(rules: Ruleset, current: Sheet, gain: Gain) -> List<Reaso
   })
 }
 
+// All that a trade took away from the abilities that the character still holds.
+pub fn losses(rules: Ruleset, before: Sheet, after: Sheet, given_up: Gain) -> List<Outcome> {
+  proved require after.is_settled(rules)
+  claim every gain: Gain {
+    times_stranded(result, gain) == Int(after.has_lost(before, gain))
+  }
+
+  claim every held in after.gains {
+    if prerequisites.loses_one(rules, before.active, after.active, held) {
+      result.any(outcome => outcome.exposes(held.ability))
+    }
+  }
+
+  claim every outcome in result { outcome.is_true_loss(rules, before, after) }
+
+  strandings = stranded(rules, before, after, given_up).map(each => Outcome.stranded(each))
+  weakenings = weakened(rules, before, after, given_up).map(each => Outcome.weakened(each))
+  prove every gain in after.gains {
+    if prerequisites.loses_own(rules, before.active, after.active, gain) {
+      (strandings + weakenings).any(outcome => outcome.exposes(gain.ability))
+    }
+  } by {
+    if prerequisites.loses_own(rules, before.active, after.active, gain) {
+      prove not prerequisites.has_prerequisites(rules, after.active, gain)
+      prove not after.is_active(gain)
+      if after.has_lost(before, gain) {
+        prove times_stranded(strandings, gain) == 1
+        prove strandings.any(outcome => outcome.exposes(gain.ability))
+      } else {
+        prove weakenings.any(outcome => outcome.exposes(gain.ability))
+      }
+    }
+  }
+
+  prove every held in after.gains {
+    if prerequisites.loses_one(rules, before.active, after.active, held) {
+      (strandings + weakenings).any(outcome => outcome.exposes(held.ability))
+    }
+  } by {
+    prerequisites.some_rank_loses_own(rules, before.active, after.active, held)
+  }
+
+  strandings + weakenings
+}
+
 // Every ability that was in effect before a trade, and has a suspended rank because of it.
-pub fn stranded(rules: Ruleset, before: Sheet, after: Sheet, given_up: Gain) -> List<Stranded> {
+fn stranded(rules: Ruleset, before: Sheet, after: Sheet, given_up: Gain) -> List<Stranded> {
   // Each rank that was lost is reported once, and no other is.
   claim every gain: Gain {
     result.count(lost => lost.covers(gain)) == Int(after.has_lost(before, gain))
@@ -115,6 +179,31 @@ pub fn stranded(rules: Ruleset, before: Sheet, after: Sheet, given_up: Gain) -> 
   }
 
   reports
+}
+
+// The prerequisites that a trade took away, other than those that `stranded` names.
+fn weakened(rules: Ruleset, before: Sheet, after: Sheet, given_up: Gain) -> List<Weakened> {
+  claim every weak in result {
+    after.gains.has(weak.gain)
+      and prerequisites.loses_one(rules, before.active, after.active, weak.gain)
+  }
+
+  claim every gain in after.gains {
+    if not after.is_active(gain)
+        and prerequisites.loses_own(rules, before.active, after.active, gain) {
+      after.has_lost(before, gain) or result.any(weak => weak.gain == gain)
+    }
+  }
+
+  after.suspended()
+    .filter(gain => not after.is_lowest_lost(before, gain))
+    .map(gain => Weakened {
+      given_up,
+      gain,
+      unmet: prerequisites.newly_unmet(rules, before.active, after.active, gain)
+        .map(need => lacks(rules, before, after, need)),
+    })
+    .filter(weak => not weak.unmet.is_empty())
 }
 
 // The prerequisites that keep `gain` suspended on this sheet, other than those of its lower ranks.

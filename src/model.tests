@@ -293,7 +293,8 @@ fn Model.retrain(edit self, given_up: Int, replacement: Int) {
 // Each prerequisite that the trade took away is named once, in a violation or else in a note.
 fn Model.report_losses(edit self, earlier: [Held], removed: Held) {
   cause = "giving up {@title(removed.ability, removed.rank)}"
-  var unsaid = @all_failed_needs().filter(failed => failed.options.any(option => @meets(earlier, option)))
+  var unsaid =
+    @all_failed_needs().filter(failed => failed.options.any(option => @meets(earlier, option)))
   lost = @suspended().filter(each => earlier.has(each))
   for _, ranks in lost.group_by(each => each.ability) {
     var headline = "{cause} suspends {@title(ranks[0].ability, ranks[0].rank)}"

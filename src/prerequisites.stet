@@ -34,6 +34,16 @@ pub spec fn loses_one(rules: Ruleset, earlier: Ranks, later: Ranks, gain: Gain) 
   }
 }
 
+// The same, for a prerequisite that no lower rank has.
+pub spec fn loses_own(rules: Ruleset, earlier: Ranks, later: Ranks, gain: Gain) -> Bool {
+  ability = rules.abilities.get(Int(gain.ability)) else return false
+  any need in ability.needs {
+    need.when.first_rank() == gain.rank
+      and satisfies(rules, earlier, need, gain.rank)
+      and not satisfies(rules, later, need, gain.rank)
+  }
+}
+
 // No gain is left out that's the next rank of its ability and has its prerequisites.
 pub spec fn leaves_none_out(rules: Ruleset, gains: [Gain], ranks: Ranks) -> Bool {
   every gain in gains {
@@ -68,6 +78,13 @@ pub fn first_unmet(rules: Ruleset, ranks: Ranks, gain: Gain) -> List<Need> {
   rules.abilities[gain.ability].needs.filter(
     need => need.when.first_rank() == gain.rank and not is_met(rules, ranks, need, gain.rank)
   )
+}
+
+// Those of `first_unmet` that the `earlier` ranks met.
+pub fn newly_unmet(rules: Ruleset, earlier: Ranks, later: Ranks, gain: Gain) -> List<Need> {
+  claim result.is_empty() == not loses_own(rules, earlier, later, gain)
+
+  first_unmet(rules, later, gain).filter(need => is_met(rules, earlier, need, gain.rank))
 }
 
 // Whether `gain` is the next rank of its ability, and has all of its prerequisites.
@@ -177,4 +194,21 @@ pub proof fn gaining_loses_nothing(rules: Ruleset, fewer: Ranks, more: Ranks, ga
       if test is :total(number, _) { numbers.total_only_grows(rules, fewer, more, number) }
     }
   }
+}
+
+// A lost prerequisite is lost by the lowest rank that has it, too.
+pub proof fn some_rank_loses_own(rules: Ruleset, earlier: Ranks, later: Ranks, gain: Gain) {
+  require loses_one(rules, earlier, later, gain)
+  claim any lower: Gain {
+    lower.ability == gain.ability
+      and 1 <= lower.rank <= gain.rank
+      and loses_own(rules, earlier, later, lower)
+  }
+
+  need = rules.abilities[gain.ability].needs.first_where(
+    each => satisfies(rules, earlier, each, gain.rank)
+      and not satisfies(rules, later, each, gain.rank)
+  ) else return
+  rank = need.when.first_rank() else return
+  prove loses_own(rules, earlier, later, Gain { ability: gain.ability, rank })
 }

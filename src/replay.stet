@@ -283,6 +283,13 @@ fn Character.choose(edit self, rules: Ruleset, choice: Choice, edit budget: Budg
       == Int(@sheet.has_lost(old @sheet, gain))
   }
 
+  claim every held in @sheet.gains {
+    if choice is :retrain(_)
+        and prerequisites.loses_one(rules, old @sheet.active, @sheet.active, held) {
+      result.any(event => event.outcome.exposes(held.ability))
+    }
+  }
+
   claim result.any(event => event.is_violation())
     == (not is_allowed or @sheet.has_lost_any(old @sheet))
   claim if (old @sheet).is_all_active() {
@@ -409,11 +416,8 @@ fn Character.retrain(
     }
   }
 
-  claim every outcome in result[1..] {
-    outcome is :stranded(lost)
-      and @sheet.has_lost(old @sheet, lost.lowest)
-      and not lost.unmet.is_empty()
-  }
+  // And nothing else is reported.
+  claim every outcome in result[1..] { outcome.is_true_loss(rules, old @sheet, @sheet) }
 
   var reasons = budget.spend(:retraining)
   reasons += @reasons_to_keep(rules, trade.given_up)
@@ -433,11 +437,11 @@ fn Character.retrain(
   if not reasons.is_empty() { return [:refused(:retrain(trade), reasons)] }
 
   after.add(rules, gain)
-  stranded = events.stranded(rules, @sheet, after, given_up).map(each => Outcome.stranded(each))
+  losses = events.losses(rules, @sheet, after, given_up)
   @sheet = after
   @paid_with[gain] = group
   _ = @paid_with.swap_remove(given_up)
-  [Outcome.traded(given_up, gain)] + stranded
+  [Outcome.traded(given_up, gain)] + losses
 }
 
 // Why the ability with this name can't be given up.

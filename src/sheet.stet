@@ -141,10 +141,11 @@ pub fn Sheet.lowest_lost(self, earlier: Sheet) -> List<Gain> {
       == Int(@has_lost(earlier, gain) and gain.rank == @active.of(gain.ability) + 1)
   }
 
-  @gains.filter(
-    gain => @active.of(gain.ability) + 1 == gain.rank
-      and gain.rank <= earlier.active.of(gain.ability)
-  )
+  @gains.filter(gain => @is_lowest_lost(earlier, gain))
+}
+
+pub fn Sheet.is_lowest_lost(self, earlier: Sheet, gain: Gain) -> Bool {
+  @active.of(gain.ability) + 1 == gain.rank and earlier.is_active(gain)
 }
 
 pub fn Sheet.is_active(self, gain: Gain) -> Bool { gain.rank <= @active.of(gain.ability) }

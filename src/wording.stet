@@ -1,5 +1,7 @@
 // Puts events and numbers into words.
-import ./events { Attempt, Lack, Outcome, RankLack, Reason, Shortage, Stranded, TotalLack }
+import ./events {
+  Attempt, Lack, Outcome, RankLack, Reason, Shortage, Stranded, TotalLack, Weakened,
+}
 import ./numbers { Breakdown, Part }
 import ./prerequisites { Gain }
 import ./ruleset { AbilityId, Ruleset, Slot }
@@ -42,6 +44,7 @@ pub fn outcome(rules: Ruleset, happened: Outcome) -> List<Text> {
     :traded(given_up, gained) => ["retrained {gain(rules, given_up)} to {gain(rules, gained)}"]
     :refused(attempt, reasons) => refused(rules, attempt, reasons)
     :stranded(lost) => stranded(rules, lost)
+    :weakened(weak) => weakened(rules, weak)
     :restored(gained) => [
       "{gain(rules, gained)} has its prerequisites again, and is back in effect",
     ]
@@ -81,6 +84,12 @@ fn stranded(rules: Ruleset, lost: Stranded) -> List<Text> {
   higher = if lost.highest_rank > lost.lowest.rank { " to {lost.highest_rank}" } else { "" }
   headline = "giving up {gain(rules, lost.given_up)} suspends {gain(rules, lost.lowest)}{higher}"
   List.filled(1, headline) + lost.unmet.flat_map(lacks => unmet(rules, lost.lowest, lacks))
+}
+
+fn weakened(rules: Ruleset, weak: Weakened) -> List<Text> {
+  (cause, victim) = (gain(rules, weak.given_up), gain(rules, weak.gain))
+  headline = "giving up {cause} takes another prerequisite from {victim}, which is suspended"
+  List.filled(1, headline) + weak.unmet.flat_map(lacks => unmet(rules, weak.gain, lacks))
 }
 
 fn reason(rules: Ruleset, why: Reason) -> List<Text> {
