@@ -119,12 +119,9 @@ pub fn losses(rules: Ruleset, before: Sheet, after: Sheet, given_up: Gain) -> Li
   } by {
     if prerequisites.loses_own(rules, before.active, after.active, gain) {
       prove not prerequisites.has_prerequisites(rules, after.active, gain)
-      prove not after.is_active(gain)
       if after.has_lost(before, gain) {
         prove times_stranded(strandings, gain) == 1
         prove strandings.any(outcome => outcome.exposes(gain.ability))
-      } else {
-        prove weakenings.any(outcome => outcome.exposes(gain.ability))
       }
     }
   }
