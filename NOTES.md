@@ -9,6 +9,10 @@
 - **When is the replacement in a retraining judged?** Here it's on the day of the trade, and not at
   the level of the pick that it replaces. So a pick from level 1 can become a talent that needs level 4.
 - **Is a pick that was never spent a violation?** Here it isn't. The report notes it, and it lapses.
+- **Do bonuses of one type stack through an added stat?** Here they do, since the largest is found
+  for each number. If Attack adds Might, +2 vigor to both raises Attack by 4.
+- **Should a rule that can never apply be refused?** Here it's ignored. `at 4: needs Cleave` under a
+  talent means its fourth rank, so someone who meant level 4 gets no prerequisite and no warning.
 - **Are there penalties?** The spec only speaks of bonuses, so the notation has none. With them,
   which abilities survive a retraining could depend on the order in which they were checked.
 

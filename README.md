@@ -39,8 +39,8 @@ understood, and 3 if the report couldn't be written. A violation and a number lo
 
 After `game`, headings start in the first column, in any order, and their rules are indented under
 them. `#` starts a comment. A name is one word that begins with a letter and may have digits, `-`,
-`_` and `'`. Letters and digits can be in any script. Case doesn't matter, and `’` is the same as `'`.
-Numbers go up to 1000000.
+`_` and `'`. Letters and digits can be in any script. Case doesn't matter, and `’` is the same as
+`'`. Numbers go up to 1000000.
 
 | Heading | Meaning |
 |-|-|
@@ -125,10 +125,12 @@ looked up, how ranks are counted and stored, and that a talent has one rank by d
 So these are only tested:
 - Reading the two notations. That includes which abilities an `all` line reaches, each bonus's type
   and whether it stacks, and that an exclusion works both ways.
-- Which reasons are given for a refusal or a suspension, which ability a bonus is credited to, the
-  `not counted` lines, and the notes on unspent picks.
+- Which reasons are given for a refusal, a suspension or a lost prerequisite, which ability a bonus
+  is credited to, the `not counted` lines, and the notes on unspent picks.
 - Printing each event and number: the wording, the layout and the level numbers.
 
 The tests compare every line of the report with an independent model's, on random games that use
-each heading and rule of the notation. They also cut those histories short, change their case, damage
-the sample files, and run a chain of 5,000 talents, which takes under a second.
+each heading and rule of the notation. They also cut those histories short, change their case, put
+stray characters and odd line breaks in them, damage the sample files, and run a chain of 5,000
+talents, which takes under a second. It's much slower to go on picking while very many abilities are
+suspended for want of a total: 1,000 picks with 1,000 suspended can take about 15 seconds.
