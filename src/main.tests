@@ -157,6 +157,101 @@ test "a comment doesn't swallow the rule on the next line" with scenarios {
   })
 }
 
+fn check_audit(game: Str, ann: Str, expected: CommandResult, flags: Str = "") {
+  with_tool(() => {
+    write_file("game.rules", game)
+    write_file("ann.history", ann)
+    expect run_command("game.rules ann.history {flags}") == expected
+  })
+}
+
+fn check_refused(game: Str, ann: Str, error: Str) {
+  check_audit(game, ann, CommandResult { exit_code: 2, stderr: "audit: game.rules:{error}\n" })
+}
+
+const never_applies = "this rule can never apply: its numbers count the ability's own ranks"
+
+test "a prerequisite for a rank that a talent doesn't have is refused" with scenarios {
+  game = """
+    game Tiny
+    levels
+      allows 1 talent
+    class Warden
+    talent Cleave
+    talent Whirl
+      at 4: needs Cleave
+    """
+  ann = """
+    character Ann
+    level 1 Warden
+    level 2 Warden
+    level 3 Warden
+    level 4 Warden
+      pick talent: Whirl
+    """
+  check_refused(game, ann, "7: {never_applies}, and Whirl has no rank 4")
+}
+
+test "a rule under `all` is refused only if it applies to no member" with scenarios {
+  game = """
+    game Tiny
+    levels
+      allows 1 skill
+    all skill
+      from 3: needs level 3
+      every 4: needs level 7
+    skill Climb
+      max 2
+    skill Swim
+      max 3
+    class Warden
+      at 5: allows 1 skill
+      max 3
+    """
+  ann = """
+    character Ann
+    level 1 Warden
+      pick skill: Climb
+    """
+  check_refused(game, ann, "6: {never_applies}, and nothing in the group skill has a rank 4")
+}
+
+test "rules that can apply, late rules for levels and labels all load" with scenarios {
+  game = """
+    game Tiny
+    stat Might
+    levels
+      max 5
+      allows 3 knack
+      at 9: gives +1 to Might
+    class Warden
+      at 20: gives +1 to Might
+    all knack
+      at 3: needs level 2
+    talent Strong: knack, fire
+      at 4, 1: gives +1 to Might
+    talent Tough: knack
+      every 3: needs Might >= 2
+      max 3
+    all Fire
+    """
+  ann = """
+    character Ann
+    level 1 Warden
+      pick knack: Strong, Tough, Tough
+    level 2 Warden
+      pick knack: Tough
+    """
+  expected = """
+    ILLEGAL: Ann has 1 violation of the rules of Tiny.
+      level 2, line 5: can't pick Tough (knack pick)
+          Tough 3 needs Might >= 2
+            Might is 1 = 1 Strong
+
+    """
+  check_audit(game, ann, CommandResult { exit_code: 1, stdout: expected }, "--summary")
+}
+
 test "a reader that goes away ends the tool with 141" with scenarios {
   with_tool(() => {
     process = start_command("rules mira")
