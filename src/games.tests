@@ -22,8 +22,10 @@ pub type Rule =
   | excludes(Int)
   | permanent
 
-// Each rule is listed with each ability that it applies to, in the order of the text.
-pub data Game { text: Text, base: Int, rules: List<(Int, Rule)> = [] }
+pub data RuleLine { number: Int, owners: List<Int>, rule: Rule }
+
+// `rules` lists each rule with each ability that it applies to, in the order of the text.
+pub data Game { text: Text, base: Int, rules: List<(Int, Rule)> = [], lines: List<RuleLine> = [] }
 
 pub table kind_of(ability: Int) -> Str {
   0     => "level"
@@ -44,6 +46,37 @@ pub fn When.covers(self, rank: Int) -> Bool {
     :multiples(step) => rank % step == 0
     :steps(step, first) => rank >= first and rank % step == first % step
   }
+}
+
+pub fn Game.highest_rank(self, ability: Int) -> Int? {
+  for (owner, rule) in @rules {
+    if owner == ability and rule is :max(highest) { return highest }
+  }
+
+  if kind_of(ability) == "talent" { 1 } else { none }
+}
+
+fn Game.ever_applies(self, ability: Int, when: When) -> Bool {
+  highest = @highest_rank(ability) else return true
+  List.filled_by(highest, below => below + 1).any(rank => when.covers(rank))
+}
+
+// The numbers of the lines outside `levels` whose rule applies at no rank of any ability.
+pub fn Game.idle_lines(self) -> List<Int> {
+  @lines
+    .filter(line => match line.rule {
+      :needs(when, _) | :gives(when, _) | :allows(when, _, _) =>
+        line.owners != [0] and not line.owners.any(owner => @ever_applies(owner, when))
+      else => false
+    })
+    .map(line => line.number)
+}
+
+// The other lines keep their numbers.
+pub fn Game.text_without(self, line_numbers: [Int]) -> Text {
+  var text = ""
+  for at, line in @text.lines() { text.add(if line_numbers.has(at + 1) { "\n" } else { "{line}\n" }) }
+  text
 }
 
 fn When.text(self) -> Text {
@@ -127,6 +160,7 @@ fn Game.add(edit self, heading: Str, owners: [Int], rules: [Rule]) {
   @text.add("{heading}\n")
   for rule in rules {
     @text.add("  {rule.text()}\n")
+    @lines.push(RuleLine { number: @text.count("\n"), owners, rule })
     for owner in owners { @rules.push((owner, rule)) }
   }
 }

@@ -120,14 +120,6 @@ fn Model.working(self) -> List<Held> {
   }
 }
 
-fn Model.highest_rank(self, ability: Int) -> Int? {
-  for (owner, rule) in @game.rules {
-    if owner == ability and rule is :max(highest) { return highest }
-  }
-
-  if kind_of(ability) == "talent" { 1 } else { none }
-}
-
 fn Model.clashes(self, ability: Int, other: Int) -> Bool {
   ability != other
     and (@game.rules.has((ability, :excludes(other)))
@@ -153,7 +145,7 @@ fn Model.objections(self, wanted: Held) -> List<Text> {
     }
   }
 
-  if @highest_rank(ability) is some(highest) and wanted.rank > highest {
+  if @game.highest_rank(ability) is some(highest) and wanted.rank > highest {
     found.push(
       if highest == 1 { "{name} can only be taken once" } else { "{name} can't go above {highest}" }
     )
@@ -328,7 +320,7 @@ pub fn Model.verdict(self) -> Text {
 }
 
 fn Model.title(self, ability: Int, rank: Int) -> Text {
-  if @highest_rank(ability) == 1 and rank == 1 { names[ability] } else { "{names[ability]} {rank}" }
+  if @game.highest_rank(ability) == 1 and rank == 1 { names[ability] } else { "{names[ability]} {rank}" }
 }
 
 // The character as it's printed after a level.

@@ -1,3 +1,6 @@
+import random
+import ./games
+
 fn Ruleset.named(self, name: Str) -> Ability { @abilities[@find(name) else panic("no {name}")] }
 
 test "abilities have groups, limits and offers" {
@@ -21,11 +24,13 @@ test "abilities have groups, limits and offers" {
     == [(2, :pick("combat"))]
 }
 
-// The first line of `body` is line 2.
-fn error_in(body: Str) -> Text {
-  _ = parse("game G\n" + body) catch e { return "{e.line}: {e.message}" }
+fn error_of(text: Str) -> Text {
+  _ = parse(text) catch e { return "{e.line}: {e.message}" }
   "no error"
 }
+
+// The first line of `body` is line 2.
+fn error_in(body: Str) -> Text { error_of("game G\n" + body) }
 
 expect parse("") fails SyntaxError { line: 1, message: "expected `game`" }
 expect parse("game") fails SyntaxError { line: 1, message: "expected the game's name" }
@@ -113,4 +118,31 @@ test "a name outside ASCII can be used in any case" {
   declared = "game G\nbonus Été largest\nstat Âme\nskill Épée: Élite\ntalent T\n"
   expect parse(declared + "  gives +1 ÉTÉ to ÂME\n  needs ÉPÉE\nall ÉLITE\n  adds ÂME")
     == parse(declared + "  gives +1 été to âme\n  needs épée\nall élite\n  adds âme")
+}
+
+test "just the rules that can never apply are refused, from the top down" (seed: Int) {
+  var rng = random.new(seed)
+  game = games.random_game(edit rng)
+  idle = game.idle_lines()
+  for at, number in idle {
+    expect error_of(game.text_without(idle[..at]))
+      .starts_with("{number}: this rule can never apply")
+  }
+
+  expect error_of(game.text_without(idle)) == "no error"
+}
+
+test "a `max` limits a rule wherever it's written" {
+  rule = each("at 5, 3:", "from 3:", "every 3:", "every 9 from 3:")
+    + each(" needs level 2", " gives +1 to S", " allows 1 retraining")
+  highest = each(2, 3)
+  body = each(
+    "class C\n  max {highest}\n\n  {rule}",
+    "class C\n\n\n  {rule}\n  max {highest}",
+    "class C\n\n\n  {rule}\nall class\n  max {highest}",
+    "all class\n  max {highest}\nclass C\n  {rule}",
+    "all class\n\n\n  {rule}\nclass C\n  max {highest}",
+  )
+  expect error_in(body + "\nstat S")
+    .starts_with(if highest == 2 { "5: this rule can never apply" } else { "no error" })
 }
