@@ -11,8 +11,6 @@
 - **Is a pick that was never spent a violation?** Here it isn't. The report notes it, and it lapses.
 - **Do bonuses of one type stack through an added stat?** Here they do, since the largest is found
   for each number. If Attack adds Might, +2 vigor to both raises Attack by 4.
-- **Should a rule that can never apply be refused?** Here it's ignored. `at 4: needs Cleave` under a
-  talent means its fourth rank, so someone who meant level 4 gets no prerequisite and no warning.
 - **Are there penalties?** The spec only speaks of bonuses, so the notation has none. With them,
   which abilities survive a retraining could depend on the order in which they were checked.
 
@@ -26,6 +24,8 @@
    ability can't hold itself up, alone or in a ring with others.
 5. Every number is exactly the sum of the parts that the report gives for it.
 6. A character is called legal exactly when its whole history has no violation.
+7. In a ruleset that loads, every rule outside `levels` applies at some rank that its own ability's
+   maximum allows. Under `all`, one member is enough.
 
 ## Other rules that a user would notice
 - A name in a history that the ruleset lacks is a violation. A line that can't be parsed, or a level

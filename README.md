@@ -68,6 +68,12 @@ them. `#` starts a comment. A name is one word that begins with a letter and may
 one bonus, which grows at each of those ranks. So `every 2: gives +1 armor to Defense` is a +3 armor
 bonus at rank 6.
 
+**A rule that can never apply is refused.** That's one whose lowest rank is above its ability's
+highest, wherever the `max` is written. The numbers count the ability's own ranks, so
+`at 4: needs Cleave` is refused under a one-rank talent. To ask for a level, write `needs level 4`.
+A rule under `all` loads if it can apply to any member. Rules under `levels` are exempt, so you can
+lower that `max` to cap a campaign.
+
 ## Writing a history
     character Ann
     level 1 Warden

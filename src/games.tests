@@ -75,7 +75,10 @@ pub fn Game.idle_lines(self) -> List<Int> {
 // The other lines keep their numbers.
 pub fn Game.text_without(self, line_numbers: [Int]) -> Text {
   var text = ""
-  for at, line in @text.lines() { text.add(if line_numbers.has(at + 1) { "\n" } else { "{line}\n" }) }
+  for at, line in @text.lines() {
+    text.add(if line_numbers.has(at + 1) { "\n" } else { "{line}\n" })
+  }
+
   text
 }
 
@@ -213,7 +216,8 @@ fn Game.add_group(edit self, edit rng: random.Rng) {
   @add("all {group}", members, rules)
 }
 
-pub fn random_game(edit rng: random.Rng) -> Game {
+// This may have rules that can never apply.
+pub fn random_draft(edit rng: random.Rng) -> Game {
   base = rng.below(2)
   var game = Game { text: "game G\nstat N0 base {base}\nstat N1\n  adds N0\n", base }
   game.add_levels(edit rng)
@@ -224,4 +228,13 @@ pub fn random_game(edit rng: random.Rng) -> Game {
 
   game.text.add("bonus dodge stacks\nbonus armor largest\nbonus luck largest\n")
   game
+}
+
+// A game that loads.
+pub fn random_game(edit rng: random.Rng) -> Game {
+  draft = random_draft(edit rng)
+  idle = draft.idle_lines()
+  lines = draft.lines.filter(line => not idle.has(line.number))
+  rules = lines.flat_map(line => line.owners.map(owner => (owner, line.rule)))
+  Game { text: draft.text_without(idle), base: draft.base, rules, lines }
 }

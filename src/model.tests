@@ -320,7 +320,11 @@ pub fn Model.verdict(self) -> Text {
 }
 
 fn Model.title(self, ability: Int, rank: Int) -> Text {
-  if @game.highest_rank(ability) == 1 and rank == 1 { names[ability] } else { "{names[ability]} {rank}" }
+  if @game.highest_rank(ability) == 1 and rank == 1 {
+    names[ability]
+  } else {
+    "{names[ability]} {rank}"
+  }
 }
 
 // The character as it's printed after a level.

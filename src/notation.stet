@@ -39,6 +39,9 @@ pub fn parse(text: Str) -> Ruleset {
   }
 
   for index, line in lines { builder.read_for(subjects[index], line) }
+
+  // This has to wait until every `max` has been read.
+  for index, line in lines { builder.check_can_apply(subjects[index], line) }
   builder.rules
 }
 
@@ -126,15 +129,18 @@ fn Builder.members_of(self, line: Line, group: Str) -> List<AbilityId> {
   @members.get(group) else fail line.error("nothing is in the group {group}")
 }
 
-// Applies an indented line to everything that its heading names. A heading is already at its end,
-// and comes here so that a misspelled group is refused even if no lines follow it.
-fn Builder.read_for(edit self, subject: Subject, line: Line) {
-  owners: List<AbilityId> = match subject {
+fn Builder.owners(self, subject: Subject, line: Line) -> List<AbilityId> {
+  match subject {
     :nothing | :stat(_) => []
     :ability(id) => [id]
     :group(group) => @members_of(line, group)
   }
+}
 
+// Applies an indented line to everything that its heading names. A heading is already at its end,
+// and comes here so that a misspelled group is refused even if no lines follow it.
+fn Builder.read_for(edit self, subject: Subject, line: Line) {
+  owners = @owners(subject, line)
   if not line.is_indented { return }
   if subject is :nothing {
     fail line.error("this line is indented, but isn't under anything that has rules")
@@ -286,4 +292,25 @@ fn Builder.read_slot(self, edit line: Line) -> Slot {
   }
 
   :pick(group)
+}
+
+// `levels` is exempt, so that its `max` can be lowered to cap a campaign. A line with no schedule
+// begins at rank 1, which every ability has.
+fn Builder.check_can_apply(self, subject: Subject, line: Line) {
+  if not line.is_indented or subject is :stat(_) or subject == :ability(@rules.level()) { return }
+  var rule = copy line
+  when = schedule.parse(edit rule)
+  owners = @owners(subject, line)
+  if owners.any(owner => @rules.abilities[owner].can_reach(when)) { return }
+
+  rank = when.first_rank() else panic("a schedule that was read has a rank")
+  lack = if subject is :group(group) {
+    "nothing in the group {group} has a rank {rank}"
+  } else {
+    "{@rules.abilities[owners[0]].name} has no rank {rank}"
+  }
+
+  fail line.error(
+    "this rule can never apply: its numbers count the ability's own ranks, and {lack}"
+  )
 }

@@ -122,7 +122,7 @@ test "a name outside ASCII can be used in any case" {
 
 test "just the rules that can never apply are refused, from the top down" (seed: Int) {
   var rng = random.new(seed)
-  game = games.random_game(edit rng)
+  game = games.random_draft(edit rng)
   idle = game.idle_lines()
   for at, number in idle {
     expect error_of(game.text_without(idle[..at]))

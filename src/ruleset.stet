@@ -88,5 +88,12 @@ pub fn Ability.highest_rank(self) -> Positive? {
   if @max is none and @kind == :talent { 1 } else { @max }
 }
 
+// Whether a rule of this ability with that schedule can ever apply.
+pub fn Ability.can_reach(self, when: Schedule) -> Bool {
+  claim result == any rank: Int { when.includes(rank) and rank <= (@highest_rank() else rank) }
+
+  when.first_rank() is some(first) and first <= (@highest_rank() else first)
+}
+
 // Levels and classes come with a `level` line of the history, and can't be picked or retrained.
 pub fn Ability.is_pickable(self) -> Bool { @kind is :skill | :talent }
