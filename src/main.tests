@@ -252,6 +252,47 @@ test "rules that can apply, late rules for levels and labels all load" with scen
   check_audit(game, ann, CommandResult { exit_code: 1, stdout: expected }, "--summary")
 }
 
+const unnamed_group = "no `allows` line or `all` heading names the group"
+
+test "a misspelled group is refused" with scenarios {
+  game = """
+    game Tiny
+    levels
+      allows 1 knack
+    class Warden
+    talent Cleave: combat
+    talent Whirl: knack, combta
+    all combat
+      needs level 4
+    """
+  ann = """
+    character Ann
+    level 1 Warden
+      pick knack: Whirl
+    """
+  check_refused(game, ann, "6: {unnamed_group} combta")
+}
+
+test "a group with a Cyrillic letter is refused, ahead of an earlier idle rule" with scenarios {
+  game = """
+    game Tiny
+    levels
+      allows 1 knack
+    class Warden
+    talent Cleave: combat
+      at 2: needs Warden
+    talent Whirl: knack, \u{441}ombat
+    all combat
+      needs level 4
+    """
+  ann = """
+    character Ann
+    level 1 Warden
+      pick knack: Whirl
+    """
+  check_refused(game, ann, "7: {unnamed_group} \u{441}ombat")
+}
+
 test "a reader that goes away ends the tool with 141" with scenarios {
   with_tool(() => {
     process = start_command("rules mira")
