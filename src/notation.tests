@@ -146,3 +146,49 @@ test "a `max` limits a rule wherever it's written" {
   expect error_in(body + "\nstat S")
     .starts_with(if highest == 2 { "5: this rule can never apply" } else { "no error" })
 }
+
+// A group that some talents list, and where the ruleset names it, if anywhere.
+type Mention = nowhere | in_all | under_levels | under_a_class | under_all_classes
+data DrawnGroup { listed_by: [Bool; 4], mention: Mention }
+
+fn Mention.lines(self, group: Str) -> Text {
+  match self {
+    :nowhere => ""
+    :in_all => "all {group}\n"
+    :under_levels => "levels\n  at 9: allows 1 {group}\n"
+    :under_a_class => "class For-{group}\n  allows 1 {group}\n"
+    :under_all_classes => "all class\n  allows 1 {group}\n"
+  }
+}
+
+test "a group is refused exactly when no rule names it" (groups: [DrawnGroup; 3]) {
+  var body = "", errors = List<Text>()
+  for talent in 0..4 {
+    var listed = List<Text>()
+    for at, group in groups {
+      if not group.listed_by[talent] { continue }
+      listed.push("Group{at}")
+      if group.mention == :nowhere {
+        errors.push("{talent + 2}: no `allows` line or `all` heading names the group Group{at}")
+      }
+    }
+
+    body.add("talent T{talent}{if listed.is_empty() { "" } else { ":" }} {listed.join(", ")}\n")
+  }
+
+  body.add("class C\nskill S\nlevels\n  max 2\n")
+  for at, group in groups {
+    if group.listed_by.has(true) { body.add(group.mention.lines("GROUP{at}")) }
+  }
+
+  expect error_in(body) == (errors.first() else "no error")
+}
+
+test "other errors come first, then a group that nothing names, and then an idle rule" {
+  idle_rule = "talent T\n  at 2: needs level 2\n"
+  stray_group = "{each("class", "skill", "talent")} A: stray\n"
+  expect error_in(idle_rule + stray_group + "  needs B")
+    == "5: no class, skill or talent is named B"
+  expect error_in(idle_rule + stray_group).starts_with("4: no `allows` line")
+  expect error_in(idle_rule + stray_group + "all stray").starts_with("3: this rule can never apply")
+}
