@@ -26,10 +26,13 @@
 6. A character is called legal exactly when its whole history has no violation.
 7. In a ruleset that loads, every rule outside `levels` applies at some rank that its own ability's
    maximum allows. Under `all`, one member is enough.
+8. In a ruleset that loads, every group but the three built-in ones is named by an `allows` or an `all`.
 
 ## Other rules that a user would notice
 - A name in a history that the ruleset lacks is a violation. A line that can't be parsed, or a level
   out of sequence, stops the audit at the first such line, with no verdict.
+- Only one error is given, and the ruleset's come before the history's. A group that nothing names
+  comes after the ruleset's other errors, and a rule that can never apply comes after that.
 - Lines end in LF or CR LF. A comment with any other line break in it can't be parsed.
 - Trading an ability for itself is a violation. Classes and levels can't be retrained.
 - A pick can be retrained in the level in which it was made, and a suspended one can be retrained too.

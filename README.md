@@ -74,6 +74,11 @@ highest, wherever the `max` is written. The numbers count the ability's own rank
 A rule under `all` loads if it can apply to any member. Rules under `levels` are exempt, so you can
 lower that `max` to cap a campaign.
 
+**A group that no `allows` line or `all` heading names is refused,** since it's probably misspelled.
+`talent`, `skill` and `class` are exempt. To keep a group as a mere label, write `all fire` with
+nothing under it. This can't catch every slip. Letters that look alike, such as a Latin and a
+Cyrillic `c`, stay different, and a slip that spells another real name can't be seen.
+
 ## Writing a history
     character Ann
     level 1 Warden

@@ -12,6 +12,8 @@ type Subject = nothing | stat(NumberId) | ability(AbilityId) | group(Text)
 type Builder {
   rules: Ruleset,
   members: Map<Text, List<AbilityId>> = Map(),
+  group_lines: Map<Text, Int> = Map(),  // where each is first listed, unless it's built in
+  named_groups: Set<Text> = Set(),      // by an `allows` or an `all`
   number_ids: Map<Text, NumberId> = Map(),
   bonus_types: Map<Text, Pool> = Map(),  // an empty pool of each
   added_stats: Set<NumberId> = Set(),
@@ -40,14 +42,15 @@ pub fn parse(text: Str) -> Ruleset {
 
   for index, line in lines { builder.read_for(subjects[index], line) }
 
-  // This has to wait until every `max` has been read.
+  // These have to wait until every `allows` and every `max` has been read.
+  builder.check_groups_are_named()
   for index, line in lines { builder.check_can_apply(subjects[index], line) }
   builder.rules
 }
 
 fn Builder.read_heading(edit self, edit line: Line) -> Subject {
   if line.eat("levels") { return :ability(@rules.level()) }
-  if line.eat("all") { return :group(source.key(line.name("a group"))) }
+  if line.eat("all") { return :group(@read_group(edit line, "a group")) }
   for kind in [Kind.class, Kind.skill, Kind.talent] {
     if line.eat(kind.name) { return :ability(@declare(edit line, kind)) }
   }
@@ -87,6 +90,10 @@ fn Builder.declare(edit self, edit line: Line, kind: Kind) -> AbilityId {
       }
 
       groups.push_unique(key)
+      if not @group_lines.has(key) {
+        @group_lines[key] = line.number
+        @rules.group_names[key] = group
+      }
     }
   }
 
@@ -284,14 +291,31 @@ fn Builder.read_offer(edit self, owner: AbilityId, when: Schedule, edit line: Li
   @rules.abilities[owner].offers.push(Offer { when, count, slot })
 }
 
-fn Builder.read_slot(self, edit line: Line) -> Slot {
+fn Builder.read_slot(edit self, edit line: Line) -> Slot {
   if line.eat("retraining") { return :retraining }
-  group = source.key(line.name("a group or `retraining`"))
+  group = @read_group(edit line, "a group or `retraining`")
   if not @members_of(line, group).any(id => @rules.abilities[id].is_pickable()) {
     fail line.error("the group {group} has no skill or talent to pick")
   }
 
   :pick(group)
+}
+
+// Reads the group of an `allows` or an `all`.
+fn Builder.read_group(edit self, edit line: Line, what: Str) -> Text {
+  group = source.key(line.name(what))
+  @named_groups.add(group)
+  group
+}
+
+// A group that no rule names is probably misspelled, and its members would miss the real one's
+// rules.
+fn Builder.check_groups_are_named(self) {
+  for group, line in @group_lines {
+    if @named_groups.has(group) { continue }
+    name = @rules.group_names.get(group) else panic("a listed group has a spelling")
+    fail SyntaxError { line, message: "no `allows` line or `all` heading names the group {name}" }
+  }
 }
 
 // `levels` is exempt, so that its `max` can be lowered to cap a campaign. A line with no schedule

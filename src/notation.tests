@@ -15,6 +15,7 @@ test "abilities have groups, limits and offers" {
       allows 2 Combat
     skill Climb
     talent Cleave: combat, general
+    all general
     """)
   expect rules.game == "A Small Game"
   expect rules.named("CLEAVE").groups == ["talent", "combat", "general"]

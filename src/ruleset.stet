@@ -10,6 +10,7 @@ pub data Ruleset {
   abilities: List<Ability> = [],
   numbers: List<Number> = [],
   ability_ids: Map<Text, AbilityId> = Map(),  // by `source.key`
+  group_names: Map<Text, Text> = Map(),       // how each group is spelled, by `source.key`
 }
 
 pub type Kind = level | class | skill | talent
