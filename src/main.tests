@@ -293,6 +293,47 @@ test "a group with a Cyrillic letter is refused, ahead of an earlier idle rule" 
   check_refused(game, ann, "7: {unnamed_group} \u{441}ombat")
 }
 
+test "the summary has a note for a second lost prerequisite, and doesn't count it" with scenarios {
+  game = """
+    game Tiny
+    levels
+      allows 3 talent
+      allows 2 retraining
+    class Warden
+    talent A
+    talent B
+    talent C
+    talent D
+    talent Both
+      needs A
+      needs B
+    """
+  ann = """
+    character Ann
+    level 1 Warden
+      pick talent: A, B, Both
+    level 2 Warden
+      retrain A to C
+      retrain B to D
+      pick talent: C
+    level 3 Warden
+      pick talent: A, B
+    """
+  expected = """
+    ILLEGAL: Ann has 2 violations of the rules of Tiny.
+      level 2, line 5: giving up A suspends Both
+          Both needs A
+            the character doesn't have A
+      level 2, line 6: note: giving up B takes another prerequisite from Both, which is suspended
+          Both needs B
+            the character doesn't have B
+      level 2, line 7: can't pick C (talent pick)
+          C can only be taken once
+
+    """
+  check_audit(game, ann, CommandResult { exit_code: 1, stdout: expected }, "--summary")
+}
+
 test "a reader that goes away ends the tool with 141" with scenarios {
   with_tool(() => {
     process = start_command("rules mira")
