@@ -14,7 +14,8 @@ pub data Model {
   has_class: Bool = false,  // whether this level's class was accepted
   history: List<Text> = ["character C"],
   report: Text = "",
-  violations: List<Text> = [],
+  violation_count: Int = 0,
+  summary: Text = "",  // what's listed under the verdict
 }
 
 fn ranks_among(held: [Held], ability: Int) -> Int { held.count(each => each.ability == ability) }
@@ -169,7 +170,18 @@ fn Model.say(edit self, headline: Str) { @report.add("  line {@history.size}: {h
 fn Model.accuse(edit self, headline: Str, details: [Text]) {
   @say("VIOLATION: {headline}")
   @report.add(indented(details))
-  @violations.push("  level {@level}, line {@history.size}: {headline}\n{indented(details)}")
+  @summarize(headline, details)
+  @violation_count += 1
+}
+
+fn Model.note_loss(edit self, headline: Str, details: [Text]) {
+  @say(headline)
+  @report.add(indented(details))
+  @summarize("note: {headline}", details)
+}
+
+fn Model.summarize(edit self, headline: Str, details: [Text]) {
+  @summary.add("  level {@level}, line {@history.size}: {headline}\n{indented(details)}")
 }
 
 fn Model.suspended(self) -> List<Held> {
@@ -297,8 +309,8 @@ fn Model.report_losses(edit self, earlier: [Held], removed: Held) {
 
   for wanted, needs in unsaid.group_by(failed => failed.wanted) {
     title = @title(wanted.ability, wanted.rank)
-    @say("{cause} takes another prerequisite from {title}, which is suspended")
-    @report.add(indented(@explain(earlier, @working(), needs)))
+    headline = "{cause} takes another prerequisite from {title}, which is suspended"
+    @note_loss(headline, @explain(earlier, @working(), needs))
   }
 }
 
@@ -314,9 +326,9 @@ fn Model.end_level(edit self, first_line: Int) {
 }
 
 pub fn Model.verdict(self) -> Text {
-  if @violations.is_empty() { return "LEGAL: C follows the rules of G.\n" }
-  count = @violations.size.with_noun("violation", "violations")
-  "ILLEGAL: C has {count} of the rules of G.\n{@violations.join("")}"
+  if @violation_count == 0 { return "LEGAL: C follows the rules of G.\n{@summary}" }
+  count = @violation_count.with_noun("violation", "violations")
+  "ILLEGAL: C has {count} of the rules of G.\n{@summary}"
 }
 
 fn Model.title(self, ability: Int, rank: Int) -> Text {

@@ -5,7 +5,7 @@ import ./history { History }
 import ./numbers
 import ./prerequisites { Gain }
 import ./replay { Character }
-import ./ruleset { Kind, NumberId, Ruleset }
+import ./ruleset { AbilityId, Kind, NumberId, Ruleset }
 import ./sheet { Sheet }
 import ./wording
 
@@ -22,6 +22,15 @@ pub fn audit<E>(
     replay.history_story(rules, history.levels) is some(story)
       and result.map(each => each.event) == story.log.filter(event => event.is_violation())
       and result.is_empty() == story.is_legal
+  }
+
+  // The summary hides no event that tells of a lost prerequisite.
+  claim if succeeds and replay.history_story(rules, history.levels) is some(story) {
+    every event in story.log {
+      every ability: AbilityId {
+        if event.outcome.exposes(ability) { result.map(each => each.event).has(event) }
+      }
+    }
   }
 
   var character = Character.new(), violations = List<Violation>()
