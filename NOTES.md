@@ -3,9 +3,6 @@
 ## Open questions about the spec
 - **Is it illegal to retrain away something that another ability needs?** The spec only says to expose
   it. Here it's a violation: the trade goes ahead, and whatever lost a prerequisite is suspended.
-- **Is it a new violation to take another prerequisite from something that's already suspended?**
-  Here it's a note on the trade's line, so it isn't counted, and `--summary` leaves it out. The
-  character is illegal either way.
 - **When is the replacement in a retraining judged?** Here it's on the day of the trade, and not at
   the level of the pick that it replaces. So a pick from level 1 can become a talent that needs level 4.
 - **Is a pick that was never spent a violation?** Here it isn't. The report notes it, and it lapses.
@@ -27,6 +24,7 @@
 7. In a ruleset that loads, every rule outside `levels` applies at some rank that its own ability's
    maximum allows. Under `all`, one member is enough.
 8. In a ruleset that loads, every group but the three built-in ones is named by an `allows` or an `all`.
+9. The summary names every ability that loses a prerequisite by a trade.
 
 ## Other rules that a user would notice
 - A name in a history that the ruleset lacks is a violation. A line that can't be parsed, or a level

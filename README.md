@@ -5,7 +5,7 @@ every violation and where every number came from, and then says whether the char
 
     stet build
     tmp/main examples/lanternfall.rules examples/mira.history             # a legal character
-    tmp/main examples/lanternfall.rules examples/oswin.history --summary  # just the violations
+    tmp/main examples/lanternfall.rules examples/oswin.history --summary  # the verdict, and why
 
 It exits with 0 if the character is legal, 1 if not, 2 if a file or the command line can't be
 understood, and 3 if the report couldn't be written. A violation and a number look like this:
@@ -102,6 +102,7 @@ in the group that paid for it. Under Tiny, Ann is illegal: Hardy leaves her too 
   leaves unsupported, however indirectly. Those are suspended: they give no bonuses and meet no
   prerequisites. They come back when their prerequisites do, but the violation stands.
   If a rank that's suspended anyway loses another prerequisite, the trade gets a note about it.
+  That's listed among the violations under the verdict, after `note:`, but isn't counted as one.
 
 ## What's proved, and what's tested
 These are proved for every ruleset and history, once the files have been read.

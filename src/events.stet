@@ -83,6 +83,9 @@ pub fn Event.is_violation(self) -> Bool {
   }
 }
 
+// Whether it's listed under the verdict.
+pub fn Event.is_finding(self) -> Bool { @is_violation() or @outcome is :weakened(_) }
+
 // Why a character with this sheet can't have `gain`.
 pub fn reasons_against(rules: Ruleset, current: Sheet, gain: Gain) -> List<Reason> {
   claim result.is_empty() == current.may_gain(rules, gain)

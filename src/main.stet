@@ -14,7 +14,7 @@ import ./source { SyntaxError }
 data Options {
   ruleset: cli.File,  // the game's rules
   history: cli.File,  // the character's levels and choices
-  summary: Bool,      // print only the verdict and the violations
+  summary: Bool,      // print only the verdict, the violations and the lost prerequisites
 }
 
 Options is cli.Cli {
@@ -39,18 +39,18 @@ fn print_audit(rules: Ruleset, character_history: History, is_summary: Bool) -> 
 
   // The verdict that's printed is the one that's returned.
   claim if succeeds {
-    last report.verdict(_, _, violations) returned text
-      and violations.is_empty() == result
+    last report.verdict(_, _, findings) returned text
+      and (report.count_violations(findings) == 0) == result
       and last io.write_stdout(printed) returned _
       and printed == text.bytes
   }
 
-  violations = report.audit(rules, character_history, (character, log) => {
+  findings = report.audit(rules, character_history, (character, log) => {
     if not is_summary { io.write_stdout(report.level(rules, character, log)) }
   })
 
-  io.write_stdout(report.verdict(rules, character_history, violations))
-  violations.is_empty()
+  io.write_stdout(report.verdict(rules, character_history, findings))
+  report.count_violations(findings) == 0
 }
 
 fn complain(exit_code: u8, message: Str) -> u8 {

@@ -346,12 +346,12 @@ fn full_report(ruleset_text: Str, history_text: Str) -> Text {
   rules = notation.parse(ruleset_text)
   character_history = history.parse(history_text)
   var text = ""
-  violations = report.audit(
+  findings = report.audit(
     rules,
     character_history,
     (character, log) => text.add(report.level(rules, character, log)),
   )
-  text + report.verdict(rules, character_history, violations)
+  text + report.verdict(rules, character_history, findings)
 }
 
 test "a suspended ability that loses a second prerequisite shows both" {

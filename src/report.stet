@@ -9,19 +9,24 @@ import ./ruleset { AbilityId, Kind, NumberId, Ruleset }
 import ./sheet { Sheet }
 import ./wording
 
-pub data Violation { level: Int, event: Event }
+// A violation, or a note on a lost prerequisite.
+pub data Finding { level: Int, event: Event }
+
+pub fn count_violations(findings: [Finding]) -> Int {
+  findings.count(finding => finding.event.is_violation())
+}
 
 // Calls `on_level` after each level, so that a long report needn't be held in memory.
 pub fn audit<E>(
   rules: Ruleset,
   history: History,
   on_level: fn(Character, [Event]) fails E,
-) -> List<Violation> {
-  // It returns every violation of the whole history, in order, and nothing else.
+) -> List<Finding> {
+  // It returns every finding of the whole history, in order, and nothing else.
   claim if succeeds {
     replay.history_story(rules, history.levels) is some(story)
-      and result.map(each => each.event) == story.log.filter(event => event.is_violation())
-      and result.is_empty() == story.is_legal
+      and result.map(each => each.event) == story.log.filter(event => event.is_finding())
+      and (count_violations(result) == 0) == story.is_legal
   }
 
   // The summary hides no event that tells of a lost prerequisite.
@@ -33,36 +38,36 @@ pub fn audit<E>(
     }
   }
 
-  var character = Character.new(), violations = List<Violation>()
+  var character = Character.new(), findings = List<Finding>()
   for at, level in history.levels {
     invariant character.is_sound(rules)
     invariant replay.history_story(rules, history.levels[..at]) is some(story)
       and identical(character, story.character)
-      and violations.map(each => each.event) == story.log.filter(event => event.is_violation())
+      and findings.map(each => each.event) == story.log.filter(event => event.is_finding())
 
     spec start = character
     log = character.advance(rules, level)
     prove replay.level_story(rules, start, level.line, level.class, level.choices) is some(story)
-        and log.filter(event => event.is_violation())
-          == story.log.filter(event => event.is_violation()) by {
+        and log.filter(event => event.is_finding())
+          == story.log.filter(event => event.is_finding()) by {
       if replay.level_story(rules, start, level.line, level.class, level.choices) is some(told) {
         prove log == told.log + log[told.log.size..]
-        prove log[told.log.size..].filter(event => event.is_violation()) == []
+        prove log[told.log.size..].filter(event => event.is_finding()) == []
       }
     }
 
-    violations += violations_in(log, character.level_count)
+    findings += findings_in(log, character.level_count)
     on_level(character, log)
   }
 
   proof replay.violations_decide(rules, history.levels)
-  violations
+  findings
 }
 
-fn violations_in(log: [Event], level_number: Int) -> List<Violation> {
-  claim result.map(each => each.event) == log.filter(event => event.is_violation())
+fn findings_in(log: [Event], level_number: Int) -> List<Finding> {
+  claim result.map(each => each.event) == log.filter(event => event.is_finding())
 
-  log.filter(event => event.is_violation()).map(event => Violation { level: level_number, event })
+  log.filter(event => event.is_finding()).map(event => Finding { level: level_number, event })
 }
 
 pub fn level(rules: Ruleset, character: Character, log: [Event]) -> Text {
@@ -76,18 +81,21 @@ pub fn level(rules: Ruleset, character: Character, log: [Event]) -> Text {
   "{text}\n{abilities(rules, character.sheet)}\n{totals(rules, character.sheet)}"
 }
 
-pub fn verdict(rules: Ruleset, history: History, violations: [Violation]) -> Text {
-  claim result.starts_with(if violations.is_empty() { "LEGAL: " } else { "ILLEGAL: " })
+pub fn verdict(rules: Ruleset, history: History, findings: [Finding]) -> Text {
+  claim result.starts_with(if count_violations(findings) == 0 { "LEGAL: " } else { "ILLEGAL: " })
 
-  if violations.is_empty() {
+  // A legal character has no notes either, since nothing of theirs was ever suspended.
+  violation_count = count_violations(findings)
+  if violation_count == 0 {
     return "LEGAL: {history.name} follows the rules of {rules.game}.\n"
   }
 
-  count = violations.size.with_noun("violation", "violations")
+  count = violation_count.with_noun("violation", "violations")
   var text = "ILLEGAL: {history.name} has {count} of the rules of {rules.game}.\n"
-  for violation in violations {
+  for finding in findings {
+    label = if finding.event.is_violation() { "" } else { "note: " }
     text.add(
-      entry(rules, "level {violation.level}, line {violation.event.line}: ", violation.event)
+      entry(rules, "level {finding.level}, line {finding.event.line}: {label}", finding.event)
     )
   }
 

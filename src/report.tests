@@ -39,8 +39,8 @@ fn leading_number(text: Str) -> Int {
 fn full_report(ruleset_text: Str, lines: [Text]) -> Text {
   (rules, written) = (notation.parse(ruleset_text), history.parse(lines.join("\n")))
   var text = ""
-  violations = audit(rules, written, (character, log) => text.add(level(rules, character, log)))
-  text + verdict(rules, written, violations)
+  findings = audit(rules, written, (character, log) => text.add(level(rules, character, log)))
+  text + verdict(rules, written, findings)
 }
 
 // Returns the report.
