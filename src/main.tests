@@ -334,6 +334,51 @@ test "the summary has a note for a second lost prerequisite, and doesn't count i
   check_audit(game, ann, CommandResult { exit_code: 1, stdout: expected }, "--summary")
 }
 
+test "a group is spelled as its first heading has it" with scenarios {
+  game = """
+    game Tiny
+    levels
+      allows 3 GRÖSSE
+      allows 1 Talent
+    class Warden
+    talent Tall: Größe
+    talent Broad: größe
+    talent Quick
+    """
+  ann = """
+    character Ann
+    level 1 Warden
+      pick grösse: Broad, Quick
+      pick TALENT: Quick
+      pick Magic: Tall
+    """
+  expected = """
+    Level 1
+      line 2: advanced to Warden 1
+      line 3: picked Broad (Größe pick)
+      line 3: VIOLATION: can't pick Quick (grösse pick)
+          Quick isn't allowed for the Größe pick that would pay for it
+      line 4: picked Quick (talent pick)
+      line 5: VIOLATION: can't pick Tall (Magic pick)
+          this level allows no Magic pick
+          Tall isn't allowed for the Magic pick that would pay for it
+      line 2: left 1 Größe pick unspent
+
+      Classes:   Warden 1
+      Skills:    none
+      Talents:   Broad, Quick
+
+    ILLEGAL: Ann has 2 violations of the rules of Tiny.
+      level 1, line 3: can't pick Quick (grösse pick)
+          Quick isn't allowed for the Größe pick that would pay for it
+      level 1, line 5: can't pick Tall (Magic pick)
+          this level allows no Magic pick
+          Tall isn't allowed for the Magic pick that would pay for it
+
+    """
+  check_audit(game, ann, CommandResult { exit_code: 1, stdout: expected })
+}
+
 test "a reader that goes away ends the tool with 141" with scenarios {
   with_tool(() => {
     process = start_command("rules mira")
