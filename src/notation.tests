@@ -193,3 +193,19 @@ test "other errors come first, then a group that nothing names, and then an idle
   expect error_in(idle_rule + stray_group).starts_with("4: no `allows` line")
   expect error_in(idle_rule + stray_group + "all stray").starts_with("3: this rule can never apply")
 }
+
+test "an error spells a group as its first heading does, or else as its own line does" {
+  (first, later) = each(("Größe", "GRÖSSE"), ("ÉLITE", "élite"), ("Monk’s", "monk's"))
+  classes = "class A: {first}, {later}\nclass B: {later}\n"
+  expect error_in(classes) == "2: no `allows` line or `all` heading names the group {first}"
+  expect error_in("levels\n  allows 1 {later}\n" + classes)
+    == "3: the group {first} has no skill or talent to pick"
+  expect error_in("all {later}\n  max 1\n  at 2: needs A\n" + classes)
+    .ends_with("nothing in the group {first} has a rank 2")
+
+  mention = each("levels\nall", "levels\n  allows 1")
+  expect error_in("{mention} {first}\nall {later}") == "3: nothing is in the group {first}"
+  expect error_in("{mention} SKILL") == "3: nothing is in the group skill"
+  expect error_in("class A\n  allows 1 CLASS")
+    == "3: the group class has no skill or talent to pick"
+}

@@ -115,6 +115,37 @@ test "the case of keywords and names doesn't matter" (seed: Int) {
     == full_report(play.game.text, play.history).lower_ascii()
 }
 
+const spellings: List<Text> = ["Größe's", "GRÖSSE'S", "größe’s", "Gro\u{308}sse's"]
+
+fn with_groups_respelled(line: Str, spelling: Str) -> Text {
+  line.replace("even", spelling).replace("talent", "TALENT").replace("skill", "Skill")
+}
+
+test "a group is printed as its first heading spells it, unless the history is quoted" (seed: Int) {
+  play = random_play(seed)
+  var rng = random.new(seed), ruleset_text = "", in_headings = List<Text>()
+  for line in play.game.text.lines() {
+    spelling = spellings[rng.below(spellings.size)]
+    if line.ends_with(": even") { in_headings.push(spelling) }
+    ruleset_text.add("{with_groups_respelled(line, spelling)}\n")
+  }
+
+  in_history = spellings[rng.below(spellings.size)]
+  lines = play.history.map(line => with_groups_respelled(line, in_history))
+  var expected = ""
+  for line in full_report(play.game.text, play.history).lines() {
+    respelled = if line.contains("can't pick") {
+      with_groups_respelled(line, in_history)
+    } else {
+      line.replace("even", in_headings[0])
+    }
+
+    expected.add("{respelled}\n")
+  }
+
+  expect full_report(ruleset_text, lines) == expected
+}
+
 // Rewrites one line of the ruleset or the history, other than its title. The files may then be
 // refused, but they mustn't get a different report.
 fn check_not_misread(seed: Int, rewrite: fn(Str) -> Text) {

@@ -104,3 +104,12 @@ test "a prerequisite whose higher ranks are suspended says how many" {
     "level 1 Warden; pick talent: Strong, Vault, Vault; retrain Strong to Calm; level 2 Warden; pick talent: Soar"
   ).ends_with("\nSoar needs Vault 2\n  the character has only Vault 1, with 1 more suspended")
 }
+
+test "a group that nothing is in is spelled as each line has it, unless it's built in" {
+  (written, shown) = each(("MAGIC", "MAGIC"), ("Retraining", "Retraining"), ("CLASS", "class"))
+  expect told("level 1 Warden; pick Magic: Strong; pick {written}: Strong") == """
+    can't pick Strong ({written} pick)
+    this level allows no {shown} pick
+    Strong isn't allowed for the {shown} pick that would pay for it
+    """
+}
