@@ -31,6 +31,9 @@
   out of sequence, stops the audit at the first such line, with no verdict.
 - Only one error is given, and the ruleset's come before the history's. A group that nothing names
   comes after the ruleset's other errors, and a rule that can never apply comes after that.
+- A group is spelled as the first class, skill or talent heading that lists it has it, in errors too.
+  The built-in ones are in lower case, and any other that nothing is in is spelled as the offending
+  line has it. The headline "can't pick …" quotes the history, and text in backticks quotes its line.
 - Lines end in LF or CR LF. A comment with any other line break in it can't be parsed.
 - Trading an ability for itself is a violation. Classes and levels can't be retrained.
 - A pick can be retrained in the level in which it was made, and a suspended one can be retrained too.

@@ -5,8 +5,11 @@ import ./ruleset {
 import ./schedule { Schedule }
 import ./source { Line, SyntaxError }
 
-// What the indented lines under a heading apply to.
+// What the indented lines under a heading apply to. A group is spelled as that heading has it.
 type Subject = nothing | stat(NumberId) | ability(AbilityId) | group(Text)
+
+// Each has a heading, and a built-in group of the same name.
+const declared_kinds: List<Kind> = [:class, :skill, :talent]
 
 // The maps are by `source.key`.
 type Builder {
@@ -30,6 +33,8 @@ pub fn parse(text: Str) -> Ruleset {
 
   var builder = Builder { rules: Ruleset { game } }
   _ = builder.add_ability(title, Ability { name: "level", kind: :level })
+  for kind in declared_kinds { builder.rules.group_names[kind.name] = kind.name }
+
   var subjects = List<Subject>(), current = Subject.nothing
   for edit line in lines {
     if not line.is_indented {
@@ -51,7 +56,7 @@ pub fn parse(text: Str) -> Ruleset {
 fn Builder.read_heading(edit self, edit line: Line) -> Subject {
   if line.eat("levels") { return :ability(@rules.level()) }
   if line.eat("all") { return :group(@read_group(edit line, "a group")) }
-  for kind in [Kind.class, Kind.skill, Kind.talent] {
+  for kind in declared_kinds {
     if line.eat(kind.name) { return :ability(@declare(edit line, kind)) }
   }
 
@@ -133,7 +138,12 @@ fn Builder.number_named(self, line: Line, name: Str) -> NumberId {
 }
 
 fn Builder.members_of(self, line: Line, group: Str) -> List<AbilityId> {
-  @members.get(group) else fail line.error("nothing is in the group {group}")
+  @members.get(source.key(group)) else fail line.error("nothing is in the group {@spelling(group)}")
+}
+
+// A group that nothing is in stays as it was written.
+fn Builder.spelling(self, group: Str) -> Text {
+  @rules.group_names.get(source.key(group)) else group
 }
 
 fn Builder.owners(self, subject: Subject, line: Line) -> List<AbilityId> {
@@ -295,16 +305,16 @@ fn Builder.read_slot(edit self, edit line: Line) -> Slot {
   if line.eat("retraining") { return :retraining }
   group = @read_group(edit line, "a group or `retraining`")
   if not @members_of(line, group).any(id => @rules.abilities[id].is_pickable()) {
-    fail line.error("the group {group} has no skill or talent to pick")
+    fail line.error("the group {@spelling(group)} has no skill or talent to pick")
   }
 
-  :pick(group)
+  :pick(source.key(group))
 }
 
 // Reads the group of an `allows` or an `all`.
 fn Builder.read_group(edit self, edit line: Line, what: Str) -> Text {
-  group = source.key(line.name(what))
-  @named_groups.add(group)
+  group = line.name(what)
+  @named_groups.add(source.key(group))
   group
 }
 
@@ -329,7 +339,7 @@ fn Builder.check_can_apply(self, subject: Subject, line: Line) {
 
   rank = when.first_rank() else panic("a schedule that was read has a rank")
   lack = if subject is :group(group) {
-    "nothing in the group {group} has a rank {rank}"
+    "nothing in the group {@spelling(group)} has a rank {rank}"
   } else {
     "{@rules.abilities[owners[0]].name} has no rank {rank}"
   }

@@ -39,7 +39,7 @@ pub fn part(rules: Ruleset, shown: Part) -> Text {
 // A headline, and then the lines that explain it.
 pub fn outcome(rules: Ruleset, happened: Outcome) -> List<Text> {
   match happened {
-    :gained(gained, some(slot)) => ["picked {gain(rules, gained)} ({slot_name(slot)})"]
+    :gained(gained, some(slot)) => ["picked {gain(rules, gained)} ({slot_name(rules, slot)})"]
     :gained(gained, none) => ["advanced to {gain(rules, gained)}"]
     :traded(given_up, gained) => ["retrained {gain(rules, given_up)} to {gain(rules, gained)}"]
     :refused(attempt, reasons) => refused(rules, attempt, reasons)
@@ -48,22 +48,29 @@ pub fn outcome(rules: Ruleset, happened: Outcome) -> List<Text> {
     :restored(gained) => [
       "{gain(rules, gained)} has its prerequisites again, and is back in effect",
     ]
-    :unspent(slot, count) => ["left {slots(slot, count)} unspent"]
+    :unspent(slot, count) => ["left {slots(slot_name(rules, slot), count)} unspent"]
   }
 }
 
-fn slot_name(slot: Slot) -> Text {
+// Only a refused pick can name a group that the ruleset lacks, and then its own spelling is used.
+fn group_name(rules: Ruleset, key: Str, attempt: Attempt?) -> Text {
+  if rules.group_names.get(key) is some(name) { return name }
+  some(:pick(pick)) = attempt else panic("a group that's offered is in the ruleset")
+  pick.group
+}
+
+fn slot_name(rules: Ruleset, slot: Slot, attempt: Attempt? = none) -> Text {
   match slot {
-    :pick(group) => "{group} pick"
+    :pick(group) => "{group_name(rules, group, attempt)} pick"
     :retraining => "retraining"
   }
 }
 
-fn slots(slot: Slot, count: Int) -> Text { count.with_noun(slot_name(slot), "{slot_name(slot)}s") }
+fn slots(name: Str, count: Int) -> Text { count.with_noun(name, "{name}s") }
 
 fn refused(rules: Ruleset, attempt: Attempt, reasons: [Reason]) -> List<Text> {
   var lines: List<Text> = [refusal(attempt)]
-  for why in reasons { lines.append(reason(rules, why)) }
+  for why in reasons { lines.append(reason(rules, attempt, why)) }
   if attempt is :retrain(trade) and reasons.any(why => why is :unmet(_, _) | :suspended(_)) {
     lines.push("a replacement is judged as if {trade.given_up} were already given up")
   }
@@ -92,14 +99,16 @@ fn weakened(rules: Ruleset, weak: Weakened) -> List<Text> {
   List.filled(1, headline) + weak.unmet.flat_map(lacks => unmet(rules, weak.gain, lacks))
 }
 
-fn reason(rules: Ruleset, why: Reason) -> List<Text> {
+fn reason(rules: Ruleset, attempt: Attempt, why: Reason) -> List<Text> {
   text: Text = match why {
     :unknown(name) => "no class, skill or talent is named {name}"
     :not_a_class(id) => "{name_of(rules, id)} isn't a class"
     :not_pickable(id) => "{name_of(rules, id)} isn't a skill or a talent"
-    :not_in_group(id, group) =>
-      "{name_of(rules, id)} isn't allowed for the {group} pick that would pay for it"
-    :no_slot(shortage) => no_slot(shortage)
+    :not_in_group(id, group) => {
+      name = group_name(rules, group, attempt)
+      "{name_of(rules, id)} isn't allowed for the {name} pick that would pay for it"
+    }
+    :no_slot(shortage) => no_slot(rules, attempt, shortage)
     :not_held(id) => "the character doesn't have {name_of(rules, id)}"
     :permanent(id) => "{name_of(rules, id)} is permanent"
     :same_ability => "a pick has to be traded for a different one"
@@ -113,10 +122,11 @@ fn reason(rules: Ruleset, why: Reason) -> List<Text> {
   [text]
 }
 
-fn no_slot(shortage: Shortage) -> Text {
+fn no_slot(rules: Ruleset, attempt: Attempt, shortage: Shortage) -> Text {
+  name = slot_name(rules, shortage.slot, attempt)
   level = if shortage.was_class_refused { "with no class gained, this level" } else { "this level" }
-  if shortage.allowed == 0 { return "{level} allows no {slot_name(shortage.slot)}" }
-  "{level} allows only {slots(shortage.slot, shortage.allowed)}, already spent"
+  if shortage.allowed == 0 { return "{level} allows no {name}" }
+  "{level} allows only {slots(name, shortage.allowed)}, already spent"
 }
 
 // The prerequisite as the ruleset has it, and then how each of its options falls short.
