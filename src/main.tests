@@ -379,6 +379,77 @@ test "a group is spelled as its first heading has it" with scenarios {
   check_audit(game, ann, CommandResult { exit_code: 1, stdout: expected })
 }
 
+test "a note gives both prerequisites that one trade took" with scenarios {
+  game = """
+    game Tiny
+    stat Might base 1
+    levels
+      at 1: allows 3 talent
+      allows 2 retraining
+    class Warden
+    talent A
+    talent B
+      gives +2 to Might
+    talent C
+    talent D
+    talent Both
+      needs A
+      needs B
+      needs Might >= 3
+    """
+  ann = """
+    character Ann
+    level 1 Warden
+      pick talent: A, B, Both
+      retrain A to C
+      retrain B to D
+    """
+  expected = """
+    Level 1
+      line 2: advanced to Warden 1
+      line 3: picked A (talent pick)
+      line 3: picked B (talent pick)
+      line 3: picked Both (talent pick)
+      line 4: retrained A to C
+      line 4: VIOLATION: giving up A suspends Both
+          Both needs A
+            the character doesn't have A
+      line 5: retrained B to D
+      line 5: giving up B takes another prerequisite from Both, which is suspended
+          Both needs B
+            the character doesn't have B
+          Both needs Might >= 3
+            Might is 1 = 1 base
+            before the trade it was 3 = 1 base + 2 B
+
+      Classes:   Warden 1
+      Skills:    none
+      Talents:   C, D
+      Suspended: Both
+          Both needs A
+            the character doesn't have A
+          Both needs B
+            the character doesn't have B
+          Both needs Might >= 3
+            Might is 1 = 1 base
+
+      Might  1 = 1 base
+
+    ILLEGAL: Ann has 1 violation of the rules of Tiny.
+      level 1, line 4: giving up A suspends Both
+          Both needs A
+            the character doesn't have A
+      level 1, line 5: note: giving up B takes another prerequisite from Both, which is suspended
+          Both needs B
+            the character doesn't have B
+          Both needs Might >= 3
+            Might is 1 = 1 base
+            before the trade it was 3 = 1 base + 2 B
+
+    """
+  check_audit(game, ann, CommandResult { exit_code: 1, stdout: expected })
+}
+
 test "a reader that goes away ends the tool with 141" with scenarios {
   with_tool(() => {
     process = start_command("rules mira")

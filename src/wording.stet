@@ -94,6 +94,11 @@ fn stranded(rules: Ruleset, lost: Stranded) -> List<Text> {
 }
 
 fn weakened(rules: Ruleset, weak: Weakened) -> List<Text> {
+  // No prerequisite is left out of the note, and nor is any of its reasons.
+  claim every lacks in weak.unmet {
+    every line in unmet(rules, weak.gain, lacks) { result.has(line) }
+  }
+
   (cause, victim) = (gain(rules, weak.given_up), gain(rules, weak.gain))
   headline = "giving up {cause} takes another prerequisite from {victim}, which is suspended"
   List.filled(1, headline) + weak.unmet.flat_map(lacks => unmet(rules, weak.gain, lacks))

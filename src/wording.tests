@@ -113,3 +113,45 @@ test "a group that nothing is in is spelled as each line has it, unless it's bui
     Strong isn't allowed for the {shown} pick that would pay for it
     """
 }
+
+// Prerequisites, each with the trade that takes it away. A is given up first, and then B.
+table Prerequisite | written: Str    | lost_with: Str {
+  first            | "A"             | "A"
+  second           | "B"             | "B"
+  either           | "A or B"        | "B"
+  indirect         | "After-B"       | "B"
+  total            | "Might >= 2"    | "B"
+  kept             | "B or Warden 1" | "neither"
+}
+
+test "a violation or a note gives every prerequisite that the trade took" (
+  more: List<Prerequisite>,
+) {
+  needs = more + [:first, :second]
+  rules = notation.parse("""
+    game G
+    stat Might
+    class Warden
+      allows 4 talent
+      allows 2 retraining
+    talent A
+    talent B
+      gives +2 to Might
+    talent After-B
+      needs B
+    talent Spare
+      max 2
+    talent Needy
+    {needs.map(need => "  needs {need.written}").join("\n")}
+    """)
+  steps = "pick talent: A, B, After-B, Needy\nretrain A to Spare\nretrain B to Spare"
+  var character = Character.new()
+  log = character.advance(rules, history.parse("character C\nlevel 1 Warden\n{steps}").levels[0])
+  for (number, given_up) in [(4, "A"), (5, "B")] {
+    lines =
+      log.filter(event => event.line == number).flat_map(event => outcome(rules, event.outcome))
+    lost = needs.filter(need => need.lost_with == given_up)
+    expect lines.filter(line => line.starts_with("Needy needs "))
+      == lost.map(need => "Needy needs {need.written}")
+  }
+}
