@@ -1,15 +1,8 @@
 # Notes
 
 ## Open questions about the spec
-- **Is it illegal to retrain away something that another ability needs?** The spec only says to expose
-  it. Here it's a violation: the trade goes ahead, and whatever lost a prerequisite is suspended.
-- **When is the replacement in a retraining judged?** Here it's on the day of the trade, and not at
-  the level of the pick that it replaces. So a pick from level 1 can become a talent that needs level 4.
-- **Is a pick that was never spent a violation?** Here it isn't. The report notes it, and it lapses.
-- **Do bonuses of one type stack through an added stat?** Here they do, since the largest is found
-  for each number. If Attack adds Might, +2 vigor to both raises Attack by 4.
-- **Are there penalties?** The spec only speaks of bonuses, so the notation has none. With them,
-  which abilities survive a retraining could depend on the order in which they were checked.
+- **Should a note repeat a prerequisite that several ranks share?** Here a trade names it once, at the
+  lowest rank that needs it. If every rank of Climb needs Rope, only Climb 1 is said to lose it.
 
 ## Rules that must always hold
 1. A choice is judged by what the character had when it was made. Nothing later excuses it, or
@@ -27,6 +20,14 @@
 9. The summary names every ability that loses a prerequisite by a trade.
 
 ## Other rules that a user would notice
+- Suspending an ability by a trade is a violation. Taking another prerequisite from a rank that's
+  suspended anyway is only a note.
+- A replacement is judged on the day of the trade, so a pick from level 1 can become a talent that
+  needs level 4.
+- An unspent pick is only noted, and it lapses.
+- Bonuses of one type stack through an added stat. If Attack adds Might, +2 vigor to both raises
+  Attack by 4.
+- There are no penalties.
 - A name in a history that the ruleset lacks is a violation. A line that can't be parsed, or a level
   out of sequence, stops the audit at the first such line, with no verdict.
 - Only one error is given, and the ruleset's come before the history's. A group that nothing names

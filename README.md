@@ -122,7 +122,8 @@ These are proved for every ruleset and history, once the files have been read.
   leaves out no held rank whose prerequisites it meets. So nothing holds itself up, alone or in a
   ring, and nothing is suspended without cause.
 - A trade names every ability that loses a prerequisite by it, even one that's already suspended.
-  Its violations cover exactly the ranks that it suspends, each once.
+  Its violations cover exactly the ranks that it suspends, each once. All of those violations
+  and notes are in the list that the summary is printed from.
 - A rank that comes back into effect gets one event, on the line that brought it back.
 - **The verdict** is LEGAL exactly when nothing was refused and no trade suspended anything. An audit
   that finishes exits with 0 if so, and with 1 if not.
@@ -130,16 +131,19 @@ These are proved for every ruleset and history, once the files have been read.
   and no two abilities that exclude each other.
 
 The proofs begin at the parsed files, and end at the events and parts that the report is written
-from. Of the printed text, they cover only the verdict's first word. They say nothing about a run
-that panics or runs out of memory. They share a few small definitions with the code: how a name is
-looked up, how ranks are counted and stored, and that a talent has one rank by default.
+from. Of the text, they cover only the verdict's first word, and that putting a note into words drops
+none of the prerequisites that were found for it. They say nothing about a run that panics or runs
+out of memory. They share a few small definitions with the code: how a name is looked up, how ranks
+are counted and stored, and that a talent has one rank by default.
 
 So these are only tested:
 - Reading the two notations. That includes which abilities an `all` line reaches, each bonus's type
-  and whether it stacks, and that an exclusion works both ways.
+  and whether it stacks, that an exclusion works both ways, and refusing a rule that can never apply
+  or a group that nothing names.
 - Which reasons are given for a refusal, a suspension or a lost prerequisite, which ability a bonus
   is credited to, the `not counted` lines, and the notes on unspent picks.
-- Printing each event and number: the wording, the layout and the level numbers.
+- Printing each event and number, in the summary too: the wording, the spelling of groups, the layout
+  and the level numbers.
 
 The tests compare every line of the report with an independent model's, on random games that use
 each heading and rule of the notation. They also cut those histories short, change their case, put
