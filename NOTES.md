@@ -1,8 +1,8 @@
 # Notes
 
 ## Open questions about the spec
-- **Should a note repeat a prerequisite that several ranks share?** Here a trade names it once, at the
-  lowest rank that needs it. If every rank of Climb needs Rope, only Climb 1 is said to lose it.
+- **Should a prerequisite be able to ask for a total of 0 or less?** A modifier can now make a total
+  negative, so `needs Attack >= 0` would mean something. Here it's still a ruleset error.
 
 ## Rules that must always hold
 1. A choice is judged by what the character had when it was made. Nothing later excuses it, or
@@ -11,27 +11,32 @@
 3. Among bonuses of a type that doesn't stack, only the largest counts. When it's retrained away,
    the next largest counts.
 4. Retraining exposes every ability that loses a prerequisite, however indirectly, and no other. An
-   ability can't hold itself up, alone or in a ring with others.
-5. Every number is exactly the sum of the parts that the report gives for it.
+   ability can't hold itself up, alone or in a ring with others. Both hold through a modifier too.
+5. Every number is exactly the sum of the parts that the report gives for it, negative ones included.
 6. A character is called legal exactly when its whole history has no violation.
 7. In a ruleset that loads, every rule outside `levels` applies at some rank that its own ability's
    maximum allows. Under `all`, one member is enough.
 8. In a ruleset that loads, every group but the three built-in ones is named by an `allows` or an `all`.
 9. The summary names every ability that loses a prerequisite by a trade.
+10. Accepted starting scores are in range, and together cost no more than the points. A refused score
+    changes no number, and a legal one is never refused.
 
 ## Other rules that a user would notice
 - Suspending an ability by a trade is a violation. Taking another prerequisite from a rank that's
   suspended anyway is only a note.
+- A trade names a prerequisite that several ranks share once, at the lowest. If every rank of Climb
+  needs Rope, only Climb 1 is said to lose it.
 - A replacement is judged on the day of the trade, so a pick from level 1 can become a talent that
   needs level 4.
 - An unspent pick is only noted, and it lapses.
 - Bonuses of one type stack through an added stat. If Attack adds Might, +2 vigor to both raises
-  Attack by 4.
-- There are no penalties.
+  Attack by 4, or by 2 and the rise in Might's modifier if it has one.
+- Bonuses are positive. Only a modifier can lower a number.
 - A name in a history that the ruleset lacks is a violation. A line that can't be parsed, or a level
   out of sequence, stops the audit at the first such line, with no verdict.
-- Only one error is given, and the ruleset's come before the history's. A group that nothing names
-  comes after the ruleset's other errors, and a rule that can never apply comes after that.
+- Only one error is given, and the ruleset's come before the history's. The ruleset's last errors
+  are, in order: `costs` and `points` that don't fit, a group that nothing names, and a rule that can
+  never apply.
 - A group is spelled as the first class, skill or talent heading that lists it has it, in errors too.
   The built-in ones are in lower case, and any other that nothing is in is spelled as the offending
   line has it. The headline "can't pick …" quotes the history, and text in backticks quotes its line.
@@ -48,3 +53,9 @@
 - An unspent retraining lapses without a note.
 - Each level's sheet lists every prerequisite that a suspended ability still lacks, once, at the
   lowest rank that needs it.
+- `points` and a price can be 0, and a higher score may cost less than a lower one.
+- Starting a stat at its base is a choice like any other: it's shown as `8 start`, and it's final.
+- A stat that adds others can have `starts` and a `modifier` too. Its modifier is of its whole total.
+- A refused score's headline and "no stat is named …" spell the name as the history does. The other
+  reasons, and an accepted score, spell it as the ruleset does.
+- The note on unspent points isn't listed under the verdict.
