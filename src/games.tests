@@ -24,8 +24,18 @@ pub type Rule =
 
 pub data RuleLine { number: Int, owners: List<Int>, rule: Rule }
 
+// `modifier` has the numbers after `from` and `per`.
+pub data Stat { name: Text, base: Int, modifier: (Int, Int)? = none }
+
 // `rules` lists each rule with each ability that it applies to, in the order of the text.
-pub data Game { text: Text, base: Int, rules: List<(Int, Rule)> = [], lines: List<RuleLine> = [] }
+pub data Game {
+  text: Text,
+  stats: List<Stat> = [],
+  rules: List<(Int, Rule)> = [],
+  lines: List<RuleLine> = [],
+}
+
+pub fn Game.stat(self, name: Str) -> Stat? { @stats.first_where(stat => stat.name == name) }
 
 pub table kind_of(ability: Int) -> Str {
   0     => "level"
@@ -123,9 +133,10 @@ fn random_when(edit rng: random.Rng) -> When {
 }
 
 fn random_condition(edit rng: random.Rng) -> Condition {
-  match rng.below(8) {
+  match rng.below(9) {
     0 => :has(0, 1 + rng.below(4))
     1..=4 => :has(1 + rng.below(names.size - 1), 1 + rng.below(5) / 4 + rng.below(9) / 8)
+    5 => :has(3 + rng.below(2), 2 + rng.below(3))  // a skill, which may be partly suspended
     else => :reaches(number_names[rng.below(4)], 1 + rng.below(6))
   }
 }
@@ -168,6 +179,20 @@ fn Game.add(edit self, heading: Str, owners: [Int], rules: [Rule]) {
   }
 }
 
+fn Game.add_stat(edit self, edit rng: random.Rng, name: Str) {
+  var stat = Stat { name, base: rng.below(2) }, rules = List<Text>()
+  if name == "N1" { rules.push("adds N0") }
+  if rng.below(2) == 0 {
+    (from, per) = (rng.below(5), 1 + rng.below(3))
+    stat.modifier = (from, per)
+    rules.push("modifier from {from} per {per}")
+  }
+
+  @text.add("stat {name} base {stat.base}\n")
+  for rule in rng.sample(rules, rules.size) { @text.add("  {rule}\n") }
+  @stats.push(stat)
+}
+
 fn Game.add_levels(edit self, edit rng: random.Rng) {
   var rules: List<Rule> = [
     :allows(:any_rank, 3, "talent"),
@@ -191,6 +216,15 @@ fn Game.add_ability(edit self, edit rng: random.Rng, ability: Int) {
   if kind == "skill" and rng.below(2) == 0 {
     talents = List.filled_by(3, _ => Condition.has(5 + rng.below(names.size - 5), 1))
     rules.push(:needs(:from(2 + rng.below(3)), talents))
+  }
+
+  // T6 often rests on T5, by way of N0's modifier.
+  if names[ability] == "T5" {
+    rules.push(:gives(:any_rank, Gift { amount: 4, type_name: "", numbers: ["N0"] }))
+  }
+
+  if names[ability] == "T6" {
+    rules.push(:needs(:any_rank, [:reaches("N1", 1 + rng.below(3))]))
   }
 
   if kind == "class" {
@@ -218,8 +252,8 @@ fn Game.add_group(edit self, edit rng: random.Rng) {
 
 // This may have rules that can never apply.
 pub fn random_draft(edit rng: random.Rng) -> Game {
-  base = rng.below(2)
-  var game = Game { text: "game G\nstat N0 base {base}\nstat N1\n  adds N0\n", base }
+  var game = Game { text: "game G\n" }
+  for name in ["N0", "N1"] { game.add_stat(edit rng, name) }
   game.add_levels(edit rng)
   for ability in 1..names.size {
     if rng.below(12) == 0 { game.add_group(edit rng) }
@@ -236,5 +270,5 @@ pub fn random_game(edit rng: random.Rng) -> Game {
   idle = draft.idle_lines()
   lines = draft.lines.filter(line => not idle.has(line.number))
   rules = lines.flat_map(line => line.owners.map(owner => (owner, line.rule)))
-  Game { text: draft.text_without(idle), base: draft.base, rules, lines }
+  Game { ..draft, text: draft.text_without(idle), rules, lines }
 }

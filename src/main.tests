@@ -450,6 +450,61 @@ test "a note gives both prerequisites that one trade took" with scenarios {
   check_audit(game, ann, CommandResult { exit_code: 1, stdout: expected })
 }
 
+test "a modifier is added in place of a total, and rounds down below 0" with scenarios {
+  game = """
+    game Mods
+    bonus vigor largest
+    stat Might base 6
+      modifier from 10 per 2
+    stat Grace base 11
+      modifier from 10 per 2
+    stat Attack
+      adds Might, Grace
+      modifier from 0 per 2
+    stat Defense base 10
+      adds Might
+    class Warden
+      allows 3 talent
+    talent Belt
+      gives +1 vigor to Might
+    talent Grip
+      needs Might >= 7
+      gives +3 vigor to Might
+    talent Cleave
+      needs Attack >= 1
+    """
+  expected = """
+    Level 1
+      line 2: advanced to Warden 1
+      line 3: picked Belt (talent pick)
+      line 3: picked Grip (talent pick)
+      line 3: VIOLATION: can't pick Cleave (talent pick)
+          Cleave needs Attack >= 1
+            Attack is -1 = -1 Might (modifier of 9)
+
+      Classes:   Warden 1
+      Skills:    none
+      Talents:   Belt, Grip
+
+      Might    9 = 6 base + 3 Grip (vigor)
+                 modifier -1 = (9 - 10) / 2, rounded down
+                 not counted: 1 Belt (vigor), which doesn't stack with Grip
+      Grace    11 = 11 base
+                 modifier 0 = (11 - 10) / 2, rounded down
+      Attack   -1 = -1 Might (modifier of 9)
+                 modifier -1 = (-1 - 0) / 2, rounded down
+      Defense  9 = 10 base - 1 Might (modifier of 9)
+
+    ILLEGAL: Ann has 1 violation of the rules of Mods.
+      level 1, line 3: can't pick Cleave (talent pick)
+          Cleave needs Attack >= 1
+            Attack is -1 = -1 Might (modifier of 9)
+
+    """
+  ann = "character Ann\nlevel 1 Warden\n  pick talent: Belt, Grip, Cleave"
+  check_audit(game, ann, CommandResult { exit_code: 1, stdout: expected })
+}
+
 test "a reader that goes away ends the tool with 141" with scenarios {
   with_tool(() => {
     process = start_command("rules mira")

@@ -30,7 +30,8 @@ fn Sum.total(self) -> Int { @terms.sum(term => term.amount) }
 
 fn Sum.text(self) -> Text {
   if @terms.is_empty() { return "0" }
-  "{@total()} = {@terms.map(term => "{term.amount} {term.label}").join(" + ")}"
+  signed = @terms.map(term => "{term.amount} {term.label}").join(" + ")
+  "{@total()} = {signed.replace(" + -", " - ")}"
 }
 
 fn Model.bonuses(self, working: [Held], number: Str) -> List<Received> {
@@ -51,14 +52,25 @@ fn Model.bonuses(self, working: [Held], number: Str) -> List<Received> {
   found
 }
 
+// The largest whole number that's at most (total - from) / per.
+fn modifier_of(total: Int, from: Int, per: Int) -> Int {
+  var modifier = total.abs()
+  while from + modifier * per > total { modifier -= 1 }
+  modifier
+}
+
+fn Model.added_term(self, working: [Held], stat: Str) -> Term {
+  total = @sum(working, stat).total()
+  (from, per) = @game.stat(stat)?.modifier else return Term { amount: total, label: stat }
+  Term { amount: modifier_of(total, from, per), label: "{stat} (modifier of {total})" }
+}
+
 fn Model.sum(self, working: [Held], number: Str) -> Sum {
   ranks = working.count(each => names[each.ability] == number)
   var terms = List<Term>(), left_out = List<Text>(), largest = Map<Text, Received>()
   terms.push(Term { amount: ranks, label: if ranks == 1 { "rank" } else { "ranks" } })
-  if number == "N0" { terms.push(Term { amount: @game.base, label: "base" }) }
-  if number == "N1" or number == "S3" {
-    terms.push(Term { amount: @sum(working, "N0").total(), label: "N0" })
-  }
+  if @game.stat(number) is some(stat) { terms.push(Term { amount: stat.base, label: "base" }) }
+  if number == "N1" or number == "S3" { terms.push(@added_term(working, "N0")) }
 
   // The sort is stable, so in a tie the first in the ruleset wins.
   for bonus in @bonuses(working, number).sorted_by(each => -each.term.amount) {
@@ -73,7 +85,7 @@ fn Model.sum(self, working: [Held], number: Str) -> Sum {
     if bonus.type_name == "armor" or bonus.type_name == "luck" { largest[bonus.type_name] = bonus }
   }
 
-  Sum { terms: terms.filter(term => term.amount > 0), left_out }
+  Sum { terms: terms.filter(term => term.amount != 0), left_out }
 }
 
 fn Model.meets(self, working: [Held], condition: Condition) -> Bool {
@@ -366,6 +378,10 @@ fn Model.sheet(self) -> Text {
   for number in number_names {
     sum = @sum(working, number)
     text.add("  {number}  {sum.text()}\n{indented(sum.left_out)}")
+    if @game.stat(number)?.modifier is some((from, per)) {
+      modifier = modifier_of(sum.total(), from, per)
+      text.add("      modifier {modifier} = ({sum.total()} - {from}) / {per}, rounded down\n")
+    }
   }
 
   text
@@ -425,10 +441,10 @@ fn Model.random_wish(self, edit rng: random.Rng, group: Str) -> Int {
   rng.below(names.size)
 }
 
-// Half of the time it's something that holds another rank up, if there's any such thing.
+// Most of the time it's something that holds another rank up, if there's any such thing.
 fn Model.random_sacrifice(self, edit rng: random.Rng) -> Held {
   (working, picks) = (@working(), @held.filter(each => is_pickable(each.ability)))
-  if rng.below(2) == 0 {
+  if rng.below(4) != 0 {
     for pick in rng.sample(picks, picks.size) {
       rest = working.filter(each => each != pick)
       is_highest = pick.rank == ranks_among(@held, pick.ability)

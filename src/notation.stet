@@ -1,6 +1,7 @@
 // Reads a ruleset. README.md describes the notation.
 import ./ruleset {
-  Ability, AbilityId, Bonus, Kind, Need, Number, NumberId, Offer, Pool, Ruleset, Slot, Test,
+  Ability, AbilityId, Bonus, Kind, Modifier, Need, Number, NumberId, Offer, Pool, Ruleset, Slot,
+  Test,
 }
 import ./schedule { Schedule }
 import ./source { Line, SyntaxError }
@@ -165,8 +166,7 @@ fn Builder.read_for(edit self, subject: Subject, line: Line) {
 
   if subject is :stat(id) {
     var rule = copy line
-    rule.keyword("adds")
-    @read_adds(id, edit rule)
+    @read_stat_rule(id, edit rule)
     rule.end()
   }
 
@@ -175,6 +175,20 @@ fn Builder.read_for(edit self, subject: Subject, line: Line) {
     @read_rule(owner, edit rule)
     rule.end()
   }
+}
+
+fn Builder.read_stat_rule(edit self, id: NumberId, edit line: Line) {
+  if line.eat("adds") { return @read_adds(id, edit line) }
+  if line.eat("modifier") { return read_modifier(edit @rules.numbers[id], edit line) }
+  fail line.expected("`adds` or `modifier`")
+}
+
+fn read_modifier(edit stat: Number, edit line: Line) {
+  if stat.modifier is not none { fail line.error("{stat.name} already has a `modifier`") }
+  line.keyword("from")
+  from = line.amount()
+  line.keyword("per")
+  stat.modifier = Modifier { from, per: line.positive() }
 }
 
 fn Builder.read_rule(edit self, owner: AbilityId, edit line: Line) {

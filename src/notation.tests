@@ -59,7 +59,7 @@ test "a mistake in a stat or a bonus is refused" {
   expect error_in("stat A\nskill A") == "3: the name A is already taken"
   expect error_in("bonus luck") == "2: expected `stacks` or `largest`"
   expect error_in("bonus luck stacks\nbonus Luck largest") == "3: the name Luck is already taken"
-  expect error_in("stat A\n  max 3") == "3: expected `adds`, but found `max 3`"
+  expect error_in("stat A\n  max 3") == "3: expected `adds` or `modifier`, but found `max 3`"
 
   start = "stat A\ntalent T\n  "
   expect error_in(start + "gives -1 to A") == "4: expected `+`, but found `-1 to A`"
@@ -67,6 +67,23 @@ test "a mistake in a stat or a bonus is refused" {
   expect error_in(start + "gives +1 to A, a") == "4: a is listed twice"
   expect error_in(start + "gives +1 luck to A").ends_with("no `bonus` line declares luck")
   expect error_in(start + "adds A") == "4: only stats and skills can add a stat"
+}
+
+test "a mistake in a modifier is refused" {
+  start = "stat A\n  modifier "
+  expect error_in(start + "from 0 per 1") == "no error"
+  expect error_in(start + "from 10 per 0")
+    == "3: expected a number from 1 to 1000000, but found `0`"
+  expect error_in(start + "from 10") == "3: expected `per`"
+  expect error_in(start + "10 per 2") == "3: expected `from`, but found `10 per 2`"
+  expect error_in(start + "from 1 per 2\n  modifier from 1 per 2")
+    == "4: A already has a `modifier`"
+}
+
+test "a stat's rules are refused under anything else" {
+  heading = each("levels", "class C", "skill S", "talent T", "all talent", "bonus luck stacks")
+  rule = "modifier from 10 per 2"
+  expect error_in("talent Other\n{heading}\n  {rule}").starts_with("4: ")
 }
 
 test "no number can depend on itself" {

@@ -7,7 +7,12 @@ pub data Breakdown { total: Int, counted: List<Part>, outdone: List<Outdone> }
 
 pub data Part { amount: Int, origin: Origin }
 
-pub type Origin = base | ranks | stat(NumberId) | bonus(Grant)
+pub type Origin =
+  | base
+  | ranks
+  | stat(NumberId)
+  | modifier(NumberId, Int)  // of a stat with that total
+  | bonus(Grant)
 
 pub data Grant { source: AbilityId, type_name: Text?, each: Int, times: Int }
 
@@ -43,11 +48,18 @@ spec fn own_worth(rules: Ruleset, ranks: Ranks, id: NumberId) -> Int {
   number.base + own_ranks + number.pools.list.sum(pool => pool_worth(pool, ranks))
 }
 
+// What a stat is worth to a number that adds it: its modifier if it has one, or else its total.
+spec fn added_worth(rules: Ruleset, ranks: Ranks, id: NumberId) -> Int {
+  stat = rules.numbers.get(Int(id)) else return 0
+  modifier = stat.modifier else return own_worth(rules, ranks, id)
+  (own_worth(rules, ranks, id) - modifier.from).floor_div(modifier.per)
+}
+
 // What a number should come to: its base, its ranks, the stats that it adds, every bonus that
 // stacks, and the largest bonus of each type that doesn't.
 pub spec fn due_total(rules: Ruleset, ranks: Ranks, id: NumberId) -> Int {
   number = rules.numbers.get(Int(id)) else return 0
-  own_worth(rules, ranks, id) + number.adds.sum(added => own_worth(rules, ranks, added))
+  own_worth(rules, ranks, id) + number.adds.sum(added => added_worth(rules, ranks, added))
 }
 
 spec fn sum_of_parts(parts: [Part]) -> Int { parts.sum(part => part.amount) }
@@ -101,12 +113,22 @@ fn own_total(rules: Ruleset, ranks: Ranks, id: NumberId) -> Int {
   number.base + skill_ranks(number, ranks) + number.pools.list.sum(pool => pool_total(pool, ranks))
 }
 
+// The part that a stat gives to a number that adds it.
+fn added_part(rules: Ruleset, ranks: Ranks, id: NumberId) -> Part {
+  claim result.amount == added_worth(rules, ranks, id) and result.origin is not :bonus(_)
+
+  stat_total = own_total(rules, ranks, id)
+  modifier = rules.numbers[id].modifier else return Part { amount: stat_total, origin: :stat(id) }
+  Part { amount: modifier.of(stat_total), origin: :modifier(id, stat_total) }
+}
+
 // No total is stored anywhere, so a bonus that was outdone counts again as soon as it's the
 // largest.
 pub fn total(rules: Ruleset, ranks: Ranks, id: NumberId) -> Int {
   claim result == due_total(rules, ranks, id)
 
-  own_total(rules, ranks, id) + rules.numbers[id].adds.sum(added => own_total(rules, ranks, added))
+  own_total(rules, ranks, id)
+    + rules.numbers[id].adds.sum(added => added_part(rules, ranks, added).amount)
 }
 
 pub fn explain(rules: Ruleset, ranks: Ranks, id: NumberId) -> Breakdown {
@@ -123,10 +145,10 @@ pub fn explain(rules: Ruleset, ranks: Ranks, id: NumberId) -> Breakdown {
   spec after_ranks = sum_of_parts(counted)
   for at, added in number.adds {
     invariant sum_of_parts(counted)
-      == after_ranks + number.adds[..at].sum(each => own_worth(rules, ranks, each))
+      == after_ranks + number.adds[..at].sum(each => added_worth(rules, ranks, each))
     invariant every part in counted { part.origin is not :bonus(_) }
 
-    add_part(edit counted, Part { amount: own_total(rules, ranks, added), origin: :stat(added) })
+    add_part(edit counted, added_part(rules, ranks, added))
   }
 
   spec after_stats = sum_of_parts(counted)

@@ -149,9 +149,9 @@ fn totals(rules: Ruleset, current: Sheet) -> Text {
   for id: NumberId, number in rules.numbers {
     breakdown = numbers.explain(rules, current.active, id)
     text.add("  {unicode.pad_end(number.name, width)}  {wording.sum(rules, breakdown)}\n")
-    for line in wording.not_counted(rules, breakdown) {
-      text.add("  {" ".repeat(width)}    {line}\n")
-    }
+    var notes = wording.not_counted(rules, breakdown)
+    if number.modifier is some(rule) { notes.insert(0, wording.modifier(rule, breakdown.total)) }
+    for line in notes { text.add("  {" ".repeat(width)}    {line}\n") }
   }
 
   text + "\n"

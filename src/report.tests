@@ -26,8 +26,10 @@ fn entries_in(text: Str) -> List<Entry> {
 
 // Also checks that the number is the sum of the parts that are printed for it.
 fn with_sorted_parts(line: Str) -> Text {
+  if line.starts_with("modifier ") { return line }
   (start, some(rest)) = line.cut_text(" = ") else return line
-  parts = rest.split_text(" + ").list().sorted()
+  expect not rest.contains("+ -")
+  parts = rest.replace(" - ", " + -").split_text(" + ").list().sorted()
   expect start.ends_with(" {parts.sum(part => leading_number(part))}")
   "{start} = {parts.join(" + ")}"
 }
@@ -60,6 +62,8 @@ test "the model's games often strand abilities, and reach each rare case" {
   var printed = ""
   for seed in 0..1000 { printed.add(compare_with_model(seed)) }
   expect printed.count("VIOLATION: giving up") >= 300
+  lowered = printed.lines().filter(line => line.contains("before the trade it was"))
+  expect lowered.count(line => line.contains("(modifier of ")) >= 20
   rare_cases: List<Text> = [
     "suspends S",
     "suspends C",
@@ -75,6 +79,9 @@ test "the model's games often strand abilities, and reach each rare case" {
     "can't advance to level",
     "already spent",
     "not counted",
+    " = -1 N0 (modifier of ",
+    " - 1 N0 (modifier of ",
+    " = (-1 - ",
     "\nLEGAL",
   ]
 

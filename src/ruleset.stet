@@ -47,6 +47,17 @@ pub data Number {
   skill: AbilityId? = none,   // whose ranks count toward it
   adds: List<NumberId> = [],  // stats that add none themselves
   pools: Pools = Pools {},
+  modifier: Modifier? = none,  // which is added to other numbers in place of the total
+}
+
+// (total - from) / per, rounded down. It never falls as the total rises, which retraining relies
+// on.
+pub data Modifier { from: Amount, per: Positive }
+
+pub fn Modifier.of(self, total: Int) -> Int {
+  claim result * @per <= total - @from < (result + 1) * @per
+
+  (total - @from).floor_div(@per)
 }
 
 // The bonuses to one number, by their type.

@@ -4,7 +4,7 @@ import ./events {
 }
 import ./numbers { Breakdown, Part }
 import ./prerequisites { Gain }
-import ./ruleset { AbilityId, Ruleset, Slot }
+import ./ruleset { AbilityId, Modifier, Ruleset, Slot }
 
 fn name_of(rules: Ruleset, ability: AbilityId) -> Str { rules.abilities[ability].name }
 
@@ -15,10 +15,20 @@ pub fn gain(rules: Ruleset, gained: Gain) -> Text {
   "{ability.name} {gained.rank}"
 }
 
-// As in "13 = 10 base + 2 Grace + 1 Hide (armor)".
+// As in "10 = 10 base - 1 Grace (modifier of 9) + 1 Hide (armor)".
 pub fn sum(rules: Ruleset, breakdown: Breakdown) -> Text {
-  if breakdown.counted.is_empty() { return "{breakdown.total}" }
-  "{breakdown.total} = {breakdown.counted.map(each => part(rules, each)).join(" + ")}"
+  first = breakdown.counted.first() else return "{breakdown.total}"
+  var text = "{breakdown.total} = {part(rules, first)}"
+  for later in breakdown.counted[1..] {
+    sign = if later.amount < 0 { "-" } else { "+" }
+    text.add(" {sign} {part(rules, Part { ..later, amount: later.amount.abs() })}")
+  }
+
+  text
+}
+
+pub fn modifier(rule: Modifier, total: Int) -> Text {
+  "modifier {rule.of(total)} = ({total} - {rule.from}) / {rule.per}, rounded down"
 }
 
 pub fn part(rules: Ruleset, shown: Part) -> Text {
@@ -26,6 +36,7 @@ pub fn part(rules: Ruleset, shown: Part) -> Text {
     :base => "{shown.amount} base"
     :ranks => shown.amount.with_noun("rank", "ranks")
     :stat(id) => "{shown.amount} {rules.numbers[id].name}"
+    :modifier(id, total) => "{shown.amount} {rules.numbers[id].name} (modifier of {total})"
     :bonus(grant) => {
       var notes = List<Text>()
       if grant.type_name is some(type_name) { notes.push(type_name) }
