@@ -1,14 +1,16 @@
 // What the replay finds. An event holds the facts as they stood then, so that no later gain can
 // change how it's explained.
-import ./history { Pick, Trade }
+import ./history { Pick, Score, Trade }
 import ./numbers { Breakdown }
 import ./prerequisites { Gain }
 import ./ruleset { AbilityId, Need, NumberId, Ruleset, Slot }
 import ./sheet { Sheet }
+import ./source { Amount }
 
 pub data Event { line: Int, outcome: Outcome }
 
 pub type Outcome =
+  | started(NumberId, Amount)
   | gained(Gain, Slot?)
   | traded(Gain, Gain)  // the first for the second
   | refused(Attempt, List<Reason>)
@@ -51,7 +53,7 @@ pub spec fn Outcome.is_true_loss(self, rules: Ruleset, before: Sheet, after: She
   }
 }
 
-pub type Attempt = level(Int) | class(Text) | pick(Pick) | retrain(Trade)
+pub type Attempt = start(Score) | level(Int) | class(Text) | pick(Pick) | retrain(Trade)
 
 pub type Reason =
   | unknown(Text)
@@ -66,6 +68,10 @@ pub type Reason =
   | suspended(AbilityId)
   | conflict(AbilityId, AbilityId)
   | unmet(Gain, List<Lack>)  // one lack for each option of the prerequisite
+  | no_stat(Text)
+  | not_chosen(NumberId)
+  | already_started(NumberId, Amount)
+  | out_of_range(NumberId, Amount)  // with its highest score
 
 pub data Shortage { slot: Slot, allowed: Int, was_class_refused: Bool }
 
@@ -79,6 +85,7 @@ pub data TotalLack { number: NumberId, least: Int, now: Breakdown, before: Break
 pub fn Event.is_violation(self) -> Bool {
   match @outcome {
     :refused(_, _) | :stranded(_) => true
+    :started(_, _) => false
     :gained(_, _) | :traded(_, _) | :weakened(_) | :restored(_) | :unspent(_, _) => false
   }
 }

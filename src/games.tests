@@ -25,7 +25,7 @@ pub type Rule =
 pub data RuleLine { number: Int, owners: List<Int>, rule: Rule }
 
 // `modifier` has the numbers after `from` and `per`.
-pub data Stat { name: Text, base: Int, modifier: (Int, Int)? = none }
+pub data Stat { name: Text, base: Int, highest: Int? = none, modifier: (Int, Int)? = none }
 
 // `rules` lists each rule with each ability that it applies to, in the order of the text.
 pub data Game {
@@ -182,6 +182,12 @@ fn Game.add(edit self, heading: Str, owners: [Int], rules: [Rule]) {
 fn Game.add_stat(edit self, edit rng: random.Rng, name: Str) {
   var stat = Stat { name, base: rng.below(2) }, rules = List<Text>()
   if name == "N1" { rules.push("adds N0") }
+  if rng.below(2) == 0 {
+    highest = stat.base + 1 + rng.below(3)
+    stat.highest = highest
+    rules.push("starts up to {highest}")
+  }
+
   if rng.below(2) == 0 {
     (from, per) = (rng.below(5), 1 + rng.below(3))
     stat.modifier = (from, per)

@@ -1,8 +1,11 @@
 // A character's history as the player wrote it. Names aren't looked up here, since picking
 // something that the ruleset lacks is a violation, and the replay goes on after it.
-import ./source { Line, SyntaxError }
+import ./source { Amount, Line, SyntaxError }
 
-pub data History { name: Text, levels: List<Level> }
+pub data History { name: Text, scores: List<Score>, levels: List<Level> }
+
+// What the player gives a stat to start with.
+pub data Score { line: Int, stat: Text, value: Amount }
 
 pub data Level { line: Int, class: Text, choices: List<Choice> }
 
@@ -24,12 +27,15 @@ pub fn parse(text: Str) -> History {
   name = heading.rest()
   if name.is_empty() { fail heading.expected("the character's name") }
 
-  var levels = List<Level>()
+  var scores = List<Score>(), levels = List<Level>()
   for edit line in lines {
     if line.eat("level") {
       levels.push(parse_level(edit line, levels.size + 1))
+    } else if levels.is_empty() and line.eat("start") {
+      scores.push(parse_score(edit line))
+      while line.eat_symbol(",") { scores.push(parse_score(edit line)) }
     } else {
-      edit level = levels.last() else fail line.expected("`level 1`")
+      edit level = levels.last() else fail line.expected("`level 1` or `start`")
       level.choices.append(parse_choices(edit line))
     }
 
@@ -37,7 +43,12 @@ pub fn parse(text: Str) -> History {
   }
 
   if levels.is_empty() { fail heading.error("expected `level 1` after this line") }
-  History { name, levels }
+  History { name, scores, levels }
+}
+
+fn parse_score(edit line: Line) -> Score {
+  stat = line.name("a stat")
+  Score { line: line.number, stat, value: line.amount() }
 }
 
 fn parse_level(edit line: Line, due: Int) -> Level {

@@ -21,6 +21,15 @@ test "a history keeps its choices in the order they were written" {
   ]
 }
 
+test "scores are kept in the order they were written" {
+  history = parse("character A\nstart Might 15, Grace 0\n  START might 1000000\nlevel 1 W")
+  expect history.scores == [
+    Score { line: 2, stat: "Might", value: 15 },
+    Score { line: 2, stat: "Grace", value: 0 },
+    Score { line: 3, stat: "might", value: 1_000_000 },
+  ]
+}
+
 fn error_in(text: Str) -> Text {
   _ = parse(text) catch e { return "{e.line}: {e.message}" }
   "no error"
@@ -31,7 +40,8 @@ test "a history that can't be understood is refused, with its line" {
   expect error_in("game X") == "1: expected `character`, but found `game X`"
   expect error_in("character") == "1: expected the character's name"
   expect error_in("character A") == "1: expected `level 1` after this line"
-  expect error_in("character A\npick a: B") == "2: expected `level 1`, but found `pick a: B`"
+  expect error_in("character A\npick a: B")
+    == "2: expected `level 1` or `start`, but found `pick a: B`"
   expect error_in("character A\nlevel 1") == "2: expected a class"
 
   start = "character A\nlevel 1 W\n"
@@ -41,4 +51,18 @@ test "a history that can't be understood is refused, with its line" {
   expect error_in(start + "pick a: B C") == "3: expected the end of the line, but found `C`"
   expect error_in(start + "retrain B C") == "3: expected `to`, but found `C`"
   expect error_in(start + "buy B") == "3: expected `level`, `pick` or `retrain`, but found `buy B`"
+}
+
+test "a start line that can't be understood is refused" {
+  start = "character A\nstart"
+  no_number = "2: expected a number from 0 to 1000000"
+  expect error_in(start) == "2: expected a stat"
+  expect error_in(start + " B") == no_number
+  expect error_in(start + " B -1") == "{no_number}, but found `-1`"
+  expect error_in(start + " B 1000001") == "{no_number}, but found `1000001`"
+  expect error_in(start + " B 1,") == "2: expected a stat"
+  expect error_in(start + " B 1 C 2") == "2: expected the end of the line, but found `C 2`"
+  expect error_in(start + " B 1") == "1: expected `level 1` after this line"
+  expect error_in("character A\nlevel 1 W\nstart B 1")
+    == "3: expected `level`, `pick` or `retrain`, but found `start B 1`"
 }

@@ -8,6 +8,7 @@ import ./replay
 import ./report
 import ./ruleset { Ruleset }
 import ./source { SyntaxError }
+import ./start { Start }
 
 // Replays a character's history under a ruleset, and explains every violation and every number.
 // Exits with 0 if the character is legal, 1 if it isn't, and 2 if a file can't be understood.
@@ -31,10 +32,11 @@ fn load<T: Owned>(file: cli.File, parse: fn(Str) -> T fails SyntaxError) -> T {
 }
 
 // Returns whether the character is legal.
-fn print_audit(rules: Ruleset, character_history: History, is_summary: Bool) -> Bool {
+fn print_audit(take rules: Ruleset, character_history: History, is_summary: Bool) -> Bool {
+  spec judged = Start(old rules, character_history)
   claim if succeeds {
-    replay.history_story(rules, character_history.levels) is some(story)
-      and result == story.is_legal
+    replay.history_story(judged.rules, character_history.levels) is some(story)
+      and result == (not judged.log.any(event => event.is_violation()) and story.is_legal)
   }
 
   // The verdict that's printed is the one that's returned.
@@ -45,11 +47,13 @@ fn print_audit(rules: Ruleset, character_history: History, is_summary: Bool) -> 
       and printed == text.bytes
   }
 
-  findings = report.audit(rules, character_history, (character, log) => {
-    if not is_summary { io.write_stdout(report.level(rules, character, log)) }
+  opening = Start(rules, character_history)
+  if not is_summary { io.write_stdout(report.start_section(opening)) }
+  findings = report.audit(opening, character_history, (character, log) => {
+    if not is_summary { io.write_stdout(report.level(opening.rules, character, log)) }
   })
 
-  io.write_stdout(report.verdict(rules, character_history, findings))
+  io.write_stdout(report.verdict(opening.rules, character_history, findings))
   report.count_violations(findings) == 0
 }
 

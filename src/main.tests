@@ -505,6 +505,98 @@ test "a modifier is added in place of a total, and rounds down below 0" with sce
   check_audit(game, ann, CommandResult { exit_code: 1, stdout: expected })
 }
 
+test "nothing holds itself up through the modifier of a rolled score" with scenarios {
+  game = """
+    game Rolled
+    bonus vigor largest
+    stat Might base 3
+      modifier from 10 per 2
+      starts up to 18
+    stat Attack
+      adds Might
+    levels
+      at 1: allows 5 talent
+      from 2: allows 1 retraining
+    class Warden
+    talent Belt
+      gives +1 vigor to Might
+    talent Grip
+      gives +4 vigor to Might
+    talent Cleave
+      needs Attack >= 2
+    talent Fury
+      needs Attack >= 3
+      gives +2 to Might
+    talent Whirl
+      needs Fury
+    talent Calm
+    """
+  ann = """
+    character Ann
+    start Might 13
+    level 1 Warden
+      pick talent: Belt, Grip, Cleave, Fury, Whirl
+    level 2 Warden
+      retrain Grip to Calm
+    """
+  expected = """
+    Start
+      line 2: started Might at 13
+
+    Level 1
+      line 3: advanced to Warden 1
+      line 4: picked Belt (talent pick)
+      line 4: picked Grip (talent pick)
+      line 4: picked Cleave (talent pick)
+      line 4: picked Fury (talent pick)
+      line 4: picked Whirl (talent pick)
+
+      Classes:   Warden 1
+      Skills:    none
+      Talents:   Belt, Grip, Cleave, Fury, Whirl
+
+      Might   19 = 13 start + 4 Grip (vigor) + 2 Fury
+                modifier 4 = (19 - 10) / 2, rounded down
+                not counted: 1 Belt (vigor), which doesn't stack with Grip
+      Attack  4 = 4 Might (modifier of 19)
+
+    Level 2
+      line 5: advanced to Warden 2
+      line 6: retrained Grip to Calm
+      line 6: VIOLATION: giving up Grip suspends Fury
+          Fury needs Attack >= 3
+            Attack is 2 = 2 Might (modifier of 14)
+            before the trade it was 4 = 4 Might (modifier of 19)
+      line 6: VIOLATION: giving up Grip suspends Whirl
+          Whirl needs Fury
+            Fury is suspended
+
+      Classes:   Warden 2
+      Skills:    none
+      Talents:   Belt, Cleave, Calm
+      Suspended: Fury, Whirl
+          Fury needs Attack >= 3
+            Attack is 2 = 2 Might (modifier of 14)
+          Whirl needs Fury
+            Fury is suspended
+
+      Might   14 = 13 start + 1 Belt (vigor)
+                modifier 2 = (14 - 10) / 2, rounded down
+      Attack  2 = 2 Might (modifier of 14)
+
+    ILLEGAL: Ann has 2 violations of the rules of Rolled.
+      level 2, line 6: giving up Grip suspends Fury
+          Fury needs Attack >= 3
+            Attack is 2 = 2 Might (modifier of 14)
+            before the trade it was 4 = 4 Might (modifier of 19)
+      level 2, line 6: giving up Grip suspends Whirl
+          Whirl needs Fury
+            Fury is suspended
+
+    """
+  check_audit(game, ann, CommandResult { exit_code: 1, stdout: expected })
+}
+
 test "a reader that goes away ends the tool with 141" with scenarios {
   with_tool(() => {
     process = start_command("rules mira")
@@ -514,11 +606,12 @@ test "a reader that goes away ends the tool with 141" with scenarios {
 }
 
 fn full_report(ruleset_text: Str, history_text: Str) -> Text {
-  rules = notation.parse(ruleset_text)
   character_history = history.parse(history_text)
-  var text = ""
+  opening = Start(notation.parse(ruleset_text), character_history)
+  rules = opening.rules
+  var text = report.start_section(opening)
   findings = report.audit(
-    rules,
+    opening,
     character_history,
     (character, log) => text.add(report.level(rules, character, log)),
   )

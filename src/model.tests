@@ -7,6 +7,7 @@ pub data Held { ability: Int, rank: Int, group: Text }
 
 pub data Model {
   game: Game,
+  scores: Map<Text, Int> = Map(),  // those that were accepted
   level: Int = 0,
   held: List<Held> = [],
   allowed: Map<Text, Int> = Map(),  // this level's picks by their group, and its retrainings
@@ -69,7 +70,12 @@ fn Model.sum(self, working: [Held], number: Str) -> Sum {
   ranks = working.count(each => names[each.ability] == number)
   var terms = List<Term>(), left_out = List<Text>(), largest = Map<Text, Received>()
   terms.push(Term { amount: ranks, label: if ranks == 1 { "rank" } else { "ranks" } })
-  if @game.stat(number) is some(stat) { terms.push(Term { amount: stat.base, label: "base" }) }
+  if @scores.get(number) is some(score) {
+    terms.push(Term { amount: score, label: "start" })
+  } else if @game.stat(number) is some(stat) {
+    terms.push(Term { amount: stat.base, label: "base" })
+  }
+
   if number == "N1" or number == "S3" { terms.push(@added_term(working, "N0")) }
 
   // The sort is stable, so in a tie the first in the ruleset wins.
@@ -193,7 +199,8 @@ fn Model.note_loss(edit self, headline: Str, details: [Text]) {
 }
 
 fn Model.summarize(edit self, headline: Str, details: [Text]) {
-  @summary.add("  level {@level}, line {@history.size}: {headline}\n{indented(details)}")
+  stage: Text = if @level == 0 { "start" } else { "level {@level}" }
+  @summary.add("  {stage}, line {@history.size}: {headline}\n{indented(details)}")
 }
 
 fn Model.suspended(self) -> List<Held> {
@@ -207,6 +214,32 @@ fn Model.say_restored(edit self, suspended: [Held]) {
     if working.has(each) {
       @say("{@title(each.ability, each.rank)} has its prerequisites again, and is back in effect")
     }
+  }
+}
+
+// Every reason against a score, in README.md's order.
+fn Model.score_objections(self, name: Str, score: Int) -> List<Text> {
+  stat = @game.stat(name) else return ["no stat is named {name}"]
+  highest = stat.highest else return ["{name} isn't chosen at the start"]
+  var found = List<Text>()
+  if @scores.get(name) is some(earlier) { found.push("{name} was already started at {earlier}") }
+  if score < stat.base or score > highest {
+    found.push("{name} starts from {stat.base} to {highest}")
+  }
+
+  found
+}
+
+fn Model.start(edit self, scores: [(Text, Int)]) {
+  @history.push("start {scores.map(((name, score)) => "{name} {score}").join(", ")}")
+  for (name, score) in scores {
+    if @score_objections(name, score).first() is some(first) {
+      @accuse("can't start {name} at {score}", [first])
+      continue
+    }
+
+    @scores[name] = score
+    @say("started {name} at {score}")
   }
 }
 
@@ -284,7 +317,7 @@ fn Model.retrain(edit self, given_up: Int, replacement: Int) {
 
   position = @held.find_last_where(each => each.ability == given_up)
     else return @accuse("can't {trade}", objections + ["the character doesn't have {name}"])
-  var after = Model { game: @game, held: @held }
+  var after = Model { game: @game, scores: @scores, held: @held }
   removed = after.held.remove(position)
   wanted = after.next_rank(replacement, removed.group)
   objections += after.objections(wanted)
@@ -456,6 +489,20 @@ fn Model.random_sacrifice(self, edit rng: random.Rng) -> Held {
   rng.choice(picks + [anything]) else panic("there's at least one")
 }
 
+// Usually a stat, and a score that's in its range or just outside it.
+fn random_score(edit rng: random.Rng) -> (Text, Int) {
+  choices: List<Text> = ["N0", "N0", "N0", "N0", "N1", "N1", "N1", "S3", "T5", "N9"]
+  (choices[rng.below(choices.size)], rng.below(5))
+}
+
+fn Model.play_start(edit self, edit rng: random.Rng) {
+  line_count = if rng.below(3) == 0 { 0 } else { 1 + rng.below(3) }
+  if line_count > 0 { @report.add("Start\n") }
+  for _ in 0..line_count {
+    @start(List.filled_by(1 + rng.below(3), _ => random_score(edit rng)))
+  }
+}
+
 fn Model.play_level(edit self, edit rng: random.Rng) {
   @begin_level(if rng.below(20) == 0 { rng.below(names.size) } else { 1 + rng.below(2) })
   first_line = @history.size
@@ -477,6 +524,7 @@ fn Model.play_level(edit self, edit rng: random.Rng) {
 pub fn random_play(seed: Int) -> Model {
   var rng = random.new(seed)
   var model = Model { game: games.random_game(edit rng) }
+  model.play_start(edit rng)
   for _ in 0..1 + rng.below(12) { model.play_level(edit rng) }
   model
 }

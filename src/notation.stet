@@ -16,9 +16,8 @@ const declared_kinds: List<Kind> = [:class, :skill, :talent]
 type Builder {
   rules: Ruleset,
   members: Map<Text, List<AbilityId>> = Map(),
-  group_lines: Map<Text, Int> = Map(),  // where each is first listed, unless it's built in
-  named_groups: Set<Text> = Set(),      // by an `allows` or an `all`
-  number_ids: Map<Text, NumberId> = Map(),
+  group_lines: Map<Text, Int> = Map(),   // where each is first listed, unless it's built in
+  named_groups: Set<Text> = Set(),       // by an `allows` or an `all`
   bonus_types: Map<Text, Pool> = Map(),  // an empty pool of each
   added_stats: Set<NumberId> = Set(),
 }
@@ -111,7 +110,7 @@ fn Builder.declare(edit self, edit line: Line, kind: Kind) -> AbilityId {
 fn Builder.add_number(edit self, number: Number) -> NumberId {
   @rules.numbers.push(number)
   id = NumberId.at(@rules.numbers, @rules.numbers.size - 1)
-  @number_ids[source.key(number.name)] = id
+  @rules.number_ids[source.key(number.name)] = id
   id
 }
 
@@ -125,7 +124,7 @@ fn Builder.add_ability(edit self, line: Line, ability: Ability) -> AbilityId {
 }
 
 fn Builder.check_is_new(self, line: Line, name: Str) {
-  if @rules.find(name) is not none or @number_ids.has(source.key(name)) {
+  if @rules.find(name) is not none or @rules.number_ids.has(source.key(name)) {
     fail line.error("the name {name} is already taken")
   }
 }
@@ -135,7 +134,7 @@ fn Builder.ability_named(self, line: Line, name: Str) -> AbilityId {
 }
 
 fn Builder.number_named(self, line: Line, name: Str) -> NumberId {
-  @number_ids.get(source.key(name)) else fail line.error("no stat or skill is named {name}")
+  @rules.number_ids.get(source.key(name)) else fail line.error("no stat or skill is named {name}")
 }
 
 fn Builder.members_of(self, line: Line, group: Str) -> List<AbilityId> {
@@ -179,8 +178,22 @@ fn Builder.read_for(edit self, subject: Subject, line: Line) {
 
 fn Builder.read_stat_rule(edit self, id: NumberId, edit line: Line) {
   if line.eat("adds") { return @read_adds(id, edit line) }
-  if line.eat("modifier") { return read_modifier(edit @rules.numbers[id], edit line) }
-  fail line.expected("`adds` or `modifier`")
+  edit stat = @rules.numbers[id]
+  if line.eat("starts") { return read_starts(edit stat, edit line) }
+  if line.eat("modifier") { return read_modifier(edit stat, edit line) }
+  fail line.expected("`adds`, `starts` or `modifier`")
+}
+
+fn read_starts(edit stat: Number, edit line: Line) {
+  if stat.highest_start is not none { fail line.error("{stat.name} already has a `starts`") }
+  line.keyword("up")
+  line.keyword("to")
+  highest = line.amount()
+  if highest <= stat.base {
+    fail line.error("`starts` has to go above the base of {stat.base}")
+  }
+
+  stat.highest_start = highest
 }
 
 fn read_modifier(edit stat: Number, edit line: Line) {
@@ -257,7 +270,7 @@ fn Builder.read_test(self, edit line: Line) -> Test {
     return :total(@number_named(line, name), line.positive())
   }
 
-  if @rules.find(name) is none and @number_ids.has(source.key(name)) {
+  if @rules.find(name) is none and @rules.number_ids.has(source.key(name)) {
     fail line.expected("`>=` after the stat {name}")
   }
 

@@ -59,7 +59,8 @@ test "a mistake in a stat or a bonus is refused" {
   expect error_in("stat A\nskill A") == "3: the name A is already taken"
   expect error_in("bonus luck") == "2: expected `stacks` or `largest`"
   expect error_in("bonus luck stacks\nbonus Luck largest") == "3: the name Luck is already taken"
-  expect error_in("stat A\n  max 3") == "3: expected `adds` or `modifier`, but found `max 3`"
+  expect error_in("stat A\n  max 3")
+    == "3: expected `adds`, `starts` or `modifier`, but found `max 3`"
 
   start = "stat A\ntalent T\n  "
   expect error_in(start + "gives -1 to A") == "4: expected `+`, but found `-1 to A`"
@@ -80,9 +81,17 @@ test "a mistake in a modifier is refused" {
     == "4: A already has a `modifier`"
 }
 
+test "a mistake in a `starts` is refused" {
+  start = "stat A base 8\n  starts "
+  expect error_in(start + "up to 9") == "no error"
+  expect error_in(start + "up to {each(0, 7, 8)}") == "3: `starts` has to go above the base of 8"
+  expect error_in(start + "at 9") == "3: expected `up`, but found `at 9`"
+  expect error_in(start + "up to 9\n  starts up to 9") == "4: A already has a `starts`"
+}
+
 test "a stat's rules are refused under anything else" {
   heading = each("levels", "class C", "skill S", "talent T", "all talent", "bonus luck stacks")
-  rule = "modifier from 10 per 2"
+  rule = each("starts up to 3", "modifier from 10 per 2")
   expect error_in("talent Other\n{heading}\n  {rule}").starts_with("4: ")
 }
 

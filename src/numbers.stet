@@ -9,6 +9,7 @@ pub data Part { amount: Int, origin: Origin }
 
 pub type Origin =
   | base
+  | start
   | ranks
   | stat(NumberId)
   | modifier(NumberId, Int)  // of a stat with that total
@@ -45,7 +46,8 @@ spec fn pool_worth(pool: Pool, ranks: Ranks) -> Int {
 spec fn own_worth(rules: Ruleset, ranks: Ranks, id: NumberId) -> Int {
   number = rules.numbers.get(Int(id)) else return 0
   own_ranks = if number.skill is some(skill) { ranks.of(skill) } else { 0 }
-  number.base + own_ranks + number.pools.list.sum(pool => pool_worth(pool, ranks))
+  first = rules.scores.get(id) else number.base
+  first + own_ranks + number.pools.list.sum(pool => pool_worth(pool, ranks))
 }
 
 // What a stat is worth to a number that adds it: its modifier if it has one, or else its total.
@@ -55,8 +57,8 @@ spec fn added_worth(rules: Ruleset, ranks: Ranks, id: NumberId) -> Int {
   (own_worth(rules, ranks, id) - modifier.from).floor_div(modifier.per)
 }
 
-// What a number should come to: its base, its ranks, the stats that it adds, every bonus that
-// stacks, and the largest bonus of each type that doesn't.
+// What a number should come to: its starting score or else its base, its ranks, the stats that it
+// adds, every bonus that stacks, and the largest bonus of each type that doesn't.
 pub spec fn due_total(rules: Ruleset, ranks: Ranks, id: NumberId) -> Int {
   number = rules.numbers.get(Int(id)) else return 0
   own_worth(rules, ranks, id) + number.adds.sum(added => added_worth(rules, ranks, added))
@@ -101,6 +103,11 @@ fn pool_total(pool: Pool, ranks: Ranks) -> Int {
   sum
 }
 
+fn first_part(rules: Ruleset, id: NumberId) -> Part {
+  score = rules.scores.get(id) else return Part { amount: rules.numbers[id].base, origin: :base }
+  Part { amount: score, origin: :start }
+}
+
 fn skill_ranks(number: Number, ranks: Ranks) -> Size {
   if number.skill is some(skill) { ranks.of(skill) } else { 0 }
 }
@@ -110,7 +117,9 @@ fn own_total(rules: Ruleset, ranks: Ranks, id: NumberId) -> Int {
   claim result == own_worth(rules, ranks, id)
 
   number = rules.numbers[id]
-  number.base + skill_ranks(number, ranks) + number.pools.list.sum(pool => pool_total(pool, ranks))
+  first_part(rules, id).amount
+    + skill_ranks(number, ranks)
+    + number.pools.list.sum(pool => pool_total(pool, ranks))
 }
 
 // The part that a stat gives to a number that adds it.
@@ -140,7 +149,7 @@ pub fn explain(rules: Ruleset, ranks: Ranks, id: NumberId) -> Breakdown {
 
   number = rules.numbers[id]
   var counted = List<Part>(), outdone = List<Outdone>()
-  add_part(edit counted, Part { amount: number.base, origin: :base })
+  add_part(edit counted, first_part(rules, id))
   add_part(edit counted, Part { amount: skill_ranks(number, ranks), origin: :ranks })
   spec after_ranks = sum_of_parts(counted)
   for at, added in number.adds {

@@ -7,10 +7,11 @@ import ./prerequisites { Gain }
 import ./replay { Character }
 import ./ruleset { AbilityId, Kind, NumberId, Ruleset }
 import ./sheet { Sheet }
+import ./start { Start }
 import ./wording
 
-// A violation, or a note on a lost prerequisite.
-pub data Finding { level: Int, event: Event }
+// A violation, or a note on a lost prerequisite. One at the start has no level.
+pub data Finding { level: Int?, event: Event }
 
 pub fn count_violations(findings: [Finding]) -> Int {
   findings.count(finding => finding.event.is_violation())
@@ -18,19 +19,22 @@ pub fn count_violations(findings: [Finding]) -> Int {
 
 // Calls `on_level` after each level, so that a long report needn't be held in memory.
 pub fn audit<E>(
-  rules: Ruleset,
+  opening: Start,
   history: History,
   on_level: fn(Character, [Event]) fails E,
 ) -> List<Finding> {
   // It returns every finding of the whole history, in order, and nothing else.
   claim if succeeds {
-    replay.history_story(rules, history.levels) is some(story)
-      and result.map(each => each.event) == story.log.filter(event => event.is_finding())
-      and (count_violations(result) == 0) == story.is_legal
+    replay.history_story(opening.rules, history.levels) is some(story)
+      and result.map(each => each.event)
+        == opening.log.filter(event => event.is_finding())
+          + story.log.filter(event => event.is_finding())
+      and (count_violations(result) == 0)
+        == (not opening.log.any(event => event.is_violation()) and story.is_legal)
   }
 
   // The summary hides no event that tells of a lost prerequisite.
-  claim if succeeds and replay.history_story(rules, history.levels) is some(story) {
+  claim if succeeds and replay.history_story(opening.rules, history.levels) is some(story) {
     every event in story.log {
       every ability: AbilityId {
         if event.outcome.exposes(ability) { result.map(each => each.event).has(event) }
@@ -38,12 +42,15 @@ pub fn audit<E>(
     }
   }
 
-  var character = Character.new(), findings = List<Finding>()
+  rules = opening.rules
+  var character = Character.new(), findings = findings_in(opening.log, none)
   for at, level in history.levels {
     invariant character.is_sound(rules)
     invariant replay.history_story(rules, history.levels[..at]) is some(story)
       and identical(character, story.character)
-      and findings.map(each => each.event) == story.log.filter(event => event.is_finding())
+      and findings.map(each => each.event)
+        == opening.log.filter(event => event.is_finding())
+          + story.log.filter(event => event.is_finding())
 
     spec start = character
     log = character.advance(rules, level)
@@ -64,21 +71,32 @@ pub fn audit<E>(
   findings
 }
 
-fn findings_in(log: [Event], level_number: Int) -> List<Finding> {
+fn findings_in(log: [Event], level_number: Int?) -> List<Finding> {
   claim result.map(each => each.event) == log.filter(event => event.is_finding())
 
   log.filter(event => event.is_finding()).map(event => Finding { level: level_number, event })
 }
 
+// The section before level 1, which is empty if there's no need for one.
+pub fn start_section(opening: Start) -> Text {
+  if opening.log.is_empty() { return "" }
+  "Start\n{entries(opening.rules, opening.log)}\n"
+}
+
 pub fn level(rules: Ruleset, character: Character, log: [Event]) -> Text {
-  var text = "Level {character.level_count}\n"
+  text = "Level {character.level_count}\n{entries(rules, log)}"
+  "{text}\n{abilities(rules, character.sheet)}\n{totals(rules, character.sheet)}"
+}
+
+fn entries(rules: Ruleset, log: [Event]) -> Text {
+  var text = ""
   for event in log {
     if event.outcome is :gained(gain, _) and gain.ability == rules.level() { continue }
     label = if event.is_violation() { "VIOLATION: " } else { "" }
     text.add(entry(rules, "line {event.line}: {label}", event))
   }
 
-  "{text}\n{abilities(rules, character.sheet)}\n{totals(rules, character.sheet)}"
+  text
 }
 
 pub fn verdict(rules: Ruleset, history: History, findings: [Finding]) -> Text {
@@ -94,9 +112,8 @@ pub fn verdict(rules: Ruleset, history: History, findings: [Finding]) -> Text {
   var text = "ILLEGAL: {history.name} has {count} of the rules of {rules.game}.\n"
   for finding in findings {
     label = if finding.event.is_violation() { "" } else { "note: " }
-    text.add(
-      entry(rules, "level {finding.level}, line {finding.event.line}: {label}", finding.event)
-    )
+    stage: Text = if finding.level is some(number) { "level {number}" } else { "start" }
+    text.add(entry(rules, "{stage}, line {finding.event.line}: {label}", finding.event))
   }
 
   text

@@ -39,9 +39,11 @@ fn leading_number(text: Str) -> Int {
 }
 
 fn full_report(ruleset_text: Str, lines: [Text]) -> Text {
-  (rules, written) = (notation.parse(ruleset_text), history.parse(lines.join("\n")))
-  var text = ""
-  findings = audit(rules, written, (character, log) => text.add(level(rules, character, log)))
+  written = history.parse(lines.join("\n"))
+  opening = Start(notation.parse(ruleset_text), written)
+  rules = opening.rules
+  var text = start_section(opening)
+  findings = audit(opening, written, (character, log) => text.add(level(rules, character, log)))
   text + verdict(rules, written, findings)
 }
 
@@ -82,6 +84,11 @@ test "the model's games often strand abilities, and reach each rare case" {
     " = -1 N0 (modifier of ",
     " - 1 N0 (modifier of ",
     " = (-1 - ",
+    " start + ",
+    "no stat is named S3",
+    "isn't chosen at the start",
+    "was already started",
+    " starts from ",
     "\nLEGAL",
   ]
 
@@ -101,9 +108,11 @@ fn listed_violations(printed: Str) -> Text { printed.cut_text(" the rules of G.\
 test "adding to a history changes nothing that was said of its earlier lines" (seed: Int, cut: u8) {
   play = random_play(seed)
   whole = full_report(play.game.text, play.history)
-  start = full_report(play.game.text, play.history[..2 + Int(cut) % (play.history.size - 1)])
-  expect whole.starts_with(said_of_lines(start))
-  expect listed_violations(whole).starts_with(listed_violations(start))
+  level_1 = play.history.find_where(line => line.starts_with("level")) else panic("no level")
+  last = level_1 + Int(cut) % (play.history.size - level_1)
+  shorter = full_report(play.game.text, play.history[..last + 1])
+  expect whole.starts_with(said_of_lines(shorter))
+  expect listed_violations(whole).starts_with(listed_violations(shorter))
 }
 
 fn in_any_case(text: Str, edit rng: random.Rng) -> Text {

@@ -10,7 +10,11 @@ pub data Ruleset {
   abilities: List<Ability> = [],
   numbers: List<Number> = [],
   ability_ids: Map<Text, AbilityId> = Map(),  // by `source.key`
+  number_ids: Map<Text, NumberId> = Map(),    // by `source.key`
   group_names: Map<Text, Text> = Map(),       // how each group is spelled, by `source.key`
+
+  // One character's own scores, each in place of its stat's base. src/start.stet fills this in.
+  scores: Map<NumberId, Amount> = Map(),
 }
 
 pub type Kind = level | class | skill | talent
@@ -47,7 +51,8 @@ pub data Number {
   skill: AbilityId? = none,   // whose ranks count toward it
   adds: List<NumberId> = [],  // stats that add none themselves
   pools: Pools = Pools {},
-  modifier: Modifier? = none,  // which is added to other numbers in place of the total
+  highest_start: Amount? = none,  // if the player may choose a score, from the base up to this
+  modifier: Modifier? = none,     // which is added to other numbers in place of the total
 }
 
 // (total - from) / per, rounded down. It never falls as the total rises, which retraining relies
@@ -92,6 +97,12 @@ pub fn Pools.add(edit self, empty: Pool, bonus: Bonus) {
 }
 
 pub fn Ruleset.find(self, name: Str) -> AbilityId? { @ability_ids.get(source.key(name)) }
+
+// A skill isn't a stat.
+pub fn Ruleset.find_stat(self, name: Str) -> NumberId? {
+  id = try @number_ids.get(source.key(name))
+  if (try @numbers.get(Int(id))).skill is none { id } else { none }
+}
 
 pub fn Ruleset.level(self) -> AbilityId { AbilityId.at(@abilities, 0) }
 

@@ -4,9 +4,11 @@ import ./events {
 }
 import ./numbers { Breakdown, Part }
 import ./prerequisites { Gain }
-import ./ruleset { AbilityId, Modifier, Ruleset, Slot }
+import ./ruleset { AbilityId, Modifier, NumberId, Ruleset, Slot }
 
 fn name_of(rules: Ruleset, ability: AbilityId) -> Str { rules.abilities[ability].name }
+
+fn stat_name(rules: Ruleset, id: NumberId) -> Str { rules.numbers[id].name }
 
 // An ability that can only be taken once is shown without its rank.
 pub fn gain(rules: Ruleset, gained: Gain) -> Text {
@@ -34,9 +36,10 @@ pub fn modifier(rule: Modifier, total: Int) -> Text {
 pub fn part(rules: Ruleset, shown: Part) -> Text {
   match shown.origin {
     :base => "{shown.amount} base"
+    :start => "{shown.amount} start"
     :ranks => shown.amount.with_noun("rank", "ranks")
-    :stat(id) => "{shown.amount} {rules.numbers[id].name}"
-    :modifier(id, total) => "{shown.amount} {rules.numbers[id].name} (modifier of {total})"
+    :stat(id) => "{shown.amount} {stat_name(rules, id)}"
+    :modifier(id, total) => "{shown.amount} {stat_name(rules, id)} (modifier of {total})"
     :bonus(grant) => {
       var notes = List<Text>()
       if grant.type_name is some(type_name) { notes.push(type_name) }
@@ -50,6 +53,7 @@ pub fn part(rules: Ruleset, shown: Part) -> Text {
 // A headline, and then the lines that explain it.
 pub fn outcome(rules: Ruleset, happened: Outcome) -> List<Text> {
   match happened {
+    :started(id, score) => ["started {stat_name(rules, id)} at {score}"]
     :gained(gained, some(slot)) => ["picked {gain(rules, gained)} ({slot_name(rules, slot)})"]
     :gained(gained, none) => ["advanced to {gain(rules, gained)}"]
     :traded(given_up, gained) => ["retrained {gain(rules, given_up)} to {gain(rules, gained)}"]
@@ -91,6 +95,7 @@ fn refused(rules: Ruleset, attempt: Attempt, reasons: [Reason]) -> List<Text> {
 
 fn refusal(attempt: Attempt) -> Text {
   match attempt {
+    :start(score) => "can't start {score.stat} at {score.value}"
     :level(number) => "can't advance to level {number}"
     :class(name) => "can't take a level of {name}"
     :pick(pick) => "can't pick {pick.ability} ({pick.group} pick)"
@@ -133,6 +138,11 @@ fn reason(rules: Ruleset, attempt: Attempt, why: Reason) -> List<Text> {
     :suspended(id) => "{name_of(rules, id)} can't gain a rank while one is suspended"
     :conflict(id, other) => "{name_of(rules, id)} can't be combined with {name_of(rules, other)}"
     :unmet(wanted, lacks) => return unmet(rules, wanted, lacks)
+    :no_stat(name) => "no stat is named {name}"
+    :not_chosen(id) => "{stat_name(rules, id)} isn't chosen at the start"
+    :already_started(id, score) => "{stat_name(rules, id)} was already started at {score}"
+    :out_of_range(id, highest) =>
+      "{stat_name(rules, id)} starts from {rules.numbers[id].base} to {highest}"
   }
 
   [text]
