@@ -10,7 +10,8 @@ import ./source { Amount }
 pub data Event { line: Int, outcome: Outcome }
 
 pub type Outcome =
-  | started(NumberId, Amount)
+  | started(NumberId, Amount, Amount?)  // a score, and its price unless it was rolled
+  | unspent_points(Int)
   | gained(Gain, Slot?)
   | traded(Gain, Gain)  // the first for the second
   | refused(Attempt, List<Reason>)
@@ -72,6 +73,7 @@ pub type Reason =
   | not_chosen(NumberId)
   | already_started(NumberId, Amount)
   | out_of_range(NumberId, Amount)  // with its highest score
+  | too_costly(Amount, Int)         // the price, and the points that were left
 
 pub data Shortage { slot: Slot, allowed: Int, was_class_refused: Bool }
 
@@ -85,7 +87,7 @@ pub data TotalLack { number: NumberId, least: Int, now: Breakdown, before: Break
 pub fn Event.is_violation(self) -> Bool {
   match @outcome {
     :refused(_, _) | :stranded(_) => true
-    :started(_, _) => false
+    :started(_, _, _) | :unspent_points(_) => false
     :gained(_, _) | :traded(_, _) | :weakened(_) | :restored(_) | :unspent(_, _) => false
   }
 }

@@ -24,12 +24,20 @@ pub type Rule =
 
 pub data RuleLine { number: Int, owners: List<Int>, rule: Rule }
 
-// `modifier` has the numbers after `from` and `per`.
-pub data Stat { name: Text, base: Int, highest: Int? = none, modifier: (Int, Int)? = none }
+// `prices` has each score that can be bought, with the base. `modifier` has the numbers after
+// `from` and `per`.
+pub data Stat {
+  name: Text,
+  base: Int,
+  highest: Int? = none,
+  prices: Map<Int, Int> = Map(),
+  modifier: (Int, Int)? = none,
+}
 
 // `rules` lists each rule with each ability that it applies to, in the order of the text.
 pub data Game {
   text: Text,
+  points: Int? = none,
   stats: List<Stat> = [],
   rules: List<(Int, Rule)> = [],
   lines: List<RuleLine> = [],
@@ -186,6 +194,11 @@ fn Game.add_stat(edit self, edit rng: random.Rng, name: Str) {
     highest = stat.base + 1 + rng.below(3)
     stat.highest = highest
     rules.push("starts up to {highest}")
+    if rng.below(3) != 0 {
+      for score in stat.base + 1..=highest { stat.prices[score] = rng.below(5) }
+      rules.push("costs {stat.prices.values().map(price => "{price}").join(", ")}")
+      stat.prices[stat.base] = 0
+    }
   }
 
   if rng.below(2) == 0 {
@@ -260,6 +273,12 @@ fn Game.add_group(edit self, edit rng: random.Rng) {
 pub fn random_draft(edit rng: random.Rng) -> Game {
   var game = Game { text: "game G\n" }
   for name in ["N0", "N1"] { game.add_stat(edit rng, name) }
+  if game.stats.any(stat => not stat.prices.is_empty()) {
+    points = rng.below(7)
+    game.points = points
+    game.text.add("points {points}\n")
+  }
+
   game.add_levels(edit rng)
   for ability in 1..names.size {
     if rng.below(12) == 0 { game.add_group(edit rng) }

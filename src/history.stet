@@ -2,7 +2,8 @@
 // something that the ruleset lacks is a violation, and the replay goes on after it.
 import ./source { Amount, Line, SyntaxError }
 
-pub data History { name: Text, scores: List<Score>, levels: List<Level> }
+// `line` is that of the `character` heading.
+pub data History { line: Int, name: Text, scores: List<Score>, levels: List<Level> }
 
 // What the player gives a stat to start with.
 pub data Score { line: Int, stat: Text, value: Amount }
@@ -43,7 +44,7 @@ pub fn parse(text: Str) -> History {
   }
 
   if levels.is_empty() { fail heading.error("expected `level 1` after this line") }
-  History { name, scores, levels }
+  History { line: heading.number, name, scores, levels }
 }
 
 fn parse_score(edit line: Line) -> Score {

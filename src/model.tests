@@ -217,6 +217,16 @@ fn Model.say_restored(edit self, suspended: [Held]) {
   }
 }
 
+fn Model.price(self, name: Str, score: Int) -> Int? { (try @game.stat(name)).prices.get(score) }
+
+fn Model.points_left(self) -> Int {
+  (@game.points else 0) - @scores.map((name, score) => @price(name, score) else 0).sum()
+}
+
+fn points(count: Int) -> Text {
+  if count == 1 { "1 point" } else { "{count} points" }
+}
+
 // Every reason against a score, in README.md's order.
 fn Model.score_objections(self, name: Str, score: Int) -> List<Text> {
   stat = @game.stat(name) else return ["no stat is named {name}"]
@@ -225,6 +235,10 @@ fn Model.score_objections(self, name: Str, score: Int) -> List<Text> {
   if @scores.get(name) is some(earlier) { found.push("{name} was already started at {earlier}") }
   if score < stat.base or score > highest {
     found.push("{name} starts from {stat.base} to {highest}")
+  }
+
+  if @price(name, score) is some(price) and price > @points_left() {
+    found.push("it costs {points(price)}, with {@points_left()} left")
   }
 
   found
@@ -239,7 +253,8 @@ fn Model.start(edit self, scores: [(Text, Int)]) {
     }
 
     @scores[name] = score
-    @say("started {name} at {score}")
+    paid: Text = if @price(name, score) is some(price) { " ({points(price)})" } else { "" }
+    @say("started {name} at {score}{paid}")
   }
 }
 
@@ -495,12 +510,23 @@ fn random_score(edit rng: random.Rng) -> (Text, Int) {
   (choices[rng.below(choices.size)], rng.below(5))
 }
 
+// Half of the players give only legal scores, or few characters would be legal.
 fn Model.play_start(edit self, edit rng: random.Rng) {
-  line_count = if rng.below(3) == 0 { 0 } else { 1 + rng.below(3) }
-  if line_count > 0 { @report.add("Start\n") }
-  for _ in 0..line_count {
-    @start(List.filled_by(1 + rng.below(3), _ => random_score(edit rng)))
+  is_careful = rng.below(2) == 0
+  for _ in 0..rng.below(4) {
+    scores = List.filled_by(1 + rng.below(3), _ => random_score(edit rng))
+    if not is_careful {
+      @start(scores)
+    } else if scores.first_where(each => @score_objections(each.0, each.1) == []) is some(legal) {
+      @start([legal])
+    }
   }
+
+  if @points_left() > 0 {
+    @report.add("  line 1: left {points(@points_left())} unspent\n")
+  }
+
+  if @history.size > 1 or @game.points is not none { @report.insert(0, "Start\n") }
 }
 
 fn Model.play_level(edit self, edit rng: random.Rng) {

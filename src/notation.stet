@@ -4,7 +4,7 @@ import ./ruleset {
   Test,
 }
 import ./schedule { Schedule }
-import ./source { Line, SyntaxError }
+import ./source { Amount, Line, SyntaxError }
 
 // What the indented lines under a heading apply to. A group is spelled as that heading has it.
 type Subject = nothing | stat(NumberId) | ability(AbilityId) | group(Text)
@@ -20,6 +20,8 @@ type Builder {
   named_groups: Set<Text> = Set(),       // by an `allows` or an `all`
   bonus_types: Map<Text, Pool> = Map(),  // an empty pool of each
   added_stats: Set<NumberId> = Set(),
+  points_line: Int? = none,
+  cost_lines: List<(NumberId, Int)> = [],
 }
 
 // All the headings are read first, so a rule can name something that's declared further down.
@@ -47,7 +49,8 @@ pub fn parse(text: Str) -> Ruleset {
 
   for index, line in lines { builder.read_for(subjects[index], line) }
 
-  // These have to wait until every `allows` and every `max` has been read.
+  // These have to wait until every `starts`, `allows` and `max` has been read.
+  builder.check_costs()
   builder.check_groups_are_named()
   for index, line in lines { builder.check_can_apply(subjects[index], line) }
   builder.rules
@@ -61,12 +64,21 @@ fn Builder.read_heading(edit self, edit line: Line) -> Subject {
   }
 
   if line.eat("stat") { return :stat(@declare_stat(edit line)) }
-  if not line.eat("bonus") {
-    fail line.expected("`levels`, `class`, `skill`, `talent`, `all`, `stat` or `bonus`")
+  if line.eat("bonus") {
+    @declare_bonus_type(edit line)
+  } else if line.eat("points") {
+    @declare_points(edit line)
+  } else {
+    fail line.expected("`levels`, `class`, `skill`, `talent`, `all`, `stat`, `bonus` or `points`")
   }
 
-  @declare_bonus_type(edit line)
   :nothing
+}
+
+fn Builder.declare_points(edit self, edit line: Line) {
+  if @points_line is not none { fail line.error("the game already has `points`") }
+  @rules.points = line.amount()
+  @points_line = line.number
 }
 
 fn Builder.declare_stat(edit self, edit line: Line) -> NumberId {
@@ -178,10 +190,11 @@ fn Builder.read_for(edit self, subject: Subject, line: Line) {
 
 fn Builder.read_stat_rule(edit self, id: NumberId, edit line: Line) {
   if line.eat("adds") { return @read_adds(id, edit line) }
+  if line.eat("costs") { return @read_costs(id, edit line) }
   edit stat = @rules.numbers[id]
   if line.eat("starts") { return read_starts(edit stat, edit line) }
   if line.eat("modifier") { return read_modifier(edit stat, edit line) }
-  fail line.expected("`adds`, `starts` or `modifier`")
+  fail line.expected("`adds`, `starts`, `costs` or `modifier`")
 }
 
 fn read_starts(edit stat: Number, edit line: Line) {
@@ -194,6 +207,15 @@ fn read_starts(edit stat: Number, edit line: Line) {
   }
 
   stat.highest_start = highest
+}
+
+fn Builder.read_costs(edit self, id: NumberId, edit line: Line) {
+  edit stat = @rules.numbers[id]
+  if stat.costs is not none { fail line.error("{stat.name} already has `costs`") }
+  var costs: List<Amount> = [line.amount()]
+  while line.eat_symbol(",") { costs.push(line.amount()) }
+  stat.costs = costs
+  @cost_lines.push((id, line.number))
 }
 
 fn read_modifier(edit stat: Number, edit line: Line) {
@@ -343,6 +365,29 @@ fn Builder.read_group(edit self, edit line: Line, what: Str) -> Text {
   group = line.name(what)
   @named_groups.add(source.key(group))
   group
+}
+
+// Every score that can be bought has a price, and there are points just if something has one.
+fn Builder.check_costs(self) {
+  if @points_line is some(line) and @cost_lines.is_empty() {
+    fail SyntaxError { line, message: "no stat has `costs` to spend these points on" }
+  }
+
+  for (id, line) in @cost_lines {
+    if @fault_in_costs(@rules.numbers[id]) is some(message) { fail SyntaxError { line, message } }
+  }
+}
+
+fn Builder.fault_in_costs(self, stat: Number) -> Text? {
+  costs = try stat.costs
+  highest = stat.highest_start else return "{stat.name} has `costs`, but no `starts`"
+  if @rules.points is none {
+    return "{stat.name} has `costs`, but the game has no `points`"
+  }
+
+  due = highest - stat.base
+  if costs.size == due { return none }
+  "expected {due.with_noun("cost")}, one for each score above the base, but found {costs.size}"
 }
 
 // A group that no rule names is probably misspelled, and its members would miss the real one's

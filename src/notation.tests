@@ -60,7 +60,7 @@ test "a mistake in a stat or a bonus is refused" {
   expect error_in("bonus luck") == "2: expected `stacks` or `largest`"
   expect error_in("bonus luck stacks\nbonus Luck largest") == "3: the name Luck is already taken"
   expect error_in("stat A\n  max 3")
-    == "3: expected `adds`, `starts` or `modifier`, but found `max 3`"
+    == "3: expected `adds`, `starts`, `costs` or `modifier`, but found `max 3`"
 
   start = "stat A\ntalent T\n  "
   expect error_in(start + "gives -1 to A") == "4: expected `+`, but found `-1 to A`"
@@ -89,9 +89,31 @@ test "a mistake in a `starts` is refused" {
   expect error_in(start + "up to 9\n  starts up to 9") == "4: A already has a `starts`"
 }
 
+test "a mistake in `points` or `costs` is refused" {
+  (points, stat) = ("points 5\n", "stat A base 8\n  starts up to 10\n")
+  expect error_in(points + stat + "  costs 1, 2") == "no error"
+  expect error_in("stat A\n  costs 1000000, 0\n  starts up to 2\npoints 0") == "no error"
+  expect error_in(points + stat + "  costs 1, 2\n" + points) == "6: the game already has `points`"
+  expect error_in(points + stat + "  costs 1, 2\n  costs 1, 2") == "6: A already has `costs`"
+  expect error_in(points + "stat A\n  costs 1") == "4: A has `costs`, but no `starts`"
+  expect error_in(stat + "  costs 1, 2") == "4: A has `costs`, but the game has no `points`"
+  expect error_in(stat + points) == "4: no stat has `costs` to spend these points on"
+  expect error_in(points + stat + "  costs 1, -2").starts_with("5: expected a number from 0")
+  expect error_in("points") == "2: expected a number from 0 to 1000000"
+
+  (costs, count) = each(("1", 1), ("0, 1, 2", 3))
+  expect error_in(points + stat + "  costs {costs}")
+    == "5: expected 2 costs, one for each score above the base, but found {count}"
+}
+
+test "points that don't fit come before a group that nothing names" {
+  expect error_in("talent T: stray\npoints 1").starts_with("3: no stat has `costs`")
+}
+
 test "a stat's rules are refused under anything else" {
-  heading = each("levels", "class C", "skill S", "talent T", "all talent", "bonus luck stacks")
-  rule = each("starts up to 3", "modifier from 10 per 2")
+  heading =
+    each("levels", "class C", "skill S", "talent T", "all talent", "bonus b stacks", "points 3")
+  rule = each("starts up to 3", "costs 1", "modifier from 10 per 2")
   expect error_in("talent Other\n{heading}\n  {rule}").starts_with("4: ")
 }
 

@@ -77,9 +77,9 @@ fn findings_in(log: [Event], level_number: Int?) -> List<Finding> {
   log.filter(event => event.is_finding()).map(event => Finding { level: level_number, event })
 }
 
-// The section before level 1, which is empty if there's no need for one.
+// The section before level 1, for a history with scores or a game with points.
 pub fn start_section(opening: Start) -> Text {
-  if opening.log.is_empty() { return "" }
+  if opening.log.is_empty() and opening.rules.points is none { return "" }
   "Start\n{entries(opening.rules, opening.log)}\n"
 }
 

@@ -89,6 +89,10 @@ test "the model's games often strand abilities, and reach each rare case" {
     "isn't chosen at the start",
     "was already started",
     " starts from ",
+    "it costs 1 point, with 0 left",
+    " (0 points)",
+    " points unspent",
+    "Start\n\n",
     "\nLEGAL",
   ]
 

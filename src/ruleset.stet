@@ -7,6 +7,7 @@ pub type NumberId = index of Ruleset.numbers
 
 pub data Ruleset {
   game: Text,
+  points: Amount? = none,  // to spend on starting scores
   abilities: List<Ability> = [],
   numbers: List<Number> = [],
   ability_ids: Map<Text, AbilityId> = Map(),  // by `source.key`
@@ -52,7 +53,14 @@ pub data Number {
   adds: List<NumberId> = [],  // stats that add none themselves
   pools: Pools = Pools {},
   highest_start: Amount? = none,  // if the player may choose a score, from the base up to this
+  costs: List<Amount>? = none,    // the whole price of each of those above the base
   modifier: Modifier? = none,     // which is added to other numbers in place of the total
+}
+
+// The price of a score in the stat's range. None if its scores are rolled.
+pub fn Number.price(self, score: Amount) -> Amount? {
+  costs = try @costs
+  if score == @base { 0 } else { costs[score - @base - 1] }
 }
 
 // (total - from) / per, rounded down. It never falls as the total rises, which retraining relies

@@ -7,13 +7,17 @@ import ./source { Amount }
 // `rules` has the scores that were accepted, so the whole replay uses them in place of the bases.
 pub type Start { pub readonly rules: Ruleset, pub readonly log: List<Event> }
 
-// The scores that have been accepted so far.
-type Choices { scores: Map<NumberId, Amount> = Map() }
+// The scores that have been accepted so far, and the points that they leave.
+type Choices { scores: Map<NumberId, Amount> = Map(), left: Int }
 
 pub fn Start.new(take rules: Ruleset, history: History) -> Start {
-  var choices = Choices {}, log = List<Event>()
+  var choices = Choices { left: rules.points else 0 }, log = List<Event>()
   for score in history.scores {
     log.push(Event { line: score.line, outcome: choices.choose(rules, score) })
+  }
+
+  if choices.left > 0 {
+    log.push(Event { line: history.line, outcome: :unspent_points(choices.left) })
   }
 
   Start { rules: Ruleset { ..rules, scores: choices.scores }, log }
@@ -27,8 +31,14 @@ fn Choices.choose(edit self, rules: Ruleset, score: Score) -> Outcome {
   if @scores.get(id) is some(earlier) { return refusal(score, :already_started(id, earlier)) }
   if not (stat.base <= score.value <= highest) { return refusal(score, :out_of_range(id, highest)) }
 
+  price = stat.price(score.value)
+  if price is some(points) {
+    if points > @left { return refusal(score, :too_costly(points, @left)) }
+    @left -= points
+  }
+
   @scores[id] = score.value
-  :started(id, score.value)
+  :started(id, score.value, price)
 }
 
 fn refusal(score: Score, take reason: Reason) -> Outcome { :refused(:start(score), [reason]) }

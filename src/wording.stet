@@ -53,7 +53,11 @@ pub fn part(rules: Ruleset, shown: Part) -> Text {
 // A headline, and then the lines that explain it.
 pub fn outcome(rules: Ruleset, happened: Outcome) -> List<Text> {
   match happened {
-    :started(id, score) => ["started {stat_name(rules, id)} at {score}"]
+    :started(id, score, none) => ["started {stat_name(rules, id)} at {score}"]
+    :started(id, score, some(price)) => [
+      "started {stat_name(rules, id)} at {score} ({points(price)})",
+    ]
+    :unspent_points(left) => ["left {points(left)} unspent"]
     :gained(gained, some(slot)) => ["picked {gain(rules, gained)} ({slot_name(rules, slot)})"]
     :gained(gained, none) => ["advanced to {gain(rules, gained)}"]
     :traded(given_up, gained) => ["retrained {gain(rules, given_up)} to {gain(rules, gained)}"]
@@ -82,6 +86,8 @@ fn slot_name(rules: Ruleset, slot: Slot, attempt: Attempt? = none) -> Text {
 }
 
 fn slots(name: Str, count: Int) -> Text { count.with_noun(name, "{name}s") }
+
+fn points(count: Int) -> Text { count.with_noun("point", "points") }
 
 fn refused(rules: Ruleset, attempt: Attempt, reasons: [Reason]) -> List<Text> {
   var lines: List<Text> = [refusal(attempt)]
@@ -143,6 +149,7 @@ fn reason(rules: Ruleset, attempt: Attempt, why: Reason) -> List<Text> {
     :already_started(id, score) => "{stat_name(rules, id)} was already started at {score}"
     :out_of_range(id, highest) =>
       "{stat_name(rules, id)} starts from {rules.numbers[id].base} to {highest}"
+    :too_costly(price, left) => "it costs {points(price)}, with {left} left"
   }
 
   [text]
