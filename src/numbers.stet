@@ -104,7 +104,7 @@ fn pool_total(pool: Pool, ranks: Ranks) -> Int {
 }
 
 fn first_part(rules: Ruleset, id: NumberId) -> Part {
-  score = rules.scores.get(id) else return Part { amount: rules.numbers[id].base, origin: :base }
+  score = rules.score(id) else return Part { amount: rules.numbers[id].base, origin: :base }
   Part { amount: score, origin: :start }
 }
 
@@ -117,18 +117,23 @@ fn own_total(rules: Ruleset, ranks: Ranks, id: NumberId) -> Int {
   claim result == own_worth(rules, ranks, id)
 
   number = rules.numbers[id]
-  first_part(rules, id).amount
+  (rules.score(id) else number.base)
     + skill_ranks(number, ranks)
     + number.pools.list.sum(pool => pool_total(pool, ranks))
 }
 
-// The part that a stat gives to a number that adds it.
-fn added_part(rules: Ruleset, ranks: Ranks, id: NumberId) -> Part {
-  claim result.amount == added_worth(rules, ranks, id) and result.origin is not :bonus(_)
+// What a stat gives to a number that adds it.
+fn added_amount(rules: Ruleset, ranks: Ranks, id: NumberId) -> Int {
+  claim result == added_worth(rules, ranks, id)
 
   stat_total = own_total(rules, ranks, id)
-  modifier = rules.numbers[id].modifier else return Part { amount: stat_total, origin: :stat(id) }
-  Part { amount: modifier.of(stat_total), origin: :modifier(id, stat_total) }
+  if rules.numbers[id].modifier is some(modifier) { modifier.of(stat_total) } else { stat_total }
+}
+
+fn added_part(rules: Ruleset, ranks: Ranks, id: NumberId) -> Part {
+  amount = added_amount(rules, ranks, id)
+  if rules.numbers[id].modifier is none { return Part { amount, origin: :stat(id) } }
+  Part { amount, origin: :modifier(id, own_total(rules, ranks, id)) }
 }
 
 // No total is stored anywhere, so a bonus that was outdone counts again as soon as it's the
@@ -137,7 +142,7 @@ pub fn total(rules: Ruleset, ranks: Ranks, id: NumberId) -> Int {
   claim result == due_total(rules, ranks, id)
 
   own_total(rules, ranks, id)
-    + rules.numbers[id].adds.sum(added => added_part(rules, ranks, added).amount)
+    + rules.numbers[id].adds.sum(added => added_amount(rules, ranks, added))
 }
 
 pub fn explain(rules: Ruleset, ranks: Ranks, id: NumberId) -> Breakdown {

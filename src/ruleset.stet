@@ -112,6 +112,11 @@ pub fn Ruleset.find_stat(self, name: Str) -> NumberId? {
   if (try @numbers.get(Int(id))).skill is none { id } else { none }
 }
 
+// This is asked for every total, so a character with no scores is spared the lookup.
+pub fn Ruleset.score(self, id: NumberId) -> Amount? {
+  if @scores.is_empty() { none } else { @scores.get(id) }
+}
+
 pub fn Ruleset.level(self) -> AbilityId { AbilityId.at(@abilities, 0) }
 
 // None if there's no limit.
