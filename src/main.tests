@@ -5,6 +5,8 @@ import server/scenarios { CommandResult, run_command, start_command, write_file 
 const lanternfall: Str = embed "../examples/lanternfall.rules"
 const mira: Str = embed "../examples/mira.history"
 const oswin: Str = embed "../examples/oswin.history"
+const saltmarch: Str = embed "../examples/saltmarch.rules"
+const tam: Str = embed "../examples/tam.history"
 
 fn with_tool(scene: fn()) {
   files = [("rules", lanternfall), ("mira", mira), ("oswin", oswin)]
@@ -91,6 +93,17 @@ test "the sample characters get their verdicts" with scenarios {
       "  level 7, line 26: giving up Giant's-Grip suspends Sweeping-Arc",
     ]
   })
+}
+
+test "the sample character with scores is legal, but not with less Might" with scenarios {
+  legal = "LEGAL: Tam Eelby follows the rules of Saltmarch.\n"
+  check_audit(saltmarch, tam, CommandResult { stdout: legal }, "--summary")
+  expect full_report(saltmarch, tam.replace("Might 15", "Might 14")).ends_with("""
+    can't pick Boathook (talent pick)
+          Boathook needs Attack >= 5
+            Attack is 4 = 2 Might (modifier of 15) + 2 Bargehand (2 x 1)
+
+    """)
 }
 
 test "a file that can't be read or understood gets no verdict" with scenarios {
@@ -906,13 +919,9 @@ test "damaged input gets a report or a syntax error" (
   new_byte: u8?,
   is_ruleset: Bool,
 ) {
-  ruleset_text: Text = if is_ruleset {
-    damaged(lanternfall, position, new_byte)
-  } else {
-    lanternfall
-  }
-
-  history_text: Text = if is_ruleset { oswin } else { damaged(oswin, position, new_byte) }
+  (game, player) = each((lanternfall, oswin), (saltmarch, tam))
+  ruleset_text: Text = if is_ruleset { damaged(game, position, new_byte) } else { game }
+  history_text: Text = if is_ruleset { player } else { damaged(player, position, new_byte) }
   _ = tasks.isolated(
     limits: tasks.Limits { cpu: :total(5s), memory: 1 << 28 },
     () => full_report(ruleset_text, history_text).size catch SyntaxError(_) { 0 },
