@@ -1,10 +1,10 @@
-// What makes a choice legal, for the claims of src/replay.stet. None of this runs. A choice is
-// judged by `held`, which is all that the character had gained before it.
-import ./history { Choice, Pick, Trade }
+// What makes a choice legal, for the claims of src/replay.stet and src/start.stet. None of this
+// runs. A choice is judged by `held`, which is all that the character had gained before it.
+import ./history { Choice, Pick, Score, Trade }
 import ./prerequisites { Gain }
-import ./ruleset { AbilityId, Kind, Ruleset, Slot }
+import ./ruleset { AbilityId, Kind, NumberId, Ruleset, Slot }
 import ./sheet { Sheet, can_gain }
-import ./source
+import ./source { Amount }
 
 spec fn is_a(rules: Ruleset, id: AbilityId, kind: Kind) -> Bool {
   rules.abilities.get(Int(id)) is some(ability) and ability.kind == kind
@@ -95,4 +95,51 @@ pub spec fn line_of(choice: Choice) -> Int {
     :pick(pick) => pick.line
     :retrain(trade) => trade.line
   }
+}
+
+// A stat, and the score that it was started at.
+pub type Started = MapEntry<NumberId, Amount>
+
+pub spec fn is_in_range(rules: Ruleset, id: NumberId, value: Int) -> Bool {
+  rules.numbers.get(Int(id)) is some(stat)
+    and stat.highest_start is some(highest)
+    and stat.base <= value <= highest
+}
+
+// The base and a rolled score are free.
+pub spec fn cost_of(rules: Ruleset, id: NumberId, value: Int) -> Int {
+  stat = rules.numbers.get(Int(id)) else return 0
+  costs = stat.costs else return 0
+  costs.get(value - (stat.base + 1)) else 0
+}
+
+pub spec fn points_left(rules: Ruleset, started: [Started]) -> Int {
+  (rules.points else 0) - started.sum(each => cost_of(rules, each.key, each.value))
+}
+
+pub spec fn may_start(rules: Ruleset, earlier: [Started], score: Score) -> Bool {
+  rules.find_stat(score.stat) is some(id)
+    and is_in_range(rules, id, score.value)
+    and not earlier.any(each => each.key == id)
+    and cost_of(rules, id, score.value) <= points_left(rules, earlier)
+}
+
+// The legal ones among these scores. Each is judged by the legal ones before it.
+pub spec fn legal_scores(rules: Ruleset, scores: [Score]) -> [Started] {
+  last = scores.last() else return []
+  earlier = legal_scores(rules, scores[..scores.size - 1])
+  id = rules.find_stat(last.stat) else return earlier
+  if may_start(rules, earlier, last) {
+    earlier + [MapEntry { key: id, value: last.value }]
+  } else {
+    earlier
+  }
+}
+
+pub spec fn is_legal_score(rules: Ruleset, scores: [Score], at: Int) -> Bool {
+  scores.get(at) is some(score) and may_start(rules, legal_scores(rules, scores[..at]), score)
+}
+
+pub spec fn are_legal_scores(rules: Ruleset, scores: [Score]) -> Bool {
+  every at in 0..scores.size { is_legal_score(rules, scores, at) }
 }

@@ -3,6 +3,7 @@ import cli
 import io
 import system
 import ./history { History }
+import ./legality
 import ./notation
 import ./replay
 import ./report
@@ -36,7 +37,8 @@ fn print_audit(take rules: Ruleset, character_history: History, is_summary: Bool
   spec judged = Start(old rules, character_history)
   claim if succeeds {
     replay.history_story(judged.rules, character_history.levels) is some(story)
-      and result == (not judged.log.any(event => event.is_violation()) and story.is_legal)
+      and result
+        == (legality.are_legal_scores(old rules, character_history.scores) and story.is_legal)
   }
 
   // The verdict that's printed is the one that's returned.

@@ -68,6 +68,10 @@ pub fn audit<E>(
   }
 
   proof replay.violations_decide(rules, history.levels)
+  proof if replay.history_story(rules, history.levels) is some(story) {
+    findings_keep_violations(findings, opening.log, story.log)
+  }
+
   findings
 }
 
@@ -172,4 +176,14 @@ fn totals(rules: Ruleset, current: Sheet) -> Text {
   }
 
   text + "\n"
+}
+
+proof fn findings_keep_violations(findings: [Finding], first: [Event], second: [Event]) {
+  require findings.map(each => each.event)
+    == first.filter(event => event.is_finding()) + second.filter(event => event.is_finding())
+  claim findings.any(each => each.event.is_violation())
+    == (first.any(event => event.is_violation()) or second.any(event => event.is_violation()))
+
+  prove findings.any(each => each.event.is_violation())
+    == findings.map(each => each.event).any(event => event.is_violation())
 }

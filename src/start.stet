@@ -1,6 +1,7 @@
 // Judges the scores that a history gives before level 1, in the order they're written.
 import ./events { Event, Outcome, Reason }
 import ./history { History, Score }
+import ./legality
 import ./ruleset { NumberId, Ruleset }
 import ./source { Amount }
 
@@ -10,9 +11,39 @@ pub type Start { pub readonly rules: Ruleset, pub readonly log: List<Event> }
 // The scores that have been accepted so far, and the points that they leave.
 type Choices { scores: Map<NumberId, Amount> = Map(), left: Int }
 
+spec fn Choices.is_sound(self, rules: Ruleset) -> Bool {
+  @left == legality.points_left(rules, @scores.entry_list())
+    and @left >= 0
+    and every id, value in @scores { legality.is_in_range(rules, id, value) }
+}
+
 pub fn Start.new(take rules: Ruleset, history: History) -> Start {
+  // The legal scores are accepted, and no others. Nothing else in the rules changes.
+  claim result.rules.scores.entry_list() == legality.legal_scores(old rules, history.scores)
+  claim identical(result.rules, Ruleset { ..old rules, scores: result.rules.scores })
+
+  // Each score has its event, which is a violation just if it's illegal. No other event is one.
+  claim result.log.size >= history.scores.size
+  claim every at, event in result.log {
+    event.is_violation()
+      == (at < history.scores.size and not legality.is_legal_score(old rules, history.scores, at))
+  }
+
+  claim result.log.any(event => event.is_violation())
+    == not legality.are_legal_scores(old rules, history.scores)
+
+  // Whatever the history says, nobody starts out of range or gets more than the points pay for.
+  claim every id, value in result.rules.scores { legality.is_in_range(old rules, id, value) }
+  claim legality.points_left(old rules, result.rules.scores.entry_list()) >= 0
+
   var choices = Choices { left: rules.points else 0 }, log = List<Event>()
-  for score in history.scores {
+  for at, score in history.scores {
+    invariant choices.scores.entry_list() == legality.legal_scores(rules, history.scores[..at])
+    invariant choices.is_sound(rules) and log.size == at
+    invariant every done, event in log {
+      event.is_violation() == not legality.is_legal_score(rules, history.scores, done)
+    }
+
     log.push(Event { line: score.line, outcome: choices.choose(rules, score) })
   }
 
@@ -25,6 +56,18 @@ pub fn Start.new(take rules: Ruleset, history: History) -> Start {
 
 // A refused score gets only the first reason that applies.
 fn Choices.choose(edit self, rules: Ruleset, score: Score) -> Outcome {
+  proved require @is_sound(rules)
+  claim @is_sound(rules)
+  claim if legality.may_start(rules, (old @scores).entry_list(), score) {
+    result is :started(key, value, paid)
+      and rules.find_stat(score.stat) == key
+      and value == score.value
+      and (paid else 0) == legality.cost_of(rules, key, value)
+      and @scores.entry_list() == (old @scores).entry_list() + [MapEntry { key, value }]
+  } else {
+    result is :refused(_, _) and identical(self, old self)
+  }
+
   id = rules.find_stat(score.stat) else return refusal(score, :no_stat(score.stat))
   stat = rules.numbers[id]
   highest = stat.highest_start else return refusal(score, :not_chosen(id))
