@@ -183,7 +183,4 @@ proof fn findings_keep_violations(findings: [Finding], first: [Event], second: [
     == first.filter(event => event.is_finding()) + second.filter(event => event.is_finding())
   claim findings.any(each => each.event.is_violation())
     == (first.any(event => event.is_violation()) or second.any(event => event.is_violation()))
-
-  prove findings.any(each => each.event.is_violation())
-    == findings.map(each => each.event).any(event => event.is_violation())
 }

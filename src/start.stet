@@ -40,6 +40,8 @@ pub fn Start.new(take rules: Ruleset, history: History) -> Start {
   for at, score in history.scores {
     invariant choices.scores.entry_list() == legality.legal_scores(rules, history.scores[..at])
     invariant choices.is_sound(rules) and log.size == at
+
+    // Each event so far is the verdict on the score at its position.
     invariant every done, event in log {
       event.is_violation() == not legality.is_legal_score(rules, history.scores, done)
     }
