@@ -59,3 +59,5 @@
 - A refused score's headline and "no stat is named …" spell the name as the history does. The other
   reasons, and an accepted score, spell it as the ruleset does.
 - The note on unspent points isn't listed under the verdict.
+- A count of points has commas, as other counts do, and a bare number has none: "it costs 2,000
+  points, with 1500 left".

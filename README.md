@@ -6,6 +6,7 @@ every violation and where every number came from, and then says whether the char
     stet build
     tmp/main examples/lanternfall.rules examples/mira.history             # a legal character
     tmp/main examples/lanternfall.rules examples/oswin.history --summary  # the verdict, and why
+    tmp/main examples/saltmarch.rules examples/tam.history                # point buy and modifiers
 
 It exits with 0 if the character is legal, 1 if not, 2 if a file or the command line can't be
 understood, and 3 if the report couldn't be written. A violation and a number look like this:
@@ -50,6 +51,7 @@ them. `#` starts a comment. A name is one word that begins with a letter and may
 | `talent Cleave: combat, knack` | A talent in two groups. Skills and classes can have groups too, and each is also in the group `talent`, `skill` or `class`. |
 | `all combat` | Rules for every member of a group. |
 | `stat Might base 1` | A number. With no `base`, it starts at 0. |
+| `points 27` | What a character may spend on [starting scores](#starting-scores-point-buy-and-modifiers). Nothing goes under it. |
 | `bonus armor largest` | A type of bonus of which only the largest counts, for each number. |
 | `bonus dodge stacks` | A type of bonus that adds up, as bonuses with no type do. |
 
@@ -62,6 +64,9 @@ them. `#` starts a comment. A name is one word that begins with a letter and may
 | `excludes Halo, Kindle` | Can't be held along with those, whichever came first. |
 | `permanent` | Can't be retrained away. |
 | `adds Might` | Under a stat or a skill: includes that stat, which mustn't add another itself. |
+| `starts up to 15` | Under a stat: the player may choose its score, from the base up to 15. |
+| `costs 1, 2, 4` | Under a stat: the whole price of each score above the base, in points. |
+| `modifier from 10 per 2` | Under a stat: whatever adds it adds (total - 10) / 2, rounded down. |
 
 `needs`, `gives` and `allows` apply at every rank of their own ability, unless the line begins with
 `at 1, 4:`, `from 2:`, `every 3:` (3, 6, 9…) or `every 3 from 1:` (1, 4, 7…). Each `gives` line is
@@ -91,7 +96,52 @@ Levels count up from 1, and each names a class. A `pick` names the group whose p
 gains one rank of each ability. `retrain` trades the highest rank of a skill or a talent for another
 in the group that paid for it. Under Tiny, Ann is illegal: Hardy leaves her too weak for Cleave.
 
+## Starting scores, point buy and modifiers
+[examples/saltmarch.rules](examples/saltmarch.rules) and [examples/tam.history](examples/tam.history)
+use all three. A stat's rules are each optional, and come in any order:
+
+    points 12
+    stat Might base 8
+      starts up to 15
+      costs 1, 2, 3, 4, 5, 7, 9
+      modifier from 10 per 2
+    stat Luck base 1
+      starts up to 6
+
+Here a Might of 15 costs 9 points, and the base costs 0. Luck has no `costs`, so it's rolled, and
+spends nothing. These are errors in a ruleset:
+- a second `points`, or one of the three rules twice under a stat, or under anything else
+- `starts` not above the base, or `per 0`
+- `costs` without `starts`, without `points`, or without just one price for each score above the base
+- `points` without any `costs`
+
+**A history gives its scores before `level 1`,** on any number of lines like `start Might 15, Luck 4`.
+They run from 0 to 1000000, and are judged in the order written. An accepted score replaces the base
+for the whole replay, and is shown as `15 start`. A stat with none keeps its base.
+
+A refused score is a violation. It spends no points, and may be given again. It gets only the first
+of these reasons that applies:
+1. `no stat is named Climb`, for a skill too
+2. `Attack isn't chosen at the start`
+3. `Might was already started at 15`
+4. `Might starts from 8 to 15`
+5. `it costs 9 points, with 4 left`
+
+If the history has a `start` line or the ruleset has `points`, the report opens with a `Start`
+section, which lists each score and its price. Unspent points get a note there, on the `character`
+line, and aren't a violation. Under the verdict, a refused score is listed after `start, line 2:`.
+
+**A modifier** follows its stat's current total, bonuses included. It's rounded down, so a Might of 9
+gives -1. Whatever `adds` the stat adds the modifier instead of the total, and so can go negative.
+`needs Might >= 13` still means the total, and bonuses are still positive.
+
+    Might    9 = 8 start + 1 Hillborn
+               modifier -1 = (9 - 10) / 2, rounded down
+    Attack   -1 = -1 Might (modifier of 9)
+    Defense  9 = 10 base - 1 Might (modifier of 9)
+
 ## How the replay works
+- Starting scores are judged before level 1.
 - The level comes first, then its class, and then the choices in the order they're written. Each is
   judged by what the character has at that moment.
 - **An illegal choice is refused.** It spends its pick and gives nothing, and the replay goes on. So
@@ -107,6 +157,10 @@ in the group that paid for it. Under Tiny, Ann is illegal: Hardy leaves her too 
 ## What's proved, and what's tested
 These are proved for every ruleset and history, once the files have been read.
 [src/legality.stet](src/legality.stet) says what "legal" means in them.
+- **Starting scores.** A score is accepted exactly when its stat is chosen at the start and has no
+  score yet, it's in range, and the points that are left cover its price. Any other is a violation,
+  and spends nothing. So accepted scores are in range, and together cost no more than the points.
+  The replay uses just those scores, so a refused one changes no number.
 - **Choices.** A level, class, pick or trade is accepted exactly when it's legal for the character
   just before it. That covers prerequisites, maximums, exclusions, suspended lower ranks, groups,
   `permanent`, and whether the level has such a pick or retraining left. A replacement is judged
@@ -115,12 +169,14 @@ These are proved for every ruleset and history, once the files have been read.
 - **Nothing later excuses a mistake.** Adding choices or levels to a history leaves the events of its
   earlier lines as they were, reasons included. The notes on a level's unspent picks are left out of
   this, since another pick can spend one.
-- **Numbers.** Each is its base, ranks and added stats, plus every bonus that stacks and just the
-  largest of each type that doesn't. The parts worked out to explain it add up to it, and credit such
-  a type at most once. A bonus grows at just the ranks that its schedule includes.
+- **Numbers.** Each is its starting score or else its base, its ranks and its added stats, plus every
+  bonus that stacks and just the largest of each type that doesn't. An added stat that has a modifier
+  counts for that, rounded down. The parts worked out to explain a number add up to it, negative ones
+  included, and credit such a type at most once. A bonus grows at just the ranks that its schedule
+  includes.
 - **Suspension.** After every level and every choice, the ranks in effect are the smallest set that
-  leaves out no held rank whose prerequisites it meets. So nothing holds itself up, alone or in a
-  ring, and nothing is suspended without cause.
+  leaves out no held rank whose prerequisites it meets. So nothing holds itself up, alone, in a
+  ring or through a modifier, and nothing is suspended without cause.
 - A trade names every ability that loses a prerequisite by it, even one that's already suspended.
   Its violations cover exactly the ranks that it suspends, each once. All of those violations
   and notes are in the list that the summary is printed from.
@@ -133,20 +189,21 @@ These are proved for every ruleset and history, once the files have been read.
 The proofs begin at the parsed files, and end at the events and parts that the report is written
 from. Of the text, they cover only the verdict's first word, and that putting a note into words drops
 none of the prerequisites that were found for it. They say nothing about a run that panics or runs
-out of memory. They share a few small definitions with the code: how a name is looked up, how ranks
-are counted and stored, and that a talent has one rank by default.
+out of memory. They share a few small definitions with the code: how a name is looked up, that a
+skill isn't a stat, how ranks are counted and stored, and that a talent has one rank by default.
 
 So these are only tested:
 - Reading the two notations. That includes which abilities an `all` line reaches, each bonus's type
-  and whether it stacks, that an exclusion works both ways, and refusing a rule that can never apply
-  or a group that nothing names.
+  and whether it stacks, that an exclusion works both ways, and refusing a rule that can never apply,
+  a group that nothing names, or `points` and `costs` that don't fit.
 - Which reasons are given for a refusal, a suspension or a lost prerequisite, which ability a bonus
-  is credited to, the `not counted` lines, and the notes on unspent picks.
-- Printing each event and number, in the summary too: the wording, the spelling of groups, the layout
-  and the level numbers.
+  is credited to, the `not counted` lines, and the notes on unspent picks and points.
+- Printing each event and number, in the summary too: the wording, the signs in a sum, the `modifier`
+  lines, the spelling of groups, the layout and the level numbers.
 
 The tests compare every line of the report with an independent model's, on random games that use
 each heading and rule of the notation. They also cut those histories short, change their case, put
 stray characters and odd line breaks in them, damage the sample files, and run a chain of 5,000
-talents, which takes under a second. It's much slower to go on picking while very many abilities are
-suspended for want of a total: 1,000 picks with 1,000 suspended can take about 15 seconds.
+talents, a list of 1,000,000 costs and 100,000 scores, which each take under a second. It's much
+slower to go on picking while very many abilities are suspended for want of a total:
+1,000 picks with 1,000 suspended can take about 15 seconds.
