@@ -1,8 +1,9 @@
 # Notes
 
 ## Open questions about the spec
-- **Should a prerequisite be able to ask for a total of 0 or less?** A modifier can now make a total
-  negative, so `needs Attack >= 0` would mean something. Here it's still a ruleset error.
+- **How should a stat that's past its cap be explained?** No wording was given. To keep rule 5, every
+  bonus is listed in full, and a last part takes off the excess:
+  `20 = 18 start + 4 Giant - 2 over the cap`.
 
 ## Rules that must always hold
 1. A choice is judged by what the character had when it was made. Nothing later excuses it, or
@@ -20,6 +21,8 @@
 9. The summary names every ability that loses a prerequisite by a trade.
 10. Accepted starting scores are in range, and together cost no more than the points. A refused score
     changes no number, and a legal one is never refused.
+11. No stat's total is ever above its cap, wherever it's shown or used.
+12. A cap that's never exceeded changes nothing in the report.
 
 ## Other rules that a user would notice
 - Suspending an ability by a trade is a violation. Taking another prerequisite from a rank that's
@@ -31,7 +34,9 @@
 - An unspent pick is only noted, and it lapses.
 - Bonuses of one type stack through an added stat. If Attack adds Might, +2 vigor to both raises
   Attack by 4, or by 2 and the rise in Might's modifier if it has one.
-- Bonuses are positive. Only a modifier can lower a number.
+- Bonuses are positive. Only a modifier or a cap can lower a number.
+- A prerequisite asks for at least 1, so `needs Attack >= 0` is a ruleset error, though a total can be
+  negative.
 - A name in a history that the ruleset lacks is a violation. A line that can't be parsed, or a level
   out of sequence, stops the audit at the first such line, with no verdict.
 - Only one error is given, and the ruleset's come before the history's. The ruleset's last errors
@@ -56,6 +61,8 @@
 - `points` and a price can be 0, and a higher score may cost less than a lower one.
 - Starting a stat at its base is a choice like any other: it's shown as `8 start`, and it's final.
 - A stat that adds others can have `starts` and a `modifier` too. Its modifier is of its whole total.
+- A cap is on the whole total too, so a negative modifier is taken off before the cap applies.
+- A cap below a later `starts` is found when that `starts` is read, and reported at the `cap` line.
 - A refused score's headline and "no stat is named …" spell the name as the history does. The other
   reasons, and an accepted score, spell it as the ruleset does.
 - The note on unspent points isn't listed under the verdict.
