@@ -194,7 +194,8 @@ fn Builder.read_stat_rule(edit self, id: NumberId, edit line: Line) {
   edit stat = @rules.numbers[id]
   if line.eat("starts") { return read_starts(edit stat, edit line) }
   if line.eat("modifier") { return read_modifier(edit stat, edit line) }
-  fail line.expected("`adds`, `starts`, `costs` or `modifier`")
+  if line.eat("cap") { return read_cap(edit stat, edit line) }
+  fail line.expected("`adds`, `starts`, `costs`, `modifier` or `cap`")
 }
 
 fn read_starts(edit stat: Number, edit line: Line) {
@@ -224,6 +225,11 @@ fn read_modifier(edit stat: Number, edit line: Line) {
   from = line.amount()
   line.keyword("per")
   stat.modifier = Modifier { from, per: line.positive() }
+}
+
+fn read_cap(edit stat: Number, edit line: Line) {
+  if stat.cap is not none { fail line.error("{stat.name} already has a `cap`") }
+  stat.cap = line.amount()
 }
 
 fn Builder.read_rule(edit self, owner: AbilityId, edit line: Line) {

@@ -60,7 +60,7 @@ test "a mistake in a stat or a bonus is refused" {
   expect error_in("bonus luck") == "2: expected `stacks` or `largest`"
   expect error_in("bonus luck stacks\nbonus Luck largest") == "3: the name Luck is already taken"
   expect error_in("stat A\n  max 3")
-    == "3: expected `adds`, `starts`, `costs` or `modifier`, but found `max 3`"
+    == "3: expected `adds`, `starts`, `costs`, `modifier` or `cap`, but found `max 3`"
 
   start = "stat A\ntalent T\n  "
   expect error_in(start + "gives -1 to A") == "4: expected `+`, but found `-1 to A`"
@@ -89,6 +89,16 @@ test "a mistake in a `starts` is refused" {
   expect error_in(start + "up to 9\n  starts up to 9") == "4: A already has a `starts`"
 }
 
+test "a mistake in a `cap` is refused" {
+  start = "stat A\n  cap "
+  expect error_in(start + each("0", "1000000")) == "no error"
+  expect error_in(start + each("", "-1", "1000001")).starts_with("3: expected a number from 0 to")
+  expect error_in(start + "20 21") == "3: expected the end of the line, but found `21`"
+  expect error_in(start + "0\n  cap 0") == "4: A already has a `cap`"
+}
+
+expect error_in("stat Cap\n  cap 1\ntalent T\n  needs cap >= 1") == "no error"
+
 test "a mistake in `points` or `costs` is refused" {
   (points, stat) = ("points 5\n", "stat A base 8\n  starts up to 10\n")
   expect error_in(points + stat + "  costs 1, 2") == "no error"
@@ -113,7 +123,7 @@ test "points that don't fit come before a group that nothing names" {
 test "a stat's rules are refused under anything else" {
   heading =
     each("levels", "class C", "skill S", "talent T", "all talent", "bonus b stacks", "points 3")
-  rule = each("starts up to 3", "costs 1", "modifier from 10 per 2")
+  rule = each("starts up to 3", "costs 1", "modifier from 10 per 2", "cap 20")
   expect error_in("talent Other\n{heading}\n  {rule}").starts_with("4: ")
 }
 

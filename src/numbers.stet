@@ -14,6 +14,7 @@ pub type Origin =
   | stat(NumberId)
   | modifier(NumberId, Int)  // of a stat with that total
   | bonus(Grant)
+  | over_cap  // takes off what the other parts come to beyond the cap
 
 pub data Grant { source: AbilityId, type_name: Text?, each: Int, times: Int }
 
@@ -50,18 +51,29 @@ spec fn own_worth(rules: Ruleset, ranks: Ranks, id: NumberId) -> Int {
   first + own_ranks + number.pools.list.sum(pool => pool_worth(pool, ranks))
 }
 
+spec fn held_to_cap(number: Number, amount: Int) -> Int {
+  if number.cap is some(cap) and amount > cap { cap } else { amount }
+}
+
 // What a stat is worth to a number that adds it: its modifier if it has one, or else its total.
 spec fn added_worth(rules: Ruleset, ranks: Ranks, id: NumberId) -> Int {
   stat = rules.numbers.get(Int(id)) else return 0
-  modifier = stat.modifier else return own_worth(rules, ranks, id)
-  (own_worth(rules, ranks, id) - modifier.from).floor_div(modifier.per)
+  stat_total = held_to_cap(stat, own_worth(rules, ranks, id))
+  modifier = stat.modifier else return stat_total
+  (stat_total - modifier.from).floor_div(modifier.per)
 }
 
-// What a number should come to: its starting score or else its base, its ranks, the stats that it
-// adds, every bonus that stacks, and the largest bonus of each type that doesn't.
-pub spec fn due_total(rules: Ruleset, ranks: Ranks, id: NumberId) -> Int {
+// A number's starting score or else its base, its ranks, the stats that it adds, every bonus that
+// stacks, and the largest bonus of each type that doesn't.
+spec fn uncapped_worth(rules: Ruleset, ranks: Ranks, id: NumberId) -> Int {
   number = rules.numbers.get(Int(id)) else return 0
   own_worth(rules, ranks, id) + number.adds.sum(added => added_worth(rules, ranks, added))
+}
+
+// What a number should come to.
+pub spec fn due_total(rules: Ruleset, ranks: Ranks, id: NumberId) -> Int {
+  number = rules.numbers.get(Int(id)) else return 0
+  held_to_cap(number, uncapped_worth(rules, ranks, id))
 }
 
 spec fn sum_of_parts(parts: [Part]) -> Int { parts.sum(part => part.amount) }
@@ -112,7 +124,7 @@ fn skill_ranks(number: Number, ranks: Ranks) -> Size {
   if number.skill is some(skill) { ranks.of(skill) } else { 0 }
 }
 
-// All of a number but the stats that it adds.
+// All of a number but the stats that it adds, before any cap.
 fn own_total(rules: Ruleset, ranks: Ranks, id: NumberId) -> Int {
   claim result == own_worth(rules, ranks, id)
 
@@ -122,27 +134,38 @@ fn own_total(rules: Ruleset, ranks: Ranks, id: NumberId) -> Int {
     + number.pools.list.sum(pool => pool_total(pool, ranks))
 }
 
+// The total of a stat that's added to another number, and so adds none itself.
+fn added_total(rules: Ruleset, ranks: Ranks, id: NumberId) -> Int {
+  rules.numbers[id].capped(own_total(rules, ranks, id))
+}
+
 // What a stat gives to a number that adds it.
 fn added_amount(rules: Ruleset, ranks: Ranks, id: NumberId) -> Int {
   claim result == added_worth(rules, ranks, id)
 
-  stat_total = own_total(rules, ranks, id)
+  stat_total = added_total(rules, ranks, id)
   if rules.numbers[id].modifier is some(modifier) { modifier.of(stat_total) } else { stat_total }
 }
 
 fn added_part(rules: Ruleset, ranks: Ranks, id: NumberId) -> Part {
   amount = added_amount(rules, ranks, id)
   if rules.numbers[id].modifier is none { return Part { amount, origin: :stat(id) } }
-  Part { amount, origin: :modifier(id, own_total(rules, ranks, id)) }
+  Part { amount, origin: :modifier(id, added_total(rules, ranks, id)) }
 }
 
-// No total is stored anywhere, so a bonus that was outdone counts again as soon as it's the
-// largest.
-pub fn total(rules: Ruleset, ranks: Ranks, id: NumberId) -> Int {
-  claim result == due_total(rules, ranks, id)
+fn uncapped_total(rules: Ruleset, ranks: Ranks, id: NumberId) -> Int {
+  claim result == uncapped_worth(rules, ranks, id)
 
   own_total(rules, ranks, id)
     + rules.numbers[id].adds.sum(added => added_amount(rules, ranks, added))
+}
+
+// No total is stored anywhere, so a bonus that was outdone counts again as soon as it's the
+// largest, and one that was over the cap as soon as there's room.
+pub fn total(rules: Ruleset, ranks: Ranks, id: NumberId) -> Int {
+  claim result == due_total(rules, ranks, id)
+
+  rules.numbers[id].capped(uncapped_total(rules, ranks, id))
 }
 
 pub fn explain(rules: Ruleset, ranks: Ranks, id: NumberId) -> Breakdown {
@@ -186,7 +209,10 @@ pub fn explain(rules: Ruleset, ranks: Ranks, id: NumberId) -> Breakdown {
     }
   }
 
-  Breakdown { total: total(rules, ranks, id), counted, outdone }
+  uncapped = uncapped_total(rules, ranks, id)
+  capped = number.capped(uncapped)
+  add_part(edit counted, Part { amount: capped - uncapped, origin: :over_cap })
+  Breakdown { total: capped, counted, outdone }
 }
 
 fn add_part(edit parts: List<Part>, take part: Part) {

@@ -28,8 +28,8 @@ const game = """
   """
 
 // The total, the counted amounts, and then each bonus that was outdone, with what outdid it.
-fn sum_of(number: Str, names: Str) -> Text {
-  rules = notation.parse(game)
+fn sum_of(number: Str, names: Str, ruleset_text: Str = game) -> Text {
+  rules = notation.parse(ruleset_text)
   index = rules.numbers.find_where(each => each.name == number) else panic("no {number}")
   breakdown = explain(rules, ranks_in(rules, names), NumberId.at(rules.numbers, index))
   var text = "{breakdown.total} = {breakdown.counted.map(part => part.amount)}"
@@ -61,3 +61,22 @@ test "bonuses to a skill stack no more than those to a stat do" {
   expect sum_of("Sneak", "Cloak") == "2 = [1, 1]"
   expect sum_of("Sneak", "Cloak Mail") == "3 = [1, 2], 1 by Mail"
 }
+
+test "a cap applies after the added stats, negative ones included" {
+  capped = """
+    game G
+    stat Might base 6
+      modifier from 10 per 2
+    stat Attack base 4
+      adds Might
+      cap 5
+    talent Keen
+      gives +2 to Attack
+    talent Giant
+      gives +8 to Might
+    """
+  expect sum_of("Attack", "Keen", capped) == "4 = [4, -2, 2]"
+  expect sum_of("Attack", "Giant", capped) == "5 = [4, 2, -1]"
+}
+
+expect sum_of("A", "T", "game G\nstat A\n  cap 0\ntalent T\n  gives +2 to A") == "0 = [2, -2]"

@@ -55,6 +55,11 @@ pub data Number {
   highest_start: Amount? = none,  // if the player may choose a score, from the base up to this
   costs: List<Amount>? = none,    // the whole price of each of those above the base
   modifier: Modifier? = none,     // which is added to other numbers in place of the total
+  cap: Amount? = none,            // the highest that the total can be
+}
+
+pub fn Number.capped(self, sum: Int) -> Int {
+  if @cap is some(cap) { min(sum, cap) } else { sum }
 }
 
 // The price of a score in the stat's range. None if its scores are rolled.

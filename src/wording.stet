@@ -40,6 +40,7 @@ pub fn part(rules: Ruleset, shown: Part) -> Text {
     :ranks => shown.amount.with_noun("rank", "ranks")
     :stat(id) => "{shown.amount} {stat_name(rules, id)}"
     :modifier(id, total) => "{shown.amount} {stat_name(rules, id)} (modifier of {total})"
+    :over_cap => "{shown.amount} over the cap"
     :bonus(grant) => {
       var notes = List<Text>()
       if grant.type_name is some(type_name) { notes.push(type_name) }
