@@ -972,6 +972,14 @@ test "a stat past its cap shows the excess, and meets no prerequisite above the 
   expect printed.ends_with("Titan needs Might >= 21\n        Might is {sum}\n")
 }
 
+test "a cap below a later `starts` is refused" with scenarios {
+  check_refused(
+    "game Capped\nstat Might base 8\n  cap 17\n  starts up to 18\nclass Warden\n",
+    "character Ann\nlevel 1 Warden\n",
+    "3: `cap` can't be below the highest start of 18",
+  )
+}
+
 test "a second cap, or one under a skill, is refused" with scenarios {
   (stat, ann) = ("game Capped\nstat Might base 8\n", "character Ann\nlevel 1 Warden\n")
   check_refused(stat + "  cap 20\n  cap 22\nclass Warden\n", ann, "4: Might already has a `cap`")

@@ -12,7 +12,7 @@ type Subject = nothing | stat(NumberId) | ability(AbilityId) | group(Text)
 // Each has a heading, and a built-in group of the same name.
 const declared_kinds: List<Kind> = [:class, :skill, :talent]
 
-// The maps are by `source.key`.
+// Names are kept by `source.key`.
 type Builder {
   rules: Ruleset,
   members: Map<Text, List<AbilityId>> = Map(),
@@ -22,6 +22,7 @@ type Builder {
   added_stats: Set<NumberId> = Set(),
   points_line: Int? = none,
   cost_lines: List<(NumberId, Int)> = [],
+  cap_lines: Map<NumberId, Int> = Map(),
 }
 
 // All the headings are read first, so a rule can name something that's declared further down.
@@ -179,6 +180,7 @@ fn Builder.read_for(edit self, subject: Subject, line: Line) {
     var rule = copy line
     @read_stat_rule(id, edit rule)
     rule.end()
+    @check_cap(id)
   }
 
   for owner in owners {
@@ -191,10 +193,10 @@ fn Builder.read_for(edit self, subject: Subject, line: Line) {
 fn Builder.read_stat_rule(edit self, id: NumberId, edit line: Line) {
   if line.eat("adds") { return @read_adds(id, edit line) }
   if line.eat("costs") { return @read_costs(id, edit line) }
+  if line.eat("cap") { return @read_cap(id, edit line) }
   edit stat = @rules.numbers[id]
   if line.eat("starts") { return read_starts(edit stat, edit line) }
   if line.eat("modifier") { return read_modifier(edit stat, edit line) }
-  if line.eat("cap") { return read_cap(edit stat, edit line) }
   fail line.expected("`adds`, `starts`, `costs`, `modifier` or `cap`")
 }
 
@@ -227,9 +229,25 @@ fn read_modifier(edit stat: Number, edit line: Line) {
   stat.modifier = Modifier { from, per: line.positive() }
 }
 
-fn read_cap(edit stat: Number, edit line: Line) {
+fn Builder.read_cap(edit self, id: NumberId, edit line: Line) {
+  edit stat = @rules.numbers[id]
   if stat.cap is not none { fail line.error("{stat.name} already has a `cap`") }
   stat.cap = line.amount()
+  @cap_lines[id] = line.number
+}
+
+// The `cap` line is the one at fault, even if the `starts` comes after it.
+fn Builder.check_cap(self, id: NumberId) {
+  stat = @rules.numbers[id]
+  cap = stat.cap else return
+  line = @cap_lines.get(id) else panic("a cap that was read has a line")
+  if cap < stat.base {
+    fail SyntaxError { line, message: "`cap` can't be below the base of {stat.base}" }
+  }
+
+  if stat.highest_start is some(highest) and cap < highest {
+    fail SyntaxError { line, message: "`cap` can't be below the highest start of {highest}" }
+  }
 }
 
 fn Builder.read_rule(edit self, owner: AbilityId, edit line: Line) {

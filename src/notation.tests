@@ -97,6 +97,18 @@ test "a mistake in a `cap` is refused" {
   expect error_in(start + "0\n  cap 0") == "4: A already has a `cap`"
 }
 
+test "a cap below the base or the highest start is refused at its own line" {
+  (stat, starts) = ("stat A base 8\n", "  starts up to 15\n")
+  expect error_in(stat + "  cap 8") == "no error"
+  expect error_in(stat + "  cap 7") == "3: `cap` can't be below the base of 8"
+  expect error_in(stat + each(starts + "  cap 15", "  cap 15\n" + starts)) == "no error"
+
+  too_low = "`cap` can't be below the highest start of 15"
+  expect error_in(stat + starts + "  cap 14") == "4: {too_low}"
+  expect error_in(stat + "  cap 14\n" + starts) == "3: {too_low}"
+  expect error_in("stat B\n  cap 1\n" + stat + starts + "  cap 14") == "6: {too_low}"
+}
+
 expect error_in("stat Cap\n  cap 1\ntalent T\n  needs cap >= 1") == "no error"
 
 test "a mistake in `points` or `costs` is refused" {
