@@ -32,6 +32,7 @@ pub data Stat {
   highest: Int? = none,
   prices: Map<Int, Int> = Map(),
   modifier: (Int, Int)? = none,
+  cap: Int? = none,
 }
 
 // `rules` lists each rule with each ability that it applies to, in the order of the text.
@@ -205,6 +206,12 @@ fn Game.add_stat(edit self, edit rng: random.Rng, name: Str) {
     (from, per) = (rng.below(5), 1 + rng.below(3))
     stat.modifier = (from, per)
     rules.push("modifier from {from} per {per}")
+  }
+
+  if rng.below(3) == 0 {
+    cap = (stat.highest else stat.base) + rng.below(7)
+    stat.cap = cap
+    rules.push("cap {cap}")
   }
 
   @text.add("stat {name} base {stat.base}\n")

@@ -91,6 +91,11 @@ fn Model.sum(self, working: [Held], number: Str) -> Sum {
     if bonus.type_name == "armor" or bonus.type_name == "luck" { largest[bonus.type_name] = bonus }
   }
 
+  all_told = terms.sum(term => term.amount)
+  if @game.stat(number)?.cap is some(cap) and all_told > cap {
+    terms.push(Term { amount: cap - all_told, label: "over the cap" })
+  }
+
   Sum { terms: terms.filter(term => term.amount != 0), left_out }
 }
 

@@ -66,6 +66,7 @@ test "the model's games often strand abilities, and reach each rare case" {
   expect printed.count("VIOLATION: giving up") >= 300
   lowered = printed.lines().filter(line => line.contains("before the trade it was"))
   expect lowered.count(line => line.contains("(modifier of ")) >= 20
+  expect lowered.count(line => line.ends_with(" over the cap")) >= 5
   rare_cases: List<Text> = [
     "suspends S",
     "suspends C",
@@ -85,6 +86,8 @@ test "the model's games often strand abilities, and reach each rare case" {
     " - 1 N0 (modifier of ",
     " = (-1 - ",
     " start + ",
+    " - 1 over the cap",
+    "  N0  0 = ",  // under a cap of 0
     "no stat is named S3",
     "isn't chosen at the start",
     "was already started",
@@ -117,6 +120,39 @@ test "adding to a history changes nothing that was said of its earlier lines" (s
   shorter = full_report(play.game.text, play.history[..last + 1])
   expect whole.starts_with(said_of_lines(shorter))
   expect listed_violations(whole).starts_with(listed_violations(shorter))
+}
+
+// The highest that a stat is after any line of a history's levels.
+fn peak_of(name: Str, ruleset_text: Str, lines: [Text]) -> Int {
+  written = history.parse(lines.join("\n"))
+  rules = Start(notation.parse(ruleset_text), written).rules
+  id = rules.find_stat(name) else panic("no {name}")
+  var character = Character.new(), totals_seen = List<Int>()
+  for whole in written.levels {
+    for count in 0..=whole.choices.size {
+      var partway = copy character
+      _ = partway.advance(rules, history.Level { ..whole, choices: whole.choices[..count] })
+      totals_seen.push(numbers.total(rules, partway.sheet.active, id))
+    }
+
+    _ = character.advance(rules, whole)
+  }
+
+  totals_seen.max() else panic("no level")
+}
+
+test "the lowest caps that are never exceeded change nothing in the report" (seed: Int) {
+  play = random_play(seed)
+  uncapped = play.game.text.lines().filter(line => not line.starts_with("  cap ")).join("\n")
+  var capped = copy uncapped
+  for stat in play.game.stats {
+    cap = max(peak_of(stat.name, uncapped, play.history), stat.highest else stat.base)
+    heading = "stat {stat.name} base {stat.base}\n"
+    capped = capped.replace(heading, "{heading}  cap {cap}\n")
+  }
+
+  expect capped.count("  cap ") == play.game.stats.size
+  expect full_report(capped, play.history) == full_report(uncapped, play.history)
 }
 
 fn in_any_case(text: Str, edit rng: random.Rng) -> Text {
