@@ -124,8 +124,9 @@ fn skill_ranks(number: Number, ranks: Ranks) -> Size {
   if number.skill is some(skill) { ranks.of(skill) } else { 0 }
 }
 
-// All of a number but the stats that it adds, before any cap.
-fn own_total(rules: Ruleset, ranks: Ranks, id: NumberId) -> Int {
+// All of a number but the stats that it adds, before any cap. It's inline for the speed of settling
+// many suspended ranks.
+inline fn own_total(rules: Ruleset, ranks: Ranks, id: NumberId) -> Int {
   claim result == own_worth(rules, ranks, id)
 
   number = rules.numbers[id]
