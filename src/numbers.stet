@@ -76,6 +76,19 @@ pub spec fn due_total(rules: Ruleset, ranks: Ranks, id: NumberId) -> Int {
   held_to_cap(number, uncapped_worth(rules, ranks, id))
 }
 
+spec fn is_above_cap(rules: Ruleset, id: NumberId, amount: Int) -> Bool {
+  rules.numbers.get(Int(id)) is some(number) and number.cap is some(cap) and amount > cap
+}
+
+// The part gives an added stat a total that's above that stat's cap.
+spec fn overstates(rules: Ruleset, part: Part) -> Bool {
+  match part.origin {
+    :stat(id) => is_above_cap(rules, id, part.amount)
+    :modifier(id, stat_total) => is_above_cap(rules, id, stat_total)
+    else => false
+  }
+}
+
 spec fn sum_of_parts(parts: [Part]) -> Int { parts.sum(part => part.amount) }
 
 spec fn has_type(part: Part, type_name: Text?) -> Bool {
@@ -137,6 +150,8 @@ inline fn own_total(rules: Ruleset, ranks: Ranks, id: NumberId) -> Int {
 
 // The total of a stat that's added to another number, and so adds none itself.
 fn added_total(rules: Ruleset, ranks: Ranks, id: NumberId) -> Int {
+  claim if rules.numbers[id].adds.is_empty() { result == due_total(rules, ranks, id) }
+
   rules.numbers[id].capped(own_total(rules, ranks, id))
 }
 
@@ -165,6 +180,7 @@ fn uncapped_total(rules: Ruleset, ranks: Ranks, id: NumberId) -> Int {
 // largest, and one that was over the cap as soon as there's room.
 pub fn total(rules: Ruleset, ranks: Ranks, id: NumberId) -> Int {
   claim result == due_total(rules, ranks, id)
+  claim not is_above_cap(rules, id, result)
 
   rules.numbers[id].capped(uncapped_total(rules, ranks, id))
 }
@@ -175,6 +191,14 @@ pub fn explain(rules: Ruleset, ranks: Ranks, id: NumberId) -> Breakdown {
 
   // In the whole explanation, a type that doesn't stack counts once, and for its largest bonus.
   claim every pool in rules.numbers[id].pools.list { credits_fairly(result.counted, pool, ranks) }
+
+  // Neither this number nor a stat that it adds is shown above its cap.
+  claim not is_above_cap(rules, id, result.total)
+  claim every part in result.counted { not overstates(rules, part) }
+
+  // The cap is mentioned just if it's exceeded.
+  claim result.counted.any(part => part.origin is :over_cap)
+    == is_above_cap(rules, id, uncapped_worth(rules, ranks, id))
 
   number = rules.numbers[id]
   var counted = List<Part>(), outdone = List<Outdone>()
