@@ -67,6 +67,7 @@ them. `#` starts a comment. A name is one word that begins with a letter and may
 | `starts up to 15` | Under a stat: the player may choose its score, from the base up to 15. |
 | `costs 1, 2, 4` | Under a stat: the whole price of each score above the base, in points. |
 | `modifier from 10 per 2` | Under a stat: whatever adds it adds (total - 10) / 2, rounded down. |
+| `cap 20` | Under a stat: its total [stops at 20](#caps). |
 
 `needs`, `gives` and `allows` apply at every rank of their own ability, unless the line begins with
 `at 1, 4:`, `from 2:`, `every 3:` (3, 6, 9…) or `every 3 from 1:` (1, 4, 7…). Each `gives` line is
@@ -140,6 +141,28 @@ gives -1. Whatever `adds` the stat adds the modifier instead of the total, and s
     Attack   -1 = -1 Might (modifier of 9)
     Defense  9 = 10 base - 1 Might (modifier of 9)
 
+## Caps
+A stat can also have a cap, from 0 to 1000000, in any order with its other rules:
+
+    stat Might base 8
+      starts up to 15
+      cap 20
+
+The stat is worked out as usual, with its bonuses and any stats that it adds. If that comes to more
+than the cap, its total is the cap. That's the total that the report shows, that `needs Might >= 20`
+tests, that its modifier comes from, and that other numbers add. The report mentions a cap only
+when it's exceeded, as the last part of the sum:
+
+    Might  20 = 15 start + 2 Hillborn + 6 Giant - 3 over the cap
+
+A choice that takes a stat past its cap is legal, and the character keeps the bonus. So this Might
+stays at 20 if Hillborn is retrained away. A prerequisite above the cap loads, and is never met.
+
+These are errors in a ruleset, at the `cap` line:
+- a cap below the stat's base, or below its `starts up to` (equal is fine)
+- a second `cap` under a stat
+- `cap` under anything but a stat, a skill included
+
 ## How the replay works
 - Starting scores are judged before level 1.
 - The level comes first, then its class, and then the choices in the order they're written. Each is
@@ -171,9 +194,12 @@ These are proved for every ruleset and history, once the files have been read.
   this, since another pick can spend one.
 - **Numbers.** Each is its starting score or else its base, its ranks and its added stats, plus every
   bonus that stacks and just the largest of each type that doesn't. An added stat that has a modifier
-  counts for that, rounded down. The parts worked out to explain a number add up to it, negative ones
-  included, and credit such a type at most once. A bonus grows at just the ranks that its schedule
-  includes.
+  counts for that, rounded down. If the sum is above the number's cap, the number is the cap. The parts
+  worked out to explain a number add up to it, negative ones included, and credit such a type at most
+  once. A bonus grows at just the ranks that its schedule includes.
+- **Caps.** No stat's total is above its cap, whether it's explained, tested by a prerequisite, or added
+  to another number, whole or by its modifier. A number has a part for its cap exactly when that's
+  exceeded.
 - **Suspension.** After every level and every choice, the ranks in effect are the smallest set that
   leaves out no held rank whose prerequisites it meets. So nothing holds itself up, alone, in a
   ring or through a modifier, and nothing is suspended without cause.
@@ -195,15 +221,16 @@ skill isn't a stat, how ranks are counted and stored, and that a talent has one 
 So these are only tested:
 - Reading the two notations. That includes which abilities an `all` line reaches, each bonus's type
   and whether it stacks, that an exclusion works both ways, and refusing a rule that can never apply,
-  a group that nothing names, or `points` and `costs` that don't fit.
+  a group that nothing names, `points` and `costs` that don't fit, or a cap that's too low.
 - Which reasons are given for a refusal, a suspension or a lost prerequisite, which ability a bonus
   is credited to, the `not counted` lines, and the notes on unspent picks and points.
 - Printing each event and number, in the summary too: the wording, the signs in a sum, the `modifier`
   lines, the spelling of groups, the layout and the level numbers.
+- That a cap that's never exceeded leaves the whole report as it would be without it.
 
 The tests compare every line of the report with an independent model's, on random games that use
 each heading and rule of the notation. They also cut those histories short, change their case, put
 stray characters and odd line breaks in them, damage the sample files, and run a chain of 5,000
-talents, a list of 1,000,000 costs and 100,000 scores, which each take under a second. It's much
-slower to go on picking while very many abilities are suspended for want of a total:
+talents, a list of 1,000,000 costs, 100,000 scores and 100,000 caps, which each take about a second or
+less. It's much slower to go on picking while very many abilities are suspended for want of a total:
 1,000 picks with 1,000 suspended can take about 15 seconds.
