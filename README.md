@@ -178,8 +178,9 @@ These are errors in a ruleset, at the `cap` line:
   That's listed among the violations under the verdict, after `note:`, but isn't counted as one.
 
 ## What's proved, and what's tested
-These are proved for every ruleset and history, once the files have been read.
-[src/legality.stet](src/legality.stet) says what "legal" means in them.
+These rules are proved of what the audit works out, for every ruleset and history. Reading the files
+and printing the report are only tested, and the proofs say nothing of a run that crashes or runs out
+of memory. [src/legality.stet](src/legality.stet) says what "legal" means in them.
 - **Starting scores.** A score is accepted exactly when its stat is chosen at the start and has no
   score yet, it's in range, and the points that are left cover its price. Any other is a violation,
   and spends nothing. So accepted scores are in range, and together cost no more than the points.
@@ -187,45 +188,46 @@ These are proved for every ruleset and history, once the files have been read.
 - **Choices.** A level, class, pick or trade is accepted exactly when it's legal for the character
   just before it. That covers prerequisites, maximums, exclusions, suspended lower ranks, groups,
   `permanent`, and whether the level has such a pick or retraining left. A replacement is judged
-  without the rank that it replaces.
-- An accepted choice gains or trades just the rank that it names. A refused one changes no ability.
-- **Nothing later excuses a mistake.** Adding choices or levels to a history leaves the events of its
-  earlier lines as they were, reasons included. The notes on a level's unspent picks are left out of
-  this, since another pick can spend one.
-- **Numbers.** Each is its starting score or else its base, its ranks and its added stats, plus every
-  bonus that stacks and just the largest of each type that doesn't. An added stat that has a modifier
-  counts for that, rounded down. If the sum is above the number's cap, the number is the cap. The parts
-  worked out to explain a number add up to it, negative ones included, and credit such a type at most
-  once. A bonus grows at just the ranks that its schedule includes.
-- **Caps.** No stat's total is above its cap, whether it's explained, tested by a prerequisite, or added
-  to another number, whole or by its modifier. A number has a part for its cap exactly when that's
-  exceeded.
-- **Suspension.** After every level and every choice, the ranks in effect are the smallest set that
-  leaves out no held rank whose prerequisites it meets. So nothing holds itself up, alone, in a
-  ring or through a modifier, and nothing is suspended without cause.
-- A trade names every ability that loses a prerequisite by it, even one that's already suspended.
-  Its violations cover exactly the ranks that it suspends, each once. All of those violations
-  and notes are in the list that the summary is printed from.
-- A rank that comes back into effect gets one event, on the line that brought it back.
+  without the rank that it replaces. An accepted choice gains or trades just the rank that it names,
+  and a refused one changes no ability.
+- **Nothing later excuses a mistake.** Adding choices or levels to the end of a history doesn't change
+  how its earlier lines are judged, or the reasons. Only a note on unspent picks can change, since
+  another pick can spend one.
+- **Numbers.** Each is the sum of its starting score (or else its base), its ranks, its added stats,
+  every bonus that stacks, and just the largest of each type that doesn't. An added stat that has a
+  modifier adds that, rounded down. A bonus grows at just the ranks where its `gives` line applies.
+  The parts that explain a number add up to it, negative ones included, and count a type that doesn't
+  stack at most once.
+- **Caps.** If a stat's sum is above its cap, its total is the cap, whether it's explained, tested by a
+  prerequisite, or added to another number, whole or by its modifier. It has an `over the cap` part
+  exactly then.
+- **Suspension.** After every level and every choice, the ranks in effect are just those held ranks
+  that could be earned again from nothing, one at a time. So nothing holds itself up, alone, in a
+  ring or through a modifier, and nothing is suspended without cause. A rank that comes back into
+  effect is noted once, on the line that brought it back.
+- **Trades.** A trade names every ability that loses a prerequisite by it, even one that's already
+  suspended. Its violations cover exactly the ranks that it suspends, each once. All of those
+  violations and notes are in the list that the summary is printed from.
 - **The verdict** is LEGAL exactly when nothing was refused and no trade suspended anything. An audit
   that finishes exits with 0 if so, and with 1 if not.
 - A legal character holds nothing that's suspended, lacks a prerequisite or is above its maximum,
   and no two abilities that exclude each other.
 
-The proofs begin at the parsed files, and end at the events and parts that the report is written
-from. Of the text, they cover only the verdict's first word, and that putting a note into words drops
-none of the prerequisites that were found for it. They say nothing about a run that panics or runs
-out of memory. They share a few small definitions with the code: how a name is looked up, that a
-skill isn't a stat, how ranks are counted and stored, and that a talent has one rank by default.
+The proofs take a few small definitions from the code on trust: how a name is looked up and when two
+spellings are the same name, that a skill isn't a stat, how ranks are counted and stored, and that a
+talent has one rank by default.
 
-So these are only tested:
-- Reading the two notations. That includes which abilities an `all` line reaches, each bonus's type
-  and whether it stacks, that an exclusion works both ways, and refusing a rule that can never apply,
-  a group that nothing names, `points` and `costs` that don't fit, or a cap that's too low.
-- Which reasons are given for a refusal, a suspension or a lost prerequisite, which ability a bonus
-  is credited to, the `not counted` lines, and the notes on unspent picks and points.
-- Printing each event and number, in the summary too: the wording, the signs in a sum, the `modifier`
-  lines, the spelling of groups, the layout and the level numbers.
+These are only tested:
+- Reading the two files. That includes which abilities an `all` line reaches, each bonus's type and
+  whether it stacks, and that an exclusion works both ways.
+- Refusing a faulty ruleset: a rule that can never apply, a group that nothing names, an added stat
+  that adds another, `points` and `costs` that don't fit, or a cap that's too low.
+- Which reasons are given for a refusal, a suspension or a lost prerequisite, and the notes on unspent
+  picks and points.
+- Where each part of a number is said to come from, such as `15 start`, `1 Hillborn` or
+  `(modifier of 9)`, and the `not counted` lines.
+- All of the printed text but the verdict's first word. That includes showing the right abilities and
+  numbers at each level, leaving out no violation or note, the signs in a sum, and the `modifier` lines.
 - That a cap that's never exceeded leaves the whole report as it would be without it.
 
 The tests compare every line of the report with an independent model's, on random games that use
