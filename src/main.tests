@@ -990,6 +990,22 @@ test "a second cap, or one under a skill, is refused" with scenarios {
   )
 }
 
+test "a `#` in a name doesn't drop the rest of the line" with scenarios {
+  game = """
+    # A comment may have C# in it.
+    game Coders
+    levels
+      allows 2 skill #each level
+    class Warden
+    skill C
+    skill Java
+      needs level 5
+    """
+  ann = "character Ann\nlevel 1 Warden\t# a tab will do\n  pick skill: C#, Java\n"
+  error = "ann.history:3: a name can't have a `#`, and a comment needs a space before it"
+  check_audit(game, ann, CommandResult { exit_code: 2, stderr: "audit: {error}\n" }, "--summary")
+}
+
 test "a reader that goes away ends the tool with 141" with scenarios {
   with_tool(() => {
     process = start_command("rules mira")
