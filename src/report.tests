@@ -244,3 +244,29 @@ test "a line is never lost to the comment above it" (seed: Int) {
   ending = each("\r", "\u{b}", "\u{c}", "\u{85}", "\u{2028}", "\u{2029}")
   check_not_misread(seed, line => "# a note{ending}{line}")
 }
+
+fn report_or_error(ruleset_text: Str, lines: [Text]) -> Text {
+  full_report(ruleset_text, lines) catch e { "{e.line}: {e.message}" }
+}
+
+test "a `#` hides text only if it begins its line or follows white space" (seed: Int, place: u8) {
+  play = random_play(seed)
+  var rng = random.new(seed)
+  var files: List<List<Text>> = [play.game.text.lines().map(line => "{line}"), play.history]
+  which = rng.below(2)
+  at = rng.below(files[which].size)
+  line = files[which][at]
+  cut = Int(place) % (line.size + 1)
+  spaces: List<Text> = [" ", "\t", "\u{a0}", "\u{3000}"]
+  kept = line[..cut] + (spaces.get(rng.below(2 * spaces.size)) else "")
+
+  files[which][at] = kept
+  expected = if kept == "" or spaces.any(space => kept.ends_with(space)) {
+    report_or_error(files[0].join("\n"), files[1])
+  } else {
+    "{at + 1}: a name can't have a `#`, and a comment needs a space before it"
+  }
+
+  files[which][at] = "{kept}#{line[cut..]} # C#"
+  expect report_or_error(files[0].join("\n"), files[1]) == expected
+}
