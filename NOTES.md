@@ -46,6 +46,8 @@
   The built-in ones are in lower case, and any other that nothing is in is spelled as the offending
   line has it. The headline "can't pick …" quotes the history, and text in backticks quotes its line.
 - Lines end in LF or CR LF. A comment with any other line break in it can't be parsed.
+- Any of Unicode's white space will do before a comment's `#`, such as a no-break space. The names
+  after `game` and `character` can't have a `#` either.
 - Trading an ability for itself is a violation. Classes and levels can't be retrained.
 - A pick can be retrained in the level in which it was made, and a suspended one can be retrained too.
 - A refused pick was never gained, so it can't be retrained. It can be picked again.

@@ -39,9 +39,13 @@ understood, and 3 if the report couldn't be written. A violation and a number lo
       needs Might >= 3
 
 After `game`, headings start in the first column, in any order, and their rules are indented under
-them. `#` starts a comment. A name is one word that begins with a letter and may have digits, `-`,
-`_` and `'`. Letters and digits can be in any script. Case doesn't matter, and `’` is the same as
-`'`. Numbers go up to 1000000.
+them. Numbers go up to 1000000.
+
+In both files, a line's first `#` starts a comment if it begins the line or follows white space.
+Anywhere else, as in `C#`, it's an error.
+
+A name is one word that begins with a letter and may have digits, `-`, `_` and `'`. Letters and digits
+can be in any script. Case doesn't matter, and `’` is the same as `'`.
 
 | Heading | Meaning |
 |-|-|

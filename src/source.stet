@@ -18,6 +18,12 @@ pub fn lines(text: Str) -> List<Line> {
   var found = List<Line>()
   for index, whole in text.trim_prefix("\u{feff}").lines() {
     (content, comment) = whole.cut('#')
+    if comment is not none and content.char_list().last() is some(last) and not last.is_space() {
+      fail SyntaxError {
+        line: index + 1,
+        message: "a name can't have a `#`, and a comment needs a space before it",
+      }
+    }
 
     // An editor would show what follows it as a line of its own, and not as part of the comment.
     if comment is some(words) and words.chars.any(is_line_break) {
