@@ -1006,6 +1006,44 @@ test "a `#` in a name doesn't drop the rest of the line" with scenarios {
   check_audit(game, ann, CommandResult { exit_code: 2, stderr: "audit: {error}\n" }, "--summary")
 }
 
+test "a Turkish name is the same in either case" with scenarios {
+  game = """
+    game Fener
+    levels
+      allows 1 Işık
+      allows 1 İlahi
+      allows 1 talent
+    class Warden
+    talent Halo: Işık
+    talent Glow: ışık
+    talent Hymn: İlahi
+    talent Chant: ilahi
+    talent Kılıç
+    all ışık
+      needs level 5
+    all ilahi
+      needs level 3
+    """
+  ann = """
+    character Ann
+    level 1 Warden
+      pick Işık: Halo
+      pick İlahi: Hymn
+      pick talent: KILIÇ
+    """
+  expected = """
+    ILLEGAL: Ann has 2 violations of the rules of Fener.
+      level 1, line 3: can't pick Halo (Işık pick)
+          Halo needs level 5
+            the character has only level 1
+      level 1, line 4: can't pick Hymn (İlahi pick)
+          Hymn needs level 3
+            the character has only level 1
+
+    """
+  check_audit(game, ann, CommandResult { exit_code: 1, stdout: expected }, "--summary")
+}
+
 test "a reader that goes away ends the tool with 141" with scenarios {
   with_tool(() => {
     process = start_command("rules mira")
