@@ -191,6 +191,11 @@ test "a name outside ASCII can be used in any case" {
     == parse(declared + "  gives +1 été to âme\n  needs épée\nall élite\n  adds âme")
 }
 
+test "names that differ only in the form of an i can't both be declared" {
+  (heading, rest) = each(("talent", ""), ("stat", ""), ("bonus", " stacks"))
+  expect error_in("{heading} Kır{rest}\n{heading} Kir{rest}") == "3: the name Kir is already taken"
+}
+
 test "just the rules that can never apply are refused, from the top down" (seed: Int) {
   var rng = random.new(seed)
   game = games.random_draft(edit rng)

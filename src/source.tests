@@ -42,3 +42,48 @@ test "a number out of range is refused" {
 
 expect lines("fine\nred \u{1b}[31m") fails SyntaxError { line: 2, .. }
 expect key("ÉPÉE") == key("e\u{301}pe\u{301}e")
+
+const forms_of_i: List<Text> = ["I", "i", "İ", "ı"]
+const other_letters: List<Text> = ["z", "Ş", "ß", "Ï", "ị", "ﬁ"]
+
+// These go through, below and above a letter.
+const marks: List<Text> = ["\u{334}", "\u{323}", "\u{345}", "\u{301}", "\u{307}"]
+
+// An `i` has a form for each of two spellings.
+type Piece = i(u8, u8) | other(u8)
+
+test "a name is the same with any form of i, in any case, however it's composed" (
+  pieces: List<Piece>,
+) {
+  var name = "", respelled = ""
+  for piece in pieces {
+    (choices, first, second) = match piece {
+      :i(one, another) => (forms_of_i, one, another)
+      :other(which) => (other_letters + marks, which, which)
+    }
+
+    name.add(choices[Int(first) % choices.size])
+    respelled.add(choices[Int(second) % choices.size])
+  }
+
+  apart = unicode.nfd(respelled)
+  for spelling in [
+    respelled,
+    apart,
+    unicode.nfc(apart),
+    unicode.lower(apart),
+    unicode.upper(apart),
+  ] {
+    expect key(spelling) == key(name)
+  }
+}
+
+test "the forms of i are one letter under any marks" {
+  added = each(marks) + each(marks)
+  expect key("K{each(forms_of_i)}{added}r") == key("ki{added}r")
+}
+
+test "other accents and dots still tell names apart" {
+  names = "i í í\u{307} ï ị ii l is iş iz iż ie iė".words().list()
+  expect Set.of(names.map(name => key(name))).size == names.size
+}
