@@ -45,6 +45,7 @@
 - A group is spelled as the first class, skill or talent heading that lists it has it, in errors too.
   The built-in ones are in lower case, and any other that nothing is in is spelled as the offending
   line has it. The headline "can't pick …" quotes the history, and text in backticks quotes its line.
+- `İ` and `ı` count as `i` in names, the built-in groups included, but not in keywords such as `pick`.
 - Lines end in LF or CR LF. A comment with any other line break in it can't be parsed.
 - Any of Unicode's white space will do before a comment's `#`, such as a no-break space. The names
   after `game` and `character` can't have a `#` either.

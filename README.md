@@ -45,7 +45,9 @@ In both files, a line's first `#` starts a comment if it begins the line or foll
 Anywhere else, as in `C#`, it's an error.
 
 A name is one word that begins with a letter and may have digits, `-`, `_` and `'`. Letters and digits
-can be in any script. Case doesn't matter, and `’` is the same as `'`.
+can be in any script. Case doesn't matter, and `’` is the same as `'`. A file doesn't give its
+language, so in names `I`, `i` and the Turkish `İ` and `ı` are all one letter. That makes `Kır` and
+`Kir` one name, so declaring both is an error.
 
 | Heading | Meaning |
 |-|-|

@@ -52,7 +52,25 @@ fn is_line_break(c: Char) -> Bool { c is '\n'..='\r' | '\u{85}' | '\u{2028}' | '
 
 // Two spellings are the same name if they have the same key. Many editors curl an apostrophe as
 // it's typed.
-pub fn key(name: Str) -> Text { unicode.name_key(name.replace("’", "'")) }
+pub fn key(name: Str) -> Text { with_plain_i(unicode.name_key(name.replace("’", "'"))) }
+
+const dot_above: Char = '\u{307}'
+
+// Turkish pairs I with ı and İ with i, and a file doesn't give its language, so all four are one
+// letter. In `folded`, İ is an i and then a dot, though other marks may come between them.
+fn with_plain_i(take folded: Text) -> Text {
+  if folded.is_ascii() { return folded }
+  var plain = "", is_after_i = false
+  for c in unicode.nfd(folded).replace("ı", "i").chars {
+    if is_after_i and c == dot_above { continue }
+    plain.push_char(c)
+    is_after_i = c == 'i' or (is_after_i and sorts_before_dot(c))
+  }
+
+  plain
+}
+
+fn sorts_before_dot(c: Char) -> Bool { unicode.nfd("{dot_above}{c}") == "{c}{dot_above}" }
 
 // A few letters and marks are invisible, and would make two names that look the same differ.
 fn is_name_char(c: Char) -> Bool {
