@@ -1044,6 +1044,12 @@ test "a Turkish name is the same in either case" with scenarios {
   check_audit(game, ann, CommandResult { exit_code: 1, stdout: expected }, "--summary")
 }
 
+test "a level out of sequence is reported ahead of a later control character" with scenarios {
+  ann = "character Ann\nlevel 2 Warden\nlevel 3 Warden\u{200e}\n"
+  stderr = "audit: ann.history:2: expected level 1, but found level 2\n"
+  check_audit("game G\nclass Warden\n", ann, CommandResult { exit_code: 2, stderr }, "--summary")
+}
+
 test "a reader that goes away ends the tool with 141" with scenarios {
   with_tool(() => {
     process = start_command("rules mira")
