@@ -66,3 +66,27 @@ test "a start line that can't be understood is refused" {
   expect error_in("character A\nlevel 1 W\nstart B 1")
     == "3: expected `level`, `pick` or `retrain`, but found `start B 1`"
 }
+
+table Flaw      | before: Str   | after: Str      | error_has: Str {
+  unknown_word  | "buy "        | ""              | "found `buy"
+  wrong_level   | "level 9 W #" | ""              | "level 9"
+  control       | ""            | "\u{200e}"      | "control character"
+  touching_hash | ""            | "#"             | "can't have a `#`"
+  line_break    | ""            | " # a\u{2028}b" | "line break"
+  hidden_line   | "# a\r"       | ""              | "line break"
+}
+
+test "the error is that of the first bad line, whatever follows it" (flaws: [Flaw?; 6]) {
+  good = "character A\nstart B 1\nlevel 1 W\npick a: B\nlevel 2 W\nretrain B to C"
+  var text = ""
+  for at, line in good.lines() {
+    text.add(if flaws[at] is some(flaw) { "{flaw.before}{line}{flaw.after}\n" } else { "{line}\n" })
+  }
+
+  error = error_in(text)
+  if flaws.find_where(flaw => flaw is not none) is some(at) and flaws[at] is some(first) {
+    expect error.starts_with("{at + 1}: ") and error.contains(first.error_has)
+  } else {
+    expect error == "no error"
+  }
+}
