@@ -38,8 +38,10 @@
 - A prerequisite asks for at least 1, so `needs Attack >= 0` is a ruleset error, though a total can be
   negative.
 - A name in a history that the ruleset lacks is a violation. A line that can't be parsed, or a level
-  out of sequence, stops the audit at the first such line, with no verdict.
-- Only one error is given, and the ruleset's come before the history's. The ruleset's last errors
+  out of sequence, stops the audit at the first such line, with no verdict. A file that isn't UTF-8
+  is refused as a whole, with no line.
+- Only one error is given, and the ruleset's come before the history's. In a ruleset, a control
+  character, a misplaced `#` or a line break in a comment comes first, wherever it is. Its last errors
   are, in order: `costs` and `points` that don't fit, a group that nothing names, and a rule that can
   never apply.
 - A group is spelled as the first class, skill or talent heading that lists it has it, in errors too.

@@ -18,18 +18,15 @@ pub data Pick { line: Int, group: Text, ability: Text }
 pub data Trade { line: Int, given_up: Text, replacement: Text }
 
 pub fn parse(text: Str) -> History {
-  var lines = source.lines(text)
-  if lines.is_empty() {
-    fail SyntaxError { line: 1, message: "expected `character`" }
-  }
-
-  var heading = lines.remove(0)
+  var lines = source.Reader(text)
+  var heading = lines.next() else fail SyntaxError { line: 1, message: "expected `character`" }
   heading.keyword("character")
   name = heading.rest()
   if name.is_empty() { fail heading.expected("the character's name") }
 
   var scores = List<Score>(), levels = List<Level>()
-  for edit line in lines {
+  loop {
+    var line = lines.next() else break
     if line.eat("level") {
       levels.push(parse_level(edit line, levels.size + 1))
     } else if levels.is_empty() and line.eat("start") {

@@ -12,40 +12,53 @@ pub type Positive = Int where 1 <= it <= 1_000_000
 // A line that's read from left to right, without its comment.
 pub type Line { pub readonly number: Int, pub readonly is_indented: Bool, input: scan.Scanner }
 
-// Leaves out comments and blank lines. Control characters are refused here, so whatever a report
-// quotes from a file is safe to print.
-pub fn lines(text: Str) -> List<Line> {
-  var found = List<Line>()
-  for index, whole in text.trim_prefix("\u{feff}").lines() {
-    (content, comment) = whole.cut('#')
-    if comment is not none and content.char_list().last() is some(last) and not last.is_space() {
-      fail SyntaxError {
-        line: index + 1,
-        message: "a name can't have a `#`, and a comment needs a space before it",
-      }
-    }
+// Gives a file's lines in turn, leaving out comments and blank lines. A line isn't checked until
+// it's asked for, so its error can't get ahead of one that the caller finds in an earlier line.
+pub type Reader { all: List<Str>, read_count: Size = 0 }
 
-    // An editor would show what follows it as a line of its own, and not as part of the comment.
-    if comment is some(words) and words.chars.any(is_line_break) {
-      fail SyntaxError {
-        line: index + 1,
-        message: "this comment has a line break other than LF or CR LF",
-      }
-    }
+pub fn Reader.new(text: Str) -> Reader { Reader { all: text.trim_prefix("\u{feff}").lines() } }
 
-    if content.is_blank() { continue }
-    if content.chars.any(c => c != '\t' and c.is_unsafe_to_print()) {
-      fail SyntaxError { line: index + 1, message: "this line has a control character" }
-    }
-
-    found.push(Line {
-      number: index + 1,
-      is_indented: content[0].is_space(),
-      input: scan.new(content),
-    })
+pub fn Reader.next(edit self) -> Line? {
+  while @all.get(@read_count) is some(whole) {
+    @read_count += 1
+    if read_line(@read_count, whole) is some(line) { return line }
   }
 
+  none
+}
+
+// Checks the whole file before any of it is parsed.
+pub fn lines(text: Str) -> List<Line> {
+  var reader = Reader(text), found = List<Line>()
+  while reader.next() is some(line) { found.push(line) }
   found
+}
+
+// None if it's blank or only a comment. Control characters are refused here, so whatever a report
+// quotes from a file is safe to print.
+fn read_line(number: Int, whole: Str) -> Line? {
+  (content, comment) = whole.cut('#')
+  if comment is not none and content.char_list().last() is some(last) and not last.is_space() {
+    fail SyntaxError {
+      line: number,
+      message: "a name can't have a `#`, and a comment needs a space before it",
+    }
+  }
+
+  // An editor would show what follows it as a line of its own, and not as part of the comment.
+  if comment is some(words) and words.chars.any(is_line_break) {
+    fail SyntaxError {
+      line: number,
+      message: "this comment has a line break other than LF or CR LF",
+    }
+  }
+
+  if content.is_blank() { return none }
+  if content.chars.any(c => c != '\t' and c.is_unsafe_to_print()) {
+    fail SyntaxError { line: number, message: "this line has a control character" }
+  }
+
+  Line { number, is_indented: content[0].is_space(), input: scan.new(content) }
 }
 
 fn is_line_break(c: Char) -> Bool { c is '\n'..='\r' | '\u{85}' | '\u{2028}' | '\u{2029}' }
@@ -152,6 +165,7 @@ pub fn Line.positive(edit self) -> Positive { @number_from(1) }
 // Consumes all that's left, as free text.
 pub fn Line.rest(edit self) -> Text { @input.eat_chars_while(_ => true).trim() }
 
-pub fn Line.end(edit self) {
-  if @input.skip_to_token() is not none { fail @expected("the end of the line") }
+pub fn Line.end(self) {
+  var ahead = copy self
+  if ahead.input.skip_to_token() is not none { fail @expected("the end of the line") }
 }
