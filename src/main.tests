@@ -1050,6 +1050,53 @@ test "a level out of sequence is reported ahead of a later control character" wi
   check_audit("game G\nclass Warden\n", ann, CommandResult { exit_code: 2, stderr }, "--summary")
 }
 
+const cliffs_game = """
+  game Cliffs
+  levels
+    allows 2 skill
+    at 1: allows 1 talent
+    allows 1 retraining
+  class Warden
+  talent Rope
+  talent Lamp
+  skill Climb: outdoor
+    needs Rope
+  all outdoor
+    at 1: needs rope 1
+    from 2: needs Rope
+  """
+
+test "a prerequisite that an ability and its group both have is named once" with scenarios {
+  ann = """
+    character Ann
+    level 1 Warden
+      pick skill: Climb
+      pick talent: Rope
+      pick skill: Climb
+    level 2 Warden
+      pick skill: Climb
+      retrain Rope to Lamp
+    """
+  expected = """
+    ILLEGAL: Ann has 2 violations of the rules of Cliffs.
+      level 1, line 3: can't pick Climb (skill pick)
+          Climb 1 needs Rope
+            the character doesn't have Rope
+      level 2, line 8: giving up Rope suspends Climb 1 to 2
+          Climb 1 needs Rope
+            the character doesn't have Rope
+
+    """
+  check_audit(cliffs_game, ann, CommandResult { exit_code: 1, stdout: expected }, "--summary")
+  expect full_report(cliffs_game, ann).contains("""
+      Suspended: Climb 1, Climb 2
+          Climb 1 needs Rope
+            the character doesn't have Rope
+
+      Climb  0
+    """)
+}
+
 test "a reader that goes away ends the tool with 141" with scenarios {
   with_tool(() => {
     process = start_command("rules mira")
