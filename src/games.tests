@@ -173,6 +173,11 @@ fn random_offer(edit rng: random.Rng) -> Rule {
 // The rules that a class, a skill, a talent or a group can have.
 fn random_rules(edit rng: random.Rng) -> List<Rule> {
   var rules = List.filled_by((2 + rng.below(6)) / 3, _ => random_need(edit rng))
+  if rules.first() is some(:needs(_, options)) and rng.below(3) == 0 {
+    // The same prerequisite again, unless its options come out in another order.
+    rules.push(:needs(random_when(edit rng), rng.sample(options, options.size)))
+  }
+
   for _ in 0..rng.below(3) { rules.push(random_bonus(edit rng)) }
   if rng.below(8) == 0 { rules.push(:excludes(1 + rng.below(names.size - 1))) }
   if rng.below(8) == 0 { rules.push(:permanent) }

@@ -106,27 +106,41 @@ fn Model.meets(self, working: [Held], condition: Condition) -> Bool {
   }
 }
 
-// `rule` is its position among the game's rules.
-data Failed { rule: Int, wanted: Held, options: List<Condition> }
+data Failed { wanted: Held, options: List<Condition> }
+
+// What the report says after "needs".
+fn Model.wording(self, options: [Condition]) -> Text {
+  written = options.map(option => match option {
+    :has(other, rank) => @title(other, rank)
+    :reaches(number, least) => "{number} >= {least}"
+  })
+
+  written.join(" or ")
+}
+
+// Two prerequisites of an ability are the same if they're worded alike.
+fn Model.without_repeats(self, needs: [Failed]) -> List<Failed> {
+  var seen = Set<(Int, Text)>()
+  needs.filter(failed => seen.add((failed.wanted.ability, @wording(failed.options))))
+}
 
 fn Model.failed_needs(self, working: [Held], wanted: Held) -> List<Failed> {
   var failed = List<Failed>()
-  for at, (owner, rule) in @game.rules {
+  for (owner, rule) in @game.rules {
     if owner == wanted.ability and rule is :needs(when, options) and when.covers(wanted.rank) {
       if not options.any(option => @meets(working, option)) {
-        failed.push(Failed { rule: at, wanted, options })
+        failed.push(Failed { wanted, options })
       }
     }
   }
 
-  failed
+  @without_repeats(failed)
 }
 
 // Every prerequisite of a held rank that isn't met, each with the lowest rank that needs it.
 fn Model.all_failed_needs(self) -> List<Failed> {
   working = @working()
-  var seen = Set<Int>()
-  @held.flat_map(each => @failed_needs(working, each)).filter(failed => seen.add(failed.rule))
+  @without_repeats(@held.flat_map(each => @failed_needs(working, each)))
 }
 
 fn Model.qualifies(self, working: [Held], wanted: Held) -> Bool {
@@ -451,12 +465,7 @@ fn Model.explain(self, earlier: [Held], working: [Held], needs: [Failed]) -> Lis
   var details = List<Text>()
   for failed in needs {
     (wanted, options) = (failed.wanted, failed.options)
-    written = options.map(option => match option {
-      :has(other, rank) => @title(other, rank)
-      :reaches(number, least) => "{number} >= {least}"
-    })
-
-    details.push("{@title(wanted.ability, wanted.rank)} needs {written.join(" or ")}")
+    details.push("{@title(wanted.ability, wanted.rank)} needs {@wording(options)}")
     for option in options {
       match option {
         :has(other, _) => details.push(@missing_ranks(working, other))

@@ -124,7 +124,7 @@ table Prerequisite | written: Str    | lost_with: Str {
   kept             | "B or Warden 1" | "neither"
 }
 
-test "a violation or a note gives every prerequisite that the trade took" (
+test "a violation or a note gives every prerequisite that the trade took, once" (
   more: List<Prerequisite>,
 ) {
   needs = more + [:first, :second]
@@ -152,6 +152,29 @@ test "a violation or a note gives every prerequisite that the trade took" (
       log.filter(event => event.line == number).flat_map(event => outcome(rules, event.outcome))
     lost = needs.filter(need => need.lost_with == given_up)
     expect lines.filter(line => line.starts_with("Needy needs "))
-      == lost.map(need => "Needy needs {need.written}")
+      == Set.of(lost).map(need => "Needy needs {need.written}")
   }
+}
+
+test "prerequisites are the same just if they're worded alike" {
+  // Each is as it's written, and then as it's worded.
+  needs: List<(Text, Text)> = [
+    ("rope 1", "Rope"),
+    ("Rope >= 1", "Rope"),
+    ("Rope or Swim", "Rope or Swim 1"),
+    ("Swim or Rope", "Swim 1 or Rope"),
+    ("Swim", "Swim 1"),
+    ("Swim 2", "Swim 2"),
+    ("Swim >= 1", "Swim >= 1"),
+  ]
+
+  (first, second) = (each(needs), each(needs))
+  rules = notation.parse(
+    "game G\nclass W\ntalent Rope\nskill Swim\ntalent T\n  needs {first.0}\n  needs {second.0}"
+  )
+  var character = Character.new()
+  log = character.advance(rules, history.parse("character C\nlevel 1 W\npick talent: T").levels[0])
+  lines = log.flat_map(event => outcome(rules, event.outcome))
+  expect lines.filter(line => line.starts_with("T needs "))
+    == Set.of([first.1, second.1]).map(words => "T needs {words}")
 }
