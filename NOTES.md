@@ -23,12 +23,14 @@
     changes no number, and a legal one is never refused.
 11. No stat's total is ever above its cap, wherever it's shown or used.
 12. A cap that's never exceeded changes nothing in the report.
+13. No report names one prerequisite as two.
 
 ## Other rules that a user would notice
 - Suspending an ability by a trade is a violation. Taking another prerequisite from a rank that's
   suspended anyway is only a note.
 - A trade names a prerequisite that several ranks share once, at the lowest. If every rank of Climb
   needs Rope, only Climb 1 is said to lose it.
+- A prerequisite that a rank has twice is listed where the first of them would be.
 - A replacement is judged on the day of the trade, so a pick from level 1 can become a talent that
   needs level 4.
 - An unspent pick is only noted, and it lapses.

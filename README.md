@@ -182,6 +182,9 @@ These are errors in a ruleset, at the `cap` line:
   prerequisites. They come back when their prerequisites do, but the violation stands.
   If a rank that's suspended anyway loses another prerequisite, the trade gets a note about it.
   That's listed among the violations under the verdict, after `note:`, but isn't counted as one.
+- **A refusal, a trade and a level's sheet each name an ability's prerequisite once,** however many
+  lines ask for it. Two are the same if the report words them alike after "needs". So `Rope` and
+  `rope 1` are the same, but `Rope or Vine` and `Vine or Rope` aren't.
 
 ## What's proved, and what's tested
 These rules are proved of what the audit works out, for every ruleset and history. Reading the files

@@ -3,7 +3,7 @@
 import ./history { Pick, Score, Trade }
 import ./numbers { Breakdown }
 import ./prerequisites { Gain }
-import ./ruleset { AbilityId, Need, NumberId, Ruleset, Slot }
+import ./ruleset { AbilityId, NumberId, Prerequisite, Ruleset, Slot }
 import ./sheet { Sheet }
 import ./source { Amount }
 
@@ -103,7 +103,7 @@ pub fn reasons_against(rules: Ruleset, current: Sheet, gain: Gain) -> List<Reaso
     :at_max(highest) => Reason.at_max(gain.ability, highest)
     :suspended => Reason.suspended(gain.ability)
     :conflict(other) => Reason.conflict(gain.ability, other)
-    :unmet(need) => Reason.unmet(gain, lacks(rules, current, current, need))
+    :unmet(options) => Reason.unmet(gain, lacks(rules, current, current, options))
   })
 }
 
@@ -168,7 +168,7 @@ fn stranded(rules: Ruleset, before: Sheet, after: Sheet, given_up: Gain) -> List
     lowest,
     highest_rank: min(before.active.of(lowest.ability), after.taken(lowest.ability)),
     unmet: prerequisites.unmet(rules, after.active, lowest)
-      .map(need => lacks(rules, before, after, need)),
+      .map(options => lacks(rules, before, after, options)),
   })
 
   prove every lowest in lowest_ranks {
@@ -210,7 +210,7 @@ fn weakened(rules: Ruleset, before: Sheet, after: Sheet, given_up: Gain) -> List
       given_up,
       gain,
       unmet: prerequisites.newly_unmet(rules, before.active, after.active, gain)
-        .map(need => lacks(rules, before, after, need)),
+        .map(options => lacks(rules, before, after, options)),
     })
     .filter(weak => not weak.unmet.is_empty())
 }
@@ -218,11 +218,11 @@ fn weakened(rules: Ruleset, before: Sheet, after: Sheet, given_up: Gain) -> List
 // The prerequisites that keep `gain` suspended on this sheet, other than those of its lower ranks.
 pub fn still_unmet(rules: Ruleset, current: Sheet, gain: Gain) -> List<List<Lack>> {
   prerequisites.first_unmet(rules, current.active, gain)
-    .map(need => lacks(rules, current, current, need))
+    .map(options => lacks(rules, current, current, options))
 }
 
-fn lacks(rules: Ruleset, earlier: Sheet, current: Sheet, need: Need) -> List<Lack> {
-  need.options.map(test => match test {
+fn lacks(rules: Ruleset, earlier: Sheet, current: Sheet, options: Prerequisite) -> List<Lack> {
+  options.map(test => match test {
     :ranks(ability, least) => {
       active = current.active.of(ability)
       Lack.ranks(RankLack { ability, least, active, taken: current.taken(ability) })

@@ -1,7 +1,7 @@
 // Decides which prerequisites are met, and so which of a character's gains are in effect.
 import ./numbers
 import ./ranks { Ranks }
-import ./ruleset { AbilityId, Need, Ruleset, Test }
+import ./ruleset { AbilityId, Need, Prerequisite, Ruleset, Test }
 
 // One rank of one ability.
 pub data Gain { ability: AbilityId, rank: Size }
@@ -34,11 +34,18 @@ pub spec fn loses_one(rules: Ruleset, earlier: Ranks, later: Ranks, gain: Gain) 
   }
 }
 
-// The same, for a prerequisite that no lower rank has.
+spec fn is_needed_below(rules: Ruleset, gain: Gain, options: Prerequisite) -> Bool {
+  ability = rules.abilities.get(Int(gain.ability)) else return false
+  any need in ability.needs {
+    need.options == options and need.when.first_rank() is some(first) and first < gain.rank
+  }
+}
+
+// As `loses_one`, for a prerequisite that no lower rank has.
 pub spec fn loses_own(rules: Ruleset, earlier: Ranks, later: Ranks, gain: Gain) -> Bool {
   ability = rules.abilities.get(Int(gain.ability)) else return false
   any need in ability.needs {
-    need.when.first_rank() == gain.rank
+    not is_needed_below(rules, gain, need.options)
       and satisfies(rules, earlier, need, gain.rank)
       and not satisfies(rules, later, need, gain.rank)
   }
@@ -67,24 +74,39 @@ fn is_met(rules: Ruleset, ranks: Ranks, need: Need, rank: Size) -> Bool {
 }
 
 // The prerequisites of `gain` that a character with these ranks doesn't meet.
-pub fn unmet(rules: Ruleset, ranks: Ranks, gain: Gain) -> List<Need> {
+pub fn unmet(rules: Ruleset, ranks: Ranks, gain: Gain) -> List<Prerequisite> {
   claim result.is_empty() == has_prerequisites(rules, ranks, gain)
 
-  rules.abilities[gain.ability].needs.filter(need => not is_met(rules, ranks, need, gain.rank))
+  var found = Set<Prerequisite>()
+  for need in rules.abilities[gain.ability].needs {
+    if not is_met(rules, ranks, need, gain.rank) { found.add(need.options) }
+  }
+
+  found.keys()
 }
 
 // Those that no lower rank has too. Asking this of every rank finds each unmet prerequisite once.
-pub fn first_unmet(rules: Ruleset, ranks: Ranks, gain: Gain) -> List<Need> {
-  rules.abilities[gain.ability].needs.filter(
-    need => need.when.first_rank() == gain.rank and not is_met(rules, ranks, need, gain.rank)
-  )
+pub fn first_unmet(rules: Ruleset, ranks: Ranks, gain: Gain) -> List<Prerequisite> {
+  needs = rules.abilities[gain.ability].needs
+  var found = Set<Prerequisite>()
+  for need in needs {
+    if need.when.first_rank() == gain.rank and not is_met(rules, ranks, need, gain.rank) {
+      found.add(need.options)
+    }
+  }
+
+  if found.is_empty() { return [] }
+  lower = needs.filter(need => need.when.first_rank() is some(first) and first < gain.rank)
+  written_below = Set.of(lower.map(need => need.options))
+  found.keys().filter(options => not written_below.has(options))
 }
 
 // Those of `first_unmet` that the `earlier` ranks met.
-pub fn newly_unmet(rules: Ruleset, earlier: Ranks, later: Ranks, gain: Gain) -> List<Need> {
+pub fn newly_unmet(rules: Ruleset, earlier: Ranks, later: Ranks, gain: Gain) -> List<Prerequisite> {
   claim result.is_empty() == not loses_own(rules, earlier, later, gain)
 
-  first_unmet(rules, later, gain).filter(need => is_met(rules, earlier, need, gain.rank))
+  first_unmet(rules, later, gain)
+    .filter(options => options.any(test => passes(rules, earlier, test)))
 }
 
 // Whether `gain` is the next rank of its ability, and has all of its prerequisites.

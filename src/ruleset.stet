@@ -33,8 +33,11 @@ pub data Ability {
   offers: List<Offer> = [],
 }
 
-// A prerequisite, which any one of its options meets.
-pub data Need { when: Schedule, options: List<Test> }
+// A `needs` line. Several lines can ask for the same prerequisite.
+pub data Need { when: Schedule, options: Prerequisite }
+
+// Any one of these options meets it. Two are equal just if the report words them alike.
+pub type Prerequisite = List<Test>
 
 // Each asks for at least so much. None can ask for less, since retraining relies on a gain never
 // making a prerequisite false.

@@ -2,7 +2,7 @@
 // on the sheet but isn't active is suspended.
 import ./prerequisites { Gain }
 import ./ranks { Ranks }
-import ./ruleset { AbilityId, Need, Ruleset }
+import ./ruleset { AbilityId, Prerequisite, Ruleset }
 
 pub type Sheet {
   pub readonly gains: List<Gain>,  // in the order they were made
@@ -22,7 +22,7 @@ spec fn is_numbered(gains: [Gain]) -> Bool {
   }
 }
 
-pub type Obstacle = at_max(Int) | suspended | conflict(AbilityId) | unmet(Need)
+pub type Obstacle = at_max(Int) | suspended | conflict(AbilityId) | unmet(Prerequisite)
 
 // The active ranks are just those that could be earned, one at a time, starting from nothing. That
 // makes them the smallest set that leaves out no gain whose prerequisites are met.
@@ -84,7 +84,7 @@ pub fn Sheet.obstacles(self, rules: Ruleset, gain: Gain) -> List<Obstacle> {
     if @taken(other) > 0 { found.push(:conflict(other)) }
   }
 
-  for need in prerequisites.unmet(rules, @active, gain) { found.push(:unmet(need)) }
+  for options in prerequisites.unmet(rules, @active, gain) { found.push(:unmet(options)) }
   found
 }
 
