@@ -1097,6 +1097,69 @@ test "a prerequisite that an ability and its group both have is named once" with
     """)
 }
 
+const giants_game = """
+  game Giants
+  stat Might base 1
+  levels
+    at 1: allows 1 knack
+    at 2: allows 1 gift
+    from 2: allows 1 retraining
+  class Warden
+  class Giant
+    needs Might >= 3
+    allows 1 gift
+  talent Strong: knack
+    gives +2 to Might
+  talent Calm: knack
+  talent Tall: gift
+  talent Loud: gift
+  talent Huge: gift
+    gives +2 to Might
+  """
+
+// Ann qualifies for Giant by Strong, makes these choices from line 5, and then gives up Strong.
+fn giant_who(choices: Str) -> Text {
+  """
+    character Ann
+    level 1 Warden
+      pick knack: Strong
+    level 2 Giant
+      {choices}
+    level 3 Warden
+      retrain Strong to Calm
+    """
+}
+
+fn giant_suspended_on(line: Int) -> CommandResult {
+  stdout = """
+    ILLEGAL: Ann has 2 violations of the rules of Giants.
+      level 3, line {line}: giving up Strong suspends Giant 1
+          Giant 1 needs Might >= 3
+            Might is 1 = 1 base
+            before the trade it was 5 = 1 base + 2 Strong + 2 Huge
+      level 3, line {line}: giving up Strong suspends Huge
+          Huge needs Giant 1
+            Giant is suspended
+
+    """
+  CommandResult { exit_code: 1, stdout }
+}
+
+test "a class isn't held up by a pick that it paid for" with scenarios {
+  game = giants_game.replace("  at 2: allows 1 gift\n", "")
+  check_audit(game, giant_who("pick gift: Huge"), giant_suspended_on(7), "--summary")
+}
+
+test "the pick from `levels` is spent first, and can hold up a class" with scenarios {
+  legal = CommandResult { stdout: "LEGAL: Ann follows the rules of Giants.\n" }
+  check_audit(giants_game, giant_who("pick gift: Huge, Tall"), legal, "--summary")
+}
+
+test "a class isn't held up by the replacement for a pick that it paid for" with scenarios {
+  ann = giant_who("pick gift: Tall, Loud\n  retrain Loud to Huge")
+  check_audit(giants_game, ann, giant_suspended_on(8), "--summary")
+}
+
 test "a reader that goes away ends the tool with 141" with scenarios {
   with_tool(() => {
     process = start_command("rules mira")
