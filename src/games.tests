@@ -249,13 +249,18 @@ fn Game.add_ability(edit self, edit rng: random.Rng, ability: Int) {
     rules.push(:needs(:from(2 + rng.below(3)), talents))
   }
 
-  // T6 often rests on T5, by way of N0's modifier.
-  if names[ability] == "T5" {
+  // T6 often rests on T5, by way of N0's modifier. C2 may too, and can pay for T8, which would do
+  // in T5's place.
+  if names[ability] == "T5" or (names[ability] == "T8" and rng.below(2) == 0) {
     rules.push(:gives(:any_rank, Gift { amount: 4, type_name: "", numbers: ["N0"] }))
   }
 
   if names[ability] == "T6" {
     rules.push(:needs(:any_rank, [:reaches("N1", 1 + rng.below(3))]))
+  }
+
+  if names[ability] == "C2" and rng.below(2) == 0 {
+    rules.push(:needs(:from(1 + rng.below(2)), [:reaches("N0", 4)]))
   }
 
   if kind == "class" {

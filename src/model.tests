@@ -3,14 +3,18 @@
 import random
 import ./games { Condition, Game, is_in, kind_of, names, number_names }
 
-pub data Held { ability: Int, rank: Int, group: Text }
+// `class` asks for the class rank that allowed its pick, if a class did.
+pub data Held { ability: Int, rank: Int, group: Text, class: Condition? = none }
+
+// One pick from a group, or one retraining.
+pub data Ticket { slot: Text, class: Condition? }
 
 pub data Model {
   game: Game,
   scores: Map<Text, Int> = Map(),  // those that were accepted
   level: Int = 0,
   held: List<Held> = [],
-  allowed: Map<Text, Int> = Map(),  // this level's picks by their group, and its retrainings
+  allowed: List<Ticket> = [],  // by this level, and then by its class
   asked_for: List<Text> = [],
   has_class: Bool = false,  // whether this level's class was accepted
   history: List<Text> = ["character C"],
@@ -134,6 +138,10 @@ fn Model.failed_needs(self, working: [Held], wanted: Held) -> List<Failed> {
     }
   }
 
+  if wanted.class is some(class) and not @meets(working, class) {
+    failed.push(Failed { wanted, options: [class] })
+  }
+
   @without_repeats(failed)
 }
 
@@ -166,8 +174,8 @@ fn Model.clashes(self, ability: Int, other: Int) -> Bool {
 
 fn is_pickable(ability: Int) -> Bool { is_in(ability, "skill") or is_in(ability, "talent") }
 
-fn Model.next_rank(self, ability: Int, group: Str) -> Held {
-  Held { ability, rank: ranks_among(@held, ability) + 1, group }
+fn Model.next_rank(self, ability: Int, group: Str, class: Condition? = none) -> Held {
+  Held { ability, rank: ranks_among(@held, ability) + 1, group, class }
 }
 
 // Why the character can't have this. Its group is that of a pick, or else `level` or `class`.
@@ -286,9 +294,10 @@ fn Model.try_to_advance(edit self, wanted: Held, refusal: Str) -> Bool {
   }
 
   @held.push(wanted)
+  class: Condition? = if wanted.group == "class" { :has(wanted.ability, wanted.rank) } else { none }
   for (owner, rule) in @game.rules {
     if owner == wanted.ability and rule is :allows(when, count, slot) and when.covers(wanted.rank) {
-      @allowed.get_or_insert(slot, 0) += count
+      @allowed += List.filled(count, Ticket { slot, class })
     }
   }
 
@@ -299,7 +308,7 @@ fn Model.begin_level(edit self, class: Int) {
   @level += 1
   @history.push("level {@level} {names[class]}")
   @report.add("Level {@level}\n")
-  @allowed = Map()
+  @allowed = []
   @asked_for = []
   (suspended, wanted) = (@suspended(), @next_rank(class, "class"))
   @has_class = @try_to_advance(@next_rank(0, "level"), "can't advance to level {@level}")
@@ -317,10 +326,16 @@ fn slots(slot: Str, count: Int) -> Text {
   }
 }
 
+// What this level's next pick from `group` would need.
+fn Model.class_of_next(self, group: Text) -> Condition? {
+  tickets = @allowed.filter(ticket => ticket.slot == group)
+  tickets.get(@asked_for.count(each => each == group))?.class
+}
+
 // Objects if the level has none of these left.
 fn Model.spend(edit self, slot: Text) -> List<Text> {
   @asked_for.push(slot)
-  allowed = @allowed.get(slot) else 0
+  allowed = @allowed.count(ticket => ticket.slot == slot)
   if @asked_for.count(each => each == slot) <= allowed { return [] }
   start = if @has_class { "this level allows" } else { "with no class gained, this level allows" }
   if allowed == 0 { return ["{start} {slots(slot, 0)}"] }
@@ -329,7 +344,7 @@ fn Model.spend(edit self, slot: Text) -> List<Text> {
 
 fn Model.pick(edit self, group: Text, ability: Int) {
   @history.push("pick {group}: {names[ability]}")
-  (suspended, wanted) = (@suspended(), @next_rank(ability, group))
+  (suspended, wanted) = (@suspended(), @next_rank(ability, group, @class_of_next(group)))
   objections = @spend(group) + @objections(wanted)
   if not objections.is_empty() {
     return @accuse("can't pick {names[ability]} ({group} pick)", objections)
@@ -353,7 +368,7 @@ fn Model.retrain(edit self, given_up: Int, replacement: Int) {
     else return @accuse("can't {trade}", objections + ["the character doesn't have {name}"])
   var after = Model { game: @game, scores: @scores, held: @held }
   removed = after.held.remove(position)
-  wanted = after.next_rank(replacement, removed.group)
+  wanted = after.next_rank(replacement, removed.group, removed.class)
   objections += after.objections(wanted)
   if @game.rules.has((given_up, :permanent)) { objections.push("{name} is permanent") }
   if given_up == replacement {
@@ -394,8 +409,8 @@ fn Model.report_losses(edit self, earlier: [Held], removed: Held) {
 }
 
 fn Model.end_level(edit self, first_line: Int) {
-  for slot, allowed in @allowed {
-    left = allowed - @asked_for.count(each => each == slot)
+  for slot, tickets in @allowed.group_by(ticket => ticket.slot) {
+    left = tickets.size - @asked_for.count(each => each == slot)
     if left > 0 and slot != "retraining" {
       @report.add("  line {first_line}: left {slots(slot, left)} unspent\n")
     }

@@ -297,3 +297,57 @@ test "a permanent skill can't be retrained" {
   expect found.reasons_on(4) is [:permanent(_)]
   expect found.active("Lore") == 2 and found.active("Swim") == 0
 }
+
+// Every source of Might but Strong goes back to Giant, by a pick, a prerequisite or another class.
+const ring_game = """
+  game G
+  stat Might
+  levels
+    allows 3 knack
+    allows 3 retraining
+  class Warden
+  class Giant
+    needs Might >= 1
+    allows 3 gift
+  class Titan
+    needs Tall
+    allows 3 gift
+  skill Heave: gift
+    gives +1 to Might
+  talent Huge: gift
+    gives +1 to Might
+  talent Tall: gift
+  talent Looming: knack
+    needs Tall or Heave
+    gives +1 to Might
+  talent Strong: knack
+    gives +1 to Might
+  talent Calm: knack
+  """
+
+table Boon | group: Str {
+  heave    | "gift"
+  huge     | "gift"
+  tall     | "gift"
+  looming  | "knack"
+}
+
+type Calling = warden | giant | titan
+type Move = advance(Calling) | pick(Boon) | retrain(Boon, Boon)
+
+test "no class is kept in effect by what depends on it, however indirectly" (moves: List<Move>) {
+  var steps = "level 1 Warden; pick knack: Strong; level 2 Giant", level = 2
+  for move in moves {
+    if move is :advance(_) { level += 1 }
+    steps.add(match move {
+      :advance(class) => "; level {level} {class.name}"
+      :pick(boon) => "; pick {boon.group}: {boon.name}"
+      :retrain(given_up, boon) => "; retrain {given_up.name} to {boon.name}"
+    })
+  }
+
+  expect audit(ring_game, steps).active("Giant") > 0
+  found = audit(ring_game, "{steps}; level {level + 1} Warden; retrain Strong to Calm")
+  expect found.active("Giant") == 0 and found.active("Titan") == 0
+  expect Boon.all.all(boon => found.active(boon.name) == 0)
+}
