@@ -24,6 +24,7 @@
 11. No stat's total is ever above its cap, wherever it's shown or used.
 12. A cap that's never exceeded changes nothing in the report.
 13. No report names one prerequisite as two.
+14. No class is kept in effect by a pick that depends on it, however indirectly.
 
 ## Other rules that a user would notice
 - Suspending an ability by a trade is a violation. Taking another prerequisite from a rank that's
@@ -57,8 +58,9 @@
 - A pick can be retrained in the level in which it was made, and a suspended one can be retrained too.
 - A refused pick was never gained, so it can't be retrained. It can be picked again.
 - A suspended ability still counts toward its `max` and its exclusions, and can't gain a rank.
-- When a class level is suspended, the picks that it paid for stand or fall on their own
-  prerequisites, and the character's level doesn't drop.
+- When a class level is suspended, the character's level doesn't drop, and the retrainings that it
+  allowed can still be spent.
+- A pick beyond what the level allows isn't said to need a class.
 - A level above the `max` of `levels` is refused along with its class, so it allows no picks.
 - When bonuses that don't stack are tied, the report credits the one that's first in the ruleset.
 - The note on an unspent pick carries its level's line number, and is worked out at the level's end.

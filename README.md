@@ -175,8 +175,13 @@ These are errors in a ruleset, at the `cap` line:
   judged by what the character has at that moment.
 - **An illegal choice is refused.** It spends its pick and gives nothing, and the replay goes on. So
   whatever relies on it is refused too. A refused class allows none of its picks.
+- **A rank that's bought with a class's pick needs the class rank that allowed it.** That's a
+  prerequisite like any other, listed after the written ones, as `Huge needs Giant 1`. Where `levels`
+  and the class both allow a group, the picks from `levels` are spent first, in the order written,
+  refused picks included. Those need no class.
 - **A replacement is judged without what it replaces,** and without all that rested on that. If it's
-  refused, the old pick stays.
+  refused, the old pick stays. It needs the same class rank, if any, as the rank that it replaces,
+  whatever allowed the retraining. So a class's picks can't be retrained while that rank is suspended.
 - **A trade that takes away a prerequisite goes ahead, and is a violation** for each ability that it
   leaves unsupported, however indirectly. Those are suspended: they give no bonuses and meet no
   prerequisites. They come back when their prerequisites do, but the violation stands.

@@ -2,7 +2,7 @@
 // change how it's explained.
 import ./history { Pick, Score, Trade }
 import ./numbers { Breakdown }
-import ./prerequisites { Gain }
+import ./prerequisites { Gain, Sponsor }
 import ./ruleset { AbilityId, NumberId, Prerequisite, Ruleset, Slot }
 import ./sheet { Sheet }
 import ./source { Amount }
@@ -49,7 +49,7 @@ pub spec fn Outcome.is_true_loss(self, rules: Ruleset, before: Sheet, after: She
   match self {
     :stranded(lost) => after.has_lost(before, lost.lowest) and not lost.unmet.is_empty()
     :weakened(weak) => after.gains.has(weak.gain)
-      and prerequisites.loses_one(rules, before.active, after.active, weak.gain)
+      and prerequisites.loses_one(rules, after.sponsors, before.active, after.active, weak.gain)
     else => false
   }
 }
@@ -96,10 +96,15 @@ pub fn Event.is_violation(self) -> Bool {
 pub fn Event.is_finding(self) -> Bool { @is_violation() or @outcome is :weakened(_) }
 
 // Why a character with this sheet can't have `gain`.
-pub fn reasons_against(rules: Ruleset, current: Sheet, gain: Gain) -> List<Reason> {
-  claim result.is_empty() == current.may_gain(rules, gain)
+pub fn reasons_against(
+  rules: Ruleset,
+  current: Sheet,
+  gain: Gain,
+  sponsor: Sponsor?,
+) -> List<Reason> {
+  claim result.is_empty() == current.may_gain(rules, gain, sponsor)
 
-  current.obstacles(rules, gain).map(obstacle => match obstacle {
+  current.obstacles(rules, gain, sponsor).map(obstacle => match obstacle {
     :at_max(highest) => Reason.at_max(gain.ability, highest)
     :suspended => Reason.suspended(gain.ability)
     :conflict(other) => Reason.conflict(gain.ability, other)
@@ -115,7 +120,7 @@ pub fn losses(rules: Ruleset, before: Sheet, after: Sheet, given_up: Gain) -> Li
   }
 
   claim every held in after.gains {
-    if prerequisites.loses_one(rules, before.active, after.active, held) {
+    if prerequisites.loses_one(rules, after.sponsors, before.active, after.active, held) {
       result.any(outcome => outcome.exposes(held.ability))
     }
   }
@@ -125,12 +130,12 @@ pub fn losses(rules: Ruleset, before: Sheet, after: Sheet, given_up: Gain) -> Li
   strandings = stranded(rules, before, after, given_up).map(each => Outcome.stranded(each))
   weakenings = weakened(rules, before, after, given_up).map(each => Outcome.weakened(each))
   prove every gain in after.gains {
-    if prerequisites.loses_own(rules, before.active, after.active, gain) {
+    if prerequisites.loses_own(rules, after.sponsors, before.active, after.active, gain) {
       (strandings + weakenings).any(outcome => outcome.exposes(gain.ability))
     }
   } by {
-    if prerequisites.loses_own(rules, before.active, after.active, gain) {
-      prove not prerequisites.has_prerequisites(rules, after.active, gain)
+    if prerequisites.loses_own(rules, after.sponsors, before.active, after.active, gain) {
+      prove not prerequisites.has_prerequisites(rules, after.active, gain, after.sponsors.get(gain))
       if after.has_lost(before, gain) {
         prove times_stranded(strandings, gain) == 1
         prove strandings.any(outcome => outcome.exposes(gain.ability))
@@ -139,11 +144,11 @@ pub fn losses(rules: Ruleset, before: Sheet, after: Sheet, given_up: Gain) -> Li
   }
 
   prove every held in after.gains {
-    if prerequisites.loses_one(rules, before.active, after.active, held) {
+    if prerequisites.loses_one(rules, after.sponsors, before.active, after.active, held) {
       (strandings + weakenings).any(outcome => outcome.exposes(held.ability))
     }
   } by {
-    prerequisites.some_rank_loses_own(rules, before.active, after.active, held)
+    prerequisites.some_rank_loses_own(rules, after.sponsors, before.active, after.active, held)
   }
 
   strandings + weakenings
@@ -167,7 +172,7 @@ fn stranded(rules: Ruleset, before: Sheet, after: Sheet, given_up: Gain) -> List
     given_up,
     lowest,
     highest_rank: min(before.active.of(lowest.ability), after.taken(lowest.ability)),
-    unmet: prerequisites.unmet(rules, after.active, lowest)
+    unmet: prerequisites.unmet(rules, after.active, lowest, after.sponsors.get(lowest))
       .map(options => lacks(rules, before, after, options)),
   })
 
@@ -194,12 +199,12 @@ fn stranded(rules: Ruleset, before: Sheet, after: Sheet, given_up: Gain) -> List
 fn weakened(rules: Ruleset, before: Sheet, after: Sheet, given_up: Gain) -> List<Weakened> {
   claim every weak in result {
     after.gains.has(weak.gain)
-      and prerequisites.loses_one(rules, before.active, after.active, weak.gain)
+      and prerequisites.loses_one(rules, after.sponsors, before.active, after.active, weak.gain)
   }
 
   claim every gain in after.gains {
     if not after.is_active(gain)
-        and prerequisites.loses_own(rules, before.active, after.active, gain) {
+        and prerequisites.loses_own(rules, after.sponsors, before.active, after.active, gain) {
       after.has_lost(before, gain) or result.any(weak => weak.gain == gain)
     }
   }
@@ -209,7 +214,7 @@ fn weakened(rules: Ruleset, before: Sheet, after: Sheet, given_up: Gain) -> List
     .map(gain => Weakened {
       given_up,
       gain,
-      unmet: prerequisites.newly_unmet(rules, before.active, after.active, gain)
+      unmet: prerequisites.newly_unmet(rules, after.sponsors, before.active, after.active, gain)
         .map(options => lacks(rules, before, after, options)),
     })
     .filter(weak => not weak.unmet.is_empty())
@@ -217,7 +222,7 @@ fn weakened(rules: Ruleset, before: Sheet, after: Sheet, given_up: Gain) -> List
 
 // The prerequisites that keep `gain` suspended on this sheet, other than those of its lower ranks.
 pub fn still_unmet(rules: Ruleset, current: Sheet, gain: Gain) -> List<List<Lack>> {
-  prerequisites.first_unmet(rules, current.active, gain)
+  prerequisites.first_unmet(rules, current.sponsors, current.active, gain)
     .map(options => lacks(rules, current, current, options))
 }
 

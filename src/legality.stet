@@ -1,7 +1,7 @@
 // What makes a choice legal, for the claims of src/replay.stet and src/start.stet. None of this
-// runs. A choice is judged by `held`, which is all that the character had gained before it.
+// runs. A choice is judged by all that the character had gained before it.
 import ./history { Choice, Pick, Score, Trade }
-import ./prerequisites { Gain }
+import ./prerequisites { Gain, Sponsor, Sponsors }
 import ./ruleset { AbilityId, Kind, NumberId, Ruleset, Slot }
 import ./sheet { Sheet, can_gain }
 import ./source { Amount }
@@ -19,21 +19,23 @@ pub spec fn fits(rules: Ruleset, id: AbilityId, group: Text) -> Bool {
   is_skill_or_talent(rules, id) and rules.abilities[id].groups.has(group)
 }
 
-pub spec fn may_take_class(rules: Ruleset, held: [Gain], name: Str) -> Bool {
-  rules.find(name) is some(class) and is_a(rules, class, :class) and can_gain(rules, held, class)
+pub spec fn may_take_class(rules: Ruleset, held: [Gain], sponsors: Sponsors, name: Str) -> Bool {
+  rules.find(name) is some(class)
+    and is_a(rules, class, :class)
+    and can_gain(rules, held, sponsors, class, none)
 }
 
 // The class is judged once the level has been gained.
 pub spec fn may_begin_level(rules: Ruleset, sheet: Sheet, class: Str) -> Bool {
-  can_gain(rules, sheet.gains, rules.level())
-    and may_take_class(rules, sheet.gains + [sheet.next_gain(rules.level())], class)
+  can_gain(rules, sheet.gains, sheet.sponsors, rules.level(), none)
+    and may_take_class(rules, sheet.gains + [sheet.next_gain(rules.level())], sheet.sponsors, class)
 }
 
-pub spec fn may_pick(rules: Ruleset, held: [Gain], pick: Pick) -> Bool {
+pub spec fn may_pick(rules: Ruleset, sheet: Sheet, pick: Pick, sponsor: Sponsor?) -> Bool {
   opaque
   rules.find(pick.ability) is some(ability)
     and fits(rules, ability, source.key(pick.group))
-    and can_gain(rules, held, ability)
+    and can_gain(rules, sheet.gains, sheet.sponsors, ability, sponsor)
 }
 
 // `paid_with` has the group of the pick that paid for each rank.
@@ -53,7 +55,13 @@ pub spec fn may_trade(
     and replacement != ability
     and paid_with.get(highest) is some(group)
     and fits(rules, replacement, group)
-    and can_gain(rules, sheet.gains.filter(gain => gain != highest), replacement)
+    and can_gain(
+      rules,
+      sheet.gains.filter(gain => gain != highest),
+      sheet.sponsors,
+      replacement,
+      sheet.sponsors.get(highest),
+    )
 }
 
 spec fn excludes(rules: Ruleset, id: AbilityId, other: AbilityId) -> Bool {
@@ -81,6 +89,14 @@ pub spec fn offered(rules: Ruleset, gain: Gain, slot: Slot) -> Int {
   } else {
     0
   })
+}
+
+// The sponsor of the next pick of this kind, when `left` of them remain at a level of `class`. The
+// class's own are the last to be spent.
+pub spec fn sponsor_for(rules: Ruleset, class: Sponsor?, slot: Slot, left: Int) -> Sponsor? {
+  payer = try class
+  gain = Gain { ability: payer.class, rank: payer.rank }
+  if 0 < left <= offered(rules, gain, slot) { payer } else { none }
 }
 
 pub spec fn slot_for(choice: Choice) -> Slot {

@@ -2,9 +2,16 @@
 import ./numbers
 import ./ranks { Ranks }
 import ./ruleset { AbilityId, Need, Prerequisite, Ruleset, Test }
+import ./source { Positive }
 
 // One rank of one ability.
 pub data Gain { ability: AbilityId, rank: Size }
+
+// The class rank that allowed a pick, which is a prerequisite of whatever that pick pays for. A
+// pick from `levels` has none.
+pub data Sponsor { class: AbilityId, rank: Positive }
+
+pub type Sponsors = Map<Gain, Sponsor>
 
 spec fn holds(rules: Ruleset, ranks: Ranks, test: Test) -> Bool {
   match test {
@@ -21,40 +28,77 @@ spec fn satisfies(rules: Ruleset, ranks: Ranks, need: Need, rank: Size) -> Bool 
   }
 }
 
-pub spec fn has_prerequisites(rules: Ruleset, ranks: Ranks, gain: Gain) -> Bool {
+spec fn meets(rules: Ruleset, ranks: Ranks, options: Prerequisite) -> Bool {
+  any test in options { holds(rules, ranks, test) }
+}
+
+pub spec fn has_prerequisites(rules: Ruleset, ranks: Ranks, gain: Gain, sponsor: Sponsor?) -> Bool {
   ability = rules.abilities.get(Int(gain.ability)) else return false
-  every need in ability.needs { satisfies(rules, ranks, need, gain.rank) }
+  (every need in ability.needs { satisfies(rules, ranks, need, gain.rank) })
+    and if sponsor is some(payer) { ranks.of(payer.class) >= payer.rank }
+}
+
+// `gain` has this prerequisite, by a line of the ruleset or by its sponsor.
+spec fn is_needed(rules: Ruleset, sponsors: Sponsors, gain: Gain, options: Prerequisite) -> Bool {
+  ability = rules.abilities.get(Int(gain.ability)) else return false
+  (any need in ability.needs { need.when.includes(gain.rank) and need.options == options })
+    or asks_for_sponsor(options, sponsors.get(gain))
+}
+
+spec fn is_needed_below(
+  rules: Ruleset,
+  sponsors: Sponsors,
+  gain: Gain,
+  options: Prerequisite,
+) -> Bool {
+  any lower: Gain {
+    lower.ability == gain.ability
+      and 1 <= lower.rank < gain.rank
+      and is_needed(rules, sponsors, lower, options)
+  }
 }
 
 // One of the prerequisites of `gain` was met, and no longer is.
-pub spec fn loses_one(rules: Ruleset, earlier: Ranks, later: Ranks, gain: Gain) -> Bool {
-  ability = rules.abilities.get(Int(gain.ability)) else return false
-  any need in ability.needs {
-    satisfies(rules, earlier, need, gain.rank) and not satisfies(rules, later, need, gain.rank)
+pub spec fn loses_one(
+  rules: Ruleset,
+  sponsors: Sponsors,
+  earlier: Ranks,
+  later: Ranks,
+  gain: Gain,
+) -> Bool {
+  any options: Prerequisite {
+    is_needed(rules, sponsors, gain, options)
+      and meets(rules, earlier, options)
+      and not meets(rules, later, options)
   }
 }
 
-spec fn is_needed_below(rules: Ruleset, gain: Gain, options: Prerequisite) -> Bool {
-  ability = rules.abilities.get(Int(gain.ability)) else return false
-  any need in ability.needs {
-    need.options == options and need.when.first_rank() is some(first) and first < gain.rank
-  }
-}
-
-// As `loses_one`, for a prerequisite that no lower rank has.
-pub spec fn loses_own(rules: Ruleset, earlier: Ranks, later: Ranks, gain: Gain) -> Bool {
-  ability = rules.abilities.get(Int(gain.ability)) else return false
-  any need in ability.needs {
-    not is_needed_below(rules, gain, need.options)
-      and satisfies(rules, earlier, need, gain.rank)
-      and not satisfies(rules, later, need, gain.rank)
+// The same, for a prerequisite that no lower rank has.
+pub spec fn loses_own(
+  rules: Ruleset,
+  sponsors: Sponsors,
+  earlier: Ranks,
+  later: Ranks,
+  gain: Gain,
+) -> Bool {
+  any options: Prerequisite {
+    is_needed(rules, sponsors, gain, options)
+      and not is_needed_below(rules, sponsors, gain, options)
+      and meets(rules, earlier, options)
+      and not meets(rules, later, options)
   }
 }
 
 // No gain is left out that's the next rank of its ability and has its prerequisites.
-pub spec fn leaves_none_out(rules: Ruleset, gains: [Gain], ranks: Ranks) -> Bool {
+pub spec fn leaves_none_out(
+  rules: Ruleset,
+  gains: [Gain],
+  sponsors: Sponsors,
+  ranks: Ranks,
+) -> Bool {
   every gain in gains {
-    not (ranks.of(gain.ability) + 1 == gain.rank and has_prerequisites(rules, ranks, gain))
+    not (ranks.of(gain.ability) + 1 == gain.rank
+      and has_prerequisites(rules, ranks, gain, sponsors.get(gain)))
   }
 }
 
@@ -73,20 +117,35 @@ fn is_met(rules: Ruleset, ranks: Ranks, need: Need, rank: Size) -> Bool {
   not need.when.includes(rank) or need.options.any(test => passes(rules, ranks, test))
 }
 
-// The prerequisites of `gain` that a character with these ranks doesn't meet.
-pub fn unmet(rules: Ruleset, ranks: Ranks, gain: Gain) -> List<Prerequisite> {
-  claim result.is_empty() == has_prerequisites(rules, ranks, gain)
+fn asks_for_sponsor(options: Prerequisite, sponsor: Sponsor?) -> Bool {
+  options is [:ranks(class, rank)] and sponsor == Sponsor { class, rank }
+}
+
+fn unmet_sponsor(ranks: Ranks, sponsor: Sponsor?) -> Prerequisite? {
+  Sponsor { class, rank } = try sponsor
+  if ranks.of(class) >= rank { none } else { [:ranks(class, rank)] }
+}
+
+// The prerequisites of `gain` that a character with these ranks doesn't meet. Its sponsor is last.
+pub fn unmet(rules: Ruleset, ranks: Ranks, gain: Gain, sponsor: Sponsor?) -> List<Prerequisite> {
+  claim result.is_empty() == has_prerequisites(rules, ranks, gain, sponsor)
 
   var found = Set<Prerequisite>()
   for need in rules.abilities[gain.ability].needs {
     if not is_met(rules, ranks, need, gain.rank) { found.add(need.options) }
   }
 
+  if unmet_sponsor(ranks, sponsor) is some(options) { found.add(options) }
   found.keys()
 }
 
 // Those that no lower rank has too. Asking this of every rank finds each unmet prerequisite once.
-pub fn first_unmet(rules: Ruleset, ranks: Ranks, gain: Gain) -> List<Prerequisite> {
+pub fn first_unmet(
+  rules: Ruleset,
+  sponsors: Sponsors,
+  ranks: Ranks,
+  gain: Gain,
+) -> List<Prerequisite> {
   needs = rules.abilities[gain.ability].needs
   var found = Set<Prerequisite>()
   for need in needs {
@@ -95,38 +154,57 @@ pub fn first_unmet(rules: Ruleset, ranks: Ranks, gain: Gain) -> List<Prerequisit
     }
   }
 
+  if unmet_sponsor(ranks, sponsors.get(gain)) is some(options) { found.add(options) }
   if found.is_empty() { return [] }
   lower = needs.filter(need => need.when.first_rank() is some(first) and first < gain.rank)
   written_below = Set.of(lower.map(need => need.options))
-  found.keys().filter(options => not written_below.has(options))
+  found.keys().filter(
+    options => not written_below.has(options) and not is_sponsor_below(sponsors, gain, options)
+  )
+}
+
+fn is_sponsor_below(sponsors: Sponsors, gain: Gain, options: Prerequisite) -> Bool {
+  for rank in reverse 1..gain.rank {
+    if asks_for_sponsor(options, sponsors.get(Gain { ..gain, rank })) { return true }
+  }
+
+  false
 }
 
 // Those of `first_unmet` that the `earlier` ranks met.
-pub fn newly_unmet(rules: Ruleset, earlier: Ranks, later: Ranks, gain: Gain) -> List<Prerequisite> {
-  claim result.is_empty() == not loses_own(rules, earlier, later, gain)
+pub fn newly_unmet(
+  rules: Ruleset,
+  sponsors: Sponsors,
+  earlier: Ranks,
+  later: Ranks,
+  gain: Gain,
+) -> List<Prerequisite> {
+  claim result.is_empty() == not loses_own(rules, sponsors, earlier, later, gain)
 
-  first_unmet(rules, later, gain)
+  first_unmet(rules, sponsors, later, gain)
     .filter(options => options.any(test => passes(rules, earlier, test)))
 }
 
 // Whether `gain` is the next rank of its ability, and has all of its prerequisites.
-fn is_ready(rules: Ruleset, ranks: Ranks, gain: Gain) -> Bool {
+fn is_ready(rules: Ruleset, sponsors: Sponsors, ranks: Ranks, gain: Gain) -> Bool {
   claim result
-    == (ranks.of(gain.ability) + 1 == gain.rank and has_prerequisites(rules, ranks, gain))
+    == (ranks.of(gain.ability) + 1 == gain.rank
+      and has_prerequisites(rules, ranks, gain, sponsors.get(gain)))
 
   ranks.of(gain.ability) + 1 == gain.rank
     and rules.abilities[gain.ability].needs.all(need => is_met(rules, ranks, need, gain.rank))
+    and unmet_sponsor(ranks, sponsors.get(gain)) is none
 }
 
 // Puts gains into effect, on top of `start`, until none is ready. Each is judged only by those that
 // are already in effect, so none can hold itself up. Dropping the unsupported ones from the full
 // list instead would miss a talent whose own bonus meets its prerequisite.
-pub fn settle(rules: Ruleset, gains: [Gain], take start: Ranks) -> Ranks {
-  claim leaves_none_out(rules, gains, result)
+pub fn settle(rules: Ruleset, gains: [Gain], sponsors: Sponsors, take start: Ranks) -> Ranks {
+  claim leaves_none_out(rules, gains, sponsors, result)
 
   // It's the smallest such answer, which rules out a ring of gains that only support each other.
   claim every other: Ranks {
-    if (old start).is_within(other) and leaves_none_out(rules, gains, other) {
+    if (old start).is_within(other) and leaves_none_out(rules, gains, sponsors, other) {
       result.is_within(other)
     }
   }
@@ -134,7 +212,7 @@ pub fn settle(rules: Ruleset, gains: [Gain], take start: Ranks) -> Ranks {
   // Nothing is put into effect without its prerequisites.
   claim every gain in gains {
     if (old start).of(gain.ability) < gain.rank <= result.of(gain.ability) {
-      has_prerequisites(rules, result, gain)
+      has_prerequisites(rules, result, gain, sponsors.get(gain))
     }
   }
 
@@ -148,13 +226,13 @@ pub fn settle(rules: Ruleset, gains: [Gain], take start: Ranks) -> Ranks {
     for at, gain in gains {
       // All that is in effect so far was earned, and `stays_earned` shows that each step keeps it
       // so.
-      invariant is_earned(rules, gains, first, ranks)
-      invariant has_changed or leaves_none_out(rules, gains[..at], ranks)
+      invariant is_earned(rules, gains, sponsors, first, ranks)
+      invariant has_changed or leaves_none_out(rules, gains[..at], sponsors, ranks)
 
-      if is_ready(rules, ranks, gain) {
+      if is_ready(rules, sponsors, ranks, gain) {
         spec before = ranks
         ranks.set(gain.ability, gain.rank)
-        proof stays_earned(rules, gains, first, before, ranks, gain)
+        proof stays_earned(rules, gains, sponsors, first, before, ranks, gain)
         has_changed = true
       }
     }
@@ -169,13 +247,21 @@ spec fn only_adds(gains: [Gain], start: Ranks, ranks: Ranks) -> Bool {
   }
 }
 
-spec fn is_earned(rules: Ruleset, gains: [Gain], start: Ranks, ranks: Ranks) -> Bool {
+spec fn is_earned(
+  rules: Ruleset,
+  gains: [Gain],
+  sponsors: Sponsors,
+  start: Ranks,
+  ranks: Ranks,
+) -> Bool {
   (every other: Ranks {
-    if start.is_within(other) and leaves_none_out(rules, gains, other) { ranks.is_within(other) }
+    if start.is_within(other) and leaves_none_out(rules, gains, sponsors, other) {
+      ranks.is_within(other)
+    }
   })
     and every gain in gains {
       if start.of(gain.ability) < gain.rank <= ranks.of(gain.ability) {
-        has_prerequisites(rules, ranks, gain)
+        has_prerequisites(rules, ranks, gain, sponsors.get(gain))
       }
     }
 }
@@ -183,30 +269,40 @@ spec fn is_earned(rules: Ruleset, gains: [Gain], start: Ranks, ranks: Ranks) -> 
 proof fn stays_earned(
   rules: Ruleset,
   gains: [Gain],
+  sponsors: Sponsors,
   start: Ranks,
   before: Ranks,
   after: Ranks,
   gain: Gain,
 ) {
-  require is_earned(rules, gains, start, before), gains.has(gain)
-  require before.of(gain.ability) + 1 == gain.rank, has_prerequisites(rules, before, gain)
+  require is_earned(rules, gains, sponsors, start, before), gains.has(gain)
+  require before.of(gain.ability) + 1 == gain.rank,
+    has_prerequisites(rules, before, gain, sponsors.get(gain))
   require every id: AbilityId {
     after.of(id) == if id == gain.ability { gain.rank } else { before.of(id) }
   }
 
-  claim is_earned(rules, gains, start, after)
+  claim is_earned(rules, gains, sponsors, start, after)
 
   prove every other: Ranks {
-    if start.is_within(other) and leaves_none_out(rules, gains, other) { after.is_within(other) }
+    if start.is_within(other) and leaves_none_out(rules, gains, sponsors, other) {
+      after.is_within(other)
+    }
   } by {
-    gaining_loses_nothing(rules, before, other, gain)
+    gaining_loses_nothing(rules, before, other, gain, sponsors.get(gain))
   }
 }
 
 // Gaining ranks never takes a prerequisite away.
-pub proof fn gaining_loses_nothing(rules: Ruleset, fewer: Ranks, more: Ranks, gain: Gain) {
-  claim if fewer.is_within(more) and has_prerequisites(rules, fewer, gain) {
-    has_prerequisites(rules, more, gain)
+pub proof fn gaining_loses_nothing(
+  rules: Ruleset,
+  fewer: Ranks,
+  more: Ranks,
+  gain: Gain,
+  sponsor: Sponsor?,
+) {
+  claim if fewer.is_within(more) and has_prerequisites(rules, fewer, gain, sponsor) {
+    has_prerequisites(rules, more, gain, sponsor)
   }
 
   if fewer.is_within(more) {
@@ -219,18 +315,17 @@ pub proof fn gaining_loses_nothing(rules: Ruleset, fewer: Ranks, more: Ranks, ga
 }
 
 // A lost prerequisite is lost by the lowest rank that has it, too.
-pub proof fn some_rank_loses_own(rules: Ruleset, earlier: Ranks, later: Ranks, gain: Gain) {
-  require loses_one(rules, earlier, later, gain)
+pub proof fn some_rank_loses_own(
+  rules: Ruleset,
+  sponsors: Sponsors,
+  earlier: Ranks,
+  later: Ranks,
+  gain: Gain,
+) {
+  require loses_one(rules, sponsors, earlier, later, gain), gain.rank >= 1
   claim any lower: Gain {
     lower.ability == gain.ability
       and 1 <= lower.rank <= gain.rank
-      and loses_own(rules, earlier, later, lower)
+      and loses_own(rules, sponsors, earlier, later, lower)
   }
-
-  need = rules.abilities[gain.ability].needs.first_where(
-    each => satisfies(rules, earlier, each, gain.rank)
-      and not satisfies(rules, later, each, gain.rank)
-  ) else return
-  rank = need.when.first_rank() else return
-  prove loses_own(rules, earlier, later, Gain { ability: gain.ability, rank })
 }

@@ -17,7 +17,7 @@ const game = """
 
 fn unmet_for_leap(rank: Size, names: Str) -> Int {
   rules = notation.parse(game)
-  unmet(rules, ranks_in(rules, names), Gain { ability: id_of(rules, "Leap"), rank }).size
+  unmet(rules, ranks_in(rules, names), Gain { ability: id_of(rules, "Leap"), rank }, none).size
 }
 
 test "any one option meets a prerequisite, by ranks or by a total" {

@@ -5,7 +5,7 @@ part story
 import ./events { Attempt, Event, Outcome, Reason, Shortage }
 import ./history { Choice, Level, Pick, Trade }
 import ./legality
-import ./prerequisites { Gain }
+import ./prerequisites { Gain, Sponsor }
 import ./ruleset { AbilityId, Ruleset, Slot }
 import ./sheet { Sheet, can_gain, gains_decide }
 import ./source
@@ -21,7 +21,7 @@ pub type Character {
 type Budget {
   allowed: Map<Slot, Int> = Map(),
   spent: Map<Slot, Int> = Map(),
-  was_class_refused: Bool = false,
+  class: Sponsor? = none,  // the rank that this level gained, unless it was refused
 }
 
 spec fn Budget.left(self, slot: Slot) -> Int {
@@ -30,9 +30,13 @@ spec fn Budget.left(self, slot: Slot) -> Int {
 
 // The same as `earlier`, but for one less of `slot` if there was one.
 spec fn Budget.has_spent(self, earlier: Budget, slot: Slot) -> Bool {
-  every other: Slot {
+  @class == earlier.class and every other: Slot {
     @left(other) == earlier.left(other) - Int(other == slot and earlier.left(slot) > 0)
   }
+}
+
+spec fn Budget.due_sponsor(self, rules: Ruleset, slot: Slot) -> Sponsor? {
+  legality.sponsor_for(rules, @class, slot, @left(slot))
 }
 
 fn Budget.add_offers(edit self, rules: Ruleset, gain: Gain) {
@@ -56,6 +60,18 @@ fn Budget.add_offers(edit self, rules: Ruleset, gain: Gain) {
   }
 }
 
+// The picks from `levels` are spent first, so the class pays once only its own are left.
+fn Budget.next_sponsor(self, rules: Ruleset, slot: Slot) -> Sponsor? {
+  claim result == @due_sponsor(rules, slot)
+
+  payer = try @class
+  own = rules.abilities[payer.class].offers.sum(
+    offer => if offer.slot == slot and offer.when.includes(payer.rank) { offer.count } else { 0 }
+  )
+  left = (@allowed.get(slot) else 0) - (@spent.get(slot) else 0)
+  if 0 < left <= own { payer } else { none }
+}
+
 // Returns no reasons if there was one left to spend.
 fn Budget.spend(edit self, slot: Slot) -> List<Reason> {
   claim result.is_empty() == ((old self).left(slot) > 0)
@@ -64,7 +80,7 @@ fn Budget.spend(edit self, slot: Slot) -> List<Reason> {
   allowed = @allowed.get(slot) else 0
   edit spent = @spent.get_or_insert(slot, 0)
   if spent >= allowed {
-    return [:no_slot(Shortage { slot, allowed, was_class_refused: @was_class_refused })]
+    return [:no_slot(Shortage { slot, allowed, was_class_refused: @class is none })]
   }
 
   spent += 1
@@ -84,7 +100,7 @@ pub spec fn Character.is_sound(self, rules: Ruleset) -> Bool {
 }
 
 // The highest rank of one ability is gone, and the next rank of the other is in effect. That takes
-// over the pick which paid for the first.
+// over the pick which paid for the first, and its sponsor.
 spec fn Character.has_traded(
   self,
   earlier: Character,
@@ -100,9 +116,10 @@ spec fn Character.has_traded(
     and @sheet.is_active(gain)
     and @level_count == earlier.level_count
     and every other: Gain {
+      original = if other == gain { given_up } else { other }
       other == given_up
-        or @paid_with.get(other)
-          == earlier.paid_with.get(if other == gain { given_up } else { other })
+        or (@paid_with.get(other) == earlier.paid_with.get(original)
+          and @sheet.sponsors.get(other) == earlier.sheet.sponsors.get(original))
     }
 }
 
@@ -113,6 +130,7 @@ spec fn Character.has_gained(
   earlier: Character,
   ability: AbilityId,
   slot: Slot?,
+  sponsor: Sponsor?,
   outcome: Outcome,
 ) -> Bool {
   gain = earlier.sheet.next_gain(ability)
@@ -121,6 +139,10 @@ spec fn Character.has_gained(
     and @sheet.is_active(gain)
     and earlier.sheet.active.is_within(@sheet.active)
     and @level_count == earlier.level_count
+    and (every other: Gain {
+      @sheet.sponsors.get(other)
+        == if other == gain { sponsor } else { earlier.sheet.sponsors.get(other) }
+    })
     and if slot is some(:pick(group)) {
       every other: Gain {
         @paid_with.get(other)
@@ -199,9 +221,17 @@ fn Character.begin_level(
     @sheet.gains.last() is some(gain)
       and rules.find(class) == gain.ability
       and @sheet.gains == leveled + [gain]
+      and budget.class is some(payer)
+      and payer.class == gain.ability
+      and payer.rank == gain.rank
   } else {
-    @sheet.gains
-      == if can_gain(rules, old @sheet.gains, rules.level()) { leveled } else { old @sheet.gains }
+    budget.class == old budget.class
+      and @sheet.gains
+        == if can_gain(rules, old @sheet.gains, old @sheet.sponsors, rules.level(), none) {
+          leveled
+        } else {
+          old @sheet.gains
+        }
   }
 
   // Only what was gained allows picks.
@@ -212,13 +242,16 @@ fn Character.begin_level(
   }
 
   claim identical(@paid_with, old @paid_with)
+  claim every gain: Gain { @sheet.sponsors.get(gain) == (old @sheet.sponsors).get(gain) }
   claim (old @sheet.active).is_within(@sheet.active)
   claim if (old @sheet).is_all_active() { @sheet.is_all_active() }
   claim lists_restored(result, old @sheet, @sheet)
 
   @level_count += 1
   suspended = @sheet.suspended()
-  var outcomes: List<Outcome> = [@attempt(rules, :level(@level_count), rules.level(), none, [])]
+  var outcomes: List<Outcome> = [
+    @attempt(rules, :level(@level_count), rules.level(), none, none, []),
+  ]
   if outcomes[0] is :gained(level, _) {
     budget.add_offers(rules, level)
     outcomes.push(@take_class(rules, class))
@@ -226,16 +259,16 @@ fn Character.begin_level(
 
   if outcomes.get(1) is some(:gained(gain, _)) {
     budget.add_offers(rules, gain)
-  } else {
-    budget.was_class_refused = true
+    budget.class = Sponsor { class: gain.ability, rank: gain.rank }
   }
 
   @events_for(line, outcomes, suspended)
 }
 
 spec fn Character.allows(self, rules: Ruleset, budget: Budget, choice: Choice) -> Bool {
-  budget.left(legality.slot_for(choice)) > 0 and match choice {
-    :pick(pick) => legality.may_pick(rules, @sheet.gains, pick)
+  slot = legality.slot_for(choice)
+  budget.left(slot) > 0 and match choice {
+    :pick(pick) => legality.may_pick(rules, @sheet, pick, budget.due_sponsor(rules, slot))
     :retrain(trade) => legality.may_trade(rules, @sheet, @paid_with, trade)
   }
 }
@@ -244,13 +277,15 @@ spec fn Character.has_made(
   self,
   earlier: Character,
   rules: Ruleset,
+  budget: Budget,
   choice: Choice,
   outcome: Outcome,
 ) -> Bool {
   opaque
+  slot = legality.slot_for(choice)
   match choice {
     :pick(pick) => rules.find(pick.ability) is some(ability)
-      and @has_gained(earlier, ability, legality.slot_for(choice), outcome)
+      and @has_gained(earlier, ability, slot, budget.due_sponsor(rules, slot), outcome)
     :retrain(trade) => @has_traded(earlier, rules, trade, outcome)
   }
 }
@@ -274,7 +309,7 @@ fn Character.choose(edit self, rules: Ruleset, choice: Choice, edit budget: Budg
   claim result.any(event => event.outcome is :refused(_, _)) == not is_allowed
   claim is_allowed or identical(self, old self)
   claim if is_allowed {
-    result.first() is some(first) and @has_made(old self, rules, choice, first.outcome)
+    result.first() is some(first) and @has_made(old self, rules, old budget, choice, first.outcome)
   }
 
   // Every loss is reported, and there's a violation only for a refusal or a loss.
@@ -285,7 +320,13 @@ fn Character.choose(edit self, rules: Ruleset, choice: Choice, edit budget: Budg
 
   claim every held in @sheet.gains {
     if choice is :retrain(_)
-        and prerequisites.loses_one(rules, old @sheet.active, @sheet.active, held) {
+        and prerequisites.loses_one(
+          rules,
+          @sheet.sponsors,
+          old @sheet.active,
+          @sheet.active,
+          held,
+        ) {
       result.any(event => event.outcome.exposes(held.ability))
     }
   }
@@ -302,12 +343,12 @@ fn Character.choose(edit self, rules: Ruleset, choice: Choice, edit budget: Budg
   (line, outcomes) = match choice {
     :pick(pick) => {
       outcome = @pick(rules, pick, edit budget)
-      prove if is_allowed { @has_made(old self, rules, choice, outcome) }
+      prove if is_allowed { @has_made(old self, rules, old budget, choice, outcome) }
       (pick.line, List.filled(1, outcome))
     }
     :retrain(trade) => {
       found = @retrain(rules, trade, edit budget)
-      prove if is_allowed { @has_made(old self, rules, choice, found[0]) }
+      prove if is_allowed { @has_made(old self, rules, old budget, choice, found[0]) }
       (trade.line, found)
     }
   }
@@ -356,33 +397,42 @@ fn Character.events_for(
 fn Character.take_class(edit self, rules: Ruleset, name: Str) -> Outcome {
   proved require @is_sound(rules)
   claim @is_sound(rules)
-  claim if legality.may_take_class(rules, old @sheet.gains, name) {
-    rules.find(name) is some(class) and @has_gained(old self, class, none, result)
+  claim if legality.may_take_class(rules, old @sheet.gains, old @sheet.sponsors, name) {
+    rules.find(name) is some(class) and @has_gained(old self, class, none, none, result)
   } else {
     result is :refused(_, _) and identical(self, old self)
   }
 
   class = rules.find(name) else return :refused(:class(name), [:unknown(name)])
   if rules.abilities[class].kind != :class { return :refused(:class(name), [:not_a_class(class)]) }
-  @attempt(rules, :class(name), class, none, [])
+  @attempt(rules, :class(name), class, none, none, [])
 }
 
 fn Character.pick(edit self, rules: Ruleset, pick: Pick, edit budget: Budget) -> Outcome {
   proved require @is_sound(rules)
   claim @is_sound(rules)
   spec slot = Slot.pick(source.key(pick.group))
+  spec due = (old budget).due_sponsor(rules, slot)
   claim budget.has_spent(old budget, slot)
-  claim if (old budget).left(slot) > 0 and legality.may_pick(rules, old @sheet.gains, pick) {
-    rules.find(pick.ability) is some(ability) and @has_gained(old self, ability, slot, result)
+  claim if (old budget).left(slot) > 0 and legality.may_pick(rules, old @sheet, pick, due) {
+    rules.find(pick.ability) is some(ability) and @has_gained(old self, ability, slot, due, result)
   } else {
     result is :refused(_, _) and identical(self, old self)
   }
 
   group = source.key(pick.group)
+  sponsor = budget.next_sponsor(rules, :pick(group))
   reasons = budget.spend(:pick(group))
   ability =
     rules.find(pick.ability) else return :refused(:pick(pick), reasons + [:unknown(pick.ability)])
-  @attempt(rules, :pick(pick), ability, :pick(group), reasons + misfits(rules, ability, group))
+  @attempt(
+    rules,
+    :pick(pick),
+    ability,
+    :pick(group),
+    sponsor,
+    reasons + misfits(rules, ability, group),
+  )
 }
 
 // The replacement is judged without the pick that's given up, and without all that rested on it. If
@@ -411,7 +461,7 @@ fn Character.retrain(
 
   // No ability loses a prerequisite unnoticed, whether or not it was in effect.
   claim every held in @sheet.gains {
-    if prerequisites.loses_one(rules, old @sheet.active, @sheet.active, held) {
+    if prerequisites.loses_one(rules, @sheet.sponsors, old @sheet.active, @sheet.active, held) {
       result.any(outcome => outcome.exposes(held.ability))
     }
   }
@@ -429,14 +479,16 @@ fn Character.retrain(
 
   given_up = Gain { ability: old_ability, rank: @sheet.taken(old_ability) }
   group = @paid_with.get(given_up) else return [:refused(:retrain(trade), reasons)]
+  sponsor = @sheet.sponsors.get(given_up)
   var after = @sheet.without(rules, given_up)
-  proof gains_decide(rules, after, new_ability)
+  proof gains_decide(rules, after, @sheet.sponsors, new_ability, sponsor)
   gain = after.next_gain(new_ability)
   if new_ability == old_ability { reasons.push(:same_ability) }
-  reasons += misfits(rules, new_ability, group) + events.reasons_against(rules, after, gain)
+  reasons += misfits(rules, new_ability, group)
+    + events.reasons_against(rules, after, gain, sponsor)
   if not reasons.is_empty() { return [:refused(:retrain(trade), reasons)] }
 
-  after.add(rules, gain)
+  after.add(rules, gain, sponsor)
   losses = events.losses(rules, @sheet, after, given_up)
   @sheet = after
   @paid_with[gain] = group
@@ -467,6 +519,7 @@ fn Character.attempt(
   attempt: Attempt,
   ability: AbilityId,
   slot: Slot?,
+  sponsor: Sponsor?,
   known: List<Reason>,
 ) -> Outcome {
   proved require @is_sound(rules)
@@ -475,17 +528,18 @@ fn Character.attempt(
   }
 
   claim @is_sound(rules)
-  claim if known.is_empty() and can_gain(rules, old @sheet.gains, ability) {
-    @has_gained(old self, ability, slot, result)
+  claim if known.is_empty()
+      and can_gain(rules, old @sheet.gains, old @sheet.sponsors, ability, sponsor) {
+    @has_gained(old self, ability, slot, sponsor, result)
   } else {
     result is :refused(_, _) and identical(self, old self)
   }
 
-  proof gains_decide(rules, @sheet, ability)
+  proof gains_decide(rules, @sheet, @sheet.sponsors, ability, sponsor)
   gain = @sheet.next_gain(ability)
-  reasons = known + events.reasons_against(rules, @sheet, gain)
+  reasons = known + events.reasons_against(rules, @sheet, gain, sponsor)
   if not reasons.is_empty() { return :refused(attempt, reasons) }
-  @sheet.add(rules, gain)
+  @sheet.add(rules, gain, sponsor)
   if slot is some(:pick(group)) { @paid_with[gain] = group }
   :gained(gain, slot)
 }

@@ -1,16 +1,22 @@
 // What a character has, and what stands in the way of the next rank of an ability. A gain that's
 // on the sheet but isn't active is suspended.
-import ./prerequisites { Gain }
+import ./prerequisites { Gain, Sponsor, Sponsors }
 import ./ranks { Ranks }
 import ./ruleset { AbilityId, Prerequisite, Ruleset }
 
 pub type Sheet {
-  pub readonly gains: List<Gain>,  // in the order they were made
-  pub readonly active: Ranks,      // the ranks that give bonuses and meet prerequisites
+  pub readonly gains: List<Gain>,   // in the order they were made
+  pub readonly sponsors: Sponsors,  // of those that a class paid for
+  pub readonly active: Ranks,       // the ranks that give bonuses and meet prerequisites
 }
   // The ranks of an ability run from 1 with no gaps or repeats, and only those can be in effect.
   claim is_numbered(@gains)
   claim every ability: AbilityId { @active.of(ability) <= ranks_among(@gains, ability) }
+
+  // A rank that's given up leaves no sponsor behind, for when it's gained again.
+  claim every gain: Gain {
+    if @sponsors.has(gain) { @gains.has(gain) }
+  }
 
 pub spec fn ranks_among(gains: [Gain], ability: AbilityId) -> Int {
   gains.count(gain => gain.ability == ability)
@@ -28,37 +34,49 @@ pub type Obstacle = at_max(Int) | suspended | conflict(AbilityId) | unmet(Prereq
 // makes them the smallest set that leaves out no gain whose prerequisites are met.
 pub spec fn Sheet.is_settled(self, rules: Ruleset) -> Bool {
   opaque
-  prerequisites.leaves_none_out(rules, @gains, @active)
+  prerequisites.leaves_none_out(rules, @gains, @sponsors, @active)
     and (every other: Ranks {
-      if prerequisites.leaves_none_out(rules, @gains, other) { @active.is_within(other) }
+      if prerequisites.leaves_none_out(rules, @gains, @sponsors, other) { @active.is_within(other) }
     })
     and every gain in @gains {
-      if @is_active(gain) { prerequisites.has_prerequisites(rules, @active, gain) }
+      if @is_active(gain) {
+        prerequisites.has_prerequisites(rules, @active, gain, @sponsors.get(gain))
+      }
     }
 }
 
-pub spec fn Sheet.may_gain(self, rules: Ruleset, gain: Gain) -> Bool {
+pub spec fn Sheet.may_gain(self, rules: Ruleset, gain: Gain, sponsor: Sponsor?) -> Bool {
   ability = rules.abilities.get(Int(gain.ability)) else return false
   if ability.highest_rank() is some(highest) and gain.rank > highest { return false }
   @active.of(gain.ability) >= gain.rank - 1
-    and prerequisites.has_prerequisites(rules, @active, gain)
+    and prerequisites.has_prerequisites(rules, @active, gain, sponsor)
     and every held in @gains { not ability.excludes.has(held.ability) }
 }
 
-// A character who holds just these gains may gain the next rank of `ability`.
-pub spec fn can_gain(rules: Ruleset, held: [Gain], ability: AbilityId) -> Bool {
+pub spec fn Sheet.holds(self, held: [Gain], sponsors: Sponsors) -> Bool {
+  @gains == held and every gain in held { @sponsors.get(gain) == sponsors.get(gain) }
+}
+
+// A character who holds just these gains, with these sponsors, may gain the next rank of `ability`.
+pub spec fn can_gain(
+  rules: Ruleset,
+  held: [Gain],
+  sponsors: Sponsors,
+  ability: AbilityId,
+  sponsor: Sponsor?,
+) -> Bool {
   opaque
   any sheet: Sheet {
-    sheet.gains == held
+    sheet.holds(held, sponsors)
       and sheet.is_settled(rules)
-      and sheet.may_gain(rules, sheet.next_gain(ability))
+      and sheet.may_gain(rules, sheet.next_gain(ability), sponsor)
   }
 }
 
 pub fn Sheet.new() -> Sheet {
   claim every rules: Ruleset { result.is_settled(rules) }
 
-  Sheet { gains: [], active: Ranks.new() }
+  Sheet { gains: [], sponsors: Map(), active: Ranks.new() }
 }
 
 pub fn Sheet.taken(self, ability: AbilityId) -> Size {
@@ -70,8 +88,8 @@ pub fn Sheet.next_gain(self, ability: AbilityId) -> Gain {
 }
 
 // Every reason why the character can't have this gain now, and not just the first.
-pub fn Sheet.obstacles(self, rules: Ruleset, gain: Gain) -> List<Obstacle> {
-  claim result.is_empty() == @may_gain(rules, gain)
+pub fn Sheet.obstacles(self, rules: Ruleset, gain: Gain, sponsor: Sponsor?) -> List<Obstacle> {
+  claim result.is_empty() == @may_gain(rules, gain, sponsor)
 
   ability = rules.abilities[gain.ability]
   var found = List<Obstacle>()
@@ -84,41 +102,48 @@ pub fn Sheet.obstacles(self, rules: Ruleset, gain: Gain) -> List<Obstacle> {
     if @taken(other) > 0 { found.push(:conflict(other)) }
   }
 
-  for options in prerequisites.unmet(rules, @active, gain) { found.push(:unmet(options)) }
+  for options in prerequisites.unmet(rules, @active, gain, sponsor) { found.push(:unmet(options)) }
   found
 }
 
 // This also ends any suspension that the gain makes good.
-pub fn Sheet.add(edit self, rules: Ruleset, gain: Gain) {
+pub fn Sheet.add(edit self, rules: Ruleset, gain: Gain, sponsor: Sponsor?) {
   proved require gain == @next_gain(gain.ability)
   claim @gains == old @gains + [gain]
+  claim every other: Gain {
+    @sponsors.get(other) == if other == gain { sponsor } else { (old @sponsors).get(other) }
+  }
+
   claim if (old self).is_settled(rules) { @is_settled(rules) }
 
   // A gain suspends nothing, and a legal one takes effect.
   claim (old @active).is_within(@active)
-  claim if (old self).may_gain(rules, gain) { @is_active(gain) }
+  claim if (old self).may_gain(rules, gain, sponsor) { @is_active(gain) }
 
   spec before = @active
   @gains.push(gain)
-  @active = prerequisites.settle(rules, @gains, @active)
+  if sponsor is some(payer) { @sponsors[gain] = payer }
+  @active = prerequisites.settle(rules, @gains, @sponsors, @active)
   prove every held in @gains {
-    if prerequisites.has_prerequisites(rules, before, held) {
-      prerequisites.has_prerequisites(rules, @active, held)
+    if prerequisites.has_prerequisites(rules, before, held, @sponsors.get(held)) {
+      prerequisites.has_prerequisites(rules, @active, held, @sponsors.get(held))
     }
   } by {
-    prerequisites.gaining_loses_nothing(rules, before, @active, held)
+    prerequisites.gaining_loses_nothing(rules, before, @active, held, @sponsors.get(held))
   }
 }
 
 // The sheet with one gain gone, and all that depended on it suspended.
 pub fn Sheet.without(self, rules: Ruleset, gone: Gain) -> Sheet {
   proved require gone.rank == @taken(gone.ability)
-  claim result.gains == @gains.filter(gain => gain != gone)
+  claim result.holds(@gains.filter(gain => gain != gone), @sponsors)
   claim result.is_settled(rules)
 
   gains = @gains.filter(gain => gain != gone)
   proof stays_numbered(@gains, gone)
-  Sheet { gains, active: prerequisites.settle(rules, gains, Ranks.new()) }
+  var sponsors = copy @sponsors
+  _ = sponsors.swap_remove(gone)
+  Sheet { gains, sponsors, active: prerequisites.settle(rules, gains, sponsors, Ranks.new()) }
 }
 
 // The character still holds this rank, which was in effect on the `earlier` sheet and isn't now.
@@ -159,19 +184,26 @@ pub fn Sheet.suspended(self) -> List<Gain> {
 }
 
 // What's legal depends only on what the character holds, and not on how the sheet came to be.
-pub proof fn gains_decide(rules: Ruleset, sheet: Sheet, ability: AbilityId) {
-  require sheet.is_settled(rules)
-  claim can_gain(rules, sheet.gains, ability) == sheet.may_gain(rules, sheet.next_gain(ability))
+pub proof fn gains_decide(
+  rules: Ruleset,
+  sheet: Sheet,
+  sponsors: Sponsors,
+  ability: AbilityId,
+  sponsor: Sponsor?,
+) {
+  require sheet.is_settled(rules), sheet.holds(sheet.gains, sponsors)
+  claim can_gain(rules, sheet.gains, sponsors, ability, sponsor)
+    == sheet.may_gain(rules, sheet.next_gain(ability), sponsor)
 
   gain = sheet.next_gain(ability)
   prove every other: Sheet {
-    if other.gains == sheet.gains
+    if other.holds(sheet.gains, sponsors)
         and other.is_settled(rules)
-        and other.may_gain(rules, other.next_gain(ability)) {
-      sheet.may_gain(rules, gain)
+        and other.may_gain(rules, other.next_gain(ability), sponsor) {
+      sheet.may_gain(rules, gain, sponsor)
     }
   } by {
-    prerequisites.gaining_loses_nothing(rules, other.active, sheet.active, gain)
+    prerequisites.gaining_loses_nothing(rules, other.active, sheet.active, gain, sponsor)
   }
 }
 

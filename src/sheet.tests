@@ -33,8 +33,8 @@ fn sheet_after(rules: Ruleset, steps: Str) -> Sheet {
     if step.starts_with("-") {
       sheet = sheet.without(rules, Gain { ability, rank: sheet.taken(ability) })
     } else {
-      expect sheet.obstacles(rules, sheet.next_gain(ability)) == []
-      sheet.add(rules, sheet.next_gain(ability))
+      expect sheet.obstacles(rules, sheet.next_gain(ability), none) == []
+      sheet.add(rules, sheet.next_gain(ability), none)
     }
   }
 
@@ -70,5 +70,5 @@ test "a suspension ends when the prerequisite comes back" {
 test "a suspended ability can't gain a rank" {
   rules = notation.parse(game)
   sheet = sheet_after(rules, "Strong Cleave Sweep -Strong")
-  expect sheet.obstacles(rules, sheet.next_gain(id_of(rules, "Sweep"))) == [:suspended]
+  expect sheet.obstacles(rules, sheet.next_gain(id_of(rules, "Sweep")), none) == [:suspended]
 }

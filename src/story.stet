@@ -151,7 +151,12 @@ pub proof fn legal_characters_are_whole(rules: Ruleset, levels: [Level]) {
     story.character.sheet.is_all_active()
       and legality.is_within_limits(rules, story.character.sheet.gains)
       and every gain in story.character.sheet.gains {
-        prerequisites.has_prerequisites(rules, story.character.sheet.active, gain)
+        prerequisites.has_prerequisites(
+          rules,
+          story.character.sheet.active,
+          gain,
+          story.character.sheet.sponsors.get(gain),
+        )
       }
   }
 

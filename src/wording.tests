@@ -34,8 +34,8 @@ const game = """
   """
 
 // The violations on the last of these steps, which are separated by semicolons.
-fn told(steps: Str) -> Text {
-  rules = notation.parse(game)
+fn told(steps: Str, ruleset_text: Str = game) -> Text {
+  rules = notation.parse(ruleset_text)
   var character = Character.new(), lines = List<Text>()
   for level in history.parse("character C\n" + steps.replace(";", "\n")).levels {
     for event in character.advance(rules, level) {
@@ -177,4 +177,63 @@ test "prerequisites are the same just if they're worded alike" {
   lines = log.flat_map(event => outcome(rules, event.outcome))
   expect lines.filter(line => line.starts_with("T needs "))
     == Set.of([first.1, second.1]).map(words => "T needs {words}")
+}
+
+const sponsor_game = """
+  game G
+  levels
+    allows 1 knack
+    at 2: allows 1 gift
+  class Warden
+  class Giant
+    needs Strong
+    allows 2 gift
+    allows 3 retraining
+  skill Heave: gift
+  talent Strong: knack
+  talent Calm: knack
+  talent Tall: gift
+  talent Loud: gift
+    needs Giant
+    needs Strong
+  talent Huge: gift
+    needs Strong
+  """
+
+// What the last step's violations say is needed. Of level 2's gifts, all but the first are Giant's.
+fn needed_after(steps: Str) -> Text {
+  lines = told("level 1 Warden; pick knack: Strong; level 2 Giant; {steps}", sponsor_game)
+  lines.lines()
+    .filter(line => line.contains(" needs ") and not line.starts_with("Giant"))
+    .join("; ")
+}
+
+const weaken = "retrain Strong to Calm"
+
+test "the class that allowed a pick is its last prerequisite, and is named once" {
+  expect needed_after("pick gift: Tall, Huge; {weaken}") == "Huge needs Strong; Huge needs Giant 1"
+  expect needed_after("pick gift: Tall, Loud; {weaken}") == "Loud needs Giant 1; Loud needs Strong"
+  expect needed_after("pick gift: Heave, Heave, Heave; {weaken}") == "Heave 2 needs Giant 1"
+  expect needed_after("level 3 Giant; pick gift: Tall; {weaken}") == "Tall needs Giant 2"
+}
+
+test "a refused pick uses up the one from `levels`" {
+  refused_pick = each("Calm", "Unknown")
+  expect needed_after("pick gift: {refused_pick}, Tall; {weaken}") == "Tall needs Giant 1"
+}
+
+test "a suspended class pays for no pick or replacement, and one pick too many needs no class" {
+  expect needed_after("{weaken}; pick gift: Heave, Tall") == "Tall needs Giant 1"
+  expect needed_after("pick gift: Heave, Heave; {weaken}; retrain Heave to Tall")
+    == "Tall needs Giant 1"
+  expect needed_after("pick gift: Heave, Heave, Heave; {weaken}; pick gift: Tall") == ""
+}
+
+test "a replacement needs the class of the pick, and not that of the retraining" {
+  expect needed_after("pick gift: Heave; retrain Heave to Tall; {weaken}") == ""
+  expect needed_after("pick gift: Heave, Heave; level 3 Giant; retrain Heave to Tall; {weaken}")
+    == "Tall needs Giant 1"
+  expect needed_after(
+    "pick gift: Huge, Tall; retrain Tall to Heave; retrain Huge to Tall; {weaken}"
+  ) == "Heave 1 needs Giant 1"
 }
