@@ -38,7 +38,7 @@ pub fn lines(text: Str) -> List<Line> {
 // quotes from a file is safe to print.
 fn read_line(number: Int, whole: Str) -> Line? {
   (content, comment) = whole.cut('#')
-  if comment is not none and content.char_list().last() is some(last) and not last.is_space() {
+  if comment is not none and not can_precede_comment(content) {
     fail SyntaxError {
       line: number,
       message: "a name can't have a `#`, and a comment needs a space before it",
@@ -61,6 +61,11 @@ fn read_line(number: Int, whole: Str) -> Line? {
   Line { number, is_indented: content[0].is_space(), input: scan.new(content) }
 }
 
+fn can_precede_comment(content: Str) -> Bool {
+  (_, spaces) = unicode.split_suffix_where(content, c => c.is_space())
+  content.is_empty() or not spaces.is_empty()
+}
+
 fn is_line_break(c: Char) -> Bool { c is '\n'..='\r' | '\u{85}' | '\u{2028}' | '\u{2029}' }
 
 // Two spellings are the same name if they have the same key. Many editors curl an apostrophe as
@@ -72,7 +77,7 @@ const dot_above: Char = '\u{307}'
 // Turkish pairs I with ı and İ with i, and a file doesn't give its language, so all four are one
 // letter. In `folded`, İ is an i and then a dot, though other marks may come between them.
 fn with_plain_i(take folded: Text) -> Text {
-  if folded.is_ascii() { return folded }
+  if not folded.chars.any(c => c == 'ı' or c == dot_above) { return folded }
   var plain = "", is_after_i = false
   for c in unicode.nfd(folded).replace("ı", "i").chars {
     if is_after_i and c == dot_above { continue }
@@ -80,7 +85,7 @@ fn with_plain_i(take folded: Text) -> Text {
     is_after_i = c == 'i' or (is_after_i and sorts_before_dot(c))
   }
 
-  plain
+  unicode.name_key(plain)
 }
 
 fn sorts_before_dot(c: Char) -> Bool { unicode.nfd("{dot_above}{c}") == "{c}{dot_above}" }
