@@ -58,6 +58,14 @@ spec fn is_needed_below(
   }
 }
 
+spec fn sponsors_lower_rank(sponsors: Sponsors, gain: Gain, options: Prerequisite) -> Bool {
+  any lower: Gain {
+    lower.ability == gain.ability
+      and 1 <= lower.rank < gain.rank
+      and asks_for_sponsor(options, sponsors.get(lower))
+  }
+}
+
 // One of the prerequisites of `gain` was met, and no longer is.
 pub spec fn loses_one(
   rules: Ruleset,
@@ -130,8 +138,12 @@ fn unmet_sponsor(ranks: Ranks, sponsor: Sponsor?) -> Prerequisite? {
 pub fn unmet(rules: Ruleset, ranks: Ranks, gain: Gain, sponsor: Sponsor?) -> List<Prerequisite> {
   claim result.is_empty() == has_prerequisites(rules, ranks, gain, sponsor)
 
+  needs = rules.abilities[gain.ability].needs
   var found = Set<Prerequisite>()
-  for need in rules.abilities[gain.ability].needs {
+  for at, need in needs {
+    invariant found.is_empty()
+      == every done in needs[..at] { satisfies(rules, ranks, done, gain.rank) }
+
     if not is_met(rules, ranks, need, gain.rank) { found.add(need.options) }
   }
 
@@ -146,9 +158,25 @@ pub fn first_unmet(
   ranks: Ranks,
   gain: Gain,
 ) -> List<Prerequisite> {
+  claim every options: Prerequisite {
+    result.has(options)
+      == (is_needed(rules, sponsors, gain, options)
+        and not is_needed_below(rules, sponsors, gain, options)
+        and not meets(rules, ranks, options))
+  } by {
+    lower_needs(rules, sponsors, gain, options)
+  }
+
   needs = rules.abilities[gain.ability].needs
   var found = Set<Prerequisite>()
-  for need in needs {
+  for at, need in needs {
+    invariant every options: Prerequisite {
+      found.has(options)
+        == (not meets(rules, ranks, options) and any done in needs[..at] {
+          done.options == options and done.when.first_rank() == gain.rank
+        })
+    }
+
     if need.when.first_rank() == gain.rank and not is_met(rules, ranks, need, gain.rank) {
       found.add(need.options)
     }
@@ -164,6 +192,8 @@ pub fn first_unmet(
 }
 
 fn is_sponsor_below(sponsors: Sponsors, gain: Gain, options: Prerequisite) -> Bool {
+  claim result == sponsors_lower_rank(sponsors, gain, options)
+
   for rank in reverse 1..gain.rank {
     if asks_for_sponsor(options, sponsors.get(Gain { ..gain, rank })) { return true }
   }
@@ -322,10 +352,38 @@ pub proof fn some_rank_loses_own(
   later: Ranks,
   gain: Gain,
 ) {
-  require loses_one(rules, sponsors, earlier, later, gain), gain.rank >= 1
-  claim any lower: Gain {
-    lower.ability == gain.ability
-      and 1 <= lower.rank <= gain.rank
-      and loses_own(rules, sponsors, earlier, later, lower)
+  claim if any lower: Gain {
+    is_up_to(lower, gain) and loses_one(rules, sponsors, earlier, later, lower)
+  } {
+    any lower: Gain {
+      is_up_to(lower, gain) and loses_own(rules, sponsors, earlier, later, lower)
+    }
+  }
+
+  decreases gain.rank
+
+  if gain.rank > 0 {
+    some_rank_loses_own(rules, sponsors, earlier, later, Gain { ..gain, rank: gain.rank - 1 })
+  }
+}
+
+spec fn is_up_to(lower: Gain, gain: Gain) -> Bool {
+  lower.ability == gain.ability and 1 <= lower.rank <= gain.rank
+}
+
+// Whether a line applies to a lower rank can be told from its first rank.
+proof fn lower_needs(rules: Ruleset, sponsors: Sponsors, gain: Gain, options: Prerequisite) {
+  claim if rules.abilities.get(Int(gain.ability)) is some(ability) {
+    is_needed_below(rules, sponsors, gain, options)
+      == (sponsors_lower_rank(sponsors, gain, options) or any need in ability.needs {
+        need.options == options and need.when.first_rank() is some(first) and first < gain.rank
+      })
+  }
+
+  ability = rules.abilities.get(Int(gain.ability)) else return
+  prove every need in ability.needs {
+    if need.when.first_rank() is some(rank) {
+      is_needed(rules, sponsors, Gain { ..gain, rank }, need.options)
+    }
   }
 }

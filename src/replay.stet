@@ -254,6 +254,11 @@ fn Character.begin_level(
   ]
   if outcomes[0] is :gained(level, _) {
     budget.add_offers(rules, level)
+    proof if rules.find(class) is some(id) {
+      gains_decide(rules, @sheet, old @sheet.sponsors, id, none)
+      gains_decide(rules, @sheet, @sheet.sponsors, id, none)
+    }
+
     outcomes.push(@take_class(rules, class))
   }
 
