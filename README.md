@@ -219,6 +219,10 @@ of memory. [src/legality.stet](src/legality.stet) says what "legal" means in the
   that could be earned again from nothing, one at a time. So nothing holds itself up, alone, in a
   ring or through a modifier, and nothing is suspended without cause. A rank that comes back into
   effect is noted once, on the line that brought it back.
+- **A class's picks.** A pick needs its level's class rank exactly when those from `levels` are spent and
+  the class has one left, and a replacement takes that over. It counts as a prerequisite in every rule
+  here. A class rank that's in effect could still be earned without any pick that it, or a higher rank
+  of it, paid for.
 - **Trades.** A trade names every ability that loses a prerequisite by it, even one that's already
   suspended. Its violations cover exactly the ranks that it suspends, each once. All of those
   violations and notes are in the list that the summary is printed from.
@@ -233,11 +237,12 @@ talent has one rank by default.
 
 These are only tested:
 - Reading the two files. That includes which abilities an `all` line reaches, each bonus's type and
-  whether it stacks, and that an exclusion works both ways.
+  whether it stacks, that an exclusion works both ways, where a comment starts, which spellings are
+  one name, and that a history's error is at its first bad line.
 - Refusing a faulty ruleset: a rule that can never apply, a group that nothing names, an added stat
   that adds another, `points` and `costs` that don't fit, or a cap that's too low.
-- Which reasons are given for a refusal, a suspension or a lost prerequisite, and the notes on unspent
-  picks and points.
+- Which reasons are given for a refusal, a suspension or a lost prerequisite, their order, and that
+  the report gives none twice. Also the notes on unspent picks and points.
 - Where each part of a number is said to come from, such as `15 start`, `1 Hillborn` or
   `(modifier of 9)`, and the `not counted` lines.
 - All of the printed text but the verdict's first word. That includes showing the right abilities and

@@ -42,7 +42,7 @@ pub spec fn has_prerequisites(rules: Ruleset, ranks: Ranks, gain: Gain, sponsor:
 spec fn is_needed(rules: Ruleset, sponsors: Sponsors, gain: Gain, options: Prerequisite) -> Bool {
   ability = rules.abilities.get(Int(gain.ability)) else return false
   (any need in ability.needs { need.when.includes(gain.rank) and need.options == options })
-    or asks_for_sponsor(options, sponsors.get(gain))
+    or (sponsors.get(gain) is some(payer) and options == [:ranks(payer.class, payer.rank)])
 }
 
 spec fn is_needed_below(
@@ -137,6 +137,7 @@ fn unmet_sponsor(ranks: Ranks, sponsor: Sponsor?) -> Prerequisite? {
 // The prerequisites of `gain` that a character with these ranks doesn't meet. Its sponsor is last.
 pub fn unmet(rules: Ruleset, ranks: Ranks, gain: Gain, sponsor: Sponsor?) -> List<Prerequisite> {
   claim result.is_empty() == has_prerequisites(rules, ranks, gain, sponsor)
+  claim result.all_distinct(options => options)
 
   needs = rules.abilities[gain.ability].needs
   var found = Set<Prerequisite>()
@@ -158,6 +159,7 @@ pub fn first_unmet(
   ranks: Ranks,
   gain: Gain,
 ) -> List<Prerequisite> {
+  claim result.all_distinct(options => options)
   claim every options: Prerequisite {
     result.has(options)
       == (is_needed(rules, sponsors, gain, options)

@@ -207,6 +207,23 @@ pub proof fn gains_decide(
   }
 }
 
+// No class is kept in effect by a pick that depends on it. Strike out every pick that a class rank,
+// or a higher one, paid for. If that rank was in effect, it can still be earned from the rest.
+pub proof fn class_stands_without_its_picks(rules: Ruleset, sheet: Sheet, class: Gain) {
+  require sheet.is_settled(rules), sheet.is_active(class)
+
+  spec rest = sheet.gains.filter(gain => not sheet.is_paid_by(gain, class))
+  claim every earned: Ranks {
+    if prerequisites.leaves_none_out(rules, rest, sheet.sponsors, earned) {
+      earned.of(class.ability) >= class.rank
+    }
+  }
+}
+
+spec fn Sheet.is_paid_by(self, gain: Gain, class: Gain) -> Bool {
+  @sponsors.get(gain) is some(payer) and payer.class == class.ability and payer.rank >= class.rank
+}
+
 proof fn stays_numbered(gains: [Gain], gone: Gain) {
   require is_numbered(gains), gone.rank == ranks_among(gains, gone.ability)
   claim is_numbered(gains.filter(gain => gain != gone))
