@@ -1,9 +1,7 @@
 # Notes
 
 ## Open questions about the spec
-- **How should a stat that's past its cap be explained?** No wording was given. To keep rule 5, every
-  bonus is listed in full, and a last part takes off the excess:
-  `20 = 18 start + 4 Giant - 2 over the cap`.
+None.
 
 ## Rules that must always hold
 1. A choice is judged by what the character had when it was made. Nothing later excuses it, or
@@ -55,7 +53,8 @@
 - Any of Unicode's white space will do before a comment's `#`, such as a no-break space. The names
   after `game` and `character` can't have a `#` either.
 - Trading an ability for itself is a violation. Classes and levels can't be retrained.
-- A pick can be retrained in the level in which it was made, and a suspended one can be retrained too.
+- A pick can be retrained in the level in which it was made, and a suspended one can be retrained too,
+  unless the class rank that allowed it is suspended.
 - A refused pick was never gained, so it can't be retrained. It can be picked again.
 - A suspended ability still counts toward its `max` and its exclusions, and can't gain a rank.
 - When a class level is suspended, the character's level doesn't drop, and the retrainings that it

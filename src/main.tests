@@ -972,6 +972,39 @@ test "a stat past its cap shows the excess, and meets no prerequisite above the 
   expect printed.ends_with("Titan needs Might >= 21\n        Might is {sum}\n")
 }
 
+test "the excess over a cap is the last part of the sum" with scenarios {
+  game = """
+    game Capped
+    stat Might base 8
+      starts up to 18
+      cap 20
+    levels
+      allows 1 talent
+    class Warden
+    talent Giant
+      gives +4 to Might
+    """
+  ann = "character Ann\nstart Might 18\nlevel 1 Warden\n  pick talent: Giant\n"
+  expected = """
+    Start
+      line 2: started Might at 18
+
+    Level 1
+      line 3: advanced to Warden 1
+      line 4: picked Giant (talent pick)
+
+      Classes:   Warden 1
+      Skills:    none
+      Talents:   Giant
+
+      Might  20 = 18 start + 4 Giant - 2 over the cap
+
+    LEGAL: Ann follows the rules of Capped.
+
+    """
+  check_audit(game, ann, CommandResult { stdout: expected })
+}
+
 test "a cap below a later `starts` is refused" with scenarios {
   check_refused(
     "game Capped\nstat Might base 8\n  cap 17\n  starts up to 18\nclass Warden\n",
