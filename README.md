@@ -252,6 +252,6 @@ These are only tested:
 The tests compare every line of the report with an independent model's, on random games that use
 each heading and rule of the notation. They also cut those histories short, change their case, put
 stray characters and odd line breaks in them, damage the sample files, and run a chain of 5,000
-talents, a list of 1,000,000 costs, 100,000 scores and 100,000 caps, which each take about a second or
-less. It's much slower to go on picking while very many abilities are suspended for want of a total:
-1,000 picks with 1,000 suspended can take about 15 seconds.
+talents, a class that paid for 5,000, a list of 1,000,000 costs, 100,000 scores and 100,000 caps, which
+each take about a second or less. It's much slower to go on picking while very many abilities are
+suspended for want of a total: 1,000 picks with 1,000 suspended can take about 15 seconds.
