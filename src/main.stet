@@ -63,7 +63,7 @@ fn complain(exit_code: u8, message: Str) -> u8 {
   io.report(exit_code, "audit: {system.unquoted_line(message)}")
 }
 
-fn main() -> u8 {
+pub fn main() -> u8 {
   // Once the command line is understood, 0 and 1 are only ever the audit's verdict.
   claim if cli.report never called {
     (result == 0) == (print_audit returned true) and (result == 1) == (print_audit returned false)

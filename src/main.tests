@@ -1,6 +1,8 @@
 // These tests run the real main on a simulated machine.
 import tasks
-import server/scenarios { CommandResult, run_command, start_command, write_file }
+import server/scenarios { CommandResult, run_command, start_command }
+import ./command { check_audit, check_error, with_files }
+import ./helpers { full_report }
 
 const lanternfall: Str = embed "../examples/lanternfall.rules"
 const mira: Str = embed "../examples/mira.history"
@@ -8,82 +10,76 @@ const oswin: Str = embed "../examples/oswin.history"
 const saltmarch: Str = embed "../examples/saltmarch.rules"
 const tam: Str = embed "../examples/tam.history"
 
-fn with_tool(scene: fn()) {
-  files = [("rules", lanternfall), ("mira", mira), ("oswin", oswin)]
-  scenarios.run(main, autostart: false, files: files.map(x => (x.0, x.1.bytes)), scene)
-}
-
 test "the report shows each level, and the next largest bonus coming back" with scenarios {
-  with_tool(() => {
-    write_file(
-      "small",
-      """
-        game Small
-        bonus armor largest
-        stat Defense base 10
-        levels
-          at 1: allows 3 talent
-          at 2: allows 1 retraining
-        class Guard
-          gives +1 to Defense
-        talent Hide
-          gives +1 armor to Defense
-        talent Mail
-          gives +3 armor to Defense
-        talent Bulwark
-          needs Mail
-        talent Swim
-        """,
-    )
-    write_file(
-      "ann",
-      "character Ann\nlevel 1 Guard\npick talent: Hide, Mail, Bulwark\nlevel 2 Guard\nretrain Mail to Swim",
-    )
-    expected = """
-      Level 1
-        line 2: advanced to Guard 1
-        line 3: picked Hide (talent pick)
-        line 3: picked Mail (talent pick)
-        line 3: picked Bulwark (talent pick)
+  game = """
+    game Small
+    bonus armor largest
+    stat Defense base 10
+    levels
+      at 1: allows 3 talent
+      at 2: allows 1 retraining
+    class Guard
+      gives +1 to Defense
+    talent Hide
+      gives +1 armor to Defense
+    talent Mail
+      gives +3 armor to Defense
+    talent Bulwark
+      needs Mail
+    talent Swim
+    """
+  ann = """
+    character Ann
+    level 1 Guard
+    pick talent: Hide, Mail, Bulwark
+    level 2 Guard
+    retrain Mail to Swim
+    """
+  expected = """
+    Level 1
+      line 2: advanced to Guard 1
+      line 3: picked Hide (talent pick)
+      line 3: picked Mail (talent pick)
+      line 3: picked Bulwark (talent pick)
 
-        Classes:   Guard 1
-        Skills:    none
-        Talents:   Hide, Mail, Bulwark
+      Classes:   Guard 1
+      Skills:    none
+      Talents:   Hide, Mail, Bulwark
 
-        Defense  14 = 10 base + 1 Guard + 3 Mail (armor)
-                   not counted: 1 Hide (armor), which doesn't stack with Mail
+      Defense  14 = 10 base + 1 Guard + 3 Mail (armor)
+                 not counted: 1 Hide (armor), which doesn't stack with Mail
 
-      Level 2
-        line 4: advanced to Guard 2
-        line 5: retrained Mail to Swim
-        line 5: VIOLATION: giving up Mail suspends Bulwark
-            Bulwark needs Mail
-              the character doesn't have Mail
+    Level 2
+      line 4: advanced to Guard 2
+      line 5: retrained Mail to Swim
+      line 5: VIOLATION: giving up Mail suspends Bulwark
+          Bulwark needs Mail
+            the character doesn't have Mail
 
-        Classes:   Guard 2
-        Skills:    none
-        Talents:   Hide, Swim
-        Suspended: Bulwark
-            Bulwark needs Mail
-              the character doesn't have Mail
+      Classes:   Guard 2
+      Skills:    none
+      Talents:   Hide, Swim
+      Suspended: Bulwark
+          Bulwark needs Mail
+            the character doesn't have Mail
 
-        Defense  13 = 10 base + 2 Guard (2 x 1) + 1 Hide (armor)
+      Defense  13 = 10 base + 2 Guard (2 x 1) + 1 Hide (armor)
 
-      ILLEGAL: Ann has 1 violation of the rules of Small.
-        level 2, line 5: giving up Mail suspends Bulwark
-            Bulwark needs Mail
-              the character doesn't have Mail
+    ILLEGAL: Ann has 1 violation of the rules of Small.
+      level 2, line 5: giving up Mail suspends Bulwark
+          Bulwark needs Mail
+            the character doesn't have Mail
 
-      """
-    expect run_command("small ann") == CommandResult { exit_code: 1, stdout: expected }
-  })
+    """
+  check_audit(game, ann, CommandResult { exit_code: 1, stdout: expected })
 }
+
+const mira_is_legal = "LEGAL: Mira Vale follows the rules of Lanternfall.\n"
 
 test "the sample characters get their verdicts" with scenarios {
-  with_tool(() => {
-    expect run_command("rules mira --summary")
-      == CommandResult { stdout: "LEGAL: Mira Vale follows the rules of Lanternfall.\n" }
-    result = run_command("rules oswin -s")
+  check_audit(lanternfall, mira, CommandResult { stdout: mira_is_legal }, "--summary")
+  with_files(lanternfall, oswin, () => {
+    result = run_command("game.rules ann.history -s")
     expect result.exit_code == 1
     expect result.stdout.lines().filter(line => not line.starts_with("    ")) == [
       "ILLEGAL: Oswin Reed has 4 violations of the rules of Lanternfall.",
@@ -107,22 +103,15 @@ test "the sample character with scores is legal, but not with less Might" with s
 }
 
 test "a file that can't be read or understood gets no verdict" with scenarios {
-  with_tool(() => {
-    expect run_command("rules nobody")
+  with_files(lanternfall, mira, () => {
+    expect run_command("game.rules nobody")
       == CommandResult { exit_code: 2, stderr: "audit: nobody: no such file or folder\n" }
-    expect run_command("mira rules") == CommandResult {
-      exit_code: 2,
-      stderr: "audit: mira:2: expected `game`, but found `character Mira Vale`\n",
-    }
-
-    write_file("late", mira + "level 7 Warden\n")
-    expect run_command("rules late") == CommandResult {
-      exit_code: 2,
-      stderr: "audit: late:22: expected level 6, but found level 7\n",
-    }
-
-    expect run_command("rules").exit_code == 2
+    expect run_command("game.rules").exit_code == 2
   })
+
+  check_error(mira, lanternfall, "game.rules:2: expected `game`, but found `character Mira Vale`")
+  late = mira + "level 7 Warden\n"
+  check_error(lanternfall, late, "ann.history:22: expected level 6, but found level 7")
 }
 
 const combat_game = """
@@ -137,49 +126,27 @@ const combat_game = """
 
 test "a wide comma or an invisible character doesn't move a talent out of its group"
     with scenarios {
-  with_tool(() => {
-    (groups, found) = each(
-      ("knack，combat", "`，combat`, which begins with U+FF0C"),
-      ("combat\u{200b}", "`\u{200b}`, which begins with U+200B"),
-    )
-    write_file("game", combat_game + "talent Cleave: {groups}")
-    write_file("ann", "character Ann\nlevel 1 C\npick talent: Cleave")
-    expect run_command("game ann -s") == CommandResult {
-      exit_code: 2,
-      stderr: "audit: game:7: expected the end of the line, but found {found}\n",
-    }
-  })
+  (groups, found) = each(
+    ("knack，combat", "`，combat`, which begins with U+FF0C"),
+    ("combat\u{200b}", "`\u{200b}`, which begins with U+200B"),
+  )
+  check_error(
+    combat_game + "talent Cleave: {groups}",
+    "character Ann\nlevel 1 C\npick talent: Cleave",
+    "game.rules:7: expected the end of the line, but found {found}",
+  )
 }
 
 test "a legal character is still legal with curly apostrophes" with scenarios {
-  with_tool(() => {
-    write_file("curly", mira.replace("'", "’"))
-    expect run_command("rules curly -s")
-      == CommandResult { stdout: "LEGAL: Mira Vale follows the rules of Lanternfall.\n" }
-  })
+  check_audit(lanternfall, mira.replace("'", "’"), CommandResult { stdout: mira_is_legal }, "-s")
 }
 
 test "a comment doesn't swallow the rule on the next line" with scenarios {
-  with_tool(() => {
-    write_file("game", combat_game + "talent Cleave  # hard\r  needs Parry\n")
-    write_file("ann", "character Ann\nlevel 1 C\npick talent: Cleave")
-    expect run_command("game ann -s") == CommandResult {
-      exit_code: 2,
-      stderr: "audit: game:7: this comment has a line break other than LF or CR LF\n",
-    }
-  })
-}
-
-fn check_audit(game: Str, ann: Str, expected: CommandResult, flags: Str = "") {
-  with_tool(() => {
-    write_file("game.rules", game)
-    write_file("ann.history", ann)
-    expect run_command("game.rules ann.history {flags}") == expected
-  })
-}
-
-fn check_refused(game: Str, ann: Str, error: Str) {
-  check_audit(game, ann, CommandResult { exit_code: 2, stderr: "audit: game.rules:{error}\n" })
+  check_error(
+    combat_game + "talent Cleave  # hard\r  needs Parry\n",
+    "character Ann\nlevel 1 C\npick talent: Cleave",
+    "game.rules:7: this comment has a line break other than LF or CR LF",
+  )
 }
 
 const never_applies = "this rule can never apply: its numbers count the ability's own ranks"
@@ -202,7 +169,7 @@ test "a prerequisite for a rank that a talent doesn't have is refused" with scen
     level 4 Warden
       pick talent: Whirl
     """
-  check_refused(game, ann, "7: {never_applies}, and Whirl has no rank 4")
+  check_error(game, ann, "game.rules:7: {never_applies}, and Whirl has no rank 4")
 }
 
 test "a rule under `all` is refused only if it applies to no member" with scenarios {
@@ -226,7 +193,11 @@ test "a rule under `all` is refused only if it applies to no member" with scenar
     level 1 Warden
       pick skill: Climb
     """
-  check_refused(game, ann, "6: {never_applies}, and nothing in the group skill has a rank 4")
+  check_error(
+    game,
+    ann,
+    "game.rules:6: {never_applies}, and nothing in the group skill has a rank 4",
+  )
 }
 
 test "rules that can apply, late rules for levels and labels all load" with scenarios {
@@ -283,7 +254,7 @@ test "a misspelled group is refused" with scenarios {
     level 1 Warden
       pick knack: Whirl
     """
-  check_refused(game, ann, "6: {unnamed_group} combta")
+  check_error(game, ann, "game.rules:6: {unnamed_group} combta")
 }
 
 test "a group with a Cyrillic letter is refused, ahead of an earlier idle rule" with scenarios {
@@ -303,7 +274,7 @@ test "a group with a Cyrillic letter is refused, ahead of an earlier idle rule" 
     level 1 Warden
       pick knack: Whirl
     """
-  check_refused(game, ann, "7: {unnamed_group} \u{441}ombat")
+  check_error(game, ann, "game.rules:7: {unnamed_group} \u{441}ombat")
 }
 
 test "the summary has a note for a second lost prerequisite, and doesn't count it" with scenarios {
@@ -793,7 +764,7 @@ test "a start is shown even if there's nothing to spend" {
 test "a score after level 1 can't be parsed" with scenarios {
   ann = "character Ann\nlevel 1 Warden\n  pick talent: Cleave\nstart Might 15\n"
   error = "ann.history:4: expected `level`, `pick` or `retrain`, but found `start Might 15`"
-  check_audit(dice_game, ann, CommandResult { exit_code: 2, stderr: "audit: {error}\n" })
+  check_error(dice_game, ann, error)
 }
 
 test "a price for the base is one too many" with scenarios {
@@ -805,8 +776,8 @@ test "a price for the base is one too many" with scenarios {
       costs 0, 1, 2, 3, 4, 5, 7, 9
     class Warden
     """
-  error = "5: expected 7 costs, one for each score above the base, but found 8"
-  check_refused(game, "character Ann\nlevel 1 Warden\n", error)
+  error = "game.rules:5: expected 7 costs, one for each score above the base, but found 8"
+  check_error(game, "character Ann\nlevel 1 Warden\n", error)
 }
 
 test "points with nothing to buy are refused" with scenarios {
@@ -818,7 +789,7 @@ test "points with nothing to buy are refused" with scenarios {
       starts up to 15
     """
   ann = "character Ann\nstart Might 15\nlevel 1 Warden\n"
-  check_refused(game, ann, "3: no stat has `costs` to spend these points on")
+  check_error(game, ann, "game.rules:3: no stat has `costs` to spend these points on")
 }
 
 const capped_game = """
@@ -1006,20 +977,24 @@ test "the excess over a cap is the last part of the sum" with scenarios {
 }
 
 test "a cap below a later `starts` is refused" with scenarios {
-  check_refused(
+  check_error(
     "game Capped\nstat Might base 8\n  cap 17\n  starts up to 18\nclass Warden\n",
     "character Ann\nlevel 1 Warden\n",
-    "3: `cap` can't be below the highest start of 18",
+    "game.rules:3: `cap` can't be below the highest start of 18",
   )
 }
 
 test "a second cap, or one under a skill, is refused" with scenarios {
   (stat, ann) = ("game Capped\nstat Might base 8\n", "character Ann\nlevel 1 Warden\n")
-  check_refused(stat + "  cap 20\n  cap 22\nclass Warden\n", ann, "4: Might already has a `cap`")
-  check_refused(
+  check_error(
+    stat + "  cap 20\n  cap 22\nclass Warden\n",
+    ann,
+    "game.rules:4: Might already has a `cap`",
+  )
+  check_error(
     stat + "  cap 8\nskill Climb\n  cap 5\nclass Warden\n",
     ann,
-    "5: expected a rule, such as `needs`, `gives` or `allows`, but found `cap 5`",
+    "game.rules:5: expected a rule, such as `needs`, `gives` or `allows`, but found `cap 5`",
   )
 }
 
@@ -1036,7 +1011,7 @@ test "a `#` in a name doesn't drop the rest of the line" with scenarios {
     """
   ann = "character Ann\nlevel 1 Warden\t# a tab will do\n  pick skill: C#, Java\n"
   error = "ann.history:3: a name can't have a `#`, and a comment needs a space before it"
-  check_audit(game, ann, CommandResult { exit_code: 2, stderr: "audit: {error}\n" }, "--summary")
+  check_error(game, ann, error)
 }
 
 test "a Turkish name is the same in either case" with scenarios {
@@ -1079,8 +1054,7 @@ test "a Turkish name is the same in either case" with scenarios {
 
 test "a level out of sequence is reported ahead of a later control character" with scenarios {
   ann = "character Ann\nlevel 2 Warden\nlevel 3 Warden\u{200e}\n"
-  stderr = "audit: ann.history:2: expected level 1, but found level 2\n"
-  check_audit("game G\nclass Warden\n", ann, CommandResult { exit_code: 2, stderr }, "--summary")
+  check_error("game G\nclass Warden\n", ann, "ann.history:2: expected level 1, but found level 2")
 }
 
 const cliffs_game = """
@@ -1194,24 +1168,11 @@ test "a class isn't held up by the replacement for a pick that it paid for" with
 }
 
 test "a reader that goes away ends the tool with 141" with scenarios {
-  with_tool(() => {
-    process = start_command("rules mira")
+  with_files(lanternfall, mira, () => {
+    process = start_command("game.rules ann.history")
     process.close_output()
     expect process.wait_for_exit(1m) == 141
   })
-}
-
-fn full_report(ruleset_text: Str, history_text: Str) -> Text {
-  character_history = history.parse(history_text)
-  opening = Start(notation.parse(ruleset_text), character_history)
-  rules = opening.rules
-  var text = report.start_section(opening)
-  findings = report.audit(
-    opening,
-    character_history,
-    (character, log) => text.add(report.level(rules, character, log)),
-  )
-  text + report.verdict(rules, character_history, findings)
 }
 
 test "a suspended ability that loses a second prerequisite shows both" {

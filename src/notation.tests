@@ -1,5 +1,6 @@
 import random
 import ./games
+import ./helpers { error_of }
 
 fn Ruleset.named(self, name: Str) -> Ability { @abilities[@find(name) else panic("no {name}")] }
 
@@ -25,13 +26,8 @@ test "abilities have groups, limits and offers" {
     == [(2, :pick("combat"))]
 }
 
-fn error_of(text: Str) -> Text {
-  _ = parse(text) catch e { return "{e.line}: {e.message}" }
-  "no error"
-}
-
-// The first line of `body` is line 2.
-fn error_in(body: Str) -> Text { error_of("game G\n" + body) }
+// The error in a ruleset that has `body` after its title, so from line 2.
+fn error_in(body: Str) -> Text { error_of(parse, "game G\n" + body) }
 
 expect parse("") fails SyntaxError { line: 1, message: "expected `game`" }
 expect parse("game") fails SyntaxError { line: 1, message: "expected the game's name" }
@@ -201,11 +197,11 @@ test "just the rules that can never apply are refused, from the top down" (seed:
   game = games.random_draft(edit rng)
   idle = game.idle_lines()
   for at, number in idle {
-    expect error_of(game.text_without(idle[..at]))
+    expect error_of(parse, game.text_without(idle[..at]))
       .starts_with("{number}: this rule can never apply")
   }
 
-  expect error_of(game.text_without(idle)) == "no error"
+  expect error_of(parse, game.text_without(idle)) == "no error"
 }
 
 test "a `max` limits a rule wherever it's written" {

@@ -1,5 +1,4 @@
-import ./helpers { id_of }
-import ./notation
+import ./helpers { Audit, audit, id_of }
 
 const game = """
   game G
@@ -22,19 +21,6 @@ const game = """
   talent Calm
     excludes Strong
   """
-
-data Audit { rules: Ruleset, character: Character, log: List<Event> }
-
-// The steps are separated by semicolons, and the first is on line 2.
-fn audit(ruleset_text: Str, steps: Str) -> Audit {
-  rules = notation.parse(ruleset_text)
-  var character = Character.new(), log = List<Event>()
-  for level in history.parse("character C\n" + steps.replace(";", "\n")).levels {
-    log.append(character.advance(rules, level))
-  }
-
-  Audit { rules, character, log }
-}
 
 fn Audit.violation_lines(self) -> List<Int> {
   @log.filter(event => event.is_violation()).map(event => event.line)

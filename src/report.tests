@@ -1,6 +1,7 @@
 // Compares the printed report with a slow model's, on random games.
 import random
 import unicode
+import ./helpers { full_report }
 import ./history
 import ./model { random_play }
 import ./notation
@@ -38,19 +39,10 @@ fn leading_number(text: Str) -> Int {
   text.trim().cut(' ').0.trim_suffix(":").to_int() else panic("no number begins {text}")
 }
 
-fn full_report(ruleset_text: Str, lines: [Text]) -> Text {
-  written = history.parse(lines.join("\n"))
-  opening = Start(notation.parse(ruleset_text), written)
-  rules = opening.rules
-  var text = start_section(opening)
-  findings = audit(opening, written, (character, log) => text.add(level(rules, character, log)))
-  text + verdict(rules, written, findings)
-}
-
 // Returns the report.
 fn compare_with_model(seed: Int) -> Text {
   play = random_play(seed)
-  printed = full_report(play.game.text, play.history)
+  printed = full_report(play.game.text, play.history.join("\n"))
   (found, expected) = (entries_in(printed), entries_in(play.report + play.verdict()))
   for at, entry in expected { expect found.get(at) == entry }
   expect found.size == expected.size
@@ -114,10 +106,10 @@ fn listed_violations(printed: Str) -> Text { printed.cut_text(" the rules of G.\
 
 test "adding to a history changes nothing that was said of its earlier lines" (seed: Int, cut: u8) {
   play = random_play(seed)
-  whole = full_report(play.game.text, play.history)
+  whole = full_report(play.game.text, play.history.join("\n"))
   level_1 = play.history.find_where(line => line.starts_with("level")) else panic("no level")
   last = level_1 + Int(cut) % (play.history.size - level_1)
-  shorter = full_report(play.game.text, play.history[..last + 1])
+  shorter = full_report(play.game.text, play.history[..last + 1].join("\n"))
   expect whole.starts_with(said_of_lines(shorter))
   expect listed_violations(whole).starts_with(listed_violations(shorter))
 }
@@ -152,7 +144,8 @@ test "the lowest caps that are never exceeded change nothing in the report" (see
   }
 
   expect capped.count("  cap ") == play.game.stats.size
-  expect full_report(capped, play.history) == full_report(uncapped, play.history)
+  expect full_report(capped, play.history.join("\n"))
+    == full_report(uncapped, play.history.join("\n"))
 }
 
 fn in_any_case(text: Str, edit rng: random.Rng) -> Text {
@@ -167,8 +160,8 @@ test "the case of keywords and names doesn't matter" (seed: Int) {
   var rng = random.new(seed)
   ruleset_text = in_any_case(play.game.text, edit rng)
   lines = play.history.map(line => in_any_case(line, edit rng))
-  expect full_report(ruleset_text, lines).lower_ascii()
-    == full_report(play.game.text, play.history).lower_ascii()
+  expect full_report(ruleset_text, lines.join("\n")).lower_ascii()
+    == full_report(play.game.text, play.history.join("\n")).lower_ascii()
 }
 
 const spellings: List<Text> = ["Größe's", "GRÖSSE'S", "größe’s", "Gro\u{308}sse's"]
@@ -189,7 +182,7 @@ test "a group is printed as its first heading spells it, unless the history is q
   in_history = spellings[rng.below(spellings.size)]
   lines = play.history.map(line => with_groups_respelled(line, in_history))
   var expected = ""
-  for line in full_report(play.game.text, play.history).lines() {
+  for line in full_report(play.game.text, play.history.join("\n")).lines() {
     respelled = if line.contains("can't pick") {
       with_groups_respelled(line, in_history)
     } else {
@@ -199,7 +192,7 @@ test "a group is printed as its first heading spells it, unless the history is q
     expected.add("{respelled}\n")
   }
 
-  expect full_report(ruleset_text, lines) == expected
+  expect full_report(ruleset_text, lines.join("\n")) == expected
 }
 
 // Rewrites one line of the ruleset or the history, other than its title. The files may then be
@@ -211,8 +204,11 @@ fn check_not_misread(seed: Int, rewrite: fn(Str) -> Text) {
   edit file = if rng.below(2) == 0 { ruleset_lines } else { lines }
   at = 1 + rng.below(file.size - 1)
   file[at] = rewrite(file[at])
-  original = full_report(play.game.text, play.history)
-  printed = full_report(ruleset_lines.join("\n"), lines) catch SyntaxError(_) { original }
+  original = full_report(play.game.text, play.history.join("\n"))
+  printed = full_report(ruleset_lines.join("\n"), lines.join("\n")) catch SyntaxError(_) {
+    original
+  }
+
   expect printed == original
 }
 
@@ -246,7 +242,7 @@ test "a line is never lost to the comment above it" (seed: Int) {
 }
 
 fn report_or_error(ruleset_text: Str, lines: [Text]) -> Text {
-  full_report(ruleset_text, lines) catch e { "{e.line}: {e.message}" }
+  full_report(ruleset_text, lines.join("\n")) catch e { "{e.line}: {e.message}" }
 }
 
 test "a `#` hides text only if it begins its line or follows white space" (seed: Int, place: u8) {

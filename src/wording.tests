@@ -1,6 +1,4 @@
-import ./history
-import ./notation
-import ./replay { Character }
+import ./helpers { audit }
 
 const game = """
   game G
@@ -33,19 +31,16 @@ const game = """
     needs Vault 2
   """
 
-// The violations on the last of these steps, which are separated by semicolons.
-fn told(steps: Str, ruleset_text: Str = game) -> Text {
-  rules = notation.parse(ruleset_text)
-  var character = Character.new(), lines = List<Text>()
-  for level in history.parse("character C\n" + steps.replace(";", "\n")).levels {
-    for event in character.advance(rules, level) {
-      if event.is_violation() and event.line == steps.count(";") + 2 {
-        lines.append(outcome(rules, event.outcome))
-      }
-    }
-  }
+// The lines that tell of the wanted events, in a replay of these steps.
+fn lines_told(ruleset_text: Str, steps: Str, is_wanted: fn(events.Event) -> Bool) -> List<Text> {
+  found = audit(ruleset_text, steps)
+  found.log.filter(is_wanted).flat_map(event => outcome(found.rules, event.outcome))
+}
 
-  lines.join("\n")
+// The violations on the last of these steps.
+fn told(steps: Str, ruleset_text: Str = game) -> Text {
+  last = steps.count(";") + 2
+  lines_told(ruleset_text, steps, event => event.is_violation() and event.line == last).join("\n")
 }
 
 test "each link in a chain of losses names the one before it" {
@@ -128,7 +123,7 @@ test "a violation or a note gives every prerequisite that the trade took, once" 
   more: List<Prerequisite>,
 ) {
   needs = more + [:first, :second]
-  rules = notation.parse("""
+  needy_game = """
     game G
     stat Might
     class Warden
@@ -143,13 +138,11 @@ test "a violation or a note gives every prerequisite that the trade took, once" 
       max 2
     talent Needy
     {needs.map(need => "  needs {need.written}").join("\n")}
-    """)
-  steps = "pick talent: A, B, After-B, Needy\nretrain A to Spare\nretrain B to Spare"
-  var character = Character.new()
-  log = character.advance(rules, history.parse("character C\nlevel 1 Warden\n{steps}").levels[0])
+    """
+  steps =
+    "level 1 Warden; pick talent: A, B, After-B, Needy; retrain A to Spare; retrain B to Spare"
   for (number, given_up) in [(4, "A"), (5, "B")] {
-    lines =
-      log.filter(event => event.line == number).flat_map(event => outcome(rules, event.outcome))
+    lines = lines_told(needy_game, steps, event => event.line == number)
     lost = needs.filter(need => need.lost_with == given_up)
     expect lines.filter(line => line.starts_with("Needy needs "))
       == Set.of(lost).map(need => "Needy needs {need.written}")
@@ -169,12 +162,11 @@ test "prerequisites are the same just if they're worded alike" {
   ]
 
   (first, second) = (each(needs), each(needs))
-  rules = notation.parse(
-    "game G\nclass W\ntalent Rope\nskill Swim\ntalent T\n  needs {first.0}\n  needs {second.0}"
+  lines = lines_told(
+    "game G\nclass W\ntalent Rope\nskill Swim\ntalent T\n  needs {first.0}\n  needs {second.0}",
+    "level 1 W; pick talent: T",
+    _ => true,
   )
-  var character = Character.new()
-  log = character.advance(rules, history.parse("character C\nlevel 1 W\npick talent: T").levels[0])
-  lines = log.flat_map(event => outcome(rules, event.outcome))
   expect lines.filter(line => line.starts_with("T needs "))
     == Set.of([first.1, second.1]).map(words => "T needs {words}")
 }
