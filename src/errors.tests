@@ -181,3 +181,22 @@ test "rules that can apply, late rules for levels and labels all load" with scen
     """
   check_audit(game, ann, CommandResult { exit_code: 1, stdout: expected }, "--summary")
 }
+
+test "`costs` that don't fit come before a stray group, an idle rule and a bad history"
+    with scenarios {
+  game = """
+    game Slips
+    class Warden
+    talent Whirl
+      at 4: needs Warden
+    talent Cleave: combta
+    stat Might base 8
+      starts up to 10
+      costs 1, 2
+    """
+  ann = """
+    character Ann
+    level 2 Warden
+    """
+  check_error(game, ann, "game.rules:8: Might has `costs`, but the game has no `points`")
+}

@@ -288,3 +288,147 @@ test "a class isn't held up by the replacement for a pick that it paid for" with
   ann = giant_who("pick gift: Tall, Loud\n  retrain Loud to Huge")
   check_audit(giants_game, ann, giant_suspended_on(8), "--summary")
 }
+
+test "a new level ends a suspension, and the violation stands" with scenarios {
+  game = """
+    game Return
+    levels
+      allows 2 talent
+      allows 1 retraining
+    class Warden
+    talent Strong
+    talent Calm
+    talent Cleave
+      needs Strong or level 2
+    """
+  ann = """
+    character Ann
+    level 1 Warden
+      pick talent: Strong, Cleave
+      retrain Strong to Calm
+    level 2 Warden
+    """
+  expected = """
+    Level 1
+      line 2: advanced to Warden 1
+      line 3: picked Strong (talent pick)
+      line 3: picked Cleave (talent pick)
+      line 4: retrained Strong to Calm
+      line 4: VIOLATION: giving up Strong suspends Cleave
+          Cleave needs Strong or level 2
+            the character doesn't have Strong
+            the character has only level 1
+
+      Classes:   Warden 1
+      Skills:    none
+      Talents:   Calm
+      Suspended: Cleave
+          Cleave needs Strong or level 2
+            the character doesn't have Strong
+            the character has only level 1
+
+    Level 2
+      line 5: advanced to Warden 2
+      line 5: Cleave has its prerequisites again, and is back in effect
+      line 5: left 2 talent picks unspent
+
+      Classes:   Warden 2
+      Skills:    none
+      Talents:   Calm, Cleave
+
+    ILLEGAL: Ann has 1 violation of the rules of Return.
+      level 1, line 4: giving up Strong suspends Cleave
+          Cleave needs Strong or level 2
+            the character doesn't have Strong
+            the character has only level 1
+
+    """
+  check_audit(game, ann, CommandResult { exit_code: 1, stdout: expected })
+}
+
+test "suspended ranks meet no prerequisite, but count toward the maximum" with scenarios {
+  game = """
+    game Cliffs
+    levels
+      allows 2 talent
+      allows 4 skill
+      allows 1 retraining
+    class Warden
+    skill Climb
+      max 3
+      from 2: needs Rope
+    talent Rope
+    talent Lamp
+    talent Leap
+      needs Climb 2
+    """
+  ann = """
+    character Ann
+    level 1 Warden
+      pick talent: Rope
+      pick skill: Climb, Climb, Climb
+      retrain Rope to Lamp
+      pick talent: Leap
+      pick skill: Climb
+    """
+  expected = """
+    ILLEGAL: Ann has 3 violations of the rules of Cliffs.
+      level 1, line 5: giving up Rope suspends Climb 2 to 3
+          Climb 2 needs Rope
+            the character doesn't have Rope
+      level 1, line 6: can't pick Leap (talent pick)
+          Leap needs Climb 2
+            the character has only Climb 1, with 2 more suspended
+      level 1, line 7: can't pick Climb (skill pick)
+          Climb can't go above 3
+          Climb can't gain a rank while one is suspended
+          Climb 4 needs Rope
+            the character doesn't have Rope
+
+    """
+  check_audit(game, ann, CommandResult { exit_code: 1, stdout: expected }, "--summary")
+}
+
+test "a suspended class's pick can't be retrained, and one too many needs no class" with scenarios {
+  game = """
+    game Giants
+    levels
+      at 1: allows 1 knack
+      from 2: allows 2 retraining
+    class Warden
+    class Giant
+      needs Strong
+      allows 1 gift
+    talent Strong: knack
+    talent Calm: knack
+    talent Tall: gift
+    talent Loud: gift
+    """
+  ann = """
+    character Ann
+    level 1 Warden
+      pick knack: Strong
+    level 2 Giant
+      pick gift: Tall
+      retrain Strong to Calm
+      retrain Tall to Loud
+      pick gift: Loud
+    """
+  expected = """
+    ILLEGAL: Ann has 4 violations of the rules of Giants.
+      level 2, line 6: giving up Strong suspends Giant 1
+          Giant 1 needs Strong
+            the character doesn't have Strong
+      level 2, line 6: giving up Strong suspends Tall
+          Tall needs Giant 1
+            Giant is suspended
+      level 2, line 7: can't retrain Tall to Loud
+          Loud needs Giant 1
+            Giant is suspended
+          a replacement is judged as if Tall were already given up
+      level 2, line 8: can't pick Loud (gift pick)
+          this level allows only 1 gift pick, already spent
+
+    """
+  check_audit(game, ann, CommandResult { exit_code: 1, stdout: expected }, "--summary")
+}
