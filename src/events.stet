@@ -2,8 +2,8 @@
 // change how it's explained.
 import ./history { Pick, Score, Trade }
 import ./numbers { Breakdown }
-import ./prerequisites { Gain, Sponsor }
-import ./ruleset { AbilityId, NumberId, Prerequisite, Ruleset, Slot }
+import ./prerequisites
+import ./ruleset { AbilityId, Gain, NumberId, Prerequisite, Ruleset, Slot }
 import ./sheet { Sheet }
 import ./source { Amount }
 
@@ -79,7 +79,7 @@ pub data Shortage { slot: Slot, allowed: Int, was_class_refused: Bool }
 
 pub type Lack = ranks(RankLack) | total(TotalLack)
 
-pub data RankLack { ability: AbilityId, least: Size, active: Int, taken: Int }
+pub data RankLack { least: Gain, active: Int, taken: Int }
 
 // `before` is the number before the retraining that lowered it, if one has just done so.
 pub data TotalLack { number: NumberId, least: Int, now: Breakdown, before: Breakdown? }
@@ -96,12 +96,7 @@ pub fn Event.is_violation(self) -> Bool {
 pub fn Event.is_finding(self) -> Bool { @is_violation() or @outcome is :weakened(_) }
 
 // Why a character with this sheet can't have `gain`.
-pub fn reasons_against(
-  rules: Ruleset,
-  current: Sheet,
-  gain: Gain,
-  sponsor: Sponsor?,
-) -> List<Reason> {
+pub fn reasons_against(rules: Ruleset, current: Sheet, gain: Gain, sponsor: Gain?) -> List<Reason> {
   claim result.is_empty() == current.may_gain(rules, gain, sponsor)
 
   current.obstacles(rules, gain, sponsor).map(obstacle => match obstacle {
@@ -228,9 +223,9 @@ pub fn still_unmet(rules: Ruleset, current: Sheet, gain: Gain) -> List<List<Lack
 
 fn lacks(rules: Ruleset, earlier: Sheet, current: Sheet, options: Prerequisite) -> List<Lack> {
   options.map(test => match test {
-    :ranks(ability, least) => {
-      active = current.active.of(ability)
-      Lack.ranks(RankLack { ability, least, active, taken: current.taken(ability) })
+    :ranks(least) => {
+      active = current.active.of(least.ability)
+      Lack.ranks(RankLack { least, active, taken: current.taken(least.ability) })
     }
     :total(number, least) => {
       now = numbers.explain(rules, current.active, number)

@@ -1,8 +1,8 @@
 // What makes a choice legal, for the claims of src/replay.stet and src/start.stet. None of this
 // runs. A choice is judged by all that the character had gained before it.
 import ./history { Choice, Pick, Score, Trade }
-import ./prerequisites { Gain, Sponsor, Sponsors }
-import ./ruleset { AbilityId, Kind, NumberId, Ruleset, Slot }
+import ./prerequisites { Sponsors }
+import ./ruleset { AbilityId, Gain, Kind, NumberId, Ruleset, Slot }
 import ./sheet { Sheet, can_gain }
 import ./source { Amount }
 
@@ -31,7 +31,7 @@ pub spec fn may_begin_level(rules: Ruleset, sheet: Sheet, class: Str) -> Bool {
     and may_take_class(rules, sheet.gains + [sheet.next_gain(rules.level())], sheet.sponsors, class)
 }
 
-pub spec fn may_pick(rules: Ruleset, sheet: Sheet, pick: Pick, sponsor: Sponsor?) -> Bool {
+pub spec fn may_pick(rules: Ruleset, sheet: Sheet, pick: Pick, sponsor: Gain?) -> Bool {
   opaque
   rules.find(pick.ability) is some(ability)
     and fits(rules, ability, source.key(pick.group))
@@ -93,10 +93,9 @@ pub spec fn offered(rules: Ruleset, gain: Gain, slot: Slot) -> Int {
 
 // The sponsor of the next pick of this kind, when `left` of them remain at a level of `class`. The
 // class's own are the last to be spent.
-pub spec fn sponsor_for(rules: Ruleset, class: Sponsor?, slot: Slot, left: Int) -> Sponsor? {
+pub spec fn sponsor_for(rules: Ruleset, class: Gain?, slot: Slot, left: Int) -> Gain? {
   payer = try class
-  gain = Gain { ability: payer.class, rank: payer.rank }
-  if 0 < left <= offered(rules, gain, slot) { payer } else { none }
+  if 0 < left <= offered(rules, payer, slot) { payer } else { none }
 }
 
 pub spec fn slot_for(choice: Choice) -> Slot {

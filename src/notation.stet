@@ -1,7 +1,7 @@
 // Reads a ruleset. README.md describes the notation.
 import ./ruleset {
-  Ability, AbilityId, Bonus, Kind, Modifier, Need, Number, NumberId, Offer, Pool, Ruleset, Slot,
-  Test,
+  Ability, AbilityId, Bonus, Gain, Kind, Modifier, Need, Number, NumberId, Offer, Pool, Ruleset,
+  Slot, Test,
 }
 import ./schedule { Schedule }
 import ./source { Amount, Line, SyntaxError }
@@ -310,7 +310,7 @@ fn Builder.read_test(self, edit line: Line) -> Test {
   if line.eat_symbol(">=") {
     // Only stats and skills have totals, so for anything else this can only mean its ranks.
     if @rules.find(name) is some(id) and @rules.abilities[id].kind != :skill {
-      return :ranks(id, line.positive())
+      return :ranks(Gain { ability: id, rank: line.positive() })
     }
 
     return :total(@number_named(line, name), line.positive())
@@ -320,7 +320,8 @@ fn Builder.read_test(self, edit line: Line) -> Test {
     fail line.expected("`>=` after the stat {name}")
   }
 
-  :ranks(@ability_named(line, name), if line.is_at_digit() { line.positive() } else { 1 })
+  ability = @ability_named(line, name)
+  :ranks(Gain { ability, rank: if line.is_at_digit() { line.positive() } else { 1 } })
 }
 
 // Stats are added one deep, so no number can depend on itself.

@@ -1,21 +1,15 @@
 // Decides which prerequisites are met, and so which of a character's gains are in effect.
 import ./numbers
 import ./ranks { Ranks }
-import ./ruleset { AbilityId, Need, Prerequisite, Ruleset, Test }
-import ./source { Positive }
+import ./ruleset { AbilityId, Gain, Need, Prerequisite, Ruleset, Test }
 
-// One rank of one ability.
-pub data Gain { ability: AbilityId, rank: Size }
-
-// The class rank that allowed a pick, which is a prerequisite of whatever that pick pays for. A
-// pick from `levels` has none.
-pub data Sponsor { class: AbilityId, rank: Positive }
-
-pub type Sponsors = Map<Gain, Sponsor>
+// A sponsor is the class rank that allowed a pick. It's a prerequisite of whatever that pick pays
+// for. A pick from `levels` has none.
+pub type Sponsors = Map<Gain, Gain>
 
 spec fn holds(rules: Ruleset, ranks: Ranks, test: Test) -> Bool {
   match test {
-    :ranks(ability, least) => ranks.of(ability) >= least
+    :ranks(least) => ranks.of(least.ability) >= least.rank
     :total(number, least) => numbers.due_total(rules, ranks, number) >= least
   }
 }
@@ -32,17 +26,17 @@ spec fn meets(rules: Ruleset, ranks: Ranks, options: Prerequisite) -> Bool {
   any test in options { holds(rules, ranks, test) }
 }
 
-pub spec fn has_prerequisites(rules: Ruleset, ranks: Ranks, gain: Gain, sponsor: Sponsor?) -> Bool {
+pub spec fn has_prerequisites(rules: Ruleset, ranks: Ranks, gain: Gain, sponsor: Gain?) -> Bool {
   ability = rules.abilities.get(Int(gain.ability)) else return false
   (every need in ability.needs { satisfies(rules, ranks, need, gain.rank) })
-    and if sponsor is some(payer) { ranks.of(payer.class) >= payer.rank }
+    and if sponsor is some(payer) { ranks.of(payer.ability) >= payer.rank }
 }
 
 // `gain` has this prerequisite, by a line of the ruleset or by its sponsor.
 spec fn is_needed(rules: Ruleset, sponsors: Sponsors, gain: Gain, options: Prerequisite) -> Bool {
   ability = rules.abilities.get(Int(gain.ability)) else return false
   (any need in ability.needs { need.when.includes(gain.rank) and need.options == options })
-    or (sponsors.get(gain) is some(payer) and options == [:ranks(payer.class, payer.rank)])
+    or (sponsors.get(gain) is some(payer) and options == [:ranks(payer)])
 }
 
 spec fn is_needed_below(
@@ -114,7 +108,7 @@ fn passes(rules: Ruleset, ranks: Ranks, test: Test) -> Bool {
   claim result == holds(rules, ranks, test)
 
   match test {
-    :ranks(ability, least) => ranks.of(ability) >= least
+    :ranks(least) => ranks.of(least.ability) >= least.rank
     :total(number, least) => numbers.total(rules, ranks, number) >= least
   }
 }
@@ -125,17 +119,17 @@ fn is_met(rules: Ruleset, ranks: Ranks, need: Need, rank: Size) -> Bool {
   not need.when.includes(rank) or need.options.any(test => passes(rules, ranks, test))
 }
 
-fn asks_for_sponsor(options: Prerequisite, sponsor: Sponsor?) -> Bool {
-  options is [:ranks(class, rank)] and sponsor == Sponsor { class, rank }
+fn asks_for_sponsor(options: Prerequisite, sponsor: Gain?) -> Bool {
+  options is [:ranks(class)] and sponsor == class
 }
 
-fn unmet_sponsor(ranks: Ranks, sponsor: Sponsor?) -> Prerequisite? {
-  Sponsor { class, rank } = try sponsor
-  if ranks.of(class) >= rank { none } else { [:ranks(class, rank)] }
+fn unmet_sponsor(ranks: Ranks, sponsor: Gain?) -> Prerequisite? {
+  class = try sponsor
+  if ranks.of(class.ability) >= class.rank { none } else { [:ranks(class)] }
 }
 
 // The prerequisites of `gain` that a character with these ranks doesn't meet. Its sponsor is last.
-pub fn unmet(rules: Ruleset, ranks: Ranks, gain: Gain, sponsor: Sponsor?) -> List<Prerequisite> {
+pub fn unmet(rules: Ruleset, ranks: Ranks, gain: Gain, sponsor: Gain?) -> List<Prerequisite> {
   claim result.is_empty() == has_prerequisites(rules, ranks, gain, sponsor)
   claim result.all_distinct(options => options)
 
@@ -331,7 +325,7 @@ pub proof fn gaining_loses_nothing(
   fewer: Ranks,
   more: Ranks,
   gain: Gain,
-  sponsor: Sponsor?,
+  sponsor: Gain?,
 ) {
   claim if fewer.is_within(more) and has_prerequisites(rules, fewer, gain, sponsor) {
     has_prerequisites(rules, more, gain, sponsor)

@@ -5,8 +5,8 @@ part story
 import ./events { Attempt, Event, Outcome, Reason, Shortage }
 import ./history { Choice, Level, Pick, Trade }
 import ./legality
-import ./prerequisites { Gain, Sponsor }
-import ./ruleset { AbilityId, Ruleset, Slot }
+import ./prerequisites
+import ./ruleset { AbilityId, Gain, Ruleset, Slot }
 import ./sheet { Sheet, can_gain, gains_decide }
 import ./source
 
@@ -21,7 +21,7 @@ pub type Character {
 type Budget {
   allowed: Map<Slot, Int> = Map(),
   spent: Map<Slot, Int> = Map(),
-  class: Sponsor? = none,  // the rank that this level gained, unless it was refused
+  class: Gain? = none,  // the rank that this level gained, unless it was refused
 }
 
 spec fn Budget.left(self, slot: Slot) -> Int {
@@ -35,7 +35,7 @@ spec fn Budget.has_spent(self, earlier: Budget, slot: Slot) -> Bool {
   }
 }
 
-spec fn Budget.due_sponsor(self, rules: Ruleset, slot: Slot) -> Sponsor? {
+spec fn Budget.due_sponsor(self, rules: Ruleset, slot: Slot) -> Gain? {
   legality.sponsor_for(rules, @class, slot, @left(slot))
 }
 
@@ -61,11 +61,11 @@ fn Budget.add_offers(edit self, rules: Ruleset, gain: Gain) {
 }
 
 // The picks from `levels` are spent first, so the class pays once only its own are left.
-fn Budget.next_sponsor(self, rules: Ruleset, slot: Slot) -> Sponsor? {
+fn Budget.next_sponsor(self, rules: Ruleset, slot: Slot) -> Gain? {
   claim result == @due_sponsor(rules, slot)
 
   payer = try @class
-  own = rules.abilities[payer.class].offers.sum(
+  own = rules.abilities[payer.ability].offers.sum(
     offer => if offer.slot == slot and offer.when.includes(payer.rank) { offer.count } else { 0 }
   )
   left = (@allowed.get(slot) else 0) - (@spent.get(slot) else 0)
@@ -130,7 +130,7 @@ spec fn Character.has_gained(
   earlier: Character,
   ability: AbilityId,
   slot: Slot?,
-  sponsor: Sponsor?,
+  sponsor: Gain?,
   outcome: Outcome,
 ) -> Bool {
   gain = earlier.sheet.next_gain(ability)
@@ -221,9 +221,7 @@ fn Character.begin_level(
     @sheet.gains.last() is some(gain)
       and rules.find(class) == gain.ability
       and @sheet.gains == leveled + [gain]
-      and budget.class is some(payer)
-      and payer.class == gain.ability
-      and payer.rank == gain.rank
+      and budget.class == gain
   } else {
     budget.class == old budget.class
       and @sheet.gains
@@ -264,7 +262,7 @@ fn Character.begin_level(
 
   if outcomes.get(1) is some(:gained(gain, _)) {
     budget.add_offers(rules, gain)
-    budget.class = Sponsor { class: gain.ability, rank: gain.rank }
+    budget.class = gain
   }
 
   @events_for(line, outcomes, suspended)
@@ -524,7 +522,7 @@ fn Character.attempt(
   attempt: Attempt,
   ability: AbilityId,
   slot: Slot?,
-  sponsor: Sponsor?,
+  sponsor: Gain?,
   known: List<Reason>,
 ) -> Outcome {
   proved require @is_sound(rules)

@@ -3,9 +3,8 @@ import unicode
 import ./events { Event }
 import ./history { History }
 import ./numbers
-import ./prerequisites { Gain }
 import ./replay { Character }
-import ./ruleset { AbilityId, Kind, NumberId, Ruleset }
+import ./ruleset { AbilityId, Gain, Kind, NumberId, Ruleset }
 import ./sheet { Sheet }
 import ./start { Start }
 import ./wording

@@ -33,6 +33,9 @@ pub data Ability {
   offers: List<Offer> = [],
 }
 
+// One rank of one ability.
+pub data Gain { ability: AbilityId, rank: Size }
+
 // A `needs` line. Several lines can ask for the same prerequisite.
 pub data Need { when: Schedule, options: Prerequisite }
 
@@ -41,7 +44,7 @@ pub type Prerequisite = List<Test>
 
 // Each asks for at least so much. None can ask for less, since retraining relies on a gain never
 // making a prerequisite false.
-pub type Test = ranks(AbilityId, Positive) | total(NumberId, Positive)
+pub type Test = ranks(Gain) | total(NumberId, Positive)
 
 // What a choice spends: a pick from a group, or a retraining.
 pub type Slot = pick(Text) | retraining

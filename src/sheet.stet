@@ -1,8 +1,8 @@
 // What a character has, and what stands in the way of the next rank of an ability. A gain that's
 // on the sheet but isn't active is suspended.
-import ./prerequisites { Gain, Sponsor, Sponsors }
+import ./prerequisites { Sponsors }
 import ./ranks { Ranks }
-import ./ruleset { AbilityId, Prerequisite, Ruleset }
+import ./ruleset { AbilityId, Gain, Prerequisite, Ruleset }
 
 pub type Sheet {
   pub readonly gains: List<Gain>,   // in the order they were made
@@ -45,7 +45,7 @@ pub spec fn Sheet.is_settled(self, rules: Ruleset) -> Bool {
     }
 }
 
-pub spec fn Sheet.may_gain(self, rules: Ruleset, gain: Gain, sponsor: Sponsor?) -> Bool {
+pub spec fn Sheet.may_gain(self, rules: Ruleset, gain: Gain, sponsor: Gain?) -> Bool {
   ability = rules.abilities.get(Int(gain.ability)) else return false
   if ability.highest_rank() is some(highest) and gain.rank > highest { return false }
   @active.of(gain.ability) >= gain.rank - 1
@@ -63,7 +63,7 @@ pub spec fn can_gain(
   held: [Gain],
   sponsors: Sponsors,
   ability: AbilityId,
-  sponsor: Sponsor?,
+  sponsor: Gain?,
 ) -> Bool {
   opaque
   any sheet: Sheet {
@@ -88,7 +88,7 @@ pub fn Sheet.next_gain(self, ability: AbilityId) -> Gain {
 }
 
 // Every reason why the character can't have this gain now, and not just the first.
-pub fn Sheet.obstacles(self, rules: Ruleset, gain: Gain, sponsor: Sponsor?) -> List<Obstacle> {
+pub fn Sheet.obstacles(self, rules: Ruleset, gain: Gain, sponsor: Gain?) -> List<Obstacle> {
   claim result.is_empty() == @may_gain(rules, gain, sponsor)
 
   ability = rules.abilities[gain.ability]
@@ -107,7 +107,7 @@ pub fn Sheet.obstacles(self, rules: Ruleset, gain: Gain, sponsor: Sponsor?) -> L
 }
 
 // This also ends any suspension that the gain makes good.
-pub fn Sheet.add(edit self, rules: Ruleset, gain: Gain, sponsor: Sponsor?) {
+pub fn Sheet.add(edit self, rules: Ruleset, gain: Gain, sponsor: Gain?) {
   proved require gain == @next_gain(gain.ability)
   claim @gains == old @gains + [gain]
   claim every other: Gain {
@@ -189,7 +189,7 @@ pub proof fn gains_decide(
   sheet: Sheet,
   sponsors: Sponsors,
   ability: AbilityId,
-  sponsor: Sponsor?,
+  sponsor: Gain?,
 ) {
   require sheet.is_settled(rules), sheet.holds(sheet.gains, sponsors)
   claim can_gain(rules, sheet.gains, sponsors, ability, sponsor)
@@ -221,7 +221,7 @@ pub proof fn class_stands_without_its_picks(rules: Ruleset, sheet: Sheet, class:
 }
 
 spec fn Sheet.is_paid_by(self, gain: Gain, class: Gain) -> Bool {
-  @sponsors.get(gain) is some(payer) and payer.class == class.ability and payer.rank >= class.rank
+  @sponsors.get(gain) is some(payer) and payer.ability == class.ability and payer.rank >= class.rank
 }
 
 proof fn stays_numbered(gains: [Gain], gone: Gain) {

@@ -3,8 +3,7 @@ import ./events {
   Attempt, Lack, Outcome, RankLack, Reason, Shortage, Stranded, TotalLack, Weakened,
 }
 import ./numbers { Breakdown, Part }
-import ./prerequisites { Gain }
-import ./ruleset { AbilityId, Modifier, NumberId, Ruleset, Slot }
+import ./ruleset { AbilityId, Gain, Modifier, NumberId, Ruleset, Slot }
 
 fn name_of(rules: Ruleset, ability: AbilityId) -> Str { rules.abilities[ability].name }
 
@@ -166,7 +165,7 @@ fn no_slot(rules: Ruleset, attempt: Attempt, shortage: Shortage) -> Text {
 // The prerequisite as the ruleset has it, and then how each of its options falls short.
 pub fn unmet(rules: Ruleset, wanted: Gain, lacks: [Lack]) -> List<Text> {
   options = lacks.map(lack => match lack {
-    :ranks(short) => gain(rules, Gain { ability: short.ability, rank: short.least })
+    :ranks(short) => gain(rules, short.least)
     :total(short) => "{rules.numbers[short.number].name} >= {short.least}"
   })
 
@@ -182,7 +181,7 @@ pub fn unmet(rules: Ruleset, wanted: Gain, lacks: [Lack]) -> List<Text> {
 }
 
 fn rank_lack(rules: Ruleset, short: RankLack) -> Text {
-  name = name_of(rules, short.ability)
+  name = name_of(rules, short.least.ability)
   if short.taken == 0 { return "the character doesn't have {name}" }
   if short.active == 0 { return "{name} is suspended" }
   suspended = if short.taken > short.active {
