@@ -1,10 +1,11 @@
 // What the replay finds. An event holds the facts as they stood then, so that no later gain can
 // change how it's explained.
 import ./history { Pick, Score, Trade }
+import ./holding { Holding }
 import ./numbers { Breakdown }
 import ./prerequisites
 import ./ruleset { AbilityId, Gain, NumberId, Prerequisite, Ruleset, Slot }
-import ./sheet { Sheet }
+import ./sheet { Sheet, times_among }
 import ./source { Amount }
 
 pub data Event { line: Int, outcome: Outcome }
@@ -48,8 +49,10 @@ pub spec fn Outcome.exposes(self, ability: AbilityId) -> Bool {
 pub spec fn Outcome.is_true_loss(self, rules: Ruleset, before: Sheet, after: Sheet) -> Bool {
   match self {
     :stranded(lost) => after.has_lost(before, lost.lowest) and not lost.unmet.is_empty()
-    :weakened(weak) => after.gains.has(weak.gain)
-      and prerequisites.loses_one(rules, after.sponsors, before.active, after.active, weak.gain)
+    :weakened(weak) => any holding in after.held {
+      holding.gain == weak.gain
+        and prerequisites.loses_one(rules, before.active, after.active, holding)
+    }
     else => false
   }
 }
@@ -95,11 +98,12 @@ pub fn Event.is_violation(self) -> Bool {
 // Whether it's listed under the verdict.
 pub fn Event.is_finding(self) -> Bool { @is_violation() or @outcome is :weakened(_) }
 
-// Why a character with this sheet can't have `gain`.
-pub fn reasons_against(rules: Ruleset, current: Sheet, gain: Gain, sponsor: Gain?) -> List<Reason> {
-  claim result.is_empty() == current.may_gain(rules, gain, sponsor)
+// Why a character with this sheet can't have this rank.
+pub fn reasons_against(rules: Ruleset, current: Sheet, wanted: Holding) -> List<Reason> {
+  claim result.is_empty() == current.may_gain(rules, wanted)
 
-  current.obstacles(rules, gain, sponsor).map(obstacle => match obstacle {
+  gain = wanted.gain
+  current.obstacles(rules, wanted).map(obstacle => match obstacle {
     :at_max(highest) => Reason.at_max(gain.ability, highest)
     :suspended => Reason.suspended(gain.ability)
     :conflict(other) => Reason.conflict(gain.ability, other)
@@ -114,9 +118,9 @@ pub fn losses(rules: Ruleset, before: Sheet, after: Sheet, given_up: Gain) -> Li
     times_stranded(result, gain) == Int(after.has_lost(before, gain))
   }
 
-  claim every held in after.gains {
-    if prerequisites.loses_one(rules, after.sponsors, before.active, after.active, held) {
-      result.any(outcome => outcome.exposes(held.ability))
+  claim every holding in after.held {
+    if prerequisites.loses_one(rules, before.active, after.active, holding) {
+      result.any(outcome => outcome.exposes(holding.gain.ability))
     }
   }
 
@@ -124,26 +128,26 @@ pub fn losses(rules: Ruleset, before: Sheet, after: Sheet, given_up: Gain) -> Li
 
   strandings = stranded(rules, before, after, given_up).map(each => Outcome.stranded(each))
   weakenings = weakened(rules, before, after, given_up).map(each => Outcome.weakened(each))
-  prove every gain in after.gains {
-    if prerequisites.loses_own(rules, after.sponsors, before.active, after.active, gain) {
-      (strandings + weakenings).any(outcome => outcome.exposes(gain.ability))
+  prove every holding in after.held {
+    if prerequisites.loses_own(rules, after.held, before.active, after.active, holding) {
+      (strandings + weakenings).any(outcome => outcome.exposes(holding.gain.ability))
     }
   } by {
-    if prerequisites.loses_own(rules, after.sponsors, before.active, after.active, gain) {
-      prove not prerequisites.has_prerequisites(rules, after.active, gain, after.sponsors.get(gain))
-      if after.has_lost(before, gain) {
-        prove times_stranded(strandings, gain) == 1
-        prove strandings.any(outcome => outcome.exposes(gain.ability))
+    if prerequisites.loses_own(rules, after.held, before.active, after.active, holding) {
+      prove not prerequisites.has_prerequisites(rules, after.active, holding)
+      if after.has_lost(before, holding.gain) {
+        prove times_stranded(strandings, holding.gain) == 1
+        prove strandings.any(outcome => outcome.exposes(holding.gain.ability))
       }
     }
   }
 
-  prove every held in after.gains {
-    if prerequisites.loses_one(rules, after.sponsors, before.active, after.active, held) {
-      (strandings + weakenings).any(outcome => outcome.exposes(held.ability))
+  prove every holding in after.held {
+    if prerequisites.loses_one(rules, before.active, after.active, holding) {
+      (strandings + weakenings).any(outcome => outcome.exposes(holding.gain.ability))
     }
   } by {
-    prerequisites.some_rank_loses_own(rules, after.sponsors, before.active, after.active, held)
+    prerequisites.some_rank_loses_own(rules, after.held, before.active, after.active, holding.gain)
   }
 
   strandings + weakenings
@@ -165,14 +169,15 @@ fn stranded(rules: Ruleset, before: Sheet, after: Sheet, given_up: Gain) -> List
   lowest_ranks = after.lowest_lost(before)
   reports = lowest_ranks.map(lowest => Stranded {
     given_up,
-    lowest,
-    highest_rank: min(before.active.of(lowest.ability), after.taken(lowest.ability)),
-    unmet: prerequisites.unmet(rules, after.active, lowest, after.sponsors.get(lowest))
+    lowest: lowest.gain,
+    highest_rank: min(before.active.of(lowest.gain.ability), after.taken(lowest.gain.ability)),
+    unmet: prerequisites.unmet(rules, after.active, lowest)
       .map(options => lacks(rules, before, after, options)),
   })
 
   prove every lowest in lowest_ranks {
-    after.has_lost(before, lowest) and lowest.rank == after.active.of(lowest.ability) + 1
+    after.has_lost(before, lowest.gain)
+      and lowest.gain.rank == after.active.of(lowest.gain.ability) + 1
   }
 
   prove every gain: Gain {
@@ -180,7 +185,7 @@ fn stranded(rules: Ruleset, before: Sheet, after: Sheet, given_up: Gain) -> List
   } by {
     spec first = Gain { ability: gain.ability, rank: after.active.of(gain.ability) + 1 }
     prove every at, lost in reports {
-      lost.covers(gain) == (after.has_lost(before, gain) and lowest_ranks[at] == first)
+      lost.covers(gain) == (after.has_lost(before, gain) and lowest_ranks[at].gain == first)
     }
 
     prove if after.has_lost(before, gain) { after.has_lost(before, first) }
@@ -193,31 +198,33 @@ fn stranded(rules: Ruleset, before: Sheet, after: Sheet, given_up: Gain) -> List
 // The prerequisites that a trade took away, other than those that `stranded` names.
 fn weakened(rules: Ruleset, before: Sheet, after: Sheet, given_up: Gain) -> List<Weakened> {
   claim every weak in result {
-    after.gains.has(weak.gain)
-      and prerequisites.loses_one(rules, after.sponsors, before.active, after.active, weak.gain)
-  }
-
-  claim every gain in after.gains {
-    if not after.is_active(gain)
-        and prerequisites.loses_own(rules, after.sponsors, before.active, after.active, gain) {
-      after.has_lost(before, gain) or result.any(weak => weak.gain == gain)
+    any holding in after.held {
+      holding.gain == weak.gain
+        and prerequisites.loses_one(rules, before.active, after.active, holding)
     }
   }
 
-  after.suspended()
-    .filter(gain => not after.is_lowest_lost(before, gain))
-    .map(gain => Weakened {
+  claim every holding in after.held {
+    if not after.is_active(holding.gain)
+        and prerequisites.loses_own(rules, after.held, before.active, after.active, holding) {
+      after.has_lost(before, holding.gain) or result.any(weak => weak.gain == holding.gain)
+    }
+  }
+
+  after.held
+    .filter(each => not after.is_active(each.gain) and not after.is_lowest_lost(before, each.gain))
+    .map(holding => Weakened {
       given_up,
-      gain,
-      unmet: prerequisites.newly_unmet(rules, after.sponsors, before.active, after.active, gain)
+      gain: holding.gain,
+      unmet: prerequisites.newly_unmet(rules, after.held, before.active, after.active, holding)
         .map(options => lacks(rules, before, after, options)),
     })
     .filter(weak => not weak.unmet.is_empty())
 }
 
-// The prerequisites that keep `gain` suspended on this sheet, other than those of its lower ranks.
-pub fn still_unmet(rules: Ruleset, current: Sheet, gain: Gain) -> List<List<Lack>> {
-  prerequisites.first_unmet(rules, current.sponsors, current.active, gain)
+// The prerequisites that keep a rank suspended on this sheet, other than those of its lower ranks.
+pub fn still_unmet(rules: Ruleset, current: Sheet, holding: Holding) -> List<List<Lack>> {
+  prerequisites.first_unmet(rules, current.held, current.active, holding)
     .map(options => lacks(rules, current, current, options))
 }
 
@@ -242,15 +249,18 @@ fn lacks(rules: Ruleset, earlier: Sheet, current: Sheet, options: Prerequisite) 
 
 proof fn covered_once(
   reports: [Stranded],
-  lowest_ranks: [Gain],
+  lowest_ranks: [Holding],
   gain: Gain,
   first: Gain,
   is_lost: Bool,
 ) {
   require reports.size == lowest_ranks.size
-  require every at, lost in reports { lost.covers(gain) == (is_lost and lowest_ranks[at] == first) }
+  require every at, lost in reports {
+    lost.covers(gain) == (is_lost and lowest_ranks[at].gain == first)
+  }
+
   claim reports.count(lost => lost.covers(gain))
-    == if is_lost { lowest_ranks.count_of(first) } else { 0 }
+    == if is_lost { times_among(lowest_ranks, first) } else { 0 }
 
   if reports.size > 0 {
     covered_once(

@@ -1,7 +1,7 @@
 // What makes a choice legal, for the claims of src/replay.stet and src/start.stet. None of this
 // runs. A choice is judged by all that the character had gained before it.
 import ./history { Choice, Pick, Score, Trade }
-import ./prerequisites { Sponsors }
+import ./holding { Holding, Payment }
 import ./ruleset { AbilityId, Gain, Kind, NumberId, Ruleset, Slot }
 import ./sheet { Sheet, can_gain }
 import ./source { Amount }
@@ -19,32 +19,27 @@ pub spec fn fits(rules: Ruleset, id: AbilityId, group: Text) -> Bool {
   is_skill_or_talent(rules, id) and rules.abilities[id].groups.has(group)
 }
 
-pub spec fn may_take_class(rules: Ruleset, held: [Gain], sponsors: Sponsors, name: Str) -> Bool {
+pub spec fn may_take_class(rules: Ruleset, held: [Holding], name: Str) -> Bool {
   rules.find(name) is some(class)
     and is_a(rules, class, :class)
-    and can_gain(rules, held, sponsors, class, none)
+    and can_gain(rules, held, class, none)
 }
 
 // The class is judged once the level has been gained.
 pub spec fn may_begin_level(rules: Ruleset, sheet: Sheet, class: Str) -> Bool {
-  can_gain(rules, sheet.gains, sheet.sponsors, rules.level(), none)
-    and may_take_class(rules, sheet.gains + [sheet.next_gain(rules.level())], sheet.sponsors, class)
+  can_gain(rules, sheet.held, rules.level(), none)
+    and may_take_class(rules, sheet.held + [sheet.next_rank(rules.level())], class)
 }
 
 pub spec fn may_pick(rules: Ruleset, sheet: Sheet, pick: Pick, sponsor: Gain?) -> Bool {
   opaque
+  group = source.key(pick.group)
   rules.find(pick.ability) is some(ability)
-    and fits(rules, ability, source.key(pick.group))
-    and can_gain(rules, sheet.gains, sheet.sponsors, ability, sponsor)
+    and fits(rules, ability, group)
+    and can_gain(rules, sheet.held, ability, Payment { group, sponsor })
 }
 
-// `paid_with` has the group of the pick that paid for each rank.
-pub spec fn may_trade(
-  rules: Ruleset,
-  sheet: Sheet,
-  paid_with: Map<Gain, Text>,
-  trade: Trade,
-) -> Bool {
+pub spec fn may_trade(rules: Ruleset, sheet: Sheet, trade: Trade) -> Bool {
   opaque
   ability = rules.find(trade.given_up) else return false
   replacement = rules.find(trade.replacement) else return false
@@ -53,15 +48,9 @@ pub spec fn may_trade(
     and not rules.abilities[ability].is_permanent
     and highest.rank > 0
     and replacement != ability
-    and paid_with.get(highest) is some(group)
-    and fits(rules, replacement, group)
-    and can_gain(
-      rules,
-      sheet.gains.filter(gain => gain != highest),
-      sheet.sponsors,
-      replacement,
-      sheet.sponsors.get(highest),
-    )
+    and sheet.payment_for(highest) is some(payment)
+    and fits(rules, replacement, payment.group)
+    and can_gain(rules, sheet.all_but(highest), replacement, payment)
 }
 
 spec fn excludes(rules: Ruleset, id: AbilityId, other: AbilityId) -> Bool {
@@ -69,14 +58,15 @@ spec fn excludes(rules: Ruleset, id: AbilityId, other: AbilityId) -> Bool {
 }
 
 // No rank is above its maximum, and no two abilities exclude each other.
-pub spec fn is_within_limits(rules: Ruleset, held: [Gain]) -> Bool {
-  every gain in held {
+pub spec fn is_within_limits(rules: Ruleset, held: [Holding]) -> Bool {
+  every holding in held {
+    gain = holding.gain
     rules.abilities.get(Int(gain.ability)) is some(ability)
       and gain.rank <= (ability.highest_rank() else gain.rank)
       and every other in held {
-        other == gain
-          or not (excludes(rules, gain.ability, other.ability)
-            and excludes(rules, other.ability, gain.ability))
+        other.gain == gain
+          or not (excludes(rules, gain.ability, other.gain.ability)
+            and excludes(rules, other.gain.ability, gain.ability))
       }
   }
 }

@@ -17,7 +17,8 @@ const game = """
 
 fn unmet_for_leap(rank: Size, names: Str) -> Int {
   rules = notation.parse(game)
-  unmet(rules, ranks_in(rules, names), Gain { ability: id_of(rules, "Leap"), rank }, none).size
+  gain = Gain { ability: id_of(rules, "Leap"), rank }
+  unmet(rules, ranks_in(rules, names), Holding { gain, payment: none }).size
 }
 
 test "any one option meets a prerequisite, by ranks or by a total" {

@@ -4,18 +4,14 @@ part story
 
 import ./events { Attempt, Event, Outcome, Reason, Shortage }
 import ./history { Choice, Level, Pick, Trade }
+import ./holding { Holding, Payment }
 import ./legality
 import ./prerequisites
 import ./ruleset { AbilityId, Gain, Ruleset, Slot }
 import ./sheet { Sheet, can_gain, gains_decide }
 import ./source
 
-pub type Character {
-  pub readonly sheet: Sheet,
-  pub readonly level_count: Int = 0,
-  // The group of the pick that paid for each skill and talent, which a replacement has to be in.
-  paid_with: Map<Gain, Text> = Map(),
-}
+pub type Character { pub readonly sheet: Sheet, pub readonly level_count: Int = 0 }
 
 // The picks and retrainings of one level. They don't carry over.
 type Budget {
@@ -87,20 +83,21 @@ fn Budget.spend(edit self, slot: Slot) -> List<Reason> {
   []
 }
 
-// The sheet is settled and within the game's limits, and no skill or talent lacks the record that
+// The sheet is settled and within the game's limits, and no skill or talent lacks the payment that
 // it needs to be retrained. Ability 0 is the level.
 pub spec fn Character.is_sound(self, rules: Ruleset) -> Bool {
   @sheet.is_settled(rules)
-    and legality.is_within_limits(rules, @sheet.gains)
-    and every gain in @sheet.gains {
-      if Int(gain.ability) > 0 and legality.is_skill_or_talent(rules, gain.ability) {
-        @paid_with.has(gain)
+    and legality.is_within_limits(rules, @sheet.held)
+    and every holding in @sheet.held {
+      ability = holding.gain.ability
+      if Int(ability) > 0 and legality.is_skill_or_talent(rules, ability) {
+        holding.payment is not none
       }
     }
 }
 
 // The highest rank of one ability is gone, and the next rank of the other is in effect. That takes
-// over the pick which paid for the first, and its sponsor.
+// over the payment for the first.
 spec fn Character.has_traded(
   self,
   earlier: Character,
@@ -109,48 +106,30 @@ spec fn Character.has_traded(
   outcome: Outcome,
 ) -> Bool {
   :traded(given_up, gain) = outcome else return false
+  replacement = Holding { gain, payment: earlier.sheet.payment_for(given_up) }
   rules.find(trade.given_up) == given_up.ability
     and given_up.rank == earlier.sheet.taken(given_up.ability)
     and rules.find(trade.replacement) == gain.ability
-    and @sheet.gains == earlier.sheet.gains.filter(held => held != given_up) + [gain]
+    and @sheet.held == earlier.sheet.all_but(given_up) + [replacement]
     and @sheet.is_active(gain)
     and @level_count == earlier.level_count
-    and every other: Gain {
-      original = if other == gain { given_up } else { other }
-      other == given_up
-        or (@paid_with.get(other) == earlier.paid_with.get(original)
-          and @sheet.sponsors.get(other) == earlier.sheet.sponsors.get(original))
-    }
 }
 
-// The next rank of `ability` is in effect, `outcome` says so, and the pick that paid for it is on
-// record. The character has lost nothing.
+// The next rank of `ability` is in effect with this payment, and `outcome` says so. The character
+// has lost nothing.
 spec fn Character.has_gained(
   self,
   earlier: Character,
   ability: AbilityId,
-  slot: Slot?,
-  sponsor: Gain?,
+  payment: Payment?,
   outcome: Outcome,
 ) -> Bool {
-  gain = earlier.sheet.next_gain(ability)
-  outcome == :gained(gain, slot)
-    and @sheet.gains == earlier.sheet.gains + [gain]
-    and @sheet.is_active(gain)
+  added = earlier.sheet.next_rank(ability, payment)
+  outcome == :gained(added.gain, if payment is some(paid) { :pick(paid.group) } else { none })
+    and @sheet.held == earlier.sheet.held + [added]
+    and @sheet.is_active(added.gain)
     and earlier.sheet.active.is_within(@sheet.active)
     and @level_count == earlier.level_count
-    and (every other: Gain {
-      @sheet.sponsors.get(other)
-        == if other == gain { sponsor } else { earlier.sheet.sponsors.get(other) }
-    })
-    and if slot is some(:pick(group)) {
-      every other: Gain {
-        @paid_with.get(other)
-          == if other == gain { some(group) } else { earlier.paid_with.get(other) }
-      }
-    } else {
-      identical(@paid_with, earlier.paid_with)
-    }
 }
 
 pub fn Character.new() -> Character {
@@ -215,20 +194,19 @@ fn Character.begin_level(
 
   // A refused level takes its class with it, and a refused class leaves the level.
   spec is_allowed = legality.may_begin_level(rules, old @sheet, class)
-  spec leveled = old @sheet.gains + [(old @sheet).next_gain(rules.level())]
+  spec leveled = old @sheet.held + [(old @sheet).next_rank(rules.level())]
   claim result.any(event => event.is_violation()) == not is_allowed
   claim if is_allowed {
-    @sheet.gains.last() is some(gain)
+    budget.class is some(gain)
       and rules.find(class) == gain.ability
-      and @sheet.gains == leveled + [gain]
-      and budget.class == gain
+      and @sheet.held == leveled + [Holding { gain, payment: none }]
   } else {
     budget.class == old budget.class
-      and @sheet.gains
-        == if can_gain(rules, old @sheet.gains, old @sheet.sponsors, rules.level(), none) {
+      and @sheet.held
+        == if can_gain(rules, old @sheet.held, rules.level(), none) {
           leveled
         } else {
-          old @sheet.gains
+          old @sheet.held
         }
   }
 
@@ -236,27 +214,18 @@ fn Character.begin_level(
   claim every slot: Slot {
     budget.left(slot)
       == (old budget).left(slot)
-        + @sheet.gains[(old @sheet.gains).size..].sum(gain => legality.offered(rules, gain, slot))
+        + @sheet.held[(old @sheet.held).size..].sum(new => legality.offered(rules, new.gain, slot))
   }
 
-  claim identical(@paid_with, old @paid_with)
-  claim every gain: Gain { @sheet.sponsors.get(gain) == (old @sheet.sponsors).get(gain) }
   claim (old @sheet.active).is_within(@sheet.active)
   claim if (old @sheet).is_all_active() { @sheet.is_all_active() }
   claim lists_restored(result, old @sheet, @sheet)
 
   @level_count += 1
   suspended = @sheet.suspended()
-  var outcomes: List<Outcome> = [
-    @attempt(rules, :level(@level_count), rules.level(), none, none, []),
-  ]
+  var outcomes: List<Outcome> = [@advance_in(rules, rules.level(), :level(@level_count))]
   if outcomes[0] is :gained(level, _) {
     budget.add_offers(rules, level)
-    proof if rules.find(class) is some(id) {
-      gains_decide(rules, @sheet, old @sheet.sponsors, id, none)
-      gains_decide(rules, @sheet, @sheet.sponsors, id, none)
-    }
-
     outcomes.push(@take_class(rules, class))
   }
 
@@ -272,7 +241,7 @@ spec fn Character.allows(self, rules: Ruleset, budget: Budget, choice: Choice) -
   slot = legality.slot_for(choice)
   budget.left(slot) > 0 and match choice {
     :pick(pick) => legality.may_pick(rules, @sheet, pick, budget.due_sponsor(rules, slot))
-    :retrain(trade) => legality.may_trade(rules, @sheet, @paid_with, trade)
+    :retrain(trade) => legality.may_trade(rules, @sheet, trade)
   }
 }
 
@@ -287,8 +256,10 @@ spec fn Character.has_made(
   opaque
   slot = legality.slot_for(choice)
   match choice {
-    :pick(pick) => rules.find(pick.ability) is some(ability)
-      and @has_gained(earlier, ability, slot, budget.due_sponsor(rules, slot), outcome)
+    :pick(pick) => {
+      payment = Payment { group: source.key(pick.group), sponsor: budget.due_sponsor(rules, slot) }
+      rules.find(pick.ability) is some(ability) and @has_gained(earlier, ability, payment, outcome)
+    }
     :retrain(trade) => @has_traded(earlier, rules, trade, outcome)
   }
 }
@@ -297,7 +268,7 @@ spec fn Character.has_made(
 spec fn lists_restored(log: [Event], earlier: Sheet, later: Sheet) -> Bool {
   every gain: Gain {
     log.count(event => event.outcome == :restored(gain))
-      == Int(earlier.gains.has(gain) and not earlier.is_active(gain) and later.is_active(gain))
+      == Int(earlier.has(gain) and not earlier.is_active(gain) and later.is_active(gain))
   }
 }
 
@@ -321,16 +292,10 @@ fn Character.choose(edit self, rules: Ruleset, choice: Choice, edit budget: Budg
       == Int(@sheet.has_lost(old @sheet, gain))
   }
 
-  claim every held in @sheet.gains {
+  claim every holding in @sheet.held {
     if choice is :retrain(_)
-        and prerequisites.loses_one(
-          rules,
-          @sheet.sponsors,
-          old @sheet.active,
-          @sheet.active,
-          held,
-        ) {
-      result.any(event => event.outcome.exposes(held.ability))
+        and prerequisites.loses_one(rules, old @sheet.active, @sheet.active, holding) {
+      result.any(event => event.outcome.exposes(holding.gain.ability))
     }
   }
 
@@ -400,15 +365,39 @@ fn Character.events_for(
 fn Character.take_class(edit self, rules: Ruleset, name: Str) -> Outcome {
   proved require @is_sound(rules)
   claim @is_sound(rules)
-  claim if legality.may_take_class(rules, old @sheet.gains, old @sheet.sponsors, name) {
-    rules.find(name) is some(class) and @has_gained(old self, class, none, none, result)
+  claim if legality.may_take_class(rules, old @sheet.held, name) {
+    rules.find(name) is some(class) and @has_gained(old self, class, none, result)
   } else {
     result is :refused(_, _) and identical(self, old self)
   }
 
   class = rules.find(name) else return :refused(:class(name), [:unknown(name)])
   if rules.abilities[class].kind != :class { return :refused(:class(name), [:not_a_class(class)]) }
-  @attempt(rules, :class(name), class, none, none, [])
+  @advance_in(rules, class, :class(name))
+}
+
+// Gains the next rank of the level or of a class, which no pick pays for.
+fn Character.advance_in(
+  edit self,
+  rules: Ruleset,
+  ability: AbilityId,
+  attempt: Attempt,
+) -> Outcome {
+  proved require @is_sound(rules)
+  proved require Int(ability) == 0 or not legality.is_skill_or_talent(rules, ability)
+  claim @is_sound(rules)
+  claim if can_gain(rules, old @sheet.held, ability, none) {
+    @has_gained(old self, ability, none, result)
+  } else {
+    result is :refused(_, _) and identical(self, old self)
+  }
+
+  proof gains_decide(rules, @sheet, ability, none)
+  wanted = @sheet.next_rank(ability)
+  reasons = events.reasons_against(rules, @sheet, wanted)
+  if not reasons.is_empty() { return :refused(attempt, reasons) }
+  @sheet.add(rules, wanted)
+  :gained(wanted.gain, none)
 }
 
 fn Character.pick(edit self, rules: Ruleset, pick: Pick, edit budget: Budget) -> Outcome {
@@ -418,24 +407,29 @@ fn Character.pick(edit self, rules: Ruleset, pick: Pick, edit budget: Budget) ->
   spec due = (old budget).due_sponsor(rules, slot)
   claim budget.has_spent(old budget, slot)
   claim if (old budget).left(slot) > 0 and legality.may_pick(rules, old @sheet, pick, due) {
-    rules.find(pick.ability) is some(ability) and @has_gained(old self, ability, slot, due, result)
+    rules.find(pick.ability) is some(ability)
+      and @has_gained(
+        old self,
+        ability,
+        Payment { group: source.key(pick.group), sponsor: due },
+        result,
+      )
   } else {
     result is :refused(_, _) and identical(self, old self)
   }
 
   group = source.key(pick.group)
-  sponsor = budget.next_sponsor(rules, :pick(group))
-  reasons = budget.spend(:pick(group))
+  payment = Payment { group, sponsor: budget.next_sponsor(rules, :pick(group)) }
+  var reasons = budget.spend(:pick(group))
   ability =
     rules.find(pick.ability) else return :refused(:pick(pick), reasons + [:unknown(pick.ability)])
-  @attempt(
-    rules,
-    :pick(pick),
-    ability,
-    :pick(group),
-    sponsor,
-    reasons + misfits(rules, ability, group),
-  )
+
+  proof gains_decide(rules, @sheet, ability, payment)
+  wanted = @sheet.next_rank(ability, payment)
+  reasons += misfits(rules, ability, group) + events.reasons_against(rules, @sheet, wanted)
+  if not reasons.is_empty() { return :refused(:pick(pick), reasons) }
+  @sheet.add(rules, wanted)
+  :gained(wanted.gain, :pick(group))
 }
 
 // The replacement is judged without the pick that's given up, and without all that rested on it. If
@@ -450,8 +444,7 @@ fn Character.retrain(
   proved require @is_sound(rules)
   claim @is_sound(rules)
   claim budget.has_spent(old budget, :retraining)
-  claim if (old budget).left(:retraining) > 0
-      and legality.may_trade(rules, old @sheet, old @paid_with, trade) {
+  claim if (old budget).left(:retraining) > 0 and legality.may_trade(rules, old @sheet, trade) {
     result.first() is some(first) and @has_traded(old self, rules, trade, first)
   } else {
     result is [:refused(_, _)] and identical(self, old self)
@@ -463,9 +456,9 @@ fn Character.retrain(
   }
 
   // No ability loses a prerequisite unnoticed, whether or not it was in effect.
-  claim every held in @sheet.gains {
-    if prerequisites.loses_one(rules, @sheet.sponsors, old @sheet.active, @sheet.active, held) {
-      result.any(outcome => outcome.exposes(held.ability))
+  claim every holding in @sheet.held {
+    if prerequisites.loses_one(rules, old @sheet.active, @sheet.active, holding) {
+      result.any(outcome => outcome.exposes(holding.gain.ability))
     }
   }
 
@@ -481,22 +474,19 @@ fn Character.retrain(
   ) else return [:refused(:retrain(trade), reasons)]
 
   given_up = Gain { ability: old_ability, rank: @sheet.taken(old_ability) }
-  group = @paid_with.get(given_up) else return [:refused(:retrain(trade), reasons)]
-  sponsor = @sheet.sponsors.get(given_up)
+  payment = @sheet.payment_for(given_up) else return [:refused(:retrain(trade), reasons)]
   var after = @sheet.without(rules, given_up)
-  proof gains_decide(rules, after, @sheet.sponsors, new_ability, sponsor)
-  gain = after.next_gain(new_ability)
+  proof gains_decide(rules, after, new_ability, payment)
+  wanted = after.next_rank(new_ability, payment)
   if new_ability == old_ability { reasons.push(:same_ability) }
-  reasons += misfits(rules, new_ability, group)
-    + events.reasons_against(rules, after, gain, sponsor)
+  reasons += misfits(rules, new_ability, payment.group)
+    + events.reasons_against(rules, after, wanted)
   if not reasons.is_empty() { return [:refused(:retrain(trade), reasons)] }
 
-  after.add(rules, gain, sponsor)
+  after.add(rules, wanted)
   losses = events.losses(rules, @sheet, after, given_up)
   @sheet = after
-  @paid_with[gain] = group
-  _ = @paid_with.swap_remove(given_up)
-  [Outcome.traded(given_up, gain)] + losses
+  [Outcome.traded(given_up, wanted.gain)] + losses
 }
 
 // Why the ability with this name can't be given up.
@@ -513,36 +503,4 @@ fn misfits(rules: Ruleset, ability: AbilityId, group: Text) -> List<Reason> {
   if not rules.abilities[ability].is_pickable() { return [:not_pickable(ability)] }
   if not rules.abilities[ability].groups.has(group) { return [:not_in_group(ability, group)] }
   []
-}
-
-// Gains the next rank of an ability, unless the caller or the sheet has a reason against it.
-fn Character.attempt(
-  edit self,
-  rules: Ruleset,
-  attempt: Attempt,
-  ability: AbilityId,
-  slot: Slot?,
-  sponsor: Gain?,
-  known: List<Reason>,
-) -> Outcome {
-  proved require @is_sound(rules)
-  proved require if Int(ability) > 0 and legality.is_skill_or_talent(rules, ability) {
-    slot is some(:pick(_))
-  }
-
-  claim @is_sound(rules)
-  claim if known.is_empty()
-      and can_gain(rules, old @sheet.gains, old @sheet.sponsors, ability, sponsor) {
-    @has_gained(old self, ability, slot, sponsor, result)
-  } else {
-    result is :refused(_, _) and identical(self, old self)
-  }
-
-  proof gains_decide(rules, @sheet, @sheet.sponsors, ability, sponsor)
-  gain = @sheet.next_gain(ability)
-  reasons = known + events.reasons_against(rules, @sheet, gain, sponsor)
-  if not reasons.is_empty() { return :refused(attempt, reasons) }
-  @sheet.add(rules, gain, sponsor)
-  if slot is some(:pick(group)) { @paid_with[gain] = group }
-  :gained(gain, slot)
 }

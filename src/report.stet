@@ -127,7 +127,9 @@ fn entry(rules: Ruleset, prefix: Str, event: Event) -> Text {
 }
 
 fn abilities(rules: Ruleset, current: Sheet) -> Text {
-  highest = current.gains.filter(gain => gain.rank == current.active.of(gain.ability))
+  highest = current.held
+    .map(holding => holding.gain)
+    .filter(gain => gain.rank == current.active.of(gain.ability))
   var text = ""
   for (label, kind) in [
     ("Classes:  ", Kind.class),
@@ -149,9 +151,10 @@ fn abilities(rules: Ruleset, current: Sheet) -> Text {
   if not suspended.is_empty() { text.add(row(rules, "Suspended:", suspended)) }
 
   // This is worked out again at each level, since a later trade can take away another prerequisite.
-  for gain in suspended {
-    for lacks in events.still_unmet(rules, current, gain) {
-      for line in wording.unmet(rules, gain, lacks) { text.add("      {line}\n") }
+  for holding in current.held {
+    if current.is_active(holding.gain) { continue }
+    for lacks in events.still_unmet(rules, current, holding) {
+      for line in wording.unmet(rules, holding.gain, lacks) { text.add("      {line}\n") }
     }
   }
 

@@ -1,96 +1,101 @@
-// What a character has, and what stands in the way of the next rank of an ability. A gain that's
-// on the sheet but isn't active is suspended.
-import ./prerequisites { Sponsors }
+// What a character has, and what stands in the way of the next rank of an ability. A rank that's
+// held but isn't active is suspended.
+import ./holding { Holding, Payment }
+import ./prerequisites
 import ./ranks { Ranks }
 import ./ruleset { AbilityId, Gain, Prerequisite, Ruleset }
 
 pub type Sheet {
-  pub readonly gains: List<Gain>,   // in the order they were made
-  pub readonly sponsors: Sponsors,  // of those that a class paid for
-  pub readonly active: Ranks,       // the ranks that give bonuses and meet prerequisites
+  pub readonly held: List<Holding>,  // in the order they were gained
+  pub readonly active: Ranks,        // the ranks that give bonuses and meet prerequisites
 }
   // The ranks of an ability run from 1 with no gaps or repeats, and only those can be in effect.
-  claim is_numbered(@gains)
-  claim every ability: AbilityId { @active.of(ability) <= ranks_among(@gains, ability) }
+  claim is_numbered(@held)
+  claim every ability: AbilityId { @active.of(ability) <= ranks_among(@held, ability) }
 
-  // A rank that's given up leaves no sponsor behind, for when it's gained again.
-  claim every gain: Gain {
-    if @sponsors.has(gain) { @gains.has(gain) }
-  }
-
-pub spec fn ranks_among(gains: [Gain], ability: AbilityId) -> Int {
-  gains.count(gain => gain.ability == ability)
+pub spec fn ranks_among(held: [Holding], ability: AbilityId) -> Int {
+  held.count(holding => holding.gain.ability == ability)
 }
 
-spec fn is_numbered(gains: [Gain]) -> Bool {
+pub spec fn times_among(held: [Holding], gain: Gain) -> Int {
+  held.count(holding => holding.gain == gain)
+}
+
+spec fn is_numbered(held: [Holding]) -> Bool {
   every gain: Gain {
-    gains.count_of(gain) == Int(1 <= gain.rank <= ranks_among(gains, gain.ability))
+    times_among(held, gain) == Int(1 <= gain.rank <= ranks_among(held, gain.ability))
   }
+}
+
+pub spec fn Sheet.has(self, gain: Gain) -> Bool { times_among(@held, gain) > 0 }
+
+pub spec fn Sheet.all_but(self, gone: Gain) -> [Holding] {
+  @held.filter(holding => holding.gain != gone)
 }
 
 pub type Obstacle = at_max(Int) | suspended | conflict(AbilityId) | unmet(Prerequisite)
 
 // The active ranks are just those that could be earned, one at a time, starting from nothing. That
-// makes them the smallest set that leaves out no gain whose prerequisites are met.
+// makes them the smallest set that leaves out no rank whose prerequisites are met.
 pub spec fn Sheet.is_settled(self, rules: Ruleset) -> Bool {
   opaque
-  prerequisites.leaves_none_out(rules, @gains, @sponsors, @active)
+  prerequisites.leaves_none_out(rules, @held, @active)
     and (every other: Ranks {
-      if prerequisites.leaves_none_out(rules, @gains, @sponsors, other) { @active.is_within(other) }
+      if prerequisites.leaves_none_out(rules, @held, other) { @active.is_within(other) }
     })
-    and every gain in @gains {
-      if @is_active(gain) {
-        prerequisites.has_prerequisites(rules, @active, gain, @sponsors.get(gain))
-      }
+    and every holding in @held {
+      if @is_active(holding.gain) { prerequisites.has_prerequisites(rules, @active, holding) }
     }
 }
 
-pub spec fn Sheet.may_gain(self, rules: Ruleset, gain: Gain, sponsor: Gain?) -> Bool {
+pub spec fn Sheet.may_gain(self, rules: Ruleset, wanted: Holding) -> Bool {
+  gain = wanted.gain
   ability = rules.abilities.get(Int(gain.ability)) else return false
   if ability.highest_rank() is some(highest) and gain.rank > highest { return false }
   @active.of(gain.ability) >= gain.rank - 1
-    and prerequisites.has_prerequisites(rules, @active, gain, sponsor)
-    and every held in @gains { not ability.excludes.has(held.ability) }
+    and prerequisites.has_prerequisites(rules, @active, wanted)
+    and every holding in @held { not ability.excludes.has(holding.gain.ability) }
 }
 
-pub spec fn Sheet.holds(self, held: [Gain], sponsors: Sponsors) -> Bool {
-  @gains == held and every gain in held { @sponsors.get(gain) == sponsors.get(gain) }
-}
-
-// A character who holds just these gains, with these sponsors, may gain the next rank of `ability`.
+// A character who holds just these ranks may gain the next rank of `ability`, with that payment.
 pub spec fn can_gain(
   rules: Ruleset,
-  held: [Gain],
-  sponsors: Sponsors,
+  held: [Holding],
   ability: AbilityId,
-  sponsor: Gain?,
+  payment: Payment?,
 ) -> Bool {
   opaque
   any sheet: Sheet {
-    sheet.holds(held, sponsors)
+    sheet.held == held
       and sheet.is_settled(rules)
-      and sheet.may_gain(rules, sheet.next_gain(ability), sponsor)
+      and sheet.may_gain(rules, sheet.next_rank(ability, payment))
   }
 }
 
 pub fn Sheet.new() -> Sheet {
   claim every rules: Ruleset { result.is_settled(rules) }
 
-  Sheet { gains: [], sponsors: Map(), active: Ranks.new() }
+  Sheet { held: [], active: Ranks.new() }
 }
 
 pub fn Sheet.taken(self, ability: AbilityId) -> Size {
-  @gains.count(gain => gain.ability == ability)
+  @held.count(holding => holding.gain.ability == ability)
 }
 
-pub fn Sheet.next_gain(self, ability: AbilityId) -> Gain {
-  Gain { ability, rank: @taken(ability) + 1 }
+pub fn Sheet.next_rank(self, ability: AbilityId, payment: Payment? = none) -> Holding {
+  Holding { gain: Gain { ability, rank: @taken(ability) + 1 }, payment }
 }
 
-// Every reason why the character can't have this gain now, and not just the first.
-pub fn Sheet.obstacles(self, rules: Ruleset, gain: Gain, sponsor: Gain?) -> List<Obstacle> {
-  claim result.is_empty() == @may_gain(rules, gain, sponsor)
+// None for a level or a class, and for a rank that isn't held.
+pub fn Sheet.payment_for(self, gain: Gain) -> Payment? {
+  (try @held.first_where(holding => holding.gain == gain)).payment
+}
 
+// Every reason why the character can't have this rank now, and not just the first.
+pub fn Sheet.obstacles(self, rules: Ruleset, wanted: Holding) -> List<Obstacle> {
+  claim result.is_empty() == @may_gain(rules, wanted)
+
+  gain = wanted.gain
   ability = rules.abilities[gain.ability]
   var found = List<Obstacle>()
   if ability.highest_rank() is some(highest) and gain.rank > highest {
@@ -102,71 +107,65 @@ pub fn Sheet.obstacles(self, rules: Ruleset, gain: Gain, sponsor: Gain?) -> List
     if @taken(other) > 0 { found.push(:conflict(other)) }
   }
 
-  for options in prerequisites.unmet(rules, @active, gain, sponsor) { found.push(:unmet(options)) }
+  for options in prerequisites.unmet(rules, @active, wanted) { found.push(:unmet(options)) }
   found
 }
 
-// This also ends any suspension that the gain makes good.
-pub fn Sheet.add(edit self, rules: Ruleset, gain: Gain, sponsor: Gain?) {
-  proved require gain == @next_gain(gain.ability)
-  claim @gains == old @gains + [gain]
-  claim every other: Gain {
-    @sponsors.get(other) == if other == gain { sponsor } else { (old @sponsors).get(other) }
-  }
-
+// This also ends any suspension that the new rank makes good.
+pub fn Sheet.add(edit self, rules: Ruleset, added: Holding) {
+  proved require added.gain.rank == @taken(added.gain.ability) + 1
+  claim @held == old @held + [added]
   claim if (old self).is_settled(rules) { @is_settled(rules) }
 
   // A gain suspends nothing, and a legal one takes effect.
   claim (old @active).is_within(@active)
-  claim if (old self).may_gain(rules, gain, sponsor) { @is_active(gain) }
+  claim if (old self).may_gain(rules, added) { @is_active(added.gain) }
 
   spec before = @active
-  @gains.push(gain)
-  if sponsor is some(payer) { @sponsors[gain] = payer }
-  @active = prerequisites.settle(rules, @gains, @sponsors, @active)
-  prove every held in @gains {
-    if prerequisites.has_prerequisites(rules, before, held, @sponsors.get(held)) {
-      prerequisites.has_prerequisites(rules, @active, held, @sponsors.get(held))
+  @held.push(added)
+  @active = prerequisites.settle(rules, @held, @active)
+  prove every holding in @held {
+    if prerequisites.has_prerequisites(rules, before, holding) {
+      prerequisites.has_prerequisites(rules, @active, holding)
     }
   } by {
-    prerequisites.gaining_loses_nothing(rules, before, @active, held, @sponsors.get(held))
+    prerequisites.gaining_loses_nothing(rules, before, @active, holding)
   }
 }
 
-// The sheet with one gain gone, and all that depended on it suspended.
+// The sheet with one rank gone, and all that depended on it suspended.
 pub fn Sheet.without(self, rules: Ruleset, gone: Gain) -> Sheet {
   proved require gone.rank == @taken(gone.ability)
-  claim result.holds(@gains.filter(gain => gain != gone), @sponsors)
+  claim result.held == @all_but(gone)
   claim result.is_settled(rules)
 
-  gains = @gains.filter(gain => gain != gone)
-  proof stays_numbered(@gains, gone)
-  var sponsors = copy @sponsors
-  _ = sponsors.swap_remove(gone)
-  Sheet { gains, sponsors, active: prerequisites.settle(rules, gains, sponsors, Ranks.new()) }
+  held = @held.filter(holding => holding.gain != gone)
+  proof stays_numbered(@held, gone)
+  active = prerequisites.settle(rules, held, Ranks.new())
+  Sheet { held, active }
 }
 
 // The character still holds this rank, which was in effect on the `earlier` sheet and isn't now.
 pub spec fn Sheet.has_lost(self, earlier: Sheet, gain: Gain) -> Bool {
-  @gains.has(gain) and earlier.is_active(gain) and not @is_active(gain)
+  @has(gain) and earlier.is_active(gain) and not @is_active(gain)
 }
 
 pub spec fn Sheet.has_lost_any(self, earlier: Sheet) -> Bool {
-  any gain in @gains { @has_lost(earlier, gain) }
+  any holding in @held { @has_lost(earlier, holding.gain) }
 }
 
 pub spec fn Sheet.is_all_active(self) -> Bool {
-  every gain in @gains { @is_active(gain) }
+  every holding in @held { @is_active(holding.gain) }
 }
 
 // For each ability that has had a rank suspended since `earlier`, the lowest such rank.
-pub fn Sheet.lowest_lost(self, earlier: Sheet) -> List<Gain> {
+pub fn Sheet.lowest_lost(self, earlier: Sheet) -> List<Holding> {
   claim every gain: Gain {
-    result.count_of(gain)
+    times_among(result, gain)
       == Int(@has_lost(earlier, gain) and gain.rank == @active.of(gain.ability) + 1)
   }
 
-  @gains.filter(gain => @is_lowest_lost(earlier, gain))
+  @held.filter(holding => @is_lowest_lost(earlier, holding.gain))
 }
 
 pub fn Sheet.is_lowest_lost(self, earlier: Sheet, gain: Gain) -> Bool {
@@ -177,33 +176,27 @@ pub fn Sheet.is_active(self, gain: Gain) -> Bool { gain.rank <= @active.of(gain.
 
 pub fn Sheet.suspended(self) -> List<Gain> {
   claim every gain: Gain {
-    result.count_of(gain) == Int(@gains.has(gain) and not @is_active(gain))
+    result.count_of(gain) == Int(@has(gain) and not @is_active(gain))
   }
 
-  @gains.filter(gain => not @is_active(gain))
+  @held.filter_map(holding => if @is_active(holding.gain) { none } else { holding.gain })
 }
 
 // What's legal depends only on what the character holds, and not on how the sheet came to be.
-pub proof fn gains_decide(
-  rules: Ruleset,
-  sheet: Sheet,
-  sponsors: Sponsors,
-  ability: AbilityId,
-  sponsor: Gain?,
-) {
-  require sheet.is_settled(rules), sheet.holds(sheet.gains, sponsors)
-  claim can_gain(rules, sheet.gains, sponsors, ability, sponsor)
-    == sheet.may_gain(rules, sheet.next_gain(ability), sponsor)
+pub proof fn gains_decide(rules: Ruleset, sheet: Sheet, ability: AbilityId, payment: Payment?) {
+  require sheet.is_settled(rules)
+  claim can_gain(rules, sheet.held, ability, payment)
+    == sheet.may_gain(rules, sheet.next_rank(ability, payment))
 
-  gain = sheet.next_gain(ability)
+  wanted = sheet.next_rank(ability, payment)
   prove every other: Sheet {
-    if other.holds(sheet.gains, sponsors)
+    if other.held == sheet.held
         and other.is_settled(rules)
-        and other.may_gain(rules, other.next_gain(ability), sponsor) {
-      sheet.may_gain(rules, gain, sponsor)
+        and other.may_gain(rules, other.next_rank(ability, payment)) {
+      sheet.may_gain(rules, wanted)
     }
   } by {
-    prerequisites.gaining_loses_nothing(rules, other.active, sheet.active, gain, sponsor)
+    prerequisites.gaining_loses_nothing(rules, other.active, sheet.active, wanted)
   }
 }
 
@@ -212,34 +205,35 @@ pub proof fn gains_decide(
 pub proof fn class_stands_without_its_picks(rules: Ruleset, sheet: Sheet, class: Gain) {
   require sheet.is_settled(rules), sheet.is_active(class)
 
-  spec rest = sheet.gains.filter(gain => not sheet.is_paid_by(gain, class))
+  spec rest = sheet.held.filter(holding => not is_paid_by(holding, class))
   claim every earned: Ranks {
-    if prerequisites.leaves_none_out(rules, rest, sheet.sponsors, earned) {
-      earned.of(class.ability) >= class.rank
-    }
+    if prerequisites.leaves_none_out(rules, rest, earned) { earned.of(class.ability) >= class.rank }
   }
 }
 
-spec fn Sheet.is_paid_by(self, gain: Gain, class: Gain) -> Bool {
-  @sponsors.get(gain) is some(payer) and payer.ability == class.ability and payer.rank >= class.rank
+spec fn is_paid_by(holding: Holding, class: Gain) -> Bool {
+  holding.payment is some(payment)
+    and payment.sponsor is some(payer)
+    and payer.ability == class.ability
+    and payer.rank >= class.rank
 }
 
-proof fn stays_numbered(gains: [Gain], gone: Gain) {
-  require is_numbered(gains), gone.rank == ranks_among(gains, gone.ability)
-  claim is_numbered(gains.filter(gain => gain != gone))
+proof fn stays_numbered(held: [Holding], gone: Gain) {
+  require is_numbered(held), gone.rank == ranks_among(held, gone.ability)
+  claim is_numbered(held.filter(holding => holding.gain != gone))
 
-  rest = gains.filter(gain => gain != gone)
+  rest = held.filter(holding => holding.gain != gone)
   prove every gain: Gain {
-    rest.count_of(gain) == Int(1 <= gain.rank <= ranks_among(rest, gain.ability))
+    times_among(rest, gain) == Int(1 <= gain.rank <= ranks_among(rest, gain.ability))
   } by {
-    counts_without(gains, gone, gain)
+    counts_without(held, gone, gain)
   }
 }
 
-proof fn counts_without(gains: [Gain], gone: Gain, other: Gain) {
-  claim gains.filter(gain => gain != gone).count_of(other)
-    == if other == gone { 0 } else { gains.count_of(other) }
-  claim ranks_among(gains.filter(gain => gain != gone), other.ability)
-    == ranks_among(gains, other.ability)
-      - if other.ability == gone.ability { gains.count_of(gone) } else { 0 }
+proof fn counts_without(held: [Holding], gone: Gain, other: Gain) {
+  spec rest = held.filter(holding => holding.gain != gone)
+  claim times_among(rest, other) == if other == gone { 0 } else { times_among(held, other) }
+  claim ranks_among(rest, other.ability)
+    == ranks_among(held, other.ability)
+      - if other.ability == gone.ability { times_among(held, gone) } else { 0 }
 }

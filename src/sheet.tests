@@ -33,8 +33,8 @@ fn sheet_after(rules: Ruleset, steps: Str) -> Sheet {
     if step.starts_with("-") {
       sheet = sheet.without(rules, Gain { ability, rank: sheet.taken(ability) })
     } else {
-      expect sheet.obstacles(rules, sheet.next_gain(ability), none) == []
-      sheet.add(rules, sheet.next_gain(ability), none)
+      expect sheet.obstacles(rules, sheet.next_rank(ability)) == []
+      sheet.add(rules, sheet.next_rank(ability))
     }
   }
 
@@ -44,7 +44,8 @@ fn sheet_after(rules: Ruleset, steps: Str) -> Sheet {
 fn suspended_after(steps: Str) -> Text {
   rules = notation.parse(game)
   sheet = sheet_after(rules, steps)
-  sheet.gains
+  sheet.held
+    .map(holding => holding.gain)
     .filter(gain => sheet.active.of(gain.ability) < gain.rank)
     .map(gain => rules.abilities[gain.ability].name)
     .join(" ")
@@ -70,5 +71,5 @@ test "a suspension ends when the prerequisite comes back" {
 test "a suspended ability can't gain a rank" {
   rules = notation.parse(game)
   sheet = sheet_after(rules, "Strong Cleave Sweep -Strong")
-  expect sheet.obstacles(rules, sheet.next_gain(id_of(rules, "Sweep")), none) == [:suspended]
+  expect sheet.obstacles(rules, sheet.next_rank(id_of(rules, "Sweep"))) == [:suspended]
 }

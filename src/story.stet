@@ -149,14 +149,9 @@ proof fn earlier_choices_stand(
 pub proof fn legal_characters_are_whole(rules: Ruleset, levels: [Level]) {
   claim if history_story(rules, levels) is some(story) and story.is_legal {
     story.character.sheet.is_all_active()
-      and legality.is_within_limits(rules, story.character.sheet.gains)
-      and every gain in story.character.sheet.gains {
-        prerequisites.has_prerequisites(
-          rules,
-          story.character.sheet.active,
-          gain,
-          story.character.sheet.sponsors.get(gain),
-        )
+      and legality.is_within_limits(rules, story.character.sheet.held)
+      and every holding in story.character.sheet.held {
+        prerequisites.has_prerequisites(rules, story.character.sheet.active, holding)
       }
   }
 
