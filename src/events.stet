@@ -22,11 +22,16 @@ pub type Outcome =
   | unspent(Slot, Int)
 
 // Ranks of one ability that a retraining has suspended, from `lowest` up to `highest_rank`.
-pub data Stranded { given_up: Gain, lowest: Gain, highest_rank: Size, unmet: List<List<Lack>> }
+pub data Stranded {
+  given_up: Gain,
+  lowest: Gain,
+  highest_rank: Size,
+  unmet: List<UnmetPrerequisite>,
+}
 
 // A rank that lost prerequisites in a retraining, but would be suspended anyway. Either it already
 // was, or a lower rank is too.
-pub data Weakened { given_up: Gain, gain: Gain, unmet: List<List<Lack>> }
+pub data Weakened { given_up: Gain, gain: Gain, unmet: List<UnmetPrerequisite> }
 
 pub spec fn Stranded.covers(self, gain: Gain) -> Bool {
   gain.ability == @lowest.ability and @lowest.rank <= gain.rank <= @highest_rank
@@ -71,7 +76,7 @@ pub type Reason =
   | at_max(AbilityId, Int)
   | suspended(AbilityId)
   | conflict(AbilityId, AbilityId)
-  | unmet(Gain, List<Lack>)  // one lack for each option of the prerequisite
+  | unmet(UnmetPrerequisite)
   | no_stat(Text)
   | not_chosen(NumberId)
   | already_started(NumberId, Amount)
@@ -79,6 +84,9 @@ pub type Reason =
   | too_costly(Amount, Int)         // the price, and the points that were left
 
 pub data Shortage { slot: Slot, allowed: Int, was_class_refused: Bool }
+
+// A prerequisite of `gain` that isn't met, with what each of its options lacks.
+pub data UnmetPrerequisite { gain: Gain, lacks: List<Lack> }
 
 pub type Lack = ranks(RankLack) | total(TotalLack)
 
@@ -107,7 +115,7 @@ pub fn reasons_against(rules: Ruleset, current: Sheet, wanted: Holding) -> List<
     :at_max(highest) => Reason.at_max(gain.ability, highest)
     :suspended => Reason.suspended(gain.ability)
     :conflict(other) => Reason.conflict(gain.ability, other)
-    :unmet(options) => Reason.unmet(gain, lacks(rules, current, current, options))
+    :unmet(options) => Reason.unmet(explain_unmet(rules, current, current, gain, options))
   })
 }
 
@@ -172,7 +180,7 @@ fn stranded(rules: Ruleset, before: Sheet, after: Sheet, given_up: Gain) -> List
     lowest: lowest.gain,
     highest_rank: min(before.active.of(lowest.gain.ability), after.taken(lowest.gain.ability)),
     unmet: prerequisites.unmet(rules, after.active, lowest)
-      .map(options => lacks(rules, before, after, options)),
+      .map(options => explain_unmet(rules, before, after, lowest.gain, options)),
   })
 
   prove every lowest in lowest_ranks {
@@ -217,19 +225,25 @@ fn weakened(rules: Ruleset, before: Sheet, after: Sheet, given_up: Gain) -> List
       given_up,
       gain: holding.gain,
       unmet: prerequisites.newly_unmet(rules, after.held, before.active, after.active, holding)
-        .map(options => lacks(rules, before, after, options)),
+        .map(options => explain_unmet(rules, before, after, holding.gain, options)),
     })
     .filter(weak => not weak.unmet.is_empty())
 }
 
 // The prerequisites that keep a rank suspended on this sheet, other than those of its lower ranks.
-pub fn still_unmet(rules: Ruleset, current: Sheet, holding: Holding) -> List<List<Lack>> {
+pub fn still_unmet(rules: Ruleset, current: Sheet, holding: Holding) -> List<UnmetPrerequisite> {
   prerequisites.first_unmet(rules, current.held, current.active, holding)
-    .map(options => lacks(rules, current, current, options))
+    .map(options => explain_unmet(rules, current, current, holding.gain, options))
 }
 
-fn lacks(rules: Ruleset, earlier: Sheet, current: Sheet, options: Prerequisite) -> List<Lack> {
-  options.map(test => match test {
+fn explain_unmet(
+  rules: Ruleset,
+  earlier: Sheet,
+  current: Sheet,
+  gain: Gain,
+  options: Prerequisite,
+) -> UnmetPrerequisite {
+  lacks = options.map(test => match test {
     :ranks(least) => {
       active = current.active.of(least.ability)
       Lack.ranks(RankLack { least, active, taken: current.taken(least.ability) })
@@ -245,6 +259,8 @@ fn lacks(rules: Ruleset, earlier: Sheet, current: Sheet, options: Prerequisite) 
       })
     }
   })
+
+  UnmetPrerequisite { gain, lacks }
 }
 
 proof fn covered_once(

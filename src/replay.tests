@@ -93,7 +93,7 @@ test "a name has to be of the right kind" {
 
 test "every reason is given" {
   expect audit(game, "level 1 Warden; pick skill: Cleave").reasons_on(3)
-    is [:no_slot(_), :not_in_group(_, _), :unmet(_, _)]
+    is [:no_slot(_), :not_in_group(_, _), :unmet(_)]
 }
 
 test "a level past the last gives nothing" {
@@ -164,7 +164,7 @@ test "a replacement that meets the same prerequisite strands nothing" {
 
 test "a replacement can't rest on what's given up, and a refused trade changes nothing" {
   found = retrained("talent: Strong, Cleave", "retrain {each("Strong", "Cleave")} to Sweep")
-  expect found.reasons_on(5) is [:unmet(_, _)] and found.stranded() == []
+  expect found.reasons_on(5) is [:unmet(_)] and found.stranded() == []
   expect found.active("Strong") == 1 and found.active("Cleave") == 1 and found.active("Sweep") == 0
 }
 

@@ -153,8 +153,8 @@ fn abilities(rules: Ruleset, current: Sheet) -> Text {
   // This is worked out again at each level, since a later trade can take away another prerequisite.
   for holding in current.held {
     if current.is_active(holding.gain) { continue }
-    for lacks in events.still_unmet(rules, current, holding) {
-      for line in wording.unmet(rules, holding.gain, lacks) { text.add("      {line}\n") }
+    for prerequisite in events.still_unmet(rules, current, holding) {
+      for line in wording.unmet(rules, prerequisite) { text.add("      {line}\n") }
     }
   }
 

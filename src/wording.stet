@@ -1,6 +1,6 @@
 // Puts events and numbers into words.
 import ./events {
-  Attempt, Lack, Outcome, RankLack, Reason, Shortage, Stranded, TotalLack, Weakened,
+  Attempt, Outcome, RankLack, Reason, Shortage, UnmetPrerequisite, Stranded, TotalLack, Weakened,
 }
 import ./numbers { Breakdown, Part }
 import ./ruleset { AbilityId, Gain, Modifier, NumberId, Ruleset, Slot }
@@ -92,7 +92,7 @@ fn points(count: Int) -> Text { count.with_noun("point", "points") }
 fn refused(rules: Ruleset, attempt: Attempt, reasons: [Reason]) -> List<Text> {
   var lines: List<Text> = [refusal(attempt)]
   for why in reasons { lines.append(reason(rules, attempt, why)) }
-  if attempt is :retrain(trade) and reasons.any(why => why is :unmet(_, _) | :suspended(_)) {
+  if attempt is :retrain(trade) and reasons.any(why => why is :unmet(_) | :suspended(_)) {
     lines.push("a replacement is judged as if {trade.given_up} were already given up")
   }
 
@@ -112,18 +112,18 @@ fn refusal(attempt: Attempt) -> Text {
 fn stranded(rules: Ruleset, lost: Stranded) -> List<Text> {
   higher = if lost.highest_rank > lost.lowest.rank { " to {lost.highest_rank}" } else { "" }
   headline = "giving up {gain(rules, lost.given_up)} suspends {gain(rules, lost.lowest)}{higher}"
-  List.filled(1, headline) + lost.unmet.flat_map(lacks => unmet(rules, lost.lowest, lacks))
+  List.filled(1, headline) + lost.unmet.flat_map(prerequisite => unmet(rules, prerequisite))
 }
 
 fn weakened(rules: Ruleset, weak: Weakened) -> List<Text> {
   // No prerequisite is left out of the note, and nor is any of its reasons.
-  claim every lacks in weak.unmet {
-    every line in unmet(rules, weak.gain, lacks) { result.has(line) }
+  claim every prerequisite in weak.unmet {
+    every line in unmet(rules, prerequisite) { result.has(line) }
   }
 
   (cause, victim) = (gain(rules, weak.given_up), gain(rules, weak.gain))
   headline = "giving up {cause} takes another prerequisite from {victim}, which is suspended"
-  List.filled(1, headline) + weak.unmet.flat_map(lacks => unmet(rules, weak.gain, lacks))
+  List.filled(1, headline) + weak.unmet.flat_map(prerequisite => unmet(rules, prerequisite))
 }
 
 fn reason(rules: Ruleset, attempt: Attempt, why: Reason) -> List<Text> {
@@ -143,7 +143,7 @@ fn reason(rules: Ruleset, attempt: Attempt, why: Reason) -> List<Text> {
     :at_max(id, highest) => "{name_of(rules, id)} can't go above {highest}"
     :suspended(id) => "{name_of(rules, id)} can't gain a rank while one is suspended"
     :conflict(id, other) => "{name_of(rules, id)} can't be combined with {name_of(rules, other)}"
-    :unmet(wanted, lacks) => return unmet(rules, wanted, lacks)
+    :unmet(prerequisite) => return unmet(rules, prerequisite)
     :no_stat(name) => "no stat is named {name}"
     :not_chosen(id) => "{stat_name(rules, id)} isn't chosen at the start"
     :already_started(id, score) => "{stat_name(rules, id)} was already started at {score}"
@@ -163,14 +163,14 @@ fn no_slot(rules: Ruleset, attempt: Attempt, shortage: Shortage) -> Text {
 }
 
 // The prerequisite as the ruleset has it, and then how each of its options falls short.
-pub fn unmet(rules: Ruleset, wanted: Gain, lacks: [Lack]) -> List<Text> {
-  options = lacks.map(lack => match lack {
+pub fn unmet(rules: Ruleset, prerequisite: UnmetPrerequisite) -> List<Text> {
+  options = prerequisite.lacks.map(lack => match lack {
     :ranks(short) => gain(rules, short.least)
     :total(short) => "{rules.numbers[short.number].name} >= {short.least}"
   })
 
-  var lines: List<Text> = ["{gain(rules, wanted)} needs {options.join(" or ")}"]
-  for lack in lacks {
+  var lines: List<Text> = ["{gain(rules, prerequisite.gain)} needs {options.join(" or ")}"]
+  for lack in prerequisite.lacks {
     match lack {
       :ranks(short) => lines.push("  {rank_lack(rules, short)}")
       :total(short) => lines.extend(total_lack(rules, short).map(line => "  {line}"))
