@@ -205,6 +205,7 @@ fn stranded(rules: Ruleset, before: Sheet, after: Sheet, given_up: Gain) -> List
 
 // The prerequisites that a trade took away, other than those that `stranded` names.
 fn weakened(rules: Ruleset, before: Sheet, after: Sheet, given_up: Gain) -> List<Weakened> {
+  proved require after.is_settled(rules)
   claim every weak in result {
     any holding in after.held {
       holding.gain == weak.gain
@@ -219,21 +220,25 @@ fn weakened(rules: Ruleset, before: Sheet, after: Sheet, given_up: Gain) -> List
     }
   }
 
-  after.held
-    .filter(each => not after.is_active(each.gain) and not after.is_lowest_lost(before, each.gain))
-    .map(holding => Weakened {
+  prerequisites.unmet_at_lowest_ranks(rules, after.active, after.held)
+    .filter(lacking => not after.is_lowest_lost(before, lacking.gain))
+    .map(lacking => Weakened {
       given_up,
-      gain: holding.gain,
-      unmet: prerequisites.newly_unmet(rules, after.held, before.active, after.active, holding)
-        .map(options => explain_unmet(rules, before, after, holding.gain, options)),
+      gain: lacking.gain,
+      unmet: lacking.unmet
+        .filter(options => prerequisites.is_met(rules, before.active, options))
+        .map(options => explain_unmet(rules, before, after, lacking.gain, options)),
     })
     .filter(weak => not weak.unmet.is_empty())
 }
 
-// The prerequisites that keep a rank suspended on this sheet, other than those of its lower ranks.
-pub fn still_unmet(rules: Ruleset, current: Sheet, holding: Holding) -> List<UnmetPrerequisite> {
-  prerequisites.first_unmet(rules, current.held, current.active, holding)
-    .map(options => explain_unmet(rules, current, current, holding.gain, options))
+// The prerequisites that keep ranks suspended on this sheet.
+pub fn why_suspended(rules: Ruleset, current: Sheet) -> List<UnmetPrerequisite> {
+  prerequisites.unmet_at_lowest_ranks(rules, current.active, current.held).flat_map(
+    lacking => lacking.unmet.map(
+      options => explain_unmet(rules, current, current, lacking.gain, options)
+    )
+  )
 }
 
 fn explain_unmet(

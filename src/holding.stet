@@ -11,3 +11,12 @@ pub data Payment {
 }
 
 pub fn Holding.sponsor(self) -> Gain? { (try @payment).sponsor }
+
+// The ranks of each ability come lowest first.
+pub spec fn is_in_order(held: [Holding]) -> Bool {
+  every at, later in held {
+    every earlier in held[..at] {
+      earlier.gain.ability != later.gain.ability or earlier.gain.rank < later.gain.rank
+    }
+  }
+}

@@ -1,8 +1,11 @@
 // Decides which prerequisites are met, and so which of a character's gains are in effect.
-import ./holding { Holding }
+import ./holding { Holding, is_in_order }
 import ./numbers
 import ./ranks { Ranks }
 import ./ruleset { AbilityId, Gain, Need, Prerequisite, Ruleset, Test }
+
+// Prerequisites that one rank doesn't meet.
+pub data Lacking { gain: Gain, unmet: List<Prerequisite> }
 
 spec fn holds(rules: Ruleset, ranks: Ranks, test: Test) -> Bool {
   match test {
@@ -19,7 +22,7 @@ spec fn satisfies(rules: Ruleset, ranks: Ranks, need: Need, rank: Size) -> Bool 
   }
 }
 
-spec fn meets(rules: Ruleset, ranks: Ranks, options: Prerequisite) -> Bool {
+spec fn meets(rules: Ruleset, ranks: Ranks, options: [Test]) -> Bool {
   any test in options { holds(rules, ranks, test) }
 }
 
@@ -55,6 +58,19 @@ spec fn is_needed_below(
   }
 }
 
+// The rank has this prerequisite, which isn't met, and no lower rank has it.
+spec fn is_lowest_to_lack(
+  rules: Ruleset,
+  held: [Holding],
+  ranks: Ranks,
+  holding: Holding,
+  options: Prerequisite,
+) -> Bool {
+  is_needed(rules, holding, options)
+    and not is_needed_below(rules, held, holding.gain, options)
+    and not meets(rules, ranks, options)
+}
+
 // One of the rank's prerequisites was met, and no longer is.
 pub spec fn loses_one(rules: Ruleset, earlier: Ranks, later: Ranks, holding: Holding) -> Bool {
   any options: Prerequisite {
@@ -73,10 +89,7 @@ pub spec fn loses_own(
   holding: Holding,
 ) -> Bool {
   any options: Prerequisite {
-    is_needed(rules, holding, options)
-      and not is_needed_below(rules, held, holding.gain, options)
-      and meets(rules, earlier, options)
-      and not meets(rules, later, options)
+    meets(rules, earlier, options) and is_lowest_to_lack(rules, held, later, holding, options)
   }
 }
 
@@ -85,6 +98,15 @@ pub spec fn leaves_none_out(rules: Ruleset, held: [Holding], ranks: Ranks) -> Bo
   every holding in held {
     not (ranks.of(holding.gain.ability) + 1 == holding.gain.rank
       and has_prerequisites(rules, ranks, holding))
+  }
+}
+
+// Each rank that's in effect has its prerequisites.
+pub spec fn are_supported(rules: Ruleset, held: [Holding], ranks: Ranks) -> Bool {
+  every holding in held {
+    if holding.gain.rank <= ranks.of(holding.gain.ability) {
+      has_prerequisites(rules, ranks, holding)
+    }
   }
 }
 
@@ -97,99 +119,94 @@ fn passes(rules: Ruleset, ranks: Ranks, test: Test) -> Bool {
   }
 }
 
-fn is_met(rules: Ruleset, ranks: Ranks, need: Need, rank: Size) -> Bool {
-  claim result == satisfies(rules, ranks, need, rank)
+pub fn is_met(rules: Ruleset, ranks: Ranks, options: [Test]) -> Bool {
+  claim result == meets(rules, ranks, options)
 
-  not need.when.includes(rank) or need.options.any(test => passes(rules, ranks, test))
+  options.any(test => passes(rules, ranks, test))
 }
 
-fn asks_for_sponsor(options: Prerequisite, sponsor: Gain?) -> Bool {
-  options is [:ranks(class)] and sponsor == class
+// Whether `accepts` accepts all of a rank's prerequisites. It's given each with its position: the
+// written ones, and then the sponsor. This builds no list, since `settle` asks about every
+// suspended rank at each pick.
+inline fn all_prerequisites(
+  rules: Ruleset,
+  holding: Holding,
+  accepts: fn(Int, [Test]) -> Bool,
+) -> Bool {
+  needs = rules.abilities[holding.gain.ability].needs
+  for at, need in needs {
+    if need.when.includes(holding.gain.rank) and not accepts(at, need.options) { return false }
+  }
+
+  class = holding.sponsor() else return true
+  accepts(needs.size, [:ranks(class)])
 }
 
-fn unmet_sponsor(ranks: Ranks, sponsor: Gain?) -> Prerequisite? {
-  class = try sponsor
-  if ranks.of(class.ability) >= class.rank { none } else { [:ranks(class)] }
+// Lists a rank's prerequisites, each once, and leaves out those in `except`.
+fn prerequisites_of(
+  rules: Ruleset,
+  holding: Holding,
+  except: Set<Prerequisite> = Set(),
+) -> List<Prerequisite> {
+  claim result.all_distinct(options => options)
+  claim every options: Prerequisite {
+    result.has(options) == (is_needed(rules, holding, options) and not except.has(options))
+  }
+
+  var found = Set<Prerequisite>()
+  _ = all_prerequisites(rules, holding, (at, options) => {
+    invariant every other: Prerequisite {
+      found.has(other)
+        == (not except.has(other)
+          and any need in rules.abilities[holding.gain.ability].needs[..at] {
+            need.when.includes(holding.gain.rank) and need.options == other
+          })
+    }
+
+    if not except.has(options) { found.add(options) }
+    true
+  })
+
+  found.keys()
 }
 
-// The rank's prerequisites that a character with these ranks doesn't meet. Its sponsor is last.
+// All the prerequisites of one rank that a character with these ranks doesn't meet.
 pub fn unmet(rules: Ruleset, ranks: Ranks, holding: Holding) -> List<Prerequisite> {
   claim result.is_empty() == has_prerequisites(rules, ranks, holding)
   claim result.all_distinct(options => options)
 
-  gain = holding.gain
-  needs = rules.abilities[gain.ability].needs
-  var found = Set<Prerequisite>()
-  for at, need in needs {
-    invariant found.is_empty()
-      == every done in needs[..at] { satisfies(rules, ranks, done, gain.rank) }
-
-    if not is_met(rules, ranks, need, gain.rank) { found.add(need.options) }
-  }
-
-  if unmet_sponsor(ranks, holding.sponsor()) is some(options) { found.add(options) }
-  found.keys()
+  prerequisites_of(rules, holding).filter(options => not is_met(rules, ranks, options))
 }
 
-// Those that no lower rank has too. Asking this of every rank finds each unmet prerequisite once.
-pub fn first_unmet(
-  rules: Ruleset,
-  held: [Holding],
-  ranks: Ranks,
-  holding: Holding,
-) -> List<Prerequisite> {
-  claim result.all_distinct(options => options)
-  claim every options: Prerequisite {
-    result.has(options)
-      == (is_needed(rules, holding, options)
-        and not is_needed_below(rules, held, holding.gain, options)
-        and not meets(rules, ranks, options))
-  }
-
-  gain = holding.gain
-  needs = rules.abilities[gain.ability].needs
-  var found = Set<Prerequisite>()
-  for at, need in needs {
-    invariant every options: Prerequisite {
-      found.has(options)
-        == (not meets(rules, ranks, options) and any done in needs[..at] {
-          done.options == options and done.when.first_rank() == gain.rank
-        })
-    }
-
-    if need.when.first_rank() == gain.rank and not is_met(rules, ranks, need, gain.rank) {
-      found.add(need.options)
+// What the suspended ranks lack. A prerequisite that several ranks of an ability share is given
+// only for the lowest of them.
+pub fn unmet_at_lowest_ranks(rules: Ruleset, ranks: Ranks, held: [Holding]) -> List<Lacking> {
+  proved require is_in_order(held)
+  claim result.all_distinct(lacking => lacking.gain)
+  claim every lacking in result { lacking.unmet.all_distinct(options => options) }
+  claim if are_supported(rules, held, ranks) {
+    every gain: Gain {
+      every options: Prerequisite {
+        (any lacking in result { lacking.gain == gain and lacking.unmet.has(options) })
+          == any holding in held {
+            holding.gain == gain and is_lowest_to_lack(rules, held, ranks, holding, options)
+          }
+      }
     }
   }
 
-  if unmet_sponsor(ranks, holding.sponsor()) is some(options) { found.add(options) }
-  if found.is_empty() { return [] }
-  lower = needs.filter(need => need.when.first_rank() is some(first) and first < gain.rank)
-  written_below = Set.of(lower.map(need => need.options))
-  found.keys()
-    .filter(options => not written_below.has(options) and not is_sponsor_below(held, gain, options))
-}
+  var seen = Map<AbilityId, Set<Prerequisite>>(), found = List<Lacking>()
+  for holding in held {
+    gain = holding.gain
+    if gain.rank <= ranks.of(gain.ability) { continue }
+    edit below = seen.get_or_insert(gain.ability, Set())
+    own = prerequisites_of(rules, holding, except: below)
+    below.extend(own)
+    lacked = own.filter(options => not is_met(rules, ranks, options))
+    if not lacked.is_empty() { found.push(Lacking { gain, unmet: lacked }) }
+  }
 
-fn is_sponsor_below(held: [Holding], gain: Gain, options: Prerequisite) -> Bool {
-  gain.rank > 1 and held.any(lower => {
-    lower.gain.ability == gain.ability
-      and lower.gain.rank < gain.rank
-      and asks_for_sponsor(options, lower.sponsor())
-  })
-}
-
-// Those of `first_unmet` that the `earlier` ranks met.
-pub fn newly_unmet(
-  rules: Ruleset,
-  held: [Holding],
-  earlier: Ranks,
-  later: Ranks,
-  holding: Holding,
-) -> List<Prerequisite> {
-  claim result.is_empty() == not loses_own(rules, held, earlier, later, holding)
-
-  first_unmet(rules, held, later, holding)
-    .filter(options => options.any(test => passes(rules, earlier, test)))
+  found
 }
 
 // Whether the rank is the next of its ability, and has all of its prerequisites.
@@ -198,10 +215,8 @@ fn is_ready(rules: Ruleset, ranks: Ranks, holding: Holding) -> Bool {
     == (ranks.of(holding.gain.ability) + 1 == holding.gain.rank
       and has_prerequisites(rules, ranks, holding))
 
-  gain = holding.gain
-  ranks.of(gain.ability) + 1 == gain.rank
-    and rules.abilities[gain.ability].needs.all(need => is_met(rules, ranks, need, gain.rank))
-    and unmet_sponsor(ranks, holding.sponsor()) is none
+  ranks.of(holding.gain.ability) + 1 == holding.gain.rank
+    and all_prerequisites(rules, holding, (_, options) => is_met(rules, ranks, options))
 }
 
 // Puts held ranks into effect, on top of `start`, until none is ready. Each is judged only by those

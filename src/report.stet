@@ -151,11 +151,8 @@ fn abilities(rules: Ruleset, current: Sheet) -> Text {
   if not suspended.is_empty() { text.add(row(rules, "Suspended:", suspended)) }
 
   // This is worked out again at each level, since a later trade can take away another prerequisite.
-  for holding in current.held {
-    if current.is_active(holding.gain) { continue }
-    for prerequisite in events.still_unmet(rules, current, holding) {
-      for line in wording.unmet(rules, prerequisite) { text.add("      {line}\n") }
-    }
+  for prerequisite in events.why_suspended(rules, current) {
+    for line in wording.unmet(rules, prerequisite) { text.add("      {line}\n") }
   }
 
   text

@@ -1,6 +1,6 @@
 // What a character has, and what stands in the way of the next rank of an ability. A rank that's
 // held but isn't active is suspended.
-import ./holding { Holding, Payment }
+import ./holding { Holding, Payment, is_in_order }
 import ./prerequisites
 import ./ranks { Ranks }
 import ./ruleset { AbilityId, Gain, Prerequisite, Ruleset }
@@ -10,7 +10,7 @@ pub type Sheet {
   pub readonly active: Ranks,        // the ranks that give bonuses and meet prerequisites
 }
   // The ranks of an ability run from 1 with no gaps or repeats, and only those can be in effect.
-  claim is_numbered(@held)
+  claim is_numbered(@held) and is_in_order(@held)
   claim every ability: AbilityId { @active.of(ability) <= ranks_among(@held, ability) }
 
 pub spec fn ranks_among(held: [Holding], ability: AbilityId) -> Int {
@@ -43,9 +43,7 @@ pub spec fn Sheet.is_settled(self, rules: Ruleset) -> Bool {
     and (every other: Ranks {
       if prerequisites.leaves_none_out(rules, @held, other) { @active.is_within(other) }
     })
-    and every holding in @held {
-      if @is_active(holding.gain) { prerequisites.has_prerequisites(rules, @active, holding) }
-    }
+    and prerequisites.are_supported(rules, @held, @active)
 }
 
 pub spec fn Sheet.may_gain(self, rules: Ruleset, wanted: Holding) -> Bool {
