@@ -8,7 +8,10 @@ import ./ruleset { AbilityId, Gain, Prerequisite, Ruleset }
 pub type Sheet {
   pub readonly held: List<Holding>,  // in the order they were gained
   pub readonly active: Ranks,        // the ranks that give bonuses and meet prerequisites
+  counts: Ranks,                     // of `held`, which saves searching it
 }
+  claim every ability: AbilityId { @counts.of(ability) == ranks_among(@held, ability) }
+
   // The ranks of an ability run from 1 with no gaps or repeats, and only those can be in effect.
   claim is_numbered(@held) and is_in_order(@held)
   claim every ability: AbilityId { @active.of(ability) <= ranks_among(@held, ability) }
@@ -73,12 +76,10 @@ pub spec fn can_gain(
 pub fn Sheet.new() -> Sheet {
   claim every rules: Ruleset { result.is_settled(rules) }
 
-  Sheet { held: [], active: Ranks.new() }
+  Sheet { held: [], active: Ranks.new(), counts: Ranks.new() }
 }
 
-pub fn Sheet.taken(self, ability: AbilityId) -> Size {
-  @held.count(holding => holding.gain.ability == ability)
-}
+pub fn Sheet.taken(self, ability: AbilityId) -> Size { @counts.of(ability) }
 
 pub fn Sheet.next_rank(self, ability: AbilityId, payment: Payment? = none) -> Holding {
   Holding { gain: Gain { ability, rank: @taken(ability) + 1 }, payment }
@@ -121,6 +122,7 @@ pub fn Sheet.add(edit self, rules: Ruleset, added: Holding) {
 
   spec before = @active
   @held.push(added)
+  @counts.set(added.gain.ability, added.gain.rank)
   @active = prerequisites.settle(rules, @held, @active)
   prove every holding in @held {
     if prerequisites.has_prerequisites(rules, before, holding) {
@@ -139,8 +141,10 @@ pub fn Sheet.without(self, rules: Ruleset, gone: Gain) -> Sheet {
 
   held = @held.filter(holding => holding.gain != gone)
   proof stays_numbered(@held, gone)
+  var counts = copy @counts
+  if gone.rank > 0 { counts.set(gone.ability, gone.rank - 1) }
   active = prerequisites.settle(rules, held, Ranks.new())
-  Sheet { held, active }
+  Sheet { held, active, counts }
 }
 
 // The character still holds this rank, which was in effect on the `earlier` sheet and isn't now.
