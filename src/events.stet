@@ -56,7 +56,7 @@ pub spec fn Outcome.is_true_loss(self, rules: Ruleset, before: Sheet, after: She
     :stranded(lost) => after.has_lost(before, lost.lowest) and not lost.unmet.is_empty()
     :weakened(weak) => any holding in after.held {
       holding.gain == weak.gain
-        and prerequisites.loses_one(rules, before.active, after.active, holding)
+        and prerequisites.loses_one(rules, after.scores, before.active, after.active, holding)
     }
     else => false
   }
@@ -127,7 +127,7 @@ pub fn losses(rules: Ruleset, before: Sheet, after: Sheet, given_up: Gain) -> Li
   }
 
   claim every holding in after.held {
-    if prerequisites.loses_one(rules, before.active, after.active, holding) {
+    if prerequisites.loses_one(rules, after.scores, before.active, after.active, holding) {
       result.any(outcome => outcome.exposes(holding.gain.ability))
     }
   }
@@ -137,12 +137,16 @@ pub fn losses(rules: Ruleset, before: Sheet, after: Sheet, given_up: Gain) -> Li
   strandings = stranded(rules, before, after, given_up).map(each => Outcome.stranded(each))
   weakenings = weakened(rules, before, after, given_up).map(each => Outcome.weakened(each))
   prove every holding in after.held {
-    if prerequisites.loses_own(rules, after.held, before.active, after.active, holding) {
+    if prerequisites.loses_own(
+      rules, after.scores, after.held, before.active, after.active, holding,
+    ) {
       (strandings + weakenings).any(outcome => outcome.exposes(holding.gain.ability))
     }
   } by {
-    if prerequisites.loses_own(rules, after.held, before.active, after.active, holding) {
-      prove not prerequisites.has_prerequisites(rules, after.active, holding)
+    if prerequisites.loses_own(
+      rules, after.scores, after.held, before.active, after.active, holding,
+    ) {
+      prove not prerequisites.has_prerequisites(rules, after.scores, after.active, holding)
       if after.has_lost(before, holding.gain) {
         prove times_stranded(strandings, holding.gain) == 1
         prove strandings.any(outcome => outcome.exposes(holding.gain.ability))
@@ -151,11 +155,13 @@ pub fn losses(rules: Ruleset, before: Sheet, after: Sheet, given_up: Gain) -> Li
   }
 
   prove every holding in after.held {
-    if prerequisites.loses_one(rules, before.active, after.active, holding) {
+    if prerequisites.loses_one(rules, after.scores, before.active, after.active, holding) {
       (strandings + weakenings).any(outcome => outcome.exposes(holding.gain.ability))
     }
   } by {
-    prerequisites.some_rank_loses_own(rules, after.held, before.active, after.active, holding.gain)
+    prerequisites.some_rank_loses_own(
+      rules, after.scores, after.held, before.active, after.active, holding.gain,
+    )
   }
 
   strandings + weakenings
@@ -179,7 +185,7 @@ fn stranded(rules: Ruleset, before: Sheet, after: Sheet, given_up: Gain) -> List
     given_up,
     lowest: lowest.gain,
     highest_rank: min(before.active.of(lowest.gain.ability), after.taken(lowest.gain.ability)),
-    unmet: prerequisites.unmet(rules, after.active, lowest)
+    unmet: prerequisites.unmet(rules, after.scores, after.active, lowest)
       .map(options => explain_unmet(rules, before, after, lowest.gain, options)),
   })
 
@@ -209,24 +215,26 @@ fn weakened(rules: Ruleset, before: Sheet, after: Sheet, given_up: Gain) -> List
   claim every weak in result {
     any holding in after.held {
       holding.gain == weak.gain
-        and prerequisites.loses_one(rules, before.active, after.active, holding)
+        and prerequisites.loses_one(rules, after.scores, before.active, after.active, holding)
     }
   }
 
   claim every holding in after.held {
     if not after.is_active(holding.gain)
-        and prerequisites.loses_own(rules, after.held, before.active, after.active, holding) {
+        and prerequisites.loses_own(
+          rules, after.scores, after.held, before.active, after.active, holding,
+        ) {
       after.has_lost(before, holding.gain) or result.any(weak => weak.gain == holding.gain)
     }
   }
 
-  prerequisites.unmet_at_lowest_ranks(rules, after.active, after.held)
+  prerequisites.unmet_at_lowest_ranks(rules, after.scores, after.active, after.held)
     .filter(lacking => not after.is_lowest_lost(before, lacking.gain))
     .map(lacking => Weakened {
       given_up,
       gain: lacking.gain,
       unmet: lacking.unmet
-        .filter(options => prerequisites.is_met(rules, before.active, options))
+        .filter(options => prerequisites.is_met(rules, after.scores, before.active, options))
         .map(options => explain_unmet(rules, before, after, lacking.gain, options)),
     })
     .filter(weak => not weak.unmet.is_empty())
@@ -234,7 +242,7 @@ fn weakened(rules: Ruleset, before: Sheet, after: Sheet, given_up: Gain) -> List
 
 // The prerequisites that keep ranks suspended on this sheet.
 pub fn why_suspended(rules: Ruleset, current: Sheet) -> List<UnmetPrerequisite> {
-  prerequisites.unmet_at_lowest_ranks(rules, current.active, current.held).flat_map(
+  prerequisites.unmet_at_lowest_ranks(rules, current.scores, current.active, current.held).flat_map(
     lacking => lacking.unmet.map(
       options => explain_unmet(rules, current, current, lacking.gain, options)
     )
@@ -254,8 +262,8 @@ fn explain_unmet(
       Lack.ranks(RankLack { least, active, taken: current.taken(least.ability) })
     }
     :total(number, least) => {
-      now = numbers.explain(rules, current.active, number)
-      before = numbers.explain(rules, earlier.active, number)
+      now = numbers.explain(rules, current.scores, current.active, number)
+      before = numbers.explain(rules, earlier.scores, earlier.active, number)
       Lack.total(TotalLack {
         number,
         least,

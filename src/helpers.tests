@@ -32,7 +32,7 @@ pub data Audit { rules: Ruleset, character: Character, log: List<Event> }
 // Replays a history's lines, which are separated by semicolons. The first is on line 2.
 pub fn audit(ruleset_text: Str, steps: Str) -> Audit {
   rules = notation.parse(ruleset_text)
-  var character = Character.new(), log = List<Event>()
+  var character = Character.new(Map()), log = List<Event>()
   for level in history.parse("character C\n" + steps.replace(";", "\n")).levels {
     log.append(character.advance(rules, level))
   }
@@ -43,10 +43,11 @@ pub fn audit(ruleset_text: Str, steps: Str) -> Audit {
 // All that the command would print.
 pub fn full_report(ruleset_text: Str, history_text: Str) -> Text {
   written = history.parse(history_text)
-  opening = Start(notation.parse(ruleset_text), written)
-  rules = opening.rules
-  var text = report.start_section(opening)
+  rules = notation.parse(ruleset_text)
+  opening = Start(rules, written)
+  var text = report.start_section(rules, opening)
   findings = report.audit(
+    rules,
     opening,
     written,
     (character, log) => text.add(report.level(rules, character, log)),

@@ -2,6 +2,7 @@
 // runs. A choice is judged by all that the character had gained before it.
 import ./history { Choice, Pick, Score, Trade }
 import ./holding { Holding, Payment }
+import ./numbers { Scores }
 import ./ruleset { AbilityId, Gain, Kind, NumberId, Ruleset, Slot }
 import ./sheet { Sheet, can_gain }
 import ./source { Amount }
@@ -19,16 +20,16 @@ pub spec fn fits(rules: Ruleset, id: AbilityId, group: Text) -> Bool {
   is_skill_or_talent(rules, id) and rules.abilities[id].groups.has(group)
 }
 
-pub spec fn may_take_class(rules: Ruleset, held: [Holding], name: Str) -> Bool {
+pub spec fn may_take_class(rules: Ruleset, scores: Scores, held: [Holding], name: Str) -> Bool {
   rules.find(name) is some(class)
     and is_a(rules, class, :class)
-    and can_gain(rules, held, class, none)
+    and can_gain(rules, scores, held, class, none)
 }
 
 // The class is judged once the level has been gained.
 pub spec fn may_begin_level(rules: Ruleset, sheet: Sheet, class: Str) -> Bool {
-  can_gain(rules, sheet.held, rules.level(), none)
-    and may_take_class(rules, sheet.held + [sheet.next_rank(rules.level())], class)
+  can_gain(rules, sheet.scores, sheet.held, rules.level(), none)
+    and may_take_class(rules, sheet.scores, sheet.held + [sheet.next_rank(rules.level())], class)
 }
 
 pub spec fn may_pick(rules: Ruleset, sheet: Sheet, pick: Pick, sponsor: Gain?) -> Bool {
@@ -36,7 +37,7 @@ pub spec fn may_pick(rules: Ruleset, sheet: Sheet, pick: Pick, sponsor: Gain?) -
   group = source.key(pick.group)
   rules.find(pick.ability) is some(ability)
     and fits(rules, ability, group)
-    and can_gain(rules, sheet.held, ability, Payment { group, sponsor })
+    and can_gain(rules, sheet.scores, sheet.held, ability, Payment { group, sponsor })
 }
 
 pub spec fn may_trade(rules: Ruleset, sheet: Sheet, trade: Trade) -> Bool {
@@ -50,7 +51,7 @@ pub spec fn may_trade(rules: Ruleset, sheet: Sheet, trade: Trade) -> Bool {
     and replacement != ability
     and sheet.payment_for(highest) is some(payment)
     and fits(rules, replacement, payment.group)
-    and can_gain(rules, sheet.all_but(highest), replacement, payment)
+    and can_gain(rules, sheet.scores, sheet.all_but(highest), replacement, payment)
 }
 
 spec fn excludes(rules: Ruleset, id: AbilityId, other: AbilityId) -> Bool {

@@ -33,12 +33,11 @@ fn load<T: Owned>(file: cli.File, parse: fn(Str) -> T fails SyntaxError) -> T {
 }
 
 // Returns whether the character is legal.
-fn print_audit(take rules: Ruleset, character_history: History, is_summary: Bool) -> Bool {
-  spec judged = Start(old rules, character_history)
+fn print_audit(rules: Ruleset, character_history: History, is_summary: Bool) -> Bool {
+  spec judged = Start(rules, character_history)
   claim if succeeds {
-    replay.history_story(judged.rules, character_history.levels) is some(story)
-      and result
-        == (legality.are_legal_scores(old rules, character_history.scores) and story.is_legal)
+    replay.history_story(rules, judged.scores, character_history.levels) is some(story)
+      and result == (legality.are_legal_scores(rules, character_history.scores) and story.is_legal)
   }
 
   // The verdict that's printed is the one that's returned.
@@ -50,12 +49,12 @@ fn print_audit(take rules: Ruleset, character_history: History, is_summary: Bool
   }
 
   opening = Start(rules, character_history)
-  if not is_summary { io.write_stdout(report.start_section(opening)) }
-  findings = report.audit(opening, character_history, (character, log) => {
-    if not is_summary { io.write_stdout(report.level(opening.rules, character, log)) }
+  if not is_summary { io.write_stdout(report.start_section(rules, opening)) }
+  findings = report.audit(rules, opening, character_history, (character, log) => {
+    if not is_summary { io.write_stdout(report.level(rules, character, log)) }
   })
 
-  io.write_stdout(report.verdict(opening.rules, character_history, findings))
+  io.write_stdout(report.verdict(rules, character_history, findings))
   report.count_violations(findings) == 0
 }
 

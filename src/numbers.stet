@@ -1,6 +1,10 @@
 // Works out a character's stats and skills, and says where each point came from.
 import ./ranks { Ranks }
 import ./ruleset { AbilityId, Bonus, Number, NumberId, Pool, Ruleset }
+import ./source { Amount }
+
+// One character's accepted starting scores, each of which replaces its stat's base.
+pub type Scores = Map<NumberId, Amount>
 
 // A number's parts. Those in `counted` add up to `total`.
 pub data Breakdown { total: Int, counted: List<Part>, outdone: List<Outdone> }
@@ -44,10 +48,10 @@ spec fn pool_worth(pool: Pool, ranks: Ranks) -> Int {
   }
 }
 
-spec fn own_worth(rules: Ruleset, ranks: Ranks, id: NumberId) -> Int {
+spec fn own_worth(rules: Ruleset, scores: Scores, ranks: Ranks, id: NumberId) -> Int {
   number = rules.numbers.get(Int(id)) else return 0
   own_ranks = if number.skill is some(skill) { ranks.of(skill) } else { 0 }
-  first = rules.scores.get(id) else number.base
+  first = scores.get(id) else number.base
   first + own_ranks + number.pools.list.sum(pool => pool_worth(pool, ranks))
 }
 
@@ -56,24 +60,25 @@ spec fn held_to_cap(number: Number, amount: Int) -> Int {
 }
 
 // What a stat is worth to a number that adds it: its modifier if it has one, or else its total.
-spec fn added_worth(rules: Ruleset, ranks: Ranks, id: NumberId) -> Int {
+spec fn added_worth(rules: Ruleset, scores: Scores, ranks: Ranks, id: NumberId) -> Int {
   stat = rules.numbers.get(Int(id)) else return 0
-  stat_total = held_to_cap(stat, own_worth(rules, ranks, id))
+  stat_total = held_to_cap(stat, own_worth(rules, scores, ranks, id))
   modifier = stat.modifier else return stat_total
   (stat_total - modifier.from).floor_div(modifier.per)
 }
 
 // A number's starting score or else its base, its ranks, the stats that it adds, every bonus that
 // stacks, and the largest bonus of each type that doesn't.
-spec fn uncapped_worth(rules: Ruleset, ranks: Ranks, id: NumberId) -> Int {
+spec fn uncapped_worth(rules: Ruleset, scores: Scores, ranks: Ranks, id: NumberId) -> Int {
   number = rules.numbers.get(Int(id)) else return 0
-  own_worth(rules, ranks, id) + number.adds.sum(added => added_worth(rules, ranks, added))
+  own_worth(rules, scores, ranks, id)
+    + number.adds.sum(added => added_worth(rules, scores, ranks, added))
 }
 
 // What a number should come to.
-pub spec fn due_total(rules: Ruleset, ranks: Ranks, id: NumberId) -> Int {
+pub spec fn due_total(rules: Ruleset, scores: Scores, ranks: Ranks, id: NumberId) -> Int {
   number = rules.numbers.get(Int(id)) else return 0
-  held_to_cap(number, uncapped_worth(rules, ranks, id))
+  held_to_cap(number, uncapped_worth(rules, scores, ranks, id))
 }
 
 spec fn is_above_cap(rules: Ruleset, id: NumberId, amount: Int) -> Bool {
@@ -128,8 +133,13 @@ fn pool_total(pool: Pool, ranks: Ranks) -> Int {
   sum
 }
 
-fn first_part(rules: Ruleset, id: NumberId) -> Part {
-  score = rules.score(id) else return Part { amount: rules.numbers[id].base, origin: :base }
+// This is asked for every total, so a character with no scores is spared the lookup.
+fn score_for(scores: Scores, id: NumberId) -> Amount? {
+  if scores.is_empty() { none } else { scores.get(id) }
+}
+
+fn first_part(rules: Ruleset, scores: Scores, id: NumberId) -> Part {
+  score = score_for(scores, id) else return Part { amount: rules.numbers[id].base, origin: :base }
   Part { amount: score, origin: :start }
 }
 
@@ -139,54 +149,54 @@ fn skill_ranks(number: Number, ranks: Ranks) -> Size {
 
 // All of a number but the stats that it adds, before any cap. It's inline for the speed of settling
 // many suspended ranks.
-inline fn own_total(rules: Ruleset, ranks: Ranks, id: NumberId) -> Int {
-  claim result == own_worth(rules, ranks, id)
+inline fn own_total(rules: Ruleset, scores: Scores, ranks: Ranks, id: NumberId) -> Int {
+  claim result == own_worth(rules, scores, ranks, id)
 
   number = rules.numbers[id]
-  (rules.score(id) else number.base)
+  (score_for(scores, id) else number.base)
     + skill_ranks(number, ranks)
     + number.pools.list.sum(pool => pool_total(pool, ranks))
 }
 
 // The total of a stat that's added to another number, and so adds none itself.
-fn added_total(rules: Ruleset, ranks: Ranks, id: NumberId) -> Int {
-  claim if rules.numbers[id].adds.is_empty() { result == due_total(rules, ranks, id) }
+fn added_total(rules: Ruleset, scores: Scores, ranks: Ranks, id: NumberId) -> Int {
+  claim if rules.numbers[id].adds.is_empty() { result == due_total(rules, scores, ranks, id) }
 
-  rules.numbers[id].capped(own_total(rules, ranks, id))
+  rules.numbers[id].capped(own_total(rules, scores, ranks, id))
 }
 
 // What a stat gives to a number that adds it.
-fn added_amount(rules: Ruleset, ranks: Ranks, id: NumberId) -> Int {
-  claim result == added_worth(rules, ranks, id)
+fn added_amount(rules: Ruleset, scores: Scores, ranks: Ranks, id: NumberId) -> Int {
+  claim result == added_worth(rules, scores, ranks, id)
 
-  stat_total = added_total(rules, ranks, id)
+  stat_total = added_total(rules, scores, ranks, id)
   if rules.numbers[id].modifier is some(modifier) { modifier.of(stat_total) } else { stat_total }
 }
 
-fn added_part(rules: Ruleset, ranks: Ranks, id: NumberId) -> Part {
-  amount = added_amount(rules, ranks, id)
+fn added_part(rules: Ruleset, scores: Scores, ranks: Ranks, id: NumberId) -> Part {
+  amount = added_amount(rules, scores, ranks, id)
   if rules.numbers[id].modifier is none { return Part { amount, origin: :stat(id) } }
-  Part { amount, origin: :modifier(id, added_total(rules, ranks, id)) }
+  Part { amount, origin: :modifier(id, added_total(rules, scores, ranks, id)) }
 }
 
-fn uncapped_total(rules: Ruleset, ranks: Ranks, id: NumberId) -> Int {
-  claim result == uncapped_worth(rules, ranks, id)
+fn uncapped_total(rules: Ruleset, scores: Scores, ranks: Ranks, id: NumberId) -> Int {
+  claim result == uncapped_worth(rules, scores, ranks, id)
 
-  own_total(rules, ranks, id)
-    + rules.numbers[id].adds.sum(added => added_amount(rules, ranks, added))
+  own_total(rules, scores, ranks, id)
+    + rules.numbers[id].adds.sum(added => added_amount(rules, scores, ranks, added))
 }
 
 // No total is stored anywhere, so a bonus that was outdone counts again as soon as it's the
 // largest, and one that was over the cap as soon as there's room.
-pub fn total(rules: Ruleset, ranks: Ranks, id: NumberId) -> Int {
-  claim result == due_total(rules, ranks, id)
+pub fn total(rules: Ruleset, scores: Scores, ranks: Ranks, id: NumberId) -> Int {
+  claim result == due_total(rules, scores, ranks, id)
   claim not is_above_cap(rules, id, result)
 
-  rules.numbers[id].capped(uncapped_total(rules, ranks, id))
+  rules.numbers[id].capped(uncapped_total(rules, scores, ranks, id))
 }
 
-pub fn explain(rules: Ruleset, ranks: Ranks, id: NumberId) -> Breakdown {
-  claim result.total == due_total(rules, ranks, id)
+pub fn explain(rules: Ruleset, scores: Scores, ranks: Ranks, id: NumberId) -> Breakdown {
+  claim result.total == due_total(rules, scores, ranks, id)
   claim result.counted.sum(part => part.amount) == result.total
 
   // In the whole explanation, a type that doesn't stack counts once, and for its largest bonus.
@@ -198,19 +208,19 @@ pub fn explain(rules: Ruleset, ranks: Ranks, id: NumberId) -> Breakdown {
 
   // The cap is mentioned just if it's exceeded.
   claim result.counted.any(part => part.origin is :over_cap)
-    == is_above_cap(rules, id, uncapped_worth(rules, ranks, id))
+    == is_above_cap(rules, id, uncapped_worth(rules, scores, ranks, id))
 
   number = rules.numbers[id]
   var counted = List<Part>(), outdone = List<Outdone>()
-  add_part(edit counted, first_part(rules, id))
+  add_part(edit counted, first_part(rules, scores, id))
   add_part(edit counted, Part { amount: skill_ranks(number, ranks), origin: :ranks })
   spec after_ranks = sum_of_parts(counted)
   for at, added in number.adds {
     invariant sum_of_parts(counted)
-      == after_ranks + number.adds[..at].sum(each => added_worth(rules, ranks, each))
+      == after_ranks + number.adds[..at].sum(each => added_worth(rules, scores, ranks, each))
     invariant every part in counted { part.origin is not :bonus(_) }
 
-    add_part(edit counted, added_part(rules, ranks, added))
+    add_part(edit counted, added_part(rules, scores, ranks, added))
   }
 
   spec after_stats = sum_of_parts(counted)
@@ -234,7 +244,7 @@ pub fn explain(rules: Ruleset, ranks: Ranks, id: NumberId) -> Breakdown {
     }
   }
 
-  uncapped = uncapped_total(rules, ranks, id)
+  uncapped = uncapped_total(rules, scores, ranks, id)
   capped = number.capped(uncapped)
   add_part(edit counted, Part { amount: capped - uncapped, origin: :over_cap })
   Breakdown { total: capped, counted, outdone }
@@ -301,16 +311,22 @@ proof fn only_own_type_counts(
 }
 
 // Gaining ranks never lowers a number.
-pub proof fn total_only_grows(rules: Ruleset, fewer: Ranks, more: Ranks, id: NumberId) {
+pub proof fn total_only_grows(
+  rules: Ruleset,
+  scores: Scores,
+  fewer: Ranks,
+  more: Ranks,
+  id: NumberId,
+) {
   require fewer.is_within(more)
-  claim due_total(rules, fewer, id) <= due_total(rules, more, id)
+  claim due_total(rules, scores, fewer, id) <= due_total(rules, scores, more, id)
 
-  own_only_grows(rules, fewer, more, id)
+  own_only_grows(rules, scores, fewer, more, id)
 }
 
-proof fn own_only_grows(rules: Ruleset, fewer: Ranks, more: Ranks, id: NumberId) {
+proof fn own_only_grows(rules: Ruleset, scores: Scores, fewer: Ranks, more: Ranks, id: NumberId) {
   require fewer.is_within(more)
-  claim own_worth(rules, fewer, id) <= own_worth(rules, more, id)
+  claim own_worth(rules, scores, fewer, id) <= own_worth(rules, scores, more, id)
 
   if rules.numbers.get(Int(id)) is some(number) {
     prove every pool in number.pools.list { pool_worth(pool, fewer) <= pool_worth(pool, more) } by {

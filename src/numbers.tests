@@ -31,7 +31,7 @@ const game = """
 fn sum_of(number: Str, names: Str, ruleset_text: Str = game) -> Text {
   rules = notation.parse(ruleset_text)
   index = rules.numbers.find_where(each => each.name == number) else panic("no {number}")
-  breakdown = explain(rules, ranks_in(rules, names), NumberId.at(rules.numbers, index))
+  breakdown = explain(rules, Map(), ranks_in(rules, names), NumberId.at(rules.numbers, index))
   var text = "{breakdown.total} = {breakdown.counted.map(part => part.amount)}"
   for lost in breakdown.outdone {
     text.add(", {lost.part.amount} by {rules.abilities[lost.by].name}")

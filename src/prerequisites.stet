@@ -1,34 +1,39 @@
 // Decides which prerequisites are met, and so which of a character's gains are in effect.
 import ./holding { Holding, is_in_order }
-import ./numbers
+import ./numbers { Scores }
 import ./ranks { Ranks }
 import ./ruleset { AbilityId, Gain, Need, Prerequisite, Ruleset, Test }
 
 // Prerequisites that one rank doesn't meet.
 pub data Lacking { gain: Gain, unmet: List<Prerequisite> }
 
-spec fn holds(rules: Ruleset, ranks: Ranks, test: Test) -> Bool {
+spec fn holds(rules: Ruleset, scores: Scores, ranks: Ranks, test: Test) -> Bool {
   match test {
     :ranks(least) => ranks.of(least.ability) >= least.rank
-    :total(number, least) => numbers.due_total(rules, ranks, number) >= least
+    :total(number, least) => numbers.due_total(rules, scores, ranks, number) >= least
   }
 }
 
-spec fn satisfies(rules: Ruleset, ranks: Ranks, need: Need, rank: Size) -> Bool {
+spec fn satisfies(rules: Ruleset, scores: Scores, ranks: Ranks, need: Need, rank: Size) -> Bool {
   if need.when.includes(rank) {
-    any test in need.options { holds(rules, ranks, test) }
+    any test in need.options { holds(rules, scores, ranks, test) }
   } else {
     true
   }
 }
 
-spec fn meets(rules: Ruleset, ranks: Ranks, options: [Test]) -> Bool {
-  any test in options { holds(rules, ranks, test) }
+spec fn meets(rules: Ruleset, scores: Scores, ranks: Ranks, options: [Test]) -> Bool {
+  any test in options { holds(rules, scores, ranks, test) }
 }
 
-pub spec fn has_prerequisites(rules: Ruleset, ranks: Ranks, holding: Holding) -> Bool {
+pub spec fn has_prerequisites(
+  rules: Ruleset,
+  scores: Scores,
+  ranks: Ranks,
+  holding: Holding,
+) -> Bool {
   ability = rules.abilities.get(Int(holding.gain.ability)) else return false
-  (every need in ability.needs { satisfies(rules, ranks, need, holding.gain.rank) })
+  (every need in ability.needs { satisfies(rules, scores, ranks, need, holding.gain.rank) })
     and if holding.payment is some(payment) and payment.sponsor is some(class) {
       ranks.of(class.ability) >= class.rank
     }
@@ -61,6 +66,7 @@ spec fn is_needed_below(
 // The rank has this prerequisite, which isn't met, and no lower rank has it.
 spec fn is_lowest_to_lack(
   rules: Ruleset,
+  scores: Scores,
   held: [Holding],
   ranks: Ranks,
   holding: Holding,
@@ -68,61 +74,69 @@ spec fn is_lowest_to_lack(
 ) -> Bool {
   is_needed(rules, holding, options)
     and not is_needed_below(rules, held, holding.gain, options)
-    and not meets(rules, ranks, options)
+    and not meets(rules, scores, ranks, options)
 }
 
 // One of the rank's prerequisites was met, and no longer is.
-pub spec fn loses_one(rules: Ruleset, earlier: Ranks, later: Ranks, holding: Holding) -> Bool {
+pub spec fn loses_one(
+  rules: Ruleset,
+  scores: Scores,
+  earlier: Ranks,
+  later: Ranks,
+  holding: Holding,
+) -> Bool {
   any options: Prerequisite {
     is_needed(rules, holding, options)
-      and meets(rules, earlier, options)
-      and not meets(rules, later, options)
+      and meets(rules, scores, earlier, options)
+      and not meets(rules, scores, later, options)
   }
 }
 
 // The same, for a prerequisite that no lower rank has.
 pub spec fn loses_own(
   rules: Ruleset,
+  scores: Scores,
   held: [Holding],
   earlier: Ranks,
   later: Ranks,
   holding: Holding,
 ) -> Bool {
   any options: Prerequisite {
-    meets(rules, earlier, options) and is_lowest_to_lack(rules, held, later, holding, options)
+    meets(rules, scores, earlier, options)
+      and is_lowest_to_lack(rules, scores, held, later, holding, options)
   }
 }
 
 // No rank is left out that's the next of its ability and has its prerequisites.
-pub spec fn leaves_none_out(rules: Ruleset, held: [Holding], ranks: Ranks) -> Bool {
+pub spec fn leaves_none_out(rules: Ruleset, scores: Scores, held: [Holding], ranks: Ranks) -> Bool {
   every holding in held {
     not (ranks.of(holding.gain.ability) + 1 == holding.gain.rank
-      and has_prerequisites(rules, ranks, holding))
+      and has_prerequisites(rules, scores, ranks, holding))
   }
 }
 
 // Each rank that's in effect has its prerequisites.
-pub spec fn are_supported(rules: Ruleset, held: [Holding], ranks: Ranks) -> Bool {
+pub spec fn are_supported(rules: Ruleset, scores: Scores, held: [Holding], ranks: Ranks) -> Bool {
   every holding in held {
     if holding.gain.rank <= ranks.of(holding.gain.ability) {
-      has_prerequisites(rules, ranks, holding)
+      has_prerequisites(rules, scores, ranks, holding)
     }
   }
 }
 
-fn passes(rules: Ruleset, ranks: Ranks, test: Test) -> Bool {
-  claim result == holds(rules, ranks, test)
+fn passes(rules: Ruleset, scores: Scores, ranks: Ranks, test: Test) -> Bool {
+  claim result == holds(rules, scores, ranks, test)
 
   match test {
     :ranks(least) => ranks.of(least.ability) >= least.rank
-    :total(number, least) => numbers.total(rules, ranks, number) >= least
+    :total(number, least) => numbers.total(rules, scores, ranks, number) >= least
   }
 }
 
-pub fn is_met(rules: Ruleset, ranks: Ranks, options: [Test]) -> Bool {
-  claim result == meets(rules, ranks, options)
+pub fn is_met(rules: Ruleset, scores: Scores, ranks: Ranks, options: [Test]) -> Bool {
+  claim result == meets(rules, scores, ranks, options)
 
-  options.any(test => passes(rules, ranks, test))
+  options.any(test => passes(rules, scores, ranks, test))
 }
 
 // Whether `accepts` accepts all of a rank's prerequisites. It's given each with its position: the
@@ -171,25 +185,30 @@ fn prerequisites_of(
 }
 
 // All the prerequisites of one rank that a character with these ranks doesn't meet.
-pub fn unmet(rules: Ruleset, ranks: Ranks, holding: Holding) -> List<Prerequisite> {
-  claim result.is_empty() == has_prerequisites(rules, ranks, holding)
+pub fn unmet(rules: Ruleset, scores: Scores, ranks: Ranks, holding: Holding) -> List<Prerequisite> {
+  claim result.is_empty() == has_prerequisites(rules, scores, ranks, holding)
   claim result.all_distinct(options => options)
 
-  prerequisites_of(rules, holding).filter(options => not is_met(rules, ranks, options))
+  prerequisites_of(rules, holding).filter(options => not is_met(rules, scores, ranks, options))
 }
 
 // What the suspended ranks lack. A prerequisite that several ranks of an ability share is given
 // only for the lowest of them.
-pub fn unmet_at_lowest_ranks(rules: Ruleset, ranks: Ranks, held: [Holding]) -> List<Lacking> {
+pub fn unmet_at_lowest_ranks(
+  rules: Ruleset,
+  scores: Scores,
+  ranks: Ranks,
+  held: [Holding],
+) -> List<Lacking> {
   proved require is_in_order(held)
   claim result.all_distinct(lacking => lacking.gain)
   claim every lacking in result { lacking.unmet.all_distinct(options => options) }
-  claim if are_supported(rules, held, ranks) {
+  claim if are_supported(rules, scores, held, ranks) {
     every gain: Gain {
       every options: Prerequisite {
         (any lacking in result { lacking.gain == gain and lacking.unmet.has(options) })
           == any holding in held {
-            holding.gain == gain and is_lowest_to_lack(rules, held, ranks, holding, options)
+            holding.gain == gain and is_lowest_to_lack(rules, scores, held, ranks, holding, options)
           }
       }
     }
@@ -202,7 +221,7 @@ pub fn unmet_at_lowest_ranks(rules: Ruleset, ranks: Ranks, held: [Holding]) -> L
     edit below = seen.get_or_insert(gain.ability, Set())
     own = prerequisites_of(rules, holding, except: below)
     below.extend(own)
-    lacked = own.filter(options => not is_met(rules, ranks, options))
+    lacked = own.filter(options => not is_met(rules, scores, ranks, options))
     if not lacked.is_empty() { found.push(Lacking { gain, unmet: lacked }) }
   }
 
@@ -210,24 +229,24 @@ pub fn unmet_at_lowest_ranks(rules: Ruleset, ranks: Ranks, held: [Holding]) -> L
 }
 
 // Whether the rank is the next of its ability, and has all of its prerequisites.
-fn is_ready(rules: Ruleset, ranks: Ranks, holding: Holding) -> Bool {
+fn is_ready(rules: Ruleset, scores: Scores, ranks: Ranks, holding: Holding) -> Bool {
   claim result
     == (ranks.of(holding.gain.ability) + 1 == holding.gain.rank
-      and has_prerequisites(rules, ranks, holding))
+      and has_prerequisites(rules, scores, ranks, holding))
 
   ranks.of(holding.gain.ability) + 1 == holding.gain.rank
-    and all_prerequisites(rules, holding, (_, options) => is_met(rules, ranks, options))
+    and all_prerequisites(rules, holding, (_, options) => is_met(rules, scores, ranks, options))
 }
 
 // Puts held ranks into effect, on top of `start`, until none is ready. Each is judged only by those
 // that are already in effect, so none can hold itself up. Dropping the unsupported ones from the
 // full list instead would miss a talent whose own bonus meets its prerequisite.
-pub fn settle(rules: Ruleset, held: [Holding], take start: Ranks) -> Ranks {
-  claim leaves_none_out(rules, held, result)
+pub fn settle(rules: Ruleset, scores: Scores, held: [Holding], take start: Ranks) -> Ranks {
+  claim leaves_none_out(rules, scores, held, result)
 
   // It's the smallest such answer, which rules out a ring of ranks that only support each other.
   claim every other: Ranks {
-    if (old start).is_within(other) and leaves_none_out(rules, held, other) {
+    if (old start).is_within(other) and leaves_none_out(rules, scores, held, other) {
       result.is_within(other)
     }
   }
@@ -235,7 +254,7 @@ pub fn settle(rules: Ruleset, held: [Holding], take start: Ranks) -> Ranks {
   // Nothing is put into effect without its prerequisites.
   claim every holding in held {
     if (old start).of(holding.gain.ability) < holding.gain.rank <= result.of(holding.gain.ability) {
-      has_prerequisites(rules, result, holding)
+      has_prerequisites(rules, scores, result, holding)
     }
   }
 
@@ -249,13 +268,13 @@ pub fn settle(rules: Ruleset, held: [Holding], take start: Ranks) -> Ranks {
     for at, holding in held {
       // All that is in effect so far was earned, and `stays_earned` shows that each step keeps it
       // so.
-      invariant is_earned(rules, held, first, ranks)
-      invariant has_changed or leaves_none_out(rules, held[..at], ranks)
+      invariant is_earned(rules, scores, held, first, ranks)
+      invariant has_changed or leaves_none_out(rules, scores, held[..at], ranks)
 
-      if is_ready(rules, ranks, holding) {
+      if is_ready(rules, scores, ranks, holding) {
         spec before = ranks
         ranks.set(holding.gain.ability, holding.gain.rank)
-        proof stays_earned(rules, held, first, before, ranks, holding)
+        proof stays_earned(rules, scores, held, first, before, ranks, holding)
         has_changed = true
       }
     }
@@ -271,52 +290,69 @@ spec fn only_adds(held: [Holding], start: Ranks, ranks: Ranks) -> Bool {
   }
 }
 
-spec fn is_earned(rules: Ruleset, held: [Holding], start: Ranks, ranks: Ranks) -> Bool {
+spec fn is_earned(
+  rules: Ruleset,
+  scores: Scores,
+  held: [Holding],
+  start: Ranks,
+  ranks: Ranks,
+) -> Bool {
   (every other: Ranks {
-    if start.is_within(other) and leaves_none_out(rules, held, other) { ranks.is_within(other) }
+    if start.is_within(other) and leaves_none_out(rules, scores, held, other) {
+      ranks.is_within(other)
+    }
   })
     and every holding in held {
       if start.of(holding.gain.ability) < holding.gain.rank <= ranks.of(holding.gain.ability) {
-        has_prerequisites(rules, ranks, holding)
+        has_prerequisites(rules, scores, ranks, holding)
       }
     }
 }
 
 proof fn stays_earned(
   rules: Ruleset,
+  scores: Scores,
   held: [Holding],
   start: Ranks,
   before: Ranks,
   after: Ranks,
   holding: Holding,
 ) {
-  require is_earned(rules, held, start, before), held.has(holding)
+  require is_earned(rules, scores, held, start, before), held.has(holding)
   require before.of(holding.gain.ability) + 1 == holding.gain.rank,
-    has_prerequisites(rules, before, holding)
+    has_prerequisites(rules, scores, before, holding)
   require every id: AbilityId {
     after.of(id) == if id == holding.gain.ability { holding.gain.rank } else { before.of(id) }
   }
 
-  claim is_earned(rules, held, start, after)
+  claim is_earned(rules, scores, held, start, after)
 
   prove every other: Ranks {
-    if start.is_within(other) and leaves_none_out(rules, held, other) { after.is_within(other) }
+    if start.is_within(other) and leaves_none_out(rules, scores, held, other) {
+      after.is_within(other)
+    }
   } by {
-    gaining_loses_nothing(rules, before, other, holding)
+    gaining_loses_nothing(rules, scores, before, other, holding)
   }
 }
 
 // Gaining ranks never takes a prerequisite away.
-pub proof fn gaining_loses_nothing(rules: Ruleset, fewer: Ranks, more: Ranks, holding: Holding) {
-  claim if fewer.is_within(more) and has_prerequisites(rules, fewer, holding) {
-    has_prerequisites(rules, more, holding)
+pub proof fn gaining_loses_nothing(
+  rules: Ruleset,
+  scores: Scores,
+  fewer: Ranks,
+  more: Ranks,
+  holding: Holding,
+) {
+  claim if fewer.is_within(more) and has_prerequisites(rules, scores, fewer, holding) {
+    has_prerequisites(rules, scores, more, holding)
   }
 
   if fewer.is_within(more) {
     prove every test: Test {
-      if holds(rules, fewer, test) { holds(rules, more, test) }
+      if holds(rules, scores, fewer, test) { holds(rules, scores, more, test) }
     } by {
-      if test is :total(number, _) { numbers.total_only_grows(rules, fewer, more, number) }
+      if test is :total(number, _) { numbers.total_only_grows(rules, scores, fewer, more, number) }
     }
   }
 }
@@ -324,23 +360,24 @@ pub proof fn gaining_loses_nothing(rules: Ruleset, fewer: Ranks, more: Ranks, ho
 // A lost prerequisite is lost by the lowest rank that has it, too.
 pub proof fn some_rank_loses_own(
   rules: Ruleset,
+  scores: Scores,
   held: [Holding],
   earlier: Ranks,
   later: Ranks,
   gain: Gain,
 ) {
   claim if any lower in held {
-    is_up_to(lower.gain, gain) and loses_one(rules, earlier, later, lower)
+    is_up_to(lower.gain, gain) and loses_one(rules, scores, earlier, later, lower)
   } {
     any lower in held {
-      is_up_to(lower.gain, gain) and loses_own(rules, held, earlier, later, lower)
+      is_up_to(lower.gain, gain) and loses_own(rules, scores, held, earlier, later, lower)
     }
   }
 
   decreases gain.rank
 
   if gain.rank > 0 {
-    some_rank_loses_own(rules, held, earlier, later, Gain { ..gain, rank: gain.rank - 1 })
+    some_rank_loses_own(rules, scores, held, earlier, later, Gain { ..gain, rank: gain.rank - 1 })
   }
 }
 

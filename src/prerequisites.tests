@@ -18,7 +18,7 @@ const game = """
 fn unmet_for_leap(rank: Size, names: Str) -> Int {
   rules = notation.parse(game)
   gain = Gain { ability: id_of(rules, "Leap"), rank }
-  unmet(rules, ranks_in(rules, names), Holding { gain, payment: none }).size
+  unmet(rules, Map(), ranks_in(rules, names), Holding { gain, payment: none }).size
 }
 
 test "any one option meets a prerequisite, by ranks or by a total" {

@@ -6,6 +6,7 @@ import ./events { Attempt, Event, Outcome, Reason, Shortage }
 import ./history { Choice, Level, Pick, Trade }
 import ./holding { Holding, Payment }
 import ./legality
+import ./numbers { Scores }
 import ./prerequisites
 import ./ruleset { AbilityId, Gain, Ruleset, Slot }
 import ./sheet { Sheet, can_gain, gains_decide }
@@ -113,6 +114,7 @@ spec fn Character.has_traded(
     and @sheet.held == earlier.sheet.all_but(given_up) + [replacement]
     and @sheet.is_active(gain)
     and @level_count == earlier.level_count
+    and identical(@sheet.scores, earlier.sheet.scores)
 }
 
 // The next rank of `ability` is in effect with this payment, and `outcome` says so. The character
@@ -130,12 +132,14 @@ spec fn Character.has_gained(
     and @sheet.is_active(added.gain)
     and earlier.sheet.active.is_within(@sheet.active)
     and @level_count == earlier.level_count
+    and identical(@sheet.scores, earlier.sheet.scores)
 }
 
-pub fn Character.new() -> Character {
+pub fn Character.new(scores: Scores) -> Character {
+  claim identical(result.sheet.scores, scores)
   claim every rules: Ruleset { result.is_sound(rules) }
 
-  Character { sheet: Sheet.new() }
+  Character { sheet: Sheet.new(scores) }
 }
 
 // The level comes first, then its class, and then the choices in the order they're written.
@@ -190,6 +194,7 @@ fn Character.begin_level(
 ) -> List<Event> {
   proved require @is_sound(rules)
   claim @is_sound(rules) and @level_count == old @level_count + 1
+  claim identical(@sheet.scores, old @sheet.scores)
   claim every event in result { event.line == line }
 
   // A refused level takes its class with it, and a refused class leaves the level.
@@ -203,7 +208,7 @@ fn Character.begin_level(
   } else {
     budget.class == old budget.class
       and @sheet.held
-        == if can_gain(rules, old @sheet.held, rules.level(), none) {
+        == if can_gain(rules, old @sheet.scores, old @sheet.held, rules.level(), none) {
           leveled
         } else {
           old @sheet.held
@@ -275,6 +280,7 @@ spec fn lists_restored(log: [Event], earlier: Sheet, later: Sheet) -> Bool {
 fn Character.choose(edit self, rules: Ruleset, choice: Choice, edit budget: Budget) -> List<Event> {
   proved require @is_sound(rules)
   claim @is_sound(rules) and @level_count == old @level_count
+  claim identical(@sheet.scores, old @sheet.scores)
   claim budget.has_spent(old budget, legality.slot_for(choice))
   claim every event in result { event.line == legality.line_of(choice) }
 
@@ -294,7 +300,13 @@ fn Character.choose(edit self, rules: Ruleset, choice: Choice, edit budget: Budg
 
   claim every holding in @sheet.held {
     if choice is :retrain(_)
-        and prerequisites.loses_one(rules, old @sheet.active, @sheet.active, holding) {
+        and prerequisites.loses_one(
+          rules,
+          @sheet.scores,
+          old @sheet.active,
+          @sheet.active,
+          holding,
+        ) {
       result.any(event => event.outcome.exposes(holding.gain.ability))
     }
   }
@@ -365,7 +377,7 @@ fn Character.events_for(
 fn Character.take_class(edit self, rules: Ruleset, name: Str) -> Outcome {
   proved require @is_sound(rules)
   claim @is_sound(rules)
-  claim if legality.may_take_class(rules, old @sheet.held, name) {
+  claim if legality.may_take_class(rules, old @sheet.scores, old @sheet.held, name) {
     rules.find(name) is some(class) and @has_gained(old self, class, none, result)
   } else {
     result is :refused(_, _) and identical(self, old self)
@@ -386,7 +398,7 @@ fn Character.advance_in(
   proved require @is_sound(rules)
   proved require Int(ability) == 0 or not legality.is_skill_or_talent(rules, ability)
   claim @is_sound(rules)
-  claim if can_gain(rules, old @sheet.held, ability, none) {
+  claim if can_gain(rules, old @sheet.scores, old @sheet.held, ability, none) {
     @has_gained(old self, ability, none, result)
   } else {
     result is :refused(_, _) and identical(self, old self)
@@ -457,7 +469,7 @@ fn Character.retrain(
 
   // No ability loses a prerequisite unnoticed, whether or not it was in effect.
   claim every holding in @sheet.held {
-    if prerequisites.loses_one(rules, old @sheet.active, @sheet.active, holding) {
+    if prerequisites.loses_one(rules, @sheet.scores, old @sheet.active, @sheet.active, holding) {
       result.any(outcome => outcome.exposes(holding.gain.ability))
     }
   }

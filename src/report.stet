@@ -18,13 +18,14 @@ pub fn count_violations(findings: [Finding]) -> Int {
 
 // Calls `on_level` after each level, so that a long report needn't be held in memory.
 pub fn audit<E>(
+  rules: Ruleset,
   opening: Start,
   history: History,
   on_level: fn(Character, [Event]) fails E,
 ) -> List<Finding> {
   // It returns every finding of the whole history, in order, and nothing else.
   claim if succeeds {
-    replay.history_story(opening.rules, history.levels) is some(story)
+    replay.history_story(rules, opening.scores, history.levels) is some(story)
       and result.map(each => each.event)
         == opening.log.filter(event => event.is_finding())
           + story.log.filter(event => event.is_finding())
@@ -33,7 +34,7 @@ pub fn audit<E>(
   }
 
   // The summary hides no event that tells of a lost prerequisite.
-  claim if succeeds and replay.history_story(opening.rules, history.levels) is some(story) {
+  claim if succeeds and replay.history_story(rules, opening.scores, history.levels) is some(story) {
     every event in story.log {
       every ability: AbilityId {
         if event.outcome.exposes(ability) { result.map(each => each.event).has(event) }
@@ -41,11 +42,10 @@ pub fn audit<E>(
     }
   }
 
-  rules = opening.rules
-  var character = Character.new(), findings = findings_in(opening.log, none)
+  var character = Character.new(opening.scores), findings = findings_in(opening.log, none)
   for at, level in history.levels {
     invariant character.is_sound(rules)
-    invariant replay.history_story(rules, history.levels[..at]) is some(story)
+    invariant replay.history_story(rules, opening.scores, history.levels[..at]) is some(story)
       and identical(character, story.character)
       and findings.map(each => each.event)
         == opening.log.filter(event => event.is_finding())
@@ -66,8 +66,8 @@ pub fn audit<E>(
     on_level(character, log)
   }
 
-  proof replay.violations_decide(rules, history.levels)
-  proof if replay.history_story(rules, history.levels) is some(story) {
+  proof replay.violations_decide(rules, opening.scores, history.levels)
+  proof if replay.history_story(rules, opening.scores, history.levels) is some(story) {
     findings_keep_violations(findings, opening.log, story.log)
   }
 
@@ -81,9 +81,9 @@ fn findings_in(log: [Event], level_number: Int?) -> List<Finding> {
 }
 
 // The section before level 1, for a history with scores or a game with points.
-pub fn start_section(opening: Start) -> Text {
-  if opening.log.is_empty() and opening.rules.points is none { return "" }
-  "Start\n{entries(opening.rules, opening.log)}\n"
+pub fn start_section(rules: Ruleset, opening: Start) -> Text {
+  if opening.log.is_empty() and rules.points is none { return "" }
+  "Start\n{entries(rules, opening.log)}\n"
 }
 
 pub fn level(rules: Ruleset, character: Character, log: [Event]) -> Text {
@@ -167,7 +167,7 @@ fn totals(rules: Ruleset, current: Sheet) -> Text {
   width = rules.numbers.map(number => unicode.display_width(number.name)).max() else return ""
   var text = ""
   for id: NumberId, number in rules.numbers {
-    breakdown = numbers.explain(rules, current.active, id)
+    breakdown = numbers.explain(rules, current.scores, current.active, id)
     text.add("  {unicode.pad_end(number.name, width)}  {wording.sum(rules, breakdown)}\n")
     var notes = wording.not_counted(rules, breakdown)
     if number.modifier is some(rule) { notes.insert(0, wording.modifier(rule, breakdown.total)) }

@@ -117,14 +117,15 @@ test "adding to a history changes nothing that was said of its earlier lines" (s
 // The highest that a stat is after any line of a history's levels.
 fn peak_of(name: Str, ruleset_text: Str, lines: [Text]) -> Int {
   written = history.parse(lines.join("\n"))
-  rules = Start(notation.parse(ruleset_text), written).rules
+  rules = notation.parse(ruleset_text)
+  scores = Start(rules, written).scores
   id = rules.find_stat(name) else panic("no {name}")
-  var character = Character.new(), totals_seen = List<Int>()
+  var character = Character.new(scores), totals_seen = List<Int>()
   for whole in written.levels {
     for count in 0..=whole.choices.size {
       var partway = copy character
       _ = partway.advance(rules, history.Level { ..whole, choices: whole.choices[..count] })
-      totals_seen.push(numbers.total(rules, partway.sheet.active, id))
+      totals_seen.push(numbers.total(rules, scores, partway.sheet.active, id))
     }
 
     _ = character.advance(rules, whole)

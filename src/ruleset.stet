@@ -13,9 +13,6 @@ pub data Ruleset {
   ability_ids: Map<Text, AbilityId> = Map(),  // by `source.key`
   number_ids: Map<Text, NumberId> = Map(),    // by `source.key`
   group_names: Map<Text, Text> = Map(),       // how each group is spelled, by `source.key`
-
-  // One character's own scores, each in place of its stat's base. src/start.stet fills this in.
-  scores: Map<NumberId, Amount> = Map(),
 }
 
 pub type Kind = level | class | skill | talent
@@ -121,11 +118,6 @@ pub fn Ruleset.find(self, name: Str) -> AbilityId? { @ability_ids.get(source.key
 pub fn Ruleset.find_stat(self, name: Str) -> NumberId? {
   id = try @number_ids.get(source.key(name))
   if (try @numbers.get(Int(id))).skill is none { id } else { none }
-}
-
-// This is asked for every total, so a character with no scores is spared the lookup.
-pub fn Ruleset.score(self, id: NumberId) -> Amount? {
-  if @scores.is_empty() { none } else { @scores.get(id) }
 }
 
 pub fn Ruleset.level(self) -> AbilityId { AbilityId.at(@abilities, 0) }

@@ -1,14 +1,16 @@
 // What a character has, and what stands in the way of the next rank of an ability. A rank that's
 // held but isn't active is suspended.
 import ./holding { Holding, Payment, is_in_order }
+import ./numbers { Scores }
 import ./prerequisites
 import ./ranks { Ranks }
 import ./ruleset { AbilityId, Gain, Prerequisite, Ruleset }
 
 pub type Sheet {
-  pub readonly held: List<Holding>,  // in the order they were gained
-  pub readonly active: Ranks,        // the ranks that give bonuses and meet prerequisites
-  counts: Ranks,                     // of `held`, which saves searching it
+  pub readonly scores: Frozen<Scores>,  // shared, so that a trade needn't copy them
+  pub readonly held: List<Holding>,     // in the order they were gained
+  pub readonly active: Ranks,           // the ranks that give bonuses and meet prerequisites
+  counts: Ranks,                        // of `held`, which saves searching it
 }
   claim every ability: AbilityId { @counts.of(ability) == ranks_among(@held, ability) }
 
@@ -42,11 +44,11 @@ pub type Obstacle = at_max(Int) | suspended | conflict(AbilityId) | unmet(Prereq
 // makes them the smallest set that leaves out no rank whose prerequisites are met.
 pub spec fn Sheet.is_settled(self, rules: Ruleset) -> Bool {
   opaque
-  prerequisites.leaves_none_out(rules, @held, @active)
+  prerequisites.leaves_none_out(rules, @scores, @held, @active)
     and (every other: Ranks {
-      if prerequisites.leaves_none_out(rules, @held, other) { @active.is_within(other) }
+      if prerequisites.leaves_none_out(rules, @scores, @held, other) { @active.is_within(other) }
     })
-    and prerequisites.are_supported(rules, @held, @active)
+    and prerequisites.are_supported(rules, @scores, @held, @active)
 }
 
 pub spec fn Sheet.may_gain(self, rules: Ruleset, wanted: Holding) -> Bool {
@@ -54,29 +56,33 @@ pub spec fn Sheet.may_gain(self, rules: Ruleset, wanted: Holding) -> Bool {
   ability = rules.abilities.get(Int(gain.ability)) else return false
   if ability.highest_rank() is some(highest) and gain.rank > highest { return false }
   @active.of(gain.ability) >= gain.rank - 1
-    and prerequisites.has_prerequisites(rules, @active, wanted)
+    and prerequisites.has_prerequisites(rules, @scores, @active, wanted)
     and every holding in @held { not ability.excludes.has(holding.gain.ability) }
 }
 
-// A character who holds just these ranks may gain the next rank of `ability`, with that payment.
+// A character who has these scores and holds just these ranks may gain the next rank of `ability`,
+// with that payment.
 pub spec fn can_gain(
   rules: Ruleset,
+  scores: Scores,
   held: [Holding],
   ability: AbilityId,
   payment: Payment?,
 ) -> Bool {
   opaque
   any sheet: Sheet {
-    sheet.held == held
+    identical(sheet.scores, scores)
+      and sheet.held == held
       and sheet.is_settled(rules)
       and sheet.may_gain(rules, sheet.next_rank(ability, payment))
   }
 }
 
-pub fn Sheet.new() -> Sheet {
+pub fn Sheet.new(scores: Scores) -> Sheet {
+  claim identical(result.scores, scores)
   claim every rules: Ruleset { result.is_settled(rules) }
 
-  Sheet { held: [], active: Ranks.new(), counts: Ranks.new() }
+  Sheet { scores: Frozen.of(scores), held: [], active: Ranks.new(), counts: Ranks.new() }
 }
 
 pub fn Sheet.taken(self, ability: AbilityId) -> Size { @counts.of(ability) }
@@ -106,14 +112,17 @@ pub fn Sheet.obstacles(self, rules: Ruleset, wanted: Holding) -> List<Obstacle> 
     if @taken(other) > 0 { found.push(:conflict(other)) }
   }
 
-  for options in prerequisites.unmet(rules, @active, wanted) { found.push(:unmet(options)) }
+  for options in prerequisites.unmet(rules, @scores, @active, wanted) {
+    found.push(:unmet(options))
+  }
+
   found
 }
 
 // This also ends any suspension that the new rank makes good.
 pub fn Sheet.add(edit self, rules: Ruleset, added: Holding) {
   proved require added.gain.rank == @taken(added.gain.ability) + 1
-  claim @held == old @held + [added]
+  claim @held == old @held + [added] and identical(@scores, old @scores)
   claim if (old self).is_settled(rules) { @is_settled(rules) }
 
   // A gain suspends nothing, and a legal one takes effect.
@@ -123,28 +132,28 @@ pub fn Sheet.add(edit self, rules: Ruleset, added: Holding) {
   spec before = @active
   @held.push(added)
   @counts.set(added.gain.ability, added.gain.rank)
-  @active = prerequisites.settle(rules, @held, @active)
+  @active = prerequisites.settle(rules, @scores, @held, @active)
   prove every holding in @held {
-    if prerequisites.has_prerequisites(rules, before, holding) {
-      prerequisites.has_prerequisites(rules, @active, holding)
+    if prerequisites.has_prerequisites(rules, @scores, before, holding) {
+      prerequisites.has_prerequisites(rules, @scores, @active, holding)
     }
   } by {
-    prerequisites.gaining_loses_nothing(rules, before, @active, holding)
+    prerequisites.gaining_loses_nothing(rules, @scores, before, @active, holding)
   }
 }
 
 // The sheet with one rank gone, and all that depended on it suspended.
 pub fn Sheet.without(self, rules: Ruleset, gone: Gain) -> Sheet {
   proved require gone.rank == @taken(gone.ability)
-  claim result.held == @all_but(gone)
+  claim result.held == @all_but(gone) and identical(result.scores, @scores)
   claim result.is_settled(rules)
 
   held = @held.filter(holding => holding.gain != gone)
   proof stays_numbered(@held, gone)
   var counts = copy @counts
   if gone.rank > 0 { counts.set(gone.ability, gone.rank - 1) }
-  active = prerequisites.settle(rules, held, Ranks.new())
-  Sheet { held, active, counts }
+  active = prerequisites.settle(rules, @scores, held, Ranks.new())
+  Sheet { scores: @scores, held, active, counts }
 }
 
 // The character still holds this rank, which was in effect on the `earlier` sheet and isn't now.
@@ -187,18 +196,19 @@ pub fn Sheet.suspended(self) -> List<Gain> {
 // What's legal depends only on what the character holds, and not on how the sheet came to be.
 pub proof fn gains_decide(rules: Ruleset, sheet: Sheet, ability: AbilityId, payment: Payment?) {
   require sheet.is_settled(rules)
-  claim can_gain(rules, sheet.held, ability, payment)
+  claim can_gain(rules, sheet.scores, sheet.held, ability, payment)
     == sheet.may_gain(rules, sheet.next_rank(ability, payment))
 
   wanted = sheet.next_rank(ability, payment)
   prove every other: Sheet {
-    if other.held == sheet.held
+    if identical(other.scores, sheet.scores)
+        and other.held == sheet.held
         and other.is_settled(rules)
         and other.may_gain(rules, other.next_rank(ability, payment)) {
       sheet.may_gain(rules, wanted)
     }
   } by {
-    prerequisites.gaining_loses_nothing(rules, other.active, sheet.active, wanted)
+    prerequisites.gaining_loses_nothing(rules, sheet.scores, other.active, sheet.active, wanted)
   }
 }
 
@@ -209,7 +219,9 @@ pub proof fn class_stands_without_its_picks(rules: Ruleset, sheet: Sheet, class:
 
   spec rest = sheet.held.filter(holding => not is_paid_by(holding, class))
   claim every earned: Ranks {
-    if prerequisites.leaves_none_out(rules, rest, earned) { earned.of(class.ability) >= class.rank }
+    if prerequisites.leaves_none_out(rules, sheet.scores, rest, earned) {
+      earned.of(class.ability) >= class.rank
+    }
   }
 }
 

@@ -27,7 +27,7 @@ const game = """
 
 // Takes each name in turn, and gives it up if it follows a minus.
 fn sheet_after(rules: Ruleset, steps: Str) -> Sheet {
-  var sheet = Sheet.new()
+  var sheet = Sheet.new(Map())
   for step in steps.words() {
     ability = id_of(rules, step.trim_prefix("-"))
     if step.starts_with("-") {

@@ -2,62 +2,61 @@
 import ./events { Event, Outcome, Reason }
 import ./history { History, Score }
 import ./legality
-import ./ruleset { NumberId, Ruleset }
-import ./source { Amount }
+import ./numbers { Scores }
+import ./ruleset { Ruleset }
 
-// `rules` has the scores that were accepted, so the whole replay uses them in place of the bases.
-pub type Start { pub readonly rules: Ruleset, pub readonly log: List<Event> }
+// The scores that were accepted, and what was said of each that the history gives.
+pub type Start { pub readonly scores: Scores, pub readonly log: List<Event> }
 
 // The scores that have been accepted so far, and the points that they leave.
-type Choices { scores: Map<NumberId, Amount> = Map(), left: Int }
+type Tally { scores: Scores = Map(), left: Int }
 
-spec fn Choices.is_sound(self, rules: Ruleset) -> Bool {
+spec fn Tally.is_sound(self, rules: Ruleset) -> Bool {
   @left == legality.points_left(rules, @scores.entry_list())
     and @left >= 0
     and every id, value in @scores { legality.is_in_range(rules, id, value) }
 }
 
-pub fn Start.new(take rules: Ruleset, history: History) -> Start {
-  // The legal scores are accepted, and no others. Nothing else in the rules changes.
-  claim result.rules.scores.entry_list() == legality.legal_scores(old rules, history.scores)
-  claim identical(result.rules, Ruleset { ..old rules, scores: result.rules.scores })
+pub fn Start.new(rules: Ruleset, history: History) -> Start {
+  // The legal scores are accepted, and no others.
+  claim result.scores.entry_list() == legality.legal_scores(rules, history.scores)
 
   // Each score has its event, which is a violation just if it's illegal. No other event is one.
   claim result.log.size >= history.scores.size
   claim every at, event in result.log {
     event.is_violation()
-      == (at < history.scores.size and not legality.is_legal_score(old rules, history.scores, at))
+      == (at < history.scores.size and not legality.is_legal_score(rules, history.scores, at))
   }
 
   claim result.log.any(event => event.is_violation())
-    == not legality.are_legal_scores(old rules, history.scores)
+    == not legality.are_legal_scores(rules, history.scores)
 
   // Whatever the history says, nobody starts out of range or gets more than the points pay for.
-  claim every id, value in result.rules.scores { legality.is_in_range(old rules, id, value) }
-  claim legality.points_left(old rules, result.rules.scores.entry_list()) >= 0
+  claim every id, value in result.scores { legality.is_in_range(rules, id, value) }
+  claim legality.points_left(rules, result.scores.entry_list()) >= 0
 
-  var choices = Choices { left: rules.points else 0 }, log = List<Event>()
+  var tally = Tally { left: rules.points else 0 }, log = List<Event>()
   for at, score in history.scores {
-    invariant choices.scores.entry_list() == legality.legal_scores(rules, history.scores[..at])
-    invariant choices.is_sound(rules) and log.size == at
+    invariant tally.scores.entry_list() == legality.legal_scores(rules, history.scores[..at])
+    invariant tally.is_sound(rules) and log.size == at
 
     // Each event so far is the verdict on the score at its position.
     invariant every done, event in log {
       event.is_violation() == not legality.is_legal_score(rules, history.scores, done)
     }
 
-    log.push(Event { line: score.line, outcome: choices.choose(rules, score) })
+    log.push(Event { line: score.line, outcome: tally.judge(rules, score) })
   }
 
-  if choices.left > 0 {
-    log.push(Event { line: history.line, outcome: :unspent_points(choices.left) })
+  if tally.left > 0 {
+    log.push(Event { line: history.line, outcome: :unspent_points(tally.left) })
   }
 
-  Start { rules: Ruleset { ..rules, scores: choices.scores }, log }
+  Start { scores: tally.scores, log }
 }
 
 // A refused score gets only the first reason that applies.
-fn Choices.choose(edit self, rules: Ruleset, score: Score) -> Outcome {
+fn Tally.judge(edit self, rules: Ruleset, score: Score) -> Outcome {
   proved require @is_sound(rules)
   claim @is_sound(rules)
   claim if legality.may_start(rules, (old @scores).entry_list(), score) {

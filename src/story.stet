@@ -52,24 +52,29 @@ pub spec fn level_story(
   }
 }
 
-pub spec fn history_story(rules: Ruleset, levels: [Level]) -> Story? {
-  level = levels.last()
-    else return Story { character: Character.new(), budget: Budget {}, log: [], is_legal: true }
-  before = try history_story(rules, levels[..levels.size - 1])
+pub spec fn history_story(rules: Ruleset, scores: Scores, levels: [Level]) -> Story? {
+  level = levels.last() else return Story {
+    character: Character.new(scores),
+    budget: Budget {},
+    log: [],
+    is_legal: true,
+  }
+
+  before = try history_story(rules, scores, levels[..levels.size - 1])
   story = try level_story(rules, before.character, level.line, level.class, level.choices)
   Story { ..story, log: before.log + story.log, is_legal: before.is_legal and story.is_legal }
 }
 
 // A history has no violation exactly when every level, class, pick and trade in it was legal when
 // it was made, and no trade suspended anything.
-pub proof fn violations_decide(rules: Ruleset, levels: [Level]) {
-  claim if history_story(rules, levels) is some(story) {
+pub proof fn violations_decide(rules: Ruleset, scores: Scores, levels: [Level]) {
+  claim if history_story(rules, scores, levels) is some(story) {
     story.is_legal == not story.log.any(event => event.is_violation())
   }
 
   level = levels.last() else return
-  violations_decide(rules, levels[..levels.size - 1])
-  before = history_story(rules, levels[..levels.size - 1]) else return
+  violations_decide(rules, scores, levels[..levels.size - 1])
+  before = history_story(rules, scores, levels[..levels.size - 1]) else return
   level_violations_decide(rules, before.character, level.line, level.class, level.choices)
 }
 
@@ -89,10 +94,39 @@ proof fn level_violations_decide(
   }
 }
 
+// The whole replay uses the scores that it began with.
+pub proof fn scores_stand(rules: Ruleset, scores: Scores, levels: [Level]) {
+  claim if history_story(rules, scores, levels) is some(story) {
+    identical(story.character.sheet.scores, scores)
+  }
+
+  level = levels.last() else return
+  scores_stand(rules, scores, levels[..levels.size - 1])
+  before = history_story(rules, scores, levels[..levels.size - 1]) else return
+  level_keeps_scores(rules, before.character, level.line, level.class, level.choices)
+}
+
+proof fn level_keeps_scores(
+  rules: Ruleset,
+  start: Character,
+  line: Int,
+  class: Str,
+  choices: [Choice],
+) {
+  claim if level_story(rules, start, line, class, choices) is some(story) {
+    identical(story.character.sheet.scores, start.sheet.scores)
+  }
+
+  if choices.size > 0 {
+    level_keeps_scores(rules, start, line, class, choices[..choices.size - 1])
+  }
+}
+
 // Adding to a history, whether choices to its last level or more levels, leaves every event of its
 // earlier lines as it was. So nothing later excuses a violation.
 pub proof fn earlier_lines_stand(
   rules: Ruleset,
+  scores: Scores,
   levels: [Level],
   last: Level,
   extended: Level,
@@ -100,14 +134,14 @@ pub proof fn earlier_lines_stand(
 ) {
   require extended.line == last.line, extended.class == last.class
   require last.choices.is_prefix_of(extended.choices)
-  claim if history_story(rules, levels + [extended] + more_levels) is some(longer) {
-    history_story(rules, levels + [last]) is some(shorter)
+  claim if history_story(rules, scores, levels + [extended] + more_levels) is some(longer) {
+    history_story(rules, scores, levels + [last]) is some(shorter)
       and shorter.log.is_prefix_of(longer.log)
       and (shorter.is_legal or not longer.is_legal)
   }
 
-  earlier_levels_stand(rules, levels + [extended], more_levels)
-  before = history_story(rules, levels) else return
+  earlier_levels_stand(rules, scores, levels + [extended], more_levels)
+  before = history_story(rules, scores, levels) else return
   more_choices = extended.choices[last.choices.size..]
   prove extended.choices == last.choices + more_choices
   earlier_choices_stand(rules, before.character, last.line, last.class, last.choices, more_choices)
@@ -120,10 +154,15 @@ spec fn goes_on_from(longer: Story?, shorter: Story?) -> Bool {
     and (start.is_legal or not whole.is_legal)
 }
 
-proof fn earlier_levels_stand(rules: Ruleset, levels: [Level], more: [Level]) {
-  claim goes_on_from(history_story(rules, levels + more), history_story(rules, levels))
+proof fn earlier_levels_stand(rules: Ruleset, scores: Scores, levels: [Level], more: [Level]) {
+  claim goes_on_from(
+    history_story(rules, scores, levels + more),
+    history_story(rules, scores, levels),
+  )
 
-  if more.size > 0 { earlier_levels_stand(rules, levels, more[..more.size - 1]) }
+  if more.size > 0 {
+    earlier_levels_stand(rules, scores, levels, more[..more.size - 1])
+  }
 }
 
 proof fn earlier_choices_stand(
@@ -146,18 +185,19 @@ proof fn earlier_choices_stand(
 
 // An organizer is never told that a character is legal while it holds something that it shouldn't:
 // a suspended rank, one without its prerequisites, one above a maximum, or two that clash.
-pub proof fn legal_characters_are_whole(rules: Ruleset, levels: [Level]) {
-  claim if history_story(rules, levels) is some(story) and story.is_legal {
+pub proof fn legal_characters_are_whole(rules: Ruleset, scores: Scores, levels: [Level]) {
+  claim if history_story(rules, scores, levels) is some(story) and story.is_legal {
     story.character.sheet.is_all_active()
       and legality.is_within_limits(rules, story.character.sheet.held)
       and every holding in story.character.sheet.held {
-        prerequisites.has_prerequisites(rules, story.character.sheet.active, holding)
+        prerequisites.has_prerequisites(rules, scores, story.character.sheet.active, holding)
       }
   }
 
+  scores_stand(rules, scores, levels)
   level = levels.last() else return
-  legal_characters_are_whole(rules, levels[..levels.size - 1])
-  before = history_story(rules, levels[..levels.size - 1]) else return
+  legal_characters_are_whole(rules, scores, levels[..levels.size - 1])
+  before = history_story(rules, scores, levels[..levels.size - 1]) else return
   legal_levels_suspend_nothing(rules, before.character, level.line, level.class, level.choices)
 }
 
