@@ -5,6 +5,7 @@ import ./ruleset {
 }
 import ./schedule { Schedule }
 import ./source { Amount, Line, SyntaxError }
+import ./validation { Mentions }
 
 // What the indented lines under a heading apply to. A group is spelled as that heading has it.
 type Subject = nothing | stat(NumberId) | ability(AbilityId) | group(Text)
@@ -16,13 +17,9 @@ const declared_kinds: List<Kind> = [:class, :skill, :talent]
 type Builder {
   rules: Ruleset,
   members: Map<Text, List<AbilityId>> = Map(),
-  group_lines: Map<Text, Int> = Map(),   // where each is first listed, unless it's built in
-  named_groups: Set<Text> = Set(),       // by an `allows` or an `all`
   bonus_types: Map<Text, Pool> = Map(),  // an empty pool of each
   added_stats: Set<NumberId> = Set(),
-  points_line: Int? = none,
-  cost_lines: List<(NumberId, Int)> = [],
-  cap_lines: Map<NumberId, Int> = Map(),
+  mentions: Mentions = Mentions {},
 }
 
 // All the headings are read first, so a rule can name something that's declared further down.
@@ -51,8 +48,8 @@ pub fn parse(text: Str) -> Ruleset {
   for index, line in lines { builder.read_for(subjects[index], line) }
 
   // These have to wait until every `starts`, `allows` and `max` has been read.
-  builder.check_costs()
-  builder.check_groups_are_named()
+  validation.check_costs(builder.rules, builder.mentions)
+  validation.check_groups_are_named(builder.rules, builder.mentions)
   for index, line in lines { builder.check_can_apply(subjects[index], line) }
   builder.rules
 }
@@ -77,9 +74,9 @@ fn Builder.read_heading(edit self, edit line: Line) -> Subject {
 }
 
 fn Builder.declare_points(edit self, edit line: Line) {
-  if @points_line is not none { fail line.error("the game already has `points`") }
+  if @mentions.points_line is not none { fail line.error("the game already has `points`") }
   @rules.points = line.amount()
-  @points_line = line.number
+  @mentions.points_line = line.number
 }
 
 fn Builder.declare_stat(edit self, edit line: Line) -> NumberId {
@@ -108,8 +105,8 @@ fn Builder.declare(edit self, edit line: Line, kind: Kind) -> AbilityId {
       }
 
       groups.push_unique(key)
-      if not @group_lines.has(key) {
-        @group_lines[key] = line.number
+      if not @mentions.group_lines.has(key) {
+        @mentions.group_lines[key] = line.number
         @rules.group_names[key] = group
       }
     }
@@ -180,7 +177,7 @@ fn Builder.read_for(edit self, subject: Subject, line: Line) {
     var rule = copy line
     @read_stat_rule(id, edit rule)
     rule.end()
-    @check_cap(id)
+    validation.check_cap(@rules, @mentions, id)
   }
 
   for owner in owners {
@@ -218,7 +215,7 @@ fn Builder.read_costs(edit self, id: NumberId, edit line: Line) {
   var costs: List<Amount> = [line.amount()]
   while line.eat_symbol(",") { costs.push(line.amount()) }
   stat.costs = costs
-  @cost_lines.push((id, line.number))
+  @mentions.cost_lines[id] = line.number
 }
 
 fn read_modifier(edit stat: Number, edit line: Line) {
@@ -233,21 +230,7 @@ fn Builder.read_cap(edit self, id: NumberId, edit line: Line) {
   edit stat = @rules.numbers[id]
   if stat.cap is not none { fail line.error("{stat.name} already has a `cap`") }
   stat.cap = line.amount()
-  @cap_lines[id] = line.number
-}
-
-// The `cap` line is the one at fault, even if the `starts` comes after it.
-fn Builder.check_cap(self, id: NumberId) {
-  stat = @rules.numbers[id]
-  cap = stat.cap else return
-  line = @cap_lines.get(id) else panic("a cap that was read has a line")
-  if cap < stat.base {
-    fail SyntaxError { line, message: "`cap` can't be below the base of {stat.base}" }
-  }
-
-  if stat.highest_start is some(highest) and cap < highest {
-    fail SyntaxError { line, message: "`cap` can't be below the highest start of {highest}" }
-  }
+  @mentions.cap_lines[id] = line.number
 }
 
 fn Builder.read_rule(edit self, owner: AbilityId, edit line: Line) {
@@ -388,41 +371,8 @@ fn Builder.read_slot(edit self, edit line: Line) -> Slot {
 // Reads the group of an `allows` or an `all`.
 fn Builder.read_group(edit self, edit line: Line, what: Str) -> Text {
   group = line.name(what)
-  @named_groups.add(source.key(group))
+  @mentions.named_groups.add(source.key(group))
   group
-}
-
-// Every score that can be bought has a price, and there are points just if something has one.
-fn Builder.check_costs(self) {
-  if @points_line is some(line) and @cost_lines.is_empty() {
-    fail SyntaxError { line, message: "no stat has `costs` to spend these points on" }
-  }
-
-  for (id, line) in @cost_lines {
-    if @fault_in_costs(@rules.numbers[id]) is some(message) { fail SyntaxError { line, message } }
-  }
-}
-
-fn Builder.fault_in_costs(self, stat: Number) -> Text? {
-  costs = try stat.costs
-  highest = stat.highest_start else return "{stat.name} has `costs`, but no `starts`"
-  if @rules.points is none {
-    return "{stat.name} has `costs`, but the game has no `points`"
-  }
-
-  due = highest - stat.base
-  if costs.size == due { return none }
-  "expected {due.with_noun("cost")}, one for each score above the base, but found {costs.size}"
-}
-
-// A group that no rule names is probably misspelled, and its members would miss the real one's
-// rules.
-fn Builder.check_groups_are_named(self) {
-  for group, line in @group_lines {
-    if @named_groups.has(group) { continue }
-    name = @rules.group_names.get(group) else panic("a listed group has a spelling")
-    fail SyntaxError { line, message: "no `allows` line or `all` heading names the group {name}" }
-  }
 }
 
 // `levels` is exempt, so that its `max` can be lowered to cap a campaign. A line with no schedule
