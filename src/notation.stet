@@ -1,14 +1,18 @@
-// Reads a ruleset. README.md describes the notation.
+// Reads a ruleset. README.md describes the notation, and src/validation.stet has the checks that
+// span several lines.
 import ./ruleset {
   Ability, AbilityId, Bonus, Gain, Kind, Modifier, Need, Number, NumberId, Offer, Pool, Ruleset,
   Slot, Test,
 }
 import ./schedule { Schedule }
 import ./source { Amount, Line, SyntaxError }
-import ./validation { Mentions }
+import ./validation { Mentions, ScheduledRule }
 
 // What the indented lines under a heading apply to. A group is spelled as that heading has it.
 type Subject = nothing | stat(NumberId) | ability(AbilityId) | group(Text)
+
+// `rules` has the indented lines under `heading`.
+data Section { heading: Line, subject: Subject, rules: [Line] }
 
 // Each has a heading, and a built-in group of the same name.
 const declared_kinds: List<Kind> = [:class, :skill, :talent]
@@ -22,36 +26,54 @@ type Builder {
   mentions: Mentions = Mentions {},
 }
 
-// All the headings are read first, so a rule can name something that's declared further down.
+// The first error wins. The steps below look for errors in turn, each from the top of the file.
 pub fn parse(text: Str) -> Ruleset {
-  var lines = source.lines(text)
-  if lines.is_empty() { fail SyntaxError { line: 1, message: "expected `game`" } }
-  var title = lines.remove(0)
-  title.keyword("game")
-  game = title.rest()
-  if game.is_empty() { fail title.expected("the game's name") }
-
-  var builder = Builder { rules: Ruleset { game } }
+  lines = source.lines(text)
+  title = lines.first() else fail SyntaxError { line: 1, message: "expected `game`" }
+  var builder = Builder { rules: Ruleset { game: read_title(title) } }
   _ = builder.add_ability(title, Ability { name: "level", kind: :level })
   for kind in declared_kinds { builder.rules.group_names[kind.name] = kind.name }
 
-  var subjects = List<Subject>(), current = Subject.nothing
-  for edit line in lines {
-    if not line.is_indented {
-      current = builder.read_heading(edit line)
-      line.end()
-    }
+  // All the headings are read first, so a rule can name something that's declared further down.
+  sections = builder.read_headings(lines)
+  for section in sections { builder.read_section(section) }
 
-    subjects.push(current)
-  }
-
-  for index, line in lines { builder.read_for(subjects[index], line) }
-
-  // These have to wait until every `starts`, `allows` and `max` has been read.
   validation.check_costs(builder.rules, builder.mentions)
   validation.check_groups_are_named(builder.rules, builder.mentions)
-  for index, line in lines { builder.check_can_apply(subjects[index], line) }
+  validation.check_rules_can_apply(builder.rules, builder.mentions)
   builder.rules
+}
+
+fn read_title(title: Line) -> Text {
+  var line = copy title
+  line.keyword("game")
+  game = line.rest()
+  if game.is_empty() { fail line.expected("the game's name") }
+  game
+}
+
+// The first section is the title's.
+fn Builder.read_headings(edit self, lines: [Line]) -> List<Section> {
+  from lines
+
+  var sections = List<Section>(), rest = lines
+  while rest is [heading, ..] {
+    subject = if sections.is_empty() {
+      Subject.nothing
+    } else {
+      var line = copy heading
+      declared = @read_heading(edit line)
+      line.end()
+      declared
+    }
+
+    below = rest[1..]
+    count = below.find_where(line => not line.is_indented) else below.size
+    sections.push(Section { heading, subject, rules: below[..count] })
+    rest = below[count..]
+  }
+
+  sections
 }
 
 fn Builder.read_heading(edit self, edit line: Line) -> Subject {
@@ -156,34 +178,25 @@ fn Builder.spelling(self, group: Str) -> Text {
   @rules.group_names.get(source.key(group)) else group
 }
 
-fn Builder.owners(self, subject: Subject, line: Line) -> List<AbilityId> {
-  match subject {
-    :nothing | :stat(_) => []
-    :ability(id) => [id]
-    :group(group) => @members_of(line, group)
+fn Builder.read_section(edit self, section: Section) {
+  match section.subject {
+    :nothing => if section.rules.first() is some(line) {
+      fail line.error("this line is indented, but isn't under anything that has rules")
+    }
+    :stat(id) => @read_stat_rules(id, section.rules)
+    :ability(id) => @read_rules([id], section.rules)
+    :group(group) =>
+      @read_rules(@members_of(section.heading, group), section.rules, @spelling(group))
   }
 }
 
-// Applies an indented line to everything that its heading names. A heading is already at its end,
-// and comes here so that a misspelled group is refused even if no lines follow it.
-fn Builder.read_for(edit self, subject: Subject, line: Line) {
-  owners = @owners(subject, line)
-  if not line.is_indented { return }
-  if subject is :nothing {
-    fail line.error("this line is indented, but isn't under anything that has rules")
-  }
-
-  if subject is :stat(id) {
+// A cap that's too low is found as soon as it can be, ahead of any error in a later line.
+fn Builder.read_stat_rules(edit self, id: NumberId, lines: [Line]) {
+  for line in lines {
     var rule = copy line
     @read_stat_rule(id, edit rule)
     rule.end()
     validation.check_cap(@rules, @mentions, id)
-  }
-
-  for owner in owners {
-    var rule = copy line
-    @read_rule(owner, edit rule)
-    rule.end()
   }
 }
 
@@ -233,6 +246,29 @@ fn Builder.read_cap(edit self, id: NumberId, edit line: Line) {
   @mentions.cap_lines[id] = line.number
 }
 
+// Gives each rule to each owner. `group` is that of an `all` heading.
+fn Builder.read_rules(edit self, owners: [AbilityId], lines: [Line], group: Text? = none) {
+  for line in lines {
+    var rest = copy line
+    written = schedule.parse(edit rest)
+    for owner in owners {
+      var rule = copy rest
+      if written is some(when) {
+        @read_ranked_rule(owner, when, edit rule)
+      } else {
+        @read_rule(owner, edit rule)
+      }
+
+      rule.end()
+    }
+
+    if written is some(when) {
+      @mentions.scheduled_rules.push(ScheduledRule { line: line.number, when, owners, group })
+    }
+  }
+}
+
+// Reads a rule that has no schedule in front of it.
 fn Builder.read_rule(edit self, owner: AbilityId, edit line: Line) {
   if line.eat("max") {
     edit ability = @rules.abilities[owner]
@@ -253,8 +289,11 @@ fn Builder.read_rule(edit self, owner: AbilityId, edit line: Line) {
   }
 
   if line.eat("excludes") { return @read_exclusions(owner, edit line) }
+  @read_ranked_rule(owner, schedule.every_rank, edit line)
+}
 
-  when = schedule.parse(edit line)
+// Reads a rule that applies rank by rank.
+fn Builder.read_ranked_rule(edit self, owner: AbilityId, when: Schedule, edit line: Line) {
   if line.eat("allows") {
     @read_offer(owner, when, edit line)
   } else if line.eat("gives") {
@@ -373,25 +412,4 @@ fn Builder.read_group(edit self, edit line: Line, what: Str) -> Text {
   group = line.name(what)
   @mentions.named_groups.add(source.key(group))
   group
-}
-
-// `levels` is exempt, so that its `max` can be lowered to cap a campaign. A line with no schedule
-// begins at rank 1, which every ability has.
-fn Builder.check_can_apply(self, subject: Subject, line: Line) {
-  if not line.is_indented or subject is :stat(_) or subject == :ability(@rules.level()) { return }
-  var rule = copy line
-  when = schedule.parse(edit rule)
-  owners = @owners(subject, line)
-  if owners.any(owner => @rules.abilities[owner].can_reach(when)) { return }
-
-  rank = when.first_rank() else panic("a schedule that was read has a rank")
-  lack = if subject is :group(group) {
-    "nothing in the group {@spelling(group)} has a rank {rank}"
-  } else {
-    "{@rules.abilities[owners[0]].name} has no rank {rank}"
-  }
-
-  fail line.error(
-    "this rule can never apply: its numbers count the ability's own ranks, and {lack}"
-  )
 }

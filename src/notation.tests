@@ -124,6 +124,20 @@ test "a mistake in `points` or `costs` is refused" {
     == "5: expected 2 costs, one for each score above the base, but found {count}"
 }
 
+test "a heading's error comes before a rule's, but an empty group waits its turn" {
+  bad_rule = "talent T\n  needs B\n"
+  expect error_in(bad_rule + "talent t") == "4: the name t is already taken"
+  expect error_in(bad_rule + "all stray") == "3: no class, skill or talent is named B"
+  expect error_in("all stray\n" + bad_rule) == "2: nothing is in the group stray"
+  expect error_in("stat A base 1\n  cap 0\n  adds B") == "3: `cap` can't be below the base of 1"
+}
+
+test "only `needs`, `gives` and `allows` take a schedule" {
+  rule = each("max 3", "permanent", "excludes S", "adds A")
+  expect error_in("stat A\nskill S\n  at 1: {rule}")
+    == "4: expected a rule, such as `needs`, `gives` or `allows`, but found `{rule}`"
+}
+
 test "points that don't fit come before a group that nothing names" {
   expect error_in("talent T: stray\npoints 1").starts_with("3: no stat has `costs`")
 }

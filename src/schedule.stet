@@ -8,6 +8,9 @@ pub type RankList = List<Positive> where every at, rank in it { not it[..at].has
 
 pub data Repeat { first: Positive, step: Positive }
 
+// The schedule of a line that has none written.
+pub const every_rank: Schedule = :repeating(Repeat { first: 1, step: 1 })
+
 spec fn Repeat.lands_on(self, rank: Int, steps: Int) -> Bool {
   steps >= 0 and rank == @first + steps * @step
 }
@@ -65,8 +68,8 @@ pub proof fn counts_what_it_includes(schedule: Schedule, rank: Size) {
   }
 }
 
-// Reads `at 1, 4:`, `every 3:`, `every 3 from 1:` or `from 2:`. With none, it's every rank.
-pub fn parse(edit line: Line) -> Schedule {
+// Reads `at 1, 4:`, `every 3:`, `every 3 from 1:` or `from 2:`. None if the line has none of them.
+pub fn parse(edit line: Line) -> Schedule? {
   schedule: Schedule = if line.eat("at") {
     :listed(parse_ranks(edit line))
   } else if line.eat("every") {
@@ -75,7 +78,7 @@ pub fn parse(edit line: Line) -> Schedule {
   } else if line.eat("from") {
     :repeating(Repeat { first: line.positive(), step: 1 })
   } else {
-    return :repeating(Repeat { first: 1, step: 1 })
+    return none
   }
 
   line.symbol(":")

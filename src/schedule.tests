@@ -1,6 +1,6 @@
 fn ranks_to_nine(text: Str) -> List<Int> {
   var line = source.lines(text)[0]
-  schedule = parse(edit line)
+  schedule = parse(edit line) else every_rank
   var ranks = List<Int>()
   for rank in 0..=9 {
     if schedule.includes(rank) { ranks.push(rank) }

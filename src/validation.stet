@@ -1,5 +1,6 @@
 // The checks on a ruleset that weigh one of its lines against others, which may come later.
-import ./ruleset { Number, NumberId, Ruleset }
+import ./ruleset { AbilityId, Number, NumberId, Ruleset }
+import ./schedule { Schedule }
 import ./source { SyntaxError }
 
 // What these checks need to know of the text, which a Ruleset doesn't keep. Groups are kept by
@@ -10,7 +11,11 @@ pub data Mentions {
   cap_lines: Map<NumberId, Int> = Map(),
   group_lines: Map<Text, Int> = Map(),  // where each is first listed, unless it's built in
   named_groups: Set<Text> = Set(),      // by an `allows` or an `all`
+  scheduled_rules: List<ScheduledRule> = [],
 }
+
+// A line that begins with a schedule. Under `all`, its owners are the members of `group`.
+pub data ScheduledRule { line: Int, when: Schedule, owners: List<AbilityId>, group: Text? }
 
 // The `cap` line is the one at fault, even if the `starts` comes after it.
 pub fn check_cap(rules: Ruleset, mentions: Mentions, id: NumberId) {
@@ -58,5 +63,26 @@ pub fn check_groups_are_named(rules: Ruleset, mentions: Mentions) {
     if mentions.named_groups.has(group) { continue }
     name = rules.group_names.get(group) else panic("a listed group has a spelling")
     fail SyntaxError { line, message: "no `allows` line or `all` heading names the group {name}" }
+  }
+}
+
+// `levels` is exempt, so that its `max` can be lowered to cap a campaign. A line with no schedule
+// begins at rank 1, which every ability has.
+pub fn check_rules_can_apply(rules: Ruleset, mentions: Mentions) {
+  for rule in mentions.scheduled_rules {
+    if rule.owners.has(rules.level()) { continue }
+    if rule.owners.any(owner => rules.abilities[owner].can_reach(rule.when)) { continue }
+
+    rank = rule.when.first_rank() else panic("a schedule that was read has a rank")
+    lack = if rule.group is some(group) {
+      "nothing in the group {group} has a rank {rank}"
+    } else {
+      "{rules.abilities[rule.owners[0]].name} has no rank {rank}"
+    }
+
+    fail SyntaxError {
+      line: rule.line,
+      message: "this rule can never apply: its numbers count the ability's own ranks, and {lack}",
+    }
   }
 }
