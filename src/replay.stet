@@ -2,7 +2,8 @@
 // replay goes on from what the character legally has.
 part story
 
-import ./events { Attempt, Event, Outcome, Reason, Shortage }
+import ./budget { Budget }
+import ./events { Attempt, Event, Outcome, Reason }
 import ./history { Choice, Level, Pick, Trade }
 import ./holding { Holding, Payment }
 import ./legality
@@ -14,75 +15,8 @@ import ./source
 
 pub type Character { pub readonly sheet: Sheet, pub readonly level_count: Int = 0 }
 
-// The picks and retrainings of one level. They don't carry over.
-type Budget {
-  allowed: Map<Slot, Int> = Map(),
-  spent: Map<Slot, Int> = Map(),
-  class: Gain? = none,  // the rank that this level gained, unless it was refused
-}
-
-spec fn Budget.left(self, slot: Slot) -> Int {
-  (@allowed.get(slot) else 0) - (@spent.get(slot) else 0)
-}
-
-// The same as `earlier`, but for one less of `slot` if there was one.
-spec fn Budget.has_spent(self, earlier: Budget, slot: Slot) -> Bool {
-  @class == earlier.class and every other: Slot {
-    @left(other) == earlier.left(other) - Int(other == slot and earlier.left(slot) > 0)
-  }
-}
-
-spec fn Budget.due_sponsor(self, rules: Ruleset, slot: Slot) -> Gain? {
-  legality.sponsor_for(rules, @class, slot, @left(slot))
-}
-
-fn Budget.add_offers(edit self, rules: Ruleset, gain: Gain) {
-  claim every slot: Slot {
-    @left(slot) == (old self).left(slot) + legality.offered(rules, gain, slot)
-  }
-
-  offers = rules.abilities[gain.ability].offers
-  for at, offer in offers {
-    invariant every slot: Slot {
-      @left(slot)
-        == (old self).left(slot)
-          + offers[..at].sum(each => if each.slot == slot and each.when.includes(gain.rank) {
-            each.count
-          } else {
-            0
-          })
-    }
-
-    if offer.when.includes(gain.rank) { @allowed.get_or_insert(offer.slot, 0) += offer.count }
-  }
-}
-
-// The picks from `levels` are spent first, so the class pays once only its own are left.
-fn Budget.next_sponsor(self, rules: Ruleset, slot: Slot) -> Gain? {
-  claim result == @due_sponsor(rules, slot)
-
-  payer = try @class
-  own = rules.abilities[payer.ability].offers.sum(
-    offer => if offer.slot == slot and offer.when.includes(payer.rank) { offer.count } else { 0 }
-  )
-  left = (@allowed.get(slot) else 0) - (@spent.get(slot) else 0)
-  if 0 < left <= own { payer } else { none }
-}
-
-// Returns no reasons if there was one left to spend.
-fn Budget.spend(edit self, slot: Slot) -> List<Reason> {
-  claim result.is_empty() == ((old self).left(slot) > 0)
-  claim @has_spent(old self, slot)
-
-  allowed = @allowed.get(slot) else 0
-  edit spent = @spent.get_or_insert(slot, 0)
-  if spent >= allowed {
-    return [:no_slot(Shortage { slot, allowed, was_class_refused: @class is none })]
-  }
-
-  spent += 1
-  []
-}
+// What a `level` line of the history allows, and what was said of it.
+data BegunLevel { budget: Budget, log: List<Event> }
 
 // The sheet is settled and within the game's limits, and no skill or talent lacks the payment that
 // it needs to be retrained. Ability 0 is the level.
@@ -153,9 +87,10 @@ pub fn Character.advance(edit self, rules: Ruleset, level: Level) -> List<Event>
     and story.log.is_prefix_of(result)
     and every event in result[story.log.size..] { event.outcome is :unspent(_, _) }
 
-  var budget = Budget {}
-  var log = @begin_level(rules, level.line, level.class, edit budget)
+  begun = @begin_level(rules, level.line, level.class)
+  var budget = begun.budget, log = begun.log
   for at, choice in level.choices {
+    invariant budget.is_sound(rules)
     invariant level_story(rules, old self, level.line, level.class, level.choices[..at])
         is some(story)
       and identical(self, story.character)
@@ -168,45 +103,27 @@ pub fn Character.advance(edit self, rules: Ruleset, level: Level) -> List<Event>
   log + on_line(level.line, budget.unspent())
 }
 
-fn Budget.unspent(self) -> List<Outcome> {
-  claim every outcome in result { outcome is :unspent(_, _) }
-
-  var notes = List<Outcome>()
-  for slot, allowed in @allowed {
-    left = allowed - (@spent.get(slot) else 0)
-    if left > 0 and slot is :pick(_) { notes.push(:unspent(slot, left)) }
-  }
-
-  notes
-}
-
 fn on_line(line: Int, outcomes: [Outcome]) -> List<Event> {
   outcomes.map(outcome => Event { line, outcome })
 }
 
-// Gains the level and then its class, and adds what they allow to the budget.
-fn Character.begin_level(
-  edit self,
-  rules: Ruleset,
-  line: Int,
-  class: Str,
-  edit budget: Budget,
-) -> List<Event> {
+// Gains the level and then its class.
+fn Character.begin_level(edit self, rules: Ruleset, line: Int, class: Str) -> BegunLevel {
   proved require @is_sound(rules)
   claim @is_sound(rules) and @level_count == old @level_count + 1
   claim identical(@sheet.scores, old @sheet.scores)
-  claim every event in result { event.line == line }
+  claim every event in result.log { event.line == line }
 
   // A refused level takes its class with it, and a refused class leaves the level.
   spec is_allowed = legality.may_begin_level(rules, old @sheet, class)
   spec leveled = old @sheet.held + [(old @sheet).next_rank(rules.level())]
-  claim result.any(event => event.is_violation()) == not is_allowed
+  claim result.log.any(event => event.is_violation()) == not is_allowed
   claim if is_allowed {
-    budget.class is some(gain)
+    result.budget.class is some(gain)
       and rules.find(class) == gain.ability
       and @sheet.held == leveled + [Holding { gain, payment: none }]
   } else {
-    budget.class == old budget.class
+    result.budget.class is none
       and @sheet.held
         == if can_gain(rules, old @sheet.scores, old @sheet.held, rules.level(), none) {
           leveled
@@ -216,30 +133,30 @@ fn Character.begin_level(
   }
 
   // Only what was gained allows picks.
+  claim result.budget.is_sound(rules)
   claim every slot: Slot {
-    budget.left(slot)
-      == (old budget).left(slot)
-        + @sheet.held[(old @sheet.held).size..].sum(new => legality.offered(rules, new.gain, slot))
+    result.budget.left(slot)
+      == @sheet.held[(old @sheet.held).size..].sum(new => legality.offered(rules, new.gain, slot))
   }
 
   claim (old @sheet.active).is_within(@sheet.active)
   claim if (old @sheet).is_all_active() { @sheet.is_all_active() }
-  claim lists_restored(result, old @sheet, @sheet)
+  claim lists_restored(result.log, old @sheet, @sheet)
 
   @level_count += 1
   suspended = @sheet.suspended()
-  var outcomes: List<Outcome> = [@advance_in(rules, rules.level(), :level(@level_count))]
-  if outcomes[0] is :gained(level, _) {
-    budget.add_offers(rules, level)
-    outcomes.push(@take_class(rules, class))
+  level_outcome = @advance_in(rules, rules.level(), :level(@level_count))
+  :gained(level, _) = level_outcome else return BegunLevel {
+    budget: Budget.empty(),
+    log: @events_for(line, [level_outcome], suspended),
   }
 
-  if outcomes.get(1) is some(:gained(gain, _)) {
-    budget.add_offers(rules, gain)
-    budget.class = gain
+  class_outcome = @take_class(rules, class)
+  class_rank: Gain? = if class_outcome is :gained(gain, _) { gain } else { none }
+  BegunLevel {
+    budget: Budget(rules, level, class_rank),
+    log: @events_for(line, [level_outcome, class_outcome], suspended),
   }
-
-  @events_for(line, outcomes, suspended)
 }
 
 spec fn Character.allows(self, rules: Ruleset, budget: Budget, choice: Choice) -> Bool {
@@ -278,7 +195,7 @@ spec fn lists_restored(log: [Event], earlier: Sheet, later: Sheet) -> Bool {
 }
 
 fn Character.choose(edit self, rules: Ruleset, choice: Choice, edit budget: Budget) -> List<Event> {
-  proved require @is_sound(rules)
+  proved require @is_sound(rules), budget.is_sound(rules)
   claim @is_sound(rules) and @level_count == old @level_count
   claim identical(@sheet.scores, old @sheet.scores)
   claim budget.has_spent(old budget, legality.slot_for(choice))
@@ -413,7 +330,7 @@ fn Character.advance_in(
 }
 
 fn Character.pick(edit self, rules: Ruleset, pick: Pick, edit budget: Budget) -> Outcome {
-  proved require @is_sound(rules)
+  proved require @is_sound(rules), budget.is_sound(rules)
   claim @is_sound(rules)
   spec slot = Slot.pick(source.key(pick.group))
   spec due = (old budget).due_sponsor(rules, slot)
@@ -431,7 +348,7 @@ fn Character.pick(edit self, rules: Ruleset, pick: Pick, edit budget: Budget) ->
   }
 
   group = source.key(pick.group)
-  payment = Payment { group, sponsor: budget.next_sponsor(rules, :pick(group)) }
+  payment = Payment { group, sponsor: budget.next_sponsor(:pick(group)) }
   var reasons = budget.spend(:pick(group))
   ability =
     rules.find(pick.ability) else return :refused(:pick(pick), reasons + [:unknown(pick.ability)])

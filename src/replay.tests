@@ -65,7 +65,7 @@ test "a refused class allows no picks, but the level's own still count" {
     and found.active("level") == 1
     and found.active("Strong") == 1
   expect found.reasons_on(3)
-    == [:no_slot(Shortage { slot: :pick("skill"), allowed: 0, was_class_refused: true })]
+    == [:no_slot(events.Shortage { slot: :pick("skill"), allowed: 0, was_class_refused: true })]
 }
 
 test "a refused pick is spent, and an unspent one lapses" {

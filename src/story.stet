@@ -8,18 +8,18 @@ pub spec data Story { character: Character, budget: Budget, log: List<Event>, is
 data Step { character: Character, budget: Budget, log: List<Event> }
 
 // A spec function can't call code that has a `proved require`, so this type carries the condition.
-type Sound { rules: Ruleset, character: Character }
-  claim @character.is_sound(@rules)
+type Sound { rules: Ruleset, character: Character, budget: Budget }
+  claim @character.is_sound(@rules) and @budget.is_sound(@rules)
 
 // A claim can't make a call that edits its argument, so these two make theirs on a copy.
 fn Sound.level_step(self, line: Int, class: Str) -> Step? {
-  var character = copy @character, budget = Budget {}
-  log = character.begin_level(@rules, line, class, edit budget)
-  Step { character, budget, log }
+  var character = copy @character
+  begun = character.begin_level(@rules, line, class)
+  Step { character, budget: begun.budget, log: begun.log }
 }
 
-fn Sound.choice_step(self, left: Budget, choice: Choice) -> Step? {
-  var character = copy @character, budget = copy left
+fn Sound.choice_step(self, choice: Choice) -> Step? {
+  var character = copy @character, budget = copy @budget
   log = character.choose(@rules, choice, edit budget)
   Step { character, budget, log }
 }
@@ -34,14 +34,14 @@ pub spec fn level_story(
 ) -> Story? {
   if not start.is_sound(rules) { return none }
   choice = choices.last() else {
-    first = try Sound { rules, character: start }.level_step(line, class)
+    first = try Sound { rules, character: start, budget: Budget.empty() }.level_step(line, class)
     is_legal = legality.may_begin_level(rules, start.sheet, class)
     return Story { character: first.character, budget: first.budget, log: first.log, is_legal }
   }
 
   before = try level_story(rules, start, line, class, choices[..choices.size - 1])
-  if not before.character.is_sound(rules) { return none }
-  step = try Sound { rules, character: before.character }.choice_step(before.budget, choice)
+  if not (before.character.is_sound(rules) and before.budget.is_sound(rules)) { return none }
+  step = try Sound { rules, character: before.character, budget: before.budget }.choice_step(choice)
   Story {
     character: step.character,
     budget: step.budget,
@@ -55,7 +55,7 @@ pub spec fn level_story(
 pub spec fn history_story(rules: Ruleset, scores: Scores, levels: [Level]) -> Story? {
   level = levels.last() else return Story {
     character: Character.new(scores),
-    budget: Budget {},
+    budget: Budget.empty(),
     log: [],
     is_legal: true,
   }
