@@ -56,7 +56,9 @@ pub spec fn Outcome.is_true_loss(self, rules: Ruleset, before: Sheet, after: She
     :stranded(lost) => after.has_lost(before, lost.lowest) and not lost.unmet.is_empty()
     :weakened(weak) => any holding in after.held {
       holding.gain == weak.gain
-        and prerequisites.loses_one(rules, after.scores, before.active, after.active, holding)
+        and prerequisites.loses_prerequisite(
+          rules, after.scores, before.active, after.active, holding,
+        )
     }
     else => false
   }
@@ -106,17 +108,27 @@ pub fn Event.is_violation(self) -> Bool {
 // Whether it's listed under the verdict.
 pub fn Event.is_finding(self) -> Bool { @is_violation() or @outcome is :weakened(_) }
 
-// Why a character with this sheet can't have this rank.
+// Every reason why a character with this sheet can't have this rank, and not just the first.
 pub fn reasons_against(rules: Ruleset, current: Sheet, wanted: Holding) -> List<Reason> {
   claim result.is_empty() == current.may_gain(rules, wanted)
 
   gain = wanted.gain
-  current.obstacles(rules, wanted).map(obstacle => match obstacle {
-    :at_max(highest) => Reason.at_max(gain.ability, highest)
-    :suspended => Reason.suspended(gain.ability)
-    :conflict(other) => Reason.conflict(gain.ability, other)
-    :unmet(options) => Reason.unmet(explain_unmet(rules, current, current, gain, options))
-  })
+  ability = rules.abilities[gain.ability]
+  var reasons = List<Reason>()
+  if ability.highest_rank() is some(highest) and gain.rank > highest {
+    reasons.push(:at_max(gain.ability, highest))
+  }
+
+  if current.active.of(gain.ability) + 1 < gain.rank { reasons.push(:suspended(gain.ability)) }
+  for other in ability.excludes {
+    if current.taken(other) > 0 { reasons.push(:conflict(gain.ability, other)) }
+  }
+
+  for options in prerequisites.unmet(rules, current.scores, current.active, wanted) {
+    reasons.push(:unmet(explain_unmet(rules, current, current, gain, options)))
+  }
+
+  reasons
 }
 
 // All that a trade took away from the abilities that the character still holds.
@@ -127,7 +139,7 @@ pub fn losses(rules: Ruleset, before: Sheet, after: Sheet, given_up: Gain) -> Li
   }
 
   claim every holding in after.held {
-    if prerequisites.loses_one(rules, after.scores, before.active, after.active, holding) {
+    if prerequisites.loses_prerequisite(rules, after.scores, before.active, after.active, holding) {
       result.any(outcome => outcome.exposes(holding.gain.ability))
     }
   }
@@ -137,13 +149,13 @@ pub fn losses(rules: Ruleset, before: Sheet, after: Sheet, given_up: Gain) -> Li
   strandings = stranded(rules, before, after, given_up).map(each => Outcome.stranded(each))
   weakenings = weakened(rules, before, after, given_up).map(each => Outcome.weakened(each))
   prove every holding in after.held {
-    if prerequisites.loses_own(
+    if prerequisites.is_lowest_to_lose(
       rules, after.scores, after.held, before.active, after.active, holding,
     ) {
       (strandings + weakenings).any(outcome => outcome.exposes(holding.gain.ability))
     }
   } by {
-    if prerequisites.loses_own(
+    if prerequisites.is_lowest_to_lose(
       rules, after.scores, after.held, before.active, after.active, holding,
     ) {
       prove not prerequisites.has_prerequisites(rules, after.scores, after.active, holding)
@@ -155,11 +167,11 @@ pub fn losses(rules: Ruleset, before: Sheet, after: Sheet, given_up: Gain) -> Li
   }
 
   prove every holding in after.held {
-    if prerequisites.loses_one(rules, after.scores, before.active, after.active, holding) {
+    if prerequisites.loses_prerequisite(rules, after.scores, before.active, after.active, holding) {
       (strandings + weakenings).any(outcome => outcome.exposes(holding.gain.ability))
     }
   } by {
-    prerequisites.some_rank_loses_own(
+    prerequisites.some_rank_is_lowest_to_lose(
       rules, after.scores, after.held, before.active, after.active, holding.gain,
     )
   }
@@ -215,13 +227,15 @@ fn weakened(rules: Ruleset, before: Sheet, after: Sheet, given_up: Gain) -> List
   claim every weak in result {
     any holding in after.held {
       holding.gain == weak.gain
-        and prerequisites.loses_one(rules, after.scores, before.active, after.active, holding)
+        and prerequisites.loses_prerequisite(
+          rules, after.scores, before.active, after.active, holding,
+        )
     }
   }
 
   claim every holding in after.held {
     if not after.is_active(holding.gain)
-        and prerequisites.loses_own(
+        and prerequisites.is_lowest_to_lose(
           rules, after.scores, after.held, before.active, after.active, holding,
         ) {
       after.has_lost(before, holding.gain) or result.any(weak => weak.gain == holding.gain)

@@ -2,7 +2,7 @@
 // span several lines.
 import ./ruleset {
   Ability, AbilityId, Bonus, Gain, Kind, Modifier, Need, Number, NumberId, Offer, Pool, Ruleset,
-  Slot, Test,
+  Slot, Test, declared_kinds,
 }
 import ./schedule { Schedule }
 import ./source { Amount, Line, SyntaxError }
@@ -13,9 +13,6 @@ type Subject = nothing | stat(NumberId) | ability(AbilityId) | group(Text)
 
 // `rules` has the indented lines under `heading`.
 data Section { heading: Line, subject: Subject, rules: [Line] }
-
-// Each has a heading, and a built-in group of the same name.
-const declared_kinds: List<Kind> = [:class, :skill, :talent]
 
 // Names are kept by `source.key`.
 type Builder {
@@ -30,9 +27,7 @@ type Builder {
 pub fn parse(text: Str) -> Ruleset {
   lines = source.lines(text)
   title = lines.first() else fail SyntaxError { line: 1, message: "expected `game`" }
-  var builder = Builder { rules: Ruleset { game: read_title(title) } }
-  _ = builder.add_ability(title, Ability { name: "level", kind: :level })
-  for kind in declared_kinds { builder.rules.group_names[kind.name] = kind.name }
+  var builder = Builder { rules: Ruleset(read_title(title)) }
 
   // All the headings are read first, so a rule can name something that's declared further down.
   sections = builder.read_headings(lines)

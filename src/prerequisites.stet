@@ -78,7 +78,7 @@ spec fn is_lowest_to_lack(
 }
 
 // One of the rank's prerequisites was met, and no longer is.
-pub spec fn loses_one(
+pub spec fn loses_prerequisite(
   rules: Ruleset,
   scores: Scores,
   earlier: Ranks,
@@ -92,8 +92,8 @@ pub spec fn loses_one(
   }
 }
 
-// The same, for a prerequisite that no lower rank has.
-pub spec fn loses_own(
+// The rank loses a prerequisite that no lower rank has.
+pub spec fn is_lowest_to_lose(
   rules: Ruleset,
   scores: Scores,
   held: [Holding],
@@ -358,7 +358,7 @@ pub proof fn gaining_loses_nothing(
 }
 
 // A lost prerequisite is lost by the lowest rank that has it, too.
-pub proof fn some_rank_loses_own(
+pub proof fn some_rank_is_lowest_to_lose(
   rules: Ruleset,
   scores: Scores,
   held: [Holding],
@@ -367,17 +367,20 @@ pub proof fn some_rank_loses_own(
   gain: Gain,
 ) {
   claim if any lower in held {
-    is_up_to(lower.gain, gain) and loses_one(rules, scores, earlier, later, lower)
+    is_up_to(lower.gain, gain) and loses_prerequisite(rules, scores, earlier, later, lower)
   } {
     any lower in held {
-      is_up_to(lower.gain, gain) and loses_own(rules, scores, held, earlier, later, lower)
+      is_up_to(lower.gain, gain) and is_lowest_to_lose(rules, scores, held, earlier, later, lower)
     }
   }
 
   decreases gain.rank
 
   if gain.rank > 0 {
-    some_rank_loses_own(rules, scores, held, earlier, later, Gain { ..gain, rank: gain.rank - 1 })
+    some_rank_is_lowest_to_lose(rules, scores, held, earlier, later, Gain {
+      ..gain,
+      rank: gain.rank - 1,
+    })
   }
 }
 

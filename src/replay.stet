@@ -19,13 +19,13 @@ pub type Character { pub readonly sheet: Sheet, pub readonly level_count: Int = 
 data BegunLevel { budget: Budget, log: List<Event> }
 
 // The sheet is settled and within the game's limits, and no skill or talent lacks the payment that
-// it needs to be retrained. Ability 0 is the level.
+// it needs to be retrained.
 pub spec fn Character.is_sound(self, rules: Ruleset) -> Bool {
   @sheet.is_settled(rules)
     and legality.is_within_limits(rules, @sheet.held)
     and every holding in @sheet.held {
       ability = holding.gain.ability
-      if Int(ability) > 0 and legality.is_skill_or_talent(rules, ability) {
+      if legality.is_skill_or_talent(rules, ability) and ability != rules.level() {
         holding.payment is not none
       }
     }
@@ -217,7 +217,7 @@ fn Character.choose(edit self, rules: Ruleset, choice: Choice, edit budget: Budg
 
   claim every holding in @sheet.held {
     if choice is :retrain(_)
-        and prerequisites.loses_one(
+        and prerequisites.loses_prerequisite(
           rules,
           @sheet.scores,
           old @sheet.active,
@@ -313,7 +313,7 @@ fn Character.advance_in(
   attempt: Attempt,
 ) -> Outcome {
   proved require @is_sound(rules)
-  proved require Int(ability) == 0 or not legality.is_skill_or_talent(rules, ability)
+  proved require not legality.is_skill_or_talent(rules, ability) or ability == rules.level()
   claim @is_sound(rules)
   claim if can_gain(rules, old @sheet.scores, old @sheet.held, ability, none) {
     @has_gained(old self, ability, none, result)
@@ -386,7 +386,13 @@ fn Character.retrain(
 
   // No ability loses a prerequisite unnoticed, whether or not it was in effect.
   claim every holding in @sheet.held {
-    if prerequisites.loses_one(rules, @sheet.scores, old @sheet.active, @sheet.active, holding) {
+    if prerequisites.loses_prerequisite(
+      rules,
+      @sheet.scores,
+      old @sheet.active,
+      @sheet.active,
+      holding,
+    ) {
       result.any(outcome => outcome.exposes(holding.gain.ability))
     }
   }

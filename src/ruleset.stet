@@ -17,6 +17,9 @@ pub data Ruleset {
 
 pub type Kind = level | class | skill | talent
 
+// Each has a heading, and a built-in group of the same name.
+pub const declared_kinds: List<Kind> = [:class, :skill, :talent]
+
 // Anything that's gained a rank at a time. A class's ranks are its levels. The character's level is
 // an ability too, so it offers picks, gives bonuses and meets prerequisites as the others do.
 pub data Ability {
@@ -112,6 +115,17 @@ pub fn Pools.add(edit self, empty: Pool, bonus: Bonus) {
   }
 }
 
+// A ruleset with only what's built in: the level, and a group for each kind of ability.
+pub fn Ruleset.new(game: Text) -> Ruleset {
+  var rules = Ruleset { game, abilities: [Ability { name: "level", kind: :level }] }
+  rules.ability_ids["level"] = rules.level()
+  for kind in declared_kinds { rules.group_names[kind.name] = kind.name }
+  rules
+}
+
+// The ability whose ranks are the character's levels, which `Ruleset.new` puts first.
+pub fn Ruleset.level(self) -> AbilityId { AbilityId.at(@abilities, 0) }
+
 pub fn Ruleset.find(self, name: Str) -> AbilityId? { @ability_ids.get(source.key(name)) }
 
 // A skill isn't a stat.
@@ -119,8 +133,6 @@ pub fn Ruleset.find_stat(self, name: Str) -> NumberId? {
   id = try @number_ids.get(source.key(name))
   if (try @numbers.get(Int(id))).skill is none { id } else { none }
 }
-
-pub fn Ruleset.level(self) -> AbilityId { AbilityId.at(@abilities, 0) }
 
 // None if there's no limit.
 pub fn Ability.highest_rank(self) -> Positive? {

@@ -1,10 +1,9 @@
-// What a character has, and what stands in the way of the next rank of an ability. A rank that's
-// held but isn't active is suspended.
+// What a character has. A rank that's held but isn't active is suspended.
 import ./holding { Holding, Payment, is_in_order }
 import ./numbers { Scores }
 import ./prerequisites
 import ./ranks { Ranks }
-import ./ruleset { AbilityId, Gain, Prerequisite, Ruleset }
+import ./ruleset { AbilityId, Gain, Ruleset }
 
 pub type Sheet {
   pub readonly scores: Frozen<Scores>,  // shared, so that a trade needn't copy them
@@ -37,8 +36,6 @@ pub spec fn Sheet.has(self, gain: Gain) -> Bool { times_among(@held, gain) > 0 }
 pub spec fn Sheet.all_but(self, gone: Gain) -> [Holding] {
   @held.filter(holding => holding.gain != gone)
 }
-
-pub type Obstacle = at_max(Int) | suspended | conflict(AbilityId) | unmet(Prerequisite)
 
 // The active ranks are just those that could be earned, one at a time, starting from nothing. That
 // makes them the smallest set that leaves out no rank whose prerequisites are met.
@@ -94,29 +91,6 @@ pub fn Sheet.next_rank(self, ability: AbilityId, payment: Payment? = none) -> Ho
 // None for a level or a class, and for a rank that isn't held.
 pub fn Sheet.payment_for(self, gain: Gain) -> Payment? {
   (try @held.first_where(holding => holding.gain == gain)).payment
-}
-
-// Every reason why the character can't have this rank now, and not just the first.
-pub fn Sheet.obstacles(self, rules: Ruleset, wanted: Holding) -> List<Obstacle> {
-  claim result.is_empty() == @may_gain(rules, wanted)
-
-  gain = wanted.gain
-  ability = rules.abilities[gain.ability]
-  var found = List<Obstacle>()
-  if ability.highest_rank() is some(highest) and gain.rank > highest {
-    found.push(:at_max(highest))
-  }
-
-  if @active.of(gain.ability) + 1 < gain.rank { found.push(:suspended) }
-  for other in ability.excludes {
-    if @taken(other) > 0 { found.push(:conflict(other)) }
-  }
-
-  for options in prerequisites.unmet(rules, @scores, @active, wanted) {
-    found.push(:unmet(options))
-  }
-
-  found
 }
 
 // This also ends any suspension that the new rank makes good.

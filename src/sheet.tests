@@ -1,3 +1,4 @@
+import ./events { reasons_against }
 import ./helpers { id_of }
 import ./notation
 
@@ -33,7 +34,7 @@ fn sheet_after(rules: Ruleset, steps: Str) -> Sheet {
     if step.starts_with("-") {
       sheet = sheet.without(rules, Gain { ability, rank: sheet.taken(ability) })
     } else {
-      expect sheet.obstacles(rules, sheet.next_rank(ability)) == []
+      expect reasons_against(rules, sheet, sheet.next_rank(ability)) == []
       sheet.add(rules, sheet.next_rank(ability))
     }
   }
@@ -71,5 +72,6 @@ test "a suspension ends when the prerequisite comes back" {
 test "a suspended ability can't gain a rank" {
   rules = notation.parse(game)
   sheet = sheet_after(rules, "Strong Cleave Sweep -Strong")
-  expect sheet.obstacles(rules, sheet.next_rank(id_of(rules, "Sweep"))) == [:suspended]
+  sweep = id_of(rules, "Sweep")
+  expect reasons_against(rules, sheet, sheet.next_rank(sweep)) == [:suspended(sweep)]
 }
