@@ -3,7 +3,7 @@
 import ./history { Pick, Score, Trade }
 import ./holding { Holding }
 import ./numbers { Breakdown }
-import ./prerequisites
+import ./prerequisites { Lacking }
 import ./ruleset { AbilityId, Gain, NumberId, Prerequisite, Ruleset, Slot }
 import ./sheet { Sheet, times_among }
 import ./source { Amount }
@@ -242,16 +242,33 @@ fn weakened(rules: Ruleset, before: Sheet, after: Sheet, given_up: Gain) -> List
     }
   }
 
-  prerequisites.unmet_at_lowest_ranks(rules, after.scores, after.active, after.held)
+  found = prerequisites.unmet_at_lowest_ranks(rules, after.scores, after.active, after.held)
+  prove prerequisites.are_supported(rules, after.scores, after.held, after.active)
+  proof prerequisites.finds_each_loss(
+    rules, after.scores, after.held, before.active, after.active, found,
+  )
+  found
     .filter(lacking => not after.is_lowest_lost(before, lacking.gain))
     .map(lacking => Weakened {
       given_up,
       gain: lacking.gain,
-      unmet: lacking.unmet
-        .filter(options => prerequisites.is_met(rules, after.scores, before.active, options))
-        .map(options => explain_unmet(rules, before, after, lacking.gain, options)),
+      unmet: lost_since(rules, before, after, lacking),
     })
     .filter(weak => not weak.unmet.is_empty())
+}
+
+// Those of a rank's unmet prerequisites that were met before a trade.
+fn lost_since(
+  rules: Ruleset,
+  before: Sheet,
+  after: Sheet,
+  lacking: Lacking,
+) -> List<UnmetPrerequisite> {
+  claim result.is_empty() == not lacking.was_met(rules, after.scores, before.active)
+
+  lacking.unmet
+    .filter(options => prerequisites.is_met(rules, after.scores, before.active, options))
+    .map(options => explain_unmet(rules, before, after, lacking.gain, options))
 }
 
 // The prerequisites that keep ranks suspended on this sheet.

@@ -7,6 +7,11 @@ import ./ruleset { AbilityId, Gain, Need, Prerequisite, Ruleset, Test }
 // Prerequisites that one rank doesn't meet.
 pub data Lacking { gain: Gain, unmet: List<Prerequisite> }
 
+// The `earlier` ranks met one of them.
+pub spec fn Lacking.was_met(self, rules: Ruleset, scores: Scores, earlier: Ranks) -> Bool {
+  any options in @unmet { meets(rules, scores, earlier, options) }
+}
+
 spec fn holds(rules: Ruleset, scores: Scores, ranks: Ranks, test: Test) -> Bool {
   match test {
     :ranks(least) => ranks.of(least.ability) >= least.rank
@@ -204,28 +209,88 @@ pub fn unmet_at_lowest_ranks(
   claim result.all_distinct(lacking => lacking.gain)
   claim every lacking in result { lacking.unmet.all_distinct(options => options) }
   claim if are_supported(rules, scores, held, ranks) {
-    every gain: Gain {
-      every options: Prerequisite {
-        (any lacking in result { lacking.gain == gain and lacking.unmet.has(options) })
-          == any holding in held {
-            holding.gain == gain and is_lowest_to_lack(rules, scores, held, ranks, holding, options)
-          }
-      }
-    }
+    lists_lacks(rules, scores, held, ranks, result)
   }
 
   var seen = Map<AbilityId, Set<Prerequisite>>(), found = List<Lacking>()
-  for holding in held {
-    gain = holding.gain
-    if gain.rank <= ranks.of(gain.ability) { continue }
-    edit below = seen.get_or_insert(gain.ability, Set())
+  for at, holding in held {
+    // `seen` has the prerequisites of the suspended ranks so far.
+    invariant every ability: AbilityId {
+      every options: Prerequisite {
+        (seen.get(ability) is some(below) and below.has(options))
+          == is_needed_by_suspended(rules, held[..at], ranks, ability, options)
+      }
+    }
+
+    invariant found.all_distinct(lacking => lacking.gain)
+    invariant every lacking in found {
+      lacking.unmet.all_distinct(options => options)
+        and any done in held[..at] { done.gain == lacking.gain }
+    }
+
+    invariant if are_supported(rules, scores, held, ranks) {
+      every gain: Gain {
+        every options: Prerequisite {
+          names(found, gain, options) == any done in held[..at] {
+            done.gain == gain and is_lowest_to_lack(rules, scores, held, ranks, done, options)
+          }
+        }
+      }
+    }
+
+    (ability, rank) = (holding.gain.ability, holding.gain.rank)
+    if rank <= ranks.of(ability) { continue }
+    edit below = seen.get_or_insert(ability, Set())
     own = prerequisites_of(rules, holding, except: below)
     below.extend(own)
     lacked = own.filter(options => not is_met(rules, scores, ranks, options))
-    if not lacked.is_empty() { found.push(Lacking { gain, unmet: lacked }) }
+    prove every options: Prerequisite {
+      if are_supported(rules, scores, held, ranks) {
+        lacked.has(options) == is_lowest_to_lack(rules, scores, held, ranks, holding, options)
+      }
+    } by {
+      lower_ranks_come_first(rules, scores, held, ranks, at, options)
+    }
+
+    if not lacked.is_empty() { found.push(Lacking { gain: holding.gain, unmet: lacked }) }
   }
 
   found
+}
+
+// `found` names a rank with a prerequisite just if that rank is the lowest to lack it.
+spec fn lists_lacks(
+  rules: Ruleset,
+  scores: Scores,
+  held: [Holding],
+  ranks: Ranks,
+  found: [Lacking],
+) -> Bool {
+  every gain: Gain {
+    every options: Prerequisite {
+      names(found, gain, options) == any holding in held {
+        holding.gain == gain and is_lowest_to_lack(rules, scores, held, ranks, holding, options)
+      }
+    }
+  }
+}
+
+spec fn names(found: [Lacking], gain: Gain, options: Prerequisite) -> Bool {
+  any lacking in found { lacking.gain == gain and lacking.unmet.has(options) }
+}
+
+spec fn is_needed_by_suspended(
+  rules: Ruleset,
+  held: [Holding],
+  ranks: Ranks,
+  ability: AbilityId,
+  options: Prerequisite,
+) -> Bool {
+  any holding in held {
+    holding.gain.ability == ability
+      and holding.gain.rank > ranks.of(ability)
+      and is_needed(rules, holding, options)
+  }
 }
 
 // Whether the rank is the next of its ability, and has all of its prerequisites.
@@ -242,6 +307,7 @@ fn is_ready(rules: Ruleset, scores: Scores, ranks: Ranks, holding: Holding) -> B
 // that are already in effect, so none can hold itself up. Dropping the unsupported ones from the
 // full list instead would miss a talent whose own bonus meets its prerequisite.
 pub fn settle(rules: Ruleset, scores: Scores, held: [Holding], take start: Ranks) -> Ranks {
+  proved require is_in_order(held)
   claim leaves_none_out(rules, scores, held, result)
 
   // It's the smallest such answer, which rules out a ring of ranks that only support each other.
@@ -318,7 +384,7 @@ proof fn stays_earned(
   after: Ranks,
   holding: Holding,
 ) {
-  require is_earned(rules, scores, held, start, before), held.has(holding)
+  require is_earned(rules, scores, held, start, before), is_in_order(held), held.has(holding)
   require before.of(holding.gain.ability) + 1 == holding.gain.rank,
     has_prerequisites(rules, scores, before, holding)
   require every id: AbilityId {
@@ -381,6 +447,61 @@ pub proof fn some_rank_is_lowest_to_lose(
       ..gain,
       rank: gain.rank - 1,
     })
+  }
+}
+
+// A lower rank that has an unmet prerequisite is suspended, and is earlier in the list.
+proof fn lower_ranks_come_first(
+  rules: Ruleset,
+  scores: Scores,
+  held: [Holding],
+  ranks: Ranks,
+  at: Int,
+  options: Prerequisite,
+) {
+  require 0 <= at < held.size, is_in_order(held)
+  claim if are_supported(rules, scores, held, ranks) and not meets(rules, scores, ranks, options) {
+    is_needed_below(rules, held, held[at].gain, options)
+      == is_needed_by_suspended(rules, held[..at], ranks, held[at].gain.ability, options)
+  }
+}
+
+// The prerequisites that were lost are those that are lacking now, and were met before.
+pub proof fn finds_each_loss(
+  rules: Ruleset,
+  scores: Scores,
+  held: [Holding],
+  earlier: Ranks,
+  later: Ranks,
+  found: [Lacking],
+) {
+  require lists_lacks(rules, scores, held, later, found)
+  claim every lacking in found {
+    if lacking.was_met(rules, scores, earlier) {
+      any holding in held {
+        holding.gain == lacking.gain and loses_prerequisite(rules, scores, earlier, later, holding)
+      }
+    }
+  }
+
+  claim every holding in held {
+    if is_lowest_to_lose(rules, scores, held, earlier, later, holding) {
+      any lacking in found {
+        lacking.gain == holding.gain and lacking.was_met(rules, scores, earlier)
+      }
+    }
+  }
+
+  prove every lacking in found {
+    every options in lacking.unmet { names(found, lacking.gain, options) }
+  }
+
+  prove every holding in held {
+    every options: Prerequisite {
+      if is_lowest_to_lack(rules, scores, held, later, holding, options) {
+        names(found, holding.gain, options)
+      }
+    }
   }
 }
 

@@ -90,6 +90,12 @@ pub fn Sheet.next_rank(self, ability: AbilityId, payment: Payment? = none) -> Ho
 
 // None for a level or a class, and for a rank that isn't held.
 pub fn Sheet.payment_for(self, gain: Gain) -> Payment? {
+  claim every holding in @held {
+    if holding.gain == gain { result == holding.payment }
+  }
+
+  claim @has(gain) or result is none
+
   (try @held.first_where(holding => holding.gain == gain)).payment
 }
 
