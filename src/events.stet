@@ -159,10 +159,6 @@ pub fn losses(rules: Ruleset, before: Sheet, after: Sheet, given_up: Gain) -> Li
       rules, after.scores, after.held, before.active, after.active, holding,
     ) {
       prove not prerequisites.has_prerequisites(rules, after.scores, after.active, holding)
-      if after.has_lost(before, holding.gain) {
-        prove times_stranded(strandings, holding.gain) == 1
-        prove strandings.any(outcome => outcome.exposes(holding.gain.ability))
-      }
     }
   }
 
@@ -210,11 +206,12 @@ fn stranded(rules: Ruleset, before: Sheet, after: Sheet, given_up: Gain) -> List
     reports.count(lost => lost.covers(gain)) == Int(after.has_lost(before, gain))
   } by {
     spec first = Gain { ability: gain.ability, rank: after.active.of(gain.ability) + 1 }
+
+    // Only the report that begins at `first` can cover a rank of this ability.
     prove every at, lost in reports {
       lost.covers(gain) == (after.has_lost(before, gain) and lowest_ranks[at].gain == first)
     }
 
-    prove if after.has_lost(before, gain) { after.has_lost(before, first) }
     covered_once(reports, lowest_ranks, gain, first, after.has_lost(before, gain))
   }
 

@@ -91,7 +91,6 @@ pub fn unmet_at_lowest_ranks(
       }
     }
 
-    invariant found.all_distinct(lacking => lacking.gain)
     invariant every lacking in found {
       lacking.unmet.all_distinct(options => options)
         and any done in held[..at] { done.gain == lacking.gain }
@@ -231,18 +230,6 @@ pub proof fn finds_each_loss(
     if is_lowest_to_lose(rules, scores, held, earlier, later, holding) {
       any lacking in found {
         lacking.gain == holding.gain and lacking.was_met(rules, scores, earlier)
-      }
-    }
-  }
-
-  prove every lacking in found {
-    every options in lacking.unmet { names(found, lacking.gain, options) }
-  }
-
-  prove every holding in held {
-    every options: Prerequisite {
-      if is_lowest_to_lack(rules, scores, held, later, holding, options) {
-        names(found, holding.gain, options)
       }
     }
   }

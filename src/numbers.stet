@@ -218,6 +218,8 @@ pub fn explain(rules: Ruleset, scores: Scores, ranks: Ranks, id: NumberId) -> Br
   for at, added in number.adds {
     invariant sum_of_parts(counted)
       == after_ranks + number.adds[..at].sum(each => added_worth(rules, scores, ranks, each))
+
+    // No bonus has been credited yet.
     invariant every part in counted { part.origin is not :bonus(_) }
 
     add_part(edit counted, added_part(rules, scores, ranks, added))
@@ -227,6 +229,8 @@ pub fn explain(rules: Ruleset, scores: Scores, ranks: Ranks, id: NumberId) -> Br
   for at, pool in number.pools.list {
     invariant sum_of_parts(counted)
       == after_stats + number.pools.list[..at].sum(each => pool_worth(each, ranks))
+
+    // The pools so far are credited fairly, and the rest not at all.
     invariant every done in number.pools.list[..at] { credits_fairly(counted, done, ranks) }
     invariant every later in number.pools.list[at..] {
       every part in counted { not has_type(part, later.type_name) }
