@@ -1,25 +1,73 @@
 # Character Advancement Auditor
 
-Replays a tabletop character's history under a ruleset. It prints the character at each level, with
-every violation and where every number came from, and then says whether the character is legal.
+This command checks a character for a tabletop role-playing game. A game's organizer gives it two
+text files: a ruleset, which describes the game, and a history, which lists what the player chose at
+each level. It replays the history and prints the character at each level, with every violation and
+where every number came from. Then it says whether the character is legal.
 
-    stet build
-    tmp/main examples/lanternfall.rules examples/mira.history             # a legal character
-    tmp/main examples/lanternfall.rules examples/oswin.history --summary  # the verdict, and why
-    tmp/main examples/saltmarch.rules examples/tam.history                # point buy and modifiers
+## Running an audit
+Run `stet build` once, which writes the program to tmp/main. Then give it a ruleset and a history:
 
-It exits with 0 if the character is legal, 1 if not, 2 if a file or the command line can't be
-understood, and 3 if the report couldn't be written. A violation and a number look like this:
+    tmp/main examples/tiny.rules examples/ann.history
 
-    line 7: VIOLATION: can't pick Cleave (combat pick)
-        Cleave needs Might >= 3
-          Might is 2 = 1 base + 1 Hillborn
+That prints this report. Ann is illegal, because a trade leaves her too weak for one of her talents.
 
-    Might        4 = 1 base + 1 Hillborn + 2 Giant's-Grip (vigor)
-                   not counted: 1 Porter's-Back (vigor), which doesn't stack with Giant's-Grip
+    Level 1
+      line 2: advanced to Warden 1
+      line 3: picked Strong (talent pick)
+      line 3: picked Cleave (talent pick)
+
+      Classes:   Warden 1
+      Skills:    none
+      Talents:   Strong, Cleave
+
+      Might  3 = 1 base + 2 Strong (vigor)
+      Climb  3 = 3 Might
+
+    Level 2
+      line 4: advanced to Warden 2
+      line 5: picked Climb 1 (skill pick)
+      line 6: retrained Strong to Hardy
+      line 6: VIOLATION: giving up Strong suspends Cleave
+          Cleave needs Might >= 3
+            Might is 2 = 1 base + 1 Hardy (vigor)
+            before the trade it was 3 = 1 base + 2 Strong (vigor)
+
+      Classes:   Warden 2
+      Skills:    Climb 1
+      Talents:   Hardy
+      Suspended: Cleave
+          Cleave needs Might >= 3
+            Might is 2 = 1 base + 1 Hardy (vigor)
+
+      Might  2 = 1 base + 1 Hardy (vigor)
+      Climb  3 = 1 rank + 2 Might
+
+    ILLEGAL: Ann has 1 violation of the rules of Tiny.
+      level 2, line 6: giving up Strong suspends Cleave
+          Cleave needs Might >= 3
+            Might is 2 = 1 base + 1 Hardy (vigor)
+            before the trade it was 3 = 1 base + 2 Strong (vigor)
+
+With `--summary` or `-s`, it prints only the last part: the verdict, the violations and the lost
+prerequisites. The verdict doesn't say which level it reached, so check the full report if a history
+may have been cut short.
+
+| Exit code | Meaning |
+|-|-|
+| 0 | The character is legal, or `--help` was asked for. |
+| 1 | The character is illegal. |
+| 2 | The command line is wrong, or a file can't be read or understood. There's an error on standard error, and no verdict. |
+| 3 | The report couldn't be written in full, as when the disk is full. |
+| 141 | Whatever was reading the report stopped early, as `head` does. There's no message. |
+
+Any other code means that the program crashed, ran out of memory or was killed.
+
+[examples/](examples) has two larger games. Under lanternfall.rules, mira.history is legal and
+oswin.history isn't. saltmarch.rules and tam.history show starting scores.
 
 ## Writing a ruleset
-[examples/lanternfall.rules](examples/lanternfall.rules) is a whole game. Here is a tiny one:
+A ruleset names its game, and then declares what's in it. This is examples/tiny.rules:
 
     game Tiny
     bonus vigor largest
@@ -92,6 +140,9 @@ nothing under it. This can't catch every slip. Letters that look alike, such as 
 Cyrillic `c`, stay different, and a slip that spells another real name can't be seen.
 
 ## Writing a history
+A history names its character, and then lists each level's class and choices. This is
+examples/ann.history:
+
     character Ann
     level 1 Warden
       pick talent: Strong, Cleave
@@ -101,7 +152,7 @@ Cyrillic `c`, stay different, and a slip that spells another real name can't be 
 
 Levels count up from 1, and each names a class. A `pick` names the group whose pick it spends, and
 gains one rank of each ability. `retrain` trades the highest rank of a skill or a talent for another
-in the group that paid for it. Under Tiny, Ann is illegal: Hardy leaves her too weak for Cleave.
+in the group that paid for it.
 
 ## Starting scores, point buy and modifiers
 [examples/saltmarch.rules](examples/saltmarch.rules) and [examples/tam.history](examples/tam.history)
@@ -140,7 +191,7 @@ line, and aren't a violation. Under the verdict, a refused score is listed after
 
 **A modifier** follows its stat's current total, bonuses included. It's rounded down, so a Might of 9
 gives -1. Whatever `adds` the stat adds the modifier instead of the total, and so can go negative.
-`needs Might >= 13` still means the total, and bonuses are still positive.
+`needs Might >= 13` means the total, and not the modifier. A report shows modifiers like this:
 
     Might    9 = 8 start + 1 Hillborn
                modifier -1 = (9 - 10) / 2, rounded down
@@ -192,66 +243,42 @@ These are errors in a ruleset, at the `cap` line:
   `rope 1` are the same, but `Rope or Vine` and `Vine or Rope` aren't.
 
 ## What's proved, and what's tested
-These rules are proved of what the audit works out, for every ruleset and history. Reading the files
-and printing the report are only tested, and the proofs say nothing of a run that crashes or runs out
-of memory. [src/legality.stet](src/legality.stet) says what "legal" means in them.
-- **Starting scores.** A score is accepted exactly when its stat is chosen at the start and has no
-  score yet, it's in range, and the points that are left cover its price. Any other is a violation,
-  and spends nothing. So accepted scores are in range, and together cost no more than the points.
-  The replay uses just those scores, so a refused one changes no number.
-- **Choices.** A level, class, pick or trade is accepted exactly when it's legal for the character
-  just before it. That covers prerequisites, maximums, exclusions, suspended lower ranks, groups,
-  `permanent`, and whether the level has such a pick or retraining left. A replacement is judged
-  without the rank that it replaces. An accepted choice gains or trades just the rank that it names,
-  and a refused one changes no ability.
+These rules are proved of what the audit works out, for every ruleset and history.
+[src/legality.stet](src/legality.stet) says what "legal" means in them.
+- **Choices.** A starting score, level, class, pick or trade is accepted exactly when it's legal for the
+  character just before it. A refused one changes no score or ability. Accepted scores are in range,
+  and together cost no more than the points.
 - **Nothing later excuses a mistake.** Adding choices or levels to the end of a history doesn't change
-  how its earlier lines are judged, or the reasons. Only a note on unspent picks can change, since
-  another pick can spend one.
-- **Numbers.** Each is the sum of its starting score (or else its base), its ranks, its added stats,
-  every bonus that stacks, and just the largest of each type that doesn't. An added stat that has a
-  modifier adds that, rounded down. A bonus grows at just the ranks where its `gives` line applies.
-  The parts that explain a number add up to it, negative ones included, and count a type that doesn't
-  stack at most once.
-- **Caps.** If a stat's sum is above its cap, its total is the cap, whether it's explained, tested by a
-  prerequisite, or added to another number, whole or by its modifier. It has an `over the cap` part
-  exactly then.
-- **Suspension.** After every level and every choice, the ranks in effect are just those held ranks
-  that could be earned again from nothing, one at a time. So nothing holds itself up, alone, in a
-  ring or through a modifier, and nothing is suspended without cause. A rank that comes back into
-  effect is noted once, on the line that brought it back.
-- **A class's picks.** A pick needs its level's class rank exactly when those from `levels` are spent and
-  the class has one left, and a replacement takes that over. It counts as a prerequisite in every rule
-  here. A class rank that's in effect could still be earned without any pick that it, or a higher rank
-  of it, paid for.
-- **Trades.** A trade names every ability that loses a prerequisite by it, even one that's already
-  suspended. Its violations cover exactly the ranks that it suspends, each once. All of those
-  violations and notes are in the list that the summary is printed from.
+  how its earlier lines are judged. Only a note on unspent picks can change.
+- **Numbers.** Each follows the rules above for scores, ranks, added stats, modifiers, bonuses and caps,
+  and the parts that explain it add up to it. Of a type that doesn't stack, only the largest counts.
+- **Suspension.** The ranks in effect are just the held ones that could be earned again from nothing,
+  one at a time. So nothing holds itself up, and no class is held up by a pick that it paid for.
+- **Trades.** A trade names every ability that loses a prerequisite by it, and its violations cover
+  exactly the ranks that it suspends. All of that is in the list that the summary is printed from.
 - **The verdict** is LEGAL exactly when nothing was refused and no trade suspended anything. An audit
-  that finishes exits with 0 if so, and with 1 if not.
-- A legal character holds nothing that's suspended, lacks a prerequisite or is above its maximum,
-  and no two abilities that exclude each other.
+  that finishes exits with 0 if so, and with 1 if not. A legal character holds nothing that's
+  suspended, lacks a prerequisite or is above its maximum, and no two abilities that exclude each other.
 
-The proofs take a few small definitions from the code on trust: how a name is looked up and when two
-spellings are the same name, that a skill isn't a stat, how ranks are counted and stored, and that a
-talent has one rank by default.
+The proofs say nothing of a run that crashes or runs out of memory. They take a few small definitions
+from the code on trust: how names are matched and looked up, that a skill isn't a stat, how ranks are
+counted and stored, and that a talent has one rank by default.
 
 These are only tested:
-- Reading the two files. That includes which abilities an `all` line reaches, each bonus's type and
-  whether it stacks, that an exclusion works both ways, where a comment starts, which spellings are
-  one name, and that a history's error is at its first bad line.
-- Refusing a faulty ruleset: a rule that can never apply, a group that nothing names, an added stat
-  that adds another, `points` and `costs` that don't fit, or a cap that's too low.
-- Which reasons are given for a refusal, a suspension or a lost prerequisite, their order, and that
-  the report gives none twice. Also the notes on unspent picks and points.
-- Where each part of a number is said to come from, such as `15 start`, `1 Hillborn` or
-  `(modifier of 9)`, and the `not counted` lines.
+- Reading the two files, and refusing a faulty one. That includes which abilities an `all` reaches,
+  which bonuses stack, that an exclusion works both ways, and which error is given.
+- Which reasons are given, in what order, and that none is given twice. The same goes for the notes on
+  unspent picks and points, where each part of a number is said to come from, and the `not counted` lines.
 - All of the printed text but the verdict's first word. That includes showing the right abilities and
-  numbers at each level, leaving out no violation or note, the signs in a sum, and the `modifier` lines.
-- That a cap that's never exceeded leaves the whole report as it would be without it.
+  numbers at each level, and leaving out no violation or note.
+- That a cap that's never exceeded changes nothing in the report.
 
-The tests compare every line of the report with an independent model's, on random games that use
-each heading and rule of the notation. They also cut those histories short, change their case, put
-stray characters and odd line breaks in them, damage the sample files, and run a chain of 5,000
-talents, a class that paid for 5,000, a list of 1,000,000 costs, 100,000 scores and 100,000 caps, which
-each take about a second or less. It's much slower to go on picking while very many abilities are
-suspended for want of a total: 1,000 picks with 1,000 suspended can take about 15 seconds.
+The tests compare every line of the report with an independent model's, on random games that use the
+whole notation. They also try damaged files and very large ones.
+
+## Speed
+A chain of 5,000 talents, a class that paid for 5,000, a list of 1,000,000 costs, 100,000 scores and
+100,000 caps each take about a second or less. These are much slower, and take from 5 to 25 seconds:
+- making 1,000 picks while 1,000 abilities are suspended for want of a total
+- replaying 30,000 levels, or 50,000 ranks of a skill
+- reading 3,000 talents that all exclude each other

@@ -9,6 +9,19 @@ const mira: Str = embed "../examples/mira.history"
 const oswin: Str = embed "../examples/oswin.history"
 const saltmarch: Str = embed "../examples/saltmarch.rules"
 const tam: Str = embed "../examples/tam.history"
+const tiny: Str = embed "../examples/tiny.rules"
+const tiny_ann: Str = embed "../examples/ann.history"
+const readme: Str = embed "../README.md"
+
+fn as_code_block(text: Str) -> Text {
+  "\n\n{text.lines().map(line => if line == "" { "" } else { "    {line}" }).join("\n")}\n\n"
+}
+
+test "README.md shows its example's two files, and just what they print" with scenarios {
+  printed = full_report(tiny, tiny_ann)
+  check_audit(tiny, tiny_ann, CommandResult { exit_code: 1, stdout: printed })
+  expect readme.contains(as_code_block(each(tiny, tiny_ann, printed)))
+}
 
 test "the report shows each level, and the next largest bonus coming back" with scenarios {
   game = """
