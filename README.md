@@ -87,7 +87,7 @@ A ruleset names its game, and then declares what's in it. This is examples/tiny.
       needs Might >= 3
 
 After `game`, headings start in the first column, in any order, and their rules are indented under
-them. Numbers go up to 1000000.
+them. Numbers go up to 1000000, and are written without commas.
 
 In both files, a line's first `#` starts a comment if it begins the line or follows white space.
 Anywhere else, as in `C#`, it's an error.
@@ -95,15 +95,16 @@ Anywhere else, as in `C#`, it's an error.
 A name is one word that begins with a letter and may have digits, `-`, `_` and `'`. Letters and digits
 can be in any script. Case doesn't matter, and `’` is the same as `'`. A file doesn't give its
 language, so in names `I`, `i` and the Turkish `İ` and `ı` are all one letter. That makes `Kır` and
-`Kir` one name, so declaring both is an error.
+`Kir` one name, so declaring both is an error. A name can't have an invisible character, even the
+zero-width joiner and non-joiner that Persian and Sinhala use in ordinary words.
 
 | Heading | Meaning |
 |-|-|
-| `levels` | Rules for the character's level, whatever the class. Each level is a rank. |
+| `levels` | Rules for the character's level, whatever the class. Each level is a rank. A second `levels` adds to the first, so pasting one in twice doubles its picks. |
 | `class Warden` | A class. Each level in it is a rank. |
 | `skill Climb` | A skill. Its total is its ranks, the stats that it adds and its bonuses. |
 | `talent Cleave: combat, knack` | A talent in two groups. Skills and classes can have groups too, and each is also in the group `talent`, `skill` or `class`. |
-| `all combat` | Rules for every member of a group. |
+| `all combat` | Rules for every member of a group. `needs Cleave` here also reaches Cleave if it's a member, so Cleave can never be picked, and there's no warning. |
 | `stat Might base 1` | A number. With no `base`, it starts at 0. |
 | `points 27` | What a character may spend on [starting scores](#starting-scores-point-buy-and-modifiers). Nothing goes under it. |
 | `bonus armor largest` | A type of bonus of which only the largest counts, for each number. |
@@ -115,7 +116,7 @@ language, so in names `I`, `i` and the Turkish `İ` and `ı` are all one letter.
 | `gives +2 armor to Defense, Climb` | A bonus. The type can be left out. |
 | `allows 2 combat`, `allows 1 retraining` | Picks from a group, or retrainings, to spend at that level. Only under `levels` or a class. |
 | `max 3` | The highest rank. Without it a talent has one rank, and the rest have no limit. |
-| `excludes Halo, Kindle` | Can't be held along with those, whichever came first. |
+| `excludes Halo, Kindle` | Can't be held along with those, whichever came first. Nothing excludes itself, so one line under `all` can make a group exclusive. |
 | `permanent` | Can't be retrained away. |
 | `adds Might` | Under a stat or a skill: includes that stat, which mustn't add another itself. |
 | `starts up to 15` | Under a stat: the player may choose its score, from the base up to 15. |
@@ -131,8 +132,8 @@ bonus at rank 6.
 **A rule that can never apply is refused.** That's one whose lowest rank is above its ability's
 highest, wherever the `max` is written. The numbers count the ability's own ranks, so
 `at 4: needs Cleave` is refused under a one-rank talent. To ask for a level, write `needs level 4`.
-A rule under `all` loads if it can apply to any member. Rules under `levels` are exempt, so you can
-lower that `max` to cap a campaign.
+A rule under `all` loads if it can apply to any member, and skips the others with no warning. Rules
+under `levels` are exempt, so you can lower that `max` to cap a campaign.
 
 **A group that no `allows` line or `all` heading names is refused,** since it's probably misspelled.
 `talent`, `skill` and `class` are exempt. To keep a group as a mere label, write `all fire` with
@@ -172,6 +173,9 @@ spends nothing. These are errors in a ruleset:
 - `starts` not above the base, or `per 0`
 - `costs` without `starts`, without `points`, or without just one price for each score above the base
 - `points` without any `costs`
+
+Every comma separates two prices, so `costs 500, 1,000` is read as 500, 1 and 0. If three prices are
+due, that loads, and the highest score is free.
 
 **A history gives its scores before `level 1`,** on any number of lines like `start Might 15, Luck 4`.
 They run from 0 to 1000000, and are judged in the order written. An accepted score replaces the base
