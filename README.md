@@ -257,7 +257,7 @@ These rules are proved of what the audit works out, for every ruleset and histor
 - **Numbers.** Each follows the rules above for scores, ranks, added stats, modifiers, bonuses and caps,
   and the parts that explain it add up to it. Of a type that doesn't stack, only the largest counts.
 - **Suspension.** The ranks in effect are just the held ones that could be earned again from nothing,
-  one at a time. So nothing holds itself up, and no class is held up by a pick that it paid for.
+  one at a time. So nothing holds itself up, and no class rank is held up by a pick that it paid for.
 - **Trades.** A trade names every ability that loses a prerequisite by it, and its violations cover
   exactly the ranks that it suspends. All of that is in the list that the summary is printed from.
 - **The verdict** is LEGAL exactly when nothing was refused and no trade suspended anything. An audit
