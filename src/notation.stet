@@ -151,7 +151,8 @@ fn Builder.add_ability(edit self, line: Line, ability: Ability) -> AbilityId {
 }
 
 fn Builder.check_is_new(self, line: Line, name: Str) {
-  if @rules.find(name) is not none or @rules.number_ids.has(source.key(name)) {
+  key = source.key(name)
+  if @rules.ability_ids.has(key) or @rules.number_ids.has(key) {
     fail line.error("the name {name} is already taken")
   }
 }
