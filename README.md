@@ -282,7 +282,7 @@ whole notation. They also try damaged files and very large ones.
 
 ## Speed
 A chain of 5,000 talents, a class that paid for 5,000, a list of 1,000,000 costs, 100,000 scores and
-100,000 caps each take about a second or less. These are much slower, and take from 5 to 25 seconds:
+100,000 caps each take about a second or less. These are much slower, and take from 5 to 30 seconds:
 - making 1,000 picks while 1,000 abilities are suspended for want of a total
 - replaying 30,000 levels, or 50,000 ranks of a skill
 - reading 3,000 talents that all exclude each other
